@@ -1,0 +1,53 @@
+# Notes
+
+## Open questions
+The brief is silent on these. Each has the answer that the app gives today.
+
+1. **How do several leaders' ratings become one score?** They're averaged, to one decimal place, with halves rounded up. A sum would let five poor ratings beat one good one. Totals add up the scores as they're shown, so anyone can check one by hand.
+2. **May the best way use a version that nobody has rated?** Yes, if its joins are rated. The brief only forbids unrated joins. Such a version adds nothing to the total, and is marked.
+3. **What makes an untried join "promising"?** That a good enough rating for it would beat the best way. See "Joins to try" below.
+4. **Does the arranger rate?** No. Only section leaders do.
+5. **Do a former leader's ratings still count?** Yes, until the version is rewritten or removed, since they did hear it.
+
+## Rules that always hold
+
+### Who may see and do what
+One server is one band.
+
+| Person | Sees | Does |
+|-|-|-|
+| A visitor | Nothing | Signs in, or asks to join |
+| Someone who is waiting | Their own name, and nothing of the music | Changes their name and password |
+| A player | Every tune, its scores, its best way and its joins to try | The same |
+| A section leader | The same, and their own ratings and remarks | Rates versions and joins |
+| An arranger | The same, everyone's ratings and remarks, and the band's email addresses | Writes tunes, sections and versions. Lets people in, gives roles and disables accounts |
+
+- Nobody outside the band learns anything about its music.
+- Only an arranger changes a tune, its sections or its versions.
+- Only a section leader rates, and only in their own name.
+- A remark is read only by the leader who wrote it and by the arrangers. Scores aren't anonymous: with few ratings, an average gives each one away.
+
+### Ratings
+- Each leader has one rating, of 1 to 5 stars, for each version and each join. Rating again replaces it.
+- A join can only be rated from a version of one section to a version of the next.
+- Rewriting or removing a version clears its ratings, and those of the joins into it and out of it.
+- Nothing else takes away a leader's rating, unless they withdraw it themselves.
+- What a version plays can't be changed without rewriting it.
+- A rating of a version as it was before a rewrite never counts for the new one, however late it arrives.
+
+### The best way
+- It takes exactly one version of every section, in order.
+- It never uses an unrated join.
+- No other such sequence has a higher total of versions and joins.
+- If there's any such sequence, one is suggested.
+
+## Other rules
+- **Ties.** The version that's listed first wins, working back from the last section.
+- **Joins to try.** An untried join is listed if a rating of five stars or less would make a new best way, with the least score that would do it. The easiest come first. If a version needs both an untried join in and an untried join out, its best such pair is listed, unless one of its untried joins is listed alone.
+- **No way through yet.** The joins to try are then those of the sequence that has the fewest untried ones, and among those the highest total.
+- **Moving or inserting a section** keeps the ratings of joins whose sections are no longer neighbours. They're hidden and don't count, and come back if the sections do.
+- **Renaming** a tune, a section or a version keeps its ratings.
+- **A rewrite** clears the ratings even if the description stays the same, since a band learns by ear. Each rewrite is a new "take".
+- **A remark** belongs to a rating. It stays when the stars change, and goes when the rating does.
+- **Limits.** A tune has up to 30 sections, and a section up to 6 versions. A tune's sections have different names, and so do a section's versions.
+- **Arrangers** can demote or disable each other, but not themselves.
