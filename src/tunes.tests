@@ -1,0 +1,41 @@
+import test_tabs { css, open_tab }
+import server/scenarios { anonymous, becomes_true }
+import ./account { join_by_form, signed_in }
+import ./main { play }
+import ./people { invited }
+import ./roles { Role }
+
+test "the arranger adds tunes, and the newest is listed first" with scenarios, test_tabs {
+  play(() => {
+    tab = signed_in("arranger").open_tab("/")
+    expect tab.is_visible("There are no tunes yet.")
+    for name in ["Savannah Grass", "Pan in A Minor"] {
+      tab.type("New tune", name)
+      tab.click("Add tune")
+    }
+
+    expect tab.texts(css(".tunes h2")) == ["Pan in A Minor", "Savannah Grass"]
+  })
+}
+
+test "a newcomer sees no tune until the arranger lets them in" with scenarios, test_tabs {
+  play(() => {
+    arranger = signed_in("arranger")
+    _ = arranger.send(Server.tunes.add("Savannah Grass"))
+    tab = open_tab("/")
+    join_by_form(tab, "ann")
+    expect tab.is_visible("Nearly in, ann") and not tab.received_text().contains("Savannah")
+
+    arranger.open_tab("/band").click("Make ann@example.com player")
+    expect becomes_true(15s, () => tab.is_visible("Savannah Grass"))
+    expect not tab.is_visible("Add tune")
+  })
+}
+
+test "nobody but an arranger adds a tune" with scenarios {
+  play(() => {
+    (ann, _) = invited("ann", each(Role.waiting, Role.player, Role.leader))
+    expect ann.send(Server.tunes.add("Mine")) fails e and e.kind is :forbidden
+    expect anonymous().send(Server.tunes.add("Mine")) fails e and e.kind is :signed_out
+  })
+}
