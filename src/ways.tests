@@ -1,0 +1,49 @@
+// The claims say that the answer is a best one. These show which, and try the spec functions
+// against sums that were done by hand.
+
+test "two favourites that sound poor together are passed over" {
+  chart: Chart = [
+    [Choice { score: 50 }, Choice { score: 40 }],
+    [Choice { score: 50, joins: [10, 45] }, Choice { score: 30, joins: [40, 50] }],
+  ]
+
+  expect best_way(chart) == Way { picks: [1, 0], total: 135 }
+}
+
+test "an unrated join isn't used, however good its versions are" {
+  chart: Chart = [
+    [Choice { score: 50 }, Choice { score: 10 }],
+    [Choice { score: 50, joins: [none, none] }, Choice { score: 10, joins: [none, 10] }],
+  ]
+
+  expect best_way(chart) == Way { picks: [1, 1], total: 30 }
+}
+
+test "rated joins that don't meet at a version make no way through" {
+  chart: Chart = [
+    [Choice { score: 30 }],
+    [Choice { score: 30, joins: [30] }, Choice { score: 30, joins: [none] }],
+    [Choice { score: 30, joins: [none, 30] }],
+  ]
+
+  expect best_way(chart) is none
+}
+
+test "there's no way through a tune with no sections, or with an empty one" {
+  expect best_way([]) is none
+  expect best_way([[Choice { score: 30 }], []]) is none
+  expect best_way([[], [Choice { score: 30 }]]) is none
+}
+
+test "a tune of one section needs no join" {
+  expect best_way([[Choice { score: 20 }, Choice { score: 35 }]]) == Way { picks: [1], total: 35 }
+}
+
+test "a tie goes to the version that's listed first, working back from the end" {
+  chart: Chart = [
+    [Choice { score: 30 }, Choice { score: 30 }, Choice { score: 30 }],
+    [Choice { score: 30, joins: [none, 30, 30] }, Choice { score: 30, joins: [30, 30, 30] }],
+  ]
+
+  expect best_way(chart) == Way { picks: [1, 0], total: 90 }
+}
