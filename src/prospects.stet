@@ -1,0 +1,118 @@
+// What could be better than the best way so far: which untried joins are worth a rehearsal's time,
+// and how close each version comes.
+import ../share/scores
+import ./ways
+import ./ways { Chart, Choice }
+
+// The join into version `to` of `section`, from version `from` of the section before.
+pub data Join { section: Size, from: Size, to: Size }
+
+// One untried join, or the two around a version. If each scores `needs` or more there's a new best
+// way, and with five stars its total is `could_reach`.
+pub data Lead { joins: List<Join>, needs: Int, could_reach: Int }
+
+// For each version, the highest total from the start of the tune up to it, and from it on to the
+// end. Both include its own score, and are none if rated joins don't get that far.
+pub type Prospects { chart: Chart, up_to: List<List<Int?>>, on_from: List<List<Int?>> }
+
+pub fn Prospects.new(chart: Chart) -> Prospects {
+  Prospects { chart, up_to: best_totals(chart), on_from: best_totals(backwards(chart)).reversed() }
+}
+
+fn best_totals(chart: Chart) -> List<List<Int?>> {
+  List.filled_by(chart.size, section => ways.best_endings(chart, section).map(way => way?.total))
+}
+
+// The same tune, from its last section to its first.
+fn backwards(chart: Chart) -> Chart {
+  var turned = Chart()
+  for section, choices in reverse chart {
+    following = chart.get(section + 1) else []
+    turned.push(List.filled_by(choices.size, version => Choice {
+      score: choices[version].score,
+      joins: following.map(next => next.join_from(version)),
+    }))
+  }
+
+  turned
+}
+
+// The total of the best complete way that takes this version, if there is one.
+pub fn Prospects.best_with(self, section: Size, version: Size) -> Int? {
+  both = (try @up_to[section][version]) + (try @on_from[section][version])
+  both - @chart[section][version].score
+}
+
+// ## Joins to try
+
+// Returns the untried joins that could beat a total of `best`, the easiest first.
+pub fn Prospects.leads(self, best: Int) -> List<Lead> {
+  untried = untried_joins(@chart)
+  singles = untried.filter_map(join => @lead([join], best))
+  var found = copy singles
+  for section, choices in @chart {
+    for version in 0..choices.size {
+      ins = untried.filter(join => join.section == section and join.to == version)
+      outs = untried.filter(join => join.section == section + 1 and join.from == version)
+      if singles.any(lead => ins.has(lead.joins[0]) or outs.has(lead.joins[0])) { continue }
+      if @best_pair(ins, outs, best) is some(pair) { found.push(pair) }
+    }
+  }
+
+  found.sorted_by(lead => (lead.needs, lead.joins.size, -lead.could_reach))
+}
+
+// A new or rewritten version has no rated joins, so no join of it could help alone.
+fn Prospects.best_pair(self, ins: [Join], outs: [Join], best: Int) -> Lead? {
+  pairs = ins.flat_map(into => outs.filter_map(out => @lead([into, out], best)))
+  pairs.min_by(lead => -lead.could_reach)
+}
+
+// `joins` follow one another. This is none unless rated joins lead up to them and on from them, and
+// five stars for each would beat `best`.
+fn Prospects.lead(self, joins: [Join], best: Int) -> Lead? {
+  (first, last) = (joins[0], joins[joins.size - 1])
+  known = (try @up_to[first.section - 1][first.from])
+    + joins[1..].sum(join => @chart[join.section - 1][join.from].score)
+    + (try @on_from[last.section][last.to])
+
+  could_reach = known + scores.highest * joins.size
+  if could_reach <= best { return none }
+  Lead { joins, needs: max(scores.lowest, (best + 1 - known).ceil_div(joins.size)), could_reach }
+}
+
+fn untried_joins(chart: Chart) -> List<Join> {
+  var found = List<Join>()
+  for section in 1..chart.size {
+    for from in 0..chart[section - 1].size {
+      for to, choice in chart[section] {
+        if choice.join_from(from) is none { found.push(Join { section, from, to }) }
+      }
+    }
+  }
+
+  found
+}
+
+// ## When there's no way through
+
+// This outweighs any tune's total, so a sequence with fewer untried joins always comes out ahead.
+const untried_penalty = 1_000_000
+
+// Returns the fewest untried joins that would complete the tune, and of those the ones on the
+// highest total. It's empty if the tune is complete already, or has a section with no version.
+pub fn gaps(chart: Chart) -> List<Join> {
+  var bridged = copy chart
+  for section in 1..chart.size {
+    for edit choice in bridged[section] {
+      choice.joins = List.filled_by(chart[section - 1].size, from => {
+        some(choice.join_from(from) else -untried_penalty)
+      })
+    }
+  }
+
+  picks = ways.best_way(bridged)?.picks else return []
+  untried_joins(chart).filter(join => {
+    picks[join.section - 1] == join.from and picks[join.section] == join.to
+  })
+}

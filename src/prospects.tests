@@ -1,0 +1,142 @@
+// ## Worked by hand
+
+import random
+
+test "an untried join is a lead only if five stars would beat the best, and not just tie" {
+  chart: Chart = [
+    [Choice { score: 40 }, Choice { score: 45 }, Choice { score: 30 }],
+    [Choice { score: 40, joins: [40, none, none] }],
+  ]
+
+  only = Lead { joins: [Join { section: 1, from: 1, to: 0 }], needs: 36, could_reach: 135 }
+  expect Prospects(chart).leads(120) == [only]
+}
+
+test "a version with no rated joins leads by its best join in and out together" {
+  chart: Chart = [
+    [Choice { score: 30 }, Choice { score: 40 }],
+    [Choice { score: 30, joins: [30, 30] }, Choice { score: 50, joins: [none, none] }],
+    [Choice { score: 30, joins: [40, none] }],
+  ]
+
+  joins = [Join { section: 1, from: 1, to: 1 }, Join { section: 2, from: 1, to: 0 }]
+  expect Prospects(chart).leads(170) == [Lead { joins, needs: 26, could_reach: 220 }]
+}
+
+test "one gap on a poor way comes before two on a good one" {
+  chart: Chart = [
+    [Choice { score: 50 }, Choice { score: 10 }],
+    [Choice { score: 50, joins: [none, none] }, Choice { score: 10, joins: [none, 10] }],
+    [Choice { score: 50, joins: [none, none] }],
+  ]
+
+  expect gaps(chart) == [Join { section: 2, from: 1, to: 0 }]
+  expect gaps([]).is_empty() and gaps([[Choice { score: 10 }], []]).is_empty()
+}
+
+// ## Against trying every sequence
+
+// Makes a tune of up to four sections, with up to three versions each.
+fn random_chart(seed: u32) -> Chart {
+  var rng = random.new(seed), chart = Chart()
+  for _ in 0..=rng.below(4) {
+    before = chart.last()?.size else 0
+    var choices = List<Choice>()
+    for _ in 0..=rng.below(3) {
+      var choice = Choice { score: random_score(edit rng) else 0 }
+      for _ in 0..before { choice.joins.push(random_score(edit rng)) }
+      choices.push(choice)
+    }
+
+    chart.push(choices)
+  }
+
+  chart
+}
+
+// Half stars make ties likely.
+fn random_score(edit rng: random.Rng) -> Int? {
+  if rng.below(5) < 2 { none } else { 10 + 5 * rng.below(9) }
+}
+
+// `total` leaves out the untried joins.
+data Sequence { picks: List<Size> = [], total: Int = 0, untried: List<Join> = [] }
+
+fn every_sequence(chart: Chart) -> List<Sequence> {
+  var all: List<Sequence> = [Sequence {}]
+  for section, choices in chart {
+    var longer = List<Sequence>()
+    for start in all {
+      for to, choice in choices {
+        var next = copy start
+        if start.picks.last() is some(from) {
+          next.total += choice.joins[from] else 0
+          if choice.joins[from] is none { next.untried.push(Join { section, from, to }) }
+        }
+
+        next.total += choice.score
+        next.picks.push(to)
+        longer.push(next)
+      }
+    }
+
+    all = longer
+  }
+
+  all
+}
+
+fn top_total(all: [Sequence], keep: fn(Sequence) -> Bool) -> Int? {
+  all.filter(keep).map(sequence => sequence.total).max()
+}
+
+test "each version's best total is that of the best playable sequence with it" (seed: u32) {
+  chart = random_chart(seed)
+  (all, prospects) = (every_sequence(chart), Prospects(chart))
+  expect ways.best_way(chart)?.total == top_total(all, it => it.untried.is_empty())
+  for section, choices in chart {
+    for version in 0..choices.size {
+      expected = top_total(all, it => it.untried.is_empty() and it.picks[section] == version)
+      expect prospects.best_with(section, version) == expected
+    }
+  }
+}
+
+test "each lead needs the least score that would win, and no winner is left out" (seed: u32) {
+  chart = random_chart(seed)
+  all = every_sequence(chart)
+  best = top_total(all, it => it.untried.is_empty()) else return
+  leads = Prospects(chart).leads(best)
+  expect leads.map(lead => lead.needs) == leads.map(lead => lead.needs).sorted()
+
+  for lead in leads {
+    known = top_total(all, it => it.untried == lead.joins) else panic("no sequence has those")
+    count = lead.joins.size
+    expect lead.could_reach == known + 50 * count
+    expect 10 <= lead.needs <= 50 and known + lead.needs * count > best
+    expect lead.needs == 10 or known + (lead.needs - 1) * count <= best
+  }
+
+  for sequence in all {
+    if sequence.total + 50 * sequence.untried.size <= best { continue }
+    match sequence.untried[..] {
+      [_] => expect leads.count(lead => lead.joins == sequence.untried) == 1
+      [into, out] if out.section == into.section + 1 =>
+        expect leads.any(lead => lead.joins.any(join => touches(join, into.section, into.to)))
+      else => {}
+    }
+  }
+}
+
+fn touches(join: Join, section: Int, version: Int) -> Bool {
+  (join.section, join.to) == (section, version)
+    or (join.section - 1, join.from) == (section, version)
+}
+
+test "the gaps are those of the best sequence that has the fewest" (seed: u32) {
+  chart = random_chart(seed)
+  (all, found) = (every_sequence(chart), gaps(chart))
+  expect all.map(it => it.untried.size).min() == found.size
+  expect top_total(all, it => it.untried == found)
+    == top_total(all, it => it.untried.size == found.size)
+}
