@@ -36,7 +36,30 @@ pub fn member(user: User) -> Member {
   Member { id: user.id, rank: user.role }
 }
 
+// For an export that reads a row before it changes it, so that the role is tested first.
+pub fn member_who_may(user: User, action: Action) -> Member {
+  permit(user.role, action)
+  member(user)
+}
+
 // The newest come first, each with its id.
 pub fn State.all_tunes(self, _member: Member) -> List<(Text, Tune)> {
   @tunes.all().reversed().to_list()
+}
+
+pub fn State.tune(self, _member: Member, id: Str) -> Tune { @find_tune(id) }
+
+// In the order that they were added, each with its id.
+pub fn State.versions_of(self, _member: Member, section_id: Str) -> List<(Text, Version)> {
+  @versions.all_with_key(it => it.section, section_id).to_list()
+}
+
+pub fn State.version(self, _member: Member, id: Str) -> Version { @find_version(id) }
+
+fn State.find_tune(self, id: Str) -> Tune {
+  @tunes.get(id) else fail calls.not_found("That tune isn't here. It may have been removed.")
+}
+
+fn State.find_version(self, id: Str) -> Version {
+  @versions.get(id) else fail calls.not_found("That version has been removed.")
 }

@@ -4,7 +4,8 @@ import server/two_worlds
 import ./account { joined, signed_in }
 import ./main { play }
 import ./people { invited }
-import ./tunes
+import ./rehearsal { Rehearsal }
+import ./arranging
 
 // This finds each export by itself, and fails if a role can use one that isn't listed for it below.
 // The whole band works on the same tunes, so no route keeps its members apart.
@@ -35,7 +36,7 @@ test "nobody outside the band can tell that it has a tune" with scenarios {
     _ = worlds.secretly(
       owner: arranger,
       outsiders: [joined("rival"), anonymous()],
-      () => arranger.post_call(Server.tunes.add("Savannah Grass")),
+      () => arranger.post_call(Server.arranging.add_tune("Savannah Grass")),
     )
   })
 }
@@ -52,11 +53,11 @@ fn set_up_users(name: Str) -> Customer {
   (arranger, waiting, signed_out) = (signed_in("arranger"), joined(name), joined("old-{name}"))
   expect signed_out.post("/_calls/sign_out", "").status() == 204
   (leader, player) = (invited("leader-{name}", :leader).0, invited("player-{name}", :player).0)
-  _ = arranger.send(Server.tunes.add("{name}'s tune"))
+  _ = Rehearsal(["Intro: Bells, Rumble", "Verse: Plain"], name: "{name}'s tune")
   Customer {
     people: [copy leader, copy player, copy waiting],
     staff: [arranger],
-    staff_only: ["/_calls/people/*", "/_calls/tunes/add"],
+    staff_only: ["/_calls/people/*", "/_calls/arranging/*"],
     refused: [
       (signed_out, "/_calls/account/me /_calls/tunes/*"),
       (waiting, not_for_waiting),

@@ -5,10 +5,12 @@ part rules
 part writing
 
 import calls
+import unicode
 import server/backend { User }
 import server/members
 import server/saved_state { Tx }
 import server/store
+import ../share/limits
 import ./roles
 import ./roles { Role }
 
@@ -20,14 +22,30 @@ pub type UserName = Text
 pub type Name = Text
   where not it.is_blank() and it.char_count() <= 60, "Enter a name of up to 60 characters."
 
-pub data Tune { name: Name }
+pub type Notes = Text where it.char_count() <= 2_000, "Keep the description to 2,000 characters."
+
+pub data Section { id: Text, name: Name }
+
+// The sections are in playing order.
+pub data Tune { name: Name, sections: List<Section> = [] }
+
+// One way to play a section. `notes` describes what's played, and `revision` goes up with each
+// rewrite.
+pub data Version { tune_id: Text, section_id: Text, name: Name, notes: Notes, revision: Int = 1 }
+
+pub data VersionIndexes { section: store.Index<Text> }
+
+pub VersionIndexes is store.Indexes<Text, Version> {
+  fn add_keys(edit self, _id: Text, version: Version) { @section.add(version.section_id) }
+}
 
 // A rival band would love to hear the arrangement, so its tables are private to this module. Other
 // files read them through access.stet.
 pub type State {
   // By user id. Show these to others, and not email addresses.
   pub names: store.Table<Text, UserName> = store.Table(),
-  tunes: store.Table<Text, Tune> = store.Table(),  // by id
+  tunes: store.Table<Text, Tune> = store.Table(),                                        // by id
+  versions: store.Table<Text, Version, store.InMemory, VersionIndexes> = store.Table(),  // by id
 }
 
 pub State is store.Tables
@@ -41,4 +59,8 @@ pub const store_options: saved_state.Options = saved_state.Options {
     names: :confirmed_emails,
     top_role: Role.arranger.rank(),  // so that an arranger who leaves can be removed by another
   },
+}
+
+pub fn Tune.position_of(self, section_id: Str) -> Size? {
+  @sections.find_where(section => section.id == section_id)
 }

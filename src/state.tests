@@ -1,10 +1,22 @@
 // These tests break each rule in rules.stet on purpose. The mutations never do, so nothing else
 // would notice if a rule were weakened or removed.
 
+// A tune whose sections "a", "b" and "c" each have one version, with the same id.
 fn sample() -> State {
+  sections: List<Section> = [
+    Section { id: "a", name: "Intro" },
+    Section { id: "b", name: "Verse" },
+    Section { id: "c", name: "Jam" },
+  ]
+
   var db = State {}
-  db.tunes.insert("tune", Tune { name: "Savannah Grass" })
+  db.tunes.insert("tune", Tune { name: "Savannah Grass", sections })
+  for section in sections { db.versions.insert(section.id, version_of(section.id)) }
   db
+}
+
+fn version_of(section_id: Str) -> Version {
+  Version { tune_id: "tune", section_id, name: "Plain", notes: "As on the record." }
 }
 
 // Returns whether the rules let this person make this edit to the sample.
@@ -24,5 +36,22 @@ test "only an arranger sets someone else's name" (role: Role) {
 test "only an arranger changes the music" (role: Role) {
   is_arranger = role is :arranger
   expect is_allowed("ann", role, db => db.tunes.put("new", Tune { name: "New" })) == is_arranger
-  expect is_allowed("ann", role, db => db.tunes.remove("tune")) == is_arranger
+  expect is_allowed("ann", role, db => db.versions.put("new", version_of("a"))) == is_arranger
+  expect is_allowed("ann", role, db => db.versions.remove("c")) == is_arranger
+}
+
+fn arranger_may(make_edit: fn(edit State)) -> Bool { is_allowed("len", :arranger, make_edit) }
+
+test "what a version plays only changes by a rewrite" {
+  faster = Version { ..version_of("c"), notes: "Faster." }
+  expect arranger_may(db => db.versions.put("c", Version { ..version_of("c"), name: "Simple" }))
+  expect arranger_may(db => db.versions.put("c", Version { ..faster, revision: 2 }))
+  expect not arranger_may(db => db.versions.put("c", Version { ..faster, revision: each(0, 1) }))
+  expect not arranger_may(db => db.versions.put("c", version_of("a")))
+}
+
+test "every version is in a section" {
+  expect not arranger_may(db => db.versions.put("new", version_of("nowhere")))
+  expect not arranger_may(db => db.tunes.remove("tune"))
+  expect not arranger_may(db => db.tunes.put("tune", Tune { name: "No sections" }))
 }

@@ -1,5 +1,5 @@
 // The band's tunes, as the page shows them.
-import server/backend { Tx, User }
+import server/backend { User }
 import ./state { State }
 
 pub type Name = state.Name
@@ -11,5 +11,3 @@ export query list(user: User, db: State) -> List<ListedTune> {
   if not state.may(user.role, :listen) { return [] }
   db.all_tunes(state.member(user)).map(((id, tune)) => ListedTune { id, name: tune.name })
 }
-
-export mutation add(edit db: State, edit tx: Tx, name: Name) -> Text { db.add_tune(edit tx, name) }

@@ -4,6 +4,7 @@ import ./account { join_by_form, signed_in }
 import ./main { play }
 import ./people { invited }
 import ./roles { Role }
+import ./arranging
 
 test "the arranger adds tunes, and the newest is listed first" with scenarios, test_tabs {
   play(() => {
@@ -21,7 +22,7 @@ test "the arranger adds tunes, and the newest is listed first" with scenarios, t
 test "a newcomer sees no tune until the arranger lets them in" with scenarios, test_tabs {
   play(() => {
     arranger = signed_in("arranger")
-    _ = arranger.send(Server.tunes.add("Savannah Grass"))
+    _ = arranger.send(Server.arranging.add_tune("Savannah Grass"))
     tab = open_tab("/")
     join_by_form(tab, "ann")
     expect tab.is_visible("Nearly in, ann") and not tab.received_text().contains("Savannah")
@@ -35,7 +36,7 @@ test "a newcomer sees no tune until the arranger lets them in" with scenarios, t
 test "nobody but an arranger adds a tune" with scenarios {
   play(() => {
     (ann, _) = invited("ann", each(Role.waiting, Role.player, Role.leader))
-    expect ann.send(Server.tunes.add("Mine")) fails e and e.kind is :forbidden
-    expect anonymous().send(Server.tunes.add("Mine")) fails e and e.kind is :signed_out
+    expect ann.send(Server.arranging.add_tune("Mine")) fails e and e.kind is :forbidden
+    expect anonymous().send(Server.arranging.add_tune("Mine")) fails e and e.kind is :signed_out
   })
 }

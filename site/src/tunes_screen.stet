@@ -1,6 +1,7 @@
 // The first screen, which lists the band's tunes.
 import icons { Icon }
 import ../../src/account
+import ../../src/arranging
 import ../../src/tunes
 import ./layout { Shell }
 
@@ -31,7 +32,7 @@ view NewTuneForm() {
   <form
     class="row"
     on.submit={
-      _ = await Server.tunes.add(form)
+      _ = await Server.arranging.add_tune(form)
       form.reset()
     }
   >

@@ -1,0 +1,109 @@
+import server/scenarios
+import ./main { play }
+import ./people { invited }
+import ./rehearsal { Rehearsal }
+import ./roles { Role }
+
+with scenarios
+
+test "a section moves to just before another, or to the end" {
+  play(() => {
+    band = Rehearsal(["Intro: Bells", "Verse: Plain, Runs", "Jam: Iron"])
+    band.move("Jam", "Verse")
+    expect band.plan() == ["Intro: Bells", "Jam: Iron", "Verse: Plain, Runs"]
+    band.move("Intro", none)
+    band.move("Verse", "Verse")
+    expect band.plan() == ["Jam: Iron", "Verse: Plain, Runs", "Intro: Bells"]
+  })
+}
+
+test "two sections can't share a name, and nor can two versions of one section" {
+  play(() => {
+    band = Rehearsal(["Intro: Plain, Bells", "Verse: Plain"])
+    (arranger, tune, intro) = (band.arranger, band.tune_id, band.section("Intro").id)
+    expect arranger.send(Server.arranging.add_section(tune, " INTRO")) fails e
+      and e.message == "This tune already has a section with that name."
+    expect arranger.send(
+      Server.arranging.rename_section(tune, intro, Edit.of("Intro", "verse"))
+    ) fails e and e.kind is :invalid
+    expect arranger.send(Server.arranging.add_version(tune, intro, "bells", "")) fails e
+      and e.message == "This section already has a version with that name."
+
+    bells = band.version("Bells").id
+    expect arranger.send(Server.arranging.rename_version(bells, Edit.of("Bells", "Plain"))) fails e
+      and e.kind is :invalid
+    _ = arranger.send(Server.arranging.rename_version(bells, Edit.of("Bells", "BELLS")))
+    expect band.plan() == ["Intro: Plain, BELLS", "Verse: Plain"]
+  })
+}
+
+test "a tune takes 30 sections, and a section 6 versions" {
+  play(() => {
+    band = Rehearsal(["1: a, b, c, d, e, f"])
+    (arranger, tune) = (band.arranger, band.tune_id)
+    expect arranger.send(Server.arranging.add_version(tune, band.section("1").id, "g", "")) fails e
+      and e.message == "A section can have up to 6 versions."
+    for number in 2..=30 {
+      _ = arranger.send(Server.arranging.add_section(tune, "{number}"))
+    }
+
+    expect arranger.send(Server.arranging.add_section(tune, "31")) fails e
+      and e.message == "A tune can have up to 30 sections."
+  })
+}
+
+test "a version can't be added to a section of another tune, or to one that has gone" {
+  play(() => {
+    (band, other) = (Rehearsal(["Intro: Bells"]), Rehearsal(["Verse: Plain"]))
+    intro = band.section("Intro")
+    expect band.arranger.send(
+      Server.arranging.add_version(other.tune_id, intro.id, "New", "")
+    ) fails e and e.kind is :not_found
+    band.arranger.send(Server.arranging.remove_section(band.tune_id, Seen.of(intro)))
+    expect band.arranger.send(
+      Server.arranging.add_version(band.tune_id, intro.id, "New", "")
+    ) fails e and e.message == "That section has been removed."
+  })
+}
+
+test "nothing is rewritten or removed from a screen that's out of date" {
+  play(() => {
+    band = Rehearsal(["Intro: Bells"])
+    (tune, intro, bells) = (band.outline(), band.section("Intro"), band.version("Bells"))
+    band.rewrite("Bells")
+    for call in [
+      Server.arranging.rewrite_version(Seen.of(bells), "Mine."),
+      Server.arranging.remove_version(Seen.of(bells)),
+      Server.arranging.remove_section(tune.id, Seen.of(intro)),
+      Server.arranging.remove_tune(Seen.of(tune)),
+    ] {
+      expect band.arranger.send(call) fails e and e.code == "changed_elsewhere"
+    }
+
+    expect band.version("Bells") == Version { ..bells, notes: "Rewritten.", revision: 2 }
+  })
+}
+
+test "nobody but an arranger changes a tune" {
+  play(() => {
+    band = Rehearsal(["Intro: Bells", "Verse: Plain"])
+    (ann, _) = invited("ann", each(Role.waiting, Role.player, Role.leader))
+    (tune, intro, bells) = (band.outline(), band.section("Intro"), band.version("Bells"))
+    for reply in [
+      ann.post_call(Server.arranging.rename_tune(tune.id, Edit.of(tune.name, "Mine"))),
+      ann.post_call(Server.arranging.remove_tune(Seen.of(tune))),
+      ann.post_call(Server.arranging.add_section(tune.id, "Mine")),
+      ann.post_call(Server.arranging.rename_section(tune.id, intro.id, Edit.of("Intro", "Mine"))),
+      ann.post_call(Server.arranging.move_section(tune.id, intro.id, none)),
+      ann.post_call(Server.arranging.remove_section(tune.id, Seen.of(intro))),
+      ann.post_call(Server.arranging.add_version(tune.id, intro.id, "Mine", "")),
+      ann.post_call(Server.arranging.rename_version(bells.id, Edit.of("Bells", "Mine"))),
+      ann.post_call(Server.arranging.rewrite_version(Seen.of(bells), "Mine.")),
+      ann.post_call(Server.arranging.remove_version(Seen.of(bells))),
+    ] {
+      expect reply.status() == 403
+    }
+
+    expect band.outline() == tune
+  })
+}

@@ -1,0 +1,48 @@
+// What the scenes share: an arranger with a tune, whose parts can be found by their names.
+import calls { Seen }
+import server/scenarios { TestClient }
+import ./account { signed_in }
+import ./arranging
+import ./outlines { Name, Outline, Section, Version }
+
+pub data Rehearsal { arranger: TestClient, tune_id: Text }
+
+// Each line of `plan` is a section, as in "Intro: Bells, Rumble".
+pub fn Rehearsal.new(plan: [Str], name: Name = "Savannah Grass") -> Rehearsal {
+  arranger = signed_in("arranger")
+  tune_id = arranger.send(Server.arranging.add_tune(name))
+  for line in plan {
+    (section, versions) = line.cut(':')
+    section_id = arranger.send(Server.arranging.add_section(tune_id, Text(section)))
+    for version in (versions else continue).split(',') {
+      _ = arranger.send(Server.arranging.add_version(tune_id, section_id, Text(version.trim()), ""))
+    }
+  }
+
+  Rehearsal { arranger, tune_id }
+}
+
+pub fn Rehearsal.outline(self) -> Outline { @arranger.send(Server.arranging.outline(@tune_id)) }
+
+// The tune as it is now, in the form that `new` takes.
+pub fn Rehearsal.plan(self) -> List<Text> {
+  @outline().sections.map(it => "{it.name}: {it.versions.map(version => version.name).join(", ")}")
+}
+
+pub fn Rehearsal.section(self, name: Str) -> Section {
+  @outline().sections.first_where(it => it.name == name) else panic("no such section")
+}
+
+pub fn Rehearsal.version(self, name: Str) -> Version {
+  versions = @outline().sections.flat_map(section => section.versions)
+  versions.first_where(it => it.name == name) else panic("no such version")
+}
+
+pub fn Rehearsal.rewrite(self, name: Str) {
+  @arranger.send(Server.arranging.rewrite_version(Seen.of(@version(name)), "Rewritten."))
+}
+
+pub fn Rehearsal.move(self, name: Str, before: Str?) {
+  before_id = before.map(other => @section(other).id)
+  @arranger.send(Server.arranging.move_section(@tune_id, @section(name).id, before_id))
+}
