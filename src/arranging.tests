@@ -1,4 +1,5 @@
-import server/scenarios
+import test_tabs { css }
+import server/scenarios { wait }
 import ./main { play }
 import ./people { invited }
 import ./rehearsal { Rehearsal }
@@ -105,5 +106,82 @@ test "nobody but an arranger changes a tune" {
     }
 
     expect band.outline() == tune
+  })
+}
+
+// ## Through the page
+
+test "the arranger writes a tune, and is told of a mistake" with test_tabs {
+  play(() => {
+    band = Rehearsal([])
+    tab = band.open(band.arranger, "/arrange")
+    for name in ["Intro", "Verse", "verse"] {
+      tab.type("New section", name)
+      tab.click("Add section")
+    }
+
+    expect tab.is_visible("This tune already has a section with that name.")
+    tab.click("Add a version of Verse")
+    tab.type("Name", "Runs")
+    tab.type("What's played", "Tenors run up in sixths.")
+    tab.click("Add version")
+    expect band.plan() == ["Intro: ", "Verse: Runs"] and tab.is_visible("Tenors run up in sixths.")
+
+    tab.click("Rewrite Runs")
+    expect tab.value("What's played now") == "Tenors run up in sixths."
+    tab.type("What's played now", "Tenors run down.")
+    tab.click("Rewrite and clear ratings")
+    expect tab.texts(css("h3")) == ["Runs Take 2"] and tab.is_visible("Tenors run down.")
+  })
+}
+
+test "the arranger renames and removes a version, a section and a tune" with test_tabs {
+  play(() => {
+    band = Rehearsal(["Intro: Bells, Rumble", "Verse: Plain"])
+    tab = band.open(band.arranger, "/arrange")
+    for name in ["Bells", "Verse", "Savannah Grass"] {
+      tab.click("More for {name}")
+      tab.click("Rename")
+      tab.type("Name", "New {name}")
+      tab.click("Save")
+    }
+
+    expect band.plan() == ["Intro: New Bells, Rumble", "New Verse: Plain"]
+    for name in ["Rumble", "New Verse"] {
+      tab.click("More for {name}")
+      tab.click("Remove")
+      tab.click("Remove")
+    }
+
+    expect band.plan() == ["Intro: New Bells"]
+    tab.click("More for New Savannah Grass")
+    tab.click("Remove")
+    tab.click("Remove")
+    expect tab.address() == "/" and tab.is_visible("There are no tunes yet.")
+  })
+}
+
+test "a section that's moved stays put while that's being saved" with test_tabs {
+  play(() => {
+    band = Rehearsal(["Intro: Bells", "Verse: Plain", "Jam: Iron"])
+    tab = band.open(band.arranger, "/arrange")
+    tab.set_network(:late_request(2s))
+    tab.focus(css(".running-order li:first-child button"))
+    for key in ["space", "down", "space"] { tab.press(key) }
+    expect tab.texts(css(".running-order li")) == ["Verse", "Intro", "Jam"]
+    wait(10s)
+    expect tab.texts(css(".section-card h2")) == ["Verse", "Intro", "Jam"]
+  })
+}
+
+test "a version is rewritten once, whatever the network does" with test_tabs {
+  play(() => {
+    band = Rehearsal(["Intro: Bells"])
+    tab = band.open(band.arranger, "/arrange")
+    tab.click("Rewrite Bells")
+    tab.set_network(each(:lost_request(1), :lost_reply(1), :repeat(5s)))
+    tab.click("Rewrite and clear ratings")
+    wait(45s)
+    expect band.version("Bells").revision == 2 and not tab.is_visible("Cancel")
   })
 }

@@ -1,5 +1,6 @@
 // What the scenes share: an arranger with a tune, whose parts can be found by their names.
 import calls { Seen }
+import test_tabs { BrowserTab }
 import server/scenarios { TestClient }
 import ./account { signed_in }
 import ./arranging
@@ -45,4 +46,9 @@ pub fn Rehearsal.rewrite(self, name: Str) {
 pub fn Rehearsal.move(self, name: Str, before: Str?) {
   before_id = before.map(other => @section(other).id)
   @arranger.send(Server.arranging.move_section(@tune_id, @section(name).id, before_id))
+}
+
+// Opens one of the tune's screens, such as "/arrange".
+pub fn Rehearsal.open(self, person: TestClient, screen: Str = "") -> BrowserTab {
+  person.open_tab("/tunes/{@tune_id}{screen}")
 }

@@ -13,6 +13,8 @@ test "the arranger adds tunes, and the newest is listed first" with scenarios, t
     for name in ["Savannah Grass", "Pan in A Minor"] {
       tab.type("New tune", name)
       tab.click("Add tune")
+      expect tab.texts(css("h1")) == [name]
+      tab.click("Tunes")
     }
 
     expect tab.texts(css(".tunes h2")) == ["Pan in A Minor", "Savannah Grass"]

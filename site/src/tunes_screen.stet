@@ -1,5 +1,6 @@
 // The first screen, which lists the band's tunes.
 import icons { Icon }
+import router
 import ../../src/account
 import ../../src/arranging
 import ../../src/tunes
@@ -23,7 +24,9 @@ view TunesScreen() at "/" in Shell {
     <p class="empty">"There are no tunes yet."</p>
   }
   <ul class="tunes">
-    for tune in @all { <li class="card"><h2>{tune.name}</h2></li> }
+    for tune in @all {
+      <li class="card"><h2><a href="/tunes/{tune.id}/arrange">{tune.name}</a></h2></li>
+    }
   </ul>
   if @me.may_arrange { <NewTuneForm/> }
 }
@@ -32,8 +35,8 @@ view NewTuneForm() {
   <form
     class="row"
     on.submit={
-      _ = await Server.arranging.add_tune(form)
-      form.reset()
+      id = await Server.arranging.add_tune(form)
+      router.push("/tunes/{id}/arrange")
     }
   >
     <div><input name="name" aria-label="New tune" placeholder="Name of the tune" required/></div>

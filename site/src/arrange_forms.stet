@@ -1,0 +1,98 @@
+// The arranger's forms.
+import calls
+import editing { Draft }
+import widgets/dialog { AlertDialog }
+import ../../src/arranging
+import ../../src/outlines { Name, Section, Version }
+import ./layout { Field }
+
+pub view NewSectionForm(tune_id: Text) {
+  <form
+    class="row"
+    on.submit={
+      _ = await Server.arranging.add_section(tune_id, form)
+      form.reset()
+    }
+  >
+    <div><input name="name" aria-label="New section" placeholder="New section" required/></div>
+    <button class="primary" aria-label="Add section">"Add"</button>
+  </form>
+}
+
+pub view NewVersionDialog(tune_id: Text, section: Section, on.close) {
+  <AlertDialog aria-label="New version" on.close={on.close()}>
+    <h2>"A new version of {section.name}"</h2>
+    <form
+      on.submit={
+        _ = await Server.arranging.add_version(tune_id, section.id, form)
+        on.close()
+      }
+    >
+      <Field label="Name" name="name" required autocomplete="off" autofocus/>
+      <label>
+        "What's played"
+        <textarea name="notes" placeholder="Who has the melody, the key, how it ends…"></textarea>
+      </label>
+      <footer>
+        <button type="button" on.click={on.close()}>"Cancel"</button>
+        <button class="primary">"Add version"</button>
+      </footer>
+    </form>
+  </AlertDialog>
+}
+
+pub view RewriteDialog(version: Version, on.close) {
+  live decision = calls.deciding_on(version)
+
+  <AlertDialog aria-label="Rewrite" on.close={on.close()}>
+    <h2>"Rewrite {version.name}"</h2>
+    <form
+      on.submit={
+        await Server.arranging.rewrite_version(@decision.seen, form)
+        on.close()
+      }
+    >
+      <label>
+        "What's played now"
+        <textarea name="notes" value={version.notes} autofocus></textarea>
+      </label>
+      <p class="alert warning">
+        "This clears its ratings, and those of the joins into it and out of it. The leaders will have to hear it again."
+      </p>
+      <footer>
+        <button type="button" on.click={on.close()}>"Cancel"</button>
+        <button class="primary">"Rewrite and clear ratings"</button>
+      </footer>
+    </form>
+  </AlertDialog>
+}
+
+pub type Part = tune | section(tune_id: Text) | version
+
+pub view RenameDialog(part: Part, id: Text, name: Name, on.close) {
+  var draft = Draft.of(name)
+
+  <AlertDialog aria-label="Rename" on.close={on.close()}>
+    <h2>"Rename {name}"</h2>
+    <form
+      edits={edit @draft}
+      key={id}
+      on.submit={
+        match part {
+          :tune => await Server.arranging.rename_tune(id, form)
+          :section(tune_id) => await Server.arranging.rename_section(tune_id, id, form)
+          :version => await Server.arranging.rename_version(id, form)
+        }
+
+        on.close()
+      }
+    >
+      <Field label="Name" value={edit @draft} required autocomplete="off" autofocus/>
+      <p class="muted">"Renaming keeps the ratings."</p>
+      <footer>
+        <button type="button" on.click={on.close()}>"Cancel"</button>
+        <button class="primary">"Save"</button>
+      </footer>
+    </form>
+  </AlertDialog>
+}

@@ -1,0 +1,20 @@
+// The top of each of a tune's screens, with links to the others.
+import ../../src/account { Me }
+
+pub type TuneScreen = arrange
+
+// `children` are the screen's own buttons.
+pub view TuneHeader(id: Str, name: Str, me: Me, current: TuneScreen, children: view()) {
+  <title>"{name} · The Best Way Through"</title>
+  <header class="tune-header">
+    <h1>{name}</h1>
+    children()
+  </header>
+  <nav class="tune-links" aria-label="This tune">
+    if me.may_arrange {
+      <a href="/tunes/{id}/arrange" aria-current={if current is :arrange { "page" }}>
+        "Arrange"
+      </a>
+    }
+  </nav>
+}
