@@ -56,6 +56,24 @@ pub fn State.versions_of(self, _member: Member, section_id: Str) -> List<(Text, 
 
 pub fn State.version(self, _member: Member, id: Str) -> Version { @find_version(id) }
 
+// Every leader's stars for a version or a join. These make its score, so any member may have them.
+pub fn State.stars_for(self, _member: Member, subject: Subject) -> List<Stars> {
+  @ratings_of(subject).map(((_, rating)) => rating.stars)
+}
+
+// The ratings that this member may read in full, each with its leader's id.
+pub fn State.readable_ratings(self, member: Member, subject: Subject) -> List<(Text, Rating)> {
+  claim every found in result { found.0 == member.id or member.rank == Role.arranger.rank() }
+
+  may_read_all = may(member.rank, :arrange)
+  @ratings_of(subject).filter(((leader_id, _)) => may_read_all or leader_id == member.id)
+}
+
+fn State.ratings_of(self, subject: Subject) -> List<(Text, Rating)> {
+  rows = @ratings.all().under((subject.first.id, subject.last.id))
+  rows.map(row => (row.key().2, row.value()))
+}
+
 fn State.find_tune(self, id: Str) -> Tune {
   @tunes.get(id) else fail calls.not_found("That tune isn't here. It may have been removed.")
 }

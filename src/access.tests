@@ -1,3 +1,4 @@
+import calls { Edit }
 import server/access_test { Customer }
 import server/scenarios { anonymous }
 import server/two_worlds
@@ -6,6 +7,7 @@ import ./main { play }
 import ./people { invited }
 import ./rehearsal { Rehearsal }
 import ./arranging
+import ./ratings
 
 // This finds each export by itself, and fails if a role can use one that isn't listed for it below.
 // The whole band works on the same tunes, so no route keeps its members apart.
@@ -47,13 +49,15 @@ const not_for_waiting = """
   /_calls/tunes/list
   """
 const not_for_players = not_for_waiting
-const not_for_leaders = not_for_players
+const not_for_leaders = not_for_players + " /_calls/ratings/*"
 
 fn set_up_users(name: Str) -> Customer {
   (arranger, waiting, signed_out) = (signed_in("arranger"), joined(name), joined("old-{name}"))
   expect signed_out.post("/_calls/sign_out", "").status() == 204
   (leader, player) = (invited("leader-{name}", :leader).0, invited("player-{name}", :player).0)
-  _ = Rehearsal(["Intro: Bells, Rumble", "Verse: Plain"], name: "{name}'s tune")
+  band = Rehearsal(["Intro: Bells, Rumble", "Verse: Plain"], name: "{name}'s tune")
+  band.rate(leader, ["Bells: 4", "Bells → Plain: 3"])
+  _ = leader.send(Server.ratings.remark(band.subject("Bells"), Edit.of("", "{name}'s remark")))
   Customer {
     people: [copy leader, copy player, copy waiting],
     staff: [arranger],

@@ -2,9 +2,11 @@
 import calls { Seen }
 import test_tabs { BrowserTab }
 import server/scenarios { TestClient }
+import ../share/scores { Stars }
 import ./account { signed_in }
 import ./arranging
 import ./outlines { Name, Outline, Section, Version }
+import ./ratings { Heard, Subject }
 
 pub data Rehearsal { arranger: TestClient, tune_id: Text }
 
@@ -51,4 +53,23 @@ pub fn Rehearsal.move(self, name: Str, before: Str?) {
 // Opens one of the tune's screens, such as "/arrange".
 pub fn Rehearsal.open(self, person: TestClient, screen: Str = "") -> BrowserTab {
   person.open_tab("/tunes/{@tune_id}{screen}")
+}
+
+// A version, as in "Bells", or a join, as in "Bells → Plain".
+pub fn Rehearsal.subject(self, title: Str) -> Subject {
+  (first, last) = title.cut_text(" → ")
+  Subject { first: @heard(first), last: @heard(last else first) }
+}
+
+fn Rehearsal.heard(self, name: Str) -> Heard {
+  version = @version(name)
+  Heard { id: version.id, revision: version.revision }
+}
+
+// Each rating is written as in "Bells → Plain: 4".
+pub fn Rehearsal.rate(self, leader: TestClient, ratings: [Str]) {
+  for rating in ratings {
+    (title, stars) = rating.cut(':')
+    leader.send(Server.ratings.rate(@subject(title), Stars(stars?.trim().to_int() else 0)))
+  }
 }

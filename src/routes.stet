@@ -5,6 +5,7 @@ import ./account
 import ./account_mail
 import ./arranging
 import ./people
+import ./ratings
 import ./reset
 import ./state { database }
 import ./tunes
@@ -21,6 +22,7 @@ pub fn add(edit router: backend.Router) {
   account.add_routes(edit router)
   arranging.add_routes(edit router)
   people.add_routes(edit router)
+  ratings.add_routes(edit router)
   reset.add_routes(edit router)
   tunes.add_routes(edit router)
   backend.add_sign_out(edit router, database)

@@ -1,6 +1,8 @@
 // What the server saves. Rows are held in memory, and each change is synced to a log on disk before
 // the reply is sent.
 part access
+part clearing
+part judging
 part rules
 part writing
 
@@ -11,6 +13,7 @@ import server/members
 import server/saved_state { Tx }
 import server/store
 import ../share/limits
+import ../share/scores { Stars }
 import ./roles
 import ./roles { Role }
 
@@ -39,6 +42,24 @@ pub VersionIndexes is store.Indexes<Text, Version> {
   fn add_keys(edit self, _id: Text, version: Version) { @section.add(version.section_id) }
 }
 
+pub type Remark = Text where it.char_count() <= 300, "Keep the remark to 300 characters."
+
+pub data Rating { stars: Stars, remark: Remark = "" }
+
+// The ids of the first version that was played, of the last, and of the leader. For a rating of one
+// version the first two are the same. Since this is the key, a leader can't have two ratings.
+pub type RatingKey = (Text, Text, Text)
+
+// Finds a version's own ratings, and those of the joins into it and out of it.
+pub data RatingIndexes { version: store.Index<Text> }
+
+pub RatingIndexes is store.Indexes<RatingKey, Rating> {
+  fn add_keys(edit self, key: RatingKey, _rating: Rating) {
+    @version.add(key.0)
+    if key.1 != key.0 { @version.add(key.1) }
+  }
+}
+
 // A rival band would love to hear the arrangement, so its tables are private to this module. Other
 // files read them through access.stet.
 pub type State {
@@ -46,6 +67,7 @@ pub type State {
   pub names: store.Table<Text, UserName> = store.Table(),
   tunes: store.Table<Text, Tune> = store.Table(),                                        // by id
   versions: store.Table<Text, Version, store.InMemory, VersionIndexes> = store.Table(),  // by id
+  ratings: store.Table<RatingKey, Rating, store.InMemory, RatingIndexes> = store.Table(),
 }
 
 pub State is store.Tables

@@ -1,7 +1,8 @@
 // These tests break each rule in rules.stet on purpose. The mutations never do, so nothing else
 // would notice if a rule were weakened or removed.
 
-// A tune whose sections "a", "b" and "c" each have one version, with the same id.
+// A tune whose sections "a", "b" and "c" each have one version, with the same id. Ann has rated
+// "a", and the join from it to "b".
 fn sample() -> State {
   sections: List<Section> = [
     Section { id: "a", name: "Intro" },
@@ -12,6 +13,7 @@ fn sample() -> State {
   var db = State {}
   db.tunes.insert("tune", Tune { name: "Savannah Grass", sections })
   for section in sections { db.versions.insert(section.id, version_of(section.id)) }
+  for last in ["a", "b"] { db.ratings.insert(("a", last, "ann"), Rating { stars: 4 }) }
   db
 }
 
@@ -54,4 +56,40 @@ test "every version is in a section" {
   expect not arranger_may(db => db.versions.put("new", version_of("nowhere")))
   expect not arranger_may(db => db.tunes.remove("tune"))
   expect not arranger_may(db => db.tunes.put("tune", Tune { name: "No sections" }))
+}
+
+fn rate_as(edit db: State, first: Str, last: Str, leader_id: Str) {
+  db.ratings.put((first, last, leader_id), Rating { stars: 1 })
+}
+
+test "only a leader rates, in their own name" (role: Role) {
+  expect is_allowed("bo", role, db => rate_as(edit db, "a", "a", "bo")) == (role is :leader)
+  expect not is_allowed("bo", role, db => rate_as(edit db, "a", "a", each("ann", "cy")))
+}
+
+test "a join is rated from one section to the next" {
+  expect is_allowed("bo", :leader, db => rate_as(edit db, "b", "c", "bo"))
+  (first, last) = each(("a", "c"), ("b", "a"), ("c", "gone"))
+  expect not is_allowed("bo", :leader, db => rate_as(edit db, first, last, "bo"))
+}
+
+test "every rating is of versions that exist" {
+  expect not is_allowed("bo", :leader, db => rate_as(edit db, "gone", "gone", "bo"))
+}
+
+test "a rewrite clears a version's ratings and joins" (clears_own: Bool, clears_join: Bool) {
+  (id, is_removed) = (each("a", "b"), each(false, true))
+  is_saved = arranger_may(db => {
+    db.versions.put(id, Version { ..version_of(id), revision: 2 })
+    if is_removed { db.versions.remove(id) }
+    if clears_own { db.ratings.remove(("a", "a", "ann")) }
+    if clears_join { db.ratings.remove(("a", "b", "ann")) }
+  })
+
+  expect is_saved == (clears_join and clears_own == (id == "a"))
+}
+
+test "only its leader or a rewrite takes a rating away" (role: Role) {
+  expect is_allowed("ann", :leader, db => db.ratings.remove(("a", "b", "ann")))
+  expect not is_allowed("bo", role, db => db.ratings.remove(("a", "b", "ann")))
 }

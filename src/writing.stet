@@ -18,7 +18,7 @@ pub fn State.rename_tune(edit self, tx: Tx, id: Str, name: Name) {
 
 pub fn State.remove_tune(edit self, tx: Tx, id: Str) {
   permit(tx.role, :arrange)
-  for section in @find_tune(id).sections { @drop_versions(section.id) }
+  @drop_versions(@find_tune(id).sections.flat_map(section => @versions_in(section.id)))
   @tunes.remove(id)
 }
 
@@ -62,7 +62,7 @@ pub fn State.remove_section(edit self, tx: Tx, tune_id: Str, id: Str) {
   permit(tx.role, :arrange)
   var tune = @find_tune(tune_id)
   _ = tune.sections.remove(tune.find_section(id))
-  @drop_versions(id)
+  @drop_versions(@versions_in(id))
   @tunes.put(tune_id, tune)
 }
 
@@ -108,19 +108,18 @@ pub fn State.rename_version(edit self, tx: Tx, id: Str, name: Name) {
 pub fn State.rewrite_version(edit self, tx: Tx, id: Str, notes: Notes) {
   permit(tx.role, :arrange)
   version = @find_version(id)
+  @clear_ratings(id)
   @versions.put(id, Version { ..version, notes, revision: version.revision + 1 })
 }
 
 pub fn State.remove_version(edit self, tx: Tx, id: Str) {
   permit(tx.role, :arrange)
-  @drop_version(id)
+  @drop_versions([Text(id)])
 }
 
-fn State.drop_versions(edit self, section_id: Str) {
-  for id in @versions.all_with_key(it => it.section, section_id).keys() { @drop_version(id) }
+fn State.versions_in(self, section_id: Str) -> List<Text> {
+  @versions.all_with_key(it => it.section, section_id).keys()
 }
-
-fn State.drop_version(edit self, id: Str) { @versions.remove(id) }
 
 fn State.check_version_name(self, section_id: Str, id: Str, name: Name) {
   others = @versions.all_with_key(it => it.section, section_id).to_list()

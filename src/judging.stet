@@ -1,0 +1,58 @@
+// A section leader's changes to their own ratings.
+part of state
+
+// A version as the leader's screen showed it. The screen may be from before a rewrite.
+pub data Heard { id: Text, revision: Int }
+
+// What's rated: a join from `first` into `last`, or one version if they're the same.
+pub data Subject { first: Heard, last: Heard }
+
+// Gives the caller's rating, or replaces it, or withdraws it if `stars` is none.
+pub fn State.rate(edit self, tx: Tx, subject: Subject, stars: Stars?) {
+  spec key = (subject.first.id, subject.last.id, tx.user_id)
+  claim if succeeds { @ratings.row(key)?.stars == stars }
+  claim @ratings.differs_only_at(old @ratings, key)
+
+  // Stars for the old music never count for the new.
+  claim if succeeds {
+    @versions.row(subject.first.id)?.revision == subject.first.revision
+      and @versions.row(subject.last.id)?.revision == subject.last.revision
+  }
+
+  own = @own_key(tx, subject)
+  if stars is some(given) {
+    @ratings.put(own, Rating { stars: given, remark: @ratings.get(own)?.remark else "" })
+  } else {
+    @ratings.remove(own)
+  }
+}
+
+pub fn State.set_remark(edit self, tx: Tx, subject: Subject, change: calls.Edit<Remark>) -> Remark {
+  own = @own_key(tx, subject)
+  rating = @ratings.get(own) else fail calls.invalid("Give it some stars first.")
+  remark = change.over(rating.remark)
+  @ratings.put(own, Rating { ..rating, remark })
+  remark
+}
+
+// Returns where the caller's rating is kept, if they may rate this now.
+fn State.own_key(self, tx: Tx, subject: Subject) -> RatingKey {
+  permit(tx.role, :rate)
+  Subject { first, last } = subject
+  @check_is_current(first)
+  @check_is_current(last)
+  if first.id != last.id and not @leads_into(first.id, last.id) {
+    fail calls.invalid("Those two aren't played one after the other, so there's no join to rate.")
+  }
+
+  (first.id, last.id, tx.user_id)
+}
+
+fn State.check_is_current(self, heard: Heard) {
+  version = @find_version(heard.id)
+  if version.revision != heard.revision {
+    fail calls.invalid(
+      "{version.name} has been rewritten. Rate it when you've played the new take."
+    )
+  }
+}

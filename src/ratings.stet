@@ -1,0 +1,23 @@
+// What a section leader does at rehearsal. judging.stet tests each call and makes the change.
+import calls { Edit }
+import server/backend { Tx }
+import ../share/scores { Stars }
+import ./state { State }
+
+pub type Heard = state.Heard
+pub type Subject = state.Subject
+pub type Remark = state.Remark
+
+// None withdraws the caller's rating.
+export mutation rate(edit db: State, edit tx: Tx, subject: Subject, stars: Stars?) {
+  db.rate(tx, subject, stars)
+}
+
+export mutation remark(
+  edit db: State,
+  edit tx: Tx,
+  subject: Subject,
+  change: Edit<Remark>,
+) -> Remark {
+  db.set_remark(tx, subject, change)
+}
