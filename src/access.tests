@@ -31,15 +31,35 @@ test "only an arranger can tell what a member's email address is" with scenarios
   })
 }
 
-test "nobody outside the band can tell that it has a tune" with scenarios {
+test "nobody outside the band can tell how a tune is rated, or that there is one" with scenarios {
   set_time_limit(5m)
   two_worlds.run(play, worlds => {
-    arranger = signed_in("arranger")
-    _ = worlds.secretly(
-      owner: arranger,
-      outsiders: [joined("rival"), anonymous()],
-      () => arranger.post_call(Server.arranging.add_tune("Savannah Grass")),
+    (band, (ann, _), rival) =
+      (Rehearsal(["Intro: Bells"]), invited("ann", :leader), joined("rival"))
+    rating = Server.ratings.rate(band.subject("Bells"), 5)
+    _ = worlds.secretly(owner: band.arranger, outsiders: [rival, anonymous()], () => {
+      ann.send(rating)
+      band.arranger.post_call(Server.arranging.add_tune("Pan in A Minor"))
+    })
+
+    expect rival.send(rating) fails e and e.kind is :forbidden
+  })
+}
+
+test "no player or other leader can tell what a remark says" with scenarios {
+  set_time_limit(5m)
+  two_worlds.run(play, worlds => {
+    (band, (ann, _)) = (Rehearsal(["Intro: Bells"]), invited("ann", :leader))
+    (bells, (bo, _)) = (band.subject("Bells"), invited("bo", :leader))
+    band.rate(ann, ["Bells: 2"])
+    _ = worlds.secretly_either(
+      owner: ann,
+      outsiders: [bo, invited("cy").0],
+      () => ann.post_call(Server.ratings.remark(bells, Edit.of("", "The basses drag."))),
+      () => ann.post_call(Server.ratings.remark(bells, Edit.of("", "The tenors rush."))),
     )
+
+    band.rate(bo, ["Bells: 4"])
   })
 }
 
@@ -48,7 +68,7 @@ const not_for_waiting = """
   /_calls/* except /_calls/account/* /_calls/reset/* /_calls/session /_calls/sign_out
   /_calls/tunes/list
   """
-const not_for_players = not_for_waiting
+const not_for_players = not_for_waiting + " /_calls/standings/*"
 const not_for_leaders = not_for_players + " /_calls/ratings/*"
 
 fn set_up_users(name: Str) -> Customer {

@@ -7,6 +7,7 @@ import ./arranging
 import ./people
 import ./ratings
 import ./reset
+import ./standings
 import ./state { database }
 import ./tunes
 
@@ -24,6 +25,7 @@ pub fn add(edit router: backend.Router) {
   people.add_routes(edit router)
   ratings.add_routes(edit router)
   reset.add_routes(edit router)
+  standings.add_routes(edit router)
   tunes.add_routes(edit router)
   backend.add_sign_out(edit router, database)
   router.background(() => account_mail.send_codes(database))
