@@ -7,6 +7,7 @@
   --font-heading: "Iowan Old Style", "Palatino Linotype", Palatino, Georgia, serif;
   --gold: light-dark(#d99500, #f5bd2f);
   --gold-wash: light-dark(#fff4d3, #3a2e0e);
+  --teal: light-dark(#0b7580, #5fd3dc);
   --flag-red: #ce1126;
 }
 
@@ -32,15 +33,56 @@ h1, h2, h3 { overflow-wrap: anywhere }
 .tune-links a:hover { color: var(--foreground) }
 .tune-links a[aria-current] { color: var(--foreground); box-shadow: inset 0 -3px var(--gold) }
 
-.section-number {
-  display: inline-grid; place-items: center; flex: none; width: 1.75rem; height: 1.75rem;
-  border-radius: 50%; background: var(--foreground); color: var(--background);
-  font-size: .85rem; font-weight: 600;
+/* Scores */
+
+.score { display: inline-flex; align-items: center; gap: .2rem; font-weight: 600; font-variant-numeric: tabular-nums; white-space: nowrap }
+.score svg { width: .9em; height: .9em; color: var(--gold); fill: currentColor }
+.score.unrated { color: var(--muted-foreground); font-weight: 400 }
+
+/* The best way, shown as on a dark stage */
+
+.stage {
+  --gold: #f5bd2f; --muted-foreground: #d9cdb4;
+  color: #fdf8ec; display: grid; gap: 1.25rem; padding: 1.5rem; border-radius: 1rem;
+  background: radial-gradient(60rem 18rem at 10% -30%, #6b4a08, transparent), #1a1511;
 }
+.verdict { display: flex; flex-wrap: wrap; align-items: baseline; justify-content: space-between; gap: .25rem 1.5rem }
+.verdict h2 { font: 700 1.5rem var(--font-heading) }
+.stage p, .stage h2 { margin-block: 0 }
+.total strong { color: var(--gold); font: 700 2.4rem/1 var(--font-heading) }
+
+.best-way { display: flex; flex-wrap: wrap; gap: .75rem 0; margin: 0; padding: 0; list-style: none }
+.best-way li { display: flex; margin: 0; max-width: 100% }
+.step { display: grid; align-content: start; gap: .1rem; min-width: 0; padding: .6rem .85rem; border: 1px solid #f5bd2f66; border-radius: .6rem; background: #ffffff0d; overflow-wrap: anywhere }
+.step small { color: var(--muted-foreground) }
+.step-join { display: grid; place-content: center; justify-items: center; gap: .35rem; flex: none; width: 3.25rem; color: var(--muted-foreground); font-size: .78rem; background: linear-gradient(var(--gold), var(--gold)) center / 100% 2px no-repeat }
+
+@media (max-width: 40rem) {
+  .stage { padding: 1.1rem }
+  .best-way, .best-way li { display: grid; gap: 0 }
+  .step { grid-template-columns: 1fr auto; align-items: center }
+  .step .score { grid-area: 1 / 2 / 3 }
+  .step-join { display: flex; justify-content: start; width: auto; margin-inline-start: 1.25rem; padding: .3rem .7rem; border-inline-start: 2px solid var(--gold); background: none }
+}
+
+/* Joins to try */
+
+.joins-to-try { --gap: .5rem }
+.join-name { display: grid; overflow-wrap: anywhere }
+.join-name + .join-name { margin-top: .35rem }
+.needs { margin-top: .25rem; color: var(--teal); font-weight: 500 }
 
 /* Arranging */
 
-.section-card > header { flex-wrap: nowrap }
+.section-cards { counter-reset: section }
+.section-card { --gap: .25rem }
+.section-card > header { flex-wrap: nowrap; gap: .6rem; margin: 0 }
+.section-card > header::before {
+  counter-increment: section; content: counter(section);
+  display: grid; place-items: center; flex: none; width: 1.75rem; height: 1.75rem;
+  border-radius: 50%; background: var(--gold-wash); font-weight: 600;
+}
+.section-card > * { margin-block: 0 }
 .add-version { align-self: start; justify-self: start }
 
 /* Signing in */

@@ -6,6 +6,7 @@ import ../share/scores { Stars }
 import ./account { signed_in }
 import ./arranging
 import ./outlines { Name, Outline, Section, Version }
+import ./people { invited }
 import ./ratings { Heard, Subject }
 
 pub data Rehearsal { arranger: TestClient, tune_id: Text }
@@ -72,4 +73,21 @@ pub fn Rehearsal.rate(self, leader: TestClient, ratings: [Str]) {
     (title, stars) = rating.cut(':')
     leader.send(Server.ratings.rate(@subject(title), Stars(stars?.trim().to_int() else 0)))
   }
+}
+
+pub fn leader(name: Str) -> TestClient { invited(name, :leader).0 }
+
+// A tune in which the favourites don't make the best way, worked out by hand:
+// - Bells 4.5 → 1.5 → Runs 5.0 → 4.0 → Iron 4.0 totals 19.0.
+// - Bells 4.5 → 5.0 → Plain 3.0 → 3.0 → Iron 4.0 totals 19.5, and is the best.
+// - Rumble 3.0 → Runs is untried. The rest of that way totals 16.0, so it needs 3.6.
+// - Rumble → Plain is untried too, but five stars would only make 18.0.
+// - Hush 4.0 has no rated join. The rest of its way totals 12.5, so its two need 3.6 each.
+pub fn worked_example() -> Rehearsal {
+  band = Rehearsal(["Intro: Bells, Rumble", "Verse: Runs, Plain, Hush", "Jam: Iron"])
+  (ann, bo) = (leader("ann"), leader("bo"))
+  band.rate(ann, ["Bells: 5", "Rumble: 3", "Runs: 5", "Plain: 3", "Hush: 4", "Iron: 4"])
+  band.rate(ann, ["Bells → Runs: 1", "Bells → Plain: 5", "Plain → Iron: 3"])
+  band.rate(bo, ["Bells: 4", "Bells → Runs: 2", "Runs → Iron: 4"])
+  band
 }

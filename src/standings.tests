@@ -6,7 +6,7 @@ import ./arranging
 import ./main { play }
 import ./people { invited }
 import ./ratings
-import ./rehearsal { Rehearsal }
+import ./rehearsal { Rehearsal, leader }
 
 with scenarios
 
@@ -35,8 +35,6 @@ fn described(title: Str, ratings: Tally) -> Text? {
 fn standings_of(band: Rehearsal, person: TestClient) -> Standings {
   person.send(Server.standings.of_tune(band.tune_id))
 }
-
-fn leader(name: Str) -> TestClient { invited(name, :leader).0 }
 
 test "each leader counts once, with their latest stars" {
   play(() => {

@@ -27,14 +27,14 @@ view ArrangeScreen(id: Text) at "/tunes/{id}/arrange" in Shell {
       <RunningOrder tune={@tune}/>
       if @tune.sections.size < limits.max_sections { <NewSectionForm tune_id={id}/> }
     </aside>
-    <div class="stack">
+    <div class="stack section-cards">
       if @tune.sections.is_empty() {
         <p class="empty">
           "Divide the tune into sections, such as Introduction, Verse, Chorus and Jam. Then list a few versions of each."
         </p>
       }
-      for at, section in @tune.sections {
-        <SectionCard tune_id={id} number={at + 1} section={section}/>
+      for section in @tune.sections {
+        <SectionCard tune_id={id} section={section}/>
       }
     </div>
   </div>
@@ -85,14 +85,13 @@ view TuneMenu(tune: Outline) {
   }
 }
 
-view SectionCard(tune_id: Text, number: Int, section: Section) {
+view SectionCard(tune_id: Text, section: Section) {
   live decision = calls.deciding_on(section)
   var is_renaming = false
   var is_adding = false
 
   <article class="card stack section-card" aria-label={section.name}>
     <header class="row">
-      <span class="section-number">"{number}"</span>
       <h2>{section.name}</h2>
       <MoreMenu
         name={section.name}
@@ -143,7 +142,7 @@ view VersionRow(version: Version) {
   <li tabindex="-1">
     <div>
       <h3>{version.name} <TakeBadge revision={version.revision}/></h3>
-      <p class="notes">{version.notes}</p>
+      if not version.notes.is_blank() { <p class="notes">{version.notes}</p> }
     </div>
     <button class="small" aria-label="Rewrite {version.name}" on.click={@is_rewriting = true}>
       "Rewrite"

@@ -1,9 +1,19 @@
 // Small views that several screens draw.
+import icons { Icon }
+import ../../share/scores
 
 // Tells a rewritten version from the one that the band heard before.
 pub view TakeBadge(revision: Int) {
   if revision > 1 {
     " "
     <span class="badge">"Take {revision}"</span>
+  }
+}
+
+pub view Score(tenths: Int?) {
+  if tenths is some(score) {
+    <span class="score"><Icon name={icons.star}/>{scores.shown(score)}</span>
+  } else {
+    <span class="score unrated">"Unrated"</span>
   }
 }

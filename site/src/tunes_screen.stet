@@ -25,7 +25,7 @@ view TunesScreen() at "/" in Shell {
   }
   <ul class="tunes">
     for tune in @all {
-      <li class="card"><h2><a href="/tunes/{tune.id}/arrange">{tune.name}</a></h2></li>
+      <li class="card"><h2><a href="/tunes/{tune.id}">{tune.name}</a></h2></li>
     }
   </ul>
   if @me.may_arrange { <NewTuneForm/> }

@@ -1,0 +1,65 @@
+// The untried joins that are worth a rehearsal's time.
+import ../../share/scores
+import ../../src/prospects { Join, Lead }
+import ../../src/standings { Standings }
+import ./lookups { join_place, join_title }
+
+const shown_at_first = 5
+
+pub view JoinsToTry(tune: Standings) {
+  var shows_all = false
+
+  <div class="card stack joins-to-try">
+    <h2>"Joins to try"</h2>
+    if not tune.gaps.is_empty() {
+      <p class="muted">"These would complete the tune soonest."</p>
+      <ul class="list">
+        for join in tune.gaps key join.section {
+          <li><div><JoinName tune={tune} join={join}/></div></li>
+        }
+      </ul>
+    } else if not tune.leads.is_empty() {
+      <p class="muted">"Nobody has rated these, and each could make a new best way."</p>
+      <ul class="list">
+        for i, lead in tune.leads if @shows_all or i < shown_at_first key i {
+          <LeadRow tune={tune} lead={lead}/>
+        }
+      </ul>
+      if tune.leads.size > shown_at_first {
+        <button class="ghost small" on.click={@shows_all = not @shows_all}>
+          if @shows_all { "Show fewer" } else { "Show all {tune.leads.size}" }
+        </button>
+      }
+    } else if tune.best is none {
+      <p class="muted">"These will appear when every section has a version."</p>
+    } else {
+      <p class="muted">"As the scores stand, no untried join would beat the best way."</p>
+    }
+  </div>
+}
+
+view LeadRow(tune: Standings, lead: Lead) {
+  <li>
+    <div>
+      for join in lead.joins key join.section { <JoinName tune={tune} join={join}/> }
+      <p class="needs">"{what_it_needs(lead)} Could reach {scores.shown(lead.could_reach)}."</p>
+    </div>
+  </li>
+}
+
+fn what_it_needs(lead: Lead) -> Text {
+  score = scores.shown(lead.needs)
+  match (lead.joins.size, lead.needs == scores.lowest) {
+    (1, true) => "Wins with any rating."
+    (1, false) => "Wins with {score}."
+    (_, true) => "Together they win with any rating."
+    (_, false) => "Together they win with {score} each."
+  }
+}
+
+view JoinName(tune: Standings, join: Join) {
+  <p class="join-name">
+    <strong>{join_title(tune, join)}</strong>
+    <small>{join_place(tune, join)}</small>
+  </p>
+}

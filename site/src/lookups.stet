@@ -1,0 +1,48 @@
+// The server names versions and joins by their positions. These find them in a tune's standings.
+import ../../src/prospects { Join }
+import ../../src/standings { Standings, Tally }
+
+pub fn join_title(tune: Standings, join: Join) -> Text {
+  from = tune.sections[join.section - 1].versions[join.from].version
+  to = tune.sections[join.section].versions[join.to].version
+  "{from.name} → {to.name}"
+}
+
+// Where in the tune a join comes, as in "Verse into Chorus".
+pub fn join_place(tune: Standings, join: Join) -> Text {
+  "{tune.sections[join.section - 1].name} into {tune.sections[join.section].name}"
+}
+
+pub fn join_tally(tune: Standings, join: Join) -> read Tally {
+  tune.sections[join.section].versions[join.to].joins[join.from]
+}
+
+// Every join that leads into a section. The first section has none, and nor has one past the end.
+pub fn joins_into(tune: Standings, section: Size) -> List<Join> {
+  var joins = List<Join>()
+  if not (0 < section < tune.sections.size) { return joins }
+  for from in 0..tune.sections[section - 1].versions.size {
+    for to in 0..tune.sections[section].versions.size { joins.push(Join { section, from, to }) }
+  }
+
+  joins
+}
+
+pub fn is_picked(tune: Standings, section: Size, version: Size) -> Bool {
+  tune.best is some(way) and way.picks[section] == version
+}
+
+// What a join is to the arranger, from least to most important.
+pub type JoinKind = untried | rated | promising | best
+
+pub fn join_kind(tune: Standings, join: Join) -> JoinKind {
+  if is_picked(tune, join.section - 1, join.from) and is_picked(tune, join.section, join.to) {
+    :best
+  } else if tune.gaps.has(join) or tune.leads.any(lead => lead.joins.has(join)) {
+    :promising
+  } else if join_tally(tune, join).score is none {
+    :untried
+  } else {
+    :rated
+  }
+}
