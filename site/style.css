@@ -8,6 +8,7 @@
   --gold: light-dark(#d99500, #f5bd2f);
   --gold-wash: light-dark(#fff4d3, #3a2e0e);
   --teal: light-dark(#0b7580, #5fd3dc);
+  --teal-wash: light-dark(#dff4f5, #10353a);
   --flag-red: #ce1126;
 }
 
@@ -35,8 +36,8 @@ h1, h2, h3 { overflow-wrap: anywhere }
 
 /* Scores */
 
-.score { display: inline-flex; align-items: center; gap: .2rem; font-weight: 600; font-variant-numeric: tabular-nums; white-space: nowrap }
-.score svg { width: .9em; height: .9em; color: var(--gold); fill: currentColor }
+.score { font-weight: 600; font-variant-numeric: tabular-nums; white-space: nowrap }
+.score svg { display: inline; margin-inline-end: .2em; vertical-align: -.08em; width: .9em; height: .9em; color: var(--gold); fill: currentColor }
 .score.unrated { color: var(--muted-foreground); font-weight: 400 }
 
 /* The best way, shown as on a dark stage */
@@ -71,6 +72,42 @@ h1, h2, h3 { overflow-wrap: anywhere }
 .join-name { display: grid; overflow-wrap: anywhere }
 .join-name + .join-name { margin-top: .35rem }
 .needs { margin-top: .25rem; color: var(--teal); font-weight: 500 }
+
+/* Rating */
+
+.section-tabs { max-width: 100%; overflow-x: auto; flex-wrap: nowrap; gap: .4rem; border: 0; box-shadow: none }
+.section-tabs [role=tab] { flex: none; min-height: 2.25rem; margin: 0; padding-inline: .9rem; border: 0; border-radius: 2rem; box-shadow: none; background: var(--muted) }
+.section-tabs [role=tab][aria-selected=true] { background: var(--foreground); color: var(--background) }
+.rehearsal { display: grid; gap: 1.5rem; align-items: start; grid-template-columns: repeat(auto-fit, minmax(min(100%, 28rem), 1fr)) }
+
+.tallies { margin: 0; padding: 0; list-style: none }
+.tally { display: grid; grid-template-columns: minmax(0, 1fr) auto; gap: .25rem .75rem; margin: 0; padding-block: .75rem }
+.tally + .tally { border-top: 1px solid var(--border) }
+.tally :is(p, h3) { margin: 0 }
+.tally-title { display: flex; flex-wrap: wrap; align-content: start; align-items: center; gap: .2rem .5rem }
+.tally-title > p { width: 100% }
+.own-remark, .opinion { grid-column: 1 / -1; color: var(--muted-foreground); overflow-wrap: anywhere }
+.own-remark form { flex: 1 }
+.own-remark .link { color: inherit; font-size: .85rem }
+q { color: var(--foreground); font-style: italic }
+
+.star-picker { display: grid; grid-template-columns: repeat(5, auto); align-content: start }
+.star-picker button { display: grid; place-items: center; width: 2.25rem; height: 2.25rem; border-radius: 50%; color: var(--muted-foreground) }
+.star-picker button:hover { background: var(--gold-wash) }
+.star-picker svg { width: 1.5rem; height: 1.5rem; stroke-width: 1.5 }
+.star-picker .lit svg { color: var(--gold); fill: currentColor }
+.star-picker small { grid-column: 1 / -1; text-align: center }
+
+.badge.best { background: var(--gold-wash); color: var(--primary-text) }
+.badge.promising { background: var(--teal-wash); color: var(--teal) }
+
+@media (max-width: 40rem) {
+  .tally { grid-template-columns: minmax(0, 1fr) }
+  .star-picker { grid-template-columns: repeat(5, auto) 1fr; align-items: center; margin-inline-start: -.5rem }
+  .star-picker button { width: 2.75rem; height: 2.75rem }
+  .star-picker svg { width: 1.8rem; height: 1.8rem }
+  .star-picker small { grid-column: auto; text-align: end }
+}
 
 /* Arranging */
 

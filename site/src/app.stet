@@ -6,6 +6,7 @@ import ./account_screen
 import ./arrange_screen
 import ./best_way_screen
 import ./people_screen
+import ./rehearse_screen
 import ./reset_screens
 import ./sign_in { SignInForm }
 import ./tunes_screen

@@ -1,7 +1,7 @@
 // The top of each of a tune's screens, with links to the others.
 import ../../src/account { Me }
 
-pub type TuneScreen = best_way | arrange
+pub type TuneScreen = best_way | rehearse | arrange
 
 // `children` are the screen's own buttons.
 pub view TuneHeader(id: Str, name: Str, me: Me, current: TuneScreen, children: view()) {
@@ -14,6 +14,11 @@ pub view TuneHeader(id: Str, name: Str, me: Me, current: TuneScreen, children: v
     <a href="/tunes/{id}" aria-current={if current is :best_way { "page" }}>
       "Best way"
     </a>
+    if me.may_rate {
+      <a href="/tunes/{id}/rehearse" aria-current={if current is :rehearse { "page" }}>
+        "Rehearse"
+      </a>
+    }
     if me.may_arrange {
       <a href="/tunes/{id}/arrange" aria-current={if current is :arrange { "page" }}>
         "Arrange"
