@@ -9,6 +9,7 @@
   --gold-wash: light-dark(#fff4d3, #3a2e0e);
   --teal: light-dark(#0b7580, #5fd3dc);
   --teal-wash: light-dark(#dff4f5, #10353a);
+  --line: light-dark(#d5cec2, #554d42);
   --flag-red: #ce1126;
 }
 
@@ -17,11 +18,10 @@
 .shell > header { border-top: 4px solid var(--flag-red) }
 .brand { font-family: var(--font-heading) }
 
-.with-aside { display: grid; gap: 1.5rem; align-items: start; grid-template-columns: minmax(0, 1fr) }
+.with-aside { display: grid; gap: 1rem; align-items: start; grid-template-columns: minmax(0, 1fr) }
 
 @media (min-width: 60rem) {
-  .with-aside { grid-template-columns: minmax(0, 1fr) 21rem }
-  .with-aside.aside-first { grid-template-columns: 19rem minmax(0, 1fr) }
+  .with-aside { grid-template-columns: 20rem minmax(0, 1fr) }
 }
 
 h1, h2, h3 { overflow-wrap: anywhere }
@@ -69,9 +69,48 @@ h1, h2, h3 { overflow-wrap: anywhere }
 /* Joins to try */
 
 .joins-to-try { --gap: .5rem }
-.join-name { display: grid; overflow-wrap: anywhere }
+.join-name { display: grid; gap: 0; text-align: start; overflow-wrap: anywhere }
+.join-name:hover strong { text-decoration: underline }
 .join-name + .join-name { margin-top: .35rem }
 .needs { margin-top: .25rem; color: var(--teal); font-weight: 500 }
+
+/* The map */
+
+.map-heading { display: flex; flex-wrap: wrap; align-items: baseline; justify-content: space-between; gap: .25rem 1rem }
+.legend { display: flex; flex-wrap: wrap; gap: .1rem 1rem; margin: 0; padding: 0; list-style: none; color: var(--muted-foreground); font-size: .85rem }
+.legend li { display: flex; align-items: center; gap: .4rem; margin: 0 }
+.legend li::before { content: ""; width: 1.4rem; border-top: 3px solid var(--line) }
+.legend .best::before { border-color: var(--gold) }
+.legend .promising::before { border-top: 2px dashed var(--teal) }
+
+.map-scroller { overflow-x: auto; padding-block: .25rem }
+.map { display: grid; grid-template-columns: 6.5rem minmax(min-content, 1fr); align-items: center }
+.map > h3 { grid-column: 1; margin: 0; color: var(--muted-foreground); font-size: .85rem }
+.map-row { display: grid; align-self: stretch; grid-auto-flow: column; grid-auto-columns: minmax(4.25rem, 1fr); justify-items: center }
+.map-version {
+  display: grid; align-content: center; justify-items: center; gap: .1rem; width: min(12rem, 100% - .5rem); padding: .5rem .25rem;
+  border: 1px solid var(--line); border-radius: .6rem; background: var(--card); text-align: center; overflow-wrap: anywhere; hyphens: auto;
+}
+.map-version:hover { background: var(--muted) }
+.map-version.best { border-color: var(--gold); background: var(--gold-wash); box-shadow: 0 0 0 1px var(--gold) }
+
+.map-joins { position: relative; grid-column: 2; height: 4.5rem }
+.map-joins > svg { position: absolute; inset: 0; width: 100%; height: 100% }
+.map-joins > svg path { fill: none; stroke: var(--line); vector-effect: non-scaling-stroke }
+.map-joins > svg .best { stroke: var(--gold); stroke-width: 6 }
+.map-joins > svg .promising { stroke: var(--teal); stroke-dasharray: 5 5 }
+.map-label { position: absolute; top: 50%; translate: -50% -50%; padding: 0 .45rem; border: 2px solid var(--gold); border-radius: 1rem; background: var(--card); font-size: .8rem }
+
+@media (max-width: 40rem) {
+  .map { grid-template-columns: 1.4rem minmax(min-content, 1fr); font-size: .8rem }
+  .map > h3 { max-height: 5rem; overflow: hidden; font-size: .7rem; text-overflow: ellipsis; white-space: nowrap; writing-mode: vertical-rl; rotate: 180deg }
+  .map-version { width: min(12rem, 100% - .2rem); padding-inline: .1rem; font-size: .72rem }
+}
+
+.version-sheet { width: min(32rem, 100vw); max-width: 100vw }
+.sheet-heading { display: flex; align-items: start; justify-content: space-between; gap: 1rem }
+.standing { padding: .6rem .85rem; border-radius: .6rem; background: var(--muted) }
+.version-sheet h4 { margin-block: 1rem 0; color: var(--muted-foreground); font-size: .75rem; letter-spacing: .05em; text-transform: uppercase }
 
 /* Rating */
 

@@ -1,5 +1,5 @@
 import test_tabs { css }
-import server/scenarios { becomes_true }
+import server/scenarios { becomes_true, wait }
 import ./account { signed_in }
 import ./main { play }
 import ./people { invited }
@@ -69,5 +69,89 @@ test "a tune that isn't all written says what's missing" {
     expect bare.open(bare.arranger)
       .is_visible("The arranger hasn't divided this tune into sections yet.")
     expect patchy.open(patchy.arranger).is_visible("Still waiting for a version: Intro, Jam.")
+  })
+}
+
+// ## The map
+
+// A line from one row to the next, by how far across each end is.
+fn line(kind: Str, from: F64, to: F64) -> Text {
+  css(".map-joins path.{kind}[d='M {from} 0 C {from} 55, {to} 45, {to} 100']")
+}
+
+test "the map draws each version, and each rated or promising join between its own two" {
+  play(() => {
+    band = worked_example()
+    tab = band.open(band.arranger)
+    expect tab.texts(css(".map-version .score")) == ["4.5", "3.0", "5.0", "3.0", "4.0", "4.0"]
+    expect tab.texts(css(".map-version.best strong")) == ["Bells", "Plain", "Iron"]
+    expect tab.texts(css(".map-label .score")) == ["5.0", "3.0"]
+
+    (bells, rumble, iron) = (25.0, 75.0, 50.0)
+    (runs, plain, hush) = (50.0 / 3.0, 50.0, 250.0 / 3.0)
+    expect tab.count(css(".map-joins > svg path")) == 7
+    expect tab.attribute(line("rated", bells, runs), "stroke-width") == "1.5"
+    for drawn in [
+      line("best", bells, plain),
+      line("best", plain, iron),
+      line("rated", runs, iron),
+      line("promising", rumble, runs),
+      line("promising", bells, hush),
+      line("promising", hush, iron),
+    ] {
+      expect tab.count(drawn) == 1
+    }
+  })
+}
+
+test "a version says how close it comes to the best way" {
+  play(() => {
+    band = worked_example()
+    tab = band.open(band.arranger)
+    for (name, standing) in [
+      ("Plain", "This is in the best way."),
+      ("Runs", "The best way that uses this totals 19.0, which is 0.5 behind."),
+      ("Hush", "No complete way uses this yet. That takes rated joins from start to end."),
+    ] {
+      tab.click("Open {name}")
+      expect tab.texts(css(".standing")) == [standing]
+      tab.click("Close")
+    }
+
+    band.rate(signed_in("ann"), ["Bells → Runs: 2"])
+    tab.click("Open Runs")
+    expect becomes_true(15s, () => tab.is_visible("This is in the best way."))
+    tab.click("Close")
+    tab.click("Open Plain")
+    expect tab.is_visible("A way that uses this ties with the best, at 19.5.")
+  })
+}
+
+test "the arranger sees who gave what to a version and its joins, and a player doesn't" {
+  play(() => {
+    band = worked_example()
+    (arranger, player) = (band.open(band.arranger), band.open(invited("cy").0))
+    for tab in [arranger, player] {
+      tab.click("Open Runs")
+      expect tab.texts(css("dialog h3"))
+        == ["On its own", "Bells → Runs", "Rumble → Runs", "Runs → Iron"]
+      expect tab.texts(css("dialog .score")) == ["5.0", "1.5", "Unrated", "4.0"]
+    }
+
+    expect arranger.texts(css(".opinion")) == ["ann gave 5", "ann gave 1", "bo gave 2", "bo gave 4"]
+    expect player.count(css(".opinion")) == 0
+  })
+}
+
+test "a leader rates a join to try, and it stays in view for the next leader" {
+  play(() => {
+    band = worked_example()
+    (ann, bo) = (band.open(signed_in("ann")), band.open(signed_in("bo")))
+    for tab in [ann, bo] { tab.click(css(".join-name strong", text: "Rumble → Runs")) }
+    ann.click("5 stars for Rumble → Runs")
+    wait(15s)
+    bo.click("4 stars for Rumble → Runs")
+    bo.click("Close")
+    expect bo.texts(css(".total strong")) == ["20.5"]
   })
 }

@@ -21,7 +21,7 @@ view ArrangeScreen(id: Text) at "/tunes/{id}/arrange" in Shell {
   <TuneHeader id={id} name={@tune.name} me={@me} current={:arrange}>
     <TuneMenu tune={@tune}/>
   </TuneHeader>
-  <div class="with-aside aside-first">
+  <div class="with-aside">
     <aside class="card stack">
       <h2>"Sections"</h2>
       <RunningOrder tune={@tune}/>

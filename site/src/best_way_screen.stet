@@ -7,8 +7,11 @@ import ./joins_to_try { JoinsToTry }
 import ./layout { Shell }
 import ./parts { Score, TakeBadge }
 import ./tune_header { TuneHeader }
+import ./tune_map { TuneMap }
+import ./version_sheet { VersionSheet }
 
-view BestWayScreen(id: Text) at "/tunes/{id}" in Shell {
+// `version` is the id of the one that's open, if any.
+view BestWayScreen(id: Text, edit version: Text = "") at "/tunes/{id}" in Shell {
   live me = await Server.account.me()
   live tune = await Server.standings.of_tune(id)
 
@@ -25,7 +28,16 @@ view BestWayScreen(id: Text) at "/tunes/{id}" in Shell {
       <NoWayYet tune={@tune}/>
     }
   </div>
-  <JoinsToTry tune={@tune}/>
+  <div class="with-aside">
+    <JoinsToTry tune={@tune} on.open={@version = value}/>
+    <TuneMap tune={@tune} on.open={@version = value}/>
+  </div>
+  <VersionSheet
+    tune={@tune}
+    version_id={@version}
+    may_rate={@me.may_rate}
+    on.close={@version = ""}
+  />
 }
 
 view BestWay(tune: Standings, way: Way) {

@@ -2,11 +2,12 @@
 import ../../share/scores
 import ../../src/prospects { Join, Lead }
 import ../../src/standings { Standings }
-import ./lookups { join_place, join_title }
+import ./lookups { join_place, join_tally, join_title }
 
 const shown_at_first = 5
 
-pub view JoinsToTry(tune: Standings) {
+// `on.open` has the id of the version that a pressed join leads into.
+pub view JoinsToTry(tune: Standings, on.open: Text) {
   var shows_all = false
 
   <div class="card stack joins-to-try">
@@ -15,14 +16,14 @@ pub view JoinsToTry(tune: Standings) {
       <p class="muted">"These would complete the tune soonest."</p>
       <ul class="list">
         for join in tune.gaps key join.section {
-          <li><div><JoinName tune={tune} join={join}/></div></li>
+          <li><div><JoinName tune={tune} join={join} on.open={on.open(value)}/></div></li>
         }
       </ul>
     } else if not tune.leads.is_empty() {
       <p class="muted">"Nobody has rated these, and each could make a new best way."</p>
       <ul class="list">
         for i, lead in tune.leads if @shows_all or i < shown_at_first key i {
-          <LeadRow tune={tune} lead={lead}/>
+          <LeadRow tune={tune} lead={lead} on.open={on.open(value)}/>
         }
       </ul>
       if tune.leads.size > shown_at_first {
@@ -38,10 +39,12 @@ pub view JoinsToTry(tune: Standings) {
   </div>
 }
 
-view LeadRow(tune: Standings, lead: Lead) {
+view LeadRow(tune: Standings, lead: Lead, on.open: Text) {
   <li>
     <div>
-      for join in lead.joins key join.section { <JoinName tune={tune} join={join}/> }
+      for join in lead.joins key join.section {
+        <JoinName tune={tune} join={join} on.open={on.open(value)}/>
+      }
       <p class="needs">"{what_it_needs(lead)} Could reach {scores.shown(lead.could_reach)}."</p>
     </div>
   </li>
@@ -57,9 +60,9 @@ fn what_it_needs(lead: Lead) -> Text {
   }
 }
 
-view JoinName(tune: Standings, join: Join) {
-  <p class="join-name">
+view JoinName(tune: Standings, join: Join, on.open: Text) {
+  <button class="plain join-name" on.click={on.open(join_tally(tune, join).subject.last.id)}>
     <strong>{join_title(tune, join)}</strong>
     <small>{join_place(tune, join)}</small>
-  </p>
+  </button>
 }

@@ -1,0 +1,72 @@
+// All that's known of one version: its ratings, its joins, and how close it comes to the best way.
+import icons { Icon }
+import widgets/dialog
+import ../../share/scores
+import ../../src/standings { RatedVersion, Standings }
+import ./join_rows { JoinRows }
+import ./lookups { is_picked, joins_into }
+import ./parts { TakeBadge }
+import ./tally_row { TallyRow }
+
+// Draws nothing if the tune has no such version.
+pub view VersionSheet(tune: Standings, version_id: Str, may_rate: Bool, on.close) {
+  (at, position) = place_of(tune, version_id) else return
+  rated = tune.sections[at].versions[position]
+  joins_in = joins_into(tune, at).filter(join => join.to == position)
+  joins_out = joins_into(tune, at + 1).filter(join => join.from == position)
+
+  <dialog.Sheet
+    side={:right}
+    class="version-sheet"
+    aria-label={rated.version.name}
+    on.close={on.close()}
+  >
+    <div class="sheet-heading">
+      <hgroup>
+        <h2>{rated.version.name} <TakeBadge revision={rated.version.revision}/></h2>
+        <p>"A version of {tune.sections[at].name}"</p>
+      </hgroup>
+      <button class="ghost icon" aria-label="Close" on.click={on.close()}>
+        <Icon name={icons.x}/>
+      </button>
+    </div>
+    if not rated.version.notes.is_blank() { <p class="notes">{rated.version.notes}</p> }
+    <p class="standing">{standing(tune, rated, is_picked(tune, at, position))}</p>
+    <ul class="tallies">
+      <TallyRow title={rated.version.name} tally={rated.tally} may_rate={may_rate}>
+        <h3>"On its own"</h3>
+      </TallyRow>
+    </ul>
+    if not joins_in.is_empty() {
+      <h4>"Joins into it"</h4>
+      <JoinRows tune={tune} joins={joins_in} may_rate={may_rate}/>
+    }
+    if not joins_out.is_empty() {
+      <h4>"Joins out of it"</h4>
+      <JoinRows tune={tune} joins={joins_out} may_rate={may_rate}/>
+    }
+  </dialog.Sheet>
+}
+
+fn place_of(tune: Standings, version_id: Str) -> (Size, Size)? {
+  for at, section in tune.sections {
+    if section.versions.find_where(it => it.version.id == version_id) is some(position) {
+      return (at, position)
+    }
+  }
+
+  none
+}
+
+// Answers the question that a favourite raises: why isn't it in?
+fn standing(tune: Standings, rated: RatedVersion, is_in_best_way: Bool) -> Text {
+  if is_in_best_way { return "This is in the best way." }
+  (some(total), some(best)) = (rated.best_with, tune.best?.total)
+    else return "No complete way uses this yet. That takes rated joins from start to end."
+
+  if total == best {
+    return "A way that uses this ties with the best, at {scores.shown(total)}."
+  }
+
+  "The best way that uses this totals {scores.shown(total)}, which is {scores.shown(best - total)} behind."
+}
