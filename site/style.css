@@ -38,6 +38,7 @@ h1, h2, h3 { overflow-wrap: anywhere }
 
 .score { font-weight: 600; font-variant-numeric: tabular-nums; white-space: nowrap }
 .score svg { display: inline; margin-inline-end: .2em; vertical-align: -.08em; width: .9em; height: .9em; color: var(--gold); fill: currentColor }
+.stars { color: var(--gold); letter-spacing: .1em }
 .score.unrated { color: var(--muted-foreground); font-weight: 400 }
 
 /* The best way, shown as on a dark stage */

@@ -5,6 +5,7 @@ import ./layout { Layout }
 import ./account_screen
 import ./arrange_screen
 import ./best_way_screen
+import ./feedback_screen
 import ./people_screen
 import ./rehearse_screen
 import ./reset_screens

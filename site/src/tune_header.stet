@@ -1,7 +1,7 @@
 // The top of each of a tune's screens, with links to the others.
 import ../../src/account { Me }
 
-pub type TuneScreen = best_way | rehearse | arrange
+pub type TuneScreen = best_way | rehearse | feedback | arrange
 
 // `children` are the screen's own buttons.
 pub view TuneHeader(id: Str, name: Str, me: Me, current: TuneScreen, children: view()) {
@@ -11,18 +11,19 @@ pub view TuneHeader(id: Str, name: Str, me: Me, current: TuneScreen, children: v
     children()
   </header>
   <nav class="tune-links" aria-label="This tune">
-    <a href="/tunes/{id}" aria-current={if current is :best_way { "page" }}>
-      "Best way"
-    </a>
+    <Link href="/tunes/{id}" is_current={current is :best_way}>"Best way"</Link>
     if me.may_rate {
-      <a href="/tunes/{id}/rehearse" aria-current={if current is :rehearse { "page" }}>
-        "Rehearse"
-      </a>
+      <Link href="/tunes/{id}/rehearse" is_current={current is :rehearse}>"Rehearse"</Link>
     }
     if me.may_arrange {
-      <a href="/tunes/{id}/arrange" aria-current={if current is :arrange { "page" }}>
-        "Arrange"
-      </a>
+      <Link href="/tunes/{id}/feedback" is_current={current is :feedback}>"Feedback"</Link>
+      <Link href="/tunes/{id}/arrange" is_current={current is :arrange}>"Arrange"</Link>
     }
   </nav>
+}
+
+view Link(is_current: Bool, children: view(), ...a) {
+  <a aria-current={if is_current { "page" }} ...>
+    children()
+  </a>
 }
