@@ -162,6 +162,14 @@ q { color: var(--foreground); font-style: italic }
 .section-card > * { margin-block: 0 }
 .add-version { align-self: start; justify-self: start }
 
+/* People */
+
+.waiting { --gap: .25rem; border-color: var(--gold) }
+.waiting li { flex-wrap: wrap }
+.waiting li > div { min-width: 12rem }
+.invite .columns { --column-width: 14rem; --gap: 1rem }
+.account { align-items: start }
+
 /* Signing in */
 
 .sign-in { width: 100%; max-width: 24rem; margin-inline: auto }

@@ -1,6 +1,7 @@
 // Joining, signing in, and a user's own account.
 import calls
-import server/backend { Password, Session, User }
+import calls { Edit }
+import server/backend { Password, Session, Tx, User }
 import ../share/joining { anyone_may_join }
 import ./account_mail
 import ./roles { Role }
@@ -8,9 +9,9 @@ import ./state { database, State }
 
 pub type UserName = state.UserName
 
-pub fn name_of(db: State, user_id: Str) -> Text { db.names.get(user_id) else "" }
+pub fn name_of(db: State, user_id: Str) -> UserName { db.names.get(user_id) else "Someone" }
 
-pub data Me { name: Text, role: Role, may_listen: Bool, may_rate: Bool, may_arrange: Bool }
+pub data Me { name: UserName, role: Role, may_listen: Bool, may_rate: Bool, may_arrange: Bool }
 
 export query me(user: User, db: State) -> Me {
   Me {
@@ -20,6 +21,12 @@ export query me(user: User, db: State) -> Me {
     may_rate: state.may(user.role, :rate),
     may_arrange: state.may(user.role, :arrange),
   }
+}
+
+export mutation rename(edit db: State, edit tx: Tx, change: Edit<UserName>) -> UserName {
+  name = change.over(name_of(db, tx.user_id))
+  db.names.put(tx.user_id, name)
+  name
 }
 
 // The page calls this twice: the first call mails a code, and the second brings it. Without that, a

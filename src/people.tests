@@ -1,6 +1,6 @@
-import test_tabs { open_tab }
+import test_tabs { css }
 import server/scenarios { TestClient, anonymous, checkpoint }
-import ./account { mailed_code, signed_in }
+import ./account { joined, mailed_code, signed_in }
 import ./main { play }
 import ./people
 import ./reset
@@ -31,9 +31,11 @@ test "an arranger invites another, demotes them, and disables them" with scenari
 
     ann = signed_in("ann")
     expect ann.send(Server.people.list()).size == 2
-    office.click("Make ann@example.com player")
+    office.click("Change ann@example.com")
+    office.click("Make player")
     expect ann.send(Server.people.list()) fails e and e.kind is :forbidden
-    office.click("Disable ann@example.com")
+    office.click("Change ann@example.com")
+    office.click("Disable")
     expect ann.send(Server.people.list()) fails e and e.kind is :signed_out
   })
 }
@@ -59,5 +61,18 @@ test "an arranger can disable another, even the first, but not themselves" with 
     ann.send(Server.people.set_disabled(id_of(ann, "arranger"), true))
     expect first.send(Server.people.list()) fails e and e.kind is :signed_out
     expect ann.send(Server.people.set_disabled(ann_id, true)) fails e and e.kind is :forbidden
+  })
+}
+
+test "newcomers wait until they're let in or turned away" with scenarios, test_tabs {
+  play(() => {
+    (ann, mal, _) = (joined("ann"), joined("mal"), joined("zed"))
+    tab = signed_in("arranger").open_tab("/band")
+    tab.click("Let ann@example.com in as leader")
+    tab.click("Turn mal@example.com away")
+    expect tab.texts(css(".waiting li small")) == ["zed@example.com"]
+    expect tab.texts(css("tbody tr > :nth-child(3)")) == ["Section leader", "Disabled", "Arranger"]
+    expect ann.send(Server.account.me()).may_rate
+    expect mal.send(Server.account.me()) fails e and e.kind is :signed_out
   })
 }

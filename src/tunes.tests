@@ -29,7 +29,7 @@ test "a newcomer sees no tune until the arranger lets them in" with scenarios, t
     join_by_form(tab, "ann")
     expect tab.is_visible("Nearly in, ann") and not tab.received_text().contains("Savannah")
 
-    arranger.open_tab("/band").click("Make ann@example.com player")
+    arranger.open_tab("/band").click("Let ann@example.com in as player")
     expect becomes_true(15s, () => tab.is_visible("Savannah Grass"))
     expect not tab.is_visible("Add tune")
   })

@@ -1,6 +1,7 @@
 // Small views that several screens draw.
 import icons { Icon }
 import ../../share/scores
+import ../../src/roles { Role }
 
 // Tells a rewritten version from the one that the band heard before.
 pub view TakeBadge(revision: Int) {
@@ -16,4 +17,11 @@ pub view Score(tenths: Int?) {
   } else {
     <span class="score unrated">"Unrated"</span>
   }
+}
+
+pub table role_title(role: Role) -> Str {
+  :waiting  => "Waiting"
+  :player   => "Player"
+  :leader   => "Section leader"
+  :arranger => "Arranger"
 }

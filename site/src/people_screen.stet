@@ -1,72 +1,137 @@
 // The arranger's list of accounts. For anyone else the query is refused, and they get the error
 // page.
+import fields
+import icons { Icon }
+import extra/data_table { DataTable }
+import widgets/menus { Menu, MenuItem }
+import widgets/toasts
 import ../../src/people { Person }
 import ../../src/roles { Role }
 import ./layout { Field, Shell }
+import ./parts { role_title }
+
+data Listed { name: Text, email: Text, role: Text, id: Text }
+
+Listed is fields.Fields
 
 view PeopleScreen() at "/band" in Shell {
   live everyone = await Server.people.list()
+  live waiting = @everyone.filter(is_waiting)
 
-  <title>"The band"</title>
-  <h1>"The band"</h1>
-  <ul class="list">
-    for person in @everyone { <PersonRow person={person}/> }
-  </ul>
-  <h2>"Invite someone"</h2>
+  <title>"The band · The Best Way Through"</title>
+  <header>
+    <hgroup>
+      <h1>"The band"</h1>
+      <p>"Players can follow the tunes, section leaders rate them, and arrangers write them."</p>
+    </hgroup>
+  </header>
+  if not @waiting.is_empty() {
+    <div class="card stack waiting">
+      <h2>"Waiting to be let in"</h2>
+      <p class="muted">
+        "Anyone can ask. Let in only people you know, since they'll see the music."
+      </p>
+      <ul class="list">
+        for person in @waiting { <WaitingRow person={person}/> }
+      </ul>
+    </div>
+  }
+  <PeopleTable people={@everyone.filter(person => not is_waiting(person))}/>
+  <InviteForm/>
+}
+
+fn is_waiting(person: Person) -> Bool { person.role is :waiting and not person.is_disabled }
+
+view WaitingRow(person: Person) {
+  <li tabindex="-1">
+    <div>{person.name} <small>{person.email}</small></div>
+    for role in [Role.player, Role.leader] key role {
+      <button
+        aria-label="Let {person.email} in as {role.name}"
+        on.click={await Server.people.set_role(person.id, role)}
+      >
+        "Let in as {role.name}"
+      </button>
+    }
+    <button
+      class="ghost"
+      aria-label="Turn {person.email} away"
+      on.click={await Server.people.set_disabled(person.id, true)}
+    >
+      "Turn away"
+    </button>
+  </li>
+}
+
+view PeopleTable(people: List<Person>) {
+  live rows =
+    people.map(it => Listed { name: it.name, email: it.email, role: standing(it), id: it.id })
+  live columns = [
+    data_table.column("name", "Name"),
+    data_table.column("email", "Email"),
+    data_table.column("role", "Role", filter: true),
+    data_table.actions_column("Change"),
+  ]
+  live table = data_table.table(@rows, row => row.id, @columns, default_sort: "name")
+
+  <DataTable table={@table} label="The band">
+    view cell(row, field) {
+      if field != "actions" {
+        {@table.cell_text(row, field)}
+      } else if people.first_where(it => it.id == row.id and it.may_change) is some(person) {
+        <PersonMenu person={person}/>
+      }
+    }
+  </DataTable>
+}
+
+fn standing(person: Person) -> Text {
+  if person.is_disabled { return "Disabled" }
+  if person.is_invited { "{role_title(person.role)}, invited" } else { role_title(person.role) }
+}
+
+const band_roles: List<Role> = [:player, :leader, :arranger]
+
+view PersonMenu(person: Person) {
+  <Menu class="ghost icon" aria-label="Change {person.email}">
+    view label() { <Icon name={icons.ellipsis}/> }
+    for role in band_roles if role != person.role key role {
+      <MenuItem on.click={await Server.people.set_role(person.id, role)}>
+        "Make {role.name}"
+      </MenuItem>
+    }
+    <MenuItem on.click={await Server.people.set_disabled(person.id, not person.is_disabled)}>
+      if person.is_disabled { "Enable" } else { "Disable" }
+    </MenuItem>
+    if person.is_invited {
+      <MenuItem on.click={await Server.people.withdraw(person.id)}>"Withdraw invitation"</MenuItem>
+    }
+  </Menu>
+}
+
+view InviteForm() {
   <form
-    class="card"
+    class="card invite"
     on.submit={
       await Server.people.invite(form)
       form.reset()
+      toasts.show("The invitation is on its way.", kind: :success)
     }
   >
-    <Field label="Their name" name="name" required autocomplete="off"/>
-    <Field label="Their email" name="email" type="email" required autocomplete="off"/>
-    <label>
-      "Their role"
-      <select name="role">
-        for role in Role.all key role {
-          <option value={role}>{role.name}</option>
-        }
-      </select>
-    </label>
-    <button class="primary">"Invite"</button>
-  </form>
-}
-
-view PersonRow(person: Person) {
-  <li tabindex="-1">
-    <div>
-      "{person.name} ({person.email})"
-      <small>
-        {person.role.name}
-        if person.is_invited { ", invited" }
-      </small>
+    <h2>"Invite someone"</h2>
+    <div class="columns">
+      <Field label="Their name" name="name" required autocomplete="off"/>
+      <Field label="Their email" name="email" type="email" required autocomplete="off"/>
+      <label>
+        "Their role"
+        <select name="role" value="leader">
+          for role in band_roles key role { <option value={role}>{role_title(role)}</option> }
+        </select>
+      </label>
     </div>
-    if person.may_change {
-      for role in Role.all.filter(it => it != person.role) key role {
-        <button
-          aria-label="Make {person.email} {role.name}"
-          on.click={await Server.people.set_role(person.id, role)}
-        >
-          "Make {role.name}"
-        </button>
-      }
-      verb = if person.is_disabled { "Enable" } else { "Disable" }
-      <button
-        aria-label="{verb} {person.email}"
-        on.click={await Server.people.set_disabled(person.id, not person.is_disabled)}
-      >
-        {verb}
-      </button>
-      if person.is_invited {
-        <button
-          aria-label="Delete {person.email}"
-          on.click={await Server.people.withdraw(person.id)}
-        >
-          "Delete"
-        </button>
-      }
-    }
-  </li>
+    <footer class="row">
+      <p class="muted">"An arranger can demote or disable any other arranger, including you."</p>
+      <button class="primary end">"Invite"</button>
+    </footer>
+  </form>
 }
