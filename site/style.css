@@ -27,6 +27,25 @@
 h1, h2, h3 { overflow-wrap: anywhere }
 .notes { color: var(--muted-foreground); white-space: pre-line; overflow-wrap: anywhere }
 
+.pan { width: 6rem; height: 6rem; flex: none }
+.pan circle { fill: #1a1511; stroke: var(--gold); stroke-width: 3 }
+.pan ellipse { fill: #f5bd2f }
+.brand .pan { width: 1.75rem; height: 1.75rem }
+
+/* The list of tunes */
+
+.tunes { display: grid; gap: 1rem; grid-template-columns: repeat(auto-fill, minmax(min(100%, 24rem), 1fr)); padding: 0; list-style: none }
+.tunes > li { --gap: .6rem; position: relative; display: flex; flex-direction: column; margin: 0 }
+.tunes > li:hover { border-color: var(--gold) }
+.tunes h2 { font: 700 1.35rem var(--font-heading) }
+.tunes h2 a { color: inherit; text-decoration: none }
+.tunes h2 a::after { content: ""; position: absolute; inset: 0 }
+.tunes .button { position: relative }
+.tunes progress { width: 100% }
+.tune-title { display: flex; align-items: baseline; justify-content: space-between; gap: 1rem }
+.tune-total { color: var(--primary-text); font: 700 1.6rem var(--font-heading) }
+.tune-way { flex: 1; color: var(--muted-foreground); overflow-wrap: anywhere }
+
 /* The top of a tune's screens */
 
 .tune-links { display: flex; gap: 1.5rem; border-bottom: 1px solid var(--border); overflow-x: auto }
@@ -172,6 +191,11 @@ q { color: var(--foreground); font-style: italic }
 
 /* Signing in */
 
+.welcome { display: grid; gap: 1.5rem; align-items: center; grid-template-columns: repeat(auto-fit, minmax(min(100%, 22rem), 1fr)); min-height: 100dvh; padding: 1rem }
+.welcome .stage { align-self: stretch; place-content: center; justify-items: center; text-align: center; font-size: 1.1rem }
+.welcome .stage p { max-width: 28rem }
+.welcome .pan { width: min(18rem, 28vw); height: auto }
+.welcome-title { font: 700 clamp(1.6rem, 4vw, 2.6rem) var(--font-heading) }
 .sign-in { width: 100%; max-width: 24rem; margin-inline: auto }
 .signed-out { visibility: hidden }
 .sign-in-again { width: 26rem; border: 0; background: none; box-shadow: none }

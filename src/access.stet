@@ -42,10 +42,8 @@ pub fn member_who_may(user: User, action: Action) -> Member {
   member(user)
 }
 
-// The newest come first, each with its id.
-pub fn State.all_tunes(self, _member: Member) -> List<(Text, Tune)> {
-  @tunes.all().reversed().to_list()
-}
+// The newest come first.
+pub fn State.tune_ids(self, _member: Member) -> List<Text> { @tunes.all().reversed().keys() }
 
 pub fn State.tune(self, _member: Member, id: Str) -> Tune { @find_tune(id) }
 

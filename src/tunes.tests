@@ -3,6 +3,7 @@ import server/scenarios { anonymous, becomes_true }
 import ./account { join_by_form, signed_in }
 import ./main { play }
 import ./people { invited }
+import ./rehearsal { Rehearsal, worked_example }
 import ./roles { Role }
 import ./arranging
 
@@ -29,7 +30,9 @@ test "a newcomer sees no tune until the arranger lets them in" with scenarios, t
     join_by_form(tab, "ann")
     expect tab.is_visible("Nearly in, ann") and not tab.received_text().contains("Savannah")
 
-    arranger.open_tab("/band").click("Let ann@example.com in as player")
+    office = arranger.open_tab("/")
+    office.click("1 person is waiting to be let in.")
+    office.click("Let ann@example.com in as player")
     expect becomes_true(15s, () => tab.is_visible("Savannah Grass"))
     expect not tab.is_visible("Add tune")
   })
@@ -40,5 +43,19 @@ test "nobody but an arranger adds a tune" with scenarios {
     (ann, _) = invited("ann", each(Role.waiting, Role.player, Role.leader))
     expect ann.send(Server.arranging.add_tune("Mine")) fails e and e.kind is :forbidden
     expect anonymous().send(Server.arranging.add_tune("Mine")) fails e and e.kind is :signed_out
+  })
+}
+
+test "each tune is listed with its own best way, and how many joins are rated"
+    with scenarios, test_tabs {
+  play(() => {
+    _ = (worked_example(), Rehearsal(["Intro: One, Two", "Verse: Three"], name: "Pan in A Minor"))
+    tab = signed_in("ann").open_tab("/")
+    expect tab.texts(css(".tune-way")) == ["No way through yet", "Bells → Plain → Iron"]
+    expect tab.texts(css(".tune-total")) == ["Total 19.5"]
+    expect tab.texts(css(".tunes small"))
+      == ["2 sections · 0 of 2 joins rated", "3 sections · 4 of 9 joins rated"]
+    tab.click("Rehearse Savannah Grass")
+    expect tab.is_visible("Versions of Intro")
   })
 }

@@ -6,6 +6,7 @@ import ./account_screen
 import ./arrange_screen
 import ./best_way_screen
 import ./feedback_screen
+import ./pan { Pan }
 import ./people_screen
 import ./rehearse_screen
 import ./reset_screens
@@ -20,11 +21,24 @@ const config = site.Config {}
 view ErrorPage(error: CallError) at else in Layout {
   // If a session has just ended, the layout is already offering a sign-in.
   if error.kind is :signed_out and not Server.session_ended {
-    <main class="flow narrow"><SignInForm/></main>
+    <Welcome/>
   } else {
     <main class="flow narrow">
       <h1>{error.message}</h1>
       <a href="/">"Back to the tunes"</a>
     </main>
   }
+}
+
+view Welcome() {
+  <main class="welcome">
+    <div class="stage">
+      <Pan/>
+      <p class="welcome-title">"The Best Way Through"</p>
+      <p>
+        "Two favourites can sound poor together. Rate each passage and each join in the panyard, and take the strongest whole tune to the Savannah."
+      </p>
+    </div>
+    <SignInForm/>
+  </main>
 }

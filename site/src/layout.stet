@@ -5,6 +5,7 @@ import router
 import widgets/dialog
 import widgets/toasts
 import ../../src/account
+import ./pan { Pan }
 import ./sign_in { SignInAgain }
 
 // Goes around every screen.
@@ -32,7 +33,7 @@ pub view Shell(children: view()) in Layout {
 
   <div class="shell">
     <header>
-      <a class="brand" href="/">"The Best Way Through"</a>
+      <a class="brand" href="/"><Pan/>"The Best Way Through"</a>
       <nav aria-label="Main">
         <a href="/" aria-current={if @area == "tunes" { "page" }}>
           <Icon name={icons.music}/>

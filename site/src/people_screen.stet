@@ -16,7 +16,7 @@ Listed is fields.Fields
 
 view PeopleScreen() at "/band" in Shell {
   live everyone = await Server.people.list()
-  live waiting = @everyone.filter(is_waiting)
+  live waiting = @everyone.filter(person => person.is_waiting)
 
   <title>"The band · The Best Way Through"</title>
   <header>
@@ -36,11 +36,9 @@ view PeopleScreen() at "/band" in Shell {
       </ul>
     </div>
   }
-  <PeopleTable people={@everyone.filter(person => not is_waiting(person))}/>
+  <PeopleTable people={@everyone.filter(person => not person.is_waiting)}/>
   <InviteForm/>
 }
-
-fn is_waiting(person: Person) -> Bool { person.role is :waiting and not person.is_disabled }
 
 view WaitingRow(person: Person) {
   <li tabindex="-1">
