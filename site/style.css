@@ -25,6 +25,8 @@
 }
 
 h1, h2, h3 { overflow-wrap: anywhere }
+main > .alert { max-width: none }
+.empty .pan { margin-bottom: .75rem }
 .notes { color: var(--muted-foreground); white-space: pre-line; overflow-wrap: anywhere }
 
 .pan { width: 6rem; height: 6rem; flex: none }
@@ -43,7 +45,7 @@ h1, h2, h3 { overflow-wrap: anywhere }
 .tunes .button { position: relative }
 .tunes progress { width: 100% }
 .tune-title { display: flex; align-items: baseline; justify-content: space-between; gap: 1rem }
-.tune-total { color: var(--primary-text); font: 700 1.6rem var(--font-heading) }
+.tune-total { color: var(--primary-text); font: 700 1.6rem/1 var(--font-heading) }
 .tune-way { flex: 1; color: var(--muted-foreground); overflow-wrap: anywhere }
 
 /* The top of a tune's screens */
@@ -65,7 +67,7 @@ h1, h2, h3 { overflow-wrap: anywhere }
 .stage {
   --gold: #f5bd2f; --muted-foreground: #d9cdb4;
   color: #fdf8ec; display: grid; gap: 1.25rem; padding: 1.5rem; border-radius: 1rem;
-  background: radial-gradient(60rem 18rem at 10% -30%, #6b4a08, transparent), #1a1511;
+  background: radial-gradient(90% 110% at 10% -10%, #5c4008, transparent), #1a1511;
 }
 .verdict { display: flex; flex-wrap: wrap; align-items: baseline; justify-content: space-between; gap: .25rem 1.5rem }
 .verdict h2 { font: 700 1.5rem var(--font-heading) }
@@ -74,16 +76,26 @@ h1, h2, h3 { overflow-wrap: anywhere }
 
 .best-way { display: flex; flex-wrap: wrap; gap: .75rem 0; margin: 0; padding: 0; list-style: none }
 .best-way li { display: flex; margin: 0; max-width: 100% }
+.step .notes { display: none }
 .step { display: grid; align-content: start; gap: .1rem; min-width: 0; padding: .6rem .85rem; border: 1px solid #f5bd2f66; border-radius: .6rem; background: #ffffff0d; overflow-wrap: anywhere }
 .step small { color: var(--muted-foreground) }
 .step-join { display: grid; place-content: center; justify-items: center; gap: .35rem; flex: none; width: 3.25rem; color: var(--muted-foreground); font-size: .78rem; background: linear-gradient(var(--gold), var(--gold)) center / 100% 2px no-repeat }
 
-@media (max-width: 40rem) {
+@media print, (max-width: 40rem) {
   .stage { padding: 1.1rem }
   .best-way, .best-way li { display: grid; gap: 0 }
   .step { grid-template-columns: 1fr auto; align-items: center }
   .step .score { grid-area: 1 / 2 / 3 }
   .step-join { display: flex; justify-content: start; width: auto; margin-inline-start: 1.25rem; padding: .3rem .7rem; border-inline-start: 2px solid var(--gold); background: none }
+}
+
+/* On paper it's a running order for the panyard wall, with what each version plays. */
+@media print {
+  .stage { --gold: #000; --muted-foreground: #333; padding: 0; color: #000; background: none }
+  .step { border-color: #000; break-inside: avoid }
+  .step strong { font-size: 1.3rem }
+  .step .notes { display: block; grid-column: 1 }
+  .shell > header, .stage + .with-aside, .tune-links, .tune-header button { display: none }
 }
 
 /* Joins to try */
@@ -185,7 +197,8 @@ q { color: var(--foreground); font-style: italic }
 
 .waiting { --gap: .25rem; border-color: var(--gold) }
 .waiting li { flex-wrap: wrap }
-.waiting li > div { min-width: 12rem }
+.waiting li > div { min-width: min(100%, 20rem) }
+.invite { max-width: none }
 .invite .columns { --column-width: 14rem; --gap: 1rem }
 .account { align-items: start }
 

@@ -48,6 +48,7 @@ test "a rewrite that breaks every way through leaves no suggestion, but the join
     expect becomes_true(15s, () => tab.texts(css(".total strong")) == ["14.5"])
     expect tab.texts(css(".step strong")) == ["Bells", "Plain", "Iron Take 2"]
     expect tab.texts(css(".step .score")) == ["4.5", "3.0", "Unrated"]
+    expect tab.has_text(css(".unrated-versions"), "Still to hear: Iron.")
   })
 }
 
@@ -69,6 +70,17 @@ test "a tune that isn't all written says what's missing" {
     expect bare.open(bare.arranger)
       .is_visible("The arranger hasn't divided this tune into sections yet.")
     expect patchy.open(patchy.arranger).is_visible("Still waiting for a version: Intro, Jam.")
+  })
+}
+
+test "a printout is the running order, with what each version plays" {
+  play(() => {
+    band = Rehearsal(["Intro: Bells"])
+    band.rewrite("Bells")
+    tab = band.open(band.arranger)
+    expect not tab.is_visible("Rewritten.")
+    tab.set_printing(true)
+    expect tab.is_visible("Rewritten.") and not tab.is_visible("Every way through")
   })
 }
 

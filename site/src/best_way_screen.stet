@@ -1,4 +1,5 @@
 // A tune's first screen: the strongest complete version of it, and what to try next.
+import icons { Icon }
 import ../../share/scores
 import ../../src/account
 import ../../src/standings { Standings }
@@ -15,7 +16,11 @@ view BestWayScreen(id: Text, edit version: Text = "") at "/tunes/{id}" in Shell 
   live me = await Server.account.me()
   live tune = await Server.standings.of_tune(id)
 
-  <TuneHeader id={id} name={@tune.name} me={@me} current={:best_way}/>
+  <TuneHeader id={id} name={@tune.name} me={@me} current={:best_way}>
+    if @tune.best is not none {
+      <button class="ghost" on.click={Window.print()}><Icon name={icons.printer}/>"Print"</button>
+    }
+  </TuneHeader>
   if @tune.sections.is_empty() {
     <p class="empty">"The arranger hasn't divided this tune into sections yet."</p>
     return
@@ -62,6 +67,7 @@ view BestWay(tune: Standings, way: Way) {
           <small>{section.name}</small>
           <strong>{picked.version.name} <TakeBadge revision={picked.version.revision}/></strong>
           <Score tenths={picked.tally.score}/>
+          <p class="notes">{picked.version.notes}</p>
         </div>
       </li>
     }

@@ -9,6 +9,9 @@ const shown_at_first = 5
 // `on.open` has the id of the version that a pressed join leads into.
 pub view JoinsToTry(tune: Standings, on.open: Text) {
   var shows_all = false
+  live unrated = tune.sections.flat_map(section => {
+    section.versions.filter(it => it.tally.score is none).map(it => it.version.name)
+  })
 
   <div class="card stack joins-to-try">
     <h2>"Joins to try"</h2>
@@ -35,6 +38,11 @@ pub view JoinsToTry(tune: Standings, on.open: Text) {
       <p class="muted">"These will appear when every section has a version."</p>
     } else {
       <p class="muted">"As the scores stand, no untried join would beat the best way."</p>
+    }
+    if not @unrated.is_empty() {
+      <p class="muted unrated-versions">
+        "A version adds nothing to a total until it's rated. Still to hear: {@unrated.join(", ")}."
+      </p>
     }
   </div>
 }
