@@ -1,6 +1,7 @@
-import calls { Edit }
+import calls { Edit, Seen }
 import server/access_test { Customer }
-import server/scenarios { anonymous }
+import server/request_search
+import server/scenarios { TestClient, anonymous }
 import server/two_worlds
 import ./account { joined, signed_in }
 import ./main { play }
@@ -16,6 +17,11 @@ test "each role is refused the routes that aren't for it" with scenarios {
   access_test.run(play, set_up_users, [:shared("/*")])
 }
 
+test "no request breaks a rule or gets a 500" (seed: request_search.Seed) with scenarios {
+  set_time_limit(5m)
+  request_search.run(play, seed, set_up_users)
+}
+
 // Each test below plays a scene twice, changing only a secret, and fails if any route then sends an
 // outsider something different.
 test "only an arranger can tell what a member's email address is" with scenarios {
@@ -28,6 +34,10 @@ test "only an arranger can tell what a member's email address is" with scenarios
       () => arranger.post_call(Server.people.invite("Ann", "ann@example.com", :player)),
       () => arranger.post_call(Server.people.invite("Ann", "amy@example.com", :player)),
     )
+
+    band = Rehearsal(["Intro: Bells"])
+    band.rate(bo, ["Bells: 4"])
+    _ = bo.send(Server.ratings.remark(band.subject("Bells"), Edit.of("", "Sweet.")))
   })
 }
 
@@ -78,6 +88,7 @@ fn set_up_users(name: Str) -> Customer {
   band = Rehearsal(["Intro: Bells, Rumble", "Verse: Plain"], name: "{name}'s tune")
   band.rate(leader, ["Bells: 4", "Bells → Plain: 3"])
   _ = leader.send(Server.ratings.remark(band.subject("Bells"), Edit.of("", "{name}'s remark")))
+  change_and_remove(Rehearsal(["Intro: Bells, Rumble"], name: "{name}'s old tune"), leader)
   Customer {
     people: [copy leader, copy player, copy waiting],
     staff: [arranger],
@@ -89,4 +100,16 @@ fn set_up_users(name: Str) -> Customer {
       (leader, not_for_leaders),
     ],
   }
+}
+
+// The tests can't make up these calls by themselves, but they vary those that they've seen work.
+fn change_and_remove(band: Rehearsal, leader: TestClient) {
+  (arranger, tune, intro) = (band.arranger, band.tune_id, band.section("Intro").id)
+  band.rate(leader, ["Bells: 2", "Rumble: 5"])
+  _ = arranger.send(Server.arranging.rename_section(tune, intro, Edit.of("Intro", "Start")))
+  bells = band.version("Bells").id
+  _ = arranger.send(Server.arranging.rename_version(bells, Edit.of("Bells", "Chimes")))
+  arranger.send(Server.arranging.remove_version(Seen.of(band.version("Chimes"))))
+  arranger.send(Server.arranging.remove_section(tune, Seen.of(band.section("Start"))))
+  arranger.send(Server.arranging.remove_tune(Seen.of(band.outline())))
 }

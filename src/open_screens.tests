@@ -1,0 +1,80 @@
+// Screens stay open through a whole rehearsal, while the arranger changes the tune under them.
+import calls { Seen }
+import test_tabs { css }
+import server/scenarios { wait }
+import ./account { signed_in }
+import ./arranging
+import ./main { play }
+import ./people
+import ./rehearsal { worked_example }
+
+with scenarios, test_tabs
+
+test "every open screen follows as sections move and parts are removed" {
+  play(() => {
+    (band, ann) = (worked_example(), signed_in("ann"))
+    sheet = band.open(ann, "?version={band.version("Hush").id}")
+    last_section = band.open(ann, "/rehearse?section={band.section("Jam").id}")
+    feedback = band.open(band.arranger, "/feedback")
+
+    band.arranger.send(Server.arranging.remove_version(Seen.of(band.version("Runs"))))
+    wait(15s)
+    expect sheet.texts(css("dialog h3"))
+      == ["On its own", "Bells → Hush", "Rumble → Hush", "Hush → Iron"]
+
+    band.move("Jam", "Intro")
+    wait(15s)
+    expect last_section.texts(css("h2")) == ["Versions of Jam", "Joins into Intro"]
+
+    for name in ["Verse", "Jam"] {
+      band.arranger.send(Server.arranging.remove_section(band.tune_id, Seen.of(band.section(name))))
+    }
+
+    wait(15s)
+    expect sheet.count(css("dialog")) == 0 and sheet.texts(css(".total strong")) == ["4.5"]
+    expect last_section.texts(css("h3")) == ["Bells", "Rumble"]
+    expect feedback.count(css("tbody tr")) == 3
+
+    band.arranger.send(Server.arranging.remove_tune(Seen.of(band.outline())))
+    wait(15s)
+    for tab in [sheet, last_section, feedback] {
+      expect tab.is_visible("That tune isn't here. It may have been removed.")
+    }
+  })
+}
+
+test "a leader who becomes a player loses the stars, but their ratings still count" {
+  play(() => {
+    band = worked_example()
+    tab = band.open(signed_in("bo"), "/rehearse")
+    bo = band.arranger.send(Server.people.list()).first_where(it => it.name == "bo") else never
+    band.arranger.send(Server.people.set_role(bo.id, :player))
+    wait(15s)
+    expect tab.count(css(".star-picker")) == 0
+    expect tab.texts(css(".tally-score"))[0] == "4.5 from 2 leaders"
+  })
+}
+
+test "a rewrite that someone else has beaten is stopped, and keeps what was typed" {
+  play(() => {
+    band = worked_example()
+    tab = band.open(band.arranger, "/arrange")
+    tab.click("Rewrite Bells")
+    tab.type("What's played now", "Slower.")
+    band.rewrite("Bells")
+    wait(15s)
+    tab.click("Rewrite and clear ratings")
+    expect tab.has_text(css("dialog"), "changed since") and band.version("Bells").revision == 2
+    tab.click("Rewrite and clear ratings")
+    expect band.version("Bells").notes == "Slower."
+  })
+}
+
+test "no screen breaks under random presses" {
+  set_time_limit(3m)
+  play(() => {
+    band = worked_example()
+    (name, screen) = each(("ann", ""), ("ann", "/rehearse"), ("arranger", "/arrange"))
+    band.open(signed_in(name), screen).run_random_steps(60)
+  })
+}
