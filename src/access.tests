@@ -35,6 +35,7 @@ test "only an arranger can tell what a member's email address is" with scenarios
       () => arranger.post_call(Server.people.invite("Ann", "amy@example.com", :player)),
     )
 
+    // The test can't make up a rating by itself.
     band = Rehearsal(["Intro: Bells"])
     band.rate(bo, ["Bells: 4"])
     _ = bo.send(Server.ratings.remark(band.subject("Bells"), Edit.of("", "Sweet.")))
@@ -107,6 +108,7 @@ fn change_and_remove(band: Rehearsal, leader: TestClient) {
   (arranger, tune, intro) = (band.arranger, band.tune_id, band.section("Intro").id)
   band.rate(leader, ["Bells: 2", "Rumble: 5"])
   _ = arranger.send(Server.arranging.rename_section(tune, intro, Edit.of("Intro", "Start")))
+  _ = arranger.send(Server.arranging.rename_tune(tune, Edit.of(band.outline().name, "Dropped")))
   bells = band.version("Bells").id
   _ = arranger.send(Server.arranging.rename_version(bells, Edit.of("Bells", "Chimes")))
   arranger.send(Server.arranging.remove_version(Seen.of(band.version("Chimes"))))

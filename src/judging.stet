@@ -13,11 +13,12 @@ pub fn State.rate(edit self, tx: Tx, subject: Subject, stars: Stars?) {
   claim if succeeds { @ratings.row(key)?.stars == stars }
   claim @ratings.differs_only_at(old @ratings, key)
 
-  // Stars for the old music never count for the new.
-  claim if succeeds {
-    @versions.row(subject.first.id)?.revision == subject.first.revision
+  // Stars for the old music never count for the new, and a leader is never refused without cause.
+  claim succeeds
+    == (tx.role == Role.leader.rank()
+      and @versions.row(subject.first.id)?.revision == subject.first.revision
       and @versions.row(subject.last.id)?.revision == subject.last.revision
-  }
+      and (subject.first.id == subject.last.id or @leads_into(subject.first.id, subject.last.id)))
 
   own = @own_key(tx, subject)
   if stars is some(given) {

@@ -126,6 +126,16 @@ fn is_rewritten(before: State, after: State, id: Str) -> Bool {
 
 // Whether the second version is in the section just after the first one's, in the same tune.
 fn State.leads_into(self, first_id: Str, second_id: Str) -> Bool {
+  // The rule and the mutation both call this, so only this claim would notice a mistake in it.
+  claim if result {
+    @versions.row(first_id) is some(from)
+      and @versions.row(second_id) is some(to)
+      and @tunes.row(to.tune_id) is some(tune)
+      and any i in 1..tune.sections.size {
+        tune.sections[i - 1].id == from.section_id and tune.sections[i].id == to.section_id
+      }
+  }
+
   first = @versions.get(first_id) else return false
   second = @versions.get(second_id) else return false
   at = @position_of(first.tune_id, first.section_id) else return false

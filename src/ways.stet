@@ -95,6 +95,7 @@ pub fn best_endings(chart: Chart, section: Size) -> List<Way?> {
     return List.filled_by(choices.size, at => some(Way { picks: [at], total: choices[at].score }))
   }
 
+  // allow(deep-input): it goes one level deep for each section, and share/limits.stet caps those.
   earlier = best_endings(chart, section - 1)
   List.filled_by(choices.size, version => best_ending(chart, section, version, earlier))
 }
