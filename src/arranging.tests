@@ -38,7 +38,7 @@ test "two sections can't share a name, and nor can two versions of one section" 
   })
 }
 
-test "a tune takes 30 sections, and a section 6 versions" {
+test "a tune takes 30 sections, and a section 6 versions" with test_tabs {
   play(() => {
     band = Rehearsal(["1: a, b, c, d, e, f"])
     (arranger, tune) = (band.arranger, band.tune_id)
@@ -50,6 +50,11 @@ test "a tune takes 30 sections, and a section 6 versions" {
 
     expect arranger.send(Server.arranging.add_section(tune, "31")) fails e
       and e.message == "A tune can have up to 30 sections."
+
+    tab = band.open(arranger, "/arrange")
+    expect tab.is_visible("A tune can have up to 30 sections.")
+      and not tab.is_visible("Add section")
+    expect tab.is_visible("A section can have up to 6 versions.")
   })
 }
 

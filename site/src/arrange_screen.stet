@@ -24,8 +24,12 @@ view ArrangeScreen(id: Text) at "/tunes/{id}/arrange" in Shell {
   <div class="with-aside">
     <aside class="card stack">
       <h2>"Sections"</h2>
-      <RunningOrder tune={@tune}/>
-      if @tune.sections.size < limits.max_sections { <NewSectionForm tune_id={id}/> }
+      if not @tune.sections.is_empty() { <RunningOrder tune={@tune}/> }
+      if @tune.sections.size < limits.max_sections {
+        <NewSectionForm tune_id={id}/>
+      } else {
+        <small class="muted">"A tune can have up to {limits.max_sections} sections."</small>
+      }
     </aside>
     <div class="stack section-cards">
       if @tune.sections.is_empty() {
@@ -119,6 +123,8 @@ view SectionCard(tune_id: Text, section: Section) {
         <Icon name={icons.plus}/>
         "Add a version"
       </button>
+    } else {
+      <small class="muted">"A section can have up to {limits.max_versions} versions."</small>
     }
     if @is_adding {
       <NewVersionDialog tune_id={tune_id} section={section} on.close={@is_adding = false}/>
