@@ -15,15 +15,15 @@ test "the arranger reads every rating, with the remarks first, and a leader only
   play(() => {
     (band, ann, bo) = (Rehearsal(["Intro: Bells", "Verse: Plain"]), leader("ann"), leader("bo"))
     band.rate(ann, ["Plain: 3", "Bells: 5"])
-    band.rate(bo, ["Bells → Plain: 2"])
+    band.rate(bo, ["Bells → Plain: 2", "Plain: 1"])
     _ = bo.send(Server.ratings.remark(band.subject("Bells → Plain"), Edit.of("", "Too sudden.")))
 
     tab = band.open(band.arranger)
     tab.click("Feedback")
-    expect column(tab, 1) == ["Bells → Plain", "Bells", "Plain"]
-    expect column(tab, 2) == ["Intro", "Intro", "Verse"]
-    expect column(tab, 3) == ["bo", "ann", "ann"]
-    expect column(tab, 4) == ["★★", "★★★★★", "★★★"]
+    expect column(tab, 1) == ["Bells → Plain", "Bells", "Plain", "Plain"]
+    expect column(tab, 2) == ["Intro", "Intro", "Verse", "Verse"]
+    expect column(tab, 3) == ["bo", "ann", "ann", "bo"]
+    expect column(tab, 4) == ["★★", "★★★★★", "★★★", "★"]
     expect tab.is_visible("Too sudden.")
 
     anns = band.open(ann, "/feedback")

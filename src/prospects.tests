@@ -23,6 +23,17 @@ test "a version with no rated joins leads by its best join in and out together" 
   expect Prospects(chart).leads(170) == [Lead { joins, needs: 26, could_reach: 220 }]
 }
 
+test "a pair isn't listed around a version that has a join which could win alone" {
+  chart: Chart = [
+    [Choice { score: 30 }, Choice { score: 30 }],
+    [Choice { score: 30, joins: [30, 30] }, Choice { score: 50, joins: [30, none] }],
+    [Choice { score: 30, joins: [30, none] }],
+  ]
+
+  only = Lead { joins: [Join { section: 2, from: 1, to: 0 }], needs: 11, could_reach: 190 }
+  expect Prospects(chart).leads(150) == [only]
+}
+
 test "one gap on a poor way comes before two on a good one" {
   chart: Chart = [
     [Choice { score: 50 }, Choice { score: 10 }],

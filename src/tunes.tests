@@ -55,6 +55,8 @@ test "each tune is listed with its own best way, and how many joins are rated"
     expect tab.texts(css(".tune-total")) == ["Total 19.5"]
     expect tab.texts(css(".tunes small"))
       == ["2 sections · 0 of 2 joins rated", "3 sections · 4 of 9 joins rated"]
+    bar = css(".tunes li:last-child progress")
+    expect tab.value(bar) == "4" and tab.attribute(bar, "max") == "9"
     tab.click("Rehearse Savannah Grass")
     expect tab.is_visible("Versions of Intro")
   })
