@@ -141,30 +141,29 @@ test "a leader reads their own rating, the arranger everyone's, and a player onl
 
 test "leaders who rate at the same moment all count, and one who rates twice counts once" {
   play(() => {
-    simulate(only: [], () => {
-      (band, ann) = (Rehearsal(["Intro: Bells"]), leader("ann"))
-      (people, bells) = ([copy ann, ann, leader("bo"), leader("cy")], band.subject("Bells"))
-      given: List<Stars> = [5, 5, 4, 2]
-      _ = tasks.map_index(4, i => people[i].post_call(Server.ratings.rate(bells, given[i])))
-      expect scores_of(band) == ["Bells: 3.7 from 3"]
+    (band, ann) = (Rehearsal(["Intro: Bells"]), leader("ann"))
+    (people, bells) = ([copy ann, ann, leader("bo"), leader("cy")], band.subject("Bells"))
+    given: List<Stars> = [5, 5, 4, 2]
+    _ = simulate(only: [], () => {
+      tasks.map_index(4, i => people[i].post_call(Server.ratings.rate(bells, given[i])))
     })
+
+    expect scores_of(band) == ["Bells: 3.7 from 3"]
   })
 }
 
 test "no rating of the old take survives a race with its rewrite" {
   play(() => {
-    simulate(only: [], () => {
-      band = Rehearsal(["Intro: Bells", "Verse: Plain"])
-      people = [leader("ann"), copy band.arranger, leader("bo")]
-      race = [
-        Server.ratings.rate(band.subject("Plain"), 5),
-        Server.arranging.rewrite_version(Seen.of(band.version("Plain")), "Faster."),
-        Server.ratings.rate(band.subject("Bells → Plain"), 5),
-      ]
+    band = Rehearsal(["Intro: Bells", "Verse: Plain"])
+    people = [leader("ann"), copy band.arranger, leader("bo")]
+    race = [
+      Server.ratings.rate(band.subject("Plain"), 5),
+      Server.arranging.rewrite_version(Seen.of(band.version("Plain")), "Faster."),
+      Server.ratings.rate(band.subject("Bells → Plain"), 5),
+    ]
 
-      _ = tasks.map_index(3, i => people[i].post_call(race[i]))
-      expect band.version("Plain").revision == 2 and scores_of(band).is_empty()
-    })
+    _ = simulate(only: [], () => tasks.map_index(3, i => people[i].post_call(race[i])))
+    expect band.version("Plain").revision == 2 and scores_of(band).is_empty()
   })
 }
 
