@@ -101,6 +101,8 @@ export mutation rewrite_version(
   seen: Seen<Version>,
   notes: Notes,
 ) {
+  claim if succeeds { db.is_rewrite_of(old db, seen.value.id, notes) }
+
   seen.check_unchanged(outlines.of_version(db, arranger(user), seen.value.id))
   db.rewrite_version(tx, seen.value.id, notes)
 }

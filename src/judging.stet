@@ -13,6 +13,11 @@ pub fn State.rate(edit self, tx: Tx, subject: Subject, stars: Stars?) {
   claim if succeeds { @ratings.row(key)?.stars == stars }
   claim @ratings.differs_only_at(old @ratings, key)
 
+  // A remark stays when the stars change. A first rating has none.
+  claim if @ratings.row(key) is some(now) {
+    now.remark == ((old @ratings).row(key)?.remark else "")
+  }
+
   // Stars for the old music never count for the new, and a leader is never refused without cause.
   claim succeeds
     == (tx.role == Role.leader.rank()
@@ -29,6 +34,15 @@ pub fn State.rate(edit self, tx: Tx, subject: Subject, stars: Stars?) {
 }
 
 pub fn State.set_remark(edit self, tx: Tx, subject: Subject, change: calls.Edit<Remark>) -> Remark {
+  spec key = (subject.first.id, subject.last.id, tx.user_id)
+  claim @has_same_stars_as(old self)
+  claim @ratings.differs_only_at(old @ratings, key)
+  claim if succeeds {
+    (old @ratings).row(key) is some(was)
+      and result == change.over(was.remark)
+      and @ratings.row(key)?.remark == result
+  }
+
   own = @own_key(tx, subject)
   rating = @ratings.get(own) else fail calls.invalid("Give it some stars first.")
   remark = change.over(rating.remark)

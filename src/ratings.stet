@@ -10,6 +10,10 @@ pub type Remark = state.Remark
 
 // None withdraws the caller's rating.
 export mutation rate(edit db: State, edit tx: Tx, subject: Subject, stars: Stars?) {
+  claim if succeeds {
+    db.saved_rating((subject.first.id, subject.last.id, tx.user_id))?.stars == stars
+  }
+
   db.rate(tx, subject, stars)
 }
 
@@ -19,5 +23,10 @@ export mutation remark(
   subject: Subject,
   change: Edit<Remark>,
 ) -> Remark {
+  claim db.has_same_stars_as(old db)
+  claim if succeeds {
+    db.saved_rating((subject.first.id, subject.last.id, tx.user_id))?.remark == result
+  }
+
   db.set_remark(tx, subject, change)
 }

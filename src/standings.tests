@@ -78,6 +78,17 @@ test "rewriting or removing a version clears its ratings and its joins', and no 
   })
 }
 
+test "a rewrite that keeps the description is still a new take, with no ratings" {
+  play(() => {
+    band = Rehearsal(["Intro: Bells", "Verse: Plain"])
+    band.rate(leader("ann"), ["Bells: 3", "Plain: 5", "Bells → Plain: 5"])
+    plain = band.version("Plain")
+    band.arranger.send(Server.arranging.rewrite_version(Seen.of(plain), plain.notes))
+    expect band.version("Plain") == Version { ..plain, revision: 2 }
+    expect scores_of(band) == ["Bells: 3.0 from 1"]
+  })
+}
+
 test "renaming, and a restart, keep every rating" {
   play(() => {
     band = fully_rated()

@@ -4,6 +4,7 @@ part access
 part clearing
 part judging
 part rules
+part saved_rows
 part writing
 
 import calls

@@ -106,6 +106,9 @@ pub fn State.rename_version(edit self, tx: Tx, id: Str, name: Name) {
 }
 
 pub fn State.rewrite_version(edit self, tx: Tx, id: Str, notes: Notes) {
+  claim succeeds == (tx.role == Role.arranger.rank() and (old @versions).row(id) is not none)
+  claim if succeeds { @is_rewrite_of(old self, id, notes) }
+
   permit(tx.role, :arrange)
   version = @find_version(id)
   @clear_ratings(id)
