@@ -56,6 +56,8 @@ pub fn State.version(self, _member: Member, id: Str) -> Version { @find_version(
 
 // Every leader's stars for a version or a join. These make its score, so any member may have them.
 pub fn State.stars_for(self, _member: Member, subject: Subject) -> List<Stars> {
+  claim result == @saved_ratings(subject.first.id, subject.last.id).map(found => found.1.stars)
+
   @ratings_of(subject).map(((_, rating)) => rating.stars)
 }
 
@@ -63,13 +65,36 @@ pub fn State.stars_for(self, _member: Member, subject: Subject) -> List<Stars> {
 pub fn State.readable_ratings(self, member: Member, subject: Subject) -> List<(Text, Rating)> {
   claim every found in result { found.0 == member.id or member.rank == Role.arranger.rank() }
 
+  // An arranger gets them all, and anyone else gets their own.
+  spec all = @saved_ratings(subject.first.id, subject.last.id)
+  claim if member.rank == Role.arranger.rank() {
+    result == all
+  } else {
+    result == all.filter(found => found.0 == member.id)
+  }
+
   may_read_all = may(member.rank, :arrange)
   @ratings_of(subject).filter(((leader_id, _)) => may_read_all or leader_id == member.id)
 }
 
 fn State.ratings_of(self, subject: Subject) -> List<(Text, Rating)> {
-  rows = @ratings.all().under((subject.first.id, subject.last.id))
-  rows.map(row => (row.key().2, row.value()))
+  claim result == @saved_ratings(subject.first.id, subject.last.id)
+
+  rows = @ratings.all().under((subject.first.id, subject.last.id)).to_list()
+
+  // The walk gives the same rows as the filter in `saved_ratings`, and both are in key order.
+  spec all = @ratings.entries()
+  spec wanted = all.filter(row => row.0.0 == subject.first.id and row.0.1 == subject.last.id)
+  prove every row in rows { all.has(row) }
+  prove every row in rows { wanted.has(row) }
+  prove every row in wanted {
+    any i in 0..rows.size { rows[i].0 == row.0 }
+  }
+
+  prove all.strictly_sorted((a, b) => a.0 < b.0)
+  proof same_members_sorted(rows, wanted, (a, b) => a.0 < b.0)
+
+  rows.map(row => (row.0.2, row.1))
 }
 
 fn State.find_tune(self, id: Str) -> Tune {

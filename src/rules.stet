@@ -48,10 +48,29 @@ pub State is saved_state.Stored {
       "every rating is of versions that exist",
       ratings_have_versions(before, after),
     )
+
+    checks.guard_rule("no tune has a section twice", sections_are_distinct(before, after))
+    proved require if before.has_no_section_twice() and checks.have_passed() {
+      after.has_no_section_twice()
+    }
   }
 }
 
-// ## Versions
+// ## Sections and versions
+
+fn sections_are_distinct(before: State, after: State) -> Bool {
+  after.tunes.all_new_values(before.tunes, tune => tune.sections, has_no_repeat)
+}
+
+fn has_no_repeat(sections: List<Section>) -> Bool {
+  claim result == sections.all_distinct(section => section.id)
+
+  for at, section in sections {
+    if sections[..at].any(earlier => earlier.id == section.id) { return false }
+  }
+
+  true
+}
 
 fn edits_are_rewrites(before: State, after: State) -> Bool {
   after.versions.all_changes(before.versions, (_, old_row, new_row) => {
@@ -126,15 +145,9 @@ fn is_rewritten(before: State, after: State, id: Str) -> Bool {
 
 // Whether the second version is in the section just after the first one's, in the same tune.
 fn State.leads_into(self, first_id: Str, second_id: Str) -> Bool {
-  // The rule and the mutation both call this, so only this claim would notice a mistake in it.
-  claim if result {
-    @versions.row(first_id) is some(from)
-      and @versions.row(second_id) is some(to)
-      and @tunes.row(to.tune_id) is some(tune)
-      and any i in 1..tune.sections.size {
-        tune.sections[i - 1].id == from.section_id and tune.sections[i].id == to.section_id
-      }
-  }
+  // The rule and the mutation both call this, so only these claims would notice a mistake in it.
+  claim if result { @are_neighbours(first_id, second_id) }
+  claim if @are_neighbours(first_id, second_id) and @has_no_section_twice() { result }
 
   first = @versions.get(first_id) else return false
   second = @versions.get(second_id) else return false

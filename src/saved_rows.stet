@@ -4,6 +4,13 @@ part of state
 
 pub spec fn State.saved_rating(self, key: RatingKey) -> Rating? { @ratings.row(key) }
 
+// The ratings of the join from `first` into `last`, or of one version if they're the same, each
+// with its leader's id.
+pub spec fn State.saved_ratings(self, first: Str, last: Str) -> [(Text, Rating)] {
+  rows = @ratings.entries().filter(row => row.0.0 == first and row.0.1 == last)
+  rows.map(row => (row.0.2, row.1))
+}
+
 // The version is a new take that plays `notes`, even if those are what it played before. Its
 // ratings and its joins' have gone, and every other rating and version is as it was.
 pub spec fn State.is_rewrite_of(self, before: State, id: Str, notes: Notes) -> Bool {
@@ -21,4 +28,21 @@ pub spec fn State.is_rewrite_of(self, before: State, id: Str, notes: Notes) -> B
 // No rating has come or gone, and each has the stars that it had.
 pub spec fn State.has_same_stars_as(self, before: State) -> Bool {
   every key: RatingKey { @ratings.row(key)?.stars == before.ratings.row(key)?.stars }
+}
+
+// The two versions are in one tune, and the second's section comes just after the first's.
+pub spec fn State.are_neighbours(self, first_id: Str, second_id: Str) -> Bool {
+  @versions.row(first_id) is some(from)
+    and @versions.row(second_id) is some(to)
+    and from.tune_id == to.tune_id
+    and @tunes.row(to.tune_id) is some(tune)
+    and any i in 1..tune.sections.size {
+      tune.sections[i - 1].id == from.section_id and tune.sections[i].id == to.section_id
+    }
+}
+
+pub spec fn State.has_no_section_twice(self) -> Bool {
+  every id: Text {
+    if @tunes.row(id) is some(tune) { tune.sections.all_distinct(section => section.id) }
+  }
 }

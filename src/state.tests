@@ -58,6 +58,12 @@ test "every version is in a section" {
   expect not arranger_may(db => db.tunes.put("tune", Tune { name: "No sections" }))
 }
 
+test "no tune has a section twice" (is_twice: Bool) {
+  var tune = sample().find_tune("tune")
+  tune.sections.push(Section { id: if is_twice { "a" } else { "d" }, name: "Reprise" })
+  expect arranger_may(db => db.tunes.put("tune", tune)) == not is_twice
+}
+
 fn rate_as(edit db: State, first: Str, last: Str, leader_id: Str) {
   db.ratings.put((first, last, leader_id), Rating { stars: 1 })
 }

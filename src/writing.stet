@@ -32,6 +32,7 @@ pub fn State.add_section(edit self, edit tx: Tx, tune_id: Str, name: Name) -> Te
   }
 
   id = tx.new_id()
+  if tune.position_of(id) is not none { panic("a new id is in use") }  // A proof can't know that.
   check_section_name(tune, id, name)
   tune.sections.push(Section { id, name })
   @tunes.put(tune_id, tune)
