@@ -101,6 +101,13 @@ fn top_total(all: [Sequence], keep: fn(Sequence) -> Bool) -> Int? {
   all.filter(keep).map(sequence => sequence.total).max()
 }
 
+test "of the best sequences, the one that's first when read from the end is suggested" (seed: u32) {
+  chart = random_chart(seed)
+  playable = every_sequence(chart).filter(it => it.untried.is_empty())
+  winner = playable.min_by(it => (-it.total, it.picks.reversed()))
+  expect ways.best_way(chart)?.picks == winner?.picks
+}
+
 test "each version's best total is that of the best playable sequence with it" (seed: u32) {
   chart = random_chart(seed)
   (all, prospects) = (every_sequence(chart), Prospects(chart))

@@ -41,6 +41,21 @@ spec fn total_of(chart: Chart, picks: [Size]) -> Int {
   total_of(chart, picks[..last]) + join + choice.score
 }
 
+// In the last section where two sequences differ, `picks` has the version that's listed first.
+spec fn wins_tie(picks: [Size], other: [Size]) -> Bool {
+  picks.size == other.size and every i in 0..picks.size {
+    picks[i] <= other[i] or any later in i + 1..picks.size { picks[later] != other[later] }
+  }
+}
+
+// `way` has a higher total than `other`, or the same total and wins the tie.
+spec fn is_preferred(chart: Chart, way: Way, other: [Size]) -> Bool {
+  require is_playable(chart, other)
+
+  way.total > total_of(chart, other)
+    or (way.total == total_of(chart, other) and wins_tie(way.picks, other))
+}
+
 // ## Finding it
 
 // Returns none only if no complete sequence can be played.
@@ -51,6 +66,10 @@ pub fn best_way(chart: Chart) -> Way? {
 
   claim every other: [Size] {
     if is_complete(chart, other) { result is some(way) and way.total >= total_of(chart, other) }
+  }
+
+  claim every other: [Size] {
+    if is_complete(chart, other) { result is some(way) and is_preferred(chart, way, other) }
   }
 
   if chart.is_empty() { return none }
@@ -72,7 +91,7 @@ spec fn is_best_ending(chart: Chart, section: Int, version: Int, found: Way?) ->
   })
     and every other: [Size] {
       if ends_at(chart, other, section, version) {
-        found is some(way) and way.total >= total_of(chart, other)
+        found is some(way) and is_preferred(chart, way, other)
       }
     }
 }
@@ -124,8 +143,12 @@ fn go_on(so_far: Way?, before: Size, choice: Choice, version: Size) -> Way? {
 
 // Of those that tie, this returns the first.
 fn highest(ways: [Way?]) -> Way? {
-  claim if result is not none {
-    any i in 0..ways.size { ways[i] == result }
+  claim if result is some(way) {
+    any i in 0..ways.size {
+      ways[i] == result and every j in 0..i {
+        if ways[j] is some(other) { other.total < way.total }
+      }
+    }
   }
 
   claim every i in 0..ways.size {

@@ -1,5 +1,5 @@
-// The claims say that the answer is a best one. These show which, and try the spec functions
-// against sums that were done by hand.
+// The claims say which way is the best. These try their spec functions against answers that were
+// worked out by hand.
 
 test "two favourites that sound poor together are passed over" {
   chart: Chart = [
@@ -46,4 +46,20 @@ test "a tie goes to the version that's listed first, working back from the end" 
   ]
 
   expect best_way(chart) == Way { picks: [1, 0], total: 90 }
+}
+
+test "a later section settles a tie before an earlier one does, but never beats a higher total" {
+  joins_crossed: List<Choice> = [
+    Choice { score: 30, joins: [none, 30] },
+    Choice { score: 30, joins: [30, none] },
+  ]
+  var chart: Chart = [
+    [Choice { score: 30 }, Choice { score: 30 }],
+    joins_crossed,
+    [Choice { score: 30, joins: [30, 30] }],
+  ]
+
+  expect best_way(chart) == Way { picks: [1, 0, 0], total: 150 }
+  chart[0][0].score = 31
+  expect best_way(chart) == Way { picks: [0, 1, 0], total: 151 }
 }
