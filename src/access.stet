@@ -25,12 +25,19 @@ fn permit(rank: Int, action: Action) {
 
 // ## Reading
 
+pub spec fn is_in_band(user: User) -> Bool {
+  user.role == Role.player.rank()
+    or user.role == Role.leader.rank()
+    or user.role == Role.arranger.rank()
+}
+
 // A caller who has been let into the band. Only this module can make one, and every read of the
 // music takes one, so a query can't skip the test.
 pub check Member { pub readonly id: Text, rank: Int }
 
 pub fn member(user: User) -> Member {
   claim succeeds == (roles.with_rank(user.role) != :waiting)
+  claim succeeds == is_in_band(user)
 
   permit(user.role, :listen)
   Member { id: user.id, rank: user.role }
@@ -43,13 +50,37 @@ pub fn member_who_may(user: User, action: Action) -> Member {
 }
 
 // The newest come first.
-pub fn State.tune_ids(self, _member: Member) -> List<Text> { @tunes.all().reversed().keys() }
+pub fn State.tune_ids(self, _member: Member) -> List<Text> {
+  claim every id: Text { result.has(id) == @has_tune(id) }
 
-pub fn State.tune(self, _member: Member, id: Str) -> Tune { @find_tune(id) }
+  @tunes.all().reversed().keys()
+}
+
+pub fn State.tune(self, _member: Member, id: Str) -> Tune {
+  claim succeeds == @has_tune(id)
+  claim if succeeds { result.sections == @saved_sections(id) }
+
+  @find_tune(id)
+}
 
 // In the order that they were added, each with its id.
 pub fn State.versions_of(self, _member: Member, section_id: Str) -> List<(Text, Version)> {
-  @versions.all_with_key(it => it.section, section_id).to_list()
+  claim result == @saved_versions(section_id)
+
+  rows = @versions.all_with_key(it => it.section, section_id).to_list()
+
+  spec all = @versions.entries()
+  spec wanted = all.filter(row => row.1.section_id == section_id)
+  prove every row in rows { all.has(row) }
+  prove every row in rows { wanted.has(row) }
+  prove every row in wanted {
+    any i in 0..rows.size { rows[i].0 == row.0 }
+  }
+
+  prove all.strictly_sorted((a, b) => a.0 < b.0)
+  proof same_members_sorted(rows, wanted, (a, b) => a.0 < b.0)
+
+  rows
 }
 
 pub fn State.version(self, _member: Member, id: Str) -> Version { @find_version(id) }

@@ -9,7 +9,29 @@ pub data Version { key id: Text, name: Name, notes: Notes, revision: Int }
 pub data Section { key id: Text, name: Name, versions: List<Version> }
 pub data Outline { key id: Text, name: Name, sections: List<Section> }
 
+// `versions` are all those that are saved for a section, and no others, in order.
+pub spec fn are_saved_versions(db: State, section_id: Str, versions: [Version]) -> Bool {
+  rows = db.saved_versions(section_id)
+  versions.size == rows.size and every i in 0..rows.size { is_saved_version(rows[i], versions[i]) }
+}
+
+pub spec fn is_saved_version(row: (Text, state.Version), shown: Version) -> Bool {
+  (shown.id, shown.name, shown.notes, shown.revision)
+    == (row.0, row.1.name, row.1.notes, row.1.revision)
+}
+
+pub spec fn is_saved(db: State, outline: Outline) -> Bool {
+  saved = db.saved_sections(outline.id)
+  outline.sections.size == saved.size and every at, shown in outline.sections {
+    (shown.id, shown.name) == (saved[at].id, saved[at].name)
+      and are_saved_versions(db, shown.id, shown.versions)
+  }
+}
+
 pub fn of_tune(db: State, member: Member, id: Str) -> Outline {
+  claim succeeds == db.has_tune(id)
+  claim if succeeds { result.id == id and is_saved(db, result) }
+
   tune = db.tune(member, id)
   Outline { id, name: tune.name, sections: tune.sections.map(saved => section(db, member, saved)) }
 }
@@ -24,6 +46,9 @@ pub fn of_version(db: State, member: Member, id: Str) -> Version {
 }
 
 fn section(db: State, member: Member, saved: state.Section) -> Section {
+  claim (result.id, result.name) == (saved.id, saved.name)
+  claim are_saved_versions(db, saved.id, result.versions)
+
   versions = db.versions_of(member, saved.id).map(((id, row)) => version(id, row))
   Section { id: saved.id, name: saved.name, versions }
 }

@@ -2,13 +2,47 @@
 // access.stet. Keep it apart from the code that it judges, or one slip would change both.
 part of state
 
+pub spec fn State.has_tune(self, id: Str) -> Bool { @tunes.row(id) is not none }
+
+// A tune's sections, in playing order.
+pub spec fn State.saved_sections(self, tune_id: Str) -> [Section] {
+  if @tunes.row(tune_id) is some(tune) { tune.sections } else { [] }
+}
+
+// A section's versions, each with its id, in the order of those ids.
+pub spec fn State.saved_versions(self, section_id: Str) -> [(Text, Version)] {
+  claim every row in result { @saved_version(row.0)?.section_id == section_id }
+
+  @versions.entries().filter(row => row.1.section_id == section_id)
+}
+
+// The versions of the section at this position, or none if the tune has no such section.
+pub spec fn State.versions_at(self, tune_id: Str, at: Int) -> [(Text, Version)] {
+  sections = @saved_sections(tune_id)
+  if 0 <= at < sections.size { @saved_versions(sections[at].id) } else { [] }
+}
+
+pub spec fn State.saved_version(self, id: Str) -> Version? { @versions.row(id) }
+
 pub spec fn State.saved_rating(self, key: RatingKey) -> Rating? { @ratings.row(key) }
 
 // The ratings of the join from `first` into `last`, or of one version if they're the same, each
 // with its leader's id.
 pub spec fn State.saved_ratings(self, first: Str, last: Str) -> [(Text, Rating)] {
+  claim every found in result { @saved_rating((first, last, found.0)) == found.1 }
+
   rows = @ratings.entries().filter(row => row.0.0 == first and row.0.1 == last)
   rows.map(row => (row.0.2, row.1))
+}
+
+// Their average in tenths of a star, with halves rounded up, or none if there aren't any.
+pub spec fn State.saved_score(self, first: Str, last: Str) -> Int? {
+  claim if result is not none {
+    any leader_id: Text { @saved_rating((first, last, leader_id)) is not none }
+  }
+
+  stars = @saved_ratings(first, last).map(found => found.1.stars)
+  if stars.size == 0 { none } else { (20 * stars.sum() + stars.size) / (2 * stars.size) }
 }
 
 // The version is a new take that plays `notes`, even if those are what it played before. Its

@@ -1,4 +1,6 @@
 // How a tune stands: its scores, the best way through it, and the joins to try next.
+part standings_specs
+
 import server/backend { User }
 import ../share/scores
 import ../share/scores { Stars }
@@ -34,10 +36,33 @@ pub data Standings {
 }
 
 export query of_tune(user: User, db: State, id: Text) -> Standings {
+  claim succeeds == (state.is_in_band(user) and db.has_tune(id))
+
+  // It shows the tune as it's saved, with the score of each version and join.
+  claim if succeeds {
+    any outline: Outline {
+      outline.id == id
+        and outlines.is_saved(db, outline)
+        and are_rated_from(db, outline, result.sections)
+    }
+  }
+
+  // The suggestion is the best way through those same scores.
+  claim if succeeds {
+    any chart: Chart {
+      is_saved_chart(db, id, chart) and ways.is_best(chart, result.best)
+    }
+  }
+
+  claim if succeeds and result.best is some(way) {
+    has_all_been_heard(db, id, result.sections, way.picks)
+  }
+
   member = state.member(user)
   outline = outlines.of_tune(db, member, id)
   var sections = rated_sections(db, member, outline)
   chart = chart_of(sections)
+  proof chart_is_saved(db, outline, sections, chart)
   (best, outlook) = (ways.best_way(chart), Prospects(chart))
   for at, edit section in sections {
     for position, edit rated in section.versions {
@@ -45,12 +70,16 @@ export query of_tune(user: User, db: State, id: Text) -> Standings {
     }
   }
 
+  prove are_rated_from(db, outline, sections)
+  proof if best is some(way) { playable_is_heard(db, outline, sections, chart, way.picks) }
   leads = if best is some(way) { outlook.leads(way.total) } else { [] }
   Standings { id, name: outline.name, sections, best, leads, gaps: prospects.gaps(chart) }
 }
 
 // A version that nobody has rated adds nothing, but a join that nobody has rated can't be used.
 pub fn chart_of(sections: [RatedSection]) -> Chart {
+  claim is_chart_of(sections, result)
+
   sections.map(section => section.versions.map(rated => Choice {
     score: rated.tally.score else 0,
     joins: rated.joins.map(join => join.score),
@@ -58,6 +87,8 @@ pub fn chart_of(sections: [RatedSection]) -> Chart {
 }
 
 pub fn rated_sections(db: State, member: Member, outline: Outline) -> List<RatedSection> {
+  claim are_rated_from(db, outline, result)
+
   List.filled_by(outline.sections.size, at => {
     Section { id, name, versions } = outline.sections[at]
     earlier = if at == 0 { [] } else { outline.sections[at - 1].versions }
@@ -72,6 +103,8 @@ pub fn rated_sections(db: State, member: Member, outline: Outline) -> List<Rated
 }
 
 fn tally(db: State, member: Member, first: Version, last: Version) -> Tally {
+  claim is_tally_of(db, first, last, result)
+
   subject = Subject { first: heard(first), last: heard(last) }
   all_stars = db.stars_for(member, subject)
   opinions = db.readable_ratings(member, subject).map(((leader_id, rating)) => Opinion {

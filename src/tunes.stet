@@ -5,6 +5,7 @@ import ./outlines { Name }
 import ./standings
 import ./state { Member, State }
 import ./ways
+import ./ways { Chart, Way }
 
 // `best_way` has its versions' names, and is empty while `best_total` is none.
 pub data ListedTune {
@@ -17,16 +18,45 @@ pub data ListedTune {
   best_way: List<Name>,
 }
 
+// The total and the names are those of the best way through this tune's saved scores.
+spec fn is_as_saved(db: State, tune: ListedTune) -> Bool {
+  any chart: Chart {
+    standings.is_saved_chart(db, tune.id, chart)
+      and tune.section_count == chart.size
+      and any best: Way? { ways.is_best(chart, best) and shows_way(db, tune, best) }
+  }
+}
+
+spec fn shows_way(db: State, tune: ListedTune, best: Way?) -> Bool {
+  way = best else return tune.best_total is none and tune.best_way.size == 0
+  tune.best_total == way.total
+    and tune.best_way.size == way.picks.size
+    and every at, pick in way.picks {
+      versions = db.versions_at(tune.id, at)
+      pick < versions.size and tune.best_way[at] == versions[pick].1.name
+    }
+}
+
 // Someone who is waiting gets an empty list and not a refusal, since this is their first screen.
 export query list(user: User, db: State) -> List<ListedTune> {
+  claim succeeds and every tune in result { is_as_saved(db, tune) }
+  claim succeeds and every id: Text {
+    result.any(tune => tune.id == id) == (state.is_in_band(user) and db.has_tune(id))
+  }
+
   if not state.may(user.role, :listen) { return [] }
   member = state.member(user)
   db.tune_ids(member).map(id => listed(db, member, id))
 }
 
 fn listed(db: State, member: Member, id: Str) -> ListedTune {
+  claim succeeds == db.has_tune(id)
+  claim if succeeds { result.id == id and is_as_saved(db, result) }
+
   outline = outlines.of_tune(db, member, id)
-  chart = standings.chart_of(standings.rated_sections(db, member, outline))
+  sections = standings.rated_sections(db, member, outline)
+  chart = standings.chart_of(sections)
+  proof standings.chart_is_saved(db, outline, sections, chart)
   joins = chart.flat_map(choices => choices.flat_map(choice => choice.joins))
   best = ways.best_way(chart)
   picks = best?.picks else []

@@ -25,7 +25,7 @@ spec fn is_playable(chart: Chart, picks: [Size]) -> Bool {
     and (every i in 1..picks.size { chart[i][picks[i]].join_from(picks[i - 1]) is not none })
 }
 
-spec fn is_complete(chart: Chart, picks: [Size]) -> Bool {
+pub spec fn is_complete(chart: Chart, picks: [Size]) -> Bool {
   picks.size == chart.size and picks.size > 0 and is_playable(chart, picks)
 }
 
@@ -56,6 +56,16 @@ spec fn is_preferred(chart: Chart, way: Way, other: [Size]) -> Bool {
     or (way.total == total_of(chart, other) and wins_tie(way.picks, other))
 }
 
+// `found` is the complete sequence that's preferred to every other, or none if there isn't any.
+pub spec fn is_best(chart: Chart, found: Way?) -> Bool {
+  (if found is some(way) {
+    is_complete(chart, way.picks) and way.total == total_of(chart, way.picks)
+  })
+    and every other: [Size] {
+      if is_complete(chart, other) { found is some(way) and is_preferred(chart, way, other) }
+    }
+}
+
 // ## Finding it
 
 // Returns none only if no complete sequence can be played.
@@ -68,9 +78,7 @@ pub fn best_way(chart: Chart) -> Way? {
     if is_complete(chart, other) { result is some(way) and way.total >= total_of(chart, other) }
   }
 
-  claim every other: [Size] {
-    if is_complete(chart, other) { result is some(way) and is_preferred(chart, way, other) }
-  }
+  claim is_best(chart, result)
 
   if chart.is_empty() { return none }
   highest(best_endings(chart, chart.size - 1))

@@ -1,0 +1,138 @@
+// What the claims in standings.stet and tunes.stet mean, in terms of the saved rows. None of this
+// calls the code that it judges.
+part of standings
+
+// ## The chart
+
+// The chart has each of the tune's sections and versions, and the saved score of each version and
+// of each join between neighbours.
+pub spec fn is_saved_chart(db: State, tune_id: Str, chart: Chart) -> Bool {
+  chart.size == db.saved_sections(tune_id).size and every at in 0..chart.size {
+    versions = db.versions_at(tune_id, at)
+    chart[at].size == versions.size and every to in 0..versions.size {
+      is_saved_choice(db, db.versions_at(tune_id, at - 1), versions[to].0, chart[at][to])
+    }
+  }
+}
+
+spec fn is_saved_choice(
+  db: State,
+  earlier: [(Text, state.Version)],
+  id: Str,
+  choice: Choice,
+) -> Bool {
+  choice.score == (db.saved_score(id, id) else 0)
+    and choice.joins.size == earlier.size
+    and every from in 0..earlier.size { choice.joins[from] == db.saved_score(earlier[from].0, id) }
+}
+
+pub spec fn is_chart_of(sections: [RatedSection], chart: Chart) -> Bool {
+  chart.size == sections.size and every at, section in sections {
+    chart[at].size == section.versions.size
+      and every to, rated in section.versions { is_choice_of(rated, chart[at][to]) }
+  }
+}
+
+spec fn is_choice_of(rated: RatedVersion, choice: Choice) -> Bool {
+  choice.score == (rated.tally.score else 0)
+    and choice.joins.size == rated.joins.size
+    and every from in 0..rated.joins.size { choice.joins[from] == rated.joins[from].score }
+}
+
+// ## What's shown
+
+// A tally names these two versions, and has the score of their saved ratings and of no others.
+spec fn is_tally_of(db: State, first: Version, last: Version, tally: Tally) -> Bool {
+  (tally.subject.first.id, tally.subject.first.revision) == (first.id, first.revision)
+    and (tally.subject.last.id, tally.subject.last.revision) == (last.id, last.revision)
+    and tally.score == db.saved_score(first.id, last.id)
+    and tally.count == db.saved_ratings(first.id, last.id).size
+}
+
+spec fn is_rated_from(
+  db: State,
+  earlier: [Version],
+  version: Version,
+  rated: RatedVersion,
+) -> Bool {
+  rated.version == version
+    and is_tally_of(db, version, version, rated.tally)
+    and rated.joins.size == earlier.size
+    and every from in 0..earlier.size { is_tally_of(db, earlier[from], version, rated.joins[from]) }
+}
+
+pub spec fn are_rated_from(db: State, outline: Outline, sections: [RatedSection]) -> Bool {
+  sections.size == outline.sections.size and every at, section in outline.sections {
+    earlier = if at == 0 { [] } else { outline.sections[at - 1].versions }
+    (sections[at].id, sections[at].name) == (section.id, section.name)
+      and sections[at].versions.size == section.versions.size
+      and every to, version in section.versions {
+        is_rated_from(db, earlier, version, sections[at].versions[to])
+      }
+  }
+}
+
+// The harm that the brief names: a suggestion with a section missing, or with a join that no leader
+// has rated. This goes by the versions that are shown, and by the rows, and not by any score.
+spec fn has_all_been_heard(
+  db: State,
+  tune_id: Str,
+  sections: [RatedSection],
+  picks: [Size],
+) -> Bool {
+  saved = db.saved_sections(tune_id)
+  picks.size == saved.size == sections.size
+    and (every at in 0..picks.size {
+      picks[at] < sections[at].versions.size
+        and db.saved_version(sections[at].versions[picks[at]].version.id)?.section_id
+          == saved[at].id
+    })
+    and every at in 1..picks.size {
+      from = sections[at - 1].versions[picks[at - 1]].version.id
+      to = sections[at].versions[picks[at]].version.id
+      any leader_id: Text { db.saved_rating((from, to, leader_id)) is not none }
+    }
+}
+
+// ## Lemmas
+
+pub proof fn chart_is_saved(db: State, outline: Outline, sections: [RatedSection], chart: Chart) {
+  require outlines.is_saved(db, outline), are_rated_from(db, outline, sections)
+  require is_chart_of(sections, chart)
+  claim is_saved_chart(db, outline.id, chart)
+
+  prove every at in 0..chart.size {
+    rows = db.versions_at(outline.id, at)
+    shown = outline.sections[at].versions
+    shown.size == rows.size and every i in 0..rows.size { shown[i].id == rows[i].0 }
+  }
+
+  prove every at in 0..chart.size {
+    every to in 0..chart[at].size {
+      is_saved_choice(
+        db,
+        db.versions_at(outline.id, at - 1),
+        outline.sections[at].versions[to].id,
+        chart[at][to],
+      )
+    }
+  }
+}
+
+proof fn playable_is_heard(
+  db: State,
+  outline: Outline,
+  sections: [RatedSection],
+  chart: Chart,
+  picks: [Size],
+) {
+  require outlines.is_saved(db, outline), are_rated_from(db, outline, sections)
+  require is_saved_chart(db, outline.id, chart), ways.is_complete(chart, picks)
+  claim has_all_been_heard(db, outline.id, sections, picks)
+
+  prove every at in 0..picks.size {
+    picks[at] < db.versions_at(outline.id, at).size
+      and picks[at] < sections[at].versions.size
+      and sections[at].versions[picks[at]].version.id == db.versions_at(outline.id, at)[picks[at]].0
+  }
+}
