@@ -1,5 +1,8 @@
 // What could be better than the best way so far: which untried joins are worth a rehearsal's time,
 // and how close each version comes.
+part prospects_lemmas
+part prospects_specs
+
 import ../share/scores
 import ./ways
 import ./ways { Chart, Choice }
@@ -13,18 +16,48 @@ pub data Lead { joins: List<Join>, needs: Int, could_reach: Int }
 
 // For each version, the highest total from the start of the tune up to it, and from it on to the
 // end. Both include its own score, and are none if rated joins don't get that far.
-pub type Prospects { chart: Chart, up_to: List<List<Int?>>, on_from: List<List<Int?>> }
+pub type Prospects { pub readonly chart: Chart, up_to: List<List<Int?>>, on_from: List<List<Int?>> }
+  claim are_best_heads(@chart, @up_to) and are_best_tails(@chart, @on_from)
 
 pub fn Prospects.new(chart: Chart) -> Prospects {
-  Prospects { chart, up_to: best_totals(chart), on_from: best_totals(backwards(chart)).reversed() }
+  claim result.chart == chart
+
+  turned = backwards(chart)
+  on_from = best_totals(turned).reversed()
+  prove every section in 0..chart.size {
+    every version in 0..chart[section].size {
+      on_from[section].size == chart[section].size
+        and is_best_tail(chart, section, version, on_from[section][version])
+    }
+  } by {
+    turned_head_is_tail(chart, turned, section, version, on_from[section][version])
+  }
+
+  Prospects { chart, up_to: best_totals(chart), on_from }
 }
 
 fn best_totals(chart: Chart) -> List<List<Int?>> {
-  List.filled_by(chart.size, section => ways.best_endings(chart, section).map(way => way?.total))
+  claim are_best_heads(chart, result)
+
+  List.filled_by(chart.size, section => totals_up_to(chart, section))
+}
+
+fn totals_up_to(chart: Chart, section: Size) -> List<Int?> {
+  claim section < chart.size and result.size == chart[section].size
+  claim every version, total in result { is_best_head(chart, section, version, total) }
+
+  endings = ways.best_endings(chart, section)
+  prove every version, way in endings { is_best_head(chart, section, version, way?.total) } by {
+    ending_is_head(chart, section, version, way)
+  }
+
+  endings.map(way => way?.total)
 }
 
 // The same tune, from its last section to its first.
 fn backwards(chart: Chart) -> Chart {
+  claim is_backwards(chart, result)
+
   var turned = Chart()
   for section, choices in reverse chart {
     following = chart.get(section + 1) else []
@@ -39,6 +72,17 @@ fn backwards(chart: Chart) -> Chart {
 
 // The total of the best complete way that takes this version, if there is one.
 pub fn Prospects.best_with(self, section: Size, version: Size) -> Int? {
+  claim is_best_with(@chart, section, version, result) by {
+    best_through(
+      @chart,
+      section,
+      version,
+      @up_to[section][version],
+      @on_from[section][version],
+      result,
+    )
+  }
+
   both = (try @up_to[section][version]) + (try @on_from[section][version])
   both - @chart[section][version].score
 }

@@ -47,10 +47,10 @@ export query of_tune(user: User, db: State, id: Text) -> Standings {
     }
   }
 
-  // The suggestion is the best way through those same scores.
+  // The best way, and all else that's worked out, comes from those same scores.
   claim if succeeds {
     any chart: Chart {
-      is_saved_chart(db, id, chart) and ways.is_best(chart, result.best)
+      is_saved_chart(db, id, chart) and follows_from(chart, result)
     }
   }
 
@@ -65,7 +65,11 @@ export query of_tune(user: User, db: State, id: Text) -> Standings {
   proof chart_is_saved(db, outline, sections, chart)
   (best, outlook) = (ways.best_way(chart), Prospects(chart))
   for at, edit section in sections {
+    invariant every done in 0..at { are_best_with(chart, done, sections[done].versions) }
+
     for position, edit rated in section.versions {
+      invariant are_best_with(chart, at, section.versions[..position])
+
       rated.best_with = outlook.best_with(at, position)
     }
   }

@@ -72,6 +72,15 @@ pub spec fn are_rated_from(db: State, outline: Outline, sections: [RatedSection]
   }
 }
 
+spec fn follows_from(chart: Chart, standings: Standings) -> Bool {
+  ways.is_best(chart, standings.best)
+    and every at, section in standings.sections { are_best_with(chart, at, section.versions) }
+}
+
+spec fn are_best_with(chart: Chart, at: Int, versions: [RatedVersion]) -> Bool {
+  every position, rated in versions { prospects.is_best_with(chart, at, position, rated.best_with) }
+}
+
 // The harm that the brief names: a suggestion with a section missing, or with a join that no leader
 // has rated. This goes by the versions that are shown, and by the rows, and not by any score.
 spec fn has_all_been_heard(

@@ -19,7 +19,7 @@ pub fn Choice.join_from(self, before: Size) -> Int? {
 // ## What the brief asks for
 
 // Each pick is a version of its own section, and each join between two picks has been rated.
-spec fn is_playable(chart: Chart, picks: [Size]) -> Bool {
+pub spec fn is_playable(chart: Chart, picks: [Size]) -> Bool {
   picks.size <= chart.size
     and (every i in 0..picks.size { picks[i] < chart[i].size })
     and (every i in 1..picks.size { chart[i][picks[i]].join_from(picks[i - 1]) is not none })
@@ -30,7 +30,7 @@ pub spec fn is_complete(chart: Chart, picks: [Size]) -> Bool {
 }
 
 // The scores of the versions that are picked, and of the joins between them.
-spec fn total_of(chart: Chart, picks: [Size]) -> Int {
+pub spec fn total_of(chart: Chart, picks: [Size]) -> Int {
   require is_playable(chart, picks)
   decreases picks.size
 
@@ -85,7 +85,7 @@ pub fn best_way(chart: Chart) -> Way? {
 }
 
 // Whether `picks` is a playable sequence from the start to this version of this section.
-spec fn ends_at(chart: Chart, picks: [Size], section: Int, version: Int) -> Bool {
+pub spec fn ends_at(chart: Chart, picks: [Size], section: Int, version: Int) -> Bool {
   section >= 0
     and picks.size == section + 1
     and picks[section] == version
@@ -93,7 +93,7 @@ spec fn ends_at(chart: Chart, picks: [Size], section: Int, version: Int) -> Bool
 }
 
 // `found` is the best sequence that ends there, or none if there isn't any.
-spec fn is_best_ending(chart: Chart, section: Int, version: Int, found: Way?) -> Bool {
+pub spec fn is_best_ending(chart: Chart, section: Int, version: Int, found: Way?) -> Bool {
   (if found is some(way) {
     ends_at(chart, way.picks, section, version) and way.total == total_of(chart, way.picks)
   })
@@ -104,7 +104,7 @@ spec fn is_best_ending(chart: Chart, section: Int, version: Int, found: Way?) ->
     }
 }
 
-spec fn are_best_endings(chart: Chart, section: Int, found: [Way?]) -> Bool {
+pub spec fn are_best_endings(chart: Chart, section: Int, found: [Way?]) -> Bool {
   0 <= section < chart.size
     and found.size == chart[section].size
     and every version in 0..found.size { is_best_ending(chart, section, version, found[version]) }

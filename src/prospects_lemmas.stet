@@ -1,0 +1,169 @@
+// The proofs of prospects.stet's claims. Most rest on one idea: a sequence can be cut at a version,
+// and the best that passes through it is the best head joined to the best tail.
+part of prospects
+
+// ## Passages
+
+// The best way's claims and these count in the same way.
+proof fn totals_agree(chart: Chart, picks: [Size]) {
+  claim ways.is_playable(chart, picks) == is_rated(chart, 0, picks)
+  claim if ways.is_playable(chart, picks) {
+    ways.total_of(chart, picks) == rated_total(chart, 0, picks)
+  }
+
+  decreases picks.size
+
+  if picks.size > 0 { totals_agree(chart, picks[..picks.size - 1]) }
+}
+
+proof fn total_splits(chart: Chart, start: Int, picks: [Size], cut: Int) {
+  require 0 < cut < picks.size
+  claim rated_total(chart, start, picks)
+    == rated_total(chart, start, picks[..cut])
+      + (join_score(chart, start + cut, picks[cut - 1], picks[cut]) else 0)
+      + rated_total(chart, start + cut, picks[cut..])
+  decreases picks.size
+
+  last = picks.size - 1
+  if cut < last { total_splits(chart, start, picks[..last], cut) }
+}
+
+proof fn ending_is_head(chart: Chart, section: Int, version: Int, found: ways.Way?) {
+  require ways.is_best_ending(chart, section, version, found)
+  claim is_best_head(chart, section, version, found?.total)
+
+  prove every picks: [Size] {
+    if is_head(chart, section, version, picks) {
+      found is some(way) and way.total >= rated_total(chart, 0, picks)
+    }
+  } by {
+    totals_agree(chart, picks)
+  }
+}
+
+// ## Backwards
+
+spec fn is_reverse(a: [Size], b: [Size]) -> Bool {
+  a.size == b.size and every i in 0..a.size { a[i] == b[a.size - 1 - i] }
+}
+
+proof fn turned_total(chart: Chart, turned: Chart, head: [Size], tail: [Size]) {
+  require is_backwards(chart, turned), is_reverse(head, tail), head.size <= chart.size
+  require every i in 0..head.size { head[i] < turned[i].size }
+  claim rated_total(turned, 0, head) == rated_total(chart, chart.size - tail.size, tail)
+  decreases head.size
+
+  last = head.size - 1
+  if last > 0 {
+    turned_total(chart, turned, head[..last], tail[1..])
+    total_splits(chart, chart.size - tail.size, tail, 1)
+  }
+}
+
+proof fn turned_passage(chart: Chart, turned: Chart, head: [Size], tail: [Size]) {
+  require is_backwards(chart, turned), is_reverse(head, tail), head.size <= chart.size
+  claim is_rated(turned, 0, head) == is_rated(chart, chart.size - tail.size, tail)
+}
+
+proof fn turned_head_is_tail(chart: Chart, turned: Chart, section: Int, version: Int, found: Int?) {
+  require is_backwards(chart, turned), 0 <= section < chart.size
+  require is_best_head(turned, chart.size - 1 - section, version, found)
+  claim is_best_tail(chart, section, version, found)
+
+  at = chart.size - 1 - section
+  prove every head: [Size] {
+    if is_head(turned, at, version, head) {
+      any tail: [Size] {
+        is_tail(chart, section, version, tail)
+          and rated_total(chart, section, tail) == rated_total(turned, 0, head)
+      }
+    }
+  } by {
+    turned_total(chart, turned, head, head.reversed())
+  }
+
+  prove every tail: [Size] {
+    if is_tail(chart, section, version, tail) {
+      found is some(total) and total >= rated_total(chart, section, tail)
+    }
+  } by {
+    turned_passage(chart, turned, tail.reversed(), tail)
+  }
+}
+
+// ## Through a version
+
+proof fn cut_at_version(chart: Chart, picks: [Size], section: Int) {
+  require 0 <= section < picks.size
+  claim rated_total(chart, 0, picks)
+    == rated_total(chart, 0, picks[..section + 1])
+      + rated_total(chart, section, picks[section..])
+      - version_score(chart, section, picks[section])
+}
+
+proof fn best_through(
+  chart: Chart,
+  section: Int,
+  version: Int,
+  up_to: Int?,
+  on_from: Int?,
+  found: Int?,
+) {
+  require is_best_head(chart, section, version, up_to),
+    is_best_tail(chart, section, version, on_from)
+  require chart.size <= Size.max_items()
+  require if up_to is some(a) and on_from is some(b) {
+    found is some(total) and total == a + b - version_score(chart, section, version)
+  } else {
+    found is none
+  }
+
+  claim is_best_with(chart, section, version, found)
+
+  prove every picks: [Size] {
+    if is_way_with(chart, section, version, picks) {
+      found is some(total) and total >= rated_total(chart, 0, picks)
+    }
+  } by {
+    cut_at_version(chart, picks, section)
+  }
+
+  prove every head: [Size] {
+    every tail: [Size] {
+      if is_head(chart, section, version, head) and is_tail(chart, section, version, tail) {
+        has_way_with(
+          chart,
+          section,
+          version,
+          rated_total(chart, 0, head)
+            + rated_total(chart, section, tail)
+            - version_score(chart, section, version),
+        )
+      }
+    }
+  } by {
+    joined_at_version(chart, section, version, head, tail)
+  }
+}
+
+proof fn joined_at_version(chart: Chart, section: Int, version: Int, head: [Size], tail: [Size]) {
+  require is_head(chart, section, version, head), is_tail(chart, section, version, tail)
+  require chart.size <= Size.max_items()
+  claim has_way_with(
+    chart,
+    section,
+    version,
+    rated_total(chart, 0, head)
+      + rated_total(chart, section, tail)
+      - version_score(chart, section, version),
+  )
+
+  picks = head[..section] + tail
+  cut_at_version(chart, picks, section)
+  prove picks[..section + 1] == head
+  prove picks[section..] == tail
+  prove is_way_with(chart, section, version, picks)
+  prove picks.size <= Size.max_items()
+  prove every pick in picks { 0 <= pick <= Size.largest() }
+  prove has_way_with(chart, section, version, rated_total(chart, 0, picks))
+}
