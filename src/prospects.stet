@@ -91,45 +91,137 @@ pub fn Prospects.best_with(self, section: Size, version: Size) -> Int? {
 
 // Returns the untried joins that could beat a total of `best`, the easiest first.
 pub fn Prospects.leads(self, best: Int) -> List<Lead> {
+  claim are_leads(@chart, best, result)
+
   untried = untried_joins(@chart)
-  singles = untried.filter_map(join => @lead([join], best))
-  var found = copy singles
+  singles = @singles(untried, best)
+  var pairs = List<Lead>()
   for section, choices in @chart {
+    invariant every lead in pairs { is_listed_pair(@chart, best, singles, lead) }
+    invariant every done in 0..section {
+      every version in 0..@chart[done].size {
+        has_lead_alone(singles, done, version) or has_best_pair(@chart, best, pairs, done, version)
+      }
+    }
+
     for version in 0..choices.size {
-      ins = untried.filter(join => join.section == section and join.to == version)
-      outs = untried.filter(join => join.section == section + 1 and join.from == version)
-      if singles.any(lead => ins.has(lead.joins[0]) or outs.has(lead.joins[0])) { continue }
-      if @best_pair(ins, outs, best) is some(pair) { found.push(pair) }
+      invariant every lead in pairs { is_listed_pair(@chart, best, singles, lead) }
+
+      invariant every done in 0..version {
+        has_lead_alone(singles, section, done) or has_best_pair(@chart, best, pairs, section, done)
+      }
+
+      if singles.any(lead => lead.joins[0].touches(section, version)) { continue }
+      if @best_pair(untried, section, version, best) is some(pair) { pairs.push(pair) }
     }
   }
 
-  found.sorted_by(lead => (lead.needs, lead.joins.size, -lead.could_reach))
+  (singles + pairs).sorted_by(lead => (lead.needs, lead.joins.size, -lead.could_reach))
+}
+
+fn Join.touches(self, section: Size, version: Size) -> Bool {
+  (@section == section and @to == version) or (@section == section + 1 and @from == version)
+}
+
+fn Prospects.singles(self, untried: [Join], best: Int) -> List<Lead> {
+  proved require are_all_untried(@chart, untried)
+  claim every lead in result { lead.joins.size == 1 and is_lead(@chart, best, lead) }
+  claim has_each_single(@chart, best, result)
+
+  var found = List<Lead>()
+  for at, join in untried {
+    invariant every done in untried[..at] {
+      covers(@chart, best, [done], none) or any lead in found { lead.joins == [done] }
+    }
+
+    if @lead([join], best) is some(lead) { found.push(lead) }
+  }
+
+  found
 }
 
 // A new or rewritten version has no rated joins, so no join of it could help alone.
-fn Prospects.best_pair(self, ins: [Join], outs: [Join], best: Int) -> Lead? {
-  pairs = ins.flat_map(into => outs.filter_map(out => @lead([into, out], best)))
-  pairs.min_by(lead => -lead.could_reach)
+fn Prospects.best_pair(self, untried: [Join], section: Size, version: Size, best: Int) -> Lead? {
+  proved require are_all_untried(@chart, untried)
+  claim if result is some(lead) {
+    is_lead(@chart, best, lead) and is_pair_around(lead.joins, section, version)
+  }
+
+  claim covers_pairs(@chart, best, section, version, result)
+
+  ins = untried.filter(join => join.section == section and join.to == version)
+  outs = untried.filter(join => join.section == section + 1 and join.from == version)
+  var top: Lead? = none
+  for i, into in ins {
+    invariant if top is some(lead) {
+      is_lead(@chart, best, lead) and is_pair_around(lead.joins, section, version)
+    }
+
+    invariant every done in ins[..i] {
+      every out in outs { covers(@chart, best, [done, out], top) }
+    }
+
+    for j, out in outs {
+      invariant every done in ins[..i] {
+        every any_out in outs { covers(@chart, best, [done, any_out], top) }
+      }
+
+      invariant every done in outs[..j] { covers(@chart, best, [into, done], top) }
+
+      pair = @lead([into, out], best) else continue
+      if top is not some(other) or pair.could_reach > other.could_reach { top = pair }
+    }
+  }
+
+  top
 }
 
-// `joins` follow one another. This is none unless rated joins lead up to them and on from them, and
-// five stars for each would beat `best`.
+// This is none unless five stars for each of `joins` would beat `best`.
 fn Prospects.lead(self, joins: [Join], best: Int) -> Lead? {
-  (first, last) = (joins[0], joins[joins.size - 1])
-  known = (try @up_to[first.section - 1][first.from])
-    + joins[1..].sum(join => @chart[join.section - 1][join.from].score)
-    + (try @on_from[last.section][last.to])
+  proved require are_untried(@chart, joins)
+  claim if result is some(lead) { lead.joins == joins and is_lead(@chart, best, lead) }
+  claim covers(@chart, best, joins, result)
 
+  known = try @best_trying(joins)
   could_reach = known + scores.highest * joins.size
   if could_reach <= best { return none }
   Lead { joins, needs: max(scores.lowest, (best + 1 - known).ceil_div(joins.size)), could_reach }
 }
 
+// The highest total through `joins`, which follow one another, before they're rated. It's none
+// unless rated joins lead up to them and on from them.
+fn Prospects.best_trying(self, joins: [Join]) -> Int? {
+  proved require are_untried(@chart, joins)
+  claim is_best_trying(@chart, joins, result) by {
+    (into, out) = (joins[0], joins[joins.size - 1])
+    best_across(
+      @chart,
+      joins,
+      @up_to[into.section - 1][into.from],
+      @on_from[out.section][out.to],
+      result,
+    )
+  }
+
+  (first, last) = (joins[0], joins[joins.size - 1])
+  (try @up_to[first.section - 1][first.from])
+    + joins[1..].sum(join => @chart[join.section - 1][join.from].score)
+    + (try @on_from[last.section][last.to])
+}
+
 fn untried_joins(chart: Chart) -> List<Join> {
+  claim are_all_untried(chart, result)
+
   var found = List<Join>()
   for section in 1..chart.size {
     for from in 0..chart[section - 1].size {
       for to, choice in chart[section] {
+        invariant every join: Join {
+          found.has(join)
+            == (is_untried(chart, join)
+              and (join.section, join.from, join.to) < (section, from, to))
+        }
+
         if choice.join_from(from) is none { found.push(Join { section, from, to }) }
       }
     }

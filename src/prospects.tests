@@ -146,6 +146,35 @@ test "each lead needs the least score that would win, and no winner is left out"
   }
 }
 
+test "giving a lead what it needs makes a better way, which takes its joins" (seed: u32) {
+  chart = random_chart(seed)
+  best = ways.best_way(chart) else return
+  for lead in Prospects(chart).leads(best.total) {
+    var tried = copy chart
+    for join in lead.joins { tried[join.section][join.to].joins[join.from] = lead.needs }
+    better = ways.best_way(tried) else panic("the way through has gone")
+    expect better.total > best.total
+    expect lead.joins.all(
+      join => better.picks[join.section - 1..=join.section] == [join.from, join.to]
+    )
+  }
+}
+
+test "leads come in order, and none is listed twice" (seed: u32) {
+  chart = random_chart(seed)
+  leads = Prospects(chart).leads(ways.best_way(chart)?.total else return)
+  order = leads.map(lead => (lead.needs, lead.joins.size, -lead.could_reach))
+  expect order == order.sorted()
+
+  // A version has at most one pair.
+  names = leads.map(lead => {
+    Join { section, from, to } = lead.joins[0]
+    (section, if lead.joins.size == 1 { some(from) } else { none }, to)
+  })
+
+  expect Set.of(names).size == leads.size
+}
+
 fn touches(join: Join, section: Int, version: Int) -> Bool {
   (join.section, join.to) == (section, version)
     or (join.section - 1, join.from) == (section, version)

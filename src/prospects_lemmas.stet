@@ -160,10 +160,98 @@ proof fn joined_at_version(chart: Chart, section: Int, version: Int, head: [Size
 
   picks = head[..section] + tail
   cut_at_version(chart, picks, section)
-  prove picks[..section + 1] == head
-  prove picks[section..] == tail
-  prove is_way_with(chart, section, version, picks)
-  prove picks.size <= Size.max_items()
-  prove every pick in picks { 0 <= pick <= Size.largest() }
-  prove has_way_with(chart, section, version, rated_total(chart, 0, picks))
+}
+
+// ## Across untried joins
+
+spec fn are_untried(chart: Chart, joins: [Join]) -> Bool {
+  (joins.size == 1 or is_pair(joins)) and every join in joins { is_untried(chart, join) }
+}
+
+// The score of the version between a pair.
+spec fn score_between(chart: Chart, joins: [Join]) -> Int {
+  if joins.size == 2 { version_score(chart, joins[0].section, joins[0].to) } else { 0 }
+}
+
+proof fn cut_at_joins(chart: Chart, picks: [Size], joins: [Join]) {
+  require are_untried(chart, joins), tries_just(chart, picks, joins)
+  claim is_head(chart, joins[0].section - 1, joins[0].from, picks[..joins[0].section])
+  claim is_tail(
+    chart,
+    joins[joins.size - 1].section,
+    joins[joins.size - 1].to,
+    picks[joins[joins.size - 1].section..],
+  )
+  claim rated_total(chart, 0, picks)
+    == rated_total(chart, 0, picks[..joins[0].section])
+      + score_between(chart, joins)
+      + rated_total(chart, joins[joins.size - 1].section, picks[joins[joins.size - 1].section..])
+}
+
+proof fn joined_across(chart: Chart, joins: [Join], head: [Size], tail: [Size]) {
+  require are_untried(chart, joins), chart.size <= Size.max_items()
+  require is_head(chart, joins[0].section - 1, joins[0].from, head)
+  require is_tail(chart, joins[joins.size - 1].section, joins[joins.size - 1].to, tail)
+  claim has_sequence_trying(
+    chart,
+    joins,
+    rated_total(chart, 0, head)
+      + score_between(chart, joins)
+      + rated_total(chart, joins[joins.size - 1].section, tail),
+  )
+
+  picks = if joins.size == 2 { head + [joins[0].to] + tail } else { head + tail }
+
+  cut_at_joins(chart, picks, joins)
+}
+
+proof fn best_across(chart: Chart, joins: [Join], up_to: Int?, on_from: Int?, known: Int?) {
+  require are_untried(chart, joins), chart.size <= Size.max_items()
+  require is_best_head(chart, joins[0].section - 1, joins[0].from, up_to)
+  require is_best_tail(chart, joins[joins.size - 1].section, joins[joins.size - 1].to, on_from)
+  require if up_to is some(a) and on_from is some(b) {
+    known is some(total) and total == a + score_between(chart, joins) + b
+  } else {
+    known is none
+  }
+
+  claim is_best_trying(chart, joins, known)
+
+  (first, last) = (joins[0], joins[joins.size - 1])
+  prove every picks: [Size] {
+    if tries_just(chart, picks, joins) {
+      known is some(total) and total >= rated_total(chart, 0, picks)
+    }
+  } by {
+    cut_at_joins(chart, picks, joins)
+  }
+
+  prove every head: [Size] {
+    every tail: [Size] {
+      if is_head(chart, first.section - 1, first.from, head)
+          and is_tail(chart, last.section, last.to, tail) {
+        has_sequence_trying(
+          chart,
+          joins,
+          rated_total(chart, 0, head)
+            + score_between(chart, joins)
+            + rated_total(chart, last.section, tail),
+        )
+      }
+    }
+  } by {
+    joined_across(chart, joins, head, tail)
+  }
+}
+
+// ## Listing the leads
+
+spec fn are_all_untried(chart: Chart, joins: [Join]) -> Bool {
+  every join: Join { joins.has(join) == is_untried(chart, join) }
+}
+
+spec fn is_listed_pair(chart: Chart, best: Int, singles: [Lead], lead: Lead) -> Bool {
+  is_lead(chart, best, lead)
+    and lead.joins.size == 2
+    and not has_lead_alone(singles, lead.joins[0].section, lead.joins[0].to)
 }

@@ -149,3 +149,139 @@ spec fn has_way_with(chart: Chart, section: Int, version: Int, total: Int) -> Bo
     is_way_with(chart, section, version, picks) and rated_total(chart, 0, picks) == total
   }
 }
+
+// ## Joins to try
+
+// Each pick is a version of its own section, from the first to the last. Its joins needn't be
+// rated.
+spec fn is_sequence(chart: Chart, picks: [Size]) -> Bool {
+  picks.size == chart.size and every at in 0..picks.size { picks[at] < chart[at].size }
+}
+
+spec fn is_untried(chart: Chart, join: Join) -> Bool {
+  0 < join.section < chart.size
+    and join.from < chart[join.section - 1].size
+    and join.to < chart[join.section].size
+    and join_score(chart, join.section, join.from, join.to) is none
+}
+
+spec fn takes(picks: [Size], join: Join) -> Bool {
+  0 < join.section < picks.size
+    and picks[join.section - 1] == join.from
+    and picks[join.section] == join.to
+}
+
+// The sequence takes these untried joins, and all its others are rated.
+spec fn tries_just(chart: Chart, picks: [Size], joins: [Join]) -> Bool {
+  is_sequence(chart, picks)
+    and (every join in joins { is_untried(chart, join) and takes(picks, join) })
+    and every at in 1..picks.size {
+      join_score(chart, at, picks[at - 1], picks[at]) is not none
+        or any join in joins { join.section == at }
+    }
+}
+
+// `known` is the highest total of those sequences, if there are any, before these joins are rated.
+spec fn is_best_trying(chart: Chart, joins: [Join], known: Int?) -> Bool {
+  (if known is some(total) { has_sequence_trying(chart, joins, total) }) and every picks: [Size] {
+    if tries_just(chart, picks, joins) {
+      known is some(total) and total >= rated_total(chart, 0, picks)
+    }
+  }
+}
+
+spec fn has_sequence_trying(chart: Chart, joins: [Join], total: Int) -> Bool {
+  any picks: [Size] {
+    tries_just(chart, picks, joins) and rated_total(chart, 0, picks) == total
+  }
+}
+
+// The join into a version, and then one out of it.
+spec fn is_pair(joins: [Join]) -> Bool {
+  joins.size == 2 and joins[1].section == joins[0].section + 1 and joins[1].from == joins[0].to
+}
+
+// With `needs` for each of its joins, a sequence beats `best`, and with any less none does, unless
+// that's less than one star. With five stars, the highest total is `could_reach`.
+spec fn is_lead(chart: Chart, best: Int, lead: Lead) -> Bool {
+  count = lead.joins.size
+  known = lead.could_reach - 50 * count
+  (count == 1 or is_pair(lead.joins))
+    and is_best_trying(chart, lead.joins, known)
+    and 10 <= lead.needs <= 50
+    and known + lead.needs * count > best
+    and (lead.needs == 10 or known + (lead.needs - 1) * count <= best)
+}
+
+// With five stars for each of `joins`, this sequence could be played, and would beat `best`.
+spec fn could_win(chart: Chart, best: Int, picks: [Size], joins: [Join]) -> Bool {
+  tries_just(chart, picks, joins) and rated_total(chart, 0, picks) + 50 * joins.size > best
+}
+
+// If any sequence could win with `joins`, there's a lead, and it could reach at least as much.
+spec fn covers(chart: Chart, best: Int, joins: [Join], found: Lead?) -> Bool {
+  every picks: [Size] {
+    if could_win(chart, best, picks, joins) {
+      found is some(lead) and lead.could_reach >= rated_total(chart, 0, picks) + 50 * joins.size
+    }
+  }
+}
+
+spec fn is_pair_around(joins: [Join], section: Int, version: Int) -> Bool {
+  is_pair(joins) and joins[0].section == section and joins[0].to == version
+}
+
+// One of the joins into this version or out of it is a lead by itself.
+spec fn has_lead_alone(leads: [Lead], section: Int, version: Int) -> Bool {
+  any lead in leads {
+    lead.joins.size == 1
+      and ((lead.joins[0].section == section and lead.joins[0].to == version)
+        or (lead.joins[0].section == section + 1 and lead.joins[0].from == version))
+  }
+}
+
+// No join that could win alone is left out.
+spec fn has_each_single(chart: Chart, best: Int, leads: [Lead]) -> Bool {
+  every join: Join {
+    every picks: [Size] {
+      if could_win(chart, best, picks, [join]) {
+        any lead in leads { lead.joins == [join] }
+      }
+    }
+  }
+}
+
+// If a pair around this version could win, then its best pair is listed, or one of its joins alone.
+spec fn has_best_pair(chart: Chart, best: Int, leads: [Lead], section: Int, version: Int) -> Bool {
+  has_lead_alone(leads, section, version)
+    or covers_pairs(chart, best, section, version, none)
+    or any lead in leads {
+      is_pair_around(lead.joins, section, version)
+        and covers_pairs(chart, best, section, version, lead)
+    }
+}
+
+spec fn covers_pairs(chart: Chart, best: Int, section: Int, version: Int, found: Lead?) -> Bool {
+  every into: Join {
+    every out: Join {
+      if is_pair_around([into, out], section, version) { covers(chart, best, [into, out], found) }
+    }
+  }
+}
+
+// The rule for joins to try, as NOTES.md gives it.
+pub spec fn are_leads(chart: Chart, best: Int, leads: [Lead]) -> Bool {
+  (every lead in leads { is_lead(chart, best, lead) })
+    and has_each_single(chart, best, leads)
+    and (every section in 0..chart.size {
+      every version in 0..chart[section].size {
+        has_best_pair(chart, best, leads, section, version)
+      }
+    })
+    and (every lead in leads {
+      if lead.joins.size == 2 {
+        not has_lead_alone(leads, lead.joins[0].section, lead.joins[0].to)
+      }
+    })
+    and every i in 1..leads.size { leads[i - 1].needs <= leads[i].needs }
+}

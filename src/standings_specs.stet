@@ -74,6 +74,11 @@ pub spec fn are_rated_from(db: State, outline: Outline, sections: [RatedSection]
 
 spec fn follows_from(chart: Chart, standings: Standings) -> Bool {
   ways.is_best(chart, standings.best)
+    and (if standings.best is some(way) {
+      prospects.are_leads(chart, way.total, standings.leads)
+    } else {
+      standings.leads.size == 0
+    })
     and every at, section in standings.sections { are_best_with(chart, at, section.versions) }
 }
 
