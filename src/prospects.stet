@@ -238,16 +238,31 @@ const untried_penalty = 1_000_000
 // Returns the fewest untried joins that would complete the tune, and of those the ones on the
 // highest total. It's empty if the tune is complete already, or has a section with no version.
 pub fn gaps(chart: Chart) -> List<Join> {
-  var bridged = copy chart
-  for section in 1..chart.size {
-    for edit choice in bridged[section] {
-      choice.joins = List.filled_by(chart[section - 1].size, from => {
-        some(choice.join_from(from) else -untried_penalty)
-      })
-    }
+  claim if has_star_scores(chart) and chart.size < 10_000 { are_gaps(chart, result) }
+
+  bridged = List.filled_by(chart.size, section => bridge(chart, section))
+  best = ways.best_way(bridged)
+  proof if has_star_scores(chart) and 0 < chart.size < 10_000 {
+    bridged_best_is_nearest(chart, bridged, best)
   }
 
-  picks = ways.best_way(bridged)?.picks else return []
+  untried_on(chart, best?.picks else return [])
+}
+
+// A section's choices, with the penalty in place of each untried join.
+fn bridge(chart: Chart, section: Size) -> List<Choice> {
+  claim is_bridged_section(chart, section, result)
+
+  earlier = if section == 0 { 0 } else { chart[section - 1].size }
+  chart[section].map(choice => Choice {
+    score: choice.score,
+    joins: List.filled_by(earlier, from => some(choice.join_from(from) else -untried_penalty)),
+  })
+}
+
+fn untried_on(chart: Chart, picks: [Size]) -> List<Join> {
+  claim if is_sequence(chart, picks) { tries_just(chart, picks, result) }
+
   untried_joins(chart).filter(join => {
     picks[join.section - 1] == join.from and picks[join.section] == join.to
   })

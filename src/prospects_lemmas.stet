@@ -255,3 +255,57 @@ spec fn is_listed_pair(chart: Chart, best: Int, singles: [Lead], lead: Lead) -> 
     and lead.joins.size == 2
     and not has_lead_alone(singles, lead.joins[0].section, lead.joins[0].to)
 }
+
+// ## Gaps
+
+// Every untried join has been given a score, which is the penalty.
+spec fn is_bridged(chart: Chart, bridged: Chart) -> Bool {
+  bridged.size == chart.size
+    and every section in 0..chart.size { is_bridged_section(chart, section, bridged[section]) }
+}
+
+spec fn is_bridged_section(chart: Chart, section: Int, choices: [Choice]) -> Bool {
+  0 <= section < chart.size
+    and choices.size == chart[section].size
+    and every to, choice in choices {
+      choice.score == chart[section][to].score
+        and choice.joins.size == (if section == 0 { 0 } else { chart[section - 1].size })
+        and every from, score in choice.joins {
+          score is some(given)
+            and given == (join_score(chart, section, from, to) else -untried_penalty)
+        }
+    }
+}
+
+proof fn bridged_total(chart: Chart, bridged: Chart, picks: [Size]) {
+  require is_bridged(chart, bridged), has_star_scores(chart), picks.size <= chart.size
+  require every at in 0..picks.size { picks[at] < chart[at].size }
+  claim rated_total(bridged, 0, picks)
+    == rated_total(chart, 0, picks) - untried_penalty * untried_count(chart, picks)
+  claim 0 <= rated_total(chart, 0, picks) <= 100 * picks.size
+  decreases picks.size
+
+  if picks.size > 0 { bridged_total(chart, bridged, picks[..picks.size - 1]) }
+}
+
+proof fn bridged_best_is_nearest(chart: Chart, bridged: Chart, found: ways.Way?) {
+  require is_bridged(chart, bridged), ways.is_best(bridged, found)
+  require has_star_scores(chart), 0 < chart.size < 10_000
+  claim if found is some(way) {
+    is_sequence(chart, way.picks) and is_nearest(chart, way.picks)
+  } else {
+    every picks: [Size] { not is_sequence(chart, picks) }
+  }
+
+  if found is some(way) {
+    totals_agree(bridged, way.picks)
+    bridged_total(chart, bridged, way.picks)
+  }
+
+  prove every other: [Size] {
+    if is_sequence(chart, other) { found is some(way) and is_as_near(chart, way.picks, other) }
+  } by {
+    totals_agree(bridged, other)
+    bridged_total(chart, bridged, other)
+  }
+}

@@ -285,3 +285,44 @@ pub spec fn are_leads(chart: Chart, best: Int, leads: [Lead]) -> Bool {
     })
     and every i in 1..leads.size { leads[i - 1].needs <= leads[i].needs }
 }
+
+// ## When there's no way through
+
+spec fn untried_count(chart: Chart, picks: [Size]) -> Int {
+  claim result >= 0
+  decreases picks.size
+
+  if picks.size < 2 { return 0 }
+  last = picks.size - 1
+  is_tried = join_score(chart, last, picks[last - 1], picks[last]) is not none
+  untried_count(chart, picks[..last]) + if is_tried { 0 } else { 1 }
+}
+
+// `picks` has fewer untried joins than `other`, or as many and a total that's at least as high.
+spec fn is_as_near(chart: Chart, picks: [Size], other: [Size]) -> Bool {
+  untried_count(chart, picks) < untried_count(chart, other)
+    or (untried_count(chart, picks) == untried_count(chart, other)
+      and rated_total(chart, 0, picks) >= rated_total(chart, 0, other))
+}
+
+// If the tune has any sequence at all, the gaps are the untried joins of the one that's nearest to
+// being complete. Otherwise there are none.
+pub spec fn are_gaps(chart: Chart, gaps: [Join]) -> Bool {
+  (gaps.size == 0 and (chart.size == 0 or every picks: [Size] { not is_sequence(chart, picks) }))
+    or any picks: [Size] { tries_just(chart, picks, gaps) and is_nearest(chart, picks) }
+}
+
+spec fn is_nearest(chart: Chart, picks: [Size]) -> Bool {
+  every other: [Size] {
+    if is_sequence(chart, other) { is_as_near(chart, picks, other) }
+  }
+}
+
+// No score is below nothing or above five stars.
+pub spec fn has_star_scores(chart: Chart) -> Bool {
+  every choices in chart {
+    every choice in choices {
+      0 <= choice.score <= 50 and every join in choice.joins { 0 <= (join else 0) <= 50 }
+    }
+  }
+}

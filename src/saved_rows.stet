@@ -37,6 +37,7 @@ pub spec fn State.saved_ratings(self, first: Str, last: Str) -> [(Text, Rating)]
 
 // Their average in tenths of a star, with halves rounded up, or none if there aren't any.
 pub spec fn State.saved_score(self, first: Str, last: Str) -> Int? {
+  claim if result is some(score) { 10 <= score <= 50 }
   claim if result is not none {
     any leader_id: Text { @saved_rating((first, last, leader_id)) is not none }
   }

@@ -2,6 +2,7 @@
 part standings_specs
 
 import server/backend { User }
+import ../share/limits
 import ../share/scores
 import ../share/scores { Stars }
 import ./account
@@ -63,6 +64,7 @@ export query of_tune(user: User, db: State, id: Text) -> Standings {
   var sections = rated_sections(db, member, outline)
   chart = chart_of(sections)
   proof chart_is_saved(db, outline, sections, chart)
+  proof saved_scores_are_stars(db, id, chart)
   (best, outlook) = (ways.best_way(chart), Prospects(chart))
   for at, edit section in sections {
     invariant every done in 0..at { are_best_with(chart, done, sections[done].versions) }

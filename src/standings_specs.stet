@@ -74,6 +74,7 @@ pub spec fn are_rated_from(db: State, outline: Outline, sections: [RatedSection]
 
 spec fn follows_from(chart: Chart, standings: Standings) -> Bool {
   ways.is_best(chart, standings.best)
+    and (if chart.size <= limits.max_sections { prospects.are_gaps(chart, standings.gaps) })
     and (if standings.best is some(way) {
       prospects.are_leads(chart, way.total, standings.leads)
     } else {
@@ -149,4 +150,9 @@ proof fn playable_is_heard(
       and picks[at] < sections[at].versions.size
       and sections[at].versions[picks[at]].version.id == db.versions_at(outline.id, at)[picks[at]].0
   }
+}
+
+proof fn saved_scores_are_stars(db: State, tune_id: Str, chart: Chart) {
+  require is_saved_chart(db, tune_id, chart)
+  claim prospects.has_star_scores(chart)
 }
