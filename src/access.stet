@@ -6,9 +6,11 @@ part of state
 
 pub type Action = listen | rate | arrange
 
+pub const not_let_in = "The arranger hasn't let you into the band yet."
+
 // Returns why someone with this role may not do `action`, or none if they may.
 table refusal(role: Role, action: Action) -> Str? {
-  :waiting  | _        => "The arranger hasn't let you into the band yet."
+  :waiting  | _        => not_let_in
   _         | :listen  => none
   :leader   | :rate    => none
   _         | :rate    => "Only section leaders can rate."
@@ -35,9 +37,21 @@ pub spec fn is_in_band(user: User) -> Bool {
 // music takes one, so a query can't skip the test.
 pub check Member { pub readonly id: Text, rank: Int }
 
+// Who is asking, as far as a claim about what they're shown is concerned.
+pub spec data Reader { id: Text, is_arranger: Bool }
+
+pub spec fn reader_of(user: User) -> Reader {
+  Reader { id: user.id, is_arranger: user.role == Role.arranger.rank() }
+}
+
+pub spec fn Member.reader(self) -> Reader {
+  Reader { id: @id, is_arranger: @rank == Role.arranger.rank() }
+}
+
 pub fn member(user: User) -> Member {
   claim succeeds == (roles.with_rank(user.role) != :waiting)
   claim succeeds == is_in_band(user)
+  claim if succeeds { identical(result.reader(), reader_of(user)) }
 
   permit(user.role, :listen)
   Member { id: user.id, rank: user.role }

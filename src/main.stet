@@ -13,6 +13,7 @@ import server/http
 import server/saved_state
 import ./people
 import ./routes
+import ./secrecy  // so that its claim is proved
 import ./state { database }
 
 fn main() {

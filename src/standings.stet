@@ -1,6 +1,7 @@
 // How a tune stands: its scores, the best way through it, and the joins to try next.
 part standings_specs
 
+import calls
 import server/backend { User }
 import ../share/limits
 import ../share/scores
@@ -10,7 +11,7 @@ import ./outlines
 import ./outlines { Name, Outline, Section, Version }
 import ./prospects
 import ./prospects { Join, Lead, Prospects }
-import ./state { Heard, Member, Remark, State, Subject }
+import ./state { Heard, Member, Reader, Remark, State, Subject }
 import ./ways
 import ./ways { Chart, Choice, Way }
 
@@ -38,13 +39,17 @@ pub data Standings {
 
 export query of_tune(user: User, db: State, id: Text) -> Standings {
   claim succeeds == (state.is_in_band(user) and db.has_tune(id))
+  claim if not state.is_in_band(user) {
+    fails calls.CallError(refusal) and identical(refusal, calls.forbidden(state.not_let_in))
+  }
 
-  // It shows the tune as it's saved, with the score of each version and join.
+  // It shows the tune as it's saved, with the score of each version and join, and just the ratings
+  // that this person may read.
   claim if succeeds {
     any outline: Outline {
       outline.id == id
         and outlines.is_saved(db, outline)
-        and are_rated_from(db, outline, result.sections)
+        and are_rated_from(db, state.reader_of(user), outline, result.sections)
     }
   }
 
@@ -63,7 +68,7 @@ export query of_tune(user: User, db: State, id: Text) -> Standings {
   outline = outlines.of_tune(db, member, id)
   var sections = rated_sections(db, member, outline)
   chart = chart_of(sections)
-  proof chart_is_saved(db, outline, sections, chart)
+  proof chart_is_saved(db, member.reader(), outline, sections, chart)
   proof saved_scores_are_stars(db, id, chart)
   (best, outlook) = (ways.best_way(chart), Prospects(chart))
   for at, edit section in sections {
@@ -76,8 +81,11 @@ export query of_tune(user: User, db: State, id: Text) -> Standings {
     }
   }
 
-  prove are_rated_from(db, outline, sections)
-  proof if best is some(way) { playable_is_heard(db, outline, sections, chart, way.picks) }
+  prove are_rated_from(db, member.reader(), outline, sections)
+  proof if best is some(way) {
+    playable_is_heard(db, member.reader(), outline, sections, chart, way.picks)
+  }
+
   leads = if best is some(way) { outlook.leads(way.total) } else { [] }
   Standings { id, name: outline.name, sections, best, leads, gaps: prospects.gaps(chart) }
 }
@@ -93,7 +101,7 @@ pub fn chart_of(sections: [RatedSection]) -> Chart {
 }
 
 pub fn rated_sections(db: State, member: Member, outline: Outline) -> List<RatedSection> {
-  claim are_rated_from(db, outline, result)
+  claim are_rated_from(db, member.reader(), outline, result)
 
   List.filled_by(outline.sections.size, at => {
     Section { id, name, versions } = outline.sections[at]
@@ -109,7 +117,7 @@ pub fn rated_sections(db: State, member: Member, outline: Outline) -> List<Rated
 }
 
 fn tally(db: State, member: Member, first: Version, last: Version) -> Tally {
-  claim is_tally_of(db, first, last, result)
+  claim is_tally_of(db, member.reader(), first, last, result)
 
   subject = Subject { first: heard(first), last: heard(last) }
   all_stars = db.stars_for(member, subject)

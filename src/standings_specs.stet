@@ -42,32 +42,57 @@ spec fn is_choice_of(rated: RatedVersion, choice: Choice) -> Bool {
 // ## What's shown
 
 // A tally names these two versions, and has the score of their saved ratings and of no others.
-spec fn is_tally_of(db: State, first: Version, last: Version, tally: Tally) -> Bool {
+spec fn is_tally_of(
+  db: State,
+  reader: Reader,
+  first: Version,
+  last: Version,
+  tally: Tally,
+) -> Bool {
   (tally.subject.first.id, tally.subject.first.revision) == (first.id, first.revision)
     and (tally.subject.last.id, tally.subject.last.revision) == (last.id, last.revision)
     and tally.score == db.saved_score(first.id, last.id)
     and tally.count == db.saved_ratings(first.id, last.id).size
+    and are_opinions(reader, db.saved_ratings(first.id, last.id), tally.opinions)
+}
+
+// An arranger is shown every rating in full, and anyone else only their own.
+spec fn are_opinions(reader: Reader, saved: [(Text, state.Rating)], opinions: [Opinion]) -> Bool {
+  readable = if reader.is_arranger { saved } else { saved.filter(found => found.0 == reader.id) }
+  opinions.size == readable.size and every i, opinion in opinions {
+    (leader_id, rating) = readable[i]
+    (opinion.leader_id, opinion.stars, opinion.remark) == (leader_id, rating.stars, rating.remark)
+      and opinion.is_mine == (leader_id == reader.id)
+  }
 }
 
 spec fn is_rated_from(
   db: State,
+  reader: Reader,
   earlier: [Version],
   version: Version,
   rated: RatedVersion,
 ) -> Bool {
   rated.version == version
-    and is_tally_of(db, version, version, rated.tally)
+    and is_tally_of(db, reader, version, version, rated.tally)
     and rated.joins.size == earlier.size
-    and every from in 0..earlier.size { is_tally_of(db, earlier[from], version, rated.joins[from]) }
+    and every from in 0..earlier.size {
+      is_tally_of(db, reader, earlier[from], version, rated.joins[from])
+    }
 }
 
-pub spec fn are_rated_from(db: State, outline: Outline, sections: [RatedSection]) -> Bool {
+pub spec fn are_rated_from(
+  db: State,
+  reader: Reader,
+  outline: Outline,
+  sections: [RatedSection],
+) -> Bool {
   sections.size == outline.sections.size and every at, section in outline.sections {
     earlier = if at == 0 { [] } else { outline.sections[at - 1].versions }
     (sections[at].id, sections[at].name) == (section.id, section.name)
       and sections[at].versions.size == section.versions.size
       and every to, version in section.versions {
-        is_rated_from(db, earlier, version, sections[at].versions[to])
+        is_rated_from(db, reader, earlier, version, sections[at].versions[to])
       }
   }
 }
@@ -111,8 +136,14 @@ spec fn has_all_been_heard(
 
 // ## Lemmas
 
-pub proof fn chart_is_saved(db: State, outline: Outline, sections: [RatedSection], chart: Chart) {
-  require outlines.is_saved(db, outline), are_rated_from(db, outline, sections)
+pub proof fn chart_is_saved(
+  db: State,
+  reader: Reader,
+  outline: Outline,
+  sections: [RatedSection],
+  chart: Chart,
+) {
+  require outlines.is_saved(db, outline), are_rated_from(db, reader, outline, sections)
   require is_chart_of(sections, chart)
   claim is_saved_chart(db, outline.id, chart)
 
@@ -136,12 +167,13 @@ pub proof fn chart_is_saved(db: State, outline: Outline, sections: [RatedSection
 
 proof fn playable_is_heard(
   db: State,
+  reader: Reader,
   outline: Outline,
   sections: [RatedSection],
   chart: Chart,
   picks: [Size],
 ) {
-  require outlines.is_saved(db, outline), are_rated_from(db, outline, sections)
+  require outlines.is_saved(db, outline), are_rated_from(db, reader, outline, sections)
   require is_saved_chart(db, outline.id, chart), ways.is_complete(chart, picks)
   claim has_all_been_heard(db, outline.id, sections, picks)
 

@@ -56,7 +56,7 @@ fn listed(db: State, member: Member, id: Str) -> ListedTune {
   outline = outlines.of_tune(db, member, id)
   sections = standings.rated_sections(db, member, outline)
   chart = standings.chart_of(sections)
-  proof standings.chart_is_saved(db, outline, sections, chart)
+  proof standings.chart_is_saved(db, member.reader(), outline, sections, chart)
   joins = chart.flat_map(choices => choices.flat_map(choice => choice.joins))
   best = ways.best_way(chart)
   picks = best?.picks else []

@@ -1,0 +1,68 @@
+// Proves that someone who hasn't been let into the band learns nothing of its music. Nothing calls
+// this code. Add a case to `Call` for each new export that reads or changes the music.
+import calls { CallError, Edit, Seen }
+import server/backend { Tx, User }
+import ../share/scores { Stars }
+import ./arranging
+import ./outlines { Name, Notes, Outline, Section, Version }
+import ./ratings
+import ./ratings { Remark, Subject }
+import ./standings
+import ./state { State }
+
+// The exports that refuse an outsider, each with its arguments.
+pub type Call =
+  | standings(id: Text)
+  | outline(id: Text)
+  | add_tune(name: Name)
+  | rename_tune(id: Text, change: Edit<Name>)
+  | remove_tune(seen: Seen<Outline>)
+  | add_section(tune_id: Text, name: Name)
+  | rename_section(tune_id: Text, id: Text, change: Edit<Name>)
+  | move_section(tune_id: Text, id: Text, before: Text?)
+  | remove_section(tune_id: Text, seen: Seen<Section>)
+  | add_version(tune_id: Text, section_id: Text, name: Name, notes: Notes)
+  | rename_version(id: Text, change: Edit<Name>)
+  | rewrite_version(seen: Seen<Version>, notes: Notes)
+  | remove_version(seen: Seen<Version>)
+  | rate(subject: Subject, stars: Stars?)
+  | remark(subject: Subject, change: Edit<Remark>)
+
+// Every call gets the same refusal, whatever its arguments are and whatever the band has saved.
+pub fn refuses_an_outsider(user: User, edit db: State, edit tx: Tx, call: Call) -> ProofOnly<Bool>
+    fails nothing {
+  claim if not state.is_in_band(user) and (old tx).role == user.role { result }
+
+  make(user, edit db, edit tx, call) catch failure {
+    return match failure {
+      CallError(refusal) => proof_only(identical(refusal, calls.forbidden(state.not_let_in)))
+      else => proof_only(false)
+    }
+  }
+
+  proof_only(false)
+}
+
+fn make(user: User, edit db: State, edit tx: Tx, call: Call) {
+  match call {
+    :standings(id) => _ = standings.of_tune(user, db, id)
+    :outline(id) => _ = arranging.outline(user, db, id)
+    :add_tune(name) => _ = arranging.add_tune(edit db, edit tx, name)
+    :rename_tune(id, change) => _ = arranging.rename_tune(user, edit db, edit tx, id, change)
+    :remove_tune(seen) => arranging.remove_tune(user, edit db, edit tx, seen)
+    :add_section(tune_id, name) => _ = arranging.add_section(edit db, edit tx, tune_id, name)
+    :rename_section(tune_id, id, change) =>
+      _ = arranging.rename_section(user, edit db, edit tx, tune_id, id, change)
+    :move_section(tune_id, id, before) =>
+      arranging.move_section(edit db, edit tx, tune_id, id, before)
+    :remove_section(tune_id, seen) =>
+      arranging.remove_section(user, edit db, edit tx, tune_id, seen)
+    :add_version(tune_id, section_id, name, notes) =>
+      _ = arranging.add_version(edit db, edit tx, tune_id, section_id, name, notes)
+    :rename_version(id, change) => _ = arranging.rename_version(user, edit db, edit tx, id, change)
+    :rewrite_version(seen, notes) => arranging.rewrite_version(user, edit db, edit tx, seen, notes)
+    :remove_version(seen) => arranging.remove_version(user, edit db, edit tx, seen)
+    :rate(subject, stars) => ratings.rate(edit db, edit tx, subject, stars)
+    :remark(subject, change) => _ = ratings.remark(edit db, edit tx, subject, change)
+  }
+}
