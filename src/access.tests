@@ -35,10 +35,16 @@ test "only an arranger can tell what a member's email address is" with scenarios
       () => arranger.post_call(Server.people.invite("Ann", "amy@example.com", :player)),
     )
 
-    // The test can't make up a rating by itself.
+    // The test can't make up these calls by itself.
     band = Rehearsal(["Intro: Bells"])
     band.rate(bo, ["Bells: 4"])
     _ = bo.send(Server.ratings.remark(band.subject("Bells"), Edit.of("", "Sweet.")))
+    renaming = Server.arranging.rename_section(
+      band.tune_id,
+      band.section("Intro").id,
+      Edit.of("Intro", "Start"),
+    )
+    for outsider in [copy bo, anonymous()] { expect outsider.send(renaming) fails _ }
   })
 }
 
@@ -109,6 +115,7 @@ fn change_and_remove(band: Rehearsal, leader: TestClient) {
   band.rate(leader, ["Bells: 2", "Rumble: 5"])
   _ = arranger.send(Server.arranging.rename_section(tune, intro, Edit.of("Intro", "Start")))
   _ = arranger.send(Server.arranging.rename_tune(tune, Edit.of(band.outline().name, "Dropped")))
+  band.rewrite("Rumble")
   bells = band.version("Bells").id
   _ = arranger.send(Server.arranging.rename_version(bells, Edit.of("Bells", "Chimes")))
   arranger.send(Server.arranging.remove_version(Seen.of(band.version("Chimes"))))

@@ -1,3 +1,4 @@
+import tasks
 import test_tabs { css }
 import server/scenarios { TestClient, anonymous, checkpoint }
 import ./account { joined, mailed_code, signed_in }
@@ -8,10 +9,16 @@ import ./roles { Role }
 
 // Returns someone whom the arranger has invited, and their account's id.
 pub fn invited(name: Str, role: Role = :player) -> (TestClient, Text) {
+  (id, code) = pending_invitation(name, role)
+  anonymous().send(Server.reset.set_password(code, "a-password"))
+  (signed_in(name), id)
+}
+
+// Returns the id of someone who has been invited and hasn't accepted, and the code in their link.
+fn pending_invitation(name: Str, role: Role = :player) -> (Text, Text) {
   (arranger, since) = (signed_in("arranger"), checkpoint())
   arranger.send(Server.people.invite(name, "{name}@example.com", role))
-  anonymous().send(Server.reset.set_password(mailed_code(name, since), "a-password"))
-  (signed_in(name), id_of(arranger, name))
+  (id_of(arranger, name), mailed_code(name, since))
 }
 
 fn id_of(arranger: TestClient, name: Str) -> Text {
@@ -40,11 +47,13 @@ test "an arranger invites another, demotes them, and disables them" with scenari
   })
 }
 
-test "nobody but an arranger gives a role, invites or disables" with scenarios {
+test "nobody but an arranger gives a role, invites, withdraws or disables" with scenarios {
   play(() => {
     (ann, ann_id) = invited("ann", each(Role.waiting, Role.player, Role.leader))
     (_, bo_id) = invited("bo", :waiting)
+    (di_id, _) = pending_invitation("di")
     for call in [
+      Server.people.withdraw(di_id),
       Server.people.invite("cy", "cy@example.com", :player),
       Server.people.set_role(ann_id, :arranger),
       Server.people.set_role(bo_id, :player),
@@ -74,5 +83,50 @@ test "newcomers wait until they're let in or turned away" with scenarios, test_t
     expect tab.texts(css("tbody tr > :nth-child(3)")) == ["Section leader", "Disabled", "Arranger"]
     expect ann.send(Server.account.me()).may_rate
     expect mal.send(Server.account.me()) fails e and e.kind is :signed_out
+  })
+}
+
+// ## Withdrawing an invitation
+
+fn names_listed() -> List<Text> {
+  signed_in("arranger").send(Server.people.list()).map(person => person.name).sorted()
+}
+
+test "withdrawing an invitation ends its link and frees its address, and leaves the others"
+    with scenarios, test_tabs {
+  play(() => {
+    ((_, anns_code), (_, bos_code)) =
+      (pending_invitation("ann", :arranger), pending_invitation("bo"))
+    tab = signed_in("arranger").open_tab("/band")
+    tab.click("Change ann@example.com")
+    tab.click("Withdraw invitation")
+    expect not tab.is_visible("ann@example.com") and names_listed() == ["The arranger", "bo"]
+    expect anonymous().send(Server.reset.set_password(anns_code, "a-password")) fails _
+    expect anonymous().send(Server.reset.set_password(bos_code, "a-password")) succeeds
+
+    // The role went with the invitation.
+    expect joined("ann").send(Server.account.me()).role == :waiting
+  })
+}
+
+test "someone who has accepted, or joined by themselves, isn't withdrawn" with scenarios {
+  play(() => {
+    (ann, arranger) =
+      (if each(true, false) { invited("ann").0 } else { joined("ann") }, signed_in("arranger"))
+    expect arranger.send(Server.people.withdraw(id_of(arranger, "ann"))) fails e
+      and e.code == "in_use"
+    expect ann.send(Server.account.me()).name == "ann"
+  })
+}
+
+test "if an invitation is accepted and withdrawn at the same moment, just one of those happens"
+    with scenarios {
+  play(() => {
+    (id, code) = pending_invitation("ann")
+    people = [anonymous(), signed_in("arranger")]
+    race = [Server.reset.set_password(code, "a-password"), Server.people.withdraw(id)]
+    worked =
+      simulate(only: [], () => tasks.map_index(2, i => people[i].post_call(race[i]).status() < 300))
+    expect worked[0] != worked[1] and names_listed().has("ann") == worked[0]
   })
 }
