@@ -1,6 +1,7 @@
-// Proves that someone who hasn't been let into the band learns nothing of its music. Nothing calls
-// this code. Add a case to `Call` for each new export that reads or changes the music.
+// Proves that a refusal gives away neither the music nor a remark. Nothing calls this code. Add a
+// case to `Call` for each new export that reads or changes the music.
 import calls { CallError, Edit, Seen }
+import error
 import server/backend { Tx, User }
 import ../share/scores { Stars }
 import ./arranging
@@ -10,7 +11,10 @@ import ./ratings { Remark, Subject }
 import ./standings
 import ./state { State }
 
-// The exports that refuse an outsider, each with its arguments.
+// ## Outsiders
+
+// The exports that refuse an outsider, each with its arguments. `tunes.list` has its own claim,
+// since it gives them an empty list.
 pub type Call =
   | standings(id: Text)
   | outline(id: Text)
@@ -64,5 +68,60 @@ fn make(user: User, edit db: State, edit tx: Tx, call: Call) {
     :remove_version(seen) => arranging.remove_version(user, edit db, edit tx, seen)
     :rate(subject, stars) => ratings.rate(edit db, edit tx, subject, stars)
     :remark(subject, change) => _ = ratings.remark(edit db, edit tx, subject, change)
+  }
+}
+
+// ## Remarks
+// The claims on `standings.of_tune` say whose ratings it shows. A leader's two changes also read
+// the ratings.
+
+type Answer = saved(Remark?) | refused(CallError) | failed(error.Error)
+
+// Whatever one leader's remark says, another gets the same answers when they rate or remark.
+pub fn remark_changes_no_answer(
+  db: State,
+  edit writer: Tx,
+  written_on: Subject,
+  written: Edit<Remark>,
+  edit tx: Tx,
+  subject: Subject,
+  stars: Stars?,
+  change: Edit<Remark>?,
+) -> ProofOnly<Bool> fails nothing {
+  claim if (old writer).user_id != (old tx).user_id { result }
+
+  var without = copy db, with_remark = copy db
+
+  // allow(lost-edit): these copies are only compared.
+  _ = ratings.remark(edit with_remark, edit writer, written_on, written) catch _ {
+    return proof_only(true)
+  }
+
+  // allow(lost-edit): as above.
+  before = answer(edit without, edit tx, subject, stars, change)
+  after = answer(edit with_remark, edit tx, subject, stars, change)
+  proof_only(identical(before, after))
+}
+
+// Saves the remark if there is one, and otherwise the stars.
+fn answer(
+  edit db: State,
+  edit tx: Tx,
+  subject: Subject,
+  stars: Stars?,
+  change: Edit<Remark>?,
+) -> Answer {
+  {
+    if change is some(remark) {
+      return :saved(ratings.remark(edit db, edit tx, subject, remark))
+    }
+
+    ratings.rate(edit db, edit tx, subject, stars)
+    :saved(none)
+  } catch failure {
+    match failure {
+      CallError(refusal) => :refused(refusal)
+      error.Error(other) => :failed(other)
+    }
   }
 }
