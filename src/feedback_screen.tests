@@ -1,6 +1,6 @@
 import calls { Edit }
 import test_tabs { BrowserTab, css }
-import server/scenarios
+import server/scenarios { wait }
 import ./main { play }
 import ./ratings
 import ./rehearsal { Rehearsal, leader }
@@ -28,6 +28,25 @@ test "the arranger reads every rating, with the remarks first, and a leader only
 
     anns = band.open(ann, "/feedback")
     expect column(anns, 3) == ["ann", "ann"] and not anns.received_text().contains("Too sudden.")
+  })
+}
+
+test "two ratings of one version keep their own rows as they're sorted and changed" {
+  play(() => {
+    (band, ann, bo) = (Rehearsal(["Intro: Bells"]), leader("ann"), leader("bo"))
+    band.rate(ann, ["Bells: 3"])
+    band.rate(bo, ["Bells: 1"])
+    tab = band.open(band.arranger, "/feedback")
+    tab.click(css("th button", text: "Stars"))
+    expect column(tab, 3) == ["bo", "ann"] and column(tab, 4) == ["★", "★★★"]
+
+    band.rate(bo, ["Bells: 5"])
+    wait(15s)
+    expect column(tab, 3) == ["ann", "bo"] and column(tab, 4) == ["★★★", "★★★★★"]
+
+    ann.send(Server.ratings.rate(band.subject("Bells"), none))
+    wait(15s)
+    expect column(tab, 3) == ["bo"] and column(tab, 4) == ["★★★★★"]
   })
 }
 

@@ -64,12 +64,14 @@ test "nobody but an arranger gives a role, invites, withdraws or disables" with 
   })
 }
 
-test "an arranger can disable another, even the first, but not themselves" with scenarios {
+test "an arranger can disable another, even the first, but not disable or demote themselves"
+    with scenarios {
   play(() => {
     ((ann, ann_id), first) = (invited("ann", :arranger), signed_in("arranger"))
     ann.send(Server.people.set_disabled(id_of(ann, "arranger"), true))
     expect first.send(Server.people.list()) fails e and e.kind is :signed_out
     expect ann.send(Server.people.set_disabled(ann_id, true)) fails e and e.kind is :forbidden
+    expect ann.send(Server.people.set_role(ann_id, :player)) fails e and e.kind is :forbidden
   })
 }
 

@@ -99,3 +99,11 @@ test "only its leader or a rewrite takes a rating away" (role: Role) {
   expect is_allowed("ann", :leader, db => db.ratings.remove(("a", "b", "ann")))
   expect not is_allowed("bo", role, db => db.ratings.remove(("a", "b", "ann")))
 }
+
+test "the limits on text count characters, and not bytes" (is_over: Bool) {
+  extra = if is_over { 1 } else { 0 }
+  expect (Name.of("♪".repeat(60 + extra)) is none) == is_over
+  expect (Notes.of("♪".repeat(2_000 + extra)) is none) == is_over
+  expect (Remark.of("♪".repeat(300 + extra)) is none) == is_over
+  expect Name.of(" ") is none
+}
