@@ -42,7 +42,7 @@ One server is one band.
 - If there's any such sequence, one is suggested.
 
 ## Other rules
-- **Ties.** The version that's listed first wins, working back from the last section.
+- **Ties.** The version that's listed first wins, working back from the last section. Versions are listed in the order in which they were added.
 - **Joins to try.** An untried join is listed if a rating of five stars or less would make a new best way, with the least score that would do it. The easiest come first. If a version needs both an untried join in and an untried join out, its best such pair is listed, unless one of its untried joins is listed alone. Ways that need any other mix of untried joins aren't listed.
 - **No way through yet.** The joins to try are then those of the sequence that has the fewest untried ones, and among those the highest total.
 - **Moving or inserting a section** keeps the ratings of joins whose sections are no longer neighbours. They're hidden and don't count, and come back if the sections do.
@@ -51,4 +51,5 @@ One server is one band.
 - **A remark** belongs to a rating. It stays when the stars change, and goes when the rating does.
 - **The first arranger** comes from the server's settings, and is called "The arranger" until they change their name.
 - **Limits.** A tune has up to 30 sections, and a section up to 6 versions. A tune's sections have different names, and so do a section's versions. A name has up to 60 characters, a description 2,000 and a remark 300.
+- **Withdrawing an invitation** ends its link and frees its address. It's refused once the person has accepted.
 - **Arrangers** can demote or disable each other, but not themselves.

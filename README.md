@@ -15,25 +15,51 @@ Open http://127.0.0.1:8081 and sign in with those, as the arranger. Others creat
     stet test --thorough --scripts    # the scripts need Python 3 and Chromium
 
 ## What's proved
-These take Stet's store at its word.
+These take Stet's store at its word, and cover the calls that don't panic. They run from the saved rows to what the server answers. Signing in, sending that answer and drawing it are only tested.
 
+### The best way, and what to try
 | Rule | Where |
 |-|-|
-| Given the scores, the best way takes one version of every section, in order, and no join that lacks a score. Its total is right, no such sequence beats it, and it's found whenever there is one. Gathering the scores from the ratings is only tested | src/ways.stet |
-| The average of some ratings is right to the nearest tenth, and is missing only if there are none | share/scores.stet |
+| A tune's standings show its saved sections and versions. Each version and join has the average of its own saved ratings and of no others, to the nearest tenth, and has no score if it has no rating | src/standings.stet, share/scores.stet |
+| The best way takes one version of every section, in order, and some leader has rated each of its joins. Its total is right, no such sequence beats it, and it's found whenever there is one | src/standings.stet, src/ways.stet |
+| A tie goes to the version that's listed first, working back from the last section. That versions are listed in the order in which they were added is only tested | src/ways.stet |
+| Anyone in the band is listed every tune, each with that same best way and total. The list's order and its counts of joins are only tested | src/tunes.stet |
+| Each join to try is untried, and the score that it needs is the least that would make a new best way. Every join that could win alone is listed. A version's best pair is listed if it could win, unless one of that version's joins is listed alone. The lowest needed scores come first. The order among equal ones, and that none is listed twice, are only tested | src/standings.stet, src/prospects.stet |
+| With no way through, the joins to try are those of the sequence with the fewest untried ones, and among those the highest total. That's for a tune of up to 30 sections. The limit itself, and that none is listed twice, are only tested | The same |
+| How close a version comes is the highest total of the complete ways that take it | The same |
+
+### Changes
+| Rule | Where |
+|-|-|
 | No mutation lets anyone but an arranger change the music, or anyone but a leader rate, or a leader rate in another's name | src/rules.stet |
 | No mutation changes a version's description without rewriting it, or leaves a rewritten or removed version with a rating of its own or of a join | src/rules.stet |
 | No mutation takes a rating away, except for its own leader or with a version that's rewritten or removed | src/rules.stet |
-| No mutation saves a rating of a join unless its versions are in neighbouring sections, in that order | src/rules.stet |
-| A rating is accepted only from a leader, and only for the current take of each version. It replaces that leader's last, and changes no other rating. That a join between neighbours is never refused is only tested | src/judging.stet |
-| The function that hands out ratings in full gives anyone but an arranger only their own. That no query shows a remark some other way is only tested | src/access.stet |
+| No mutation saves a rating of a join unless its versions are in neighbouring sections of one tune, in that order | src/rules.stet |
+| An accepted rewrite starts a new take, even if the description is the same. It clears the ratings of that version and its joins, and changes no other rating or version. That a rewrite is refused from a screen that's out of date, and accepted from one that isn't, is only tested | src/arranging.stet, src/writing.stet |
+| A rating is accepted exactly when it's a leader's, for the current take of a version or of two in neighbouring sections. It replaces that leader's stars, keeps their remark, and changes no other rating | src/judging.stet, src/rules.stet |
+| Saving a remark changes nobody's stars, and no other rating | src/judging.stet |
+
+That a join between neighbours is accepted rests on no tune having a section twice. That's checked on every change, and on the saved rows when a new release starts.
+
+### Who sees what
+| Rule | Where |
+|-|-|
+| Someone who is waiting is listed no tunes. Each of the other 15 routes that read or change the music gives them one fixed refusal, whatever they send and whatever is saved. A route that's added later isn't covered until it's listed there | src/tunes.stet, src/secrecy.stet |
+| Anyone in the band gets the standings of any tune. The ratings that those give in full are all of them for an arranger, and just their own for anyone else | src/standings.stet, src/access.stet |
+| One leader's remark makes no difference to the answer or the refusal that another gets when they rate or remark. That no other reply gives a remark away is only tested | src/secrecy.stet |
 
 A leader can't have two ratings of one thing, since the leader is part of the rating's key. The tables of tunes, versions and ratings are private to one module, and a query needs a `Member` to read them, which someone who is waiting can't get. They aren't `Private` rows, since the whole band shares them.
 
+## What's checked at run time
+These are checked on every change, which saves nothing if it breaks one. They're tested, and not proved.
+- Every version has a section, and every rating its versions.
+- Only an arranger sets someone else's name.
+
 ## What's only tested
-- The joins to try, and how close each version comes. These are compared with trying every sequence of small random tunes.
-- That outsiders learn nothing of the music, and that each role is refused the routes that aren't for it.
-- That every version has a section, and every rating its versions. That's also checked on every change.
+- That adding, moving and removing sections and versions saves what was asked for. Random rehearsals compare the server with a plain model after every step.
+- Renaming, the limits, and that names differ.
+- Accounts: joining, invitations and withdrawing them, roles, and who sees an email address.
+- That a visitor gets nothing, and that each role is refused the routes that aren't for it.
 - Screens that are out of date, people acting at once, lost replies, crashes and restarts.
 - All of the page. Its tests read back the totals, lists and the map's lines, and compare them with answers that were worked out by hand.
 - The largest tune allowed, which test/largest_tune.py puts through the built server.
@@ -41,6 +67,7 @@ A leader can't have two ratings of one thing, since the leader is part of the ra
 ## Finding your way
 - src/state.stet has the saved data. Its parts are the rules, who may see what (access), and the changes themselves (writing, judging and clearing).
 - src/ways.stet and src/prospects.stet work on plain numbers, and src/standings.stet feeds them.
+- What the claims mean is spelled out in src/saved_rows.stet, src/standings_specs.stet, src/prospects_specs.stet and the top of src/ways.stet. src/prospects_lemmas.stet has only proofs.
 - site/ is the page, which starts in site/src/app.stet. Its tests are in src/, since they run the real server.
 
 The page uses Stet's look, data table, sortable list, tabs, menus, dialogs and toasts. The map and the stars are drawn by hand, since there's no part for either. The links between a tune's screens aren't the tabs widget, because each screen has its own address.

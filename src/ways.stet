@@ -85,7 +85,7 @@ pub fn best_way(chart: Chart) -> Way? {
 }
 
 // Whether `picks` is a playable sequence from the start to this version of this section.
-pub spec fn ends_at(chart: Chart, picks: [Size], section: Int, version: Int) -> Bool {
+spec fn ends_at(chart: Chart, picks: [Size], section: Int, version: Int) -> Bool {
   section >= 0
     and picks.size == section + 1
     and picks[section] == version
@@ -104,7 +104,7 @@ pub spec fn is_best_ending(chart: Chart, section: Int, version: Int, found: Way?
     }
 }
 
-pub spec fn are_best_endings(chart: Chart, section: Int, found: [Way?]) -> Bool {
+spec fn are_best_endings(chart: Chart, section: Int, found: [Way?]) -> Bool {
   0 <= section < chart.size
     and found.size == chart[section].size
     and every version in 0..found.size { is_best_ending(chart, section, version, found[version]) }
