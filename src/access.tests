@@ -115,7 +115,6 @@ fn change_and_remove(band: Rehearsal, leader: TestClient) {
   band.rate(leader, ["Bells: 2", "Rumble: 5"])
   _ = arranger.send(Server.arranging.rename_section(tune, intro, Edit.of("Intro", "Start")))
   _ = arranger.send(Server.arranging.rename_tune(tune, Edit.of(band.outline().name, "Dropped")))
-  band.rewrite("Rumble")
   bells = band.version("Bells").id
   _ = arranger.send(Server.arranging.rename_version(bells, Edit.of("Bells", "Chimes")))
   arranger.send(Server.arranging.remove_version(Seen.of(band.version("Chimes"))))

@@ -9,9 +9,10 @@ import ./roles { Role }
 
 // Returns someone whom the arranger has invited, and their account's id.
 pub fn invited(name: Str, role: Role = :player) -> (TestClient, Text) {
-  (id, code) = pending_invitation(name, role)
-  anonymous().send(Server.reset.set_password(code, "a-password"))
-  (signed_in(name), id)
+  (arranger, since) = (signed_in("arranger"), checkpoint())
+  arranger.send(Server.people.invite(name, "{name}@example.com", role))
+  anonymous().send(Server.reset.set_password(mailed_code(name, since), "a-password"))
+  (signed_in(name), id_of(arranger, name))
 }
 
 // Returns the id of someone who has been invited and hasn't accepted, and the code in their link.
