@@ -36,8 +36,8 @@ These take Stet's store at its word, and cover the calls that don't panic. They 
 | No mutation takes a rating away, except for its own leader or with a version that's rewritten or removed | src/rules.stet |
 | No mutation saves a rating of a join unless its versions are in neighbouring sections of one tune, in that order | src/rules.stet |
 | An accepted rewrite starts a new take, even if the description is the same. It clears the ratings of that version and its joins, and changes no other rating or version. That a rewrite is refused from a screen that's out of date, and accepted from one that isn't, is only tested | src/arranging.stet, src/writing.stet |
-| A rating is accepted exactly when it's a leader's, for the current take of a version or of two in neighbouring sections. It replaces that leader's stars, keeps their remark, and changes no other rating | src/judging.stet, src/rules.stet |
-| Saving a remark changes nobody's stars, and no other rating | src/judging.stet |
+| A rating is accepted exactly when it's a leader's, for the current take of a version or of two in neighbouring sections. It replaces that leader's stars, keeps their remark, and changes no other rating | src/ratings.stet, src/judging.stet |
+| Saving a remark changes nobody's stars, and no other rating | The same |
 
 That a join between neighbours is accepted rests on no tune having a section twice. That's checked on every change, and on the saved rows when a new release starts.
 

@@ -2,6 +2,7 @@
 import calls { Edit }
 import server/backend { Tx }
 import ../share/scores { Stars }
+import ./roles { Role }
 import ./state { State }
 
 pub type Heard = state.Heard
@@ -10,9 +11,16 @@ pub type Remark = state.Remark
 
 // None withdraws the caller's rating.
 export mutation rate(edit db: State, edit tx: Tx, subject: Subject, stars: Stars?) {
-  claim if succeeds {
-    db.saved_rating((subject.first.id, subject.last.id, tx.user_id))?.stars == stars
+  spec key = (subject.first.id, subject.last.id, (old tx).user_id)
+  spec is_valid = (old tx).role == Role.leader.rank() and (old db).can_be_rated(subject)
+  claim if succeeds { is_valid }
+  claim if is_valid and (old db).has_no_section_twice() { succeeds }
+  claim if succeeds { db.saved_rating(key)?.stars == stars }
+  claim if db.saved_rating(key) is some(now) {
+    now.remark == ((old db).saved_rating(key)?.remark else "")
   }
+
+  claim db.has_changed_only(old db, key)
 
   db.rate(tx, subject, stars)
 }
@@ -23,10 +31,9 @@ export mutation remark(
   subject: Subject,
   change: Edit<Remark>,
 ) -> Remark {
-  claim db.has_same_stars_as(old db)
-  claim if succeeds {
-    db.saved_rating((subject.first.id, subject.last.id, tx.user_id))?.remark == result
-  }
+  spec key = (subject.first.id, subject.last.id, (old tx).user_id)
+  claim db.has_same_stars_as(old db) and db.has_changed_only(old db, key)
+  claim if succeeds { db.saved_rating(key)?.remark == result }
 
   db.set_remark(tx, subject, change)
 }

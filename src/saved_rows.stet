@@ -60,6 +60,10 @@ pub spec fn State.is_rewrite_of(self, before: State, id: Str, notes: Notes) -> B
     }
 }
 
+pub spec fn State.has_changed_only(self, before: State, key: RatingKey) -> Bool {
+  @ratings.differs_only_at(before.ratings, key)
+}
+
 // No rating has come or gone, and each has the stars that it had.
 pub spec fn State.has_same_stars_as(self, before: State) -> Bool {
   every key: RatingKey { @ratings.row(key)?.stars == before.ratings.row(key)?.stars }
@@ -74,6 +78,14 @@ pub spec fn State.are_neighbours(self, first_id: Str, second_id: Str) -> Bool {
     and any i in 1..tune.sections.size {
       tune.sections[i - 1].id == from.section_id and tune.sections[i].id == to.section_id
     }
+}
+
+// The current take of one version, or of two that are neighbours.
+pub spec fn State.can_be_rated(self, subject: Subject) -> Bool {
+  Subject { first, last } = subject
+  @versions.row(first.id)?.revision == first.revision
+    and @versions.row(last.id)?.revision == last.revision
+    and (first.id == last.id or @are_neighbours(first.id, last.id))
 }
 
 pub spec fn State.has_no_section_twice(self) -> Bool {
