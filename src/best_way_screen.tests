@@ -35,6 +35,23 @@ test "the joins to try say what they need, and the best way follows when one get
   })
 }
 
+test "two favourites that only sound well together have their joins in and out listed" {
+  play(() => {
+    band = Rehearsal(["Intro: Bells", "Verse: Plain, Runs", "Chorus: Sweet, Minor", "Jam: Iron"])
+    ann = leader("ann")
+    band.rate(ann, ["Bells: 3", "Plain: 2", "Runs: 5", "Sweet: 2", "Minor: 5", "Iron: 3"])
+    band.rate(ann, ["Bells → Plain: 4", "Plain → Sweet: 5", "Sweet → Iron: 4"])
+    band.rate(ann, ["Runs → Minor: 5", "Runs → Sweet: 1", "Plain → Minor: 1"])
+
+    // Neither untried join could make more than 23.0 alone. The way with both has 21.0 already.
+    tab = band.open(band.arranger)
+    expect tab.texts(css(".total strong")) == ["23.0"]
+    expect tab.texts(css(".join-name strong")) == ["Bells → Runs", "Minor → Iron"]
+    expect tab.texts(css(".needs")) == ["Together they win with 1.1 each. Could reach 31.0."]
+    expect tab.count(css(".map-joins path.promising")) == 2
+  })
+}
+
 test "a rewrite that breaks every way through leaves no suggestion, but the joins to mend it" {
   play(() => {
     band = worked_example()
