@@ -47,10 +47,10 @@ test "one gap on a poor way comes before two on a good one" {
 
 // ## Against trying every sequence
 
-// Makes a tune of up to four sections, with up to three versions each.
-fn random_chart(seed: u32) -> Chart {
+// Makes a tune with up to three versions of each section.
+fn random_chart(seed: u32, max_sections: Size = 4) -> Chart {
   var rng = random.new(seed), chart = Chart()
-  for _ in 0..=rng.below(4) {
+  for _ in 0..=rng.below(max_sections) {
     before = chart.last()?.size else 0
     var choices = List<Choice>()
     for _ in 0..=rng.below(3) {
@@ -157,6 +157,22 @@ test "giving a lead what it needs makes a better way, which takes its joins" (se
     expect lead.joins.all(
       join => better.picks[join.section - 1..=join.section] == [join.from, join.to]
     )
+  }
+}
+
+// Most tries go badly, as they have to before the obvious ones run out.
+test "a band that tries whatever is listed runs out only when nothing could win" (seed: u32) {
+  var chart = random_chart(seed, max_sections: 6), rng = random.new(seed)
+  loop {
+    best = ways.best_way(chart)?.total else return
+    lead = Prospects(chart).leads(best).first() else {
+      expect every_sequence(chart).all(it => it.total + 50 * it.untried.size <= best)
+      return
+    }
+
+    join = lead.joins[rng.below(lead.joins.size)]
+    expect chart[join.section][join.to].joins[join.from] is none
+    chart[join.section][join.to].joins[join.from] = 10 + 10 * rng.below(2)
   }
 }
 

@@ -269,6 +269,24 @@ spec fn covers_pairs(chart: Chart, best: Int, section: Int, version: Int, found:
   }
 }
 
+// A sequence's total if each of its untried joins gets `score`.
+spec fn total_with(chart: Chart, picks: [Size], score: Int) -> Int {
+  rated_total(chart, 0, picks) + score * untried_count(chart, picks)
+}
+
+// No sequence would beat `best` with `score` for each of its untried joins, however many it has and
+// wherever they come.
+spec fn nothing_wins_with(chart: Chart, best: Int, score: Int) -> Bool {
+  every picks: [Size] {
+    if picks.size > 0 and is_sequence(chart, picks) { total_with(chart, picks, score) <= best }
+  }
+}
+
+// The harm: the band is told that there's nothing to try, while some way could still win.
+pub spec fn hides_no_winner(chart: Chart, best: Int, leads: [Lead]) -> Bool {
+  leads.size > 0 or nothing_wins_with(chart, best, 50)
+}
+
 // The rule for joins to try, as NOTES.md gives it.
 pub spec fn are_leads(chart: Chart, best: Int, leads: [Lead]) -> Bool {
   (every lead in leads { is_lead(chart, best, lead) })

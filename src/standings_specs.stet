@@ -102,6 +102,7 @@ spec fn follows_from(chart: Chart, standings: Standings) -> Bool {
     and (if chart.size <= limits.max_sections { prospects.are_gaps(chart, standings.gaps) })
     and (if standings.best is some(way) {
       prospects.are_leads(chart, way.total, standings.leads)
+        and prospects.hides_no_winner(chart, way.total, standings.leads)
     } else {
       standings.leads.size == 0
     })
