@@ -5,7 +5,7 @@ The brief is silent on these. Each has the answer that the app gives today.
 
 1. **How do several leaders' ratings become one score?** They're averaged, to one decimal place, with halves rounded up. A sum would let five poor ratings beat one good one. Totals add up the scores as they're shown, so anyone can check one by hand.
 2. **May the best way use a version that nobody has rated?** Yes, if its joins are rated. The brief only forbids unrated joins. Such a version adds nothing to the total, and is marked.
-3. **What makes an untried join "promising"?** That a good enough rating for it would beat the best way. See "Joins to try" below.
+3. **What makes an untried join "promising"?** That good enough ratings for it, and for any other untried joins on its way, would beat the best way. Single joins and pairs around one version come first, and a longer mix waits until those have run out, even if it could reach more. See "Joins to try" below.
 4. **Does the arranger rate?** No. Only section leaders do.
 5. **Do a former leader's ratings still count?** Yes, until the version is rewritten or removed, since they did hear it.
 
@@ -40,10 +40,11 @@ One server is one band.
 - It never uses an unrated join.
 - No other such sequence has a higher total of versions and joins.
 - If there's any such sequence, one is suggested.
+- The band is only told that there's no join to try if five stars for every untried join would leave the best way unbeaten.
 
 ## Other rules
 - **Ties.** The version that's listed first wins, working back from the last section. Versions are listed in the order in which they were added.
-- **Joins to try.** An untried join is listed if a rating of five stars or less would make a new best way, with the least score that would do it. The easiest come first. If a version needs both an untried join in and an untried join out, its best such pair is listed, unless one of its untried joins is listed alone. Ways that need any other mix of untried joins aren't listed.
+- **Joins to try.** An untried join is listed if a rating of five stars or less would make a new best way, with the least score that would do it. The easiest come first. If a version needs both an untried join in and an untried join out, its best such pair is listed, unless one of its untried joins is listed alone. If nothing else is listed, one way with some other mix of untried joins is: the one that would win with the lowest score for each.
 - **No way through yet.** The joins to try are then those of the sequence that has the fewest untried ones, and among those the highest total.
 - **Moving or inserting a section** keeps the ratings of joins whose sections are no longer neighbours. They're hidden and don't count, and come back if the sections do.
 - **Renaming** a tune, a section or a version keeps its ratings.

@@ -24,7 +24,8 @@ These take Stet's store at its word, and cover the calls that don't panic. They 
 | The best way takes one version of every section, in order, and some leader has rated each of its joins. Its total is right, no such sequence beats it, and it's found whenever there is one | src/standings.stet, src/ways.stet |
 | A tie goes to the version that's listed first, working back from the last section. That versions are listed in the order in which they were added is only tested | src/ways.stet |
 | Anyone in the band is listed every tune, each with that same best way and total. The list's order and its counts of joins are only tested | src/tunes.stet |
-| Each join to try is untried, and the score that it needs is the least that would make a new best way. Every join that could win alone is listed. A version's best pair is listed if it could win, unless one of that version's joins is listed alone. The lowest needed scores come first. The order among equal ones, and that none is listed twice, are only tested | src/standings.stet, src/prospects.stet |
+| Each join to try is untried, and the score that it needs is the least that would make a new best way. Every join that could win alone is listed. A version's best pair is listed if it could win, unless one of that version's joins is listed alone. If neither kind could win, the joins of the way that needs the lowest score are listed. The lowest needed scores come first. The order among equal ones, and that none is listed twice, are only tested | src/standings.stet, src/prospects.stet |
+| If there's a best way and no join to try, then no sequence would beat it even with five stars for all its untried joins. That takes the versions' scores as they stand | The same |
 | With no way through, the joins to try are those of the sequence with the fewest untried ones, and among those the highest total. That's for a tune of up to 30 sections. The limit itself, and that none is listed twice, are only tested | The same |
 | How close a version comes is the highest total of the complete ways that take it | The same |
 

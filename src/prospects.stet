@@ -5,13 +5,13 @@ part prospects_specs
 
 import ../share/scores
 import ./ways
-import ./ways { Chart, Choice }
+import ./ways { Chart, Choice, Way }
 
 // The join into version `to` of `section`, from version `from` of the section before.
 pub data Join { section: Size, from: Size, to: Size }
 
-// One untried join, or the two around a version. If each scores `needs` or more there's a new best
-// way, and with five stars its total is `could_reach`.
+// The untried joins of one sequence, in playing order. If each scores `needs` or more there's a new
+// best way, and with five stars its total is `could_reach`.
 pub data Lead { joins: List<Join>, needs: Int, could_reach: Int }
 
 // For each version, the highest total from the start of the tune up to it, and from it on to the
@@ -92,6 +92,15 @@ pub fn Prospects.best_with(self, section: Size, version: Size) -> Int? {
 // Returns the untried joins that could beat a total of `best`, the easiest first.
 pub fn Prospects.leads(self, best: Int) -> List<Lead> {
   claim are_leads(@chart, best, result)
+  claim hides_no_winner(@chart, best, result)
+
+  short = @short_leads(best)
+  if short.is_empty() and long_shot(@chart, best) is some(lead) { [lead] } else { short }
+}
+
+// Those that are one join, or the two around a version.
+fn Prospects.short_leads(self, best: Int) -> List<Lead> {
+  claim are_short_leads(@chart, best, result)
 
   untried = untried_joins(@chart)
   singles = @singles(untried, best)
@@ -209,6 +218,39 @@ fn Prospects.best_trying(self, joins: [Join]) -> Int? {
     + (try @on_from[last.section][last.to])
 }
 
+// Of all the sequences that could beat `best`, the one whose untried joins need the lowest score.
+fn long_shot(chart: Chart, best: Int) -> Lead? {
+  claim if result is some(lead) {
+    is_long_shot(chart, best, lead)
+  } else {
+    nothing_wins_with(chart, best, 50)
+  }
+
+  var easiest = try winner_with(chart, best, scores.highest)
+  while easiest.needs > scores.lowest {
+    invariant wins_as_listed(chart, best, easiest)
+
+    easiest = winner_with(chart, best, easiest.needs - 1) else break
+  }
+
+  easiest
+}
+
+// The best sequence if every untried join scored `needs`, or none unless that would beat `best`.
+fn winner_with(chart: Chart, best: Int, needs: Int) -> Lead? {
+  require scores.lowest <= needs <= scores.highest
+  claim if result is some(lead) {
+    lead.needs == needs and wins_as_listed(chart, best, lead)
+  } else {
+    nothing_wins_with(chart, best, needs)
+  }
+
+  way = try best_bridged(chart, needs)
+  if way.total <= best { return none }
+  joins = untried_on(chart, way.picks)
+  Lead { joins, needs, could_reach: way.total + (scores.highest - needs) * joins.size }
+}
+
 fn untried_joins(chart: Chart) -> List<Join> {
   claim are_all_untried(chart, result)
 
@@ -240,30 +282,51 @@ const untried_penalty = 1_000_000
 pub fn gaps(chart: Chart) -> List<Join> {
   claim if has_star_scores(chart) and chart.size < 10_000 { are_gaps(chart, result) }
 
-  bridged = List.filled_by(chart.size, section => bridge(chart, section))
-  best = ways.best_way(bridged)
+  best = best_bridged(chart, -untried_penalty)
   proof if has_star_scores(chart) and 0 < chart.size < 10_000 {
-    bridged_best_is_nearest(chart, bridged, best)
+    penalized_best_is_nearest(chart, best)
   }
 
   untried_on(chart, best?.picks else return [])
 }
 
-// A section's choices, with the penalty in place of each untried join.
-fn bridge(chart: Chart, section: Size) -> List<Choice> {
-  claim is_bridged_section(chart, section, result)
+// ## Supposing a score for the untried joins
+
+// The best way if each untried join had this score.
+fn best_bridged(chart: Chart, score: Int) -> Way? {
+  claim is_best_bridged(chart, score, result)
+
+  bridged = List.filled_by(chart.size, section => bridge(chart, section, score))
+  best = ways.best_way(bridged)
+  proof bridged_best(chart, score, bridged, best)
+  best
+}
+
+// A section's choices, with `score` in place of each untried join.
+fn bridge(chart: Chart, section: Size, score: Int) -> List<Choice> {
+  claim is_bridged_section(chart, section, score, result)
 
   earlier = if section == 0 { 0 } else { chart[section - 1].size }
   chart[section].map(choice => Choice {
     score: choice.score,
-    joins: List.filled_by(earlier, from => some(choice.join_from(from) else -untried_penalty)),
+    joins: List.filled_by(earlier, from => some(choice.join_from(from) else score)),
   })
 }
 
 fn untried_on(chart: Chart, picks: [Size]) -> List<Join> {
-  claim if is_sequence(chart, picks) { tries_just(chart, picks, result) }
+  claim if is_sequence(chart, picks) {
+    tries_just(chart, picks, result) and result.size == untried_count(chart, picks)
+  }
 
-  untried_joins(chart).filter(join => {
-    picks[join.section - 1] == join.from and picks[join.section] == join.to
-  })
+  var found = List<Join>()
+  for section in 1..picks.size {
+    invariant if picks.size > 0 and is_sequence(chart, picks) {
+      found.size == untried_count(chart, picks[..section])
+    }
+
+    (from, to) = (picks[section - 1], picks[section])
+    if chart[section][to].join_from(from) is none { found.push(Join { section, from, to }) }
+  }
+
+  found
 }

@@ -28,7 +28,7 @@ proof fn total_splits(chart: Chart, start: Int, picks: [Size], cut: Int) {
   if cut < last { total_splits(chart, start, picks[..last], cut) }
 }
 
-proof fn ending_is_head(chart: Chart, section: Int, version: Int, found: ways.Way?) {
+proof fn ending_is_head(chart: Chart, section: Int, version: Int, found: Way?) {
   require ways.is_best_ending(chart, section, version, found)
   claim is_best_head(chart, section, version, found?.total)
 
@@ -256,40 +256,80 @@ spec fn is_listed_pair(chart: Chart, best: Int, singles: [Lead], lead: Lead) -> 
     and not has_lead_alone(singles, lead.joins[0].section, lead.joins[0].to)
 }
 
-// ## Gaps
+// ## Supposing a score for the untried joins
 
-// Every untried join has been given a score, which is the penalty.
-spec fn is_bridged(chart: Chart, bridged: Chart) -> Bool {
-  bridged.size == chart.size
-    and every section in 0..chart.size { is_bridged_section(chart, section, bridged[section]) }
+spec fn is_bridged(chart: Chart, score: Int, bridged: Chart) -> Bool {
+  bridged.size == chart.size and every section in 0..chart.size {
+    is_bridged_section(chart, section, score, bridged[section])
+  }
 }
 
-spec fn is_bridged_section(chart: Chart, section: Int, choices: [Choice]) -> Bool {
+spec fn is_bridged_section(chart: Chart, section: Int, score: Int, choices: [Choice]) -> Bool {
   0 <= section < chart.size
     and choices.size == chart[section].size
     and every to, choice in choices {
       choice.score == chart[section][to].score
         and choice.joins.size == (if section == 0 { 0 } else { chart[section - 1].size })
-        and every from, score in choice.joins {
-          score is some(given)
-            and given == (join_score(chart, section, from, to) else -untried_penalty)
+        and every from, join in choice.joins {
+          join is some(given) and given == (join_score(chart, section, from, to) else score)
         }
     }
 }
 
-proof fn bridged_total(chart: Chart, bridged: Chart, picks: [Size]) {
-  require is_bridged(chart, bridged), has_star_scores(chart), picks.size <= chart.size
+// `found` has the highest total of any sequence, if each untried join gets `score`.
+spec fn is_best_bridged(chart: Chart, score: Int, found: Way?) -> Bool {
+  (if found is some(way) {
+    is_sequence(chart, way.picks) and way.total == total_with(chart, way.picks, score)
+  })
+    and every other: [Size] {
+      if other.size > 0 and is_sequence(chart, other) {
+        found is some(way) and way.total >= total_with(chart, other, score)
+      }
+    }
+}
+
+proof fn bridged_total(chart: Chart, score: Int, bridged: Chart, picks: [Size]) {
+  require is_bridged(chart, score, bridged), picks.size <= chart.size
   require every at in 0..picks.size { picks[at] < chart[at].size }
-  claim rated_total(bridged, 0, picks)
-    == rated_total(chart, 0, picks) - untried_penalty * untried_count(chart, picks)
+  claim rated_total(bridged, 0, picks) == total_with(chart, picks, score)
+  decreases picks.size
+
+  if picks.size > 0 {
+    bridged_total(chart, score, bridged, picks[..picks.size - 1])
+  }
+}
+
+proof fn bridged_best(chart: Chart, score: Int, bridged: Chart, found: Way?) {
+  require is_bridged(chart, score, bridged), ways.is_best(bridged, found)
+  claim is_best_bridged(chart, score, found)
+
+  if found is some(way) {
+    totals_agree(bridged, way.picks)
+    bridged_total(chart, score, bridged, way.picks)
+  }
+
+  prove every other: [Size] {
+    if other.size > 0 and is_sequence(chart, other) {
+      found is some(way) and way.total >= total_with(chart, other, score)
+    }
+  } by {
+    totals_agree(bridged, other)
+    bridged_total(chart, score, bridged, other)
+  }
+}
+
+// ## Gaps
+
+proof fn total_is_bounded(chart: Chart, picks: [Size]) {
+  require has_star_scores(chart)
   claim 0 <= rated_total(chart, 0, picks) <= 100 * picks.size
   decreases picks.size
 
-  if picks.size > 0 { bridged_total(chart, bridged, picks[..picks.size - 1]) }
+  if picks.size > 0 { total_is_bounded(chart, picks[..picks.size - 1]) }
 }
 
-proof fn bridged_best_is_nearest(chart: Chart, bridged: Chart, found: ways.Way?) {
-  require is_bridged(chart, bridged), ways.is_best(bridged, found)
+proof fn penalized_best_is_nearest(chart: Chart, found: Way?) {
+  require is_best_bridged(chart, -untried_penalty, found)
   require has_star_scores(chart), 0 < chart.size < 10_000
   claim if found is some(way) {
     is_sequence(chart, way.picks) and is_nearest(chart, way.picks)
@@ -297,15 +337,11 @@ proof fn bridged_best_is_nearest(chart: Chart, bridged: Chart, found: ways.Way?)
     every picks: [Size] { not is_sequence(chart, picks) }
   }
 
-  if found is some(way) {
-    totals_agree(bridged, way.picks)
-    bridged_total(chart, bridged, way.picks)
-  }
+  if found is some(way) { total_is_bounded(chart, way.picks) }
 
   prove every other: [Size] {
     if is_sequence(chart, other) { found is some(way) and is_as_near(chart, way.picks, other) }
   } by {
-    totals_agree(bridged, other)
-    bridged_total(chart, bridged, other)
+    total_is_bounded(chart, other)
   }
 }

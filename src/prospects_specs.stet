@@ -287,8 +287,32 @@ pub spec fn hides_no_winner(chart: Chart, best: Int, leads: [Lead]) -> Bool {
   leads.size > 0 or nothing_wins_with(chart, best, 50)
 }
 
+// A sequence has just these untried joins, each listed once. It beats `best` if they get `needs`,
+// and totals `could_reach` if they get five stars.
+spec fn wins_as_listed(chart: Chart, best: Int, lead: Lead) -> Bool {
+  10 <= lead.needs <= 50 and any picks: [Size] {
+    tries_just(chart, picks, lead.joins)
+      and lead.joins.size == untried_count(chart, picks)
+      and total_with(chart, picks, lead.needs) > best
+      and total_with(chart, picks, 50) == lead.could_reach
+  }
+}
+
+// With any less than it needs, no sequence at all wins, unless that's less than one star.
+spec fn is_long_shot(chart: Chart, best: Int, lead: Lead) -> Bool {
+  wins_as_listed(chart, best, lead)
+    and (lead.needs == 10 or nothing_wins_with(chart, best, lead.needs - 1))
+}
+
 // The rule for joins to try, as NOTES.md gives it.
 pub spec fn are_leads(chart: Chart, best: Int, leads: [Lead]) -> Bool {
+  are_short_leads(chart, best, leads)
+    or (are_short_leads(chart, best, [])
+      and leads.size == 1
+      and is_long_shot(chart, best, leads[0]))
+}
+
+spec fn are_short_leads(chart: Chart, best: Int, leads: [Lead]) -> Bool {
   (every lead in leads { is_lead(chart, best, lead) })
     and has_each_single(chart, best, leads)
     and (every section in 0..chart.size {
