@@ -78,6 +78,18 @@ test "stars that are overtaken by a rewrite go back, and the leader is told why"
   })
 }
 
+test "stars for a join that was just played don't count for a take that has arrived since" {
+  play(() => {
+    band = Rehearsal(["Intro: Bells", "Verse: Plain"])
+    tab = band.open(leader("ann"), "/rehearse")
+    band.rewrite("Plain")
+    wait(5s)
+    tab.click("5 stars for Bells → Plain")
+    wait(5s)
+    expect scores_of(band).is_empty() and lit_stars(tab) == 0
+  })
+}
+
 test "the stars that were tapped last are kept, whatever the network does to the first" {
   play(() => {
     band = Rehearsal(["Intro: Bells"])
