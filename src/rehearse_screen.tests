@@ -90,6 +90,41 @@ test "stars for a join that was just played don't count for a take that has arri
   })
 }
 
+const all_titles: List<Text> = [
+  "Bells", "Plain", "Runs", "Iron", "Bells → Plain", "Bells → Runs", "Plain → Iron", "Runs → Iron",
+]
+
+// This taps every row of stars on each screen that has any.
+test "after a rewrite, just the rows that play it stop a first tap, and each takes a second" {
+  set_time_limit(2m)
+  play(() => {
+    (band, ann) = (Rehearsal(["Intro: Bells", "Verse: Plain, Runs", "Jam: Iron"]), leader("ann"))
+    if each(true, false) {
+      band.rate(ann, ["Plain: 2", "Bells → Plain: 2", "Plain → Iron: 2"])
+    }
+
+    screen = each(
+      "/rehearse",
+      "/rehearse?section={band.section("Verse").id}",
+      "?version={band.version("Plain").id}",
+    )
+
+    (tab, rewritten) = (band.open(ann, screen), each("Bells", "Plain", "Iron"))
+    titles = all_titles.filter(title => tab.is_visible("5 stars for {title}"))
+    expect titles.size == tab.count(css(".star-picker")) >= 3
+    band.rewrite(rewritten)
+    wait(5s)
+    for title in titles {
+      for tap in 1..=2 {
+        tab.click("5 stars for {title}")
+        wait(2s)
+        is_counted = scores_of(band).has("{title}: 5.0 from 1")
+        expect is_counted == (tap == 2 or not title.contains(rewritten))
+      }
+    }
+  })
+}
+
 test "the stars that were tapped last are kept, whatever the network does to the first" {
   play(() => {
     band = Rehearsal(["Intro: Bells"])
