@@ -61,6 +61,7 @@ These are checked on every change, which saves nothing if it breaks one. They're
 - Renaming, the limits, and that names differ.
 - Accounts: joining, invitations and withdrawing them, roles, and who sees an email address.
 - That a visitor gets nothing, and that each role is refused the routes that aren't for it.
+- That the page sends the take that the leader was shown, and stops a tap just after a rewrite.
 - Screens that are out of date, people acting at once, lost replies, crashes and restarts.
 - All of the page. Its tests read back the totals, lists and the map's lines, and compare them with answers that were worked out by hand.
 - The largest tune allowed, which test/largest_tune.py puts through the built server.

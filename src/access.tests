@@ -53,7 +53,7 @@ test "nobody outside the band can tell how a tune is rated, or that there is one
   two_worlds.run(play, worlds => {
     (band, (ann, _), rival) =
       (Rehearsal(["Intro: Bells"]), invited("ann", :leader), joined("rival"))
-    rating = Server.ratings.rate(band.subject("Bells"), 5)
+    rating = Server.ratings.rate(Seen.of(band.subject("Bells")), 5)
     _ = worlds.secretly(owner: band.arranger, outsiders: [rival, anonymous()], () => {
       ann.send(rating)
       band.arranger.post_call(Server.arranging.add_tune("Pan in A Minor"))

@@ -1,4 +1,4 @@
-import calls { Edit }
+import calls { Edit, Seen }
 import test_tabs { BrowserTab, css }
 import server/scenarios { wait }
 import ./main { play }
@@ -44,7 +44,7 @@ test "two ratings of one version keep their own rows as they're sorted and chang
     wait(15s)
     expect column(tab, 3) == ["ann", "bo"] and column(tab, 4) == ["★★★", "★★★★★"]
 
-    ann.send(Server.ratings.rate(band.subject("Bells"), none))
+    ann.send(Server.ratings.rate(Seen.of(band.subject("Bells")), none))
     wait(15s)
     expect column(tab, 3) == ["bo"] and column(tab, 4) == ["★★★★★"]
   })

@@ -1,5 +1,5 @@
 // What a section leader does at rehearsal. judging.stet tests each call and makes the change.
-import calls { Edit }
+import calls { Edit, Seen }
 import server/backend { Tx }
 import ../share/scores { Stars }
 import ./roles { Role }
@@ -9,10 +9,11 @@ pub type Heard = state.Heard
 pub type Subject = state.Subject
 pub type Remark = state.Remark
 
-// None withdraws the caller's rating.
-export mutation rate(edit db: State, edit tx: Tx, subject: Subject, stars: Stars?) {
-  spec key = (subject.first.id, subject.last.id, (old tx).user_id)
-  spec is_valid = (old tx).role == Role.leader.rank() and (old db).can_be_rated(subject)
+// None withdraws the caller's rating. This refuses a take that's out of date, and since it takes a
+// Seen, the page also stops a tap on a take that has just replaced the one that was played.
+export mutation rate(edit db: State, edit tx: Tx, subject: Seen<Subject>, stars: Stars?) {
+  spec key = (subject.value.first.id, subject.value.last.id, (old tx).user_id)
+  spec is_valid = (old tx).role == Role.leader.rank() and (old db).can_be_rated(subject.value)
   claim if succeeds { is_valid }
   claim if is_valid and (old db).has_no_section_twice() { succeeds }
   claim if succeeds { db.saved_rating(key)?.stars == stars }
@@ -22,7 +23,7 @@ export mutation rate(edit db: State, edit tx: Tx, subject: Subject, stars: Stars
 
   claim db.has_changed_only(old db, key)
 
-  db.rate(tx, subject, stars)
+  db.rate(tx, subject.value, stars)
 }
 
 export mutation remark(

@@ -13,7 +13,7 @@ test "nobody but a section leader rates" {
     band = Rehearsal(["Intro: Bells"])
     (ann, _) = invited("ann", each(Role.waiting, Role.player, Role.arranger))
     bells = band.subject("Bells")
-    expect ann.send(Server.ratings.rate(bells, 5)) fails e and e.kind is :forbidden
+    expect ann.send(Server.ratings.rate(Seen.of(bells), 5)) fails e and e.kind is :forbidden
     expect ann.send(Server.ratings.remark(bells, Edit.of("", "Sweet."))) fails e
       and e.kind is :forbidden
   })
@@ -31,7 +31,8 @@ test "only a join from one section to the next can be rated" {
       band.subject("Plain → Bells"),
       Subject { first: band.subject("Bells").first, last: other.subject("Two").last },
     ] {
-      expect ann.send(Server.ratings.rate(subject, 4)) fails e and e.message.contains("no join")
+      expect ann.send(Server.ratings.rate(Seen.of(subject), 4)) fails e
+        and e.message.contains("no join")
     }
   })
 }
@@ -40,7 +41,8 @@ test "a rating from before a rewrite or a removal is refused" {
   play(() => {
     band = Rehearsal(["Intro: Bells", "Verse: Plain", "Jam: Iron"])
     (ann, _) = invited("ann", :leader)
-    late = Server.ratings.rate(band.subject(each("Plain", "Bells → Plain", "Plain → Iron")), 5)
+    late =
+      Server.ratings.rate(Seen.of(band.subject(each("Plain", "Bells → Plain", "Plain → Iron"))), 5)
     band.rewrite("Plain")
     expect ann.send(late) fails e
       and e.message == "Plain has been rewritten. Rate it when you've played the new take."

@@ -71,7 +71,7 @@ fn Rehearsal.heard(self, name: Str) -> Heard {
 pub fn Rehearsal.rate(self, leader: TestClient, ratings: [Str]) {
   for rating in ratings {
     (title, stars) = rating.cut(':')
-    leader.send(Server.ratings.rate(@subject(title), Stars(stars?.trim().to_int() else 0)))
+    leader.send(Server.ratings.rate(Seen.of(@subject(title)), Stars(stars?.trim().to_int() else 0)))
   }
 }
 

@@ -113,7 +113,7 @@ fn judge(
   at = model.given.find_where(it => it.title == title and it.leader == who)
   match (step, at) {
     (:withdraw, some(found)) => {
-      leaders[who].send(Server.ratings.rate(subject, none))
+      leaders[who].send(Server.ratings.rate(Seen.of(subject), none))
       _ = model.given.remove(found)
     }
     (:remark, some(found)) => {
@@ -125,7 +125,7 @@ fn judge(
     }
     else => {
       stars = Stars(1 + rng.below(5))
-      leaders[who].send(Server.ratings.rate(subject, stars))
+      leaders[who].send(Server.ratings.rate(Seen.of(subject), stars))
       if at is some(found) {
         model.given[found].stars = stars
       } else {

@@ -82,11 +82,16 @@ test "stars for a join that was just played don't count for a take that has arri
   play(() => {
     band = Rehearsal(["Intro: Bells", "Verse: Plain"])
     tab = band.open(leader("ann"), "/rehearse")
+    if each(false, true) { tab.hide() }  // as when the phone is locked while they play
     band.rewrite("Plain")
     wait(5s)
+    tab.show()
+    wait(2s)
     tab.click("5 stars for Bells → Plain")
     wait(5s)
     expect scores_of(band).is_empty() and lit_stars(tab) == 0
+    expect tab.has_text(css("body"), "changed since")
+    expect tab.texts(css("h3")) == ["Bells", "Bells → Plain Take 2"]
   })
 }
 

@@ -29,7 +29,7 @@ pub type Call =
   | rename_version(id: Text, change: Edit<Name>)
   | rewrite_version(seen: Seen<Version>, notes: Notes)
   | remove_version(seen: Seen<Version>)
-  | rate(subject: Subject, stars: Stars?)
+  | rate(subject: Seen<Subject>, stars: Stars?)
   | remark(subject: Subject, change: Edit<Remark>)
 
 // Every call gets the same refusal, whatever its arguments are and whatever the band has saved.
@@ -116,7 +116,7 @@ fn answer(
       return :saved(ratings.remark(edit db, edit tx, subject, remark))
     }
 
-    ratings.rate(edit db, edit tx, subject, stars)
+    ratings.rate(edit db, edit tx, Seen.of(subject), stars)
     :saved(none)
   } catch failure {
     match failure {

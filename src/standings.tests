@@ -43,7 +43,7 @@ test "each leader counts once, with their latest stars" {
     band.rate(bo, ["Bells: 4", "Bells → Plain: 1"])
     expect scores_of(band) == ["Bells: 4.5 from 2", "Bells → Plain: 2.0 from 2"]
 
-    bo.send(Server.ratings.rate(band.subject("Bells → Plain"), none))
+    bo.send(Server.ratings.rate(Seen.of(band.subject("Bells → Plain")), none))
     expect scores_of(band) == ["Bells: 4.5 from 2", "Bells → Plain: 3.0 from 1"]
     expect standings_of(band, bo).best == Way { picks: [0, 0], total: 75 }
   })
@@ -156,7 +156,7 @@ test "leaders who rate at the same moment all count, and one who rates twice cou
     (people, bells) = ([copy ann, ann, leader("bo"), leader("cy")], band.subject("Bells"))
     given: List<Stars> = [5, 5, 4, 2]
     _ = simulate(only: [], () => {
-      tasks.map_index(4, i => people[i].post_call(Server.ratings.rate(bells, given[i])))
+      tasks.map_index(4, i => people[i].post_call(Server.ratings.rate(Seen.of(bells), given[i])))
     })
 
     expect scores_of(band) == ["Bells: 3.7 from 3"]
@@ -168,9 +168,9 @@ test "no rating of the old take survives a race with its rewrite" {
     band = Rehearsal(["Intro: Bells", "Verse: Plain"])
     people = [leader("ann"), copy band.arranger, leader("bo")]
     race = [
-      Server.ratings.rate(band.subject("Plain"), 5),
+      Server.ratings.rate(Seen.of(band.subject("Plain")), 5),
       Server.arranging.rewrite_version(Seen.of(band.version("Plain")), "Faster."),
-      Server.ratings.rate(band.subject("Bells → Plain"), 5),
+      Server.ratings.rate(Seen.of(band.subject("Bells → Plain")), 5),
     ]
 
     _ = simulate(only: [], () => tasks.map_index(3, i => people[i].post_call(race[i])))

@@ -1,10 +1,16 @@
 // The server names versions and joins by their positions. These find them in a tune's standings.
+import ../../src/outlines { Version }
 import ../../src/prospects { Join }
 import ../../src/standings { Standings, Tally }
 
-pub fn join_title(tune: Standings, join: Join) -> Text {
+pub fn join_ends(tune: Standings, join: Join) -> (Version, Version) {
   from = tune.sections[join.section - 1].versions[join.from].version
   to = tune.sections[join.section].versions[join.to].version
+  (from, to)
+}
+
+pub fn join_title(tune: Standings, join: Join) -> Text {
+  (from, to) = join_ends(tune, join)
   "{from.name} → {to.name}"
 }
 

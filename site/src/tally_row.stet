@@ -1,5 +1,6 @@
 // A version or a join, with its score and whichever ratings the person may read. A section leader
 // rates it here.
+import calls
 import editing { Draft }
 import icons { Icon }
 import ../../share/scores { Stars }
@@ -41,12 +42,12 @@ table meaning(stars: Int) -> Str {
 }
 
 view StarPicker(title: Str, subject: Subject, saved: Stars?) {
+  // The screen follows a rewrite by itself, but the leader may be rating what they heard before it.
+  live decision = calls.deciding_on(subject)
+
   // The stars show at once, and go back if the server refuses them.
-  live given = if Server.ratings.rate.pending_for(subject) is some(call) {
-    call.stars
-  } else {
-    saved
-  }
+  live latest = Server.ratings.rate.pending.last_where(call => call.args.subject.value == subject)
+  live given = if @latest is some(call) { call.args.stars } else { saved }
 
   <div class="star-picker" role="group" aria-label="Your rating of {title}">
     for stars in 1..=5 {
@@ -55,7 +56,7 @@ view StarPicker(title: Str, subject: Subject, saved: Stars?) {
         class.lit={stars <= (@given else 0)}
         aria-label="{stars.with_noun("star", "stars")} for {title}"
         aria-pressed={@given == stars}
-        on.click={Server.ratings.rate(subject, stars)}
+        on.click={Server.ratings.rate(@decision.seen, stars)}
       >
         <Icon name={icons.star}/>
       </button>
@@ -67,6 +68,7 @@ view StarPicker(title: Str, subject: Subject, saved: Stars?) {
 }
 
 view OwnRemark(title: Str, subject: Subject, remark: Remark) {
+  live decision = calls.deciding_on(subject)
   var is_editing = false
 
   <div class="own-remark row">
@@ -80,7 +82,7 @@ view OwnRemark(title: Str, subject: Subject, remark: Remark) {
       <button
         class="link end"
         aria-label="Withdraw your rating of {title}"
-        on.click={Server.ratings.rate(subject, none)}
+        on.click={Server.ratings.rate(@decision.seen, none)}
       >
         "Withdraw"
       </button>
