@@ -6,7 +6,7 @@ import ./account { signed_in }
 import ./arranging
 import ./main { play }
 import ./people
-import ./rehearsal { worked_example }
+import ./rehearsal { Rehearsal, leader, worked_example }
 
 with scenarios, test_tabs
 
@@ -40,6 +40,16 @@ test "every open screen follows as sections move and parts are removed" {
     for tab in [sheet, last_section, feedback] {
       expect tab.is_visible("That tune isn't here. It may have been removed.")
     }
+  })
+}
+
+test "a leader who is rating the first section stays on it when another is moved before it" {
+  play(() => {
+    band = Rehearsal(["Intro: A, B", "Verse: A, B"])
+    tab = band.open(leader("ann"), "/rehearse")
+    band.move("Verse", "Intro")
+    wait(15s)
+    expect tab.texts(css("h2")) == ["Versions of Intro"]
   })
 }
 
