@@ -1,5 +1,6 @@
 // Screens stay open through a whole rehearsal, while the arranger changes the tune under them.
 import calls { Seen }
+import random
 import test_tabs { css }
 import server/scenarios { wait }
 import ./account { signed_in }
@@ -50,6 +51,35 @@ test "a leader who is rating the first section stays on it when another is moved
     band.move("Verse", "Intro")
     wait(15s)
     expect tab.texts(css("h2")) == ["Versions of Intro"]
+  })
+}
+
+test "however it was opened, a rehearsal screen only leaves a section that's removed" (seed: u32) {
+  set_time_limit(2m)
+  play(() => {
+    (band, ann) = (Rehearsal(["1: A", "2: A", "3: A", "4: A", "5: A"]), leader("ann"))
+    tabs = ["", "?section=gone", "?section={band.section("3").id}"].map(
+      query => band.open(ann, "/rehearse{query}")
+    )
+
+    var rng = random.new(seed)
+    for _ in 0..4 {
+      shown = tabs.map(tab => copy tab.texts(css("h2"))[0])
+      sections = band.outline().sections
+      (section, other) = (sections[rng.below(sections.size)], sections[rng.below(sections.size)])
+      is_removed = rng.below(3) == 0
+      if is_removed {
+        band.arranger.send(Server.arranging.remove_section(band.tune_id, Seen.of(section)))
+      } else {
+        band.move(section.name, other.name)
+      }
+
+      wait(5s)
+      for i, tab in tabs {
+        has_gone = is_removed and shown[i] == "Versions of {section.name}"
+        expect (tab.texts(css("h2"))[0] != shown[i]) == has_gone
+      }
+    }
   })
 }
 
