@@ -48,6 +48,7 @@ One server is one band.
 - **Joins to try.** An untried join is listed if a rating of five stars or less would make a new best way, with the least score that would do it. The easiest come first. If a version needs both an untried join in and an untried join out, its best such pair is listed, unless one of its untried joins is listed alone. If nothing else is listed, one way with some other mix of untried joins is: the one that would win with the lowest score for each.
 - **No way through yet.** The joins to try are then those of the sequence that has the fewest untried ones, and among those the highest total.
 - **Moving or inserting a section** keeps the ratings of joins whose sections are no longer neighbours. They're hidden and don't count, and come back if the sections do.
+- **The rehearsal screen** opens on the first section, and stays on the one that it shows until the leader picks another or it's removed.
 - **Renaming** a tune, a section or a version keeps its ratings.
 - **A rewrite** clears the ratings even if the description stays the same, since a band learns by ear. Each rewrite is a new "take", which is shown beside the version's name wherever it or its joins are rated. The app can't know which take a leader heard. So a second tap counts for the new one, as does a first tap on a screen that's opened later, or once they've rated something else ten minutes or more after the rewrite.
 - **A remark** belongs to a rating. It stays when the stars change, and goes when the rating does.

@@ -47,10 +47,14 @@ test "every open screen follows as sections move and parts are removed" {
 test "a leader who is rating the first section stays on it when another is moved before it" {
   play(() => {
     band = Rehearsal(["Intro: A, B", "Verse: A, B"])
-    tab = band.open(leader("ann"), "/rehearse")
+    tab = band.open(leader("ann"))
+    tab.click("Rehearse")
     band.move("Verse", "Intro")
     wait(15s)
     expect tab.texts(css("h2")) == ["Versions of Intro"]
+
+    tab.back()
+    expect tab.address() == "/tunes/{band.tune_id}"
   })
 }
 

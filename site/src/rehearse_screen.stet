@@ -14,6 +14,14 @@ view RehearseScreen(id: Text, edit section: Text = "") at "/tunes/{id}/rehearse"
   live me = await Server.account.me()
   live tune = await Server.standings.of_tune(id)
   live current = @tune.sections.find_where(it => it.id == @section) else 0
+  live current_id = @tune.sections.get(@current)?.id
+
+  // Naming the first section in the address too keeps the screen on it if the order changes.
+  task keep_place {
+    restart on @current_id
+
+    if @current_id is some(shown) { @section = shown }
+  }
 
   <TuneHeader id={id} name={@tune.name} me={@me} current={:rehearse}/>
   if @tune.sections.is_empty() {
