@@ -1,4 +1,4 @@
-import test_tabs { css }
+import test_tabs { BrowserTab, css }
 import server/scenarios { becomes_true, wait }
 import ./account { signed_in }
 import ./main { play }
@@ -66,6 +66,18 @@ test "a rewrite that breaks every way through leaves no suggestion, but the join
     expect tab.texts(css(".step strong")) == ["Bells", "Plain", "Iron Take 2"]
     expect tab.texts(css(".step .score")) == ["4.5", "3.0", "Unrated"]
     expect tab.has_text(css(".unrated-versions"), "Still to hear: Iron.")
+  })
+}
+
+fn still_to_hear(tab: BrowserTab) -> Text? {
+  Text(try (try tab.texts(css(".unrated-versions")).first()).cut_text("Still to hear: ").1)
+}
+
+test "a version that's still to hear is named with its section" {
+  play(() => {
+    band = Rehearsal(["Intro: A, B", "Verse: A, B"])
+    band.rate(leader("ann"), ["A: 3"])
+    expect still_to_hear(band.open(band.arranger)) == "B in Intro; A, B in Verse."
   })
 }
 
