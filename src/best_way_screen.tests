@@ -1,8 +1,10 @@
+import calls { Seen }
 import test_tabs { BrowserTab, css }
 import server/scenarios { becomes_true, wait }
 import ./account { signed_in }
 import ./main { play }
 import ./people { invited }
+import ./ratings { Heard, Subject }
 import ./rehearsal { Rehearsal, leader, worked_example }
 
 with scenarios, test_tabs
@@ -78,6 +80,26 @@ test "a version that's still to hear is named with its section" {
     band = Rehearsal(["Intro: A, B", "Verse: A, B"])
     band.rate(leader("ann"), ["A: 3"])
     expect still_to_hear(band.open(band.arranger)) == "B in Intro; A, B in Verse."
+  })
+}
+
+test "whichever versions are unrated, the list says just which, though they share names" {
+  set_time_limit(2m)
+  play(() => {
+    (band, ann) = (Rehearsal(["Intro: A, B", "Verse: A, B"]), leader("ann"))
+    var to_hear = List<Text>()
+    for section in band.outline().sections {
+      unrated = each("", "A", "B", "A, B")
+      if not unrated.is_empty() { to_hear.push("{unrated} in {section.name}") }
+      for version in section.versions {
+        if unrated.contains(version.name) { continue }
+        heard = Heard { id: version.id, revision: version.revision }
+        ann.send(Server.ratings.rate(Seen.of(Subject { first: heard, last: heard }), 3))
+      }
+    }
+
+    expected: Text? = if to_hear.is_empty() { none } else { "{to_hear.join("; ")}." }
+    expect still_to_hear(band.open(band.arranger)) == expected
   })
 }
 
