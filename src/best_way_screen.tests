@@ -67,7 +67,7 @@ test "a rewrite that breaks every way through leaves no suggestion, but the join
     expect becomes_true(15s, () => tab.texts(css(".total strong")) == ["14.5"])
     expect tab.texts(css(".step strong")) == ["Bells", "Plain", "Iron Take 2"]
     expect tab.texts(css(".step .score")) == ["4.5", "3.0", "Unrated"]
-    expect tab.has_text(css(".unrated-versions"), "Still to hear: Iron.")
+    expect tab.has_text(css(".unrated-versions"), "Still to hear: Iron in Jam.")
   })
 }
 

@@ -1,7 +1,7 @@
 // The untried joins that are worth a rehearsal's time.
 import ../../share/scores
 import ../../src/prospects { Join, Lead }
-import ../../src/standings { Standings }
+import ../../src/standings { RatedSection, Standings }
 import ./lookups { join_place, join_tally, join_title }
 
 const shown_at_first = 5
@@ -9,9 +9,7 @@ const shown_at_first = 5
 // `on.open` has the id of the version that a pressed join leads into.
 pub view JoinsToTry(tune: Standings, on.open: Text) {
   var shows_all = false
-  live unrated = tune.sections.flat_map(section => {
-    section.versions.filter(it => it.tally.score is none).map(it => it.version.name)
-  })
+  live unrated = tune.sections.filter_map(unrated_versions)
 
   <div class="card stack joins-to-try">
     <h2>"Joins to try"</h2>
@@ -41,10 +39,16 @@ pub view JoinsToTry(tune: Standings, on.open: Text) {
     }
     if not @unrated.is_empty() {
       <p class="muted unrated-versions">
-        "A version adds nothing to a total until it's rated. Still to hear: {@unrated.join(", ")}."
+        "A version adds nothing to a total until it's rated. Still to hear: {@unrated.join("; ")}."
       </p>
     }
   </div>
+}
+
+// As in "Bells, Rumble in Intro", since another section's versions may have the same names.
+fn unrated_versions(section: RatedSection) -> Text? {
+  names = section.versions.filter(it => it.tally.score is none).map(it => it.version.name)
+  if names.is_empty() { none } else { "{names.join(", ")} in {section.name}" }
 }
 
 view LeadRow(tune: Standings, lead: Lead, on.open: Text) {
