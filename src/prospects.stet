@@ -228,8 +228,6 @@ fn long_shot(chart: Chart, best: Int) -> Lead? {
 
   var easiest = try winner_with(chart, best, scores.highest)
   while easiest.needs > scores.lowest {
-    invariant wins_as_listed(chart, best, easiest)
-
     easiest = winner_with(chart, best, easiest.needs - 1) else break
   }
 

@@ -303,11 +303,9 @@ proof fn bridged_best(chart: Chart, score: Int, bridged: Chart, found: Way?) {
   require is_bridged(chart, score, bridged), ways.is_best(bridged, found)
   claim is_best_bridged(chart, score, found)
 
-  if found is some(way) {
-    totals_agree(bridged, way.picks)
-    bridged_total(chart, score, bridged, way.picks)
-  }
+  if found is some(way) { bridged_total(chart, score, bridged, way.picks) }
 
+  // Every sequence can be played on the bridged chart, and has the supposed total there.
   prove every other: [Size] {
     if other.size > 0 and is_sequence(chart, other) {
       found is some(way) and way.total >= total_with(chart, other, score)
@@ -337,11 +335,6 @@ proof fn penalized_best_is_nearest(chart: Chart, found: Way?) {
     every picks: [Size] { not is_sequence(chart, picks) }
   }
 
+  // No difference between two totals makes up for one penalty.
   if found is some(way) { total_is_bounded(chart, way.picks) }
-
-  prove every other: [Size] {
-    if is_sequence(chart, other) { found is some(way) and is_as_near(chart, way.picks, other) }
-  } by {
-    total_is_bounded(chart, other)
-  }
 }
