@@ -3,11 +3,14 @@
 ## Open questions
 The brief is silent on these. Each has the answer that the app gives today.
 
-1. **How do several leaders' ratings become one score?** They're averaged, to one decimal place, with halves rounded up. A sum would let five poor ratings beat one good one. Totals add up the scores as they're shown, so anyone can check one by hand.
-2. **May the best way use a version that nobody has rated?** Yes, if its joins are rated. The brief only forbids unrated joins. Such a version adds nothing to the total, and is marked.
+1. **How do several leaders' ratings become one score?** They're averaged, to one decimal place, with halves rounded up. A sum would let five poor ratings beat one good one. Totals add up the scores as they're shown, so anyone can check one by hand. A way whose exact averages add up to slightly more can therefore lose.
+2. **May the best way use a version that nobody has rated?** Yes, if its joins are rated. The brief only forbids unrated joins. Such a version adds nothing to the total, and is marked. So the joins of a new or rewritten version may not be listed to try until it has a rating of its own.
 3. **What makes an untried join "promising"?** That good enough ratings for it, and for any other untried joins on its way, would beat the best way. Single joins and pairs around one version come first, and a longer mix waits until those have run out, even if it could reach more. See "Joins to try" below.
 4. **Does the arranger rate?** No. Only section leaders do.
-5. **Do a former leader's ratings still count?** Yes, until the version is rewritten or removed, since they did hear it.
+5. **Do a former leader's ratings still count?** Yes, until the version is rewritten or removed, since they did hear it. So if the wrong person is made a leader, only rewrites get rid of their ratings, and those clear everyone's. The alternative is to let an arranger strike out one person's.
+6. **Should an arranger's invitations end when they're demoted or disabled?** They don't. One who has invited a second address of their own can come back as an arranger within the week, unless that invitation is withdrawn under Band. The alternative is to save who sent each, and end them together.
+7. **If two arrangers decide about one person at once, who wins?** The later one, with no warning. So a late "Turn away" disables someone who has just been let in. The alternative is to refuse a decision from a screen that's out of date, as is done for the music.
+8. **Should there be a limit on how fast one account calls?** There's none, and anyone with an email address can get an account that waits. One that saves its name thousands of times a second keeps a core or two busy and fills the log, though others are still served. The alternatives are to set `calls_per_tenant_per_second`, or to let people in only by invitation.
 
 ## Rules that always hold
 

@@ -15,7 +15,7 @@ Open http://127.0.0.1:8081 and sign in with those, as the arranger. Others creat
     stet test --thorough --scripts    # the scripts need Python 3 and Chromium
 
 ## What's proved
-These take Stet's store at its word, and cover the calls that don't panic. They run from the saved rows to what the server answers. Signing in, sending that answer and drawing it are only tested.
+These take Stet's store at its word, and cover the calls that don't panic. They run from the saved rows to what the server answers. Signing in, reading a request, sending that answer and drawing it are only tested.
 
 ### The best way, and what to try
 | Rule | Where |
@@ -45,7 +45,7 @@ That a join between neighbours is accepted rests on no tune having a section twi
 ### Who sees what
 | Rule | Where |
 |-|-|
-| Someone who is waiting is listed no tunes. Each of the other 15 routes that read or change the music gives them one fixed refusal, whatever they send and whatever is saved. A route that's added later isn't covered until it's listed there | src/tunes.stet, src/secrecy.stet |
+| Someone who is waiting is listed no tunes. Each of the other 15 routes that read or change the music gives them one fixed refusal, whatever is saved, for any arguments that fit their types. A route that's added later isn't proved until it's listed there, though the access tests find it by themselves | src/tunes.stet, src/secrecy.stet |
 | Anyone in the band gets the standings of any tune. The ratings that those give in full are all of them for an arranger, and just their own for anyone else | src/standings.stet, src/access.stet |
 | One leader's remark makes no difference to the answer or the refusal that another gets when they rate or remark. That no other reply gives a remark away is only tested | src/secrecy.stet |
 
@@ -61,7 +61,7 @@ These are checked on every change, which saves nothing if it breaks one. They're
 - Renaming, the limits, and that names differ.
 - Accounts: joining, invitations and withdrawing them, roles, and who sees an email address.
 - That a visitor gets nothing, and that each role is refused the routes that aren't for it.
-- That the page sends the take that the leader was shown, and stops a tap just after a rewrite.
+- That the page stops a tap just after a rewrite. The proofs take the page's word for which take was heard.
 - Screens that are out of date, people acting at once, lost replies, crashes and restarts.
 - All of the page. Its tests read back the totals, lists and the map's lines, and compare them with answers that were worked out by hand.
 - The largest tune allowed, which test/largest_tune.py puts through the built server.
