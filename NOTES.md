@@ -37,7 +37,6 @@ One server is one band.
 - Nothing else takes away a leader's rating, unless they withdraw it themselves.
 - What a version plays can't be changed without rewriting it.
 - A rating of a version as it was before a rewrite never counts for the new one, however late it arrives.
-- A rewrite doesn't slip under a leader's finger. If it reaches a row of stars that's on their screen, their next tap there is stopped, and they're told.
 
 ### The best way
 - It takes exactly one version of every section, in order.
@@ -53,7 +52,8 @@ One server is one band.
 - **Moving or inserting a section** keeps the ratings of joins whose sections are no longer neighbours. They're hidden and don't count, and come back if the sections do.
 - **The rehearsal screen** opens on the first section, and stays on the one that it shows until the leader picks another or it's removed.
 - **Renaming** a tune, a section or a version keeps its ratings.
-- **A rewrite** clears the ratings even if the description stays the same, since a band learns by ear. Each rewrite is a new "take", which is shown beside the version's name wherever it or its joins are rated. The app can't know which take a leader heard. So a second tap counts for the new one, as does a first tap on a screen that's opened later, or once they've rated something else ten minutes or more after the rewrite.
+- **A rewrite** clears the ratings even if the description stays the same, since a band learns by ear. Each rewrite is a new "take", which is shown beside the version's name wherever it or its joins are rated.
+- **A tap just after a rewrite** is stopped once, if that row of stars was on the leader's screen, since they may be rating the old take. The app can't know which they heard, so a second tap counts. So does a first, if the rewrite came while one of their own changes was being saved, or once they've rated something else ten minutes or more after it.
 - **A remark** belongs to a rating. It stays when the stars change, and goes when the rating does.
 - **The first arranger** comes from the server's settings, and is called "The arranger" until they change their name.
 - **Limits.** A tune has up to 30 sections, and a section up to 6 versions. A tune's sections have different names, and so do a section's versions. A name has up to 60 characters, a description 2,000 and a remark 300.
