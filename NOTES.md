@@ -3,11 +3,6 @@
 ## Open questions
 The brief is silent on these. Each has the answer that the app gives today.
 
-1. **How do several leaders' ratings become one score?** They're averaged, to one decimal place, with halves rounded up. A sum would let five poor ratings beat one good one. Totals add up the scores as they're shown, so anyone can check one by hand. A way whose exact averages add up to slightly more can therefore lose.
-2. **May the best way use a version that nobody has rated?** Yes, if its joins are rated. The brief only forbids unrated joins. Such a version adds nothing to the total, and is marked. So the joins of a new or rewritten version may not be listed to try until it has a rating of its own.
-3. **What makes an untried join "promising"?** That good enough ratings for it, and for any other untried joins on its way, would beat the best way. Single joins and pairs around one version come first, and a longer mix waits until those have run out, even if it could reach more. See "Joins to try" below.
-4. **Does the arranger rate?** No. Only section leaders do.
-5. **Do a former leader's ratings still count?** Yes, until the version is rewritten or removed, since they did hear it. So if the wrong person is made a leader, only rewrites get rid of their ratings, and those clear everyone's. The alternative is to let an arranger strike out one person's.
 6. **Should an arranger's invitations end when they're demoted or disabled?** They don't. One who has invited a second address of their own can come back as an arranger within the week, unless that invitation is withdrawn under Band. The alternative is to save who sent each, and end them together.
 7. **If two arrangers decide about one person at once, who wins?** The later one, with no warning. So a late "Turn away" disables someone who has just been let in. The alternative is to refuse a decision from a screen that's out of date, as is done for the music.
 8. **Should there be a limit on how fast one account calls?** There's none, and anyone with an email address can get an account that waits. One that saves its name thousands of times a second keeps a core or two busy and fills the log, though others are still served. The alternatives are to set `calls_per_tenant_per_second`, or to let people in only by invitation.
@@ -27,14 +22,14 @@ One server is one band.
 
 - Nobody outside the band learns anything about its music.
 - Only an arranger changes a tune, its sections or its versions.
-- Only a section leader rates, and only in their own name.
+- Only a section leader rates, and only in their own name. Arrangers don't rate.
 - A remark is read only by the leader who wrote it and by the arrangers. Scores aren't anonymous: with few ratings, an average gives each one away.
 
 ### Ratings
 - Each leader has one rating, of 1 to 5 stars, for each version and each join. Rating again replaces it.
 - A join can only be rated from a version of one section to a version of the next.
 - Rewriting or removing a version clears its ratings, and those of the joins into it and out of it.
-- Nothing else takes away a leader's rating, unless they withdraw it themselves.
+- Nothing else takes away a leader's rating, unless they withdraw it themselves. A former leader's ratings count, and an arranger can't strike them out.
 - What a version plays can't be changed without rewriting it.
 - A rating of a version as it was before a rewrite never counts for the new one, however late it arrives.
 
@@ -46,6 +41,8 @@ One server is one band.
 - The band is only told that there's no join to try if five stars for every untried join would leave the best way unbeaten.
 
 ## Other rules
+- **A score** is the average of the leaders' stars, to a tenth, with halves rounded up. Totals add the scores as they're shown, so a way whose exact averages add up to slightly more can lose.
+- **An unrated version** may be in the best way, if its joins are rated. It adds nothing to the total, and is marked. So the joins of a new or rewritten version may not be listed to try until it has a rating of its own.
 - **Ties.** The version that's listed first wins, working back from the last section. Versions are listed in the order in which they were added.
 - **Joins to try.** An untried join is listed if a rating of five stars or less would make a new best way, with the least score that would do it. The easiest come first. If a version needs both an untried join in and an untried join out, its best such pair is listed, unless one of its untried joins is listed alone. If nothing else is listed, one way with some other mix of untried joins is: the one that would win with the lowest score for each.
 - **No way through yet.** The joins to try are then those of the sequence that has the fewest untried ones, and among those the highest total.
