@@ -9,22 +9,52 @@ import ./roles { Role }
 
 // Returns someone whom the arranger has invited, and their account's id.
 pub fn invited(name: Str, role: Role = :player) -> (TestClient, Text) {
-  (arranger, since) = (signed_in("arranger"), checkpoint())
-  arranger.send(Server.people.invite(name, "{name}@example.com", role))
-  anonymous().send(Server.reset.set_password(mailed_code(name, since), "a-password"))
-  (signed_in(name), id_of(arranger, name))
+  (id, code) = pending_invitation(name, role)
+  expect link_works(code)
+  (signed_in(name), id)
 }
 
 // Returns the id of someone who has been invited and hasn't accepted, and the code in their link.
 fn pending_invitation(name: Str, role: Role = :player) -> (Text, Text) {
-  (arranger, since) = (signed_in("arranger"), checkpoint())
-  arranger.send(Server.people.invite(name, "{name}@example.com", role))
-  (id_of(arranger, name), mailed_code(name, since))
+  arranger = signed_in("arranger")
+  code = send_invitation(arranger, name, role)
+  (id_of(arranger, name), code)
 }
 
-fn id_of(arranger: TestClient, name: Str) -> Text {
+// Returns the code in the link.
+pub fn send_invitation(sender: TestClient, name: Str, role: Role) -> Text {
+  since = checkpoint()
+  sender.send(Server.people.invite(name, "{name}@example.com", role))
+  mailed_code(name, since)
+}
+
+// Chooses a password with it, and so accepts the invitation.
+pub fn link_works(code: Str) -> Bool {
+  anonymous().send(Server.reset.set_password(code, "a-password")) catch refusal {
+    expect refusal.code == "bad-link"
+    return false
+  }
+
+  true
+}
+
+pub fn person_called(arranger: TestClient, name: Str) -> Person {
   everyone = arranger.send(Server.people.list())
-  copy (everyone.first_where(it => it.email == "{name}@example.com") else panic("not listed")).id
+  everyone.first_where(it => it.email == "{name}@example.com") else panic("not listed")
+}
+
+fn id_of(arranger: TestClient, name: Str) -> Text { person_called(arranger, name).id }
+
+pub fn give_role(arranger: TestClient, name: Str, role: Role) {
+  arranger.send(Server.people.set_role(id_of(arranger, name), role))
+}
+
+pub fn disable(arranger: TestClient, name: Str) {
+  arranger.send(Server.people.set_disabled(id_of(arranger, name), true))
+}
+
+pub fn enable(arranger: TestClient, name: Str) {
+  arranger.send(Server.people.set_disabled(id_of(arranger, name), false))
 }
 
 test "an arranger invites another, demotes them, and disables them" with scenarios, test_tabs {
@@ -91,7 +121,7 @@ test "newcomers wait until they're let in or turned away" with scenarios, test_t
 
 // ## Withdrawing an invitation
 
-fn names_listed() -> List<Text> {
+pub fn names_listed() -> List<Text> {
   signed_in("arranger").send(Server.people.list()).map(person => person.name).sorted()
 }
 

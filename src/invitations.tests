@@ -1,0 +1,93 @@
+// An invitation only lasts while whoever sent it is an arranger.
+import tasks
+import test_tabs
+import server/scenarios { TestClient, anonymous, checkpoint, consistently, wait }
+import ./account { joined, mailed_code, signed_in }
+import ./main { play }
+import ./people {
+  disable, enable, give_role, invited, link_works, names_listed, person_called, send_invitation,
+}
+import ./reset
+
+with scenarios, test_tabs
+
+fn two_arrangers() -> (TestClient, TestClient) {
+  (invited("ann", :arranger).0, invited("bo", :arranger).0)
+}
+
+fn can_sign_in(name: Str) -> Bool {
+  anonymous().post_call(Server.account.sign_in("{name}@example.com", "a-password")).status() < 300
+}
+
+test "disabling an arranger ends their invitations, and nobody else's" {
+  play(() => {
+    (ann, bo) = two_arrangers()
+    (cys_link, dis_link) =
+      (send_invitation(bo, "cy", :arranger), send_invitation(bo, "di", :player))
+    eds_link = send_invitation(ann, "ed", :leader)
+    disable(ann, "bo")
+    expect not link_works(cys_link) and not link_works(dis_link)
+    expect names_listed() == ["The arranger", "ann", "bo", "ed"]
+    expect link_works(eds_link) and signed_in("ed").send(Server.account.me()).role == :leader
+  })
+}
+
+test "asking for a new password doesn't revive an invitation that has ended" {
+  play(() => {
+    (ann, bo) = two_arrangers()
+    _ = (send_invitation(bo, "cy", :arranger), send_invitation(ann, "ed", :leader))
+    disable(ann, "bo")
+
+    wait(11m)  // A link is mailed at most every ten minutes.
+    since = checkpoint()
+    for name in ["cy", "ed"] {
+      anonymous().send(Server.reset.send_link("{name}@example.com"))
+    }
+
+    expect link_works(mailed_code("ed", since))
+    expect consistently(20s, () => since.outgoing_calls("MAIL cy@example.com").is_empty())
+    expect not can_sign_in("cy")
+  })
+}
+
+test "making the sender an arranger again brings no invitation back, and whoever accepted stays" {
+  play(() => {
+    (ann, bo) = two_arrangers()
+    expect link_works(send_invitation(bo, "cy", :leader))
+    dis_link = send_invitation(bo, "di", :leader)
+    give_role(ann, "bo", :player)
+    give_role(ann, "bo", :arranger)
+    expect signed_in("cy").send(Server.account.me()).role == :leader
+    expect not link_works(dis_link)
+    expect joined("di").send(Server.account.me()).role == :waiting
+  })
+}
+
+test "an invitation belongs to the arranger who last sent it" (is_anns: Bool) {
+  play(() => {
+    (ann, bo) = two_arrangers()
+    first_link = send_invitation(if is_anns { bo } else { ann }, "cy", :leader)
+    second_link = send_invitation(if is_anns { ann } else { bo }, "cy", :leader)
+    disable(ann, "bo")
+    expect not link_works(first_link) and link_works(second_link) == is_anns
+  })
+}
+
+test "someone who accepts just as the sender is disabled is either in the band or out of it" {
+  play(() => {
+    (ann, bo) = two_arrangers()
+    link = send_invitation(bo, "cy", :leader)
+    (is_accepted, _) =
+      simulate(only: [], () => tasks.all(() => link_works(link), () => disable(ann, "bo")))
+    expect names_listed().has("cy") == is_accepted and can_sign_in("cy") == is_accepted
+  })
+}
+
+test "an invitation that's sent just as the sender is disabled doesn't outlast them" {
+  play(() => {
+    (ann, bo) = two_arrangers()
+    inviting = Server.people.invite("cy", "cy@example.com", :arranger)
+    _ = simulate(only: [], () => tasks.all(() => bo.post_call(inviting), () => disable(ann, "bo")))
+    expect not names_listed().has("cy")
+  })
+}
