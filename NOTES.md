@@ -3,7 +3,6 @@
 ## Open questions
 The brief is silent on these. Each has the answer that the app gives today.
 
-6. **Should an arranger's invitations end when they're demoted or disabled?** They don't. One who has invited a second address of their own can come back as an arranger within the week, unless that invitation is withdrawn under Band. The alternative is to save who sent each, and end them together.
 7. **If two arrangers decide about one person at once, who wins?** The later one, with no warning. So a late "Turn away" disables someone who has just been let in. The alternative is to refuse a decision from a screen that's out of date, as is done for the music.
 8. **Should there be a limit on how fast one account calls?** There's none, and anyone with an email address can get an account that waits. One that saves its name thousands of times a second keeps a core or two busy and fills the log, though others are still served. The alternatives are to set `calls_per_tenant_per_second`, or to let people in only by invitation.
 
@@ -24,6 +23,10 @@ One server is one band.
 - Only an arranger changes a tune, its sections or its versions.
 - Only a section leader rates, and only in their own name. Arrangers don't rate.
 - A remark is read only by the leader who wrote it and by the arrangers. Scores aren't anonymous: with few ratings, an average gives each one away.
+
+### Who gets in
+- Nobody gets into the band by an invitation whose sender has since been demoted or disabled.
+- No change to an account changes a tune or a rating.
 
 ### Ratings
 - Each leader has one rating, of 1 to 5 stars, for each version and each join. Rating again replaces it.
@@ -54,5 +57,7 @@ One server is one band.
 - **A remark** belongs to a rating. It stays when the stars change, and goes when the rating does.
 - **The first arranger** comes from the server's settings, and is called "The arranger" until they change their name.
 - **Limits.** A tune has up to 30 sections, and a section up to 6 versions. A tune's sections have different names, and so do a section's versions. A name has up to 60 characters, a description 2,000 and a remark 300.
+- **An invitation belongs to the arranger who last sent it,** even if another has since changed the role that it offers. When its sender is disabled or given another role, it ends as if it were withdrawn, unless it's been accepted. Enabling the sender, or making them an arranger again, brings none back.
+- **Invitations from before senders were saved** belong to nobody, since nobody knows who sent them. They last until they're accepted or withdrawn or they expire, whoever is demoted or disabled. Sending one again gives it a sender.
 - **Withdrawing an invitation** ends its link and frees its address. It's refused once the person has accepted.
 - **Arrangers** can demote or disable each other, but not themselves.

@@ -1,9 +1,16 @@
 // An invitation only lasts while whoever sent it is an arranger.
 import tasks
 import test_tabs
-import server/scenarios { TestClient, anonymous, checkpoint, consistently, wait }
+import server/members
+import server/password_reset
+import server/rules
+import server/saved_state
+import server/scenarios {
+  TestClient, anonymous, checkpoint, consistently, kill, run_command, start, wait,
+}
 import ./account { joined, mailed_code, signed_in }
-import ./main { play }
+import ./main { play, play_with_tool }
+import ./state { database }
 import ./people {
   disable, enable, give_role, invited, link_works, names_listed, person_called, send_invitation,
 }
@@ -90,4 +97,32 @@ test "an invitation that's sent just as the sender is disabled doesn't outlast t
     _ = simulate(only: [], () => tasks.all(() => bo.post_call(inviting), () => disable(ann, "bo")))
     expect not names_listed().has("cy")
   })
+}
+
+// Saves an invitation as releases did before they kept its sender.
+fn invite_cy_with_no_sender() {
+  with saved_state.Store = database.open(state.store_options) {
+    database.change(rules.no_caller(), (_, tx) => {
+      _ = password_reset.invite(edit tx, "cy@example.com", members.allowed_by_app(), database)
+    })
+  }
+}
+
+test "an invitation with no saved sender outlasts any arranger, until it's sent again" (
+  is_sent_again: Bool,
+) {
+  play_with_tool(
+    () => invite_cy_with_no_sender() catch e { panic("{e}") },
+    () => {
+      ((ann, bo), since) = (two_arrangers(), checkpoint())
+      dis_link = send_invitation(bo, "di", :player)
+      kill()
+      _ = run_command("", program: "tool")
+      start([])
+      old_link = mailed_code("cy", since)
+      link = if is_sent_again { send_invitation(bo, "cy", :player) } else { old_link }
+      for name in ["bo", "arranger"] { disable(ann, name) }
+      expect link_works(link) == not is_sent_again and not link_works(dis_link)
+    },
+  )
 }

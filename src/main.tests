@@ -4,6 +4,11 @@ import ./account { joined }  // so that stet eval has it
 
 // Starts the server and runs a scene.
 pub fn play(scene: fn()) {
+  play_with_tool(() => {}, scene)
+}
+
+// The scene can run `tool` on the server's machine, by `run_command("", program: "tool")`.
+pub fn play_with_tool(tool: concurrent fn(), scene: fn()) {
   settings: [Str] = [
     "ADMIN_EMAIL=arranger@example.com",
     "ADMIN_PASSWORD=a-password",
@@ -12,5 +17,13 @@ pub fn play(scene: fn()) {
     "SITE_URL=https://app.example",
   ]
 
-  scenarios.run(main, settings: settings, scene)
+  scenarios.run(
+    main,
+    settings: settings,
+    other_programs: _ => {
+      tool()
+      0
+    },
+    scene,
+  )
 }

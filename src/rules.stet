@@ -9,11 +9,23 @@ pub State is saved_state.Stored {
 
   fn rules(before: State, after: State, edit tx: Tx) {
     // A new table won't compile until it's listed here, and so gets a thought.
-    State { names, tunes, versions, ratings: _ } = after
+    State { names, senders: _, tunes, versions, ratings: _ } = after
     is_arranger = tx.role == Role.arranger.rank()
 
     only_own_name = names.all_changes(before.names, (id, _, _) => id == tx.user_id)
     tx.guard_rule("only an arranger sets someone else's name", only_own_name or is_arranger)
+
+    only_own_invitations = after.senders.all_changes(before.senders, (_, _, sender_id) => {
+      is_arranger and (sender_id is none or sender_id == tx.user_id)
+    })
+
+    tx.guard_rule("only an arranger invites, in their own name", only_own_invitations)
+
+    // Only an arranger's change can demote or disable someone, so the others are spared the walk.
+    tx.guard_rule(
+      "an open invitation's sender is still an arranger",
+      not is_arranger or senders_are_arrangers(after, tx.members),
+    )
 
     music_is_same = tunes.all_changes(before.tunes, (_, _, _) => false)
       and versions.all_changes(before.versions, (_, _, _) => false)
@@ -54,6 +66,17 @@ pub State is saved_state.Stored {
       after.has_no_section_twice()
     }
   }
+}
+
+// ## Invitations
+
+fn senders_are_arrangers(after: State, accounts: members.Members) -> Bool {
+  after.senders.all().to_list().all(((id, sender_id)) => {
+    accounts.get(id)?.invited != true
+      or (accounts.get(sender_id) is some(it)
+        and it.role == Role.arranger.rank()
+        and not it.disabled)
+  })
 }
 
 // ## Sections and versions

@@ -66,6 +66,9 @@ pub RatingIndexes is store.Indexes<RatingKey, Rating> {
 pub type State {
   // By user id. Show these to others, and not email addresses.
   pub names: store.Table<Text, UserName> = store.Table(),
+  // The id of the arranger who last invited someone, by that person's id. An invitation from before
+  // these were saved has no row.
+  pub senders: store.Table<Text, Text> = store.Table(),
   tunes: store.Table<Text, Tune> = store.Table(),                                        // by id
   versions: store.Table<Text, Version, store.InMemory, VersionIndexes> = store.Table(),  // by id
   ratings: store.Table<RatingKey, Rating, store.InMemory, RatingIndexes> = store.Table(),

@@ -35,6 +35,26 @@ test "only an arranger sets someone else's name" (role: Role) {
   expect is_allowed("bo", role, db => db.names.put("ann", "Ann")) == (role is :arranger)
 }
 
+test "only an arranger invites, in their own name" (role: Role) {
+  expect is_allowed("ann", role, db => db.senders.put("cy", "ann")) == (role is :arranger)
+  expect not is_allowed("ann", role, db => db.senders.put("cy", "bo"))
+}
+
+test "an open invitation's sender is still an arranger" (role: Role, is_disabled: Bool) {
+  var db = sample(), tx = saved_state.fake_tx("ann", Moment.epoch(), Role.arranger.rank())
+  bo = members.add_account(edit tx, "bo", members.no_password(), database)
+  cy = members.add_account(edit tx, "cy", members.no_password(), database)
+  db.senders.put(cy.id, bo.id)
+
+  members.set_role(edit tx, bo.id, role.rank(), members.allowed_by_app(), database)
+  if is_disabled {
+    members.disable(edit tx, bo.id, members.allowed_by_app(), database)
+  }
+
+  saved_state.run_rules(db, db, edit tx)
+  expect (tx.broken_rule is none) == (role is :arranger and not is_disabled)
+}
+
 test "only an arranger changes the music" (role: Role) {
   is_arranger = role is :arranger
   expect is_allowed("ann", role, db => db.tunes.put("new", Tune { name: "New" })) == is_arranger
