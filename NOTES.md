@@ -58,6 +58,7 @@ One server is one band.
 - **The first arranger** comes from the server's settings, and is called "The arranger" until they change their name.
 - **Limits.** A tune has up to 30 sections, and a section up to 6 versions. A tune's sections have different names, and so do a section's versions. A name has up to 60 characters, a description 2,000 and a remark 300.
 - **An invitation belongs to the arranger who last sent it,** even if another has since changed the role that it offers. When its sender is disabled or given another role, it ends as if it were withdrawn, unless it's been accepted. Enabling the sender, or making them an arranger again, brings none back.
+- **Band lists the invitations that ended** for the arranger who made the change, with each one's name, address and role, until they clear the list or reload the page.
 - **Invitations from before senders were saved** belong to nobody, since nobody knows who sent them. They last until they're accepted or withdrawn or they expire, whoever is demoted or disabled. Sending one again gives it a sender.
 - **Withdrawing an invitation** ends its link and frees its address. It's refused once the person has accepted.
 - **Arrangers** can demote or disable each other, but not themselves.

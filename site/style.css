@@ -195,7 +195,7 @@ q { color: var(--foreground); font-style: italic }
 
 /* People */
 
-.waiting { --gap: .25rem; border-color: var(--gold) }
+.waiting, .ended { --gap: .25rem; border-color: var(--gold) }
 .waiting li { flex-wrap: wrap }
 .waiting li > div { min-width: min(100%, 20rem) }
 .invite { max-width: none }

@@ -1,6 +1,6 @@
 // An invitation only lasts while whoever sent it is an arranger.
 import tasks
-import test_tabs
+import test_tabs { css }
 import server/members
 import server/password_reset
 import server/rules
@@ -96,6 +96,40 @@ test "an invitation that's sent just as the sender is disabled doesn't outlast t
     inviting = Server.people.invite("cy", "cy@example.com", :arranger)
     _ = simulate(only: [], () => tasks.all(() => bo.post_call(inviting), () => disable(ann, "bo")))
     expect not names_listed().has("cy")
+  })
+}
+
+test "Band lists the invitations that a change ended, even if its reply is lost" (is_lost: Bool) {
+  play(() => {
+    (ann, bo) = two_arrangers()
+    _ = (send_invitation(bo, "cy", :arranger), send_invitation(bo, "di", :player))
+    _ = (
+      send_invitation(ann, "ed", :leader),
+      send_invitation(signed_in("arranger"), "flo", :leader),
+    )
+    expect link_works(send_invitation(bo, "gus", :player))
+
+    tab = ann.open_tab("/band")
+    tab.click("Change gus@example.com")
+    tab.click("Disable")
+    expect not tab.is_visible(css(".ended"))
+
+    if is_lost { tab.set_network(:lost_reply(1)) }
+    tab.click("Change bo@example.com")
+    tab.click(each("Disable", "Make leader"))
+    wait(5s)
+    expect tab.is_visible("That ended 2 invitations. See the list at the top of Band.")
+    expect tab.texts(css(".ended li")) == ["cy cy@example.com Arranger", "di di@example.com Player"]
+    expect tab.texts(css("tbody tr > :first-child"))
+      == ["ann", "bo", "ed", "flo", "gus", "The arranger"]
+
+    // The list grows until it's cleared.
+    tab.click("Change arranger@example.com")
+    tab.click("Disable")
+    for screen in ["Tunes", "Band"] { tab.click(screen) }
+    expect tab.texts(css(".ended small")) == ["cy@example.com", "di@example.com", "flo@example.com"]
+    tab.click("Clear this list")
+    expect not tab.is_visible(css(".ended"))
   })
 }
 

@@ -6,7 +6,7 @@ import server/scenarios { wait }
 import ./account { signed_in }
 import ./arranging
 import ./main { play }
-import ./people
+import ./people { give_role }
 import ./rehearsal { Rehearsal, leader, worked_example }
 
 with scenarios, test_tabs
@@ -91,8 +91,7 @@ test "a leader who becomes a player loses the stars, but their ratings still cou
   play(() => {
     band = worked_example()
     tab = band.open(signed_in("bo"), "/rehearse")
-    bo = band.arranger.send(Server.people.list()).first_where(it => it.name == "bo") else never
-    band.arranger.send(Server.people.set_role(bo.id, :player))
+    give_role(band.arranger, "bo", :player)
     wait(15s)
     expect tab.count(css(".star-picker")) == 0
     expect tab.texts(css(".tally-score"))[0] == "4.5 from 2 leaders"

@@ -57,7 +57,7 @@ export mutation invite(_: Staff, name: UserName, email: Text, role: Role) -> Aft
   After(Invitation { name, email, role })
 }
 
-data Invitation { name: UserName, email: Text, role: Role }
+pub data Invitation { name: UserName, email: Text, role: Role }
 
 Invitation is backend.Change {
   fn save(self, staff: Staff, edit db: State, edit tx: Tx) {
@@ -79,18 +79,35 @@ fn end_invitation(staff: Staff, edit db: State, edit tx: Tx, id: Str) {
   db.senders.remove(id)
 }
 
-// Ends those that haven't been accepted.
-fn end_invitations_from(staff: Staff, edit db: State, edit tx: Tx, sender_id: Str) {
+// Ends those that haven't been accepted, and returns them, so that honest ones can be sent again.
+fn end_invitations_from(
+  staff: Staff,
+  edit db: State,
+  edit tx: Tx,
+  sender_id: Str,
+) -> List<Invitation> {
+  var ended = List<Invitation>()
   for (id, sent_by) in db.senders.all().to_list() {
-    if sent_by == sender_id and tx.members.get(id)?.invited == true {
+    if sent_by == sender_id and tx.members.get(id) is some(member) and member.invited {
+      name = account.name_of(db, id)
+      ended.push(Invitation { name, email: member.name, role: roles.with_rank(member.role) })
       end_invitation(staff, edit db, edit tx, id)
     }
   }
+
+  ended
 }
 
-export mutation set_role(staff: Staff, edit db: State, edit tx: Tx, id: Text, role: Role) {
+// This and `set_disabled` return the invitations that ended.
+export mutation set_role(
+  staff: Staff,
+  edit db: State,
+  edit tx: Tx,
+  id: Text,
+  role: Role,
+) -> List<Invitation> {
   members.set_role(edit tx, id, role.rank(), members.as_staff(staff), database)
-  if role is not :arranger { end_invitations_from(staff, edit db, edit tx, id) }
+  if role is :arranger { [] } else { end_invitations_from(staff, edit db, edit tx, id) }
 }
 
 // For someone who has left. They're signed out and can't sign in, and their rows stay.
@@ -100,11 +117,12 @@ export mutation set_disabled(
   edit tx: Tx,
   id: Text,
   is_disabled: Bool,
-) {
+) -> List<Invitation> {
   if is_disabled {
     members.disable(edit tx, id, members.as_staff(staff), database)
     end_invitations_from(staff, edit db, edit tx, id)
   } else {
     members.enable(edit tx, id, members.as_staff(staff), database)
+    []
   }
 }

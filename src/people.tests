@@ -46,15 +46,15 @@ pub fn person_called(arranger: TestClient, name: Str) -> Person {
 fn id_of(arranger: TestClient, name: Str) -> Text { person_called(arranger, name).id }
 
 pub fn give_role(arranger: TestClient, name: Str, role: Role) {
-  arranger.send(Server.people.set_role(id_of(arranger, name), role))
+  _ = arranger.send(Server.people.set_role(id_of(arranger, name), role))
 }
 
 pub fn disable(arranger: TestClient, name: Str) {
-  arranger.send(Server.people.set_disabled(id_of(arranger, name), true))
+  _ = arranger.send(Server.people.set_disabled(id_of(arranger, name), true))
 }
 
 pub fn enable(arranger: TestClient, name: Str) {
-  arranger.send(Server.people.set_disabled(id_of(arranger, name), false))
+  _ = arranger.send(Server.people.set_disabled(id_of(arranger, name), false))
 }
 
 test "an arranger invites another, demotes them, and disables them" with scenarios, test_tabs {
@@ -86,6 +86,11 @@ test "nobody but an arranger gives a role, invites, withdraws or disables" with 
     for call in [
       Server.people.withdraw(di_id),
       Server.people.invite("cy", "cy@example.com", :player),
+    ] {
+      expect ann.send(call) fails e and e.kind is :forbidden
+    }
+
+    for call in [
       Server.people.set_role(ann_id, :arranger),
       Server.people.set_role(bo_id, :player),
       Server.people.set_disabled(bo_id, true),
@@ -99,7 +104,7 @@ test "an arranger can disable another, even the first, but not disable or demote
     with scenarios {
   play(() => {
     ((ann, ann_id), first) = (invited("ann", :arranger), signed_in("arranger"))
-    ann.send(Server.people.set_disabled(id_of(ann, "arranger"), true))
+    _ = ann.send(Server.people.set_disabled(id_of(ann, "arranger"), true))
     expect first.send(Server.people.list()) fails e and e.kind is :signed_out
     expect ann.send(Server.people.set_disabled(ann_id, true)) fails e and e.kind is :forbidden
     expect ann.send(Server.people.set_role(ann_id, :player)) fails e and e.kind is :forbidden

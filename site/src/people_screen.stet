@@ -5,7 +5,7 @@ import icons { Icon }
 import extra/data_table { DataTable }
 import widgets/menus { Menu, MenuItem }
 import widgets/toasts
-import ../../src/people { Person }
+import ../../src/people { Invitation, Person }
 import ../../src/roles { Role }
 import ./layout { Field, Shell }
 import ./parts { role_title }
@@ -13,6 +13,24 @@ import ./parts { role_title }
 data Listed { name: Text, email: Text, role: Text, id: Text }
 
 Listed is fields.Fields
+
+// The invitations that this arranger's changes have ended. They're listed nowhere else, so they stay
+// while the arranger looks at another screen.
+var ended: List<Invitation> = []
+
+fn give_role(id: Text, role: Role) { report(await Server.people.set_role(id, role)) }
+
+fn set_disabled(id: Text, is_disabled: Bool) {
+  report(await Server.people.set_disabled(id, is_disabled))
+}
+
+// In a large band the list is out of sight, so a toast points to it.
+fn report(invitations: List<Invitation>) {
+  if invitations.is_empty() { return }
+  count = invitations.size.with_noun("invitation", "invitations")
+  toasts.show("That ended {count}. See the list at the top of Band.", kind: :warning, duration: 10s)
+  @ended.extend(invitations)
+}
 
 view PeopleScreen() at "/band" in Shell {
   live everyone = await Server.people.list()
@@ -25,6 +43,7 @@ view PeopleScreen() at "/band" in Shell {
       <p>"Players can follow the tunes, section leaders rate them, and arrangers write them."</p>
     </hgroup>
   </header>
+  if not @ended.is_empty() { <EndedInvitations/> }
   if not @waiting.is_empty() {
     <div class="card stack waiting">
       <h2>"Waiting to be let in"</h2>
@@ -40,13 +59,31 @@ view PeopleScreen() at "/band" in Shell {
   <InviteForm/>
 }
 
+view EndedInvitations() {
+  <div class="card stack ended">
+    <h2>"Invitations that have ended"</h2>
+    <p class="muted">
+      "Whoever sent these is no longer an arranger. Invite again anyone who belongs in the band."
+    </p>
+    <ul class="list">
+      for i, invitation in @ended key i {
+        <li>
+          <div>{invitation.name} <small>{invitation.email}</small></div>
+          {role_title(invitation.role)}
+        </li>
+      }
+    </ul>
+    <div class="row"><button on.click={@ended.clear()}>"Clear this list"</button></div>
+  </div>
+}
+
 view WaitingRow(person: Person) {
   <li tabindex="-1">
     <div>{person.name} <small>{person.email}</small></div>
     for role in [Role.player, Role.leader] key role {
       <button
         aria-label="Let {person.email} in as {role.name}"
-        on.click={await Server.people.set_role(person.id, role)}
+        on.click={await give_role(person.id, role)}
       >
         "Let in as {role.name}"
       </button>
@@ -54,7 +91,7 @@ view WaitingRow(person: Person) {
     <button
       class="ghost"
       aria-label="Turn {person.email} away"
-      on.click={await Server.people.set_disabled(person.id, true)}
+      on.click={await set_disabled(person.id, true)}
     >
       "Turn away"
     </button>
@@ -94,11 +131,11 @@ view PersonMenu(person: Person) {
   <Menu class="ghost icon" aria-label="Change {person.email}">
     view label() { <Icon name={icons.ellipsis}/> }
     for role in band_roles if role != person.role key role {
-      <MenuItem on.click={await Server.people.set_role(person.id, role)}>
+      <MenuItem on.click={await give_role(person.id, role)}>
         "Make {role.name}"
       </MenuItem>
     }
-    <MenuItem on.click={await Server.people.set_disabled(person.id, not person.is_disabled)}>
+    <MenuItem on.click={await set_disabled(person.id, not person.is_disabled)}>
       if person.is_disabled { "Enable" } else { "Disable" }
     </MenuItem>
     if person.is_invited {
