@@ -1,0 +1,69 @@
+// Two arrangers have Band open, and decide about the same people.
+import calls { Edit }
+import test_tabs { BrowserTab, css }
+import server/scenarios { TestClient, wait }
+import ./account { joined, signed_in }
+import ./main { play }
+import ./people { disable, enable, give_role, invited, person_called }
+import ./rehearsal { Rehearsal }
+
+with scenarios, test_tabs
+
+const changed = "That person's role, or whether they're disabled, has changed since you saw it. Nothing was saved. Check the list, and decide again."
+
+// Band as it is now, on a screen that hears of no change until it's reconnected.
+fn old_screen(arranger: TestClient) -> BrowserTab {
+  tab = arranger.open_tab("/band")
+  tab.set_network(:offline)
+  tab
+}
+
+// What was pressed meanwhile now reaches the server.
+fn reconnect(tab: BrowserTab) {
+  tab.set_network(:ok)
+  wait(3s)
+}
+
+test "a late \"Turn away\" doesn't disable someone who has just been let in" {
+  play(() => {
+    (band, wes) = (Rehearsal(["Intro: Bells"]), joined("wes"))
+    tab = old_screen(invited("bo", :arranger).0)
+    give_role(band.arranger, "wes", :leader)
+    tab.click("Turn wes@example.com away")
+    reconnect(tab)
+    expect not person_called(band.arranger, "wes").is_disabled
+    band.rate(wes, ["Bells: 4"])
+    expect tab.is_visible(changed)
+    expect tab.texts(css("tbody tr > :nth-child(3)")) == ["Arranger", "Arranger", "Section leader"]
+
+    tab.click("Change wes@example.com")
+    tab.click("Disable")
+    expect person_called(band.arranger, "wes").is_disabled
+  })
+}
+
+test "a late \"Let in\" gives no role to someone who has just been turned away" {
+  play(() => {
+    (ann, _) = (signed_in("arranger"), joined("wes"))
+    tab = old_screen(invited("bo", :arranger).0)
+    disable(ann, "wes")
+    tab.click("Let wes@example.com in as leader")
+    reconnect(tab)
+    enable(ann, "wes")
+    expect person_called(ann, "wes").is_waiting
+  })
+}
+
+test "a new name, or a change to someone else, refuses nothing" (is_following: Bool) {
+  play(() => {
+    (wes, _, (bo, _)) = (joined("wes"), joined("zed"), invited("bo", :arranger))
+    tab = if is_following { bo.open_tab("/band") } else { old_screen(bo) }
+    _ = wes.send(Server.account.rename(Edit.of("wes", "Wesley")))
+    give_role(signed_in("arranger"), "zed", :player)
+    wait(5s)
+    expect tab.count(css(".waiting li")) == if is_following { 1 } else { 2 }
+    tab.click("Let wes@example.com in as player")
+    reconnect(tab)
+    expect wes.send(Server.account.me()).role == :player
+  })
+}
