@@ -4,8 +4,9 @@ import test_tabs { BrowserTab, css }
 import server/scenarios { TestClient, wait }
 import ./account { joined, signed_in }
 import ./main { play }
-import ./people { disable, enable, give_role, invited, person_called }
+import ./people { disable, enable, give_role, invited, person_called, send_invitation }
 import ./rehearsal { Rehearsal }
+import ./roles { Role }
 
 with scenarios, test_tabs
 
@@ -65,5 +66,66 @@ test "a new name, or a change to someone else, refuses nothing" (is_following: B
     tab.click("Let wes@example.com in as player")
     reconnect(tab)
     expect wes.send(Server.account.me()).role == :player
+  })
+}
+
+// ## Every button, after every change
+
+// A role, and whether they're disabled.
+type Place = (Role, Bool)
+
+fn place_of(arranger: TestClient, name: Str) -> Place? {
+  person = try arranger.send(Server.people.list()).first_where(it => it.name == name)
+  (person.role, person.is_disabled)
+}
+
+// Wes is only invited, so that he can be withdrawn too.
+fn put_wes(arranger: TestClient, place: Place) {
+  if place_of(arranger, "wes") is none { _ = send_invitation(arranger, "wes", place.0) }
+  give_role(arranger, "wes", place.0)
+  if place.1 { disable(arranger, "wes") } else { enable(arranger, "wes") }
+}
+
+// What Band offers for Wes, each with where it should leave him.
+fn choices(shown: Place) -> List<(Text, Place?)> {
+  (role, is_disabled) = shown
+  if role is :waiting and not is_disabled {
+    return [
+      ("Let wes@example.com in as player", (:player, false)),
+      ("Let wes@example.com in as leader", (:leader, false)),
+      ("Turn wes@example.com away", (:waiting, true)),
+    ]
+  }
+
+  var found: List<(Text, Place?)> = [
+    (if is_disabled { "Enable" } else { "Disable" }, (role, not is_disabled)),
+    ("Withdraw invitation", none),
+  ]
+
+  for other in [Role.player, Role.leader, Role.arranger].filter(it => it != role) {
+    found.push(("Make {other.name}", (other, is_disabled)))
+  }
+
+  found
+}
+
+test "a decision takes effect exactly when the person is as its screen showed them" {
+  set_time_limit(5m)
+  play(() => {
+    shown: Place = (each(Role.waiting, Role.player, Role.leader, Role.arranger), each(false, true))
+    (ann, bo) = (signed_in("arranger"), invited("bo", :arranger).0)
+    for now in Role.all.flat_map(role => [(role, false), (role, true)]) {
+      for (button, outcome) in choices(shown) {
+        put_wes(ann, shown)
+        tab = old_screen(bo)
+        put_wes(ann, now)
+        if not tab.is_visible(button) { tab.click("Change wes@example.com") }
+        tab.click(button)
+        reconnect(tab)
+        expect place_of(ann, "wes") == if now == shown { outcome } else { now }
+        expect tab.is_visible(changed) == (now != shown)
+        tab.close()
+      }
+    }
   })
 }
