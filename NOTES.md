@@ -3,7 +3,6 @@
 ## Open questions
 The brief is silent on these. Each has the answer that the app gives today.
 
-7. **If two arrangers decide about one person at once, who wins?** The later one, with no warning. So a late "Turn away" disables someone who has just been let in. The alternative is to refuse a decision from a screen that's out of date, as is done for the music.
 8. **Should there be a limit on how fast one account calls?** There's none, and anyone with an email address can get an account that waits. One that saves its name thousands of times a second keeps a core or two busy and fills the log, though others are still served. The alternatives are to set `calls_per_tenant_per_second`, or to let people in only by invitation.
 
 ## Rules that always hold
@@ -26,6 +25,7 @@ One server is one band.
 
 ### Who gets in
 - Nobody gets into the band by an invitation whose sender has since been demoted or disabled.
+- A decision about a person never takes effect if their role, or whether they're disabled, isn't what the arranger saw.
 - No change to an account changes a tune or a rating.
 
 ### Ratings
@@ -61,4 +61,6 @@ One server is one band.
 - **Band lists the invitations that ended** for the arranger who made the change, with each one's name, address and role, until they clear the list or reload the page.
 - **Invitations from before senders were saved** belong to nobody, since nobody knows who sent them. They last until they're accepted or withdrawn or they expire, whoever is demoted or disabled. Sending one again gives it a sender.
 - **Withdrawing an invitation** ends its link and frees its address. It's refused once the person has accepted.
+- **Decisions** are letting in, turning away, giving a role, disabling, enabling and withdrawing an invitation. One from a screen that's out of date changes nothing, and the arranger is told why and sees the person as they now are. A new name, an accepted invitation, a change that has been undone or a change to someone else refuses nothing. If a row changes while Band is open, the next press on it is stopped once, since the arranger may not have noticed. Inviting someone again isn't checked, since its form shows nobody.
+- **A disabled person's role** is shown under Band, since enabling them gives it back.
 - **Arrangers** can demote or disable each other, but not themselves.

@@ -5,8 +5,11 @@ import server/scenarios { TestClient, anonymous }
 import server/two_worlds
 import ./account { joined, signed_in }
 import ./main { play }
-import ./people { invited }
+import ./people {
+  Status, as_seen, disable, enable, give_role, invited, person_called, send_invitation,
+}
 import ./rehearsal { Rehearsal }
+import ./roles { Role }
 import ./arranging
 import ./ratings
 
@@ -39,12 +42,19 @@ test "only an arranger can tell what a member's email address is" with scenarios
     band = Rehearsal(["Intro: Bells"])
     band.rate(bo, ["Bells: 4"])
     _ = bo.send(Server.ratings.remark(band.subject("Bells"), Edit.of("", "Sweet.")))
+    bells = band.version("Bells").id
     renaming = Server.arranging.rename_section(
       band.tune_id,
       band.section("Intro").id,
       Edit.of("Intro", "Start"),
     )
-    for outsider in [copy bo, anonymous()] { expect outsider.send(renaming) fails _ }
+    for outsider in [copy bo, anonymous()] {
+      expect outsider.send(renaming) fails _
+      expect outsider.send(
+        Server.arranging.rename_version(bells, Edit.of("Bells", "Chimes"))
+      ) fails _
+      try_to_decide(outsider, as_seen(arranger, "bo"))
+    }
   })
 }
 
@@ -60,6 +70,9 @@ test "nobody outside the band can tell how a tune is rated, or that there is one
     })
 
     expect rival.send(rating) fails e and e.kind is :forbidden
+    for outsider in [copy rival, anonymous()] {
+      try_to_decide(outsider, as_seen(band.arranger, "ann"))
+    }
   })
 }
 
@@ -80,6 +93,12 @@ test "no player or other leader can tell what a remark says" with scenarios {
   })
 }
 
+fn try_to_decide(outsider: TestClient, seen: Seen<Status>) {
+  expect outsider.send(Server.people.set_role(seen, :player)) fails _
+  expect outsider.send(Server.people.set_disabled(seen, true)) fails _
+  expect outsider.send(Server.people.withdraw(seen)) fails _
+}
+
 // What a role may use comes after `except`, so that a route that's added later is refused too.
 const not_for_waiting = """
   /_calls/* except /_calls/account/* /_calls/reset/* /_calls/session /_calls/sign_out
@@ -96,6 +115,7 @@ fn set_up_users(name: Str) -> Customer {
   band.rate(leader, ["Bells: 4", "Bells → Plain: 3"])
   _ = leader.send(Server.ratings.remark(band.subject("Bells"), Edit.of("", "{name}'s remark")))
   change_and_remove(Rehearsal(["Intro: Bells, Rumble"], name: "{name}'s old tune"), leader)
+  decide_about(arranger, "old-{name}")
   Customer {
     people: [copy leader, copy player, copy waiting],
     staff: [arranger],
@@ -120,4 +140,15 @@ fn change_and_remove(band: Rehearsal, leader: TestClient) {
   arranger.send(Server.arranging.remove_version(Seen.of(band.version("Chimes"))))
   arranger.send(Server.arranging.remove_section(tune, Seen.of(band.section("Start"))))
   arranger.send(Server.arranging.remove_tune(Seen.of(band.outline())))
+}
+
+fn decide_about(arranger: TestClient, name: Str) {
+  // These leave them as they were, so that the tests can send each call again.
+  was = person_called(arranger, name).role
+  for role in Role.all[..] + [was] { give_role(arranger, name, role) }
+  disable(arranger, name)
+  enable(arranger, name)
+
+  _ = send_invitation(arranger, "friend-of-{name}", :player)
+  arranger.send(Server.people.withdraw(as_seen(arranger, "friend-of-{name}")))
 }

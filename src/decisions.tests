@@ -1,10 +1,13 @@
 // Two arrangers have Band open, and decide about the same people.
 import calls { Edit }
+import tasks
 import test_tabs { BrowserTab, css }
 import server/scenarios { TestClient, wait }
 import ./account { joined, signed_in }
 import ./main { play }
-import ./people { disable, enable, give_role, invited, person_called, send_invitation }
+import ./people {
+  as_seen, disable, enable, give_role, invited, link_works, person_called, send_invitation,
+}
 import ./rehearsal { Rehearsal }
 import ./roles { Role }
 
@@ -66,6 +69,67 @@ test "a new name, or a change to someone else, refuses nothing" (is_following: B
     tab.click("Let wes@example.com in as player")
     reconnect(tab)
     expect wes.send(Server.account.me()).role == :player
+  })
+}
+
+test "a refused decision ends no invitation, and the arranger can then decide again" {
+  play(() => {
+    (ann, (bo, _), (cy, _)) =
+      (signed_in("arranger"), invited("bo", :arranger), invited("cy", :leader))
+    (tab, button) = (old_screen(bo), each("Make player", "Disable"))
+    give_role(ann, "cy", :arranger)
+    link = send_invitation(cy, "di", :player)
+    tab.click("Change cy@example.com")
+    tab.click(button)
+    reconnect(tab)
+    expect tab.is_visible(changed) and place_of(ann, "cy") == (Role.arranger, false)
+    expect person_called(ann, "di").is_invited
+
+    tab.click("Change cy@example.com")
+    tab.click(button)
+    expect not tab.is_visible(changed) and not link_works(link)
+  })
+}
+
+test "a screen that has followed a change shows it, and stops the next press once" {
+  play(() => {
+    (ann, (bo, _), _) = (signed_in("arranger"), invited("bo", :arranger), invited("cy"))
+    disable(ann, "cy")
+    tab = bo.open_tab("/band")
+    give_role(ann, "cy", :arranger)
+    wait(5s)
+    expect tab.is_visible("Arranger, disabled")
+    for is_still_disabled in [true, false] {
+      tab.click("Change cy@example.com")
+      tab.click("Enable")
+      expect person_called(ann, "cy").is_disabled == is_still_disabled
+    }
+  })
+}
+
+test "a decision about someone whose invitation has ended is refused" {
+  play(() => {
+    (ann, (bo, _)) = (signed_in("arranger"), invited("bo", :arranger))
+    _ = send_invitation(bo, "cy", :player)
+    seen = as_seen(ann, "cy")
+    disable(ann, "bo")
+    _ = joined("cy")
+    expect ann.send(Server.people.set_role(seen, :arranger)) fails e and e.kind is :not_found
+  })
+}
+
+test "of two decisions about one person at the same moment, just one takes effect" {
+  play(() => {
+    (arrangers, _) = ([signed_in("arranger"), invited("bo", :arranger).0], joined("wes"))
+    seen = as_seen(arrangers[0], "wes")
+    race = [Server.people.set_role(seen, :leader), Server.people.set_disabled(seen, true)]
+    worked = simulate(
+      only: [],
+      () => tasks.map_index(2, i => arrangers[i].post_call(race[i]).status() < 300),
+    )
+    expect worked[0] != worked[1]
+    expect place_of(arrangers[0], "wes")
+      == if worked[0] { (Role.leader, false) } else { (Role.waiting, true) }
   })
 }
 

@@ -3,6 +3,8 @@
 //
 // Nothing here sets a password or an address, since whoever can do that can sign in as anyone, and
 // read what's private to them. People choose their own passwords, by a link that's mailed to them.
+import calls
+import calls { Seen }
 import server/backend { After, Staff, Tx }
 import server/members
 import server/password_reset
@@ -49,6 +51,8 @@ export query list(staff: Staff) -> List<Person> {
   })
 }
 
+// ## Invitations
+
 // Adds a member, and mails them a link. Until they've used it, inviting them again sends a new one.
 // Checking the mail settings needs a port, which a transaction can't use. So this returns `After`,
 // and Invitation's `save` is the transaction.
@@ -66,11 +70,6 @@ Invitation is backend.Change {
     db.names.put(member.id, @name)
     db.senders.put(member.id, tx.user_id)
   }
-}
-
-// Removes someone who hasn't accepted, which ends their link and frees their address.
-export mutation withdraw(staff: Staff, edit db: State, edit tx: Tx, id: Text) {
-  end_invitation(staff, edit db, edit tx, id)
 }
 
 fn end_invitation(staff: Staff, edit db: State, edit tx: Tx, id: Str) {
@@ -98,14 +97,39 @@ fn end_invitations_from(
   ended
 }
 
+// ## Decisions
+
+// All that a decision about someone rests on. It leaves out their name, which may change
+// harmlessly.
+pub data Status { id: Text, role: Role, is_disabled: Bool }
+
+// Returns the person's id, or refuses if they aren't as the arranger saw them.
+fn checked_id(tx: Tx, seen: Seen<Status>) -> Text {
+  member = tx.members.get(seen.value.id)
+    else fail calls.not_found("That invitation has ended, so there's nobody to change.")
+  seen.check_unchanged(
+    Status { id: seen.value.id, role: roles.with_rank(member.role), is_disabled: member.disabled },
+    message: "That person's role, or whether they're disabled, has changed since you saw it. Nothing was saved. Check the list, and decide again.",
+  )
+
+  seen.value.id
+}
+
+// Removes someone who hasn't accepted, which ends their link and frees their address.
+export mutation withdraw(staff: Staff, edit db: State, edit tx: Tx, seen: Seen<Status>) {
+  id = checked_id(tx, seen)
+  end_invitation(staff, edit db, edit tx, id)
+}
+
 // This and `set_disabled` return the invitations that ended.
 export mutation set_role(
   staff: Staff,
   edit db: State,
   edit tx: Tx,
-  id: Text,
+  seen: Seen<Status>,
   role: Role,
 ) -> List<Invitation> {
+  id = checked_id(tx, seen)
   members.set_role(edit tx, id, role.rank(), members.as_staff(staff), database)
   if role is :arranger { [] } else { end_invitations_from(staff, edit db, edit tx, id) }
 }
@@ -115,9 +139,10 @@ export mutation set_disabled(
   staff: Staff,
   edit db: State,
   edit tx: Tx,
-  id: Text,
+  seen: Seen<Status>,
   is_disabled: Bool,
 ) -> List<Invitation> {
+  id = checked_id(tx, seen)
   if is_disabled {
     members.disable(edit tx, id, members.as_staff(staff), database)
     end_invitations_from(staff, edit db, edit tx, id)

@@ -18,7 +18,7 @@ pub fn invited(name: Str, role: Role = :player) -> (TestClient, Text) {
 fn pending_invitation(name: Str, role: Role = :player) -> (Text, Text) {
   arranger = signed_in("arranger")
   code = send_invitation(arranger, name, role)
-  (id_of(arranger, name), code)
+  (person_called(arranger, name).id, code)
 }
 
 // Returns the code in the link.
@@ -43,18 +43,22 @@ pub fn person_called(arranger: TestClient, name: Str) -> Person {
   everyone.first_where(it => it.email == "{name}@example.com") else panic("not listed")
 }
 
-fn id_of(arranger: TestClient, name: Str) -> Text { person_called(arranger, name).id }
+// What a screen that's up to date would send with a decision about them.
+pub fn as_seen(arranger: TestClient, name: Str) -> Seen<Status> {
+  Person { id, role, is_disabled, .. } = person_called(arranger, name)
+  Seen.of(Status { id, role, is_disabled })
+}
 
 pub fn give_role(arranger: TestClient, name: Str, role: Role) {
-  _ = arranger.send(Server.people.set_role(id_of(arranger, name), role))
+  _ = arranger.send(Server.people.set_role(as_seen(arranger, name), role))
 }
 
 pub fn disable(arranger: TestClient, name: Str) {
-  _ = arranger.send(Server.people.set_disabled(id_of(arranger, name), true))
+  _ = arranger.send(Server.people.set_disabled(as_seen(arranger, name), true))
 }
 
 pub fn enable(arranger: TestClient, name: Str) {
-  _ = arranger.send(Server.people.set_disabled(id_of(arranger, name), false))
+  _ = arranger.send(Server.people.set_disabled(as_seen(arranger, name), false))
 }
 
 test "an arranger invites another, demotes them, and disables them" with scenarios, test_tabs {
@@ -80,20 +84,20 @@ test "an arranger invites another, demotes them, and disables them" with scenari
 
 test "nobody but an arranger gives a role, invites, withdraws or disables" with scenarios {
   play(() => {
-    (ann, ann_id) = invited("ann", each(Role.waiting, Role.player, Role.leader))
-    (_, bo_id) = invited("bo", :waiting)
-    (di_id, _) = pending_invitation("di")
+    (ann, _) = invited("ann", each(Role.waiting, Role.player, Role.leader))
+    _ = (invited("bo", :waiting), pending_invitation("di"))
+    arranger = signed_in("arranger")
     for call in [
-      Server.people.withdraw(di_id),
+      Server.people.withdraw(as_seen(arranger, "di")),
       Server.people.invite("cy", "cy@example.com", :player),
     ] {
       expect ann.send(call) fails e and e.kind is :forbidden
     }
 
     for call in [
-      Server.people.set_role(ann_id, :arranger),
-      Server.people.set_role(bo_id, :player),
-      Server.people.set_disabled(bo_id, true),
+      Server.people.set_role(as_seen(arranger, "ann"), :arranger),
+      Server.people.set_role(as_seen(arranger, "bo"), :player),
+      Server.people.set_disabled(as_seen(arranger, "bo"), true),
     ] {
       expect ann.send(call) fails e and e.kind is :forbidden
     }
@@ -103,11 +107,13 @@ test "nobody but an arranger gives a role, invites, withdraws or disables" with 
 test "an arranger can disable another, even the first, but not disable or demote themselves"
     with scenarios {
   play(() => {
-    ((ann, ann_id), first) = (invited("ann", :arranger), signed_in("arranger"))
-    _ = ann.send(Server.people.set_disabled(id_of(ann, "arranger"), true))
+    ((ann, _), first) = (invited("ann", :arranger), signed_in("arranger"))
+    _ = ann.send(Server.people.set_disabled(as_seen(ann, "arranger"), true))
     expect first.send(Server.people.list()) fails e and e.kind is :signed_out
-    expect ann.send(Server.people.set_disabled(ann_id, true)) fails e and e.kind is :forbidden
-    expect ann.send(Server.people.set_role(ann_id, :player)) fails e and e.kind is :forbidden
+    expect ann.send(Server.people.set_disabled(as_seen(ann, "ann"), true)) fails e
+      and e.kind is :forbidden
+    expect ann.send(Server.people.set_role(as_seen(ann, "ann"), :player)) fails e
+      and e.kind is :forbidden
   })
 }
 
@@ -151,7 +157,7 @@ test "someone who has accepted, or joined by themselves, isn't withdrawn" with s
   play(() => {
     (ann, arranger) =
       (if each(true, false) { invited("ann").0 } else { joined("ann") }, signed_in("arranger"))
-    expect arranger.send(Server.people.withdraw(id_of(arranger, "ann"))) fails e
+    expect arranger.send(Server.people.withdraw(as_seen(arranger, "ann"))) fails e
       and e.code == "in_use"
     expect ann.send(Server.account.me()).name == "ann"
   })
@@ -160,9 +166,12 @@ test "someone who has accepted, or joined by themselves, isn't withdrawn" with s
 test "if an invitation is accepted and withdrawn at the same moment, just one of those happens"
     with scenarios {
   play(() => {
-    (id, code) = pending_invitation("ann")
+    (_, code) = pending_invitation("ann")
     people = [anonymous(), signed_in("arranger")]
-    race = [Server.reset.set_password(code, "a-password"), Server.people.withdraw(id)]
+    race = [
+      Server.reset.set_password(code, "a-password"),
+      Server.people.withdraw(as_seen(people[1], "ann")),
+    ]
     worked =
       simulate(only: [], () => tasks.map_index(2, i => people[i].post_call(race[i]).status() < 300))
     expect worked[0] != worked[1] and names_listed().has("ann") == worked[0]

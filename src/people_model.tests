@@ -4,7 +4,7 @@ import random
 import server/scenarios { TestClient }
 import ./account { joined, signed_in }
 import ./main { play }
-import ./people { disable, enable, give_role, link_works, person_called, send_invitation }
+import ./people { as_seen, disable, enable, give_role, link_works, send_invitation }
 import ./rehearsal { Rehearsal, leader }
 import ./roles { Role }
 import ./standings { scores_of }
@@ -77,7 +77,7 @@ fn take_step(edit model: Model, edit rng: random.Rng) {
       model.accounts[name] = Account { ..it, is_disabled: false }
     }
     :withdraw => if account?.sender is not none {
-      arranger.send(Server.people.withdraw(person_called(arranger, name).id))
+      arranger.send(Server.people.withdraw(as_seen(arranger, name)))
       _ = model.accounts.swap_remove(name)
     }
   }

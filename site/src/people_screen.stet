@@ -1,11 +1,12 @@
 // The arranger's list of accounts. For anyone else the query is refused, and they get the error
 // page.
+import calls { Seen }
 import fields
 import icons { Icon }
 import extra/data_table { DataTable }
 import widgets/menus { Menu, MenuItem }
 import widgets/toasts
-import ../../src/people { Invitation, Person }
+import ../../src/people { Invitation, Person, Status }
 import ../../src/roles { Role }
 import ./layout { Field, Shell }
 import ./parts { role_title }
@@ -14,14 +15,18 @@ data Listed { name: Text, email: Text, role: Text, id: Text }
 
 Listed is fields.Fields
 
-// The invitations that this arranger's changes have ended. They're listed nowhere else, so they stay
-// while the arranger looks at another screen.
+// The invitations that this arranger's changes have ended. They're listed nowhere else, so they
+// stay while the arranger looks at another screen.
 var ended: List<Invitation> = []
 
-fn give_role(id: Text, role: Role) { report(await Server.people.set_role(id, role)) }
+fn status_of(person: Person) -> Status {
+  Status { id: person.id, role: person.role, is_disabled: person.is_disabled }
+}
 
-fn set_disabled(id: Text, is_disabled: Bool) {
-  report(await Server.people.set_disabled(id, is_disabled))
+fn give_role(seen: Seen<Status>, role: Role) { report(await Server.people.set_role(seen, role)) }
+
+fn set_disabled(seen: Seen<Status>, is_disabled: Bool) {
+  report(await Server.people.set_disabled(seen, is_disabled))
 }
 
 // In a large band the list is out of sight, so a toast points to it.
@@ -78,12 +83,14 @@ view EndedInvitations() {
 }
 
 view WaitingRow(person: Person) {
+  live decision = calls.deciding_on(status_of(person))
+
   <li tabindex="-1">
     <div>{person.name} <small>{person.email}</small></div>
     for role in [Role.player, Role.leader] key role {
       <button
         aria-label="Let {person.email} in as {role.name}"
-        on.click={await give_role(person.id, role)}
+        on.click={await give_role(@decision.seen, role)}
       >
         "Let in as {role.name}"
       </button>
@@ -91,7 +98,7 @@ view WaitingRow(person: Person) {
     <button
       class="ghost"
       aria-label="Turn {person.email} away"
-      on.click={await set_disabled(person.id, true)}
+      on.click={await set_disabled(@decision.seen, true)}
     >
       "Turn away"
     </button>
@@ -121,25 +128,31 @@ view PeopleTable(people: List<Person>) {
 }
 
 fn standing(person: Person) -> Text {
-  if person.is_disabled { return "Disabled" }
+  // Enabling someone gives them their role back, so the arranger has to see which that is.
+  if person.is_disabled {
+    return if person.role is :waiting { "Disabled" } else { "{role_title(person.role)}, disabled" }
+  }
+
   if person.is_invited { "{role_title(person.role)}, invited" } else { role_title(person.role) }
 }
 
 const band_roles: List<Role> = [:player, :leader, :arranger]
 
 view PersonMenu(person: Person) {
+  live decision = calls.deciding_on(status_of(person))
+
   <Menu class="ghost icon" aria-label="Change {person.email}">
     view label() { <Icon name={icons.ellipsis}/> }
     for role in band_roles if role != person.role key role {
-      <MenuItem on.click={await give_role(person.id, role)}>
-        "Make {role.name}"
-      </MenuItem>
+      <MenuItem on.click={await give_role(@decision.seen, role)}>"Make {role.name}"</MenuItem>
     }
-    <MenuItem on.click={await set_disabled(person.id, not person.is_disabled)}>
+    <MenuItem on.click={await set_disabled(@decision.seen, not person.is_disabled)}>
       if person.is_disabled { "Enable" } else { "Disable" }
     </MenuItem>
     if person.is_invited {
-      <MenuItem on.click={await Server.people.withdraw(person.id)}>"Withdraw invitation"</MenuItem>
+      <MenuItem on.click={await Server.people.withdraw(@decision.seen)}>
+        "Withdraw invitation"
+      </MenuItem>
     }
   </Menu>
 }
