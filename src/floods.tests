@@ -1,11 +1,14 @@
 // One account can't keep the server busy.
 import calls { Edit, ExportCall }
 import tasks
-import server/scenarios { TestClient, wait }
-import ./account { joined }
+import server/scenarios { TestClient, anonymous, wait }
+import ./account { joined, signed_in }
 import ./main { play }
+import ./people { invited }
 import ./rehearsal { Rehearsal, leader }
 import ./standings { scores_of }
+import ./tunes
+import ./arranging
 
 with scenarios
 
@@ -41,5 +44,32 @@ test "someone who keeps saving their name is slowed down, and a leader isn't" {
 
     wait(10s)
     expect wes.send(Server.account.rename(Edit.of("wes", "Wes"))) == "Wes"
+  })
+}
+
+type Flood = reading | saving | being_refused | signing_in
+
+test "whatever an account sends, from however many devices, it gets 100 calls a second after 500" {
+  set_time_limit(3m)
+  play(() => {
+    kind = each(Flood.reading, Flood.saving, Flood.being_refused, Flood.signing_in)
+    (ann, _) = invited("ann")
+    devices = List.filled_by(8, _ => signed_in("arranger"))
+    wait(10s)
+
+    signing_in = Server.account.sign_in("arranger@example.com", "a-password")
+    statuses = match kind {
+      :reading => flood(devices, Server.tunes.list(), 2s)
+      :saving => flood(devices, Server.arranging.add_tune("Again"), 2s)
+      :being_refused => flood(devices, Server.standings.of_tune("nothing"), 2s)
+      :signing_in => flood(List.filled(8, anonymous()), signing_in, 2s)
+    }
+
+    served = statuses.count(status => status != 429)
+    expect 680 <= served <= 720
+
+    // Ann is served meanwhile, and sees that no call over the limit was saved.
+    expect ann.send(Server.tunes.list()).size == if kind is :saving { served } else { 0 }
+    expect signed_in("ann").send(Server.account.me()).name == "ann"
   })
 }
