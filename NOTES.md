@@ -1,9 +1,7 @@
 # Notes
 
 ## Open questions
-The brief is silent on these. Each has the answer that the app gives today.
-
-8. **Should there be a limit on how fast one account calls?** There's none, and anyone with an email address can get an account that waits. One that saves its name thousands of times a second keeps a core or two busy and fills the log, though others are still served. The alternatives are to set `calls_per_tenant_per_second`, or to let people in only by invitation.
+None.
 
 ## Rules that always hold
 
@@ -60,6 +58,7 @@ One server is one band.
 - **An invitation belongs to the arranger who last sent it,** even if another has since changed the role that it offers. When its sender is disabled or given another role, it ends as if it were withdrawn, unless it's been accepted. Enabling the sender, or making them an arranger again, brings none back.
 - **Band lists the invitations that ended** for the arranger who made the change, with each one's name, address and role, until they clear the list or reload the page.
 - **Invitations from before senders were saved** belong to nobody, since nobody knows who sent them. They last until they're accepted or withdrawn or they expire, whoever is demoted or disabled. Sending one again gives it a sender.
+- **A call over an account's limit,** which README.md gives, is refused with 429 and saves nothing. Calls that need no account, such as asking to join or for a new password, aren't counted against one.
 - **Withdrawing an invitation** ends its link and frees its address. It's refused once the person has accepted.
 - **Decisions** are letting in, turning away, giving a role, disabling, enabling and withdrawing an invitation. One from a screen that's out of date changes nothing, and the arranger is told why and sees the person as they now are. A new name, an accepted invitation, a change that has been undone or a change to someone else refuses nothing. If a row changes while Band is open, the next press on it is stopped once, since the arranger may not have noticed. Inviting someone again isn't checked, since its form shows nobody.
 - **A disabled person's role** is shown under Band, since enabling them gives it back.

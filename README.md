@@ -11,6 +11,8 @@ It's written in Stet. Its tests and `stet run` need Node 22.15 or later.
 
 Open http://127.0.0.1:8081 and sign in with those, as the arranger. Others create an account and wait for you to let them in, or you invite them, both under Band. `stet run` prints the mail that it would send. With no settings the server starts too, but there's no arranger to let anyone in. Any arranger can demote or disable any other.
 
+Each account may make 100 calls a second from all its devices together, with bursts of up to 500. Its sign-ins are counted apart, at the same rate, and so are the queries that keep its open screens up to date, which wait and aren't refused.
+
     stet prove --thorough
     stet test --thorough --scripts    # the scripts need Python 3 and Chromium
 

@@ -2,12 +2,16 @@
 import calls
 import calls { Edit }
 import server/backend { Password, Session, Tx, User }
+import server/rate
 import ../share/joining { anyone_may_join }
 import ./account_mail
 import ./roles { Role }
 import ./state { database, State }
 
 pub type UserName = state.UserName
+
+// How fast one account may call. It may use five seconds' worth at once.
+pub const calls_per_second = 100
 
 pub fn name_of(db: State, user_id: Str) -> UserName { db.names.get(user_id) else "Someone" }
 
@@ -49,10 +53,21 @@ export mutation join(
   })
 }
 
+const sign_ins = rate.Rate { name: "sign_ins", n: calls_per_second, burst: 5 * calls_per_second }
+
+// The server's limit misses this call, since it's made with no session. Only a right password
+// counts, so that a stranger can't use up someone else's allowance.
 export mutation sign_in(edit session: Session, email: Text, password: Password) by anyone {
   safe to repeat
 
-  backend.sign_in(edit session, email, password, database)
+  id = database.members().by_name(email)?.id else "no such account"
+  receipt = rate.try_charge(sign_ins, id, 1) else fail rate.over_limit_error(sign_ins, id)
+  backend.sign_in(edit session, email, password, database) catch refusal {
+    rate.refund(sign_ins, take receipt)
+    fail refusal
+  }
+
+  rate.commit(take receipt)
 }
 
 export mutation change_password(

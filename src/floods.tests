@@ -1,6 +1,7 @@
 // One account can't keep the server busy.
 import calls { Edit, ExportCall }
 import tasks
+import test_tabs
 import server/scenarios { TestClient, anonymous, wait }
 import ./account { joined, signed_in }
 import ./main { play }
@@ -10,7 +11,7 @@ import ./standings { scores_of }
 import ./tunes
 import ./arranging
 
-with scenarios
+with scenarios, test_tabs
 
 // Each device sends the call as fast as it can. Returns the replies' statuses.
 fn flood<T: Owned>(devices: [TestClient], call: ExportCall<T>, time: Duration) -> List<Int> {
@@ -71,5 +72,40 @@ test "whatever an account sends, from however many devices, it gets 100 calls a 
     // Ann is served meanwhile, and sees that no call over the limit was saved.
     expect ann.send(Server.tunes.list()).size == if kind is :saving { served } else { 0 }
     expect signed_in("ann").send(Server.account.me()).name == "ann"
+  })
+}
+
+test "sign-ins are counted however the address is spelled, and not against anyone else" {
+  set_time_limit(3m)
+  play(() => {
+    (_, devices) = (joined("wes"), List.filled(8, anonymous()))
+    _ = flood(devices, Server.account.sign_in("wes@example.com", "a-password"), 1s)
+    spelling = each("WES@example.com", " wes@example.com ")
+    statuses = flood(devices, Server.account.sign_in(spelling, "a-password"), 1s)
+    expect statuses.count(status => status == 200) <= 120
+
+    statuses_of_other =
+      flood(devices, Server.account.sign_in("arranger@example.com", "a-password"), 200ms)
+    expect statuses_of_other.all(status => status == 200)
+  })
+}
+
+test "a leader whose screens all follow a flood of saves can still rate" {
+  set_time_limit(3m)
+  play(() => {
+    (band, wes, ann) = (Rehearsal(["Intro: Bells"]), joined("wes"), leader("ann"))
+    tabs = ["/rehearse", "", "", ""].map(screen => band.open(ann, screen))
+    _ = tasks.all(
+      () => for _ in 0..1_000 {
+        _ = wes.post_call(Server.account.rename(Edit.of("wes", "Wes")))
+        _ = wes.post_call(Server.account.rename(Edit.of("Wes", "wes")))
+      },
+      () => for tap in 0..20 {
+        stars = 2 + tap % 4
+        tabs[0].click("{stars} stars for Bells")
+        expect scores_of(band) == ["Bells: {stars}.0 from 1"]
+        wait(500ms)
+      },
+    )
   })
 }

@@ -11,9 +11,9 @@ import ./standings
 import ./state { database }
 import ./tunes
 
-// To keep one user from filling the server, add `calls_per_tenant` (`stet doc OVERLOAD`).
 pub fn config() -> http.Config {
   http.Config {
+    calls_per_tenant_per_second: account.calls_per_second,  // A tenant is one account.
     logged_params: ["id"],  // The log shows each mutation's id, so it mustn't be a secret.
   }
 }

@@ -25,6 +25,7 @@ class Person:
         headers = {"content-type": "application/json", "origin": URL}
         body = json.dumps(arguments).encode()
         request = urllib.request.Request(f"{URL}/_calls/{route}", body, headers)
+        time.sleep(0.01)  # An account may make 100 calls a second.
         with self.opener.open(request, timeout=60) as reply:
             return json.load(reply)
 
