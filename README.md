@@ -44,6 +44,12 @@ These take Stet's store at its word, and cover the calls that don't panic. They 
 
 That a join between neighbours is accepted rests on no tune having a section twice. That's checked on every change, and on the saved rows when a new release starts.
 
+### Accounts
+| Rule | Where |
+|-|-|
+| Letting in, turning away, giving a role, disabling, enabling and withdrawing an invitation are refused unless the person's role, and whether they're disabled, are what the page says that it showed. That it says so truly, and that they're accepted otherwise, are only tested | src/people.stet |
+| None of those changes a tune, a version or a rating, and nor does inviting someone or changing one's name. That joining doesn't is only tested | src/people.stet, src/account.stet |
+
 ### Who sees what
 | Rule | Where |
 |-|-|
@@ -57,11 +63,14 @@ A leader can't have two ratings of one thing, since the leader is part of the ra
 These are checked on every change, which saves nothing if it breaks one. They're tested, and not proved.
 - Every version has a section, and every rating its versions.
 - Only an arranger sets someone else's name.
+- Only an arranger is saved as an invitation's sender, and by their own change. No change by an arranger leaves an invitation open whose saved sender is disabled or has another role.
 
 ## What's only tested
 - That adding, moving and removing sections and versions saves what was asked for. Random rehearsals compare the server with a plain model after every step.
 - Renaming, the limits, and that names differ.
-- Accounts: joining, invitations and withdrawing them, roles, and who sees an email address.
+- Accounts: joining, invitations and withdrawing them, roles, and who sees an email address. Random comings and goings compare the server with a plain model, including which links work.
+- That the arranger is told whose invitations ended, and that one with no saved sender lasts.
+- The limit on calls.
 - That a visitor gets nothing, and that each role is refused the routes that aren't for it.
 - That the page stops a tap just after a rewrite. The proofs take the page's word for which take was heard.
 - Screens that are out of date, people acting at once, lost replies, crashes and restarts.

@@ -28,6 +28,8 @@ export query me(user: User, db: State) -> Me {
 }
 
 export mutation rename(edit db: State, edit tx: Tx, change: Edit<UserName>) -> UserName {
+  claim db.has_same_music_as(old db)
+
   name = change.over(name_of(db, tx.user_id))
   db.names.put(tx.user_id, name)
   name

@@ -65,6 +65,8 @@ pub data Invitation { name: UserName, email: Text, role: Role }
 
 Invitation is backend.Change {
   fn save(self, staff: Staff, edit db: State, edit tx: Tx) {
+    claim db.has_same_music_as(old db)
+
     member = password_reset.invite(edit tx, @email, members.as_staff(staff), database)
     members.set_role(edit tx, member.id, @role.rank(), members.as_staff(staff), database)
     db.names.put(member.id, @name)
@@ -103,6 +105,12 @@ fn end_invitations_from(
 // harmlessly.
 pub data Status { id: Text, role: Role, is_disabled: Bool }
 
+pub spec fn is_as_seen(tx: Tx, seen: Status) -> Bool {
+  tx.members.get(seen.id) is some(member)
+    and roles.with_rank(member.role) == seen.role
+    and member.disabled == seen.is_disabled
+}
+
 // Returns the person's id, or refuses if they aren't as the arranger saw them.
 fn checked_id(tx: Tx, seen: Seen<Status>) -> Text {
   member = tx.members.get(seen.value.id)
@@ -117,6 +125,9 @@ fn checked_id(tx: Tx, seen: Seen<Status>) -> Text {
 
 // Removes someone who hasn't accepted, which ends their link and frees their address.
 export mutation withdraw(staff: Staff, edit db: State, edit tx: Tx, seen: Seen<Status>) {
+  claim if succeeds { is_as_seen(old tx, seen.value) }
+  claim db.has_same_music_as(old db)
+
   id = checked_id(tx, seen)
   end_invitation(staff, edit db, edit tx, id)
 }
@@ -129,6 +140,9 @@ export mutation set_role(
   seen: Seen<Status>,
   role: Role,
 ) -> List<Invitation> {
+  claim if succeeds { is_as_seen(old tx, seen.value) }
+  claim db.has_same_music_as(old db)
+
   id = checked_id(tx, seen)
   members.set_role(edit tx, id, role.rank(), members.as_staff(staff), database)
   if role is :arranger { [] } else { end_invitations_from(staff, edit db, edit tx, id) }
@@ -142,6 +156,9 @@ export mutation set_disabled(
   seen: Seen<Status>,
   is_disabled: Bool,
 ) -> List<Invitation> {
+  claim if succeeds { is_as_seen(old tx, seen.value) }
+  claim db.has_same_music_as(old db)
+
   id = checked_id(tx, seen)
   if is_disabled {
     members.disable(edit tx, id, members.as_staff(staff), database)

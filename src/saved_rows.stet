@@ -64,6 +64,12 @@ pub spec fn State.has_changed_only(self, before: State, key: RatingKey) -> Bool 
   @ratings.differs_only_at(before.ratings, key)
 }
 
+pub spec fn State.has_same_music_as(self, before: State) -> Bool {
+  identical(@tunes, before.tunes)
+    and identical(@versions, before.versions)
+    and identical(@ratings, before.ratings)
+}
+
 // No rating has come or gone, and each has the stars that it had.
 pub spec fn State.has_same_stars_as(self, before: State) -> Bool {
   every key: RatingKey { @ratings.row(key)?.stars == before.ratings.row(key)?.stars }
