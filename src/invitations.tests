@@ -11,9 +11,7 @@ import server/scenarios {
 import ./account { joined, mailed_code, signed_in }
 import ./main { play, play_with_tool }
 import ./state { database }
-import ./people {
-  disable, enable, give_role, invited, link_works, names_listed, person_called, send_invitation,
-}
+import ./people { as_seen, disable, give_role, invited, link_works, names_listed, send_invitation }
 import ./reset
 
 with scenarios, test_tabs
@@ -84,8 +82,9 @@ test "someone who accepts just as the sender is disabled is either in the band o
   play(() => {
     (ann, bo) = two_arrangers()
     link = send_invitation(bo, "cy", :leader)
+    disabling = Server.people.set_disabled(as_seen(ann, "bo"), true)
     (is_accepted, _) =
-      simulate(only: [], () => tasks.all(() => link_works(link), () => disable(ann, "bo")))
+      simulate(only: [], () => tasks.all(() => link_works(link), () => ann.send(disabling)))
     expect names_listed().has("cy") == is_accepted and can_sign_in("cy") == is_accepted
   })
 }
@@ -94,7 +93,8 @@ test "an invitation that's sent just as the sender is disabled doesn't outlast t
   play(() => {
     (ann, bo) = two_arrangers()
     inviting = Server.people.invite("cy", "cy@example.com", :arranger)
-    _ = simulate(only: [], () => tasks.all(() => bo.post_call(inviting), () => disable(ann, "bo")))
+    disabling = Server.people.set_disabled(as_seen(ann, "bo"), true)
+    _ = simulate(only: [], () => tasks.all(() => bo.post_call(inviting), () => ann.send(disabling)))
     expect not names_listed().has("cy")
   })
 }

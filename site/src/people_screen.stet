@@ -68,7 +68,7 @@ view EndedInvitations() {
   <div class="card stack ended">
     <h2>"Invitations that have ended"</h2>
     <p class="muted">
-      "Whoever sent these is no longer an arranger. Invite again anyone who belongs in the band."
+      "Their sender was disabled or given another role. Invite again anyone who belongs here."
     </p>
     <ul class="list">
       for i, invitation in @ended key i {
