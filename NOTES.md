@@ -12,12 +12,13 @@ One server is one band.
 |-|-|-|
 | A visitor | Nothing | Signs in, or asks to join |
 | Someone who is waiting | Their own name, and nothing of the music | Changes their name and password |
-| A player | Every tune, its scores, its best way and its joins to try | The same |
+| A player | Every tune, its scores, lengths and limit, its best way and its joins to try | The same |
 | A section leader | The same, and their own ratings and remarks | Rates versions and joins |
-| An arranger | The same, everyone's ratings and remarks, and the band's email addresses | Writes tunes, sections and versions. Lets people in, gives roles and disables accounts |
+| An arranger | The same, everyone's ratings and remarks, and the band's email addresses | Writes tunes, sections and versions, and sets lengths and limits. Lets people in, gives roles and disables accounts |
 
 - Nobody outside the band learns anything about its music.
 - Only an arranger changes a tune, its sections or its versions.
+- Only an arranger changes a length or a limit, and doing so changes no rating and starts no new take.
 - Only a section leader rates, and only in their own name. Arrangers don't rate.
 - A remark is read only by the leader who wrote it and by the arrangers. Scores aren't anonymous: with few ratings, an average gives each one away.
 
@@ -35,18 +36,28 @@ One server is one band.
 - A rating of a version as it was before a rewrite never counts for the new one, however late it arrives.
 
 ### The best way
-- It takes exactly one version of every section, in order.
-- It never uses an unrated join.
+A sequence's length is the sum of its versions' lengths. It *fits* if its versions are all timed and it's no longer than the tune's limit. With no limit, every sequence fits.
+
+- The best way takes exactly one version of every section, in order.
+- It fits, and it never uses an unrated join.
 - No other such sequence has a higher total of versions and joins.
 - If there's any such sequence, one is suggested.
-- The band is only told that there's no join to try if five stars for every untried join would leave the best way unbeaten.
+- Every join to try is part of a sequence that fits.
+- The band is only told that there's no join to try if no sequence fits, or if five stars for every untried join would leave the best way unbeaten by any that does.
 
 ## Other rules
 - **A score** is the average of the leaders' stars, to a tenth, with halves rounded up. Totals add the scores as they're shown, so a way whose exact averages add up to slightly more can lose.
 - **An unrated version** may be in the best way, if its joins are rated. It adds nothing to the total, and is marked. So the joins of a new or rewritten version may not be listed to try until it has a rating of its own.
-- **Ties.** The version that's listed first wins, working back from the last section. Versions are listed in the order in which they were added.
-- **Joins to try.** An untried join is listed if a rating of five stars or less would make a new best way, with the least score that would do it. The easiest come first. If a version needs both an untried join in and an untried join out, its best such pair is listed, unless one of its untried joins is listed alone. If nothing else is listed, one way with some other mix of untried joins is: the one that would win with the lowest score for each.
-- **No way through yet.** The joins to try are then those of the sequence that has the fewest untried ones, and among those the highest total.
+- **Ties.** The version that's listed first wins, working back from the last section, whatever the lengths. Versions are listed in the order in which they were added.
+- **Joins to try** count only the sequences that fit. An untried join is listed if a rating of five stars or less would make a new best way, with the least score that would do it. The easiest come first. If a version needs both an untried join in and an untried join out, its best such pair is listed, unless one of its untried joins is listed alone. If nothing else is listed, one way with some other mix of untried joins is: the one that would win with the lowest score for each.
+- **No way through yet.** The joins to try are then those of the sequence that fits and has the fewest untried ones, and among those the highest total.
+- **Lengths and limits** are typed and shown as minutes and two digits of seconds, from 0:01 to 15:00, and anything else is refused with the reason. A stopwatch's 04:05 is read as 4:05, and spaces around it are ignored. A blank clears one. A whole length is in minutes and seconds too, even past an hour.
+- **A length belongs to its take.** Adding or rewriting a version asks for one, in a field that starts blank, and a blank leaves the version untimed.
+- **A change from an old screen.** Setting a length is refused if the version's length or take isn't the one that was shown, and setting a limit if the limit isn't. A form for a length stays with the take that it was opened on, so after a rewrite it has to be opened again. Rewriting or removing something is refused if a length or a limit in it has changed. A change to another version's length refuses nothing.
+- **Times on the best way.** It shows each version's length, and if all are timed, when each starts, the whole length and any time to spare. The list of tunes shows that whole length and the limit. With a limit, untimed versions are listed as still to time, each with its section.
+- **What a cut would gain.** The strongest sequence of timed versions and rated joins is shown to the whole band, with its total and how far over it runs, if it's over the limit and there's no best way with as high a total. It's set apart from the best way, on screen and in print.
+- **If no sequence fits,** even with untried joins, the band is told which sections have no timed version, or else the shortest possible length and how far over it is. While a section is empty, they're only told that.
+- **How close a version comes** counts only ways that fit. Time alone keeps it out if it's in some complete way of rated joins, and none of those fits. Its sheet also says if it's untimed, if it's too long to fit beside the shortest versions of the other sections, or if it's in the stronger way that runs over.
 - **Moving or inserting a section** keeps the ratings of joins whose sections are no longer neighbours. They're hidden and don't count, and come back if the sections do.
 - **The rehearsal screen** opens on the first section, and stays on the one that it shows until the leader picks another or it's removed.
 - **Renaming** a tune, a section or a version keeps its ratings.
