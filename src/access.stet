@@ -72,7 +72,9 @@ pub fn State.tune_ids(self, _member: Member) -> List<Text> {
 
 pub fn State.tune(self, _member: Member, id: Str) -> Tune {
   claim succeeds == @has_tune(id)
-  claim if succeeds { result.sections == @saved_sections(id) }
+  claim if succeeds {
+    result.sections == @saved_sections(id) and result.limit == @saved_limit(id)
+  }
 
   @find_tune(id)
 }

@@ -8,7 +8,7 @@ import ./main { play }
 import ./people {
   Status, as_seen, disable, enable, give_role, invited, person_called, send_invitation,
 }
-import ./rehearsal { Rehearsal }
+import ./rehearsal { Rehearsal, typed }
 import ./roles { Role }
 import ./arranging
 import ./ratings
@@ -80,16 +80,30 @@ test "no player or other leader can tell what a remark says" with scenarios {
   set_time_limit(5m)
   two_worlds.run(play, worlds => {
     (band, (ann, _)) = (Rehearsal(["Intro: Bells"]), invited("ann", :leader))
-    (bells, (bo, _)) = (band.subject("Bells"), invited("bo", :leader))
+    (bells, (bo, _), (cy, _)) = (band.subject("Bells"), invited("bo", :leader), invited("cy"))
     band.rate(ann, ["Bells: 2"])
     _ = worlds.secretly_either(
       owner: ann,
-      outsiders: [bo, invited("cy").0],
+      outsiders: [copy bo, copy cy],
       () => ann.post_call(Server.ratings.remark(bells, Edit.of("", "The basses drag."))),
       () => ann.post_call(Server.ratings.remark(bells, Edit.of("", "The tenors rush."))),
     )
 
     band.rate(bo, ["Bells: 4"])
+
+    // The test can't make up these calls by itself.
+    (minute, untimed) = (typed("1:00"), typed(""))
+    for outsider in [copy bo, copy cy] {
+      expect outsider.send(
+        Server.arranging.set_limit(band.tune_id, Edit.of(untimed, minute))
+      ) fails _
+      expect outsider.send(
+        Server.arranging.set_length(bells.first, Edit.of(untimed, minute))
+      ) fails _
+      expect outsider.send(
+        Server.arranging.rewrite_version(Seen.of(band.version("Bells")), "", minute)
+      ) fails _
+    }
   })
 }
 
@@ -135,6 +149,8 @@ fn change_and_remove(band: Rehearsal, leader: TestClient) {
   band.rate(leader, ["Bells: 2", "Rumble: 5"])
   _ = arranger.send(Server.arranging.rename_section(tune, intro, Edit.of("Intro", "Start")))
   _ = arranger.send(Server.arranging.rename_tune(tune, Edit.of(band.outline().name, "Dropped")))
+  band.set_limit("8:00")
+  band.time(["Bells: 1:00"])
   bells = band.version("Bells").id
   _ = arranger.send(Server.arranging.rename_version(bells, Edit.of("Bells", "Chimes")))
   arranger.send(Server.arranging.remove_version(Seen.of(band.version("Chimes"))))

@@ -2,9 +2,10 @@
 // writing.stet makes the change.
 import calls { Edit, Seen }
 import server/backend { Tx, User }
+import ../share/lengths { Length }
 import ./outlines
 import ./outlines { Name, Notes, Outline, Section, Version }
-import ./state { Member, State }
+import ./state { Heard, Member, State }
 
 fn arranger(user: User) -> Member { state.member_who_may(user, :arrange) }
 
@@ -28,6 +29,22 @@ export mutation rename_tune(
   name = change.over(db.tune(arranger(user), id).name)
   db.rename_tune(tx, id, name)
   name
+}
+
+export mutation set_limit(
+  user: User,
+  edit db: State,
+  edit tx: Tx,
+  id: Text,
+  change: Edit<Length?>,
+) -> Length? {
+  claim if succeeds {
+    result == change.over((old db).saved_limit(id)) and db.has_only_limited(old db, id, result)
+  }
+
+  limit = change.over(db.tune(arranger(user), id).limit)
+  db.set_limit(tx, id, limit)
+  limit
 }
 
 export mutation remove_tune(user: User, edit db: State, edit tx: Tx, seen: Seen<Outline>) {
@@ -78,8 +95,9 @@ export mutation add_version(
   section_id: Text,
   name: Name,
   notes: Notes,
+  length: Length? = none,
 ) -> Text {
-  db.add_version(edit tx, tune_id, section_id, name, notes)
+  db.add_version(edit tx, tune_id, section_id, name, notes, length)
 }
 
 export mutation rename_version(
@@ -94,17 +112,45 @@ export mutation rename_version(
   name
 }
 
+// `timed` is the take that the screen showed, since a reading of one take says nothing of the next.
+export mutation set_length(
+  user: User,
+  edit db: State,
+  edit tx: Tx,
+  timed: Heard,
+  change: Edit<Length?>,
+) -> Length? {
+  claim if succeeds {
+    (old db).saved_version(timed.id) is some(was)
+      and was.revision == timed.revision
+      and result == change.over(was.length)
+      and db.has_only_timed(old db, timed.id, result)
+  }
+
+  version = db.version(arranger(user), timed.id)
+  if version.revision != timed.revision {
+    fail calls.invalid(
+      "{version.name} has been rewritten, so this wasn't saved. Press Cancel, and time the new take."
+    )
+  }
+
+  length = change.over(version.length)
+  db.set_length(tx, timed.id, length)
+  length
+}
+
 export mutation rewrite_version(
   user: User,
   edit db: State,
   edit tx: Tx,
   seen: Seen<Version>,
   notes: Notes,
+  length: Length? = none,
 ) {
-  claim if succeeds { db.is_rewrite_of(old db, seen.value.id, notes) }
+  claim if succeeds { db.is_rewrite_of(old db, seen.value.id, notes, length) }
 
   seen.check_unchanged(outlines.of_version(db, arranger(user), seen.value.id))
-  db.rewrite_version(tx, seen.value.id, notes)
+  db.rewrite_version(tx, seen.value.id, notes, length)
 }
 
 export mutation remove_version(user: User, edit db: State, edit tx: Tx, seen: Seen<Version>) {

@@ -2,7 +2,7 @@ import test_tabs { css }
 import server/scenarios { wait }
 import ./main { play }
 import ./people { invited }
-import ./rehearsal { Rehearsal }
+import ./rehearsal { Rehearsal, typed }
 import ./roles { Role }
 
 with scenarios
@@ -97,6 +97,10 @@ test "nobody but an arranger changes a tune" {
     (tune, intro, bells) = (band.outline(), band.section("Intro"), band.version("Bells"))
     for reply in [
       ann.post_call(Server.arranging.rename_tune(tune.id, Edit.of(tune.name, "Mine"))),
+      ann.post_call(Server.arranging.set_limit(tune.id, Edit.of(tune.limit, typed("8:00")))),
+      ann.post_call(
+        Server.arranging.set_length(band.heard("Bells"), Edit.of(bells.length, typed("1:00")))
+      ),
       ann.post_call(Server.arranging.remove_tune(Seen.of(tune))),
       ann.post_call(Server.arranging.add_section(tune.id, "Mine")),
       ann.post_call(Server.arranging.rename_section(tune.id, intro.id, Edit.of("Intro", "Mine"))),

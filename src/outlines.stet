@@ -1,13 +1,14 @@
 // A tune's sections and versions, without any ratings. A screen may be out of date, so whatever is
 // rewritten or removed is passed back in this form, and refused if it has changed since.
+import ../share/lengths { Length }
 import ./state { Member, State }
 
 pub type Name = state.Name
 pub type Notes = state.Notes
 
-pub data Version { key id: Text, name: Name, notes: Notes, revision: Int }
+pub data Version { key id: Text, name: Name, notes: Notes, revision: Int, length: Length? }
 pub data Section { key id: Text, name: Name, versions: List<Version> }
-pub data Outline { key id: Text, name: Name, sections: List<Section> }
+pub data Outline { key id: Text, name: Name, limit: Length?, sections: List<Section> }
 
 // `versions` are all those that are saved for a section, and no others, in order.
 pub spec fn are_saved_versions(db: State, section_id: Str, versions: [Version]) -> Bool {
@@ -16,16 +17,18 @@ pub spec fn are_saved_versions(db: State, section_id: Str, versions: [Version]) 
 }
 
 pub spec fn is_saved_version(row: (Text, state.Version), shown: Version) -> Bool {
-  (shown.id, shown.name, shown.notes, shown.revision)
-    == (row.0, row.1.name, row.1.notes, row.1.revision)
+  (shown.id, shown.name, shown.notes, shown.revision, shown.length)
+    == (row.0, row.1.name, row.1.notes, row.1.revision, row.1.length)
 }
 
 pub spec fn is_saved(db: State, outline: Outline) -> Bool {
   saved = db.saved_sections(outline.id)
-  outline.sections.size == saved.size and every at, shown in outline.sections {
-    (shown.id, shown.name) == (saved[at].id, saved[at].name)
-      and are_saved_versions(db, shown.id, shown.versions)
-  }
+  outline.limit == db.saved_limit(outline.id)
+    and outline.sections.size == saved.size
+    and every at, shown in outline.sections {
+      (shown.id, shown.name) == (saved[at].id, saved[at].name)
+        and are_saved_versions(db, shown.id, shown.versions)
+    }
 }
 
 pub fn of_tune(db: State, member: Member, id: Str) -> Outline {
@@ -33,7 +36,8 @@ pub fn of_tune(db: State, member: Member, id: Str) -> Outline {
   claim if succeeds { result.id == id and is_saved(db, result) }
 
   tune = db.tune(member, id)
-  Outline { id, name: tune.name, sections: tune.sections.map(saved => section(db, member, saved)) }
+  sections = tune.sections.map(saved => section(db, member, saved))
+  Outline { id, name: tune.name, limit: tune.limit, sections }
 }
 
 pub fn of_section(db: State, member: Member, tune_id: Str, id: Str) -> Section {
@@ -54,5 +58,11 @@ fn section(db: State, member: Member, saved: state.Section) -> Section {
 }
 
 fn version(id: Str, saved: state.Version) -> Version {
-  Version { id, name: saved.name, notes: saved.notes, revision: saved.revision }
+  Version {
+    id,
+    name: saved.name,
+    notes: saved.notes,
+    revision: saved.revision,
+    length: saved.length,
+  }
 }

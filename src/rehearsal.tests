@@ -1,7 +1,8 @@
 // What the scenes share: an arranger with a tune, whose parts can be found by their names.
-import calls { Seen }
+import calls { Edit, Seen }
 import test_tabs { BrowserTab }
 import server/scenarios { TestClient }
+import ../share/lengths { Length }
 import ../share/scores { Stars }
 import ./account { signed_in }
 import ./arranging
@@ -42,8 +43,27 @@ pub fn Rehearsal.version(self, name: Str) -> Version {
   versions.first_where(it => it.name == name) else panic("no such version")
 }
 
-pub fn Rehearsal.rewrite(self, name: Str) {
-  @arranger.send(Server.arranging.rewrite_version(Seen.of(@version(name)), "Rewritten."))
+pub fn Rehearsal.rewrite(self, name: Str, length: Str = "") {
+  seen = Seen.of(@version(name))
+  @arranger.send(Server.arranging.rewrite_version(seen, "Rewritten.", typed(length)))
+}
+
+// A length as it's typed, or none if it's blank.
+pub fn typed(text: Str) -> Length? {
+  if text.is_blank() { none } else { Length.read(text) else panic("that isn't a length") }
+}
+
+// Each length is written as in "Bells: 1:00", and "Bells:" clears one.
+pub fn Rehearsal.time(self, lengths: [Str]) {
+  for line in lengths {
+    (name, length) = line.cut(':')
+    change = Edit.of(@version(name).length, typed(length else ""))
+    _ = @arranger.send(Server.arranging.set_length(@heard(name), change))
+  }
+}
+
+pub fn Rehearsal.set_limit(self, limit: Str) {
+  _ = @arranger.send(Server.arranging.set_limit(@tune_id, Edit.of(@outline().limit, typed(limit))))
 }
 
 pub fn Rehearsal.move(self, name: Str, before: Str?) {
@@ -62,7 +82,7 @@ pub fn Rehearsal.subject(self, title: Str) -> Subject {
   Subject { first: @heard(first), last: @heard(last else first) }
 }
 
-fn Rehearsal.heard(self, name: Str) -> Heard {
+pub fn Rehearsal.heard(self, name: Str) -> Heard {
   version = @version(name)
   Heard { id: version.id, revision: version.revision }
 }
@@ -89,5 +109,17 @@ pub fn worked_example() -> Rehearsal {
   band.rate(ann, ["Bells: 5", "Rumble: 3", "Runs: 5", "Plain: 3", "Hush: 4", "Iron: 4"])
   band.rate(ann, ["Bells → Runs: 1", "Bells → Plain: 5", "Plain → Iron: 3"])
   band.rate(bo, ["Bells: 4", "Bells → Runs: 2", "Runs → Iron: 4"])
+  band
+}
+
+// A tune whose strongest way, Rumble, Runs and Roll, totals 24.0 and takes 9:00. It has no limit.
+pub fn timed_example() -> Rehearsal {
+  band = Rehearsal(["Intro: Bells, Rumble", "Verse: Plain, Runs", "Ending: Stop, Roll"])
+  ann = leader("ann")
+  band.time(["Bells: 1:00", "Plain: 3:00", "Stop: 2:00"])
+  band.time(["Rumble: 2:00", "Runs: 4:00", "Roll: 3:00"])
+  band.rate(ann, ["Bells: 4", "Rumble: 5", "Plain: 3", "Runs: 5", "Stop: 3", "Roll: 5"])
+  band.rate(ann, ["Bells → Plain: 4", "Bells → Runs: 3", "Rumble → Runs: 5"])
+  band.rate(ann, ["Plain → Roll: 4", "Runs → Roll: 4"])
   band
 }

@@ -9,6 +9,8 @@ pub spec fn State.saved_sections(self, tune_id: Str) -> [Section] {
   if @tunes.row(tune_id) is some(tune) { tune.sections } else { [] }
 }
 
+pub spec fn State.saved_limit(self, tune_id: Str) -> Length? { @tunes.row(tune_id)?.limit }
+
 // A section's versions, each with its id, in the order of those ids.
 pub spec fn State.saved_versions(self, section_id: Str) -> [(Text, Version)] {
   claim every row in result { @saved_version(row.0)?.section_id == section_id }
@@ -46,18 +48,43 @@ pub spec fn State.saved_score(self, first: Str, last: Str) -> Int? {
   if stars.size == 0 { none } else { (20 * stars.sum() + stars.size) / (2 * stars.size) }
 }
 
-// The version is a new take that plays `notes`, even if those are what it played before. Its
-// ratings and its joins' have gone, and every other rating and version is as it was.
-pub spec fn State.is_rewrite_of(self, before: State, id: Str, notes: Notes) -> Bool {
+// The version is a new take that plays `notes` and lasts `length`, even if those are as they were.
+// Its ratings and its joins' have gone, and every other rating and version is as it was.
+pub spec fn State.is_rewrite_of(
+  self,
+  before: State,
+  id: Str,
+  notes: Notes,
+  length: Length?,
+) -> Bool {
   before.versions.row(id) is some(was)
     and @versions.row(id) is some(now)
     and now.revision == was.revision + 1
     and now.notes == notes
+    and now.length == length
     and (now.tune_id, now.section_id, now.name) == (was.tune_id, was.section_id, was.name)
     and @versions.differs_only_at(before.versions, id)
     and every key: RatingKey {
       @ratings.row(key) == if key.0 == id or key.1 == id { none } else { before.ratings.row(key) }
     }
+}
+
+// The version has this length and is still the same take. No other music or rating has changed.
+pub spec fn State.has_only_timed(self, before: State, id: Str, length: Length?) -> Bool {
+  before.versions.row(id) is some(was)
+    and @versions.row(id) == Version { ..was, length }
+    and @versions.differs_only_at(before.versions, id)
+    and identical(@tunes, before.tunes)
+    and identical(@ratings, before.ratings)
+}
+
+// The tune has this limit. No other music or rating has changed.
+pub spec fn State.has_only_limited(self, before: State, id: Str, limit: Length?) -> Bool {
+  before.tunes.row(id) is some(was)
+    and @tunes.row(id) == Tune { ..was, limit }
+    and @tunes.differs_only_at(before.tunes, id)
+    and identical(@versions, before.versions)
+    and identical(@ratings, before.ratings)
 }
 
 pub spec fn State.has_changed_only(self, before: State, key: RatingKey) -> Bool {

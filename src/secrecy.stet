@@ -3,11 +3,12 @@
 import calls { CallError, Edit, Seen }
 import error
 import server/backend { Tx, User }
+import ../share/lengths { Length }
 import ../share/scores { Stars }
 import ./arranging
 import ./outlines { Name, Notes, Outline, Section, Version }
 import ./ratings
-import ./ratings { Remark, Subject }
+import ./ratings { Heard, Remark, Subject }
 import ./standings
 import ./state { State }
 
@@ -20,14 +21,16 @@ pub type Call =
   | outline(id: Text)
   | add_tune(name: Name)
   | rename_tune(id: Text, change: Edit<Name>)
+  | set_limit(id: Text, change: Edit<Length?>)
   | remove_tune(seen: Seen<Outline>)
   | add_section(tune_id: Text, name: Name)
   | rename_section(tune_id: Text, id: Text, change: Edit<Name>)
   | move_section(tune_id: Text, id: Text, before: Text?)
   | remove_section(tune_id: Text, seen: Seen<Section>)
-  | add_version(tune_id: Text, section_id: Text, name: Name, notes: Notes)
+  | add_version(tune_id: Text, section_id: Text, name: Name, notes: Notes, length: Length?)
   | rename_version(id: Text, change: Edit<Name>)
-  | rewrite_version(seen: Seen<Version>, notes: Notes)
+  | set_length(timed: Heard, change: Edit<Length?>)
+  | rewrite_version(seen: Seen<Version>, notes: Notes, length: Length?)
   | remove_version(seen: Seen<Version>)
   | rate(subject: Seen<Subject>, stars: Stars?)
   | remark(subject: Subject, change: Edit<Remark>)
@@ -53,6 +56,7 @@ fn make(user: User, edit db: State, edit tx: Tx, call: Call) {
     :outline(id) => _ = arranging.outline(user, db, id)
     :add_tune(name) => _ = arranging.add_tune(edit db, edit tx, name)
     :rename_tune(id, change) => _ = arranging.rename_tune(user, edit db, edit tx, id, change)
+    :set_limit(id, change) => _ = arranging.set_limit(user, edit db, edit tx, id, change)
     :remove_tune(seen) => arranging.remove_tune(user, edit db, edit tx, seen)
     :add_section(tune_id, name) => _ = arranging.add_section(edit db, edit tx, tune_id, name)
     :rename_section(tune_id, id, change) =>
@@ -61,10 +65,12 @@ fn make(user: User, edit db: State, edit tx: Tx, call: Call) {
       arranging.move_section(edit db, edit tx, tune_id, id, before)
     :remove_section(tune_id, seen) =>
       arranging.remove_section(user, edit db, edit tx, tune_id, seen)
-    :add_version(tune_id, section_id, name, notes) =>
-      _ = arranging.add_version(edit db, edit tx, tune_id, section_id, name, notes)
+    :add_version(tune_id, section_id, name, notes, length) =>
+      _ = arranging.add_version(edit db, edit tx, tune_id, section_id, name, notes, length)
     :rename_version(id, change) => _ = arranging.rename_version(user, edit db, edit tx, id, change)
-    :rewrite_version(seen, notes) => arranging.rewrite_version(user, edit db, edit tx, seen, notes)
+    :set_length(timed, change) => _ = arranging.set_length(user, edit db, edit tx, timed, change)
+    :rewrite_version(seen, notes, length) =>
+      arranging.rewrite_version(user, edit db, edit tx, seen, notes, length)
     :remove_version(seen) => arranging.remove_version(user, edit db, edit tx, seen)
     :rate(subject, stars) => ratings.rate(edit db, edit tx, subject, stars)
     :remark(subject, change) => _ = ratings.remark(edit db, edit tx, subject, change)

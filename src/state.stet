@@ -13,6 +13,7 @@ import server/backend { User }
 import server/members
 import server/saved_state { Tx }
 import server/store
+import ../share/lengths { Length }
 import ../share/limits
 import ../share/scores { Stars }
 import ./roles
@@ -30,12 +31,19 @@ pub type Notes = Text where it.char_count() <= 2_000, "Keep the description to 2
 
 pub data Section { id: Text, name: Name }
 
-// The sections are in playing order.
-pub data Tune { name: Name, sections: List<Section> = [] }
+// The sections are in playing order. `limit` is how long the competition lets it run.
+pub data Tune { name: Name, sections: List<Section> = [], limit: Length? = none }
 
 // One way to play a section. `notes` describes what's played, and `revision` goes up with each
-// rewrite.
-pub data Version { tune_id: Text, section_id: Text, name: Name, notes: Notes, revision: Int = 1 }
+// rewrite. `length` is none until this take has been timed.
+pub data Version {
+  tune_id: Text,
+  section_id: Text,
+  name: Name,
+  notes: Notes,
+  revision: Int = 1,
+  length: Length? = none,
+}
 
 pub data VersionIndexes { section: store.Index<Text> }
 

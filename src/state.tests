@@ -62,6 +62,13 @@ test "only an arranger changes the music" (role: Role) {
   expect is_allowed("ann", role, db => db.versions.remove("c")) == is_arranger
 }
 
+test "only an arranger changes a length or a limit" (role: Role, length: Length) {
+  timed = Version { ..version_of("c"), length }
+  limited = Tune { ..sample().find_tune("tune"), limit: length }
+  expect is_allowed("ann", role, db => db.versions.put("c", timed)) == (role is :arranger)
+  expect is_allowed("ann", role, db => db.tunes.put("tune", limited)) == (role is :arranger)
+}
+
 fn arranger_may(make_edit: fn(edit State)) -> Bool { is_allowed("len", :arranger, make_edit) }
 
 test "what a version plays only changes by a rewrite" {

@@ -16,6 +16,11 @@ pub fn State.rename_tune(edit self, tx: Tx, id: Str, name: Name) {
   @tunes.put(id, Tune { ..@find_tune(id), name })
 }
 
+pub fn State.set_limit(edit self, tx: Tx, id: Str, limit: Length?) {
+  permit(tx.role, :arrange)
+  @tunes.put(id, Tune { ..@find_tune(id), limit })
+}
+
 pub fn State.remove_tune(edit self, tx: Tx, id: Str) {
   permit(tx.role, :arrange)
   @drop_versions(@find_tune(id).sections.flat_map(section => @versions_in(section.id)))
@@ -86,6 +91,7 @@ pub fn State.add_version(
   section_id: Str,
   name: Name,
   notes: Notes,
+  length: Length?,
 ) -> Text {
   permit(tx.role, :arrange)
   _ = @find_tune(tune_id).find_section(section_id)
@@ -95,7 +101,7 @@ pub fn State.add_version(
 
   id = tx.new_id()
   @check_version_name(section_id, id, name)
-  @versions.insert(id, Version { tune_id, section_id, name, notes })
+  @versions.insert(id, Version { tune_id, section_id, name, notes, length })
   id
 }
 
@@ -106,14 +112,19 @@ pub fn State.rename_version(edit self, tx: Tx, id: Str, name: Name) {
   @versions.put(id, Version { ..version, name })
 }
 
-pub fn State.rewrite_version(edit self, tx: Tx, id: Str, notes: Notes) {
+pub fn State.set_length(edit self, tx: Tx, id: Str, length: Length?) {
+  permit(tx.role, :arrange)
+  @versions.put(id, Version { ..@find_version(id), length })
+}
+
+pub fn State.rewrite_version(edit self, tx: Tx, id: Str, notes: Notes, length: Length?) {
   claim succeeds == (tx.role == Role.arranger.rank() and (old @versions).row(id) is not none)
-  claim if succeeds { @is_rewrite_of(old self, id, notes) }
+  claim if succeeds { @is_rewrite_of(old self, id, notes, length) }
 
   permit(tx.role, :arrange)
   version = @find_version(id)
   @clear_ratings(id)
-  @versions.put(id, Version { ..version, notes, revision: version.revision + 1 })
+  @versions.put(id, Version { ..version, notes, length, revision: version.revision + 1 })
 }
 
 pub fn State.remove_version(edit self, tx: Tx, id: Str) {
