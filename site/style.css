@@ -62,6 +62,15 @@ main > .alert { max-width: none }
 .stars { color: var(--gold); letter-spacing: .1em }
 .score.unrated { color: var(--muted-foreground); font-weight: 400 }
 
+/* Lengths */
+
+.length { font-variant-numeric: tabular-nums; white-space: nowrap }
+.length svg { display: inline; margin-inline-end: .2em; vertical-align: -.1em; width: .9em; height: .9em; color: var(--muted-foreground) }
+.length.untimed { color: var(--muted-foreground) }
+.length-field { display: grid; gap: .25rem }
+.length-field input { max-width: 7rem }
+.time-limit h2 { margin: 0 }
+
 /* The best way, shown as on a dark stage */
 
 .stage {

@@ -1,7 +1,8 @@
 // Setting lengths and limits.
 import calls { Edit, Seen }
 import tasks
-import server/scenarios { kill, start }
+import test_tabs { BrowserTab, css }
+import server/scenarios { kill, start, wait }
 import ./arranging
 import ./main { play }
 import ./outlines { Version }
@@ -97,5 +98,135 @@ test "of two arrangers who time a version while a third rewrites it, just one ge
     winner = statuses.find_where(status => status < 300) else return
     expect band.version("Runs").length == typed(lengths[winner])
     expect band.version("Runs").revision == if winner == 2 { 2 } else { 1 }
+  })
+}
+
+// ## Through the page
+
+fn save(tab: BrowserTab, button: Str, field: Str, text: Str) {
+  tab.click(button)
+  tab.type(field, text)
+  tab.click("Save")
+}
+
+test "the arranger types a length and a limit, and clears them" with test_tabs {
+  play(() => {
+    band = Rehearsal(["Intro: Bells, Rumble"])
+    tab = band.open(band.arranger, "/arrange")
+    save(tab, "Time Bells", "Length", "0:01")
+    save(tab, "Set a limit", "Time limit", "0:01")
+    expect tab.texts(css(".length")) == ["0:01", "Untimed"] and tab.is_visible("Time limit 0:01")
+
+    tab.click("Time Bells")
+    expect tab.value("Length") == "0:01"
+    tab.click("Cancel")
+    save(tab, "Time Bells", "Length", "15:00")
+    save(tab, "Change limit", "Time limit", "15:00")
+    expect tab.texts(css(".length")) == ["15:00", "Untimed"] and tab.is_visible("Time limit 15:00")
+
+    save(tab, "Time Bells", "Length", "")
+    save(tab, "Change limit", "Time limit", "")
+    expect tab.texts(css(".length")) == ["Untimed", "Untimed"] and tab.is_visible("No time limit")
+  })
+}
+
+test "every form says why it refuses a time that's mistyped or out of range" with test_tabs {
+  play(() => {
+    band = Rehearsal(["Intro: Bells"])
+    (tab, before) = (band.open(band.arranger, "/arrange"), band.outline())
+    for (opener, field, button) in [
+      ("Time Bells", "Length", "Save"),
+      ("Set a limit", "Time limit", "Save"),
+      ("Rewrite Bells", "Length of the new take", "Rewrite and clear ratings"),
+      ("Add a version of Intro", "Length", "Add version"),
+    ] {
+      tab.click(opener)
+      if tab.is_visible("Name") { tab.type("Name", "Rumble") }
+      for text in ["0:00", "15:01", "1:60", "1:5", "90", "-1:00"] {
+        tab.type(field, text)
+        tab.click(button)
+        expect tab.texts(css(".field-error"))
+          == ["This must be minutes and two digits of seconds, from 0:01 to 15:00."]
+      }
+
+      tab.click("Cancel")
+    }
+
+    expect band.outline() == before
+  })
+}
+
+test "the server refuses such a time too" {
+  play(() => {
+    band = Rehearsal(["Intro: Bells"])
+    place = "\"tune_id\":\"{band.tune_id}\",\"section_id\":\"{band.section("Intro").id}\""
+    for text in ["0:00", "15:01", "1:60", "1:5", "90", "-1:00", "15:00"] {
+      body = "\{{place},\"name\":\"Rumble\",\"notes\":\"\",\"length\":\"{text}\"}"
+      reply = band.arranger.post("/_calls/arranging/add_version", body)
+      expect (reply.status() == 200) == (text == "15:00")
+      expect reply.contains("from 0:01 to 15:00") == (text != "15:00")
+    }
+  })
+}
+
+test "adding and rewriting ask for a length, and a blank leaves it untimed" with test_tabs {
+  play(() => {
+    band = Rehearsal(["Intro"])
+    tab = band.open(band.arranger, "/arrange")
+    for (name, length) in [("Bells", "1:00"), ("Rumble", "")] {
+      tab.click("Add a version of Intro")
+      tab.type("Name", name)
+      tab.type("Length", length)
+      tab.click("Add version")
+    }
+
+    expect tab.texts(css(".length")) == ["1:00", "Untimed"]
+    tab.click("Rewrite Bells")
+    tab.click("Rewrite and clear ratings")
+    tab.click("Rewrite Rumble")
+    tab.type("Length of the new take", "2:05")
+    tab.click("Rewrite and clear ratings")
+    expect tab.texts(css(".length")) == ["Untimed", "2:05"]
+  })
+}
+
+test "a reading of the old take is refused, whether or not the screen has caught up"
+    with test_tabs {
+  play(() => {
+    band = timed_example()
+    bo = band.open(invited("bo", :arranger).0, "/arrange")
+    bo.click("Time Runs")
+    bo.type("Length", "3:30")
+    band.rewrite("Runs", "4:00")
+    wait(each(0s, 15s))
+    for _ in 0..2 {
+      bo.click("Save")
+      expect bo.has_text(css("dialog"), "Runs has been rewritten, so this wasn't saved.")
+      expect band.version("Runs").length == typed("4:00")
+    }
+
+    bo.click("Cancel")
+    wait(15s)
+    bo.click("Time Runs")
+    expect bo.value("Length") == "4:00"
+    bo.type("Length", "3:50")
+    bo.click("Save")
+    expect band.version("Runs").length == typed("3:50")
+  })
+}
+
+test "a form doesn't save over a length or a limit that has changed under it" with test_tabs {
+  play(() => {
+    band = timed_example()
+    bo = band.open(invited("bo", :arranger).0, "/arrange")
+    (opener, field) = each(("Time Runs", "Length"), ("Set a limit", "Time limit"))
+    bo.click(opener)
+    bo.type(field, "3:30")
+    band.time(["Runs: 4:10"])
+    band.set_limit("4:10")
+    wait(each(0s, 15s))
+    bo.click("Save")
+    expect bo.has_text(css("dialog"), "4:10")
+    expect band.version("Runs").length == typed("4:10") and band.outline().limit == typed("4:10")
   })
 }

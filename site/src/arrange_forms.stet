@@ -3,8 +3,10 @@ import calls
 import editing { Draft }
 import widgets/dialog { AlertDialog }
 import ../../src/arranging
-import ../../src/outlines { Name, Section, Version }
+import ../../src/outlines { Name, Outline, Section, Version }
+import ../../src/ratings { Heard }
 import ./layout { Field }
+import ./parts { TakeBadge }
 
 pub view NewSectionForm(tune_id: Text) {
   <form
@@ -33,6 +35,7 @@ pub view NewVersionDialog(tune_id: Text, section: Section, on.close) {
         "What's played"
         <textarea name="notes" placeholder="Who has the melody, the key, how it ends…"></textarea>
       </label>
+      <LengthField label="Length" if_blank="to time it later" name="length"/>
       <footer>
         <button type="button" on.click={on.close()}>"Cancel"</button>
         <button class="primary">"Add version"</button>
@@ -56,6 +59,7 @@ pub view RewriteDialog(version: Version, on.close) {
         "What's played now"
         <textarea name="notes" value={version.notes} autofocus></textarea>
       </label>
+      <LengthField label="Length of the new take" if_blank="to time it later" name="length"/>
       <p class="alert warning">
         "This clears its ratings, and those of the joins into it and out of it. The leaders will have to hear it again."
       </p>
@@ -65,6 +69,62 @@ pub view RewriteDialog(version: Version, on.close) {
       </footer>
     </form>
   </AlertDialog>
+}
+
+pub view LengthDialog(version: Version, on.close) {
+  // This doesn't follow a rewrite, so that a reading of the old take is never saved for the new.
+  var timed = Heard { id: version.id, revision: version.revision }
+  var draft = Draft.of(version.length)
+
+  <AlertDialog aria-label="Time a version" on.close={on.close()}>
+    <h2>"Time {version.name}" <TakeBadge revision={@timed.revision}/></h2>
+    <form
+      edits={edit @draft}
+      key="{@timed.id} {@timed.revision}"
+      on.submit={
+        await Server.arranging.set_length(@timed, form)
+        on.close()
+      }
+    >
+      <LengthField label="Length" if_blank="for no length" value={edit @draft} autofocus/>
+      <p class="muted">"Timing a version keeps its ratings."</p>
+      <footer>
+        <button type="button" on.click={on.close()}>"Cancel"</button>
+        <button class="primary">"Save"</button>
+      </footer>
+    </form>
+  </AlertDialog>
+}
+
+pub view LimitDialog(tune: Outline, on.close) {
+  var draft = Draft.of(tune.limit)
+
+  <AlertDialog aria-label="Set the time limit" on.close={on.close()}>
+    <h2>"The time limit for {tune.name}"</h2>
+    <form
+      edits={edit @draft}
+      key={tune.id}
+      on.submit={
+        await Server.arranging.set_limit(tune.id, form)
+        on.close()
+      }
+    >
+      <LengthField label="Time limit" if_blank="for no limit" value={edit @draft} autofocus/>
+      <p class="muted">"With a limit, only versions that are timed can be in the best way."</p>
+      <footer>
+        <button type="button" on.click={on.close()}>"Cancel"</button>
+        <button class="primary">"Save"</button>
+      </footer>
+    </form>
+  </AlertDialog>
+}
+
+// It isn't numeric, since a phone's number pad has no colon.
+view LengthField(label: Str, if_blank: Str, ...input) {
+  <div class="length-field">
+    <label>{label} <input placeholder="m:ss" autocomplete="off" .../></label>
+    <small class="muted">"Minutes and seconds, such as 2:05. Leave it blank {if_blank}."</small>
+  </div>
 }
 
 pub type Part = tune | section(tune_id: Text) | version

@@ -9,9 +9,11 @@ import ../../share/limits
 import ../../src/account
 import ../../src/arranging
 import ../../src/outlines { Outline, Section, Version }
-import ./arrange_forms { NewSectionForm, NewVersionDialog, RenameDialog, RewriteDialog }
+import ./arrange_forms {
+  LengthDialog, LimitDialog, NewSectionForm, NewVersionDialog, RenameDialog, RewriteDialog,
+}
 import ./layout { Shell }
-import ./parts { TakeBadge }
+import ./parts { TakeBadge, VersionLength }
 import ./tune_header { TuneHeader }
 
 view ArrangeScreen(id: Text) at "/tunes/{id}/arrange" in Shell {
@@ -22,14 +24,17 @@ view ArrangeScreen(id: Text) at "/tunes/{id}/arrange" in Shell {
     <TuneMenu tune={@tune}/>
   </TuneHeader>
   <div class="with-aside">
-    <aside class="card stack">
-      <h2>"Sections"</h2>
-      if not @tune.sections.is_empty() { <RunningOrder tune={@tune}/> }
-      if @tune.sections.size < limits.max_sections {
-        <NewSectionForm tune_id={id}/>
-      } else {
-        <small class="muted">"A tune can have up to {limits.max_sections} sections."</small>
-      }
+    <aside class="stack">
+      <LimitCard tune={@tune}/>
+      <div class="card stack">
+        <h2>"Sections"</h2>
+        if not @tune.sections.is_empty() { <RunningOrder tune={@tune}/> }
+        if @tune.sections.size < limits.max_sections {
+          <NewSectionForm tune_id={id}/>
+        } else {
+          <small class="muted">"A tune can have up to {limits.max_sections} sections."</small>
+        }
+      </div>
     </aside>
     <div class="stack section-cards">
       if @tune.sections.is_empty() {
@@ -41,6 +46,22 @@ view ArrangeScreen(id: Text) at "/tunes/{id}/arrange" in Shell {
         <SectionCard tune_id={id} section={section}/>
       }
     </div>
+  </div>
+}
+
+view LimitCard(tune: Outline) {
+  var is_setting = false
+
+  <div class="card row time-limit">
+    <h2>
+      if tune.limit is some(limit) { "Time limit {limit}" } else { "No time limit" }
+    </h2>
+    <button class="small end" on.click={@is_setting = true}>
+      if tune.limit is none { "Set a limit" } else { "Change limit" }
+    </button>
+    if @is_setting {
+      <LimitDialog tune={tune} on.close={@is_setting = false}/>
+    }
   </div>
 }
 
@@ -144,12 +165,17 @@ view VersionRow(version: Version) {
   live decision = calls.deciding_on(version)
   var is_renaming = false
   var is_rewriting = false
+  var is_timing = false
 
   <li tabindex="-1">
     <div>
       <h3>{version.name} <TakeBadge revision={version.revision}/></h3>
+      <VersionLength length={version.length}/>
       if not version.notes.is_blank() { <p class="notes">{version.notes}</p> }
     </div>
+    <button class="small" aria-label="Time {version.name}" on.click={@is_timing = true}>
+      "Time"
+    </button>
     <button class="small" aria-label="Rewrite {version.name}" on.click={@is_rewriting = true}>
       "Rewrite"
     </button>
@@ -162,6 +188,9 @@ view VersionRow(version: Version) {
         }
       }
     />
+    if @is_timing {
+      <LengthDialog version={version} on.close={@is_timing = false}/>
+    }
     if @is_rewriting {
       <RewriteDialog version={version} on.close={@is_rewriting = false}/>
     }

@@ -1,5 +1,6 @@
 // Small views that several screens draw.
 import icons { Icon }
+import ../../share/lengths { Length }
 import ../../share/scores
 import ../../src/roles { Role }
 
@@ -16,6 +17,14 @@ pub view Score(tenths: Int?) {
     <span class="score"><Icon name={icons.star}/>{scores.shown(score)}</span>
   } else {
     <span class="score unrated">"Unrated"</span>
+  }
+}
+
+pub view VersionLength(length: Length?) {
+  if length is some(timed) {
+    <span class="length"><Icon name={icons.timer}/>"{timed}"</span>
+  } else {
+    <span class="length untimed">"Untimed"</span>
   }
 }
 
