@@ -39,19 +39,7 @@ pub fn Prospects.new(chart: Chart) -> Prospects {
 fn best_totals(chart: Chart) -> List<List<Int?>> {
   claim are_best_heads(chart, result)
 
-  List.filled_by(chart.size, section => totals_up_to(chart, section))
-}
-
-fn totals_up_to(chart: Chart, section: Size) -> List<Int?> {
-  claim section < chart.size and result.size == chart[section].size
-  claim every version, total in result { is_best_head(chart, section, version, total) }
-
-  endings = ways.best_endings(chart, section)
-  prove every version, way in endings { is_best_head(chart, section, version, way?.total) } by {
-    ending_is_head(chart, section, version, way)
-  }
-
-  endings.map(way => way?.total)
+  ways.best_totals(chart, :unlimited).map(versions => versions.map(totals => totals[0]))
 }
 
 // The same tune, from its last section to its first.
@@ -295,7 +283,7 @@ fn best_bridged(chart: Chart, score: Int) -> Way? {
   claim is_best_bridged(chart, score, result)
 
   bridged = List.filled_by(chart.size, section => bridge(chart, section, score))
-  best = ways.best_way(bridged)
+  best = ways.best_way(bridged, :unlimited)
   proof bridged_best(chart, score, bridged, best)
   best
 }

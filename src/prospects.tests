@@ -105,13 +105,13 @@ test "of the best sequences, the one that's first when read from the end is sugg
   chart = random_chart(seed)
   playable = every_sequence(chart).filter(it => it.untried.is_empty())
   winner = playable.min_by(it => (-it.total, it.picks.reversed()))
-  expect ways.best_way(chart)?.picks == winner?.picks
+  expect ways.best_way(chart, :unlimited)?.picks == winner?.picks
 }
 
 test "each version's best total is that of the best playable sequence with it" (seed: u32) {
   chart = random_chart(seed)
   (all, prospects) = (every_sequence(chart), Prospects(chart))
-  expect ways.best_way(chart)?.total == top_total(all, it => it.untried.is_empty())
+  expect ways.best_way(chart, :unlimited)?.total == top_total(all, it => it.untried.is_empty())
   for section, choices in chart {
     for version in 0..choices.size {
       expected = top_total(all, it => it.untried.is_empty() and it.picks[section] == version)
@@ -148,11 +148,11 @@ test "each lead needs the least score that would win, and no winner is left out"
 
 test "giving a lead what it needs makes a better way, which takes its joins" (seed: u32) {
   chart = random_chart(seed)
-  best = ways.best_way(chart) else return
+  best = ways.best_way(chart, :unlimited) else return
   for lead in Prospects(chart).leads(best.total) {
     var tried = copy chart
     for join in lead.joins { tried[join.section][join.to].joins[join.from] = lead.needs }
-    better = ways.best_way(tried) else panic("the way through has gone")
+    better = ways.best_way(tried, :unlimited) else panic("the way through has gone")
     expect better.total > best.total
     expect lead.joins.all(
       join => better.picks[join.section - 1..=join.section] == [join.from, join.to]
@@ -164,7 +164,7 @@ test "giving a lead what it needs makes a better way, which takes its joins" (se
 test "a band that tries whatever is listed runs out only when nothing could win" (seed: u32) {
   var chart = random_chart(seed, max_sections: 6), rng = random.new(seed)
   loop {
-    best = ways.best_way(chart)?.total else return
+    best = ways.best_way(chart, :unlimited)?.total else return
     lead = Prospects(chart).leads(best).first() else {
       expect every_sequence(chart).all(it => it.total + 50 * it.untried.size <= best)
       return
@@ -178,7 +178,7 @@ test "a band that tries whatever is listed runs out only when nothing could win"
 
 test "leads come in order, and none is listed twice" (seed: u32) {
   chart = random_chart(seed)
-  leads = Prospects(chart).leads(ways.best_way(chart)?.total else return)
+  leads = Prospects(chart).leads(ways.best_way(chart, :unlimited)?.total else return)
   order = leads.map(lead => (lead.needs, lead.joins.size, -lead.could_reach))
   expect order == order.sorted()
 

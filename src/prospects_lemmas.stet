@@ -28,13 +28,13 @@ proof fn total_splits(chart: Chart, start: Int, picks: [Size], cut: Int) {
   if cut < last { total_splits(chart, start, picks[..last], cut) }
 }
 
-proof fn ending_is_head(chart: Chart, section: Int, version: Int, found: Way?) {
-  require ways.is_best_ending(chart, section, version, found)
-  claim is_best_head(chart, section, version, found?.total)
+proof fn ending_is_head(chart: Chart, section: Int, version: Int, found: Int?) {
+  require ways.is_best_total(chart, :unlimited, section, version, 0, found)
+  claim is_best_head(chart, section, version, found)
 
   prove every picks: [Size] {
     if is_head(chart, section, version, picks) {
-      found is some(way) and way.total >= rated_total(chart, 0, picks)
+      found is some(total) and total >= rated_total(chart, 0, picks)
     }
   } by {
     totals_agree(chart, picks)
@@ -300,7 +300,7 @@ proof fn bridged_total(chart: Chart, score: Int, bridged: Chart, picks: [Size]) 
 }
 
 proof fn bridged_best(chart: Chart, score: Int, bridged: Chart, found: Way?) {
-  require is_bridged(chart, score, bridged), ways.is_best(bridged, found)
+  require is_bridged(chart, score, bridged), ways.is_best(bridged, :unlimited, found)
   claim is_best_bridged(chart, score, found)
 
   if found is some(way) { bridged_total(chart, score, bridged, way.picks) }

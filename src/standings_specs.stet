@@ -98,7 +98,7 @@ pub spec fn are_rated_from(
 }
 
 spec fn follows_from(chart: Chart, standings: Standings) -> Bool {
-  ways.is_best(chart, standings.best)
+  ways.is_best(chart, :unlimited, standings.best)
     and (if chart.size <= limits.max_sections { prospects.are_gaps(chart, standings.gaps) })
     and (if standings.best is some(way) {
       prospects.are_leads(chart, way.total, standings.leads)

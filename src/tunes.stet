@@ -23,7 +23,9 @@ spec fn is_as_saved(db: State, tune: ListedTune) -> Bool {
   any chart: Chart {
     standings.is_saved_chart(db, tune.id, chart)
       and tune.section_count == chart.size
-      and any best: Way? { ways.is_best(chart, best) and shows_way(db, tune, best) }
+      and any best: Way? {
+        ways.is_best(chart, :unlimited, best) and shows_way(db, tune, best)
+      }
   }
 }
 
@@ -58,7 +60,7 @@ fn listed(db: State, member: Member, id: Str) -> ListedTune {
   chart = standings.chart_of(sections)
   proof standings.chart_is_saved(db, member.reader(), outline, sections, chart)
   joins = chart.flat_map(choices => choices.flat_map(choice => choice.joins))
-  best = ways.best_way(chart)
+  best = ways.best_way(chart, :unlimited)
   picks = best?.picks else []
   ListedTune {
     id,

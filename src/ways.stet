@@ -1,14 +1,19 @@
 // Finds the best way through a tune. This knows nothing of names or leaders: a tune here is a
 // chart, which has a list of choices for each section, and a version is its position in that list.
+import ../share/lengths { Length }
 
 // A version's score, and the scores of the joins that lead into it, from each version of the
 // section before. A join that nobody has rated is none.
-pub data Choice { score: Int, joins: List<Int?> = [] }
+pub data Choice { score: Int, joins: List<Int?> = [], length: Length? = none }
 
 pub type Chart = List<List<Choice>>
 
 // `picks` has the version that's taken in each section, from the first on.
 pub data Way { picks: List<Size>, total: Int }
+
+// Which sequences count: all of them, those whose versions are all timed, or those that are timed
+// and no longer than this.
+pub type Limit = unlimited | only_timed | at_most(Length)
 
 pub fn Choice.join_from(self, before: Size) -> Int? {
   claim result == if before < @joins.size { @joins[before] } else { none }
@@ -41,6 +46,31 @@ pub spec fn total_of(chart: Chart, picks: [Size]) -> Int {
   total_of(chart, picks[..last]) + join + choice.score
 }
 
+pub spec fn length_at(chart: Chart, section: Int, version: Int) -> Length? {
+  if 0 <= section < chart.size and 0 <= version < chart[section].size {
+    chart[section][version].length
+  } else {
+    none
+  }
+}
+
+// The sum of the picks' lengths in seconds, or none if any is untimed. Joins take no time.
+pub spec fn length_of(chart: Chart, picks: [Size]) -> Int? {
+  decreases picks.size
+
+  if picks.is_empty() { return 0 }
+  last = picks.size - 1
+  (try length_of(chart, picks[..last])) + (try length_at(chart, last, picks[last])).seconds
+}
+
+pub spec fn fits(chart: Chart, limit: Limit, picks: [Size]) -> Bool {
+  match limit {
+    :unlimited => true
+    :only_timed => length_of(chart, picks) is not none
+    :at_most(most) => length_of(chart, picks) is some(seconds) and seconds <= most.seconds
+  }
+}
+
 // In the last section where two sequences differ, `picks` has the version that's listed first.
 spec fn wins_tie(picks: [Size], other: [Size]) -> Bool {
   picks.size == other.size and every i in 0..picks.size {
@@ -56,97 +86,248 @@ spec fn is_preferred(chart: Chart, way: Way, other: [Size]) -> Bool {
     or (way.total == total_of(chart, other) and wins_tie(way.picks, other))
 }
 
-// `found` is the complete sequence that's preferred to every other, or none if there isn't any.
-pub spec fn is_best(chart: Chart, found: Way?) -> Bool {
+// Of the complete sequences that fit, `found` is preferred to every other. It's none if there
+// aren't any.
+pub spec fn is_best(chart: Chart, limit: Limit, found: Way?) -> Bool {
   (if found is some(way) {
-    is_complete(chart, way.picks) and way.total == total_of(chart, way.picks)
+    is_complete(chart, way.picks)
+      and fits(chart, limit, way.picks)
+      and way.total == total_of(chart, way.picks)
   })
     and every other: [Size] {
-      if is_complete(chart, other) { found is some(way) and is_preferred(chart, way, other) }
-    }
-}
-
-// ## Finding it
-
-// Returns none only if no complete sequence can be played.
-pub fn best_way(chart: Chart) -> Way? {
-  claim if result is some(way) {
-    is_complete(chart, way.picks) and way.total == total_of(chart, way.picks)
-  }
-
-  claim every other: [Size] {
-    if is_complete(chart, other) { result is some(way) and way.total >= total_of(chart, other) }
-  }
-
-  claim is_best(chart, result)
-
-  if chart.is_empty() { return none }
-  highest(best_endings(chart, chart.size - 1))
-}
-
-// Whether `picks` is a playable sequence from the start to this version of this section.
-spec fn ends_at(chart: Chart, picks: [Size], section: Int, version: Int) -> Bool {
-  section >= 0
-    and picks.size == section + 1
-    and picks[section] == version
-    and is_playable(chart, picks)
-}
-
-// `found` is the best sequence that ends there, or none if there isn't any.
-pub spec fn is_best_ending(chart: Chart, section: Int, version: Int, found: Way?) -> Bool {
-  (if found is some(way) {
-    ends_at(chart, way.picks, section, version) and way.total == total_of(chart, way.picks)
-  })
-    and every other: [Size] {
-      if ends_at(chart, other, section, version) {
+      if is_complete(chart, other) and fits(chart, limit, other) {
         found is some(way) and is_preferred(chart, way, other)
       }
     }
 }
 
-spec fn are_best_endings(chart: Chart, section: Int, found: [Way?]) -> Bool {
-  0 <= section < chart.size
-    and found.size == chart[section].size
-    and every version in 0..found.size { is_best_ending(chart, section, version, found[version]) }
+// ## Counting time
+// Under any limit, a sequence fits just when what its versions are charged is within an allowance.
+
+pub fn Limit.allowance(self) -> Size {
+  if self is :at_most(length) { length.seconds } else { 0 }
 }
 
-// Returns the best way from the start to each version of a section. The best way to a version goes
-// on from the best way to one in the section before, so the sequences needn't all be tried.
-pub fn best_endings(chart: Chart, section: Size) -> List<Way?> {
-  require section < chart.size
-  claim are_best_endings(chart, section, result)
-  decreases section
+pub fn Limit.charge(self, length: Length?) -> Size {
+  match (self, length) {
+    (:unlimited, _) | (:only_timed, some(_)) => 0
+    (:at_most(_), some(timed)) => timed.seconds
+    (_, none) => @allowance() + 1
+  }
+}
 
-  choices = chart[section]
-  if section == 0 {
-    return List.filled_by(choices.size, at => some(Way { picks: [at], total: choices[at].score }))
+pub spec fn charge_at(chart: Chart, limit: Limit, section: Int, version: Int) -> Int {
+  limit.charge(length_at(chart, section, version))
+}
+
+// What's charged for a pick in each of some sections in a row, of which the first is `start`.
+pub spec fn time_of(chart: Chart, limit: Limit, start: Int, picks: [Size]) -> Int {
+  claim result >= 0
+  decreases picks.size
+
+  if picks.is_empty() { return 0 }
+  last = picks.size - 1
+  time_of(chart, limit, start, picks[..last]) + charge_at(chart, limit, start + last, picks[last])
+}
+
+pub proof fn fits_allowance(chart: Chart, limit: Limit, picks: [Size]) {
+  claim fits(chart, limit, picks) == (time_of(chart, limit, 0, picks) <= limit.allowance())
+}
+
+// ## Finding it
+
+// Returns none only if no complete sequence that fits can be played.
+pub fn best_way(chart: Chart, limit: Limit) -> Way? {
+  claim if result is some(way) {
+    is_complete(chart, way.picks)
+      and fits(chart, limit, way.picks)
+      and way.total == total_of(chart, way.picks)
   }
 
-  // allow(deep-input): it goes one level deep for each section, and share/limits.stet caps those.
-  earlier = best_endings(chart, section - 1)
-  List.filled_by(choices.size, version => best_ending(chart, section, version, earlier))
-}
-
-fn best_ending(chart: Chart, section: Size, version: Size, earlier: [Way?]) -> Way? {
-  require 0 < section < chart.size and version < chart[section].size
-  proved require are_best_endings(chart, section - 1, earlier)
-  claim is_best_ending(chart, section, version, result)
-
-  // Any sequence that ends here came through some version of the section before.
-  prove every other: [Size] {
-    if ends_at(chart, other, section, version) {
-      ends_at(chart, other[..section], section - 1, other[section - 1])
+  claim every other: [Size] {
+    if is_complete(chart, other) and fits(chart, limit, other) {
+      result is some(way) and way.total >= total_of(chart, other)
     }
   }
 
-  choice = chart[section][version]
-  highest(List.filled_by(earlier.size, before => go_on(earlier[before], before, choice, version)))
+  claim is_best(chart, limit, result)
+
+  if chart.is_empty() { return none }
+  (totals, last) = (best_totals(chart, limit), chart.size - 1)
+  highest(List.filled_by(chart[last].size, version => {
+    best_ending(chart, limit, totals, last, version, limit.allowance())
+  }))
 }
 
-fn go_on(so_far: Way?, before: Size, choice: Choice, version: Size) -> Way? {
-  way = try so_far
-  join = try choice.join_from(before)
-  Way { picks: way.picks + [version], total: way.total + join + choice.score }
+// Whether `picks` is a playable sequence from the start to this version, within `time`.
+spec fn ends_at(
+  chart: Chart,
+  limit: Limit,
+  picks: [Size],
+  section: Int,
+  version: Int,
+  time: Int,
+) -> Bool {
+  section >= 0
+    and picks.size == section + 1
+    and picks[section] == version
+    and is_playable(chart, picks)
+    and time_of(chart, limit, 0, picks) <= time
+}
+
+// `found` is the highest total of the sequences that end there, or none if there aren't any.
+pub spec fn is_best_total(
+  chart: Chart,
+  limit: Limit,
+  section: Int,
+  version: Int,
+  time: Int,
+  found: Int?,
+) -> Bool {
+  (if found is some(total) {
+    any picks: [Size] {
+      ends_at(chart, limit, picks, section, version, time) and total_of(chart, picks) == total
+    }
+  })
+    and every other: [Size] {
+      if ends_at(chart, limit, other, section, version, time) {
+        found is some(total) and total >= total_of(chart, other)
+      }
+    }
+}
+
+pub spec fn are_best_totals(chart: Chart, limit: Limit, section: Int, found: [List<Int?>]) -> Bool {
+  0 <= section < chart.size
+    and found.size == chart[section].size
+    and every version in 0..found.size {
+      found[version].size == limit.allowance() + 1 and every time in 0..found[version].size {
+        is_best_total(chart, limit, section, version, time, found[version][time])
+      }
+    }
+}
+
+// For each section, each of its versions, and each time from 0 to the limit's allowance.
+pub type Totals = List<List<List<Int?>>>
+
+// Returns the highest total from the start up to each version, within each time. The best way to a
+// version goes on from the best way to one in the section before, in the time that's left, so the
+// sequences needn't all be tried.
+pub fn best_totals(chart: Chart, limit: Limit) -> Totals {
+  claim result.size == chart.size
+  claim every section in 0..chart.size { are_best_totals(chart, limit, section, result[section]) }
+
+  var totals = Totals()
+  for section, choices in chart {
+    invariant totals.size == section
+    invariant every done in 0..section { are_best_totals(chart, limit, done, totals[done]) }
+
+    row = List.filled_by(choices.size, version => List.filled_by(limit.allowance() + 1, time => {
+      best_total(chart, limit, totals, section, version, time)
+    }))
+
+    totals.push(row)
+  }
+
+  totals
+}
+
+// `totals` only has to have the sections before this one.
+fn best_total(
+  chart: Chart,
+  limit: Limit,
+  totals: Totals,
+  section: Size,
+  version: Size,
+  time: Size,
+) -> Int? {
+  proved require section < chart.size
+    and version < chart[section].size
+    and time <= limit.allowance()
+  proved require section == 0
+    or (section <= totals.size and are_best_totals(chart, limit, section - 1, totals[section - 1]))
+  claim is_best_total(chart, limit, section, version, time, result)
+
+  choice = chart[section][version]
+  left = time - limit.charge(choice.length)
+  if left < 0 { return none }
+  if section == 0 { choice.score } else { best_step(choice, totals[section - 1], left)?.total }
+}
+
+// The version of the section before that a way comes from, and its total with this choice.
+data Step { before: Size, total: Int }
+
+spec fn total_from(choice: Choice, earlier: [List<Int?>], before: Size, time: Int) -> Int? {
+  if not (before < earlier.size and 0 <= time < earlier[before].size) { return none }
+  (try earlier[before][time]) + (try choice.join_from(before)) + choice.score
+}
+
+// Of those that tie, this returns the first.
+fn best_step(choice: Choice, earlier: [List<Int?>], time: Size) -> Step? {
+  claim if result is some(step) { total_from(choice, earlier, step.before, time) == step.total }
+  claim every before in 0..earlier.size {
+    if total_from(choice, earlier, before, time) is some(total) {
+      result is some(step)
+        and (step.total > total or (step.total == total and step.before <= before))
+    }
+  }
+
+  var best: Step? = none
+  for before, totals in earlier {
+    so_far = totals[time] else continue
+    join = choice.join_from(before) else continue
+    total = so_far + join + choice.score
+    if best is not some(leader) or total > leader.total { best = Step { before, total } }
+  }
+
+  best
+}
+
+// `found` is the best sequence that ends there, or none if there isn't any.
+spec fn is_best_ending(
+  chart: Chart,
+  limit: Limit,
+  section: Int,
+  version: Int,
+  time: Int,
+  found: Way?,
+) -> Bool {
+  (if found is some(way) {
+    ends_at(chart, limit, way.picks, section, version, time)
+      and way.total == total_of(chart, way.picks)
+  })
+    and every other: [Size] {
+      if ends_at(chart, limit, other, section, version, time) {
+        found is some(way) and is_preferred(chart, way, other)
+      }
+    }
+}
+
+// Works back from a version through `totals`, to find the picks that gave it its total.
+fn best_ending(
+  chart: Chart,
+  limit: Limit,
+  totals: Totals,
+  section: Size,
+  version: Size,
+  time: Size,
+) -> Way? {
+  proved require section < chart.size
+    and version < chart[section].size
+    and time <= limit.allowance()
+  proved require totals.size == chart.size
+  proved require every at in 0..chart.size { are_best_totals(chart, limit, at, totals[at]) }
+  claim is_best_ending(chart, limit, section, version, time, result)
+  decreases section
+
+  choice = chart[section][version]
+  left = time - limit.charge(choice.length)
+  if left < 0 { return none }
+  if section == 0 { return Way { picks: [version], total: choice.score } }
+  step = try best_step(choice, totals[section - 1], left)
+
+  // allow(deep-input): it goes one level deep for each section, and share/limits.stet caps those.
+  earlier = try best_ending(chart, limit, totals, section - 1, step.before, left)
+  Way { picks: earlier.picks + [version], total: step.total }
 }
 
 // Of those that tie, this returns the first.

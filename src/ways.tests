@@ -7,7 +7,7 @@ test "two favourites that sound poor together are passed over" {
     [Choice { score: 50, joins: [10, 45] }, Choice { score: 30, joins: [40, 50] }],
   ]
 
-  expect best_way(chart) == Way { picks: [1, 0], total: 135 }
+  expect best_way(chart, :unlimited) == Way { picks: [1, 0], total: 135 }
 }
 
 test "an unrated join isn't used, however good its versions are" {
@@ -16,7 +16,7 @@ test "an unrated join isn't used, however good its versions are" {
     [Choice { score: 50, joins: [none, none] }, Choice { score: 10, joins: [none, 10] }],
   ]
 
-  expect best_way(chart) == Way { picks: [1, 1], total: 30 }
+  expect best_way(chart, :unlimited) == Way { picks: [1, 1], total: 30 }
 }
 
 test "rated joins that don't meet at a version make no way through" {
@@ -26,17 +26,18 @@ test "rated joins that don't meet at a version make no way through" {
     [Choice { score: 30, joins: [none, 30] }],
   ]
 
-  expect best_way(chart) is none
+  expect best_way(chart, :unlimited) is none
 }
 
 test "there's no way through a tune with no sections, or with an empty one" {
-  expect best_way([]) is none
-  expect best_way([[Choice { score: 30 }], []]) is none
-  expect best_way([[], [Choice { score: 30 }]]) is none
+  expect best_way([], :unlimited) is none
+  expect best_way([[Choice { score: 30 }], []], :unlimited) is none
+  expect best_way([[], [Choice { score: 30 }]], :unlimited) is none
 }
 
 test "a tune of one section needs no join" {
-  expect best_way([[Choice { score: 20 }, Choice { score: 35 }]]) == Way { picks: [1], total: 35 }
+  expect best_way([[Choice { score: 20 }, Choice { score: 35 }]], :unlimited)
+    == Way { picks: [1], total: 35 }
 }
 
 test "a tie goes to the version that's listed first, working back from the end" {
@@ -45,7 +46,7 @@ test "a tie goes to the version that's listed first, working back from the end" 
     [Choice { score: 30, joins: [none, 30, 30] }, Choice { score: 30, joins: [30, 30, 30] }],
   ]
 
-  expect best_way(chart) == Way { picks: [1, 0], total: 90 }
+  expect best_way(chart, :unlimited) == Way { picks: [1, 0], total: 90 }
 }
 
 test "a later section settles a tie before an earlier one does, but never beats a higher total" {
@@ -59,7 +60,42 @@ test "a later section settles a tie before an earlier one does, but never beats 
     [Choice { score: 30, joins: [30, 30] }],
   ]
 
-  expect best_way(chart) == Way { picks: [1, 0, 0], total: 150 }
+  expect best_way(chart, :unlimited) == Way { picks: [1, 0, 0], total: 150 }
   chart[0][0].score = 31
-  expect best_way(chart) == Way { picks: [0, 1, 0], total: 151 }
+  expect best_way(chart, :unlimited) == Way { picks: [0, 1, 0], total: 151 }
+}
+
+// ## With a limit
+
+fn lasting(seconds: Int) -> Length { Length { seconds } }
+
+test "a way that takes just the limit fits, and one that takes a second more doesn't" {
+  chart: Chart = [
+    [Choice { score: 50, length: lasting(61) }, Choice { score: 30, length: lasting(60) }],
+    [Choice { score: 30, joins: [30, 30], length: lasting(60) }],
+  ]
+
+  expect best_way(chart, :at_most(lasting(121))) == Way { picks: [0, 0], total: 110 }
+  expect best_way(chart, :at_most(lasting(120))) == Way { picks: [1, 0], total: 90 }
+  expect best_way(chart, :at_most(lasting(119))) is none
+}
+
+test "an untimed version counts only where there's no limit" {
+  chart: Chart = [[Choice { score: 50 }, Choice { score: 30, length: lasting(900) }]]
+  expect best_way(chart, :unlimited)?.total == 50
+  expect best_way(chart, each(:only_timed, :at_most(lasting(900))))?.total == 30
+}
+
+test "a tie goes to the version that's listed first, even if another is shorter" {
+  chart: Chart = [
+    [Choice { score: 30, length: lasting(50) }, Choice { score: 30, length: lasting(10) }],
+    [
+      Choice { score: 30, joins: [30, 30], length: lasting(50) },
+      Choice { score: 30, joins: [30, 30], length: lasting(10) },
+    ],
+  ]
+
+  expect best_way(chart, :at_most(lasting(100)))?.picks == [0, 0]
+  expect best_way(chart, :at_most(lasting(99)))?.picks == [1, 0]
+  expect best_way(chart, :at_most(lasting(59)))?.picks == [1, 1]
 }
