@@ -1,6 +1,7 @@
 // ## Worked by hand
 
 import random
+import ../share/lengths { Length }
 
 test "an untried join is a lead only if five stars would beat the best, and not just tie" {
   chart: Chart = [
@@ -9,7 +10,7 @@ test "an untried join is a lead only if five stars would beat the best, and not 
   ]
 
   only = Lead { joins: [Join { section: 1, from: 1, to: 0 }], needs: 36, could_reach: 135 }
-  expect Prospects(chart).leads(120) == [only]
+  expect Prospects(chart, :unlimited).leads(120) == [only]
 }
 
 test "a version with no rated joins leads by its best join in and out together" {
@@ -20,7 +21,7 @@ test "a version with no rated joins leads by its best join in and out together" 
   ]
 
   joins = [Join { section: 1, from: 1, to: 1 }, Join { section: 2, from: 1, to: 0 }]
-  expect Prospects(chart).leads(170) == [Lead { joins, needs: 26, could_reach: 220 }]
+  expect Prospects(chart, :unlimited).leads(170) == [Lead { joins, needs: 26, could_reach: 220 }]
 }
 
 test "a pair isn't listed around a version that has a join which could win alone" {
@@ -31,7 +32,7 @@ test "a pair isn't listed around a version that has a join which could win alone
   ]
 
   only = Lead { joins: [Join { section: 2, from: 1, to: 0 }], needs: 11, could_reach: 190 }
-  expect Prospects(chart).leads(150) == [only]
+  expect Prospects(chart, :unlimited).leads(150) == [only]
 }
 
 test "one gap on a poor way comes before two on a good one" {
@@ -41,8 +42,9 @@ test "one gap on a poor way comes before two on a good one" {
     [Choice { score: 50, joins: [none, none] }],
   ]
 
-  expect gaps(chart) == [Join { section: 2, from: 1, to: 0 }]
-  expect gaps([]).is_empty() and gaps([[Choice { score: 10 }], []]).is_empty()
+  expect gaps(chart, :unlimited) == [Join { section: 2, from: 1, to: 0 }]
+  expect gaps([], :unlimited).is_empty()
+    and gaps([[Choice { score: 10 }], []], :unlimited).is_empty()
 }
 
 // ## Against trying every sequence
@@ -54,7 +56,7 @@ fn random_chart(seed: u32, max_sections: Size = 4) -> Chart {
     before = chart.last()?.size else 0
     var choices = List<Choice>()
     for _ in 0..=rng.below(3) {
-      var choice = Choice { score: random_score(edit rng) else 0 }
+      var choice = Choice { score: random_score(edit rng) else 0, length: random_length(edit rng) }
       for _ in 0..before { choice.joins.push(random_score(edit rng)) }
       choices.push(choice)
     }
@@ -70,10 +72,26 @@ fn random_score(edit rng: random.Rng) -> Int? {
   if rng.below(5) < 2 { none } else { 10 + 5 * rng.below(9) }
 }
 
-// `total` leaves out the untried joins.
-data Sequence { picks: List<Size> = [], total: Int = 0, untried: List<Join> = [] }
+// A few seconds each, so that many sequences are just within a limit or just over it.
+fn random_length(edit rng: random.Rng) -> Length? {
+  if rng.below(10) == 0 { none } else { Length { seconds: 1 + rng.below(5) } }
+}
 
-fn every_sequence(chart: Chart) -> List<Sequence> {
+fn each_limit(chart: Chart, seed: u32) -> Limit {
+  seconds = 2 * chart.size + Int(seed) % (2 * chart.size)
+  each(Limit.unlimited, Limit.only_timed, Limit.at_most(Length { seconds }))
+}
+
+// `total` leaves out the untried joins, and `seconds` is none if a version is untimed.
+data Sequence {
+  picks: List<Size> = [],
+  total: Int = 0,
+  untried: List<Join> = [],
+  seconds: Int? = 0,
+}
+
+// Those that fit.
+fn every_sequence(chart: Chart, limit: Limit) -> List<Sequence> {
   var all: List<Sequence> = [Sequence {}]
   for section, choices in chart {
     var longer = List<Sequence>()
@@ -86,6 +104,12 @@ fn every_sequence(chart: Chart) -> List<Sequence> {
         }
 
         next.total += choice.score
+        next.seconds = if choice.length is some(length) {
+          start.seconds.map(it => it + length.seconds)
+        } else {
+          none
+        }
+
         next.picks.push(to)
         longer.push(next)
       }
@@ -94,7 +118,11 @@ fn every_sequence(chart: Chart) -> List<Sequence> {
     all = longer
   }
 
-  all
+  all.filter(sequence => match limit {
+    :unlimited => true
+    :only_timed => sequence.seconds is not none
+    :at_most(most) => sequence.seconds is some(seconds) and seconds <= most.seconds
+  })
 }
 
 fn top_total(all: [Sequence], keep: fn(Sequence) -> Bool) -> Int? {
@@ -103,15 +131,17 @@ fn top_total(all: [Sequence], keep: fn(Sequence) -> Bool) -> Int? {
 
 test "of the best sequences, the one that's first when read from the end is suggested" (seed: u32) {
   chart = random_chart(seed)
-  playable = every_sequence(chart).filter(it => it.untried.is_empty())
+  limit = each_limit(chart, seed)
+  playable = every_sequence(chart, limit).filter(it => it.untried.is_empty())
   winner = playable.min_by(it => (-it.total, it.picks.reversed()))
-  expect ways.best_way(chart, :unlimited)?.picks == winner?.picks
+  expect ways.best_way(chart, limit)?.picks == winner?.picks
 }
 
 test "each version's best total is that of the best playable sequence with it" (seed: u32) {
   chart = random_chart(seed)
-  (all, prospects) = (every_sequence(chart), Prospects(chart))
-  expect ways.best_way(chart, :unlimited)?.total == top_total(all, it => it.untried.is_empty())
+  limit = each_limit(chart, seed)
+  (all, prospects) = (every_sequence(chart, limit), Prospects(chart, limit))
+  expect ways.best_way(chart, limit)?.total == top_total(all, it => it.untried.is_empty())
   for section, choices in chart {
     for version in 0..choices.size {
       expected = top_total(all, it => it.untried.is_empty() and it.picks[section] == version)
@@ -122,9 +152,10 @@ test "each version's best total is that of the best playable sequence with it" (
 
 test "each lead needs the least score that would win, and no winner is left out" (seed: u32) {
   chart = random_chart(seed)
-  all = every_sequence(chart)
+  limit = each_limit(chart, seed)
+  all = every_sequence(chart, limit)
   best = top_total(all, it => it.untried.is_empty()) else return
-  leads = Prospects(chart).leads(best)
+  leads = Prospects(chart, limit).leads(best)
   expect leads.map(lead => lead.needs) == leads.map(lead => lead.needs).sorted()
 
   for lead in leads {
@@ -148,11 +179,12 @@ test "each lead needs the least score that would win, and no winner is left out"
 
 test "giving a lead what it needs makes a better way, which takes its joins" (seed: u32) {
   chart = random_chart(seed)
-  best = ways.best_way(chart, :unlimited) else return
-  for lead in Prospects(chart).leads(best.total) {
+  limit = each_limit(chart, seed)
+  best = ways.best_way(chart, limit) else return
+  for lead in Prospects(chart, limit).leads(best.total) {
     var tried = copy chart
     for join in lead.joins { tried[join.section][join.to].joins[join.from] = lead.needs }
-    better = ways.best_way(tried, :unlimited) else panic("the way through has gone")
+    better = ways.best_way(tried, limit) else panic("the way through has gone")
     expect better.total > best.total
     expect lead.joins.all(
       join => better.picks[join.section - 1..=join.section] == [join.from, join.to]
@@ -163,10 +195,11 @@ test "giving a lead what it needs makes a better way, which takes its joins" (se
 // Most tries go badly, as they have to before the obvious ones run out.
 test "a band that tries whatever is listed runs out only when nothing could win" (seed: u32) {
   var chart = random_chart(seed, max_sections: 6), rng = random.new(seed)
+  limit = each_limit(chart, seed)
   loop {
-    best = ways.best_way(chart, :unlimited)?.total else return
-    lead = Prospects(chart).leads(best).first() else {
-      expect every_sequence(chart).all(it => it.total + 50 * it.untried.size <= best)
+    best = ways.best_way(chart, limit)?.total else return
+    lead = Prospects(chart, limit).leads(best).first() else {
+      expect every_sequence(chart, limit).all(it => it.total + 50 * it.untried.size <= best)
       return
     }
 
@@ -178,7 +211,8 @@ test "a band that tries whatever is listed runs out only when nothing could win"
 
 test "leads come in order, and none is listed twice" (seed: u32) {
   chart = random_chart(seed)
-  leads = Prospects(chart).leads(ways.best_way(chart, :unlimited)?.total else return)
+  limit = each_limit(chart, seed)
+  leads = Prospects(chart, limit).leads(ways.best_way(chart, limit)?.total else return)
   order = leads.map(lead => (lead.needs, lead.joins.size, -lead.could_reach))
   expect order == order.sorted()
 
@@ -198,8 +232,29 @@ fn touches(join: Join, section: Int, version: Int) -> Bool {
 
 test "the gaps are those of the best sequence that has the fewest" (seed: u32) {
   chart = random_chart(seed)
-  (all, found) = (every_sequence(chart), gaps(chart))
-  expect all.map(it => it.untried.size).min() == found.size
+  limit = each_limit(chart, seed)
+  (all, found) = (every_sequence(chart, limit), gaps(chart, limit))
+  expect (all.map(it => it.untried.size).min() else 0) == found.size
   expect top_total(all, it => it.untried == found)
     == top_total(all, it => it.untried.size == found.size)
+}
+
+test "where nothing else is listed, it's the way that wins with the lowest score" (seed: u32) {
+  var chart = random_chart(seed, max_sections: 6)
+  limit = each_limit(chart, seed)
+  loop {
+    best = ways.best_way(chart, limit)?.total else return
+    lead = Prospects(chart, limit).leads(best).first() else return
+    if lead.joins.size > 1 and Prospects(chart, limit).short_leads(best).is_empty() {
+      all = every_sequence(chart, limit)
+      expect all.any(
+        it => it.untried == lead.joins and it.total + lead.needs * it.untried.size > best
+      )
+      expect lead.needs == 10
+        or all.all(it => it.total + (lead.needs - 1) * it.untried.size <= best)
+    }
+
+    join = lead.joins[0]
+    chart[join.section][join.to].joins[join.from] = 10
+  }
 }

@@ -1,5 +1,6 @@
 // The proofs of prospects.stet's claims. Most rest on one idea: a sequence can be cut at a version,
-// and the best that passes through it is the best head joined to the best tail.
+// and the best that passes through it is the best head joined to the best tail, for some way of
+// sharing the time between them.
 part of prospects
 
 // ## Passages
@@ -28,16 +29,54 @@ proof fn total_splits(chart: Chart, start: Int, picks: [Size], cut: Int) {
   if cut < last { total_splits(chart, start, picks[..last], cut) }
 }
 
-proof fn ending_is_head(chart: Chart, section: Int, version: Int, found: Int?) {
-  require ways.is_best_total(chart, :unlimited, section, version, 0, found)
-  claim is_best_head(chart, section, version, found)
+proof fn time_splits(chart: Chart, limit: Limit, start: Int, picks: [Size], cut: Int) {
+  require 0 < cut < picks.size
+  claim ways.time_of(chart, limit, start, picks)
+    == ways.time_of(chart, limit, start, picks[..cut])
+      + ways.time_of(chart, limit, start + cut, picks[cut..])
+  decreases picks.size
+
+  last = picks.size - 1
+  if cut < last { time_splits(chart, limit, start, picks[..last], cut) }
+}
+
+proof fn total_is_head(
+  chart: Chart,
+  limit: Limit,
+  section: Int,
+  version: Int,
+  time: Int,
+  found: Int?,
+) {
+  require ways.is_best_total(chart, limit, section, version, time, found)
+  claim is_best_head(chart, limit, section, version, time, found)
 
   prove every picks: [Size] {
-    if is_head(chart, section, version, picks) {
-      found is some(total) and total >= rated_total(chart, 0, picks)
-    }
+    ways.is_playable(chart, picks) == is_rated(chart, 0, picks)
+      and if ways.is_playable(chart, picks) {
+        ways.total_of(chart, picks) == rated_total(chart, 0, picks)
+      }
   } by {
     totals_agree(chart, picks)
+  }
+}
+
+proof fn totals_are_heads(chart: Chart, limit: Limit, totals: Totals) {
+  require totals.size == chart.size
+  require every section in 0..chart.size {
+    ways.are_best_totals(chart, limit, section, totals[section])
+  }
+
+  claim are_best_heads(chart, limit, totals)
+
+  prove every section in 0..chart.size {
+    every version in 0..chart[section].size {
+      every time in 0..=limit.allowance() {
+        is_best_head(chart, limit, section, version, time, totals[section][version][time])
+      }
+    }
+  } by {
+    total_is_head(chart, limit, section, version, time, totals[section][version][time])
   }
 }
 
@@ -60,97 +99,205 @@ proof fn turned_total(chart: Chart, turned: Chart, head: [Size], tail: [Size]) {
   }
 }
 
+proof fn turned_time(chart: Chart, limit: Limit, turned: Chart, head: [Size], tail: [Size]) {
+  require is_backwards(chart, turned), is_reverse(head, tail), head.size <= chart.size
+  require every i in 0..head.size { head[i] < turned[i].size }
+  claim ways.time_of(turned, limit, 0, head)
+    == ways.time_of(chart, limit, chart.size - tail.size, tail)
+  decreases head.size
+
+  last = head.size - 1
+  if last > 0 {
+    turned_time(chart, limit, turned, head[..last], tail[1..])
+    time_splits(chart, limit, chart.size - tail.size, tail, 1)
+  }
+}
+
 proof fn turned_passage(chart: Chart, turned: Chart, head: [Size], tail: [Size]) {
   require is_backwards(chart, turned), is_reverse(head, tail), head.size <= chart.size
   claim is_rated(turned, 0, head) == is_rated(chart, chart.size - tail.size, tail)
 }
 
-proof fn turned_head_is_tail(chart: Chart, turned: Chart, section: Int, version: Int, found: Int?) {
+proof fn turned_head_is_tail(
+  chart: Chart,
+  limit: Limit,
+  turned: Chart,
+  section: Int,
+  version: Int,
+  time: Int,
+  found: Int?,
+) {
   require is_backwards(chart, turned), 0 <= section < chart.size
-  require is_best_head(turned, chart.size - 1 - section, version, found)
-  claim is_best_tail(chart, section, version, found)
+  require is_best_head(turned, limit, chart.size - 1 - section, version, time, found)
+  claim is_best_tail(chart, limit, section, version, time, found)
 
   at = chart.size - 1 - section
   prove every head: [Size] {
-    if is_head(turned, at, version, head) {
+    if is_head(turned, limit, at, version, time, head) {
       any tail: [Size] {
-        is_tail(chart, section, version, tail)
+        is_tail(chart, limit, section, version, time, tail)
           and rated_total(chart, section, tail) == rated_total(turned, 0, head)
       }
     }
   } by {
+    turned_passage(chart, turned, head, head.reversed())
     turned_total(chart, turned, head, head.reversed())
+    turned_time(chart, limit, turned, head, head.reversed())
   }
 
   prove every tail: [Size] {
-    if is_tail(chart, section, version, tail) {
+    if is_tail(chart, limit, section, version, time, tail) {
       found is some(total) and total >= rated_total(chart, section, tail)
     }
   } by {
     turned_passage(chart, turned, tail.reversed(), tail)
+    turned_total(chart, turned, tail.reversed(), tail)
+    turned_time(chart, limit, turned, tail.reversed(), tail)
+  }
+}
+
+proof fn turned_heads_are_tails(
+  chart: Chart,
+  limit: Limit,
+  turned: Chart,
+  heads: Totals,
+  tails: Totals,
+) {
+  require is_backwards(chart, turned), are_best_heads(turned, limit, heads)
+  require tails.size == chart.size
+  require every section in 0..chart.size { tails[section] == heads[chart.size - 1 - section] }
+  claim are_best_tails(chart, limit, tails)
+
+  prove every section in 0..chart.size {
+    every version in 0..chart[section].size {
+      every time in 0..=limit.allowance() {
+        is_best_tail(chart, limit, section, version, time, tails[section][version][time])
+      }
+    }
+  } by {
+    turned_head_is_tail(chart, limit, turned, section, version, time, tails[section][version][time])
   }
 }
 
 // ## Through a version
 
-proof fn cut_at_version(chart: Chart, picks: [Size], section: Int) {
+proof fn cut_at_version(chart: Chart, limit: Limit, picks: [Size], section: Int) {
   require 0 <= section < picks.size
   claim rated_total(chart, 0, picks)
     == rated_total(chart, 0, picks[..section + 1])
       + rated_total(chart, section, picks[section..])
       - version_score(chart, section, picks[section])
+  claim ways.time_of(chart, limit, 0, picks)
+    == ways.time_of(chart, limit, 0, picks[..section + 1])
+      + ways.time_of(chart, limit, section, picks[section..])
+      - ways.charge_at(chart, limit, section, picks[section])
 }
 
 proof fn best_through(
   chart: Chart,
+  limit: Limit,
   section: Int,
   version: Int,
-  up_to: Int?,
-  on_from: Int?,
-  found: Int?,
+  heads: [Int?],
+  tails: [Int?],
+  both: Int?,
 ) {
-  require is_best_head(chart, section, version, up_to),
-    is_best_tail(chart, section, version, on_from)
+  require are_heads_to(chart, limit, section, version, heads),
+    are_tails_from(chart, limit, section, version, tails)
+  require is_best_split(
+    heads,
+    tails,
+    limit.allowance() + ways.charge_at(chart, limit, section, version),
+    both,
+  )
   require chart.size <= Size.max_items()
-  require if up_to is some(a) and on_from is some(b) {
-    found is some(total) and total == a + b - version_score(chart, section, version)
+  claim if both is some(total) {
+    is_best_with(chart, limit, section, version, total - version_score(chart, section, version))
   } else {
-    found is none
+    is_best_with(chart, limit, section, version, none)
   }
 
-  claim is_best_with(chart, section, version, found)
-
+  time = limit.allowance() + ways.charge_at(chart, limit, section, version)
+  own = version_score(chart, section, version)
   prove every picks: [Size] {
-    if is_way_with(chart, section, version, picks) {
-      found is some(total) and total >= rated_total(chart, 0, picks)
+    if is_way_with(chart, limit, section, version, picks) {
+      both is some(total) and total - own >= rated_total(chart, 0, picks)
     }
   } by {
-    cut_at_version(chart, picks, section)
+    way_is_split(chart, limit, section, version, picks)
+    spent = ways.time_of(chart, limit, 0, picks[..section + 1])
+    prove is_best_head(chart, limit, section, version, spent, heads[spent])
+    prove is_best_tail(chart, limit, section, version, time - spent, tails[time - spent])
+    prove split_total(heads, tails, time, spent) is some(total)
+      and total - own >= rated_total(chart, 0, picks)
   }
 
-  prove every head: [Size] {
-    every tail: [Size] {
-      if is_head(chart, section, version, head) and is_tail(chart, section, version, tail) {
-        has_way_with(
-          chart,
-          section,
-          version,
-          rated_total(chart, 0, head)
-            + rated_total(chart, section, tail)
-            - version_score(chart, section, version),
-        )
-      }
+  prove every spent in 0..heads.size {
+    if split_total(heads, tails, time, spent) is some(total) {
+      has_way_with(chart, limit, section, version, total - own)
     }
   } by {
-    joined_at_version(chart, section, version, head, tail)
+    prove is_best_head(chart, limit, section, version, spent, heads[spent])
+    prove is_best_tail(chart, limit, section, version, time - spent, tails[time - spent])
+    prove every head: [Size] {
+      every tail: [Size] {
+        if is_head(chart, limit, section, version, spent, head)
+            and is_tail(chart, limit, section, version, time - spent, tail) {
+          has_way_with(
+            chart,
+            limit,
+            section,
+            version,
+            rated_total(chart, 0, head) + rated_total(chart, section, tail) - own,
+          )
+        }
+      }
+    } by {
+      joined_at_version(chart, limit, section, version, spent, head, tail)
+    }
   }
 }
 
-proof fn joined_at_version(chart: Chart, section: Int, version: Int, head: [Size], tail: [Size]) {
-  require is_head(chart, section, version, head), is_tail(chart, section, version, tail)
+proof fn way_is_split(chart: Chart, limit: Limit, section: Int, version: Int, picks: [Size]) {
+  require is_way_with(chart, limit, section, version, picks)
+
+  spec spent = ways.time_of(chart, limit, 0, picks[..section + 1])
+  spec left = limit.allowance() + ways.charge_at(chart, limit, section, version) - spent
+  claim spent <= limit.allowance() and 0 <= left <= limit.allowance()
+  claim is_head(chart, limit, section, version, spent, picks[..section + 1])
+  claim is_tail(chart, limit, section, version, left, picks[section..])
+  claim rated_total(chart, 0, picks)
+    == rated_total(chart, 0, picks[..section + 1])
+      + rated_total(chart, section, picks[section..])
+      - version_score(chart, section, version)
+
+  ways.fits_allowance(chart, limit, picks)
+  cut_at_version(chart, limit, picks, section)
+  if section + 1 < picks.size { time_splits(chart, limit, 0, picks, section + 1) }
+}
+
+proof fn joined_at_version(
+  chart: Chart,
+  limit: Limit,
+  section: Int,
+  version: Int,
+  spent: Int,
+  head: [Size],
+  tail: [Size],
+) {
+  require is_head(chart, limit, section, version, spent, head)
+  require is_tail(
+    chart,
+    limit,
+    section,
+    version,
+    limit.allowance() + ways.charge_at(chart, limit, section, version) - spent,
+    tail,
+  )
   require chart.size <= Size.max_items()
   claim has_way_with(
     chart,
+    limit,
     section,
     version,
     rated_total(chart, 0, head)
@@ -159,7 +306,8 @@ proof fn joined_at_version(chart: Chart, section: Int, version: Int, head: [Size
   )
 
   picks = head[..section] + tail
-  cut_at_version(chart, picks, section)
+  cut_at_version(chart, limit, picks, section)
+  ways.fits_allowance(chart, limit, picks)
 }
 
 // ## Across untried joins
@@ -173,27 +321,67 @@ spec fn score_between(chart: Chart, joins: [Join]) -> Int {
   if joins.size == 2 { version_score(chart, joins[0].section, joins[0].to) } else { 0 }
 }
 
-proof fn cut_at_joins(chart: Chart, picks: [Size], joins: [Join]) {
-  require are_untried(chart, joins), tries_just(chart, picks, joins)
-  claim is_head(chart, joins[0].section - 1, joins[0].from, picks[..joins[0].section])
-  claim is_tail(
-    chart,
-    joins[joins.size - 1].section,
-    joins[joins.size - 1].to,
-    picks[joins[joins.size - 1].section..],
-  )
-  claim rated_total(chart, 0, picks)
-    == rated_total(chart, 0, picks[..joins[0].section])
-      + score_between(chart, joins)
-      + rated_total(chart, joins[joins.size - 1].section, picks[joins[joins.size - 1].section..])
+spec fn time_between(chart: Chart, limit: Limit, joins: [Join]) -> Int {
+  if joins.size == 2 { ways.charge_at(chart, limit, joins[0].section, joins[0].to) } else { 0 }
 }
 
-proof fn joined_across(chart: Chart, joins: [Join], head: [Size], tail: [Size]) {
+proof fn cut_at_joins(chart: Chart, limit: Limit, picks: [Size], joins: [Join]) {
+  require are_untried(chart, joins), has_just_untried(chart, picks, joins)
+
+  spec first = joins[0]
+  spec last = joins[joins.size - 1]
+  spec head = picks[..first.section]
+  spec tail = picks[last.section..]
+  claim is_head(
+    chart,
+    limit,
+    first.section - 1,
+    first.from,
+    ways.time_of(chart, limit, 0, head),
+    head,
+  )
+  claim is_tail(
+    chart,
+    limit,
+    last.section,
+    last.to,
+    ways.time_of(chart, limit, last.section, tail),
+    tail,
+  )
+  claim rated_total(chart, 0, picks)
+    == rated_total(chart, 0, head)
+      + score_between(chart, joins)
+      + rated_total(chart, last.section, tail)
+  claim ways.time_of(chart, limit, 0, picks)
+    == ways.time_of(chart, limit, 0, head)
+      + time_between(chart, limit, joins)
+      + ways.time_of(chart, limit, last.section, tail)
+
+  total_splits(chart, 0, picks, last.section)
+  time_splits(chart, limit, 0, picks, last.section)
+}
+
+proof fn joined_across(
+  chart: Chart,
+  limit: Limit,
+  joins: [Join],
+  spent: Int,
+  head: [Size],
+  tail: [Size],
+) {
   require are_untried(chart, joins), chart.size <= Size.max_items()
-  require is_head(chart, joins[0].section - 1, joins[0].from, head)
-  require is_tail(chart, joins[joins.size - 1].section, joins[joins.size - 1].to, tail)
+  require is_head(chart, limit, joins[0].section - 1, joins[0].from, spent, head)
+  require is_tail(
+    chart,
+    limit,
+    joins[joins.size - 1].section,
+    joins[joins.size - 1].to,
+    limit.allowance() - time_between(chart, limit, joins) - spent,
+    tail,
+  )
   claim has_sequence_trying(
     chart,
+    limit,
     joins,
     rated_total(chart, 0, head)
       + score_between(chart, joins)
@@ -202,45 +390,74 @@ proof fn joined_across(chart: Chart, joins: [Join], head: [Size], tail: [Size]) 
 
   picks = if joins.size == 2 { head + [joins[0].to] + tail } else { head + tail }
 
-  cut_at_joins(chart, picks, joins)
+  cut_at_joins(chart, limit, picks, joins)
+  ways.fits_allowance(chart, limit, picks)
 }
 
-proof fn best_across(chart: Chart, joins: [Join], up_to: Int?, on_from: Int?, known: Int?) {
+proof fn best_across(
+  chart: Chart,
+  limit: Limit,
+  joins: [Join],
+  heads: [Int?],
+  tails: [Int?],
+  both: Int?,
+) {
   require are_untried(chart, joins), chart.size <= Size.max_items()
-  require is_best_head(chart, joins[0].section - 1, joins[0].from, up_to)
-  require is_best_tail(chart, joins[joins.size - 1].section, joins[joins.size - 1].to, on_from)
-  require if up_to is some(a) and on_from is some(b) {
-    known is some(total) and total == a + score_between(chart, joins) + b
+  require are_heads_to(chart, limit, joins[0].section - 1, joins[0].from, heads)
+  require are_tails_from(
+    chart,
+    limit,
+    joins[joins.size - 1].section,
+    joins[joins.size - 1].to,
+    tails,
+  )
+  require is_best_split(heads, tails, limit.allowance() - time_between(chart, limit, joins), both)
+  claim if both is some(total) {
+    is_best_trying(chart, limit, joins, total + score_between(chart, joins))
   } else {
-    known is none
+    is_best_trying(chart, limit, joins, none)
   }
-
-  claim is_best_trying(chart, joins, known)
 
   (first, last) = (joins[0], joins[joins.size - 1])
+  (time, between) =
+    (limit.allowance() - time_between(chart, limit, joins), score_between(chart, joins))
   prove every picks: [Size] {
-    if tries_just(chart, picks, joins) {
-      known is some(total) and total >= rated_total(chart, 0, picks)
+    if tries_just(chart, limit, picks, joins) {
+      both is some(total) and total + between >= rated_total(chart, 0, picks)
     }
   } by {
-    cut_at_joins(chart, picks, joins)
+    cut_at_joins(chart, limit, picks, joins)
+    ways.fits_allowance(chart, limit, picks)
+    spent = ways.time_of(chart, limit, 0, picks[..first.section])
+    prove is_tail(chart, limit, last.section, last.to, time - spent, picks[last.section..])
+    prove is_best_head(chart, limit, first.section - 1, first.from, spent, heads[spent])
+    prove is_best_tail(chart, limit, last.section, last.to, time - spent, tails[time - spent])
+    prove split_total(heads, tails, time, spent) is some(total)
+      and total + between >= rated_total(chart, 0, picks)
   }
 
-  prove every head: [Size] {
-    every tail: [Size] {
-      if is_head(chart, first.section - 1, first.from, head)
-          and is_tail(chart, last.section, last.to, tail) {
-        has_sequence_trying(
-          chart,
-          joins,
-          rated_total(chart, 0, head)
-            + score_between(chart, joins)
-            + rated_total(chart, last.section, tail),
-        )
-      }
+  prove every spent in 0..heads.size {
+    if split_total(heads, tails, time, spent) is some(total) {
+      has_sequence_trying(chart, limit, joins, total + between)
     }
   } by {
-    joined_across(chart, joins, head, tail)
+    prove is_best_head(chart, limit, first.section - 1, first.from, spent, heads[spent])
+    prove is_best_tail(chart, limit, last.section, last.to, time - spent, tails[time - spent])
+    prove every head: [Size] {
+      every tail: [Size] {
+        if is_head(chart, limit, first.section - 1, first.from, spent, head)
+            and is_tail(chart, limit, last.section, last.to, time - spent, tail) {
+          has_sequence_trying(
+            chart,
+            limit,
+            joins,
+            rated_total(chart, 0, head) + between + rated_total(chart, last.section, tail),
+          )
+        }
+      }
+    } by {
+      joined_across(chart, limit, joins, spent, head, tail)
+    }
   }
 }
 
@@ -250,8 +467,8 @@ spec fn are_all_untried(chart: Chart, joins: [Join]) -> Bool {
   every join: Join { joins.has(join) == is_untried(chart, join) }
 }
 
-spec fn is_listed_pair(chart: Chart, best: Int, singles: [Lead], lead: Lead) -> Bool {
-  is_lead(chart, best, lead)
+spec fn is_listed_pair(chart: Chart, limit: Limit, best: Int, singles: [Lead], lead: Lead) -> Bool {
+  is_lead(chart, limit, best, lead)
     and lead.joins.size == 2
     and not has_lead_alone(singles, lead.joins[0].section, lead.joins[0].to)
 }
@@ -269,6 +486,7 @@ spec fn is_bridged_section(chart: Chart, section: Int, score: Int, choices: [Cho
     and choices.size == chart[section].size
     and every to, choice in choices {
       choice.score == chart[section][to].score
+        and choice.length == chart[section][to].length
         and choice.joins.size == (if section == 0 { 0 } else { chart[section - 1].size })
         and every from, join in choice.joins {
           join is some(given) and given == (join_score(chart, section, from, to) else score)
@@ -276,13 +494,13 @@ spec fn is_bridged_section(chart: Chart, section: Int, score: Int, choices: [Cho
     }
 }
 
-// `found` has the highest total of any sequence, if each untried join gets `score`.
-spec fn is_best_bridged(chart: Chart, score: Int, found: Way?) -> Bool {
+// `found` has the highest total of any sequence that fits, if each untried join gets `score`.
+spec fn is_best_bridged(chart: Chart, limit: Limit, score: Int, found: Way?) -> Bool {
   (if found is some(way) {
-    is_sequence(chart, way.picks) and way.total == total_with(chart, way.picks, score)
+    is_fitting(chart, limit, way.picks) and way.total == total_with(chart, way.picks, score)
   })
     and every other: [Size] {
-      if other.size > 0 and is_sequence(chart, other) {
+      if other.size > 0 and is_fitting(chart, limit, other) {
         found is some(way) and way.total >= total_with(chart, other, score)
       }
     }
@@ -292,6 +510,7 @@ proof fn bridged_total(chart: Chart, score: Int, bridged: Chart, picks: [Size]) 
   require is_bridged(chart, score, bridged), picks.size <= chart.size
   require every at in 0..picks.size { picks[at] < chart[at].size }
   claim rated_total(bridged, 0, picks) == total_with(chart, picks, score)
+  claim ways.length_of(bridged, picks) == ways.length_of(chart, picks)
   decreases picks.size
 
   if picks.size > 0 {
@@ -299,15 +518,15 @@ proof fn bridged_total(chart: Chart, score: Int, bridged: Chart, picks: [Size]) 
   }
 }
 
-proof fn bridged_best(chart: Chart, score: Int, bridged: Chart, found: Way?) {
-  require is_bridged(chart, score, bridged), ways.is_best(bridged, :unlimited, found)
-  claim is_best_bridged(chart, score, found)
+proof fn bridged_best(chart: Chart, limit: Limit, score: Int, bridged: Chart, found: Way?) {
+  require is_bridged(chart, score, bridged), ways.is_best(bridged, limit, found)
+  claim is_best_bridged(chart, limit, score, found)
 
   if found is some(way) { bridged_total(chart, score, bridged, way.picks) }
 
   // Every sequence can be played on the bridged chart, and has the supposed total there.
   prove every other: [Size] {
-    if other.size > 0 and is_sequence(chart, other) {
+    if other.size > 0 and is_fitting(chart, limit, other) {
       found is some(way) and way.total >= total_with(chart, other, score)
     }
   } by {
@@ -326,13 +545,13 @@ proof fn total_is_bounded(chart: Chart, picks: [Size]) {
   if picks.size > 0 { total_is_bounded(chart, picks[..picks.size - 1]) }
 }
 
-proof fn penalized_best_is_nearest(chart: Chart, found: Way?) {
-  require is_best_bridged(chart, -untried_penalty, found)
+proof fn penalized_best_is_nearest(chart: Chart, limit: Limit, found: Way?) {
+  require is_best_bridged(chart, limit, -untried_penalty, found)
   require has_star_scores(chart), 0 < chart.size < 10_000
   claim if found is some(way) {
-    is_sequence(chart, way.picks) and is_nearest(chart, way.picks)
+    is_fitting(chart, limit, way.picks) and is_nearest(chart, limit, way.picks)
   } else {
-    every picks: [Size] { not is_sequence(chart, picks) }
+    every picks: [Size] { not is_fitting(chart, limit, picks) }
   }
 
   // No difference between two totals makes up for one penalty.

@@ -48,65 +48,138 @@ spec fn is_rated(chart: Chart, start: Int, picks: [Size]) -> Bool {
     }
 }
 
-// A rated passage from the start of the tune up to this version.
-spec fn is_head(chart: Chart, section: Int, version: Int, picks: [Size]) -> Bool {
+// A rated passage from the start of the tune up to this version, within `time`.
+spec fn is_head(
+  chart: Chart,
+  limit: Limit,
+  section: Int,
+  version: Int,
+  time: Int,
+  picks: [Size],
+) -> Bool {
   0 <= section
     and picks.size == section + 1
     and picks[section] == version
     and is_rated(chart, 0, picks)
+    and ways.time_of(chart, limit, 0, picks) <= time
 }
 
-// A rated passage from this version on to the end.
-spec fn is_tail(chart: Chart, section: Int, version: Int, picks: [Size]) -> Bool {
+// A rated passage from this version on to the end, within `time`.
+spec fn is_tail(
+  chart: Chart,
+  limit: Limit,
+  section: Int,
+  version: Int,
+  time: Int,
+  picks: [Size],
+) -> Bool {
   picks.size > 0
     and section + picks.size == chart.size
     and picks[0] == version
     and is_rated(chart, section, picks)
+    and ways.time_of(chart, limit, section, picks) <= time
 }
 
-spec fn is_best_head(chart: Chart, section: Int, version: Int, found: Int?) -> Bool {
+spec fn is_best_head(
+  chart: Chart,
+  limit: Limit,
+  section: Int,
+  version: Int,
+  time: Int,
+  found: Int?,
+) -> Bool {
   (if found is some(total) {
     any picks: [Size] {
-      is_head(chart, section, version, picks) and rated_total(chart, 0, picks) == total
+      is_head(chart, limit, section, version, time, picks) and rated_total(chart, 0, picks) == total
     }
   })
     and every picks: [Size] {
-      if is_head(chart, section, version, picks) {
+      if is_head(chart, limit, section, version, time, picks) {
         found is some(total) and total >= rated_total(chart, 0, picks)
       }
     }
 }
 
-spec fn is_best_tail(chart: Chart, section: Int, version: Int, found: Int?) -> Bool {
+spec fn is_best_tail(
+  chart: Chart,
+  limit: Limit,
+  section: Int,
+  version: Int,
+  time: Int,
+  found: Int?,
+) -> Bool {
   (if found is some(total) {
     any picks: [Size] {
-      is_tail(chart, section, version, picks) and rated_total(chart, section, picks) == total
+      is_tail(chart, limit, section, version, time, picks)
+        and rated_total(chart, section, picks) == total
     }
   })
     and every picks: [Size] {
-      if is_tail(chart, section, version, picks) {
+      if is_tail(chart, limit, section, version, time, picks) {
         found is some(total) and total >= rated_total(chart, section, picks)
       }
     }
 }
 
-spec fn are_best_heads(chart: Chart, found: [List<Int?>]) -> Bool {
+// `found` has a total for each time from 0 to the limit's allowance.
+spec fn are_heads_to(
+  chart: Chart,
+  limit: Limit,
+  section: Int,
+  version: Int,
+  found: [Int?],
+) -> Bool {
+  found.size == limit.allowance() + 1 and every time in 0..found.size {
+    is_best_head(chart, limit, section, version, time, found[time])
+  }
+}
+
+spec fn are_tails_from(
+  chart: Chart,
+  limit: Limit,
+  section: Int,
+  version: Int,
+  found: [Int?],
+) -> Bool {
+  found.size == limit.allowance() + 1 and every time in 0..found.size {
+    is_best_tail(chart, limit, section, version, time, found[time])
+  }
+}
+
+spec fn are_best_heads(chart: Chart, limit: Limit, found: Totals) -> Bool {
   found.size == chart.size and every section in 0..chart.size {
     found[section].size == chart[section].size and every version in 0..chart[section].size {
-      is_best_head(chart, section, version, found[section][version])
+      are_heads_to(chart, limit, section, version, found[section][version])
     }
   }
 }
 
-spec fn are_best_tails(chart: Chart, found: [List<Int?>]) -> Bool {
+spec fn are_best_tails(chart: Chart, limit: Limit, found: Totals) -> Bool {
   found.size == chart.size and every section in 0..chart.size {
     found[section].size == chart[section].size and every version in 0..chart[section].size {
-      is_best_tail(chart, section, version, found[section][version])
+      are_tails_from(chart, limit, section, version, found[section][version])
     }
   }
 }
 
-// `turned` has the same scores as `chart`, from its last section to its first.
+// The total of the head that has `spent` of the time, and the tail that has the rest.
+spec fn split_total(heads: [Int?], tails: [Int?], time: Int, spent: Int) -> Int? {
+  if not (0 <= spent < heads.size and 0 <= time - spent < tails.size) { return none }
+  (try heads[spent]) + (try tails[time - spent])
+}
+
+spec fn is_best_split(heads: [Int?], tails: [Int?], time: Int, found: Int?) -> Bool {
+  (if found is some(total) {
+    any spent in 0..heads.size { split_total(heads, tails, time, spent) == total }
+  })
+    and every spent in 0..heads.size {
+      if split_total(heads, tails, time, spent) is some(other) {
+        found is some(total) and total >= other
+      }
+    }
+}
+
+// `turned` has the same scores and lengths as `chart`, from its last section to its first.
 spec fn is_backwards(chart: Chart, turned: Chart) -> Bool {
   turned.size == chart.size
     and every at in 0..chart.size { is_turned(chart, chart.size - 1 - at, turned[at]) }
@@ -117,6 +190,7 @@ spec fn is_turned(chart: Chart, section: Int, choices: [Choice]) -> Bool {
     and choices.size == chart[section].size
     and every version, choice in choices {
       choice.score == chart[section][version].score
+        and choice.length == chart[section][version].length
         and choice.joins.size
           == (if section + 1 < chart.size { chart[section + 1].size } else { 0 })
         and every to in 0..choice.joins.size {
@@ -127,26 +201,33 @@ spec fn is_turned(chart: Chart, section: Int, choices: [Choice]) -> Bool {
 
 // ## How close a version comes
 
-// `found` is the highest total of the complete ways that take this version, if there are any.
-pub spec fn is_best_with(chart: Chart, section: Int, version: Int, found: Int?) -> Bool {
-  (if found is some(total) { has_way_with(chart, section, version, total) })
+// `found` is the highest total of the complete ways that fit and take this version, if any do.
+pub spec fn is_best_with(
+  chart: Chart,
+  limit: Limit,
+  section: Int,
+  version: Int,
+  found: Int?,
+) -> Bool {
+  (if found is some(total) { has_way_with(chart, limit, section, version, total) })
     and every picks: [Size] {
-      if is_way_with(chart, section, version, picks) {
+      if is_way_with(chart, limit, section, version, picks) {
         found is some(total) and total >= rated_total(chart, 0, picks)
       }
     }
 }
 
-spec fn is_way_with(chart: Chart, section: Int, version: Int, picks: [Size]) -> Bool {
+spec fn is_way_with(chart: Chart, limit: Limit, section: Int, version: Int, picks: [Size]) -> Bool {
   0 <= section < picks.size
     and picks.size == chart.size
     and picks[section] == version
     and is_rated(chart, 0, picks)
+    and ways.fits(chart, limit, picks)
 }
 
-spec fn has_way_with(chart: Chart, section: Int, version: Int, total: Int) -> Bool {
+spec fn has_way_with(chart: Chart, limit: Limit, section: Int, version: Int, total: Int) -> Bool {
   any picks: [Size] {
-    is_way_with(chart, section, version, picks) and rated_total(chart, 0, picks) == total
+    is_way_with(chart, limit, section, version, picks) and rated_total(chart, 0, picks) == total
   }
 }
 
@@ -156,6 +237,10 @@ spec fn has_way_with(chart: Chart, section: Int, version: Int, total: Int) -> Bo
 // rated.
 spec fn is_sequence(chart: Chart, picks: [Size]) -> Bool {
   picks.size == chart.size and every at in 0..picks.size { picks[at] < chart[at].size }
+}
+
+spec fn is_fitting(chart: Chart, limit: Limit, picks: [Size]) -> Bool {
+  is_sequence(chart, picks) and ways.fits(chart, limit, picks)
 }
 
 spec fn is_untried(chart: Chart, join: Join) -> Bool {
@@ -172,7 +257,7 @@ spec fn takes(picks: [Size], join: Join) -> Bool {
 }
 
 // The sequence takes these untried joins, and all its others are rated.
-spec fn tries_just(chart: Chart, picks: [Size], joins: [Join]) -> Bool {
+spec fn has_just_untried(chart: Chart, picks: [Size], joins: [Join]) -> Bool {
   is_sequence(chart, picks)
     and (every join in joins { is_untried(chart, join) and takes(picks, join) })
     and every at in 1..picks.size {
@@ -181,18 +266,24 @@ spec fn tries_just(chart: Chart, picks: [Size], joins: [Join]) -> Bool {
     }
 }
 
-// `known` is the highest total of those sequences, if there are any, before these joins are rated.
-spec fn is_best_trying(chart: Chart, joins: [Join], known: Int?) -> Bool {
-  (if known is some(total) { has_sequence_trying(chart, joins, total) }) and every picks: [Size] {
-    if tries_just(chart, picks, joins) {
-      known is some(total) and total >= rated_total(chart, 0, picks)
-    }
-  }
+// It fits, too.
+spec fn tries_just(chart: Chart, limit: Limit, picks: [Size], joins: [Join]) -> Bool {
+  has_just_untried(chart, picks, joins) and ways.fits(chart, limit, picks)
 }
 
-spec fn has_sequence_trying(chart: Chart, joins: [Join], total: Int) -> Bool {
+// `known` is the highest total of those sequences, if there are any, before these joins are rated.
+spec fn is_best_trying(chart: Chart, limit: Limit, joins: [Join], known: Int?) -> Bool {
+  (if known is some(total) { has_sequence_trying(chart, limit, joins, total) })
+    and every picks: [Size] {
+      if tries_just(chart, limit, picks, joins) {
+        known is some(total) and total >= rated_total(chart, 0, picks)
+      }
+    }
+}
+
+spec fn has_sequence_trying(chart: Chart, limit: Limit, joins: [Join], total: Int) -> Bool {
   any picks: [Size] {
-    tries_just(chart, picks, joins) and rated_total(chart, 0, picks) == total
+    tries_just(chart, limit, picks, joins) and rated_total(chart, 0, picks) == total
   }
 }
 
@@ -203,25 +294,25 @@ spec fn is_pair(joins: [Join]) -> Bool {
 
 // With `needs` for each of its joins, a sequence beats `best`, and with any less none does, unless
 // that's less than one star. With five stars, the highest total is `could_reach`.
-spec fn is_lead(chart: Chart, best: Int, lead: Lead) -> Bool {
+spec fn is_lead(chart: Chart, limit: Limit, best: Int, lead: Lead) -> Bool {
   count = lead.joins.size
   known = lead.could_reach - 50 * count
   (count == 1 or is_pair(lead.joins))
-    and is_best_trying(chart, lead.joins, known)
+    and is_best_trying(chart, limit, lead.joins, known)
     and 10 <= lead.needs <= 50
     and known + lead.needs * count > best
     and (lead.needs == 10 or known + (lead.needs - 1) * count <= best)
 }
 
 // With five stars for each of `joins`, this sequence could be played, and would beat `best`.
-spec fn could_win(chart: Chart, best: Int, picks: [Size], joins: [Join]) -> Bool {
-  tries_just(chart, picks, joins) and rated_total(chart, 0, picks) + 50 * joins.size > best
+spec fn could_win(chart: Chart, limit: Limit, best: Int, picks: [Size], joins: [Join]) -> Bool {
+  tries_just(chart, limit, picks, joins) and rated_total(chart, 0, picks) + 50 * joins.size > best
 }
 
 // If any sequence could win with `joins`, there's a lead, and it could reach at least as much.
-spec fn covers(chart: Chart, best: Int, joins: [Join], found: Lead?) -> Bool {
+spec fn covers(chart: Chart, limit: Limit, best: Int, joins: [Join], found: Lead?) -> Bool {
   every picks: [Size] {
-    if could_win(chart, best, picks, joins) {
+    if could_win(chart, limit, best, picks, joins) {
       found is some(lead) and lead.could_reach >= rated_total(chart, 0, picks) + 50 * joins.size
     }
   }
@@ -241,10 +332,10 @@ spec fn has_lead_alone(leads: [Lead], section: Int, version: Int) -> Bool {
 }
 
 // No join that could win alone is left out.
-spec fn has_each_single(chart: Chart, best: Int, leads: [Lead]) -> Bool {
+spec fn has_each_single(chart: Chart, limit: Limit, best: Int, leads: [Lead]) -> Bool {
   every join: Join {
     every picks: [Size] {
-      if could_win(chart, best, picks, [join]) {
+      if could_win(chart, limit, best, picks, [join]) {
         any lead in leads { lead.joins == [join] }
       }
     }
@@ -252,19 +343,35 @@ spec fn has_each_single(chart: Chart, best: Int, leads: [Lead]) -> Bool {
 }
 
 // If a pair around this version could win, then its best pair is listed, or one of its joins alone.
-spec fn has_best_pair(chart: Chart, best: Int, leads: [Lead], section: Int, version: Int) -> Bool {
+spec fn has_best_pair(
+  chart: Chart,
+  limit: Limit,
+  best: Int,
+  leads: [Lead],
+  section: Int,
+  version: Int,
+) -> Bool {
   has_lead_alone(leads, section, version)
-    or covers_pairs(chart, best, section, version, none)
+    or covers_pairs(chart, limit, best, section, version, none)
     or any lead in leads {
       is_pair_around(lead.joins, section, version)
-        and covers_pairs(chart, best, section, version, lead)
+        and covers_pairs(chart, limit, best, section, version, lead)
     }
 }
 
-spec fn covers_pairs(chart: Chart, best: Int, section: Int, version: Int, found: Lead?) -> Bool {
+spec fn covers_pairs(
+  chart: Chart,
+  limit: Limit,
+  best: Int,
+  section: Int,
+  version: Int,
+  found: Lead?,
+) -> Bool {
   every into: Join {
     every out: Join {
-      if is_pair_around([into, out], section, version) { covers(chart, best, [into, out], found) }
+      if is_pair_around([into, out], section, version) {
+        covers(chart, limit, best, [into, out], found)
+      }
     }
   }
 }
@@ -274,24 +381,26 @@ spec fn total_with(chart: Chart, picks: [Size], score: Int) -> Int {
   rated_total(chart, 0, picks) + score * untried_count(chart, picks)
 }
 
-// No sequence would beat `best` with `score` for each of its untried joins, however many it has and
-// wherever they come.
-spec fn nothing_wins_with(chart: Chart, best: Int, score: Int) -> Bool {
+// No sequence that fits would beat `best` with `score` for each of its untried joins, however many
+// it has and wherever they come.
+spec fn nothing_wins_with(chart: Chart, limit: Limit, best: Int, score: Int) -> Bool {
   every picks: [Size] {
-    if picks.size > 0 and is_sequence(chart, picks) { total_with(chart, picks, score) <= best }
+    if picks.size > 0 and is_fitting(chart, limit, picks) {
+      total_with(chart, picks, score) <= best
+    }
   }
 }
 
 // The harm: the band is told that there's nothing to try, while some way could still win.
-pub spec fn hides_no_winner(chart: Chart, best: Int, leads: [Lead]) -> Bool {
-  leads.size > 0 or nothing_wins_with(chart, best, 50)
+pub spec fn hides_no_winner(chart: Chart, limit: Limit, best: Int, leads: [Lead]) -> Bool {
+  leads.size > 0 or nothing_wins_with(chart, limit, best, 50)
 }
 
 // A sequence has just these untried joins, each listed once. It beats `best` if they get `needs`,
 // and totals `could_reach` if they get five stars.
-spec fn wins_as_listed(chart: Chart, best: Int, lead: Lead) -> Bool {
+spec fn wins_as_listed(chart: Chart, limit: Limit, best: Int, lead: Lead) -> Bool {
   10 <= lead.needs <= 50 and any picks: [Size] {
-    tries_just(chart, picks, lead.joins)
+    tries_just(chart, limit, picks, lead.joins)
       and lead.joins.size == untried_count(chart, picks)
       and total_with(chart, picks, lead.needs) > best
       and total_with(chart, picks, 50) == lead.could_reach
@@ -299,25 +408,25 @@ spec fn wins_as_listed(chart: Chart, best: Int, lead: Lead) -> Bool {
 }
 
 // With any less than it needs, no sequence at all wins, unless that's less than one star.
-spec fn is_long_shot(chart: Chart, best: Int, lead: Lead) -> Bool {
-  wins_as_listed(chart, best, lead)
-    and (lead.needs == 10 or nothing_wins_with(chart, best, lead.needs - 1))
+spec fn is_long_shot(chart: Chart, limit: Limit, best: Int, lead: Lead) -> Bool {
+  wins_as_listed(chart, limit, best, lead)
+    and (lead.needs == 10 or nothing_wins_with(chart, limit, best, lead.needs - 1))
 }
 
 // The rule for joins to try, as NOTES.md gives it.
-pub spec fn are_leads(chart: Chart, best: Int, leads: [Lead]) -> Bool {
-  are_short_leads(chart, best, leads)
-    or (are_short_leads(chart, best, [])
+pub spec fn are_leads(chart: Chart, limit: Limit, best: Int, leads: [Lead]) -> Bool {
+  are_short_leads(chart, limit, best, leads)
+    or (are_short_leads(chart, limit, best, [])
       and leads.size == 1
-      and is_long_shot(chart, best, leads[0]))
+      and is_long_shot(chart, limit, best, leads[0]))
 }
 
-spec fn are_short_leads(chart: Chart, best: Int, leads: [Lead]) -> Bool {
-  (every lead in leads { is_lead(chart, best, lead) })
-    and has_each_single(chart, best, leads)
+spec fn are_short_leads(chart: Chart, limit: Limit, best: Int, leads: [Lead]) -> Bool {
+  (every lead in leads { is_lead(chart, limit, best, lead) })
+    and has_each_single(chart, limit, best, leads)
     and (every section in 0..chart.size {
       every version in 0..chart[section].size {
-        has_best_pair(chart, best, leads, section, version)
+        has_best_pair(chart, limit, best, leads, section, version)
       }
     })
     and (every lead in leads {
@@ -347,16 +456,19 @@ spec fn is_as_near(chart: Chart, picks: [Size], other: [Size]) -> Bool {
       and rated_total(chart, 0, picks) >= rated_total(chart, 0, other))
 }
 
-// If the tune has any sequence at all, the gaps are the untried joins of the one that's nearest to
+// If any sequence at all fits, the gaps are the untried joins of the one that's nearest to
 // being complete. Otherwise there are none.
-pub spec fn are_gaps(chart: Chart, gaps: [Join]) -> Bool {
-  (gaps.size == 0 and (chart.size == 0 or every picks: [Size] { not is_sequence(chart, picks) }))
-    or any picks: [Size] { tries_just(chart, picks, gaps) and is_nearest(chart, picks) }
+pub spec fn are_gaps(chart: Chart, limit: Limit, gaps: [Join]) -> Bool {
+  (gaps.size == 0
+      and (chart.size == 0 or every picks: [Size] { not is_fitting(chart, limit, picks) }))
+    or any picks: [Size] {
+      tries_just(chart, limit, picks, gaps) and is_nearest(chart, limit, picks)
+    }
 }
 
-spec fn is_nearest(chart: Chart, picks: [Size]) -> Bool {
+spec fn is_nearest(chart: Chart, limit: Limit, picks: [Size]) -> Bool {
   every other: [Size] {
-    if is_sequence(chart, other) { is_as_near(chart, picks, other) }
+    if is_fitting(chart, limit, other) { is_as_near(chart, picks, other) }
   }
 }
 

@@ -70,7 +70,7 @@ export query of_tune(user: User, db: State, id: Text) -> Standings {
   chart = chart_of(sections)
   proof chart_is_saved(db, member.reader(), outline, sections, chart)
   proof saved_scores_are_stars(db, id, chart)
-  (best, outlook) = (ways.best_way(chart, :unlimited), Prospects(chart))
+  (best, outlook) = (ways.best_way(chart, :unlimited), Prospects(chart, :unlimited))
   for at, edit section in sections {
     invariant every done in 0..at { are_best_with(chart, done, sections[done].versions) }
 
@@ -87,7 +87,14 @@ export query of_tune(user: User, db: State, id: Text) -> Standings {
   }
 
   leads = if best is some(way) { outlook.leads(way.total) } else { [] }
-  Standings { id, name: outline.name, sections, best, leads, gaps: prospects.gaps(chart) }
+  Standings {
+    id,
+    name: outline.name,
+    sections,
+    best,
+    leads,
+    gaps: prospects.gaps(chart, :unlimited),
+  }
 }
 
 // A version that nobody has rated adds nothing, but a join that nobody has rated can't be used.

@@ -99,10 +99,12 @@ pub spec fn are_rated_from(
 
 spec fn follows_from(chart: Chart, standings: Standings) -> Bool {
   ways.is_best(chart, :unlimited, standings.best)
-    and (if chart.size <= limits.max_sections { prospects.are_gaps(chart, standings.gaps) })
+    and (if chart.size <= limits.max_sections {
+      prospects.are_gaps(chart, :unlimited, standings.gaps)
+    })
     and (if standings.best is some(way) {
-      prospects.are_leads(chart, way.total, standings.leads)
-        and prospects.hides_no_winner(chart, way.total, standings.leads)
+      prospects.are_leads(chart, :unlimited, way.total, standings.leads)
+        and prospects.hides_no_winner(chart, :unlimited, way.total, standings.leads)
     } else {
       standings.leads.size == 0
     })
@@ -110,7 +112,9 @@ spec fn follows_from(chart: Chart, standings: Standings) -> Bool {
 }
 
 spec fn are_best_with(chart: Chart, at: Int, versions: [RatedVersion]) -> Bool {
-  every position, rated in versions { prospects.is_best_with(chart, at, position, rated.best_with) }
+  every position, rated in versions {
+    prospects.is_best_with(chart, :unlimited, at, position, rated.best_with)
+  }
 }
 
 // The harm that the brief names: a suggestion with a section missing, or with a join that no leader
