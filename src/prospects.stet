@@ -92,6 +92,7 @@ fn best_split(heads: [Int?], tails: [Int?], time: Int) -> Int? {
 pub fn Prospects.leads(self, best: Int) -> List<Lead> {
   claim are_leads(@chart, @limit, best, result)
   claim hides_no_winner(@chart, @limit, best, result)
+  claim every lead in result { could_all_fit(@chart, @limit, lead.joins) }
 
   short = @short_leads(best)
   if short.is_empty() and long_shot(@chart, @limit, best) is some(lead) { [lead] } else { short }
@@ -285,6 +286,7 @@ const untried_penalty = 1_000_000
 // highest total. It's empty if the tune is complete already, or if no sequence fits.
 pub fn gaps(chart: Chart, limit: Limit) -> List<Join> {
   claim if has_star_scores(chart) and chart.size < 10_000 { are_gaps(chart, limit, result) }
+  claim could_all_fit(chart, limit, result)
 
   best = best_bridged(chart, limit, -untried_penalty)
   proof if has_star_scores(chart) and 0 < chart.size < 10_000 {

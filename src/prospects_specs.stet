@@ -396,6 +396,13 @@ pub spec fn hides_no_winner(chart: Chart, limit: Limit, best: Int, leads: [Lead]
   leads.size > 0 or nothing_wins_with(chart, limit, best, 50)
 }
 
+// The other harm: a rehearsal goes on a join that could never fit.
+pub spec fn could_all_fit(chart: Chart, limit: Limit, joins: [Join]) -> Bool {
+  joins.size == 0 or any picks: [Size] {
+    is_fitting(chart, limit, picks) and every join in joins { takes(picks, join) }
+  }
+}
+
 // A sequence has just these untried joins, each listed once. It beats `best` if they get `needs`,
 // and totals `could_reach` if they get five stars.
 spec fn wins_as_listed(chart: Chart, limit: Limit, best: Int, lead: Lead) -> Bool {

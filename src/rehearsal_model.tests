@@ -6,10 +6,11 @@ import random
 import server/scenarios { TestClient }
 import ../share/scores { Stars }
 import ./arranging
+import ./fitting { Misfit }
 import ./main { play }
 import ./outlines { Name }
 import ./ratings
-import ./rehearsal { Rehearsal, leader }
+import ./rehearsal { Rehearsal, leader, typed }
 import ./standings { scores_of }
 import ./tunes
 
@@ -21,7 +22,13 @@ data Part { name: Name, versions: List<Name> }
 // `title` is a version, as in "v1", or a join, as in "v1 → v2".
 data Given { title: Text, leader: Size, stars: Stars, remark: Text = "" }
 
-data Model { parts: List<Part>, given: List<Given> = [] }
+// `lengths` has the timed versions. Those and the limit are in seconds.
+data Model {
+  parts: List<Part>,
+  given: List<Given> = [],
+  lengths: Map<Name, Int> = Map(),
+  limit: Int? = none,
+}
 
 fn Model.plan(self) -> List<Text> { @parts.map(it => "{it.name}: {it.versions.join(", ")}") }
 
@@ -54,8 +61,49 @@ fn Model.scores(self) -> List<Text> {
   })
 }
 
-// Tries every sequence. They're made in the order in which they win a tie.
+fn Model.length(self, names: [Name]) -> Int? {
+  var seconds = 0
+  for name in names { seconds += try @lengths.get(name) }
+  seconds
+}
+
+fn Model.fits(self, names: [Name]) -> Bool {
+  limit = @limit else return true
+  @length(names) is some(seconds) and seconds <= limit
+}
+
 fn Model.best(self) -> (List<Name>, Int)? {
+  copy @ways().filter(way => @fits(way.0)).min_by(way => -way.1)
+}
+
+// Its names, its total and how far over it runs.
+fn Model.overrun(self) -> (List<Name>, Int, Int)? {
+  timed = @ways().filter(way => @length(way.0) is not none)
+  (names, total) = try timed.min_by(way => -way.1)
+  over = (try @length(names)) - (try @limit)
+  if over > 0 and total > (@best()?.1 else -1) { (copy names, total, over) } else { none }
+}
+
+fn Model.is_kept_out_by_time(self, version: Name) -> Bool {
+  taking = @ways().filter(way => way.0.has(version))
+  not taking.is_empty() and not taking.any(way => @fits(way.0))
+}
+
+fn Model.misfit(self) -> Misfit? {
+  limit = try @limit
+  if @parts.any(part => part.versions.is_empty()) { return none }
+  var untimed = List<Size>(), shortest = 0
+  for at, part in @parts {
+    timed = part.versions.filter_map(version => @length([copy version]))
+    if timed.min() is some(seconds) { shortest += seconds } else { untimed.push(at) }
+  }
+
+  if not untimed.is_empty() { return :untimed(untimed) }
+  if shortest > limit { :too_long(shortest, shortest - limit) } else { none }
+}
+
+// Every sequence of rated joins, with its total. They're made in the order in which they win a tie.
+fn Model.ways(self) -> List<(List<Name>, Int)> {
   var ways: List<(List<Name>, Int)> = [([], 0)]
   for part in @parts {
     ways = part.versions.flat_map(version => ways.filter_map(((names, total)) => {
@@ -64,7 +112,7 @@ fn Model.best(self) -> (List<Name>, Int)? {
     }))
   }
 
-  if @parts.is_empty() { none } else { copy ways.min_by(way => -way.1) }
+  if @parts.is_empty() { [] } else { ways }
 }
 
 fn Model.clear(edit self, version: Str) {
@@ -83,10 +131,29 @@ type Step =
   | add_section
   | move_section
   | remove_section
+  | time
+  | set_limit
 
 // Mostly ratings, so that there's often a way through to lose.
 fn random_step(edit rng: random.Rng) -> Step {
   if rng.below(3) > 0 { :rate } else { Step.all[rng.below(Step.all.size)] }
+}
+
+// Gives a version a length of a few seconds or leaves it untimed, and returns what to type.
+fn Model.retime(edit self, version: Name, edit rng: random.Rng) -> Text {
+  _ = @lengths.swap_remove(version)
+  if rng.below(6) == 0 { return "" }
+  seconds = 1 + rng.below(5)
+  @lengths[version] = seconds
+  "0:0{seconds}"
+}
+
+fn Model.relimit(edit self, edit rng: random.Rng) -> Text {
+  @limit = none
+  if rng.below(4) == 0 { return "" }
+  seconds = 6 + rng.below(7)
+  @limit = seconds
+  "0:{seconds.zero_pad(2)}"
 }
 
 fn pick<T: Copy>(edit rng: random.Rng, items: [T]) -> T? {
@@ -140,7 +207,8 @@ fn arrange(step: Step, band: Rehearsal, name: Name, edit model: Model, edit rng:
   if step is :add_section or model.parts.is_empty() {
     if model.parts.size == 4 { return }
     id = arranger.send(Server.arranging.add_section(tune, "s{name}"))
-    _ = arranger.send(Server.arranging.add_version(tune, id, name, ""))
+    length = typed(model.retime(name, edit rng))
+    _ = arranger.send(Server.arranging.add_version(tune, id, name, "", length))
     return model.parts.push(Part { name: "s{name}", versions: [name] })
   }
 
@@ -148,9 +216,15 @@ fn arrange(step: Step, band: Rehearsal, name: Name, edit model: Model, edit rng:
   part = copy model.parts[at]
   match step {
     :add_version => if part.versions.size < 3 {
-      _ = arranger.send(Server.arranging.add_version(tune, band.section(part.name).id, name, ""))
+      (id, length) = (band.section(part.name).id, typed(model.retime(name, edit rng)))
+      _ = arranger.send(Server.arranging.add_version(tune, id, name, "", length))
       model.parts[at].versions.push(name)
     }
+    :time => {
+      version = pick(edit rng, part.versions) else return
+      band.time(["{version}: {model.retime(version, edit rng)}"])
+    }
+    :set_limit => band.set_limit(model.relimit(edit rng))
     :move_section => {
       _ = model.parts.remove(at)
       to = rng.below(model.parts.size + 1)
@@ -170,7 +244,7 @@ fn arrange(step: Step, band: Rehearsal, name: Name, edit model: Model, edit rng:
     }
     else => {
       version = pick(edit rng, part.versions) else return
-      band.rewrite(version)
+      band.rewrite(version, model.retime(version, edit rng))
       model.clear(version)
     }
   }
@@ -184,14 +258,28 @@ fn expect_same(band: Rehearsal, model: Model) {
 
   (listed, best) = (copy band.arranger.send(Server.tunes.list())[0], model.best())
   expect listed.best_total == best?.1 and listed.best_way == (best?.0 else [])
+  expect listed.best_length == if best is some(way) { model.length(way.0) } else { none }
+  expect listed.limit?.seconds == model.limit
 
   titles = model.titles()
   joins = titles.filter(title => title.contains("→"))
   expect listed.join_count == joins.size
   expect listed.rated_join_count == joins.count(join => model.score(join) is not none)
 
-  versions =
-    band.arranger.send(Server.standings.of_tune(band.tune_id)).sections.flat_map(it => it.versions)
+  tune = band.arranger.send(Server.standings.of_tune(band.tune_id))
+  expect tune.best?.total == listed.best_total and tune.best_length == listed.best_length
+  expect tune.misfit == model.misfit()
+  expect model.overrun() == tune.overrun.map(it => {
+    names = List.filled_by(it.way.picks.size, at => copy model.parts[at].versions[it.way.picks[at]])
+    (names, it.way.total, it.over)
+  })
+
+  versions = tune.sections.flat_map(it => it.versions)
+  for rated in versions {
+    expect rated.version.length?.seconds == model.lengths.get(rated.version.name)
+    expect rated.is_kept_out_by_time == model.is_kept_out_by_time(rated.version.name)
+  }
+
   opinions = versions.flat_map(it => it.joins + [it.tally]).flat_map(tally => tally.opinions)
   expect opinions.map(it => it.remark).sorted()
     == model.given.filter(it => titles.has(it.title)).map(it => it.remark).sorted()
@@ -211,6 +299,11 @@ test "the server agrees with a plain model through a random rehearsal" (seed: u3
 
     (band, leaders) =
       (Rehearsal(model.plan().map(line => line[..])), [leader("ann"), leader("bo"), leader("cy")])
+    for version in model.parts.flat_map(part => part.versions) {
+      band.time(["{version}: {model.retime(version, edit rng)}"])
+    }
+
+    band.set_limit(model.relimit(edit rng))
     for turn in 0..50 {
       step = random_step(edit rng)
       if step is :rate | :withdraw | :remark {

@@ -3,17 +3,20 @@ part standings_specs
 
 import calls
 import server/backend { User }
+import ../share/lengths { Length }
 import ../share/limits
 import ../share/scores
 import ../share/scores { Stars }
 import ./account
+import ./fitting
+import ./fitting { Misfit, Overrun }
 import ./outlines
 import ./outlines { Name, Outline, Section, Version }
 import ./prospects
 import ./prospects { Join, Lead, Prospects }
 import ./state { Heard, Member, Reader, Remark, State, Subject }
 import ./ways
-import ./ways { Chart, Choice, Way }
+import ./ways { Chart, Choice, Limit, Way }
 
 pub data Opinion { key leader_id: Text, leader: Text, is_mine: Bool, stars: Stars, remark: Remark }
 
@@ -22,19 +25,31 @@ pub data Opinion { key leader_id: Text, leader: Text, is_mine: Bool, stars: Star
 pub data Tally { subject: Subject, score: Int?, count: Int, opinions: List<Opinion> }
 
 // `joins` lead into it, from each version of the section before. `best_with` is the total of the
-// best complete way that takes it.
-pub data RatedVersion { version: Version, tally: Tally, joins: List<Tally>, best_with: Int? = none }
+// best complete way that fits and takes it. It's kept out by time if some complete way takes it,
+// but none that fits.
+pub data RatedVersion {
+  version: Version,
+  tally: Tally,
+  joins: List<Tally>,
+  best_with: Int? = none,
+  is_kept_out_by_time: Bool = false,
+}
 
 pub data RatedSection { key id: Text, name: Name, versions: List<RatedVersion> }
 
-// While there's no complete way, `gaps` has the joins to try, and after that `leads` has.
+// While no complete way fits, `gaps` has the joins to try, and after that `leads` has.
+// `best_length` is in seconds, and is none unless the best way is all timed.
 pub data Standings {
   id: Text,
   name: Name,
+  limit: Length?,
   sections: List<RatedSection>,
   best: Way?,
+  best_length: Int?,
   leads: List<Lead>,
   gaps: List<Join>,
+  overrun: Overrun?,
+  misfit: Misfit?,
 }
 
 export query of_tune(user: User, db: State, id: Text) -> Standings {
@@ -53,10 +68,12 @@ export query of_tune(user: User, db: State, id: Text) -> Standings {
     }
   }
 
-  // The best way, and all else that's worked out, comes from those same scores.
+  claim if succeeds { result.limit == db.saved_limit(id) }
+
+  // The best way, and all else that's worked out, comes from those same scores and lengths.
   claim if succeeds {
     any chart: Chart {
-      is_saved_chart(db, id, chart) and follows_from(chart, result)
+      is_saved_chart(db, id, chart) and follows_from(chart, saved_limit(db, id), result)
     }
   }
 
@@ -64,36 +81,46 @@ export query of_tune(user: User, db: State, id: Text) -> Standings {
     has_all_been_heard(db, id, result.sections, way.picks)
   }
 
+  claim if succeeds and result.best is some(way) { is_never_over_time(db, id, way.picks) }
+
   member = state.member(user)
   outline = outlines.of_tune(db, member, id)
   var sections = rated_sections(db, member, outline)
   chart = chart_of(sections)
   proof chart_is_saved(db, member.reader(), outline, sections, chart)
   proof saved_scores_are_stars(db, id, chart)
-  (best, outlook) = (ways.best_way(chart, :unlimited), Prospects(chart, :unlimited))
+  limit = Limit.of_tune(outline.limit)
+  (best, outlook) = (ways.best_way(chart, limit), Prospects(chart, limit))
+  unhurried = Prospects(chart, :unlimited)
   for at, edit section in sections {
-    invariant every done in 0..at { are_best_with(chart, done, sections[done].versions) }
+    invariant every done in 0..at { are_best_with(chart, limit, done, sections[done].versions) }
 
     for position, edit rated in section.versions {
-      invariant are_best_with(chart, at, section.versions[..position])
+      invariant are_best_with(chart, limit, at, section.versions[..position])
 
       rated.best_with = outlook.best_with(at, position)
+      rated.is_kept_out_by_time =
+        rated.best_with is none and unhurried.best_with(at, position) is not none
     }
   }
 
   prove are_rated_from(db, member.reader(), outline, sections)
   proof if best is some(way) {
     playable_is_heard(db, member.reader(), outline, sections, chart, way.picks)
+    length_is_saved(db, id, chart, way.picks)
   }
 
-  leads = if best is some(way) { outlook.leads(way.total) } else { [] }
   Standings {
     id,
     name: outline.name,
+    limit: outline.limit,
     sections,
     best,
-    leads,
-    gaps: prospects.gaps(chart, :unlimited),
+    best_length: if best is some(way) { fitting.whole_length(chart, way.picks) } else { none },
+    leads: if best is some(way) { outlook.leads(way.total) } else { [] },
+    gaps: prospects.gaps(chart, limit),
+    overrun: fitting.overrun(chart, outline.limit, best),
+    misfit: fitting.misfit(chart, outline.limit),
   }
 }
 
@@ -104,6 +131,7 @@ pub fn chart_of(sections: [RatedSection]) -> Chart {
   sections.map(section => section.versions.map(rated => Choice {
     score: rated.tally.score else 0,
     joins: rated.joins.map(join => join.score),
+    length: rated.version.length,
   }))
 }
 

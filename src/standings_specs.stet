@@ -4,13 +4,18 @@ part of standings
 
 // ## The chart
 
-// The chart has each of the tune's sections and versions, and the saved score of each version and
-// of each join between neighbours.
+pub spec fn saved_limit(db: State, tune_id: Str) -> Limit {
+  if db.saved_limit(tune_id) is some(length) { :at_most(length) } else { :unlimited }
+}
+
+// The chart has each of the tune's sections and versions, the saved score and length of each
+// version, and the saved score of each join between neighbours.
 pub spec fn is_saved_chart(db: State, tune_id: Str, chart: Chart) -> Bool {
   chart.size == db.saved_sections(tune_id).size and every at in 0..chart.size {
     versions = db.versions_at(tune_id, at)
     chart[at].size == versions.size and every to in 0..versions.size {
       is_saved_choice(db, db.versions_at(tune_id, at - 1), versions[to].0, chart[at][to])
+        and chart[at][to].length == versions[to].1.length
     }
   }
 }
@@ -35,6 +40,7 @@ pub spec fn is_chart_of(sections: [RatedSection], chart: Chart) -> Bool {
 
 spec fn is_choice_of(rated: RatedVersion, choice: Choice) -> Bool {
   choice.score == (rated.tally.score else 0)
+    and choice.length == rated.version.length
     and choice.joins.size == rated.joins.size
     and every from in 0..rated.joins.size { choice.joins[from] == rated.joins[from].score }
 }
@@ -97,24 +103,46 @@ pub spec fn are_rated_from(
   }
 }
 
-spec fn follows_from(chart: Chart, standings: Standings) -> Bool {
-  ways.is_best(chart, :unlimited, standings.best)
-    and (if chart.size <= limits.max_sections {
-      prospects.are_gaps(chart, :unlimited, standings.gaps)
-    })
+spec fn follows_from(chart: Chart, limit: Limit, standings: Standings) -> Bool {
+  ways.is_best(chart, limit, standings.best)
+    and (if chart.size <= limits.max_sections { prospects.are_gaps(chart, limit, standings.gaps) })
     and (if standings.best is some(way) {
-      prospects.are_leads(chart, :unlimited, way.total, standings.leads)
-        and prospects.hides_no_winner(chart, :unlimited, way.total, standings.leads)
+      standings.best_length == ways.length_of(chart, way.picks)
+        and prospects.are_leads(chart, limit, way.total, standings.leads)
+        and prospects.hides_no_winner(chart, limit, way.total, standings.leads)
     } else {
-      standings.leads.size == 0
+      standings.best_length is none and standings.leads.size == 0
     })
-    and every at, section in standings.sections { are_best_with(chart, at, section.versions) }
+    and prospects.could_all_fit(chart, limit, standings.gaps)
+    and (every lead in standings.leads { prospects.could_all_fit(chart, limit, lead.joins) })
+    and fitting.is_overrun(chart, standings.limit, standings.best, standings.overrun)
+    and fitting.is_misfit(chart, standings.limit, standings.misfit)
+    and every at, section in standings.sections {
+      are_best_with(chart, limit, at, section.versions)
+    }
 }
 
-spec fn are_best_with(chart: Chart, at: Int, versions: [RatedVersion]) -> Bool {
+spec fn are_best_with(chart: Chart, limit: Limit, at: Int, versions: [RatedVersion]) -> Bool {
   every position, rated in versions {
-    prospects.is_best_with(chart, :unlimited, at, position, rated.best_with)
+    prospects.is_best_with(chart, limit, at, position, rated.best_with)
+      and rated.is_kept_out_by_time
+        == (rated.best_with is none
+          and not prospects.is_best_with(chart, :unlimited, at, position, none))
   }
+}
+
+// The harm of a limit: a suggestion that runs over it, or that might for all anyone knows. This
+// goes by the rows alone.
+spec fn is_never_over_time(db: State, tune_id: Str, picks: [Size]) -> Bool {
+  limit = db.saved_limit(tune_id) else return true
+  (every at in 0..picks.size { saved_seconds(db, tune_id, at, picks[at]) is not none })
+    and range_list(0, picks.size).sum(at => saved_seconds(db, tune_id, at, picks[at]) else 0)
+      <= limit.seconds
+}
+
+spec fn saved_seconds(db: State, tune_id: Str, at: Int, pick: Size) -> Int? {
+  versions = db.versions_at(tune_id, at)
+  if pick < versions.size { versions[pick].1.length?.seconds } else { none }
 }
 
 // The harm that the brief names: a suggestion with a section missing, or with a join that no leader
@@ -155,7 +183,9 @@ pub proof fn chart_is_saved(
   prove every at in 0..chart.size {
     rows = db.versions_at(outline.id, at)
     shown = outline.sections[at].versions
-    shown.size == rows.size and every i in 0..rows.size { shown[i].id == rows[i].0 }
+    shown.size == rows.size and every i in 0..rows.size {
+      shown[i].id == rows[i].0 and shown[i].length == rows[i].1.length
+    }
   }
 
   prove every at in 0..chart.size {
@@ -187,6 +217,19 @@ proof fn playable_is_heard(
       and picks[at] < sections[at].versions.size
       and sections[at].versions[picks[at]].version.id == db.versions_at(outline.id, at)[picks[at]].0
   }
+}
+
+proof fn length_is_saved(db: State, tune_id: Str, chart: Chart, picks: [Size]) {
+  require is_saved_chart(db, tune_id, chart), picks.size <= chart.size
+  claim if ways.length_of(chart, picks) is some(seconds) {
+    (every at in 0..picks.size { saved_seconds(db, tune_id, at, picks[at]) is not none })
+      and seconds
+        == range_list(0, picks.size).sum(at => saved_seconds(db, tune_id, at, picks[at]) else 0)
+  }
+
+  decreases picks.size
+
+  if picks.size > 0 { length_is_saved(db, tune_id, chart, picks[..picks.size - 1]) }
 }
 
 proof fn saved_scores_are_stars(db: State, tune_id: Str, chart: Chart) {

@@ -15,6 +15,10 @@ pub data Way { picks: List<Size>, total: Int }
 // and no longer than this.
 pub type Limit = unlimited | only_timed | at_most(Length)
 
+pub fn Limit.of_tune(limit: Length?) -> Limit {
+  if limit is some(length) { :at_most(length) } else { :unlimited }
+}
+
 pub fn Choice.join_from(self, before: Size) -> Int? {
   claim result == if before < @joins.size { @joins[before] } else { none }
 

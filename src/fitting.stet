@@ -1,0 +1,117 @@
+// What a time limit costs a tune: the stronger way that runs over it, or why nothing fits at all.
+import ../share/lengths { Length }
+import ./ways
+import ./ways { Chart, Choice, Way }
+
+// The sum of the picks' lengths in seconds, or none if any is untimed.
+pub fn whole_length(chart: Chart, picks: [Size]) -> Int? {
+  claim result == ways.length_of(chart, picks)
+
+  var seconds = 0
+  for section, pick in picks {
+    invariant ways.length_of(chart, picks[..section]) == seconds
+
+    seconds += (try chart[section][pick].length).seconds
+  }
+
+  seconds
+}
+
+// ## What a cut would gain
+
+// `length` and `over` are in seconds.
+pub data Overrun { way: Way, length: Int, over: Int }
+
+// Take the strongest sequence of timed versions and rated joins. It's found just if it's over the
+// limit, and there's no best way with as high a total.
+pub spec fn is_overrun(chart: Chart, limit: Length?, best: Way?, found: Overrun?) -> Bool {
+  any strongest: Way? {
+    ways.is_best(chart, :only_timed, strongest)
+      and shows_overrun(chart, limit, best, strongest, found)
+  }
+}
+
+spec fn shows_overrun(
+  chart: Chart,
+  limit: Length?,
+  best: Way?,
+  strongest: Way?,
+  found: Overrun?,
+) -> Bool {
+  (some(way), some(most)) = (strongest, limit) else return found is none
+  length = ways.length_of(chart, way.picks) else return false
+  if length > most.seconds and (best is not some(rival) or way.total > rival.total) {
+    found is some(shown)
+      and shown.way == way
+      and shown.length == length
+      and shown.over == length - most.seconds
+  } else {
+    found is none
+  }
+}
+
+pub fn overrun(chart: Chart, limit: Length?, best: Way?) -> Overrun? {
+  claim is_overrun(chart, limit, best, result)
+
+  strongest = ways.best_way(chart, :only_timed)
+  (some(way), some(most)) = (strongest, limit) else return none
+  length = whole_length(chart, way.picks) else panic("the strongest timed way is untimed")
+  if length <= most.seconds or (best is some(rival) and rival.total >= way.total) { return none }
+  Overrun { way, length, over: length - most.seconds }
+}
+
+// ## When nothing fits
+
+// The sections that have no timed version, or else the shortest sequence's length and how far over
+// the limit that is, in seconds.
+pub type Misfit = untimed(sections: List<Size>) | too_long(shortest: Int, over: Int)
+
+// There's a reason just when no sequence fits, whatever its joins. An empty section is reason
+// enough by itself, so there's none then.
+pub spec fn is_misfit(chart: Chart, limit: Length?, found: Misfit?) -> Bool {
+  most = limit else return found is none
+  if any choices in chart { choices.size == 0 } { return found is none }
+  reason = found else return any picks: [Size] { is_fitting(chart, most, picks) }
+  (every picks: [Size] { not is_fitting(chart, most, picks) }) and match reason {
+    :untimed(sections) => sections.size > 0 and every at: Size {
+      sections.has(at) == (at < chart.size and every choice in chart[at] { choice.length is none })
+    }
+    :too_long(shortest, over) => is_shortest(chart, shortest) and over == shortest - most.seconds
+  }
+}
+
+spec fn is_fitting(chart: Chart, most: Length, picks: [Size]) -> Bool {
+  picks.size == chart.size and ways.fits(chart, :at_most(most), picks)
+}
+
+spec fn is_shortest(chart: Chart, shortest: Int) -> Bool {
+  (any picks: [Size] {
+    picks.size == chart.size and ways.length_of(chart, picks) == shortest
+  })
+    and every picks: [Size] {
+      if picks.size == chart.size and ways.length_of(chart, picks) is some(other) {
+        other >= shortest
+      }
+    }
+}
+
+pub fn misfit(chart: Chart, limit: Length?) -> Misfit? {
+  claim is_misfit(chart, limit, result)
+
+  most = try limit
+  if chart.any(choices => choices.is_empty()) { return none }
+  var picks = List<Size>(), untimed = List<Size>()
+  for section, choices in chart {
+    if shortest_of(choices) is some(version) { picks.push(version) } else { untimed.push(section) }
+  }
+
+  if not untimed.is_empty() { return :untimed(untimed) }
+  shortest = whole_length(chart, picks) else panic("the shortest way is untimed")
+  if shortest <= most.seconds { none } else { :too_long(shortest, shortest - most.seconds) }
+}
+
+// The position of a section's shortest timed version.
+fn shortest_of(choices: [Choice]) -> Size? {
+  seconds = try choices.filter_map(choice => choice.length?.seconds).min()
+  choices.find_where(choice => choice.length?.seconds == seconds)
+}
