@@ -82,6 +82,10 @@ main > .alert { max-width: none }
 .verdict h2 { font: 700 1.5rem var(--font-heading) }
 .stage p, .stage h2 { margin-block: 0 }
 .total strong { color: var(--gold); font: 700 2.4rem/1 var(--font-heading) }
+.stage .whole-length { margin-top: -1rem; font-size: 1.1rem }
+.whole-length strong { color: var(--gold) }
+.limit-line, .starts { color: var(--muted-foreground) }
+.starts { font-size: .85rem; font-variant-numeric: tabular-nums }
 
 .best-way { display: flex; flex-wrap: wrap; gap: .75rem 0; margin: 0; padding: 0; list-style: none }
 .best-way li { display: flex; margin: 0; max-width: 100% }
@@ -94,9 +98,19 @@ main > .alert { max-width: none }
   .stage { padding: 1.1rem }
   .best-way, .best-way li { display: grid; gap: 0 }
   .step { grid-template-columns: 1fr auto; align-items: center }
-  .step .score { grid-area: 1 / 2 / 3 }
+  .step .score { grid-area: 1 / 2; justify-self: end }
+  .step-time { grid-area: 2 / 2; text-align: end }
   .step-join { display: flex; justify-content: start; width: auto; margin-inline-start: 1.25rem; padding: .3rem .7rem; border-inline-start: 2px solid var(--gold); background: none }
 }
+
+/* The stronger way that runs over. Its frame and its words still set it apart with no colour. */
+
+.overrun { display: grid; gap: .4rem; padding: 1rem 1.25rem; border: 2px dashed var(--flag-red); border-radius: 1rem; break-inside: avoid }
+.overrun > * { margin: 0 }
+.overrun h2 { font-size: 1rem }
+.overrun ol { display: flex; flex-wrap: wrap; gap: .2rem 1.5rem; padding: 0; list-style: none; overflow-wrap: anywhere }
+.overrun li { margin: 0 }
+.overrun small { color: var(--muted-foreground) }
 
 /* On paper it's a running order for the panyard wall, with what each version plays. */
 @media print {
@@ -104,7 +118,8 @@ main > .alert { max-width: none }
   .step { border-color: #000; break-inside: avoid }
   .step strong { font-size: 1.3rem }
   .step .notes { display: block; grid-column: 1 }
-  .shell > header, .stage + .with-aside, .tune-links, .tune-header button { display: none }
+  .overrun { margin-top: 2rem; font-size: .85rem }
+  .shell > header, .stage ~ .with-aside, .tune-links, .tune-header button { display: none }
 }
 
 /* Joins to try */

@@ -99,3 +99,16 @@ test "a tie goes to the version that's listed first, even if another is shorter"
   expect best_way(chart, :at_most(lasting(99)))?.picks == [1, 0]
   expect best_way(chart, :at_most(lasting(59)))?.picks == [1, 1]
 }
+
+test "in the largest tune, the last sections keep their first versions and the first get the time" {
+  stars = [1, 2, 3, 4, 5, 5]
+  chart: Chart = List.filled_by(30, section => List.filled_by(6, version => Choice {
+    score: 10 * stars[version],
+    joins: List.filled(if section == 0 { 0 } else { 6 }, some(30)),
+    length: lasting(10 * (version + 1)),
+  }))
+
+  way = best_way(chart, :at_most(lasting(900))) else panic("nothing fits")
+  expect way.picks == List.filled(15, Size(4)) + List.filled(15, Size(0)) and way.total == 1770
+  expect way.picks.sum(pick => 10 * (pick + 1)) == 900
+}

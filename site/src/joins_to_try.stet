@@ -1,15 +1,15 @@
 // The untried joins that are worth a rehearsal's time.
 import ../../share/scores
 import ../../src/prospects { Join, Lead }
-import ../../src/standings { RatedSection, Standings }
-import ./lookups { join_place, join_tally, join_title }
+import ../../src/standings { Standings }
+import ./lookups { join_place, join_tally, join_title, versions_by_section }
 
 const shown_at_first = 5
 
 // `on.open` has the id of the version that a pressed join leads into.
 pub view JoinsToTry(tune: Standings, on.open: Text) {
   var shows_all = false
-  live unrated = tune.sections.filter_map(unrated_versions)
+  live unrated = versions_by_section(tune, rated => rated.tally.score is none)
 
   <div class="card stack joins-to-try">
     <h2>"Joins to try"</h2>
@@ -32,23 +32,21 @@ pub view JoinsToTry(tune: Standings, on.open: Text) {
           if @shows_all { "Show fewer" } else { "Show all {tune.leads.size}" }
         </button>
       }
+    } else if tune.misfit is not none {
+      <p class="muted">"There's no join to try until some way fits the limit."</p>
     } else if tune.best is none {
       <p class="muted">"These will appear when every section has a version."</p>
     } else {
-      <p class="muted">"As the scores stand, no untried join would beat the best way."</p>
+      <p class="muted">
+        "As the scores stand, no untried join would beat the best way{if tune.limit is none { "" } else { " within the limit" }}."
+      </p>
     }
     if not @unrated.is_empty() {
       <p class="muted unrated-versions">
-        "A version adds nothing to a total until it's rated. Still to hear: {@unrated.join("; ")}."
+        "A version adds nothing to a total until it's rated. Still to hear: {@unrated}."
       </p>
     }
   </div>
-}
-
-// As in "Bells, Rumble in Intro", since another section's versions may have the same names.
-fn unrated_versions(section: RatedSection) -> Text? {
-  names = section.versions.filter(it => it.tally.score is none).map(it => it.version.name)
-  if names.is_empty() { none } else { "{names.join(", ")} in {section.name}" }
 }
 
 view LeadRow(tune: Standings, lead: Lead, on.open: Text) {

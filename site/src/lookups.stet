@@ -1,7 +1,7 @@
 // The server names versions and joins by their positions. These find them in a tune's standings.
 import ../../src/outlines { Version }
 import ../../src/prospects { Join }
-import ../../src/standings { Standings, Tally }
+import ../../src/standings { RatedVersion, Standings, Tally }
 
 pub fn join_ends(tune: Standings, join: Join) -> (Version, Version) {
   from = tune.sections[join.section - 1].versions[join.from].version
@@ -32,6 +32,18 @@ pub fn joins_into(tune: Standings, section: Size) -> List<Join> {
   }
 
   joins
+}
+
+// As in "Bells, Rumble in Intro; Runs in Verse", since two sections' versions may have the same
+// names.
+pub fn versions_by_section(tune: Standings, is_listed: fn(RatedVersion) -> Bool) -> Text {
+  var groups = List<Text>()
+  for section in tune.sections {
+    names = section.versions.filter(is_listed).map(it => it.version.name)
+    if not names.is_empty() { groups.push("{names.join(", ")} in {section.name}") }
+  }
+
+  groups.join("; ")
 }
 
 pub fn is_picked(tune: Standings, section: Size, version: Size) -> Bool {

@@ -2,7 +2,7 @@
 import ../../src/prospects { Join }
 import ../../src/standings { RatedVersion, Standings }
 import ./lookups { JoinKind, is_picked, join_kind, join_tally, join_title, joins_into }
-import ./parts { Score }
+import ./parts { Score, VersionLength }
 
 // `on.open` has the id of the version that was pressed.
 pub view TuneMap(tune: Standings, on.open: Text) {
@@ -40,6 +40,7 @@ view VersionButton(rated: RatedVersion, ...button) {
   <button class="plain map-version" aria-label="Open {rated.version.name}" ...>
     <strong>{rated.version.name}</strong>
     <Score tenths={rated.tally.score}/>
+    <VersionLength length={rated.version.length}/>
   </button>
 }
 

@@ -1,5 +1,6 @@
 // The first screen, which lists the band's tunes.
 import router
+import ../../share/lengths
 import ../../share/scores
 import ../../src/account
 import ../../src/arranging
@@ -53,6 +54,12 @@ view TuneCard(tune: ListedTune, may_rate: Bool) {
     <p class="tune-way">
       if tune.best_way.is_empty() { "No way through yet" } else { {tune.best_way.join(" → ")} }
     </p>
+    if tune.best_length is not none or tune.limit is not none {
+      <p class="tune-time row">
+        if tune.best_length is some(seconds) { <strong>"Lasts {lengths.shown(seconds)}"</strong> }
+        if tune.limit is some(limit) { <span class="muted">"Limit {limit}"</span> }
+      </p>
+    }
     if tune.join_count > 0 {
       <progress
         aria-label="Joins rated"
