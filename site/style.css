@@ -87,20 +87,29 @@ main > .alert { max-width: none }
 .limit-line, .starts { color: var(--muted-foreground) }
 .starts { font-size: .85rem; font-variant-numeric: tabular-nums }
 
-.best-way { display: flex; flex-wrap: wrap; gap: .75rem 0; margin: 0; padding: 0; list-style: none }
-.best-way li { display: flex; margin: 0; max-width: 100% }
+/* Each join is the foot of the card that it leaves, so none is left dangling where a row ends. */
+.best-way { display: grid; grid-template-columns: repeat(auto-fill, minmax(10rem, 1fr)); gap: .75rem; margin: 0; padding: 0; list-style: none }
+.best-way li { display: grid; grid-template-rows: 1fr auto; margin: 0 }
+.best-way li, .step { border-radius: .6rem }
 .step .notes { display: none }
-.step { display: grid; align-content: start; gap: .1rem; min-width: 0; padding: .6rem .85rem; border: 1px solid #f5bd2f66; border-radius: .6rem; background: #ffffff0d; overflow-wrap: anywhere }
+.step { display: grid; align-content: start; gap: .1rem; min-width: 0; padding: .6rem .85rem; overflow-wrap: anywhere }
 .step small { color: var(--muted-foreground) }
-.step-join { display: grid; place-content: center; justify-items: center; gap: .35rem; flex: none; width: 3.25rem; color: var(--muted-foreground); font-size: .78rem; background: linear-gradient(var(--gold), var(--gold)) center / 100% 2px no-repeat }
+.step-join { display: flex; align-items: center; gap: .35rem; padding: .3rem .85rem; color: var(--muted-foreground); font-size: .78rem }
+.step-join > svg { margin-inline-start: auto; color: var(--gold) }
+
+@media screen and (min-width: 40.01rem) {
+  .best-way li { border: 1px solid #f5bd2f66; background: #ffffff0d }
+  .step-join { border-top: 1px solid #f5bd2f33 }
+}
 
 @media print, (max-width: 40rem) {
   .stage { padding: 1.1rem }
-  .best-way, .best-way li { display: grid; gap: 0 }
-  .step { grid-template-columns: 1fr auto; align-items: center }
+  .best-way { grid-template-columns: minmax(0, 1fr); gap: 0 }
+  .step { grid-template-columns: 1fr auto; align-items: center; border: 1px solid #f5bd2f66; background: #ffffff0d }
   .step .score { grid-area: 1 / 2; justify-self: end }
   .step-time { grid-area: 2 / 2; text-align: end }
-  .step-join { display: flex; justify-content: start; width: auto; margin-inline-start: 1.25rem; padding: .3rem .7rem; border-inline-start: 2px solid var(--gold); background: none }
+  .step-join { margin-inline-start: 1.25rem; padding-inline: .7rem; border-inline-start: 2px solid var(--gold) }
+  .step-join > svg { display: none }
 }
 
 /* The stronger way that runs over. Its frame and its words still set it apart with no colour. */
@@ -128,6 +137,7 @@ main > .alert { max-width: none }
 .join-name { display: grid; gap: 0; text-align: start; overflow-wrap: anywhere }
 .join-name:hover strong { text-decoration: underline }
 .join-name + .join-name { margin-top: .35rem }
+.show-all { align-self: start; justify-self: start }
 .needs { margin-top: .25rem; color: var(--teal); font-weight: 500 }
 
 /* The map */

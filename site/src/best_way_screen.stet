@@ -73,9 +73,6 @@ view BestWay(tune: Standings, way: Way) {
     for at, section in tune.sections {
       picked = section.versions[way.picks[at]]
       <li>
-        if at > 0 {
-          <p class="step-join">"Join " <Score tenths={picked.joins[way.picks[at - 1]].score}/></p>
-        }
         <div class="step">
           <small>{section.name}</small>
           <strong>{picked.version.name} <TakeBadge revision={picked.version.revision}/></strong>
@@ -88,6 +85,12 @@ view BestWay(tune: Standings, way: Way) {
           </p>
           <p class="notes">{picked.version.notes}</p>
         </div>
+        if tune.sections.get(at + 1) is some(next) {
+          <p class="step-join">
+            "Join " <Score tenths={next.versions[way.picks[at + 1]].joins[way.picks[at]].score}/>
+            <Icon name={icons.arrow_right}/>
+          </p>
+        }
       </li>
     }
   </ol>

@@ -28,7 +28,7 @@ pub view JoinsToTry(tune: Standings, on.open: Text) {
         }
       </ul>
       if tune.leads.size > shown_at_first {
-        <button class="ghost small" on.click={@shows_all = not @shows_all}>
+        <button class="small show-all" on.click={@shows_all = not @shows_all}>
           if @shows_all { "Show fewer" } else { "Show all {tune.leads.size}" }
         </button>
       }
