@@ -69,6 +69,7 @@ main > .alert { max-width: none }
 .length.untimed { color: var(--muted-foreground) }
 .length-field { display: grid; gap: .25rem }
 .length-field input { max-width: 7rem }
+.length-field small { white-space: normal }
 .time-limit h2 { margin: 0 }
 
 /* The best way, shown as on a dark stage */
@@ -85,7 +86,7 @@ main > .alert { max-width: none }
 .stage .whole-length { margin-top: -1rem; font-size: 1.1rem }
 .whole-length strong { color: var(--gold) }
 .limit-line, .starts { color: var(--muted-foreground) }
-.starts { font-size: .85rem; font-variant-numeric: tabular-nums }
+.starts { display: block; font-size: .85rem; font-variant-numeric: tabular-nums }
 
 /* Each join is the foot of the card that it leaves, so none is left dangling where a row ends. */
 .best-way { display: grid; grid-template-columns: repeat(auto-fill, minmax(10rem, 1fr)); gap: .75rem; margin: 0; padding: 0; list-style: none }
@@ -225,6 +226,9 @@ q { color: var(--foreground); font-style: italic }
   border-radius: 50%; background: var(--gold-wash); font-weight: 600;
 }
 .section-card > * { margin-block: 0 }
+.section-card .list > li { flex-wrap: wrap; row-gap: .25rem }
+.section-card .list > li > div { flex: 1 1 0 }
+.section-card .notes { flex: 0 0 100%; max-width: none; margin: 0 }
 .add-version { align-self: start; justify-self: start }
 
 /* People */

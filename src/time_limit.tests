@@ -56,7 +56,8 @@ test "a limit changes the best way and the joins to try, and clearing it brings 
     wait(15s)
     expect best(tab) == "Bells, Runs, Roll: 21.0"
     expect read(tab, ".whole-length") == "Lasts 8:00, with no time to spare."
-    expect read(tab, ".step-time") == "1:00 from 0:00, 4:00 from 1:00, 3:00 from 5:00"
+    expect read(tab, ".step-time")
+      == "1:00 Starts at 0:00, 4:00 Starts at 1:00, 3:00 Starts at 5:00"
     expect read(tab, ".limit-line") == "The time limit is 8:00."
     expect read(tab, ".map-version .length") == "1:00, 2:00, 3:00, 4:00, 2:00, 3:00"
     expect read(tab, ".overrun h2") == "Not the best way: 1:00 over the limit"

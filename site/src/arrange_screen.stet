@@ -171,7 +171,6 @@ view VersionRow(version: Version) {
     <div>
       <h3>{version.name} <TakeBadge revision={version.revision}/></h3>
       <VersionLength length={version.length}/>
-      if not version.notes.is_blank() { <p class="notes">{version.notes}</p> }
     </div>
     <button class="small" aria-label="Time {version.name}" on.click={@is_timing = true}>
       "Time"
@@ -188,6 +187,7 @@ view VersionRow(version: Version) {
         }
       }
     />
+    if not version.notes.is_blank() { <p class="notes">{version.notes}</p> }
     if @is_timing {
       <LengthDialog version={version} on.close={@is_timing = false}/>
     }

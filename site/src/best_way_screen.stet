@@ -80,7 +80,7 @@ view BestWay(tune: Standings, way: Way) {
           <p class="step-time">
             <VersionLength length={picked.version.length}/>
             if tune.best_length is not none {
-              <span class="starts">" from {lengths.shown(start_of(tune, way, at))}"</span>
+              <span class="starts">" Starts at {lengths.shown(start_of(tune, way, at))}"</span>
             }
           </p>
           <p class="notes">{picked.version.notes}</p>
