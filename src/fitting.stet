@@ -74,10 +74,14 @@ pub spec fn is_misfit(chart: Chart, limit: Length?, found: Misfit?) -> Bool {
   reason = found else return any picks: [Size] { is_fitting(chart, most, picks) }
   (every picks: [Size] { not is_fitting(chart, most, picks) }) and match reason {
     :untimed(sections) => sections.size > 0 and every at: Size {
-      sections.has(at) == (at < chart.size and every choice in chart[at] { choice.length is none })
+      sections.has(at) == (at < chart.size and is_untimed(chart[at]))
     }
     :too_long(shortest, over) => is_shortest(chart, shortest) and over == shortest - most.seconds
   }
+}
+
+spec fn is_untimed(choices: [Choice]) -> Bool {
+  every choice in choices { choice.length is none }
 }
 
 spec fn is_fitting(chart: Chart, most: Length, picks: [Size]) -> Bool {
@@ -102,16 +106,69 @@ pub fn misfit(chart: Chart, limit: Length?) -> Misfit? {
   if chart.any(choices => choices.is_empty()) { return none }
   var picks = List<Size>(), untimed = List<Size>()
   for section, choices in chart {
+    invariant every at: Size { untimed.has(at) == (at < section and is_untimed(chart[at])) }
+    invariant if untimed.size == 0 {
+      picks.size == section and every at in 0..section { is_shortest_in(chart[at], picks[at]) }
+    }
+
     if shortest_of(choices) is some(version) { picks.push(version) } else { untimed.push(section) }
   }
 
-  if not untimed.is_empty() { return :untimed(untimed) }
+  if not untimed.is_empty() {
+    prove every other: [Size] { not is_fitting(chart, most, other) } by {
+      untimed_has_no_length(chart, untimed[0], other)
+    }
+
+    return :untimed(untimed)
+  }
+
   shortest = whole_length(chart, picks) else panic("the shortest way is untimed")
+  prove every other: [Size] {
+    if other.size == chart.size and ways.length_of(chart, other) is some(seconds) {
+      seconds >= shortest
+    }
+  } by {
+    shortest_picks_are_shortest(chart, picks, other)
+  }
+
+  prove is_fitting(chart, most, picks) == (shortest <= most.seconds)
   if shortest <= most.seconds { none } else { :too_long(shortest, shortest - most.seconds) }
 }
 
 // The position of a section's shortest timed version.
 fn shortest_of(choices: [Choice]) -> Size? {
+  claim if result is some(version) { is_shortest_in(choices, version) } else { is_untimed(choices) }
+
   seconds = try choices.filter_map(choice => choice.length?.seconds).min()
   choices.find_where(choice => choice.length?.seconds == seconds)
+}
+
+spec fn is_shortest_in(choices: [Choice], version: Size) -> Bool {
+  version < choices.size and choices[version].length is some(length) and every other in choices {
+    if other.length is some(longer) { length.seconds <= longer.seconds }
+  }
+}
+
+proof fn untimed_has_no_length(chart: Chart, section: Size, picks: [Size]) {
+  require section < chart.size and is_untimed(chart[section])
+  claim if section < picks.size { ways.length_of(chart, picks) is none }
+  decreases picks.size
+
+  if picks.size > 0 {
+    untimed_has_no_length(chart, section, picks[..picks.size - 1])
+  }
+}
+
+proof fn shortest_picks_are_shortest(chart: Chart, picks: [Size], other: [Size]) {
+  require picks.size == other.size <= chart.size
+  require every at in 0..picks.size { is_shortest_in(chart[at], picks[at]) }
+  claim if ways.length_of(chart, other) is some(seconds) {
+    ways.length_of(chart, picks) is some(shortest) and shortest <= seconds
+  }
+
+  decreases picks.size
+
+  if picks.size > 0 {
+    shortest_picks_are_shortest(chart, picks[..picks.size - 1], other[..picks.size - 1])
+  }
 }

@@ -71,7 +71,8 @@ fn listed(db: State, member: Member, id: Str) -> ListedTune {
   joins = chart.flat_map(choices => choices.flat_map(choice => choice.joins))
   best = ways.best_way(chart, Limit.of_tune(outline.limit))
   picks = best?.picks else []
-  ListedTune {
+  prove ways.is_best(chart, standings.saved_limit(db, id), best)
+  tune = ListedTune {
     id,
     name: outline.name,
     section_count: chart.size,
@@ -82,4 +83,7 @@ fn listed(db: State, member: Member, id: Str) -> ListedTune {
     best_length: if best is none { none } else { fitting.whole_length(chart, picks) },
     limit: outline.limit,
   }
+
+  prove shows_way(db, tune, chart, best)
+  tune
 }

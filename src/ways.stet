@@ -1,5 +1,7 @@
 // Finds the best way through a tune. This knows nothing of names or leaders: a tune here is a
 // chart, which has a list of choices for each section, and a version is its position in that list.
+part ways_lemmas
+
 import ../share/lengths { Length }
 
 // A version's score, and the scores of the joins that lead into it, from each version of the
@@ -134,10 +136,6 @@ pub spec fn time_of(chart: Chart, limit: Limit, start: Int, picks: [Size]) -> In
   time_of(chart, limit, start, picks[..last]) + charge_at(chart, limit, start + last, picks[last])
 }
 
-pub proof fn fits_allowance(chart: Chart, limit: Limit, picks: [Size]) {
-  claim fits(chart, limit, picks) == (time_of(chart, limit, 0, picks) <= limit.allowance())
-}
-
 // ## Finding it
 
 // Returns none only if no complete sequence that fits can be played.
@@ -157,10 +155,28 @@ pub fn best_way(chart: Chart, limit: Limit) -> Way? {
   claim is_best(chart, limit, result)
 
   if chart.is_empty() { return none }
+  prove every picks: [Size] {
+    fits(chart, limit, picks) == (time_of(chart, limit, 0, picks) <= limit.allowance())
+  } by {
+    fits_allowance(chart, limit, picks)
+  }
+
   (totals, last) = (best_totals(chart, limit), chart.size - 1)
-  highest(List.filled_by(chart[last].size, version => {
+  endings = List.filled_by(chart[last].size, version => {
     best_ending(chart, limit, totals, last, version, limit.allowance())
-  }))
+  })
+
+  // Any complete sequence that fits ends at some version of the last section.
+  prove every other: [Size] {
+    if is_complete(chart, other) and fits(chart, limit, other) {
+      endings[other[last]] is some(way) and is_preferred(chart, way, other)
+    }
+  } by {
+    prove ends_at(chart, limit, other, last, other[last], limit.allowance())
+    prove is_best_ending(chart, limit, last, other[last], limit.allowance(), endings[other[last]])
+  }
+
+  highest(endings)
 }
 
 // Whether `picks` is a playable sequence from the start to this version, within `time`.
@@ -188,11 +204,7 @@ pub spec fn is_best_total(
   time: Int,
   found: Int?,
 ) -> Bool {
-  (if found is some(total) {
-    any picks: [Size] {
-      ends_at(chart, limit, picks, section, version, time) and total_of(chart, picks) == total
-    }
-  })
+  (if found is some(total) { has_total(chart, limit, section, version, time, total) })
     and every other: [Size] {
       if ends_at(chart, limit, other, section, version, time) {
         found is some(total) and total >= total_of(chart, other)
@@ -254,7 +266,24 @@ fn best_total(
   choice = chart[section][version]
   left = time - limit.charge(choice.length)
   if left < 0 { return none }
-  if section == 0 { choice.score } else { best_step(choice, totals[section - 1], left)?.total }
+  proof if section == 0 { has_ending(chart, limit, [version], section, version, time) }
+  if section == 0 { return choice.score }
+  step = best_step(choice, totals[section - 1], left)
+  proof step_is_best(chart, limit, totals[section - 1], section, version, time, step)
+  step?.total
+}
+
+spec fn has_total(
+  chart: Chart,
+  limit: Limit,
+  section: Int,
+  version: Int,
+  time: Int,
+  total: Int,
+) -> Bool {
+  any picks: [Size] {
+    ends_at(chart, limit, picks, section, version, time) and total_of(chart, picks) == total
+  }
 }
 
 // The version of the section before that a way comes from, and its total with this choice.
@@ -265,15 +294,19 @@ spec fn total_from(choice: Choice, earlier: [List<Int?>], before: Size, time: In
   (try earlier[before][time]) + (try choice.join_from(before)) + choice.score
 }
 
-// Of those that tie, this returns the first.
-fn best_step(choice: Choice, earlier: [List<Int?>], time: Size) -> Step? {
-  claim if result is some(step) { total_from(choice, earlier, step.before, time) == step.total }
-  claim every before in 0..earlier.size {
-    if total_from(choice, earlier, before, time) is some(total) {
-      result is some(step)
-        and (step.total > total or (step.total == total and step.before <= before))
+// `found` has the highest total, and of those that tie it's the first.
+spec fn is_best_step(choice: Choice, earlier: [List<Int?>], time: Int, found: Step?) -> Bool {
+  (if found is some(step) { total_from(choice, earlier, step.before, time) == step.total })
+    and every before in 0..earlier.size {
+      if total_from(choice, earlier, before, time) is some(total) {
+        found is some(step)
+          and (step.total > total or (step.total == total and step.before <= before))
+      }
     }
-  }
+}
+
+fn best_step(choice: Choice, earlier: [List<Int?>], time: Size) -> Step? {
+  claim is_best_step(choice, earlier, time, result)
 
   var best: Step? = none
   for before, totals in earlier {
@@ -327,6 +360,16 @@ fn best_ending(
   left = time - limit.charge(choice.length)
   if left < 0 { return none }
   if section == 0 { return Way { picks: [version], total: choice.score } }
+
+  // Any sequence that ends here came through some version of the section before.
+  prove every other: [Size] {
+    if ends_at(chart, limit, other, section, version, time) {
+      ends_at(chart, limit, other[..section], section - 1, other[section - 1], left)
+        and total_from(choice, totals[section - 1], other[section - 1], left) is some(total)
+        and total >= total_of(chart, other)
+    }
+  }
+
   step = try best_step(choice, totals[section - 1], left)
 
   // allow(deep-input): it goes one level deep for each section, and share/limits.stet caps those.
