@@ -131,7 +131,6 @@ pub fn misfit(chart: Chart, limit: Length?) -> Misfit? {
     shortest_picks_are_shortest(chart, picks, other)
   }
 
-  prove is_fitting(chart, most, picks) == (shortest <= most.seconds)
   if shortest <= most.seconds { none } else { :too_long(shortest, shortest - most.seconds) }
 }
 

@@ -57,7 +57,7 @@ proof fn total_is_head(
         ways.total_of(chart, picks) == rated_total(chart, 0, picks)
       }
   } by {
-    totals_agree(chart, picks)
+    totals_agree(chart, picks)  // The two modules' specs count a passage alike.
   }
 }
 
@@ -140,7 +140,6 @@ proof fn turned_head_is_tail(
       }
     }
   } by {
-    turned_passage(chart, turned, head, head.reversed())
     turned_total(chart, turned, head, head.reversed())
     turned_time(chart, limit, turned, head, head.reversed())
   }
@@ -151,8 +150,6 @@ proof fn turned_head_is_tail(
     }
   } by {
     turned_passage(chart, turned, tail.reversed(), tail)
-    turned_total(chart, turned, tail.reversed(), tail)
-    turned_time(chart, limit, turned, tail.reversed(), tail)
   }
 }
 
@@ -225,11 +222,6 @@ proof fn best_through(
     }
   } by {
     way_is_split(chart, limit, section, version, picks)
-    spent = ways.time_of(chart, limit, 0, picks[..section + 1])
-    prove is_best_head(chart, limit, section, version, spent, heads[spent])
-    prove is_best_tail(chart, limit, section, version, time - spent, tails[time - spent])
-    prove split_total(heads, tails, time, spent) is some(total)
-      and total - own >= rated_total(chart, 0, picks)
   }
 
   prove every spent in 0..heads.size {
@@ -237,8 +229,6 @@ proof fn best_through(
       has_way_with(chart, limit, section, version, total - own)
     }
   } by {
-    prove is_best_head(chart, limit, section, version, spent, heads[spent])
-    prove is_best_tail(chart, limit, section, version, time - spent, tails[time - spent])
     prove every head: [Size] {
       every tail: [Size] {
         if is_head(chart, limit, section, version, spent, head)
@@ -273,7 +263,6 @@ proof fn way_is_split(chart: Chart, limit: Limit, section: Int, version: Int, pi
 
   ways.fits_allowance(chart, limit, picks)
   cut_at_version(chart, limit, picks, section)
-  if section + 1 < picks.size { time_splits(chart, limit, 0, picks, section + 1) }
 }
 
 proof fn joined_at_version(
@@ -357,6 +346,7 @@ proof fn cut_at_joins(chart: Chart, limit: Limit, picks: [Size], joins: [Join]) 
       + time_between(chart, limit, joins)
       + ways.time_of(chart, limit, last.section, tail)
 
+  // The total and the time are both cut where the tail begins.
   total_splits(chart, 0, picks, last.section)
   time_splits(chart, limit, 0, picks, last.section)
 }
@@ -430,10 +420,6 @@ proof fn best_across(
     ways.fits_allowance(chart, limit, picks)
     spent = ways.time_of(chart, limit, 0, picks[..first.section])
     prove is_tail(chart, limit, last.section, last.to, time - spent, picks[last.section..])
-    prove is_best_head(chart, limit, first.section - 1, first.from, spent, heads[spent])
-    prove is_best_tail(chart, limit, last.section, last.to, time - spent, tails[time - spent])
-    prove split_total(heads, tails, time, spent) is some(total)
-      and total + between >= rated_total(chart, 0, picks)
   }
 
   prove every spent in 0..heads.size {
@@ -441,8 +427,6 @@ proof fn best_across(
       has_sequence_trying(chart, limit, joins, total + between)
     }
   } by {
-    prove is_best_head(chart, limit, first.section - 1, first.from, spent, heads[spent])
-    prove is_best_tail(chart, limit, last.section, last.to, time - spent, tails[time - spent])
     prove every head: [Size] {
       every tail: [Size] {
         if is_head(chart, limit, first.section - 1, first.from, spent, head)

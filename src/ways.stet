@@ -171,9 +171,6 @@ pub fn best_way(chart: Chart, limit: Limit) -> Way? {
     if is_complete(chart, other) and fits(chart, limit, other) {
       endings[other[last]] is some(way) and is_preferred(chart, way, other)
     }
-  } by {
-    prove ends_at(chart, limit, other, last, other[last], limit.allowance())
-    prove is_best_ending(chart, limit, last, other[last], limit.allowance(), endings[other[last]])
   }
 
   highest(endings)
@@ -234,7 +231,7 @@ pub fn best_totals(chart: Chart, limit: Limit) -> Totals {
 
   var totals = Totals()
   for section, choices in chart {
-    invariant totals.size == section
+    // Each section's totals rest on those of the one before.
     invariant every done in 0..section { are_best_totals(chart, limit, done, totals[done]) }
 
     row = List.filled_by(choices.size, version => List.filled_by(limit.allowance() + 1, time => {

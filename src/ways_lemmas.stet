@@ -61,16 +61,9 @@ proof fn step_is_best(
     if ends_at(chart, limit, other, section, version, time) {
       found is some(step) and step.total >= total_of(chart, other)
     }
-  } by {
-    before = other[section - 1]
-    prove ends_at(chart, limit, other[..section], section - 1, before, left)
-    prove is_best_total(chart, limit, section - 1, before, left, earlier[before][left])
-    prove total_from(choice, earlier, before, left) is some(total)
-      and total >= total_of(chart, other)
   }
 
   if found is some(step) {
-    prove is_best_total(chart, limit, section - 1, step.before, left, earlier[step.before][left])
     prove every picks: [Size] {
       if ends_at(chart, limit, picks, section - 1, step.before, left)
           and earlier[step.before][left] == total_of(chart, picks) {
@@ -78,6 +71,8 @@ proof fn step_is_best(
       }
     } by {
       prove (picks + [version])[..section] == picks
+
+      // The best sequence to the version before goes on to this one, and has the step's total.
       has_ending(chart, limit, picks + [version], section, version, time)
     }
   }
