@@ -63,8 +63,10 @@ test "a change from a screen that showed an older length or limit is refused" {
       and e.code == "changed_elsewhere"
 
     band.time(["Runs: 4:10"])
-    timing =
-      Server.arranging.set_length(band.heard("Runs"), Edit.of(runs.length, typed(each("3:30", ""))))
+    timing = Server.arranging.set_length(
+      band.heard("Runs"),
+      Edit.of(runs.length, typed(each("3:30", "4:00", ""))),
+    )
     expect band.arranger.send(timing) fails e and e.code == "changed_elsewhere"
     for call in [
       Server.arranging.rewrite_version(Seen.of(runs), "Mine.", runs.length),
