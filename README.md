@@ -1,6 +1,6 @@
 # The Best Way Through
 
-A web app for a steelband that's working up its carnival tune. The arranger divides the piece into sections and lists a few versions of each. At rehearsal, section leaders rate the versions and the joins between them on their phones. Everyone sees the complete sequence with the highest total, a map of the other ways through, and which untried joins could beat it.
+A web app for a steelband that's working up its carnival tune. The arranger divides the piece into sections and lists a few versions of each. At rehearsal, section leaders rate the versions and the joins between them on their phones. Everyone sees the complete sequence with the highest total, a map of the other ways through, and which untried joins could beat it. Under Arrange, the arranger can time each version and give the tune the competition's limit. Then only what fits is suggested, and a stronger way that runs over is shown apart.
 
 [NOTES.md](NOTES.md) has the rules, and the choices that were made where the brief is silent.
 
@@ -20,25 +20,30 @@ Each account may make 100 calls a second from all its devices together, with bur
 These take Stet's store at its word, and cover the calls that don't panic. They run from the saved rows to what the server answers. Signing in, reading a request, sending that answer and drawing it are only tested.
 
 ### The best way, and what to try
+A sequence *fits* if its versions are all timed and their saved lengths add up to no more than the tune's saved limit. With no limit, every sequence fits.
+
 | Rule | Where |
 |-|-|
-| A tune's standings show its saved sections and versions. Each version and join has the average of its own saved ratings and of no others, to the nearest tenth, and has no score if it has no rating | src/standings.stet, share/scores.stet |
-| The best way takes one version of every section, in order, and some leader has rated each of its joins. Its total is right, no such sequence beats it, and it's found whenever there is one | src/standings.stet, src/ways.stet |
-| A tie goes to the version that's listed first, working back from the last section. That versions are listed in the order in which they were added is only tested | src/ways.stet |
-| Anyone in the band is listed every tune, each with that same best way and total. The list's order and its counts of joins are only tested | src/tunes.stet |
-| Each join to try is untried, and the score that it needs is the least that would make a new best way. Every join that could win alone is listed. A version's best pair is listed if it could win, unless one of that version's joins is listed alone. If neither kind could win, the joins of the way that needs the lowest score are listed. The lowest needed scores come first. The order among equal ones, and that none is listed twice, are only tested | src/standings.stet, src/prospects.stet |
-| If there's a best way and no join to try, then no sequence would beat it even with five stars for all its untried joins. That takes the versions' scores as they stand | The same |
-| With no way through, the joins to try are those of the sequence with the fewest untried ones, and among those the highest total. That's for a tune of up to 30 sections. The limit itself, and that none is listed twice, are only tested | The same |
-| How close a version comes is the highest total of the complete ways that take it | The same |
+| A tune's standings show its saved sections, versions, lengths and limit. Each version and join has the average of its own saved ratings and of no others, to the nearest tenth, and has no score if it has no rating | src/standings.stet, share/scores.stet |
+| The best way takes one version of every section, in order, it fits, and some leader has rated each of its joins. Its total and its whole length are right, no such sequence beats it, and it's found whenever there is one | src/standings.stet, src/ways.stet |
+| A tie goes to the version that's listed first, working back from the last section, whatever the lengths. That versions are listed in the order in which they were added is only tested | src/ways.stet |
+| Anyone in the band is listed every tune, each with that same best way, total, whole length and limit. The list's order and its counts of joins are only tested | src/tunes.stet |
+| Each join to try is untried and is part of a sequence that fits. Counting only sequences that fit, the score that it needs is the least that would make a new best way. Every join that could win alone is listed. A version's best pair is listed if it could win, unless one of that version's joins is listed alone. If neither kind could win, the joins of the way that needs the lowest score are listed. The lowest needed scores come first. The order among equal ones, and that none is listed twice, are only tested | src/standings.stet, src/prospects.stet |
+| If there's a best way and no join to try, then no sequence that fits would beat it even with five stars for all its untried joins. That takes the versions' scores as they stand | The same |
+| With no way through, the joins to try are those of the sequence that fits with the fewest untried ones, and among those the highest total. If none fits, there are none. That's for a tune of up to 30 sections. That it can't have more, and that none is listed twice, are only tested | The same |
+| How close a version comes is the highest total of the complete ways that fit and take it. It's marked as kept out by time just when some complete way takes it, and none that fits | The same |
+| The strongest sequence of timed versions and rated joins is given, with its total, its length and how far over it runs, just when it's over the limit and there's no best way with as high a total | src/standings.stet, src/fitting.stet |
+| With a limit and no empty section, a reason is given just when no sequence fits, even with untried joins. It names just the sections that have no timed version, or else gives the shortest length of any timed sequence and how far over that is | The same |
 
 ### Changes
 | Rule | Where |
 |-|-|
-| No mutation lets anyone but an arranger change the music, or anyone but a leader rate, or a leader rate in another's name | src/rules.stet |
+| No mutation lets anyone but an arranger change the music, its lengths or its limits, or anyone but a leader rate, or a leader rate in another's name | src/rules.stet |
 | No mutation changes a version's description without rewriting it, or leaves a rewritten or removed version with a rating of its own or of a join | src/rules.stet |
 | No mutation takes a rating away, except for its own leader or with a version that's rewritten or removed | src/rules.stet |
 | No mutation saves a rating of a join unless its versions are in neighbouring sections of one tune, in that order | src/rules.stet |
-| An accepted rewrite starts a new take, even if the description is the same. It clears the ratings of that version and its joins, and changes no other rating or version. That a rewrite is refused from a screen that's out of date, and accepted from one that isn't, is only tested | src/arranging.stet, src/writing.stet |
+| An accepted rewrite starts a new take, even if the description is the same, with the length that was given or with none. It clears the ratings of that version and its joins, and changes no other rating or version. That a rewrite is refused from a screen that's out of date, and accepted from one that isn't, is only tested | src/arranging.stet, src/writing.stet |
+| An accepted change of a length or a limit changes nothing else in the music: no rating, no take and no other length or limit. A length is only saved for the take that the page names. That either is refused if the page showed an older value, and accepted otherwise, is only tested | src/arranging.stet |
 | A rating is accepted exactly when it's a leader's, for the current take of a version or of two in neighbouring sections. It replaces that leader's stars, keeps their remark, and changes no other rating | src/ratings.stet, src/judging.stet |
 | Saving a remark changes nobody's stars, and no other rating | The same |
 
@@ -53,7 +58,7 @@ That a join between neighbours is accepted rests on no tune having a section twi
 ### Who sees what
 | Rule | Where |
 |-|-|
-| Someone who is waiting is listed no tunes. Each of the other 15 routes that read or change the music gives them one fixed refusal, whatever is saved, for any arguments that fit their types. A route that's added later isn't proved until it's listed there, though the access tests find it by themselves | src/tunes.stet, src/secrecy.stet |
+| Someone who is waiting is listed no tunes. Each of the other 17 routes that read or change the music gives them one fixed refusal, whatever is saved, for any arguments that fit their types. A route that's added later isn't proved until it's listed there, though the access tests find it by themselves | src/tunes.stet, src/secrecy.stet |
 | Anyone in the band gets the standings of any tune. The ratings that those give in full are all of them for an arranger, and just their own for anyone else | src/standings.stet, src/access.stet |
 | One leader's remark makes no difference to the answer or the refusal that another gets when they rate or remark. That no other reply gives a remark away is only tested | src/secrecy.stet |
 
@@ -67,20 +72,21 @@ These are checked on every change, which saves nothing if it breaks one. They're
 
 ## What's only tested
 - That adding, moving and removing sections and versions saves what was asked for. Random rehearsals compare the server with a plain model after every step.
-- Renaming, the limits, and that names differ.
+- Renaming, the limits on sizes, and that names differ.
+- Reading and showing a time such as 4:05, and that saved lengths and limits outlast a restart.
 - Accounts: joining, invitations and withdrawing them, roles, and who sees an email address. Random comings and goings compare the server with a plain model, including which links work.
 - That the arranger is told whose invitations ended, and that one with no saved sender lasts.
 - The limit on calls.
 - That a visitor gets nothing, and that each role is refused the routes that aren't for it.
 - That the page stops a tap just after a rewrite. The proofs take the page's word for which take was heard.
 - Screens that are out of date, people acting at once, lost replies, crashes and restarts.
-- All of the page. Its tests read back the totals, lists and the map's lines, and compare them with answers that were worked out by hand.
-- The largest tune allowed, which test/largest_tune.py puts through the built server.
+- All of the page. Its tests read back the totals, lists and the map's lines, and compare them with answers that were worked out by hand. The page itself works out when each version starts, the time to spare, what's still to time, and the shortest way with a version.
+- The largest tune allowed, which test/largest_tune.py puts through the built server. With a limit of 15:00 its standings have to come within a fifth of a second, and the slowest that was found took about 55 ms.
 
 ## Finding your way
 - src/state.stet has the saved data. Its parts are the rules, who may see what (access), and the changes themselves (writing, judging and clearing).
-- src/ways.stet and src/prospects.stet work on plain numbers, and src/standings.stet feeds them.
-- What the claims mean is spelled out in src/saved_rows.stet, src/standings_specs.stet, src/prospects_specs.stet and the top of src/ways.stet. src/prospects_lemmas.stet has only proofs.
+- src/ways.stet, src/prospects.stet and src/fitting.stet work on plain numbers, and src/standings.stet feeds them. The search keeps the best total up to each version for each second of the limit, so its work grows with the limit and not with the number of sequences.
+- What the claims mean is spelled out in src/saved_rows.stet, src/standings_specs.stet, src/prospects_specs.stet and the top of src/ways.stet. src/ways_lemmas.stet and src/prospects_lemmas.stet have only proofs.
 - site/ is the page, which starts in site/src/app.stet. Its tests are in src/, since they run the real server.
 
 The page uses Stet's look, data table, sortable list, tabs, menus, dialogs and toasts. The map and the stars are drawn by hand, since there's no part for either. The links between a tune's screens aren't the tabs widget, because each screen has its own address.
