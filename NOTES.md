@@ -13,7 +13,7 @@ One server is one band.
 | A visitor | Nothing | Signs in, or asks to join |
 | Someone who is waiting | Their own name, and nothing of the music | Changes their name and password |
 | A player | Every tune, its scores, lengths and limit, its best way and its joins to try | The same |
-| A section leader | The same, and their own ratings and remarks | Rates versions and joins |
+| A section leader | The same, and their own ratings and remarks | Rates versions and joins, one by one or as a run-through |
 | An arranger | The same, everyone's ratings and remarks, and the band's email addresses | Writes tunes, sections and versions, and sets lengths and limits. Lets people in, gives roles and disables accounts |
 
 - Nobody outside the band learns anything about its music.
@@ -34,6 +34,8 @@ One server is one band.
 - Nothing else takes away a leader's rating, unless they withdraw it themselves. A former leader's ratings count, and an arranger can't strike them out.
 - What a version plays can't be changed without rewriting it.
 - A rating of a version as it was before a rewrite never counts for the new one, however late it arrives.
+- Rating a run-through never changes a rating that's already there, whoever gave it.
+- A run-through rates nothing that its form didn't list, and either all that the leader hadn't rated there or none of it.
 
 ### The best way
 A sequence's length is the sum of its versions' lengths. It *fits* if its versions are all timed and it's no longer than the tune's limit. With no limit, every sequence fits.
@@ -63,6 +65,9 @@ A sequence's length is the sum of its versions' lengths. It *fits* if its versio
 - **Renaming** a tune, a section or a version keeps its ratings.
 - **A rewrite** clears the ratings even if the description stays the same, since a band learns by ear. Each rewrite is a new "take", which is shown beside the version's name wherever it or its joins are rated.
 - **A tap just after a rewrite** is stopped once, if that row of stars was on the leader's screen, since they may be rating the old take. The app can't know which they heard, so a second tap counts. So does a first, if the rewrite came while one of their own changes was being saved, or once they've rated something else ten minutes or more after it.
+- **A run-through** is rated from a leader's button on Best way and on Rehearse, which isn't printed and is only there while there's a best way. Its form lists that way's versions and joins in playing order, with the leader's own stars. Saving gives the chosen stars, with no remark, to each that the leader has no rating of at that moment, even one that they withdrew while the form was open, and tells them how many that was. If they've rated them all, the form says so and offers no stars.
+- **A run-through's form keeps to its way** until it's saved or closed, even through a reload, and even if another way becomes the best or none is. Its names and the leader's stars stay up to date.
+- **If the arranger changes a run-through's way** while its form is open, so that a listed version is rewritten or removed or a listed join's sections are no longer neighbours, none of it is saved, however often the leader tries. The form marks what has changed and says why. Any other change, such as a new name, length or limit, refuses nothing.
 - **A remark** belongs to a rating. It stays when the stars change, and goes when the rating does.
 - **The first arranger** comes from the server's settings, and is called "The arranger" until they change their name.
 - **Limits.** A tune has up to 30 sections, and a section up to 6 versions. A tune's sections have different names, and so do a section's versions. A name has up to 60 characters, a description 2,000 and a remark 300.
