@@ -127,6 +127,8 @@ fn set_up_users(name: Str) -> Customer {
   (leader, player) = (invited("leader-{name}", :leader).0, invited("player-{name}", :player).0)
   band = Rehearsal(["Intro: Bells, Rumble", "Verse: Plain"], name: "{name}'s tune")
   band.rate(leader, ["Bells: 4", "Bells → Plain: 3"])
+  listed = band.run_through(["Bells", "Bells → Plain", "Plain"])
+  _ = leader.send(Server.ratings.rate_run_through(listed, 5))
   _ = leader.send(Server.ratings.remark(band.subject("Bells"), Edit.of("", "{name}'s remark")))
   change_and_remove(Rehearsal(["Intro: Bells, Rumble"], name: "{name}'s old tune"), leader)
   decide_about(arranger, "old-{name}")

@@ -33,6 +33,21 @@ pub fn State.rate(edit self, tx: Tx, subject: Subject, stars: Stars?) {
   }
 }
 
+// Gives these stars to each subject that the caller hasn't rated, and returns how many that was.
+pub fn State.rate_unrated(edit self, tx: Tx, listed: [Subject], stars: Stars) -> Int {
+  permit(tx.role, :rate)
+  keys = listed.map(subject => @own_key(tx, subject))  // If one is refused, none has been rated.
+  var count = 0
+  for key in keys {
+    if not @ratings.has(key) {
+      @ratings.insert(key, Rating { stars })
+      count += 1
+    }
+  }
+
+  count
+}
+
 pub fn State.set_remark(edit self, tx: Tx, subject: Subject, change: calls.Edit<Remark>) -> Remark {
   spec key = (subject.first.id, subject.last.id, tx.user_id)
   claim @has_same_stars_as(old self)

@@ -1,6 +1,7 @@
 // What a section leader does at rehearsal. judging.stet tests each call and makes the change.
 import calls { Edit, Seen }
 import server/backend { Tx }
+import ../share/limits
 import ../share/scores { Stars }
 import ./roles { Role }
 import ./state { State }
@@ -24,6 +25,20 @@ export mutation rate(edit db: State, edit tx: Tx, subject: Seen<Subject>, stars:
   claim db.has_changed_only(old db, key)
 
   db.rate(tx, subject.value, stars)
+}
+
+// The versions and joins that a leader's form listed. No way through a tune has more.
+pub type RunThrough = List<Subject> where it.size <= 2 * limits.max_sections - 1
+
+// Returns how many of them it rated. It doesn't ask whether they're still the best way, since the
+// leader is rating what the band has just played.
+export mutation rate_run_through(
+  edit db: State,
+  edit tx: Tx,
+  listed: RunThrough,
+  stars: Stars,
+) -> Int {
+  db.rate_unrated(tx, listed, stars)
 }
 
 export mutation remark(

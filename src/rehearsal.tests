@@ -8,7 +8,7 @@ import ./account { signed_in }
 import ./arranging
 import ./outlines { Name, Outline, Section, Version }
 import ./people { invited }
-import ./ratings { Heard, Subject }
+import ./ratings { Heard, RunThrough, Subject }
 
 pub data Rehearsal { arranger: TestClient, tune_id: Text }
 
@@ -80,6 +80,10 @@ pub fn Rehearsal.open(self, person: TestClient, screen: Str = "") -> BrowserTab 
 pub fn Rehearsal.subject(self, title: Str) -> Subject {
   (first, last) = title.cut_text(" → ")
   Subject { first: @heard(first), last: @heard(last else first) }
+}
+
+pub fn Rehearsal.run_through(self, titles: [Text]) -> RunThrough {
+  RunThrough(titles.map(title => @subject(title)))
 }
 
 pub fn Rehearsal.heard(self, name: Str) -> Heard {

@@ -125,6 +125,7 @@ type Step =
   | rate
   | withdraw
   | remark
+  | rate_run_through
   | rewrite
   | add_version
   | remove_version
@@ -200,6 +201,23 @@ fn judge(
       }
     }
   }
+}
+
+// The band plays any sequence, since a form's way needn't still be the best when it's saved.
+fn run_through(band: Rehearsal, leaders: [TestClient], edit model: Model, edit rng: random.Rng) {
+  var titles = List<Text>()
+  for part in model.parts {
+    version = pick(edit rng, part.versions) else return
+    if titles.last() is some(from) { titles.push("{from} → {version}") }
+    titles.push(version)
+  }
+
+  (who, stars) = (Size(rng.below(leaders.size)), Stars(1 + rng.below(5)))
+  unrated =
+    titles.filter(title => not model.given.any(it => it.title == title and it.leader == who))
+  saving = Server.ratings.rate_run_through(band.run_through(titles), stars)
+  expect leaders[who].send(saving) == unrated.size
+  model.given.append(unrated.map(title => Given { title, leader: who, stars }))
 }
 
 fn arrange(step: Step, band: Rehearsal, name: Name, edit model: Model, edit rng: random.Rng) {
@@ -308,6 +326,8 @@ test "the server agrees with a plain model through a random rehearsal" (seed: u3
       step = random_step(edit rng)
       if step is :rate | :withdraw | :remark {
         judge(step, band, leaders, edit model, edit rng)
+      } else if step is :rate_run_through {
+        run_through(band, leaders, edit model, edit rng)
       } else {
         arrange(step, band, "v{turn}", edit model, edit rng)
       }

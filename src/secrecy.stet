@@ -8,7 +8,7 @@ import ../share/scores { Stars }
 import ./arranging
 import ./outlines { Name, Notes, Outline, Section, Version }
 import ./ratings
-import ./ratings { Heard, Remark, Subject }
+import ./ratings { Heard, Remark, RunThrough, Subject }
 import ./standings
 import ./state { State }
 
@@ -33,6 +33,7 @@ pub type Call =
   | rewrite_version(seen: Seen<Version>, notes: Notes, length: Length?)
   | remove_version(seen: Seen<Version>)
   | rate(subject: Seen<Subject>, stars: Stars?)
+  | rate_run_through(listed: RunThrough, stars: Stars)
   | remark(subject: Subject, change: Edit<Remark>)
 
 // Every call gets the same refusal, whatever its arguments are and whatever the band has saved.
@@ -73,6 +74,8 @@ fn make(user: User, edit db: State, edit tx: Tx, call: Call) {
       arranging.rewrite_version(user, edit db, edit tx, seen, notes, length)
     :remove_version(seen) => arranging.remove_version(user, edit db, edit tx, seen)
     :rate(subject, stars) => ratings.rate(edit db, edit tx, subject, stars)
+    :rate_run_through(listed, stars) =>
+      _ = ratings.rate_run_through(edit db, edit tx, listed, stars)
     :remark(subject, change) => _ = ratings.remark(edit db, edit tx, subject, change)
   }
 }
