@@ -5,6 +5,7 @@ import ../../src/account
 import ../../src/standings { Standings, Tally }
 import ./layout { Shell }
 import ./lookups { join_tally, join_title, joins_into }
+import ./parts { GivenStars }
 import ./tune_header { TuneHeader }
 
 type Kind = version | join
@@ -42,9 +43,7 @@ view FeedbackScreen(id: Text) at "/tunes/{id}/feedback" in Shell {
   <DataTable table={@table} label="Ratings" empty="No ratings yet.">
     view cell(row, field) {
       if field == "stars" {
-        <span class="stars" role="img" aria-label={row.stars.with_noun("star", "stars")}>
-          {"★".repeat(row.stars)}
-        </span>
+        <GivenStars stars={row.stars}/>
       } else {
         {@table.cell_text(row, field)}
       }

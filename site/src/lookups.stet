@@ -46,6 +46,17 @@ pub fn versions_by_section(tune: Standings, is_listed: fn(RatedVersion) -> Bool)
   groups.join("; ")
 }
 
+// The positions of a version's section, and of the version within it.
+pub fn place_of(tune: Standings, version_id: Str) -> (Size, Size)? {
+  for at, section in tune.sections {
+    if section.versions.find_where(it => it.version.id == version_id) is some(position) {
+      return (at, position)
+    }
+  }
+
+  none
+}
+
 pub fn is_picked(tune: Standings, section: Size, version: Size) -> Bool {
   tune.best is some(way) and way.picks[section] == version
 }

@@ -20,6 +20,12 @@ pub view Score(tenths: Int?) {
   }
 }
 
+pub view GivenStars(stars: Int) {
+  <span class="stars" role="img" aria-label={stars.with_noun("star", "stars")}>
+    {"★".repeat(stars)}
+  </span>
+}
+
 pub view VersionLength(length: Length?) {
   if length is some(timed) {
     <span class="length"><Icon name={icons.timer}/>"{timed}"</span>

@@ -49,20 +49,25 @@ view StarPicker(title: Str, subject: Subject, saved: Stars?) {
   live latest = Server.ratings.rate.pending.last_where(call => call.args.subject.value == subject)
   live given = if @latest is some(call) { call.args.stars } else { saved }
 
+  <StarButtons title={title} given={@given} on.pick={Server.ratings.rate(@decision.seen, value)}/>
+}
+
+pub view StarButtons(title: Str, given: Stars?, on.pick: Stars) {
   <div class="star-picker" role="group" aria-label="Your rating of {title}">
     for stars in 1..=5 {
       <button
+        type="button"
         class="plain"
-        class.lit={stars <= (@given else 0)}
+        class.lit={stars <= (given else 0)}
         aria-label="{stars.with_noun("star", "stars")} for {title}"
-        aria-pressed={@given == stars}
-        on.click={Server.ratings.rate(@decision.seen, stars)}
+        aria-pressed={given == stars}
+        on.click={on.pick(stars)}
       >
         <Icon name={icons.star}/>
       </button>
     }
     <small>
-      if @given is some(stars) { {meaning(stars)} } else { "Not rated by you" }
+      if given is some(stars) { {meaning(stars)} } else { "Not rated by you" }
     </small>
   </div>
 }

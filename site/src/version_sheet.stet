@@ -5,7 +5,7 @@ import ../../share/lengths
 import ../../share/scores
 import ../../src/standings { RatedVersion, Standings }
 import ./join_rows { JoinRows }
-import ./lookups { is_picked, joins_into }
+import ./lookups { is_picked, joins_into, place_of }
 import ./parts { TakeBadge, VersionLength }
 import ./tally_row { TallyRow }
 
@@ -52,16 +52,6 @@ pub view VersionSheet(tune: Standings, version_id: Str, may_rate: Bool, on.close
       <JoinRows tune={tune} joins={joins_out} may_rate={may_rate}/>
     }
   </dialog.Sheet>
-}
-
-fn place_of(tune: Standings, version_id: Str) -> (Size, Size)? {
-  for at, section in tune.sections {
-    if section.versions.find_where(it => it.version.id == version_id) is some(position) {
-      return (at, position)
-    }
-  }
-
-  none
 }
 
 // Answers the question that a favourite raises: why isn't it in?
