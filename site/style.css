@@ -215,6 +215,22 @@ q { color: var(--foreground); font-style: italic }
   .star-picker small { grid-column: auto; text-align: end }
 }
 
+/* Rating a run-through. Only the list scrolls, so the stars and Save stay under the thumb. */
+
+.run-through { width: min(28rem, 100vw); max-width: 100vw }
+.run-through form { display: flex; flex-direction: column; gap: .75rem; height: 100%; max-width: none }
+.run-through form > * { margin: 0 }
+.run-through ol { flex: 1; min-height: 4rem; padding: 0; border-block: 1px solid var(--border); overflow-y: auto; list-style: none }
+.run-through li { display: grid; grid-template-columns: minmax(0, 1fr) auto; align-items: center; column-gap: .75rem; margin: 0; padding-block: .4rem; overflow-wrap: anywhere }
+.run-through li.join { margin-inline-start: .4rem; padding-inline-start: .7rem; border-inline-start: 2px solid var(--gold) }
+.run-through li:not(.join) .played { font-weight: 600 }
+.own-stars { grid-area: 1 / 2; color: var(--muted-foreground) }
+.run-through .star-picker { grid-template-columns: repeat(5, 1fr); justify-items: center; margin: 0 }
+.run-through .star-picker button { width: 3rem; height: 3rem }
+.run-through .star-picker svg { width: 2.1rem; height: 2.1rem }
+.run-through .star-picker small { grid-column: 1 / -1 }
+.run-through footer button { flex: 1; min-height: 2.75rem }
+
 /* Arranging */
 
 .section-cards { counter-reset: section }

@@ -11,16 +11,22 @@ import ./joins_to_try { JoinsToTry }
 import ./layout { Shell }
 import ./lookups { versions_by_section }
 import ./parts { Score, TakeBadge, VersionLength }
+import ./run_through { RateRunThrough }
 import ./tune_header { TuneHeader }
 import ./tune_map { TuneMap }
 import ./version_sheet { VersionSheet }
 
 // `version` is the id of the one that's open, if any.
-view BestWayScreen(id: Text, edit version: Text = "") at "/tunes/{id}" in Shell {
+view BestWayScreen(
+  id: Text,
+  edit version: Text = "",
+  edit played: List<Text> = [],
+) at "/tunes/{id}" in Shell {
   live me = await Server.account.me()
   live tune = await Server.standings.of_tune(id)
 
   <TuneHeader id={id} name={@tune.name} me={@me} current={:best_way}>
+    if @me.may_rate { <RateRunThrough tune={@tune} played={edit @played}/> }
     if @tune.best is not none {
       <button class="ghost" on.click={Window.print()}><Icon name={icons.printer}/>"Print"</button>
     }

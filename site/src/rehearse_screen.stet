@@ -7,10 +7,15 @@ import ./join_rows { JoinRows }
 import ./layout { Shell }
 import ./lookups { is_picked, join_tally, joins_into }
 import ./parts { TakeBadge }
+import ./run_through { RateRunThrough }
 import ./tally_row { TallyRow }
 import ./tune_header { TuneHeader }
 
-view RehearseScreen(id: Text, edit section: Text = "") at "/tunes/{id}/rehearse" in Shell {
+view RehearseScreen(
+  id: Text,
+  edit section: Text = "",
+  edit played: List<Text> = [],
+) at "/tunes/{id}/rehearse" in Shell {
   live me = await Server.account.me()
   live tune = await Server.standings.of_tune(id)
   live current = @tune.sections.find_where(it => it.id == @section) else 0
@@ -23,7 +28,9 @@ view RehearseScreen(id: Text, edit section: Text = "") at "/tunes/{id}/rehearse"
     if @current_id is some(shown) { @section = shown }
   }
 
-  <TuneHeader id={id} name={@tune.name} me={@me} current={:rehearse}/>
+  <TuneHeader id={id} name={@tune.name} me={@me} current={:rehearse}>
+    if @me.may_rate { <RateRunThrough tune={@tune} played={edit @played}/> }
+  </TuneHeader>
   if @tune.sections.is_empty() {
     <p class="empty">"There's nothing to rehearse until the arranger adds a section."</p>
     return
