@@ -231,6 +231,10 @@ q { color: var(--foreground); font-style: italic }
 .run-through .star-picker small { grid-column: 1 / -1 }
 .run-through footer button { flex: 1; min-height: 2.75rem }
 
+@media (max-width: 40rem) {
+  .open-run-through { min-height: 2.75rem }
+}
+
 /* Arranging */
 
 .section-cards { counter-reset: section }

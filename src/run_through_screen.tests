@@ -1,14 +1,16 @@
 // The form for rating a run-through. The answers were worked out by hand, from `timed_example`,
 // which time_limit.tests sets out.
-import calls { Edit }
-import test_tabs { BrowserTab, css }
-import server/scenarios { kill, start, wait }
+import calls { Edit, Seen }
+import test_tabs { BoundingBox, BrowserTab, css }
+import server/scenarios { becomes_true, kill, start, wait }
 import ./account { signed_in }
+import ./arranging
 import ./main { play }
-import ./people { invited }
+import ./outlines { Name }
+import ./people { give_role, invited }
 import ./ratings
 import ./rehearsal { Rehearsal, leader, timed_example }
-import ./run_through { longest_tune, own_stars, strongest }
+import ./run_through { Upset, longest_tune, own_stars, strongest, upset_the_ending }
 import ./standings { scores_of }
 
 with scenarios, test_tabs
@@ -181,6 +183,163 @@ test "30 sections are rated at once" {
     expect listed(bo) == titles
     save(bo, 4)
     expect was_told(bo, 59) and best(bo).ends_with(": 221.5")
+  })
+}
+
+// ## While the form is open
+
+test "a form whose way the arranger has changed says so, and saves nothing" {
+  play(() => {
+    (band, upset) = (timed_example(), each(Upset.rewrite, Upset.removal, Upset.move))
+    tab = open_form(band, "bo")
+    pick(tab, 4)
+    if each(false, true) {
+      tab.set_network(:late_request(2s))
+      tab.click("Save")
+    }
+
+    upset_the_ending(band, upset)
+    tab.set_network(:ok)
+    wait(15s)
+    expect tab.has_text(css("dialog"), "so none of it can be saved here.")
+    expect not tab.is_visible("Save") and own_stars(band, signed_in("bo")).is_empty()
+    last_mark = if upset is :move { "To rate" } else { "Changed" }
+    expect marks(tab) == "To rate, To rate, To rate, Changed, {last_mark}"
+    expect listed(tab)[4] == if upset is :removal { "A removed version" } else { "Roll" }
+  })
+}
+
+test "a form outlasts the best way and a locked phone, and follows a new name" {
+  play(() => {
+    band = timed_example()
+    tab = open_form(band, "bo", each("", "/rehearse"))
+    tab.hide()
+    band.set_limit("6:30")
+    runs = band.version("Runs").id
+    _ = band.arranger.send(Server.arranging.rename_version(runs, Edit.of("Runs", "Scales")))
+    wait(9m)
+    tab.show()
+    wait(2s)
+    expect listed(tab) == ["Rumble", "Rumble → Scales", "Scales", "Scales → Roll", "Roll"]
+    save(tab, 4)
+    expect was_told(tab, 5) and not tab.is_visible(opener)
+  })
+}
+
+test "a later take is shown as such, and is the one that's rated" {
+  play(() => {
+    band = timed_example()
+    band.rewrite("Roll")
+    band.rate(signed_in("ann"), ["Runs → Roll: 4"])
+    tab = open_form(band, "bo")
+    expect listed(tab)[3..] == ["Runs → Roll Take 2", "Roll Take 2"]
+    save(tab, 2)
+    expect was_told(tab, 5) and scores_of(band).has("Roll: 2.0 from 1")
+  })
+}
+
+test "a rating that's withdrawn while the form is open gets the run-through's stars" {
+  play(() => {
+    (band, ann) = (timed_example(), signed_in("ann"))
+    tab = band.open(ann)
+    tab.click(opener)
+    ann.send(Server.ratings.rate(Seen.of(band.subject("Runs")), none))
+    wait(15s)
+    save(tab, 2)
+    expect tab.has_text(css(".toast"), "You rated 1 version or join.")
+    expect scores_of(band).has("Runs: 2.0 from 1")
+  })
+}
+
+test "a save that another device has beaten says that nothing was saved" {
+  play(() => {
+    band = timed_example()
+    (tab, other_device) = (open_form(band, "bo"), signed_in("bo"))
+    tab.set_network(:late_request(2s))
+    save(tab, 2)
+    _ = other_device.send(Server.ratings.rate_run_through(band.run_through(strongest), 5))
+    tab.set_network(:ok)
+    wait(4s)
+    expect tab.has_text(css(".toast"), "You had rated them all, so nothing was saved.")
+    expect own_stars(band, other_device) == [5, 5, 5, 5, 5]
+  })
+}
+
+test "the leader is told the true count, whatever the network does to the save" {
+  play(() => {
+    band = timed_example()
+    tab = open_form(band, "bo")
+    tab.set_network(each(:lost_request(1), :lost_reply(1), :repeat(1s)))
+    save(tab, 4)
+    expect becomes_true(20s, () => was_told(tab, 5))
+    wait(5s)
+    expect own_stars(band, signed_in("bo")) == [4, 4, 4, 4, 4]
+  })
+}
+
+test "with no signal the form keeps its stars, and can be saved later" {
+  play(() => {
+    tab = open_form(timed_example(), "bo")
+    tab.set_network(:offline)
+    save(tab, 4)
+    wait(1m)
+    expect tab.has_text(css("dialog"), "The server can't be reached")
+    tab.set_network(:ok)
+    wait(15s)
+    tab.click("Save")
+    expect was_told(tab, 5)
+  })
+}
+
+test "Cancel saves nothing, and the next form starts with no stars" {
+  play(() => {
+    band = timed_example()
+    tab = open_form(band, "bo")
+    pick(tab, 4)
+    tab.click("Cancel")
+    expect tab.address() == "/tunes/{band.tune_id}"
+    tab.click(opener)
+    expect tab.is_disabled("Save") and own_stars(band, signed_in("bo")).is_empty()
+  })
+}
+
+test "a leader who becomes a player loses the form" {
+  play(() => {
+    band = timed_example()
+    tab = open_form(band, "bo")
+    give_role(band.arranger, "bo", :player)
+    wait(15s)
+    expect tab.count(css("dialog")) == 0 and not tab.is_visible(opener)
+  })
+}
+
+test "a mangled address has nothing to save" {
+  play(() => {
+    query = each("played=", "played=x", "played=x.y", "played=x.1", "played=x.1&".repeat(31))
+    tab = timed_example().open(leader("bo"), "?{query}")
+    expect best(tab) == "Rumble, Runs, Roll: 24.0" and not tab.is_visible("Save")
+  })
+}
+
+// ## On a phone and on paper
+
+test "on a small phone, the stars and Save are big enough and need no scrolling with 30 sections" {
+  set_time_limit(2m)
+  play(() => {
+    band = longest_tune().0
+    long_name = Edit.of("v0", Name("W".repeat(60)))
+    _ = band.arranger.send(Server.arranging.rename_version(band.version("v0").id, long_name))
+    tab = band.open(leader("bo"))
+    tab.resize(320, 568)
+    expect tab.bounding_box(opener).height >= 44.0
+    tab.click(opener)
+    tab.reload()
+    expect listed(tab).size == 59 and not tab.overflows_horizontally(css("dialog, dialog ol"))
+    for target in ["1 star for the run-through", "5 stars for the run-through", "Save"] {
+      BoundingBox { x, y, width, height } = tab.bounding_box(target)
+      expect width >= 44.0 and height >= 44.0
+      expect 0.0 <= x <= 320.0 - width and 0.0 <= y <= 568.0 - height
+    }
   })
 }
 

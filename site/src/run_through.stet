@@ -14,7 +14,7 @@ import ./tally_row { StarButtons }
 // keep it in their address, since a phone may reload the page while the band plays.
 pub view RateRunThrough(tune: Standings, edit played: List<Text>) {
   if tune.best is some(way) {
-    <button on.click={@played = takes_in(tune, way)}>
+    <button class="open-run-through" on.click={@played = takes_in(tune, way)}>
       <Icon name={icons.list_checks}/>"Rate a run-through"
     </button>
   }
