@@ -35,10 +35,30 @@ pub fn State.rate(edit self, tx: Tx, subject: Subject, stars: Stars?) {
 
 // Gives these stars to each subject that the caller hasn't rated, and returns how many that was.
 pub fn State.rate_unrated(edit self, tx: Tx, listed: [Subject], stars: Stars) -> Int {
+  claim if roles.with_rank(tx.role) == :waiting {
+    fails calls.CallError(refused) and identical(refused, calls.forbidden(not_let_in))
+  }
+
+  claim if succeeds {
+    result == (old self).count_unrated(keys_of(listed, tx.user_id))
+  }
+
   permit(tx.role, :rate)
   keys = listed.map(subject => @own_key(tx, subject))  // If one is refused, none has been rated.
+  prove keys == keys_of(listed, tx.user_id)
   var count = 0
-  for key in keys {
+  for done, key in keys {
+    invariant count == range_list(0, done)
+      .count(i => (old @ratings).row(keys[i]) is none and not keys[..i].has(keys[i]))
+    invariant every other: RatingKey {
+      @ratings.row(other)
+        == if keys[..done].has(other) and (old @ratings).row(other) is none {
+          Rating { stars }
+        } else {
+          (old @ratings).row(other)
+        }
+    }
+
     if not @ratings.has(key) {
       @ratings.insert(key, Rating { stars })
       count += 1

@@ -38,6 +38,21 @@ export mutation rate_run_through(
   listed: RunThrough,
   stars: Stars,
 ) -> Int {
+  spec is_valid = (old tx).role == Role.leader.rank()
+    and every subject in listed { (old db).can_be_rated(subject) }
+  claim if succeeds { is_valid }
+  claim if is_valid and (old db).has_no_section_twice() { succeeds }
+  claim if succeeds { db.has_filled_in(old db, (old tx).user_id, listed, stars) }
+  claim if succeeds {
+    result == (old db).count_unrated(state.keys_of(listed, (old tx).user_id))
+  }
+
+  claim if fails { db.has_same_music_as(old db) }
+
+  // Nobody loses what they had said, and the leader isn't told of more or fewer than were saved.
+  claim db.has_every_rating_of(old db)
+  claim if succeeds { result == db.rating_count() - (old db).rating_count() }
+
   db.rate_unrated(tx, listed, stars)
 }
 

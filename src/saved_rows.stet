@@ -102,6 +102,43 @@ pub spec fn State.has_same_stars_as(self, before: State) -> Bool {
   every key: RatingKey { @ratings.row(key)?.stars == before.ratings.row(key)?.stars }
 }
 
+// Each rating that was there is there still, with the same stars and remark.
+pub spec fn State.has_every_rating_of(self, before: State) -> Bool {
+  every key: RatingKey {
+    before.ratings.row(key) is none or @ratings.row(key) == before.ratings.row(key)
+  }
+}
+
+// Each listed subject that this leader hadn't rated has these stars and no remark. No other rating
+// has come, gone or changed.
+pub spec fn State.has_filled_in(
+  self,
+  before: State,
+  leader_id: Str,
+  listed: [Subject],
+  stars: Stars,
+) -> Bool {
+  every key: RatingKey {
+    is_listed = any subject in listed { key == (subject.first.id, subject.last.id, leader_id) }
+    if is_listed and before.ratings.row(key) is none {
+      @ratings.row(key) == Rating { stars, remark: "" }
+    } else {
+      @ratings.row(key) == before.ratings.row(key)
+    }
+  }
+}
+
+// How many different keys among these have no rating.
+pub spec fn State.count_unrated(self, keys: [RatingKey]) -> Int {
+  range_list(0, keys.size).count(i => @ratings.row(keys[i]) is none and not keys[..i].has(keys[i]))
+}
+
+pub spec fn keys_of(listed: [Subject], leader_id: Text) -> [RatingKey] {
+  listed.map(subject => (subject.first.id, subject.last.id, leader_id))
+}
+
+pub spec fn State.rating_count(self) -> Int { @ratings.size() }
+
 // The two versions are in one tune, and the second's section comes just after the first's.
 pub spec fn State.are_neighbours(self, first_id: Str, second_id: Str) -> Bool {
   @versions.row(first_id) is some(from)

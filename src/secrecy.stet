@@ -81,10 +81,10 @@ fn make(user: User, edit db: State, edit tx: Tx, call: Call) {
 }
 
 // ## Remarks
-// The claims on `standings.of_tune` say whose ratings it shows. A leader's two changes also read
-// the ratings.
+// The claims on `standings.of_tune` say whose ratings it shows. A leader's changes also read the
+// ratings.
 
-type Answer = saved(Remark?) | refused(CallError) | failed(error.Error)
+type Answer = saved(Remark?) | counted(Int) | refused(CallError) | failed(error.Error)
 
 // Whatever one leader's remark says, another gets the same answers when they rate or remark.
 pub fn remark_changes_no_answer(
@@ -128,6 +128,43 @@ fn answer(
     ratings.rate(edit db, edit tx, Seen.of(subject), stars)
     :saved(none)
   } catch failure {
+    match failure {
+      CallError(refusal) => :refused(refusal)
+      error.Error(other) => :failed(other)
+    }
+  }
+}
+
+// The same goes for a run-through. It has its own proof, since one for all three takes too long.
+pub fn remark_changes_no_count(
+  db: State,
+  edit writer: Tx,
+  written_on: Subject,
+  written: Edit<Remark>,
+  edit tx: Tx,
+  listed: RunThrough,
+  stars: Stars,
+) -> ProofOnly<Bool> fails nothing {
+  claim if (old writer).user_id != (old tx).user_id { result }
+
+  var without = copy db, with_remark = copy db
+
+  // allow(lost-edit): these copies are only compared.
+  _ = ratings.remark(edit with_remark, edit writer, written_on, written) catch _ {
+    return proof_only(true)
+  }
+
+  spec keys = state.keys_of(listed, tx.user_id)
+  prove with_remark.count_unrated(keys) == without.count_unrated(keys)
+
+  // allow(lost-edit): as above.
+  before = count(edit without, edit tx, listed, stars)
+  after = count(edit with_remark, edit tx, listed, stars)
+  proof_only(identical(before, after))
+}
+
+fn count(edit db: State, edit tx: Tx, listed: RunThrough, stars: Stars) -> Answer {
+  Answer.counted(ratings.rate_run_through(edit db, edit tx, listed, stars)) catch failure {
     match failure {
       CallError(refusal) => :refused(refusal)
       error.Error(other) => :failed(other)
