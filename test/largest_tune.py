@@ -1,7 +1,8 @@
 #!/usr/bin/env python3
 """Writes the largest tune allowed into the built server, with the longest names and notes, and has
 a leader rate much of it. With no limit and with one of 15:00, the best total has to match one that's
-worked out here, and the standings have to come within a fifth of a second."""
+worked out here, and the standings have to come within a fifth of a second. Another leader then
+rates a run-through of its best way."""
 import http.cookiejar
 import json
 import math
@@ -42,13 +43,13 @@ def find_in_log(log, pattern):
     raise TimeoutError(f"the server never logged {pattern}")
 
 
-def sign_in_both(log):
-    arranger, leader = Person(), Person()
-    arranger.call("account/sign_in", email="arranger@example.com", password=PASSWORD)
-    arranger.call("people/invite", name="Ann", email="ann@example.com", role="leader")
-    leader.call("reset/set_password", code=find_in_log(log, r"/reset#(\w+)"), password=PASSWORD)
-    leader.call("account/sign_in", email="ann@example.com", password=PASSWORD)
-    return arranger, leader
+def new_leader(arranger, log, name):
+    leader, email = Person(), f"{name}@example.com"
+    arranger.call("people/invite", name=name, email=email, role="leader")
+    code = find_in_log(log, rf"(?s){email}.*?/reset#(\w+)")
+    leader.call("reset/set_password", code=code, password=PASSWORD)
+    leader.call("account/sign_in", email=email, password=PASSWORD)
+    return leader
 
 
 def write_section(arranger, tune, number, lengths):
@@ -131,10 +132,33 @@ def check_tune(arranger, leader, choose_stars):
     return standings
 
 
+def best_way_tallies(standings, picks):
+    tallies = []
+    for at, section in enumerate(standings["sections"]):
+        version = section["versions"][picks[at]]
+        tallies += [version["joins"][picks[at - 1]], version["tally"]] if at else [version["tally"]]
+    return tallies
+
+
+def check_run_through(leader, standings):
+    """This leader has rated nothing, and one other has rated all of the best way."""
+    picks = standings["best"]["picks"]
+    before = best_way_tallies(standings, picks)
+    listed = [tally["subject"] for tally in before]
+    assert leader.call("ratings/rate_run_through", listed=listed, stars=4) == 2 * SECTIONS - 1
+    assert leader.call("ratings/rate_run_through", listed=listed, stars=1) == 0
+    after = best_way_tallies(leader.call("standings/of_tune", id=standings["id"]), picks)
+    assert [it["score"] for it in after] == [(it["score"] + 40) // 2 for it in before]
+
+
 def check(log):
     find_in_log(log, r"(ready) \d+")
-    arranger, leader = sign_in_both(log)
-    assert "overrun" in check_tune(arranger, leader, random_stars)
+    arranger = Person()
+    arranger.call("account/sign_in", email="arranger@example.com", password=PASSWORD)
+    leader = new_leader(arranger, log, "ann")
+    standings = check_tune(arranger, leader, random_stars)
+    assert "overrun" in standings
+    check_run_through(new_leader(arranger, log, "bo"), standings)
     [longer_way] = check_tune(arranger, leader, slowest_stars)["leads"]
     assert len(longer_way["joins"]) > 2
 
