@@ -1,6 +1,6 @@
 # The Best Way Through
 
-A web app for a steelband that's working up its carnival tune. The arranger divides the piece into sections and lists a few versions of each. At rehearsal, section leaders rate the versions and the joins between them on their phones. Everyone sees the complete sequence with the highest total, a map of the other ways through, and which untried joins could beat it. Under Arrange, the arranger can time each version and give the tune the competition's limit. Then only what fits is suggested, and a stronger way that runs over is shown apart.
+A web app for a steelband that's working up its carnival tune. The arranger divides the piece into sections and lists a few versions of each. At rehearsal, section leaders rate the versions and the joins between them on their phones, one by one or a whole run-through of the best way at once. Everyone sees the complete sequence with the highest total, a map of the other ways through, and which untried joins could beat it. Under Arrange, the arranger can time each version and give the tune the competition's limit. Then only what fits is suggested, and a stronger way that runs over is shown apart.
 
 [NOTES.md](NOTES.md) has the rules, and the choices that were made where the brief is silent.
 
@@ -46,6 +46,8 @@ A sequence *fits* if its versions are all timed and their saved lengths add up t
 | An accepted change of a length or a limit changes nothing else in the music: no rating, no take and no other length or limit. A length is only saved for the take that the page names. That either is refused if the page showed an older value, and accepted otherwise, is only tested | src/arranging.stet |
 | A rating is accepted exactly when it's a leader's, for the current take of a version or of two in neighbouring sections. It replaces that leader's stars, keeps their remark, and changes no other rating | src/ratings.stet, src/judging.stet |
 | Saving a remark changes nobody's stars, and no other rating | The same |
+| A run-through never changes a rating that's already there, whoever gave it. If it's accepted, each version and join that the page sent, and that the leader hadn't rated, gets the chosen stars and no remark, nothing else is rated, and the answer is how many that was. If it's refused, nothing is rated. That the page sends just what its form lists, and that a crash saves all or none, are only tested | The same |
+| A run-through is accepted exactly when it's a leader's, and each thing in it could be rated by itself, whether or not it's still the best way. A list of more than 59, which no tune's way has, is refused as the request is read | The same |
 
 That a join between neighbours is accepted rests on no tune having a section twice. That's checked on every change, and on the saved rows when a new release starts.
 
@@ -58,9 +60,9 @@ That a join between neighbours is accepted rests on no tune having a section twi
 ### Who sees what
 | Rule | Where |
 |-|-|
-| Someone who is waiting is listed no tunes. Each of the other 17 routes that read or change the music gives them one fixed refusal, whatever is saved, for any arguments that fit their types. A route that's added later isn't proved until it's listed there, though the access tests find it by themselves | src/tunes.stet, src/secrecy.stet |
+| Someone who is waiting is listed no tunes. Each of the other 18 routes that read or change the music gives them one fixed refusal, whatever is saved, for any arguments that fit their types. A route that's added later isn't proved until it's listed there, though the access tests find it by themselves | src/tunes.stet, src/secrecy.stet |
 | Anyone in the band gets the standings of any tune. The ratings that those give in full are all of them for an arranger, and just their own for anyone else | src/standings.stet, src/access.stet |
-| One leader's remark makes no difference to the answer or the refusal that another gets when they rate or remark. That no other reply gives a remark away is only tested | src/secrecy.stet |
+| One leader's remark makes no difference to the answer or the refusal that another gets when they rate, remark or rate a run-through. That no other reply gives a remark away is only tested | src/secrecy.stet |
 
 A leader can't have two ratings of one thing, since the leader is part of the rating's key. The tables of tunes, versions and ratings are private to one module, and a query needs a `Member` to read them, which someone who is waiting can't get. They aren't `Private` rows, since the whole band shares them.
 
@@ -79,9 +81,10 @@ These are checked on every change, which saves nothing if it breaks one. They're
 - The limit on calls.
 - That a visitor gets nothing, and that each role is refused the routes that aren't for it.
 - That the page stops a tap just after a rewrite. The proofs take the page's word for which take was heard.
+- Who has the button for a run-through, what its form lists, and that it keeps to the way that it was opened on.
 - Screens that are out of date, people acting at once, lost replies, crashes and restarts.
 - All of the page. Its tests read back the totals, lists and the map's lines, and compare them with answers that were worked out by hand. The page itself works out when each version starts, the time to spare, what's still to time, and the shortest way with a version.
-- The largest tune allowed, which test/largest_tune.py puts through the built server. With a limit of 15:00 its standings have to come within a fifth of a second, and the slowest that was found took about 55 ms.
+- The largest tune allowed, which test/largest_tune.py puts through the built server. With a limit of 15:00 its standings have to come within a fifth of a second, and the slowest that was found took about 55 ms. It also saves a run-through of all 30 sections.
 
 ## Finding your way
 - src/state.stet has the saved data. Its parts are the rules, who may see what (access), and the changes themselves (writing, judging and clearing).
@@ -89,7 +92,7 @@ These are checked on every change, which saves nothing if it breaks one. They're
 - What the claims mean is spelled out in src/saved_rows.stet, src/standings_specs.stet, src/prospects_specs.stet and the top of src/ways.stet. src/ways_lemmas.stet and src/prospects_lemmas.stet have only proofs.
 - site/ is the page, which starts in site/src/app.stet. Its tests are in src/, since they run the real server.
 
-The page uses Stet's look, data table, sortable list, tabs, menus, dialogs and toasts. The map and the stars are drawn by hand, since there's no part for either. The links between a tune's screens aren't the tabs widget, because each screen has its own address.
+The page uses Stet's look, data table, sortable list, tabs, menus, dialogs and toasts. The map and the stars are drawn by hand, since there's no part for either. A run-through's form isn't a data table, because it's a list that has to stay in playing order. The links between a tune's screens aren't the tabs widget, because each screen has its own address.
 
 ## Putting it online
 Stet's pages are experimental.
