@@ -17,10 +17,10 @@ Each account may make 100 calls a second from all its devices together, with bur
     stet test --thorough --scripts    # the scripts need Python 3 and Chromium
 
 ## What's proved
-These take Stet's store at its word, and cover the calls that don't panic. They run from the saved rows to what the server answers. Signing in, reading a request, sending that answer and drawing it are only tested.
+The proofs run from the saved rows to what the server answers. They trust Stet's store, and cover the calls that don't panic and aren't over an account's limit. Signing in, reading a request, sending the answer and all of the page are only tested. So where a rule depends on what someone saw or heard, its proof takes the page's word for that.
 
 ### The best way, and what to try
-A sequence *fits* if its versions are all timed and their saved lengths add up to no more than the tune's saved limit. With no limit, every sequence fits.
+A sequence *fits* if its versions are all timed and their saved lengths add up to no more than the tune's saved limit. With no limit, every sequence fits. Its *total* adds up the scores of its versions and joins as they're shown, rounded to a tenth, and an unrated version adds nothing. To *beat* the best way is to have a higher total. So a join that could only tie isn't listed to try, though the rule for ties might then put it in the best way.
 
 | Rule | Where |
 |-|-|
@@ -28,25 +28,27 @@ A sequence *fits* if its versions are all timed and their saved lengths add up t
 | The best way takes one version of every section, in order, it fits, and some leader has rated each of its joins. Its total and its whole length are right, no such sequence beats it, and it's found whenever there is one | src/standings.stet, src/ways.stet |
 | A tie goes to the version that's listed first, working back from the last section, whatever the lengths. That versions are listed in the order in which they were added is only tested | src/ways.stet |
 | Anyone in the band is listed every tune, each with that same best way, total, whole length and limit. The list's order and its counts of joins are only tested | src/tunes.stet |
-| Each join to try is untried and is part of a sequence that fits. Counting only sequences that fit, the score that it needs is the least that would make a new best way. Every join that could win alone is listed. A version's best pair is listed if it could win, unless one of that version's joins is listed alone. If neither kind could win, the joins of the way that needs the lowest score are listed. The lowest needed scores come first. The order among equal ones, and that none is listed twice, are only tested | src/standings.stet, src/prospects.stet |
+| Each join to try is untried, and is part of a sequence that fits. The score that it needs is the least that would beat the best way. Joins that are listed together each need that score | src/standings.stet, src/prospects.stet |
+| Every join that could beat the best way by itself is listed. So is a version's best pair of untried joins, one in and one out, if that pair could and none of the version's joins is listed by itself. If that lists nothing, but a way with other untried joins could beat it, the one that needs the lowest score is listed | The same |
+| The joins that need the lowest scores come first. The order among equal ones, and that no join or pair is listed twice, here or with no way through, are only tested | The same |
 | If there's a best way and no join to try, then no sequence that fits would beat it even with five stars for all its untried joins. That takes the versions' scores as they stand | The same |
-| With no way through, the joins to try are those of the sequence that fits with the fewest untried ones, and among those the highest total. If none fits, there are none. That's for a tune of up to 30 sections. That it can't have more, and that none is listed twice, are only tested | The same |
+| With no way through, the joins to try are those of the sequence that fits with the fewest untried ones, and among those the highest total. If none fits, there are none. That's for a tune of up to 30 sections, and that it can't have more is only tested | The same |
 | How close a version comes is the highest total of the complete ways that fit and take it. It's marked as kept out by time just when some complete way takes it, and none that fits | The same |
 | The strongest sequence of timed versions and rated joins is given, with its total, its length and how far over it runs, just when it's over the limit and there's no best way with as high a total | src/standings.stet, src/fitting.stet |
-| With a limit and no empty section, a reason is given just when no sequence fits, even with untried joins. It names just the sections that have no timed version, or else gives the shortest length of any timed sequence and how far over that is | The same |
+| With a limit and no empty section, the band is told that nothing fits just when no sequence does, even with untried joins. They're given the sections that have no timed version, or else the shortest possible length and how far over it is | The same |
 
 ### Changes
 | Rule | Where |
 |-|-|
-| No mutation lets anyone but an arranger change the music, its lengths or its limits, or anyone but a leader rate, or a leader rate in another's name | src/rules.stet |
-| No mutation changes a version's description without rewriting it, or leaves a rewritten or removed version with a rating of its own or of a join | src/rules.stet |
-| No mutation takes a rating away, except for its own leader or with a version that's rewritten or removed | src/rules.stet |
-| No mutation saves a rating of a join unless its versions are in neighbouring sections of one tune, in that order | src/rules.stet |
+| Only an arranger can change the music, its lengths or its limits. Only a leader can rate, and only in their own name | src/rules.stet |
+| A version's description can only change by a rewrite. A version that's rewritten or removed keeps no rating, and nor do its joins | src/rules.stet |
+| A rating is only deleted by its own leader, or with a version that's rewritten or removed. But a join's ratings are hidden, and don't count, while its sections aren't neighbours | src/rules.stet |
+| A join can only be rated if its versions are in neighbouring sections of one tune, in that order | src/rules.stet |
 | An accepted rewrite starts a new take, even if the description is the same, with the length that was given or with none. It clears the ratings of that version and its joins, and changes no other rating or version. That a rewrite is refused from a screen that's out of date, and accepted from one that isn't, is only tested | src/arranging.stet, src/writing.stet |
 | An accepted change of a length or a limit changes nothing else in the music: no rating, no take and no other length or limit. A length is only saved for the take that the page names. That either is refused if the page showed an older value, and accepted otherwise, is only tested | src/arranging.stet |
 | A rating is accepted exactly when it's a leader's, for the current take of a version or of two in neighbouring sections. It replaces that leader's stars, keeps their remark, and changes no other rating | src/ratings.stet, src/judging.stet |
 | Saving a remark changes nobody's stars, and no other rating | The same |
-| A run-through never changes a rating that's already there, whoever gave it. If it's accepted, each version and join that the page sent, and that the leader hadn't rated, gets the chosen stars and no remark, nothing else is rated, and the answer is how many that was. If it's refused, nothing is rated. That the page sends just what its form lists, and that a crash saves all or none, are only tested | The same |
+| A run-through never changes a rating that's already there, whoever gave it. If it's accepted, the chosen stars go to just those versions and joins that the page sent and the leader hadn't rated, with no remark, and the answer is how many that was. If it's refused, nothing is rated. That the page sends just what its form lists, and that a crash saves all or none, are only tested | The same |
 | A run-through is accepted exactly when it's a leader's, and each thing in it could be rated by itself, whether or not it's still the best way. A list of more than 59, which no tune's way has, is refused as the request is read | The same |
 
 That a join between neighbours is accepted rests on no tune having a section twice. That's checked on every change, and on the saved rows when a new release starts.
@@ -54,14 +56,14 @@ That a join between neighbours is accepted rests on no tune having a section twi
 ### Accounts
 | Rule | Where |
 |-|-|
-| Letting in, turning away, giving a role, disabling, enabling and withdrawing an invitation are refused unless the person's role, and whether they're disabled, are what the page says that it showed. That it says so truly, and that they're accepted otherwise, are only tested | src/people.stet |
-| None of those changes a tune, a version or a rating, and nor does inviting someone or changing one's name. That joining doesn't is only tested | src/people.stet, src/account.stet |
+| Letting in, turning away, giving a role, disabling, enabling and withdrawing an invitation are refused unless the person's role, and whether they're disabled, are still what the arranger's page showed. That they're accepted otherwise is only tested. Inviting someone again has no such check, and replaces the role that they were offered | src/people.stet |
+| None of those changes a tune, a version or a rating, and nor does inviting someone or changing one's name. Joining and setting a password aren't covered by that proof | src/people.stet, src/account.stet |
 
 ### Who sees what
 | Rule | Where |
 |-|-|
 | Someone who is waiting is listed no tunes. Each of the other 18 routes that read or change the music gives them one fixed refusal, whatever is saved, for any arguments that fit their types. A route that's added later isn't proved until it's listed there, though the access tests find it by themselves | src/tunes.stet, src/secrecy.stet |
-| Anyone in the band gets the standings of any tune. The ratings that those give in full are all of them for an arranger, and just their own for anyone else | src/standings.stet, src/access.stet |
+| Anyone in the band gets the standings of any tune. In those, an arranger gets each leader's stars and remarks, and anyone else gets only their own. Everyone gets the averages, which can give a leader's stars away. That the right name is beside a rating is only tested | src/standings.stet, src/access.stet |
 | One leader's remark makes no difference to the answer or the refusal that another gets when they rate, remark or rate a run-through. That no other reply gives a remark away is only tested | src/secrecy.stet |
 
 A leader can't have two ratings of one thing, since the leader is part of the rating's key. The tables of tunes, versions and ratings are private to one module, and a query needs a `Member` to read them, which someone who is waiting can't get. They aren't `Private` rows, since the whole band shares them.
@@ -80,7 +82,7 @@ These are checked on every change, which saves nothing if it breaks one. They're
 - That the arranger is told whose invitations ended, and that one with no saved sender lasts.
 - The limit on calls.
 - That a visitor gets nothing, and that each role is refused the routes that aren't for it.
-- That the page stops a tap just after a rewrite. The proofs take the page's word for which take was heard.
+- That the page stops a tap just after a rewrite. NOTES.md says when it doesn't, and then the tap rates the new take.
 - Who has the button for a run-through, what its form lists, and that it keeps to the way that it was opened on.
 - Screens that are out of date, people acting at once, lost replies, crashes and restarts.
 - All of the page. Its tests read back the totals, lists and the map's lines, and compare them with answers that were worked out by hand. The page itself works out when each version starts, the time to spare, what's still to time, and the shortest way with a version.
