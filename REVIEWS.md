@@ -21,3 +21,24 @@ The likeliest to hurt come first. "The example" is the three-section tune in the
 
 ### A test that can fail by chance
 test/largest_tune.py can read an invitation's link from the server's log while that line is half written, and then gets 400 for the short code. That happened once to its `new_leader` here, and twice in 400 invitations when the log was read with no pause. The whole link worked.
+
+## 2027-01-09, a second review, at bf7ba2d
+**No bug was found.** This looked where the review above didn't. Its five questions are still open, and five more are below.
+
+### What was tried
+All of it went through the built server, apart from an invitation's expiry, which was in a scene.
+- **Mouse and touch in Chromium:** a double press on Let in, on a remark's Cancel and Save, and on a run-through's Save; dragging a section while another is removed; a dialog whose section moves; a reload in a half-typed dialog; eight tabs at once; and a phone on its side.
+- **Feedback's table:** searching, sorting by stars, and filtering by leaders whose names have commas, accents or stray spaces. Also a version whose name and description have `</script>`, a NUL and an emoji.
+- **Losing access with screens open:** a demoted arranger, a disabled member, and two leaders sharing a phone, with Back after the demotion and the sign-out. None showed a remark or a change that it shouldn't.
+- **Accounts and mail:** joining with an invited address, odd addresses, and restarts after the first arranger's password or role had changed. With a relay that was down through a kill, and then refused or stalled on some addresses, the other mail came within seconds and a withdrawn invitation's never did.
+- **A band of 120,** signing in and reading the standings at once. With 30 sections of 6 versions and a limit, the slowest read took 0.6 s, and a rating meanwhile 0.1 s. A tune with 1.5 MB of names and descriptions could be removed.
+- **The data folder:** each file cut short or missing, reached through a link, and opened by a second server.
+
+### For the owner to decide
+The likeliest to hurt come first.
+
+1. **On a phone, a long address is cut off where people are let in.** Two people called Keisha Mohammed ask to join, as keisha.mohammed.doubleseconds@example.com and the same at example.net. At 360 px both rows read "keisha.mohammed.doubleseconds@exampl…", and waiting people aren't in the table below. Anyone can choose any name, so the address is all that tells a stranger from a player. Should it always be shown whole?
+2. **Escape throws away a typed description.** Press Rewrite or Add a version, type 1,700 characters, and press Escape. The dialog closes without asking, and opens again without the text. A click outside doesn't close it, and a reload quotes the text. Should Escape ask first?
+3. **Band shows an invitation that can't be used as if it were open.** After eight days Cy is still "Section leader, invited", though a link lasts a week. Disabling an invited person and enabling them again ends their link too, and "Get a new link" then sends nothing, while they're still listed as invited. An address that the relay refuses also stays invited, after "The invitation is on its way." Should Band say which need sending again?
+4. **One tap on Withdraw erases a remark, with no question and no undo.** Ann gives Bells 4 stars and "Tenors rush bar 4", taps Withdraw, and gives 4 stars again. The remark has gone. NOTES.md allows that, but on a wide screen Withdraw appears just where the remark's Cancel was. A double press is dropped. Should withdrawing a rating that has a remark ask first?
+5. **A data file that's cut short can start the server on older data, with only a line in the log.** Disable Bo, kill the server, cut the last tenth of the rows from state.1, and start it with DATA_THERE=1. Of 41 tunes 28 were left, and Bo was a leader again and still signed in. Other cuts stopped it as damaged. That's the store's way of starting, and README.md warns against cp. Should it also say to check the log and Band after moving or restoring the folder?
