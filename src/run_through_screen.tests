@@ -321,6 +321,69 @@ test "a mangled address has nothing to save" {
   })
 }
 
+// ## Closing it by accident
+
+const question = "Close without rating this run-through?"
+const not_the_best = "This is no longer the best way. You can still rate it."
+
+// The form is along the right edge of a wide screen.
+fn tap_beside(tab: BrowserTab) {
+  tab.finger_down(css(".run-through"), -100.0, 200.0)
+  tab.finger_up()
+}
+
+fn answer(tab: BrowserTab, closes: Bool) {
+  expect tab.is_visible(question)
+  wait(1s)  // Any sooner, and it would be taken for half of a double tap.
+  tab.click(if closes { "Close without rating" } else { "Keep it open" })
+}
+
+test "a tap beside the form or Escape asks first, and no keeps the way that was played" {
+  play(() => {
+    band = timed_example()
+    bo = open_form(band, "bo", each("", "/rehearse"))
+    pick(bo, 5)
+    expect not bo.is_visible(not_the_best)
+    band.rate(leader("cy"), ["Rumble: 1", "Rumble → Runs: 1", "Runs: 1", "Runs → Roll: 1"])
+    wait(15s)
+    tap_beside(bo)
+    answer(bo, false)
+    bo.press("escape")
+    answer(bo, false)
+    expect bo.is_visible(not_the_best) and listed(bo) == strongest
+    expect bo.attribute("5 stars for the run-through", "aria-pressed") == "true"
+
+    wait(1s)
+    bo.click("Save")
+    expect was_told(bo, 5) and best(band.open(band.arranger)) == "Bells, Plain, Roll: 20.0"
+    expect scores_of(band).has("Rumble: 3.7 from 3") and scores_of(band).has("Runs: 3.7 from 3")
+  })
+}
+
+test "the form says when there's no best way, and only Escape with something to save asks" {
+  play(() => {
+    band = timed_example()
+    bo = open_form(band, "bo")
+    for limit in ["6:30", ""] {
+      band.set_limit(limit)
+      wait(15s)
+      expect bo.is_visible(not_the_best) == (limit != "")
+    }
+
+    bo.press("escape")
+    answer(bo, true)
+    expect bo.count(css("dialog")) == 0 and own_stars(band, signed_in("bo")).is_empty()
+    bo.click(opener)
+    bo.click("Cancel")
+    expect bo.count(css("dialog")) == 0
+
+    ann = band.open(signed_in("ann"))
+    ann.click(opener)
+    ann.press("escape")
+    expect ann.count(css("dialog")) == 0
+  })
+}
+
 // ## On a phone and on paper
 
 test "on a small phone, the stars and Save are big enough and need no scrolling with 30 sections" {
