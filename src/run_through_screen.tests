@@ -334,7 +334,6 @@ fn tap_beside(tab: BrowserTab) {
 
 fn answer(tab: BrowserTab, closes: Bool) {
   expect tab.is_visible(question)
-  wait(1s)  // Any sooner, and it would be taken for half of a double tap.
   tab.click(if closes { "Close without rating" } else { "Keep it open" })
 }
 
@@ -353,7 +352,6 @@ test "a tap beside the form or Escape asks first, and no keeps the way that was 
     expect bo.is_visible(not_the_best) and listed(bo) == strongest
     expect bo.attribute("5 stars for the run-through", "aria-pressed") == "true"
 
-    wait(1s)
     bo.click("Save")
     expect was_told(bo, 5) and best(band.open(band.arranger)) == "Bells, Plain, Roll: 20.0"
     expect scores_of(band).has("Rumble: 3.7 from 3") and scores_of(band).has("Runs: 3.7 from 3")
@@ -381,6 +379,97 @@ test "the form says when there's no best way, and only Escape with something to 
     ann.click(opener)
     ann.press("escape")
     expect ann.count(css("dialog")) == 0
+  })
+}
+
+// What may happen while Bo's form is open on Rumble, Runs and Roll.
+table Meanwhile    | can_save: Bool | is_still_best: Bool {
+  nothing          | true           | true
+  rival_removed    | true           | true
+  he_rates_some    | true           | true
+  shorter_way_wins | true           | false
+  nothing_fits     | true           | false
+  way_grows        | true           | false
+  he_rates_all     | false          | false
+  rewrite          | false          | false
+  move             | false          | false
+}
+
+fn bring_about(band: Rehearsal, change: Meanwhile) {
+  match change {
+    :nothing => {}
+    :rival_removed =>
+      band.arranger.send(Server.arranging.remove_version(Seen.of(band.version("Bells"))))
+    :he_rates_some => band.rate(signed_in("bo"), ["Runs: 5", "Roll: 5"])
+    :shorter_way_wins => band.set_limit("8:00")
+    :nothing_fits => band.set_limit("6:30")
+    :way_grows => {
+      coda = band.arranger.send(Server.arranging.add_section(band.tune_id, "Coda"))
+      _ = band.arranger.send(Server.arranging.add_version(band.tune_id, coda, "Crash", ""))
+      band.rate(signed_in("ann"), ["Roll → Crash: 3"])
+    }
+    :he_rates_all =>
+      band.rate(signed_in("bo"), strongest.map(title => "{title}: 1").map(it => it[..]))
+    :rewrite => upset_the_ending(band, :rewrite)
+    :move => upset_the_ending(band, :move)
+  }
+}
+
+// Every way out of a sheet, apart from its buttons. A second Escape declines the question, and a
+// browser is readier to close a dialog by itself at a third.
+type Slip = escape | three_escapes | tap | double_tap | click | swipe
+
+fn make_slip(tab: BrowserTab, slip: Slip) {
+  match slip {
+    :escape => tab.press("escape")
+    :three_escapes => for _ in 0..3 { tab.press("escape") }
+    :tap => tap_beside(tab)
+    :double_tap => {
+      tap_beside(tab)
+      if tab.is_visible(question) {
+        tab.finger_down(css("dialog.confirm"), -100.0, 0.0)
+        tab.finger_up()
+      }
+    }
+    :click => {
+      tab.point_at(css(".run-through"), -100.0, 200.0)
+      tab.pointer_down()
+      tab.pointer_up()
+    }
+    :swipe => {
+      tab.finger_down(css(".run-through h2"), 10.0, 10.0)
+      tab.finger_move(css(".run-through h2"), 400.0, 10.0)
+      tab.finger_up()
+    }
+  }
+
+  wait(1s)
+}
+
+test "whatever has happened, no slip closes a form that could be saved, and any closes one that can't" (
+  change: Meanwhile,
+) {
+  set_time_limit(5m)
+  play(() => {
+    band = timed_example()
+    tab = open_form(band, "bo")
+    address = tab.address()
+    bring_about(band, change)
+    wait(15s)
+    for slip in Slip.all {
+      expect tab.is_visible("Save") == change.can_save
+      expect tab.is_visible(not_the_best) == (change.can_save and not change.is_still_best)
+      place = tab.bounding_box(css(".run-through"))
+      make_slip(tab, slip)
+      if change.can_save {
+        answer(tab, false)
+        expect listed(tab) == strongest and tab.bounding_box(css(".run-through")) == place
+      } else {
+        expect tab.count(css("dialog")) == 0
+        tab.visit(address)
+        wait(1s)
+      }
+    }
   })
 }
 
