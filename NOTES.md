@@ -36,6 +36,7 @@ One server is one band.
 - A rating of a version as it was before a rewrite never counts for the new one, however late it arrives.
 - Rating a run-through never changes a rating that's already there, whoever gave it.
 - A run-through rates nothing that its form didn't list, and either all that the leader hadn't rated there or none of it.
+- A stray tap or Escape never loses a run-through that could be saved without asking.
 
 ### The best way
 A sequence's length is the sum of its versions' lengths. It *fits* if its versions are all timed and it's no longer than the tune's limit. With no limit, every sequence fits.
@@ -67,6 +68,7 @@ A sequence's length is the sum of its versions' lengths. It *fits* if its versio
 - **A tap just after a rewrite** is stopped once, if that row of stars was on the leader's screen, since they may be rating the old take. The app can't know which they heard, so a second tap counts. So does a first, if the rewrite came while one of their own changes was being saved, or once they've rated something else ten minutes or more after it.
 - **A run-through** is rated from a leader's button on Best way and on Rehearse, which isn't printed and is only there while there's a best way. Its form lists that way's versions and joins in playing order, with the leader's own stars. Saving gives the chosen stars, with no remark, to each that the leader has no rating of at that moment, even one that they withdrew while the form was open, and tells them how many that was. If they've rated them all, the form says so and offers no stars.
 - **A run-through's form keeps to its way** until it's saved or closed, even through a reload, and even if another way becomes the best or none is. Its names and the leader's stars stay up to date.
+- **While a run-through's form could be saved,** even with no stars picked yet, it says if its way isn't the best, and Escape, a tap beside it or a swipe asks before closing it. Saying no leaves it as it was. Cancel never asks.
 - **If the arranger changes a run-through's way** while its form is open, so that a listed version is rewritten or removed or a listed join's sections are no longer neighbours, none of it is saved, however often the leader tries. The form marks what has changed and says why. Any other change, such as a new name, length or limit, refuses nothing.
 - **A remark** belongs to a rating. It stays when the stars change, and goes when the rating does.
 - **The first arranger** comes from the server's settings, and is called "The arranger" until they change their name.

@@ -58,8 +58,14 @@ view RunThroughSheet(tune: Standings, listed: RunThrough, on.close) {
   live has_changed = @tallies.size < listed.size
   live unrated = @tallies.count(tally => own_stars(tally) is none)
   live can_save = @unrated > 0 and not @has_changed
+  live is_best = tune.best is some(way) and listing(takes_in(tune, way)) == listed
 
-  <dialog.Sheet side={:right} class="run-through" aria-label="A run-through" on.close={on.close()}>
+  <dialog.Sheet
+    side={:right}
+    class="run-through"
+    aria-label="A run-through"
+    on.close={if not @can_save or await confirm_closing() { await on.close() }}
+  >
     <form
       on.submit={
         report(await Server.ratings.rate_run_through(listed, @chosen else return))
@@ -67,6 +73,11 @@ view RunThroughSheet(tune: Standings, listed: RunThrough, on.close) {
       }
     >
       <h2>"How was the run-through?"</h2>
+      if @can_save and not @is_best {
+        <p class="alert warning" role="status">
+          "This is no longer the best way. You can still rate it."
+        </p>
+      }
       <ol aria-label="What was played" tabindex="0">
         for i, subject in listed key i { <Row tune={tune} subject={subject}/> }
       </ol>
@@ -92,6 +103,16 @@ view RunThroughSheet(tune: Standings, listed: RunThrough, on.close) {
       </footer>
     </form>
   </dialog.Sheet>
+}
+
+fn confirm_closing() -> Bool {
+  await dialog.confirm(
+    "Close without rating this run-through?",
+    "The form only opens on the best way, which may not be the one that you heard.",
+    accept: "Close without rating",
+    decline: "Keep it open",
+    is_destructive: true,
+  )
 }
 
 // The count is the server's, since the leader may have rated some on another device.
