@@ -1,0 +1,43 @@
+// Anyone can choose any name, so Band has to show each address whole.
+import test_tabs { BrowserTab, css }
+import server/scenarios { anonymous, checkpoint }
+import ./account { UserName, code_mailed_to, signed_in }
+import ./main { play }
+import ./people { invited }
+
+with scenarios, test_tabs
+
+fn ask_to_join(name: UserName, email: Str) {
+  since = checkpoint()
+  anonymous().send(Server.account.join(name, email, "a-password", none))
+  anonymous().send(Server.account.join(name, email, "a-password", code_mailed_to(email, since)))
+}
+
+// Bo invites them, and the arranger at `tab` then disables him.
+fn end_an_invitation(tab: BrowserTab, name: UserName, email: Str) {
+  invited("bo", :arranger).0.send(Server.people.invite(name, email, :leader))
+  tab.reload()
+  tab.click("Change bo@example.com")
+  tab.click("Disable")
+}
+
+// The address is in `place`, which is all within the window and cuts nothing off.
+fn expect_whole(tab: BrowserTab, width: Int, place: Str, email: Str) {
+  tab.resize(width, 800)
+  box = tab.bounding_box(css(place, showing: email))
+  expect 0.0 <= box.x and box.x + box.width <= F64(width)
+  expect not tab.overflows_horizontally(css("html, {place}, main :has({place})"))
+}
+
+test "on a phone, two people with one name can be told apart by their addresses" {
+  play(() => {
+    emails = ["com", "net", "org"].map(it => "keisha.mohammed.doubleseconds.savannah@example.{it}")
+    for email in emails[..2] { ask_to_join("Keisha Mohammed", email) }
+    (tab, width) = (signed_in("arranger").open_tab("/band"), each(320, 360))
+    for email in emails[..2] { expect_whole(tab, width, "li small", email) }
+    for email in emails[..2] { tab.click("Let {email} in as player") }
+    for email in emails[..2] { expect_whole(tab, width, "td", email) }
+    end_an_invitation(tab, "Keisha Mohammed", emails[2])
+    expect_whole(tab, width, "li small", emails[2])
+  })
+}
