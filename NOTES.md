@@ -79,5 +79,6 @@ A sequence's length is the sum of its versions' lengths. It *fits* if its versio
 - **A call over an account's limit,** which README.md gives, is refused with 429 and saves nothing. Calls that need no account, such as asking to join or for a new password, aren't counted against one.
 - **Withdrawing an invitation** ends its link and frees its address. It's refused once the person has accepted.
 - **Decisions** are letting in, turning away, giving a role, disabling, enabling and withdrawing an invitation. One from a screen that's out of date changes nothing, and the arranger is told why and sees the person as they now are. A new name, an accepted invitation, a change that has been undone or a change to someone else refuses nothing. If a row changes while Band is open, the next press on a button that it already had is stopped once, since the arranger may not have noticed. Inviting someone again isn't checked, since its form shows nobody.
+- **Band shows every address whole,** however long, from 320 pixels wide and with no sideways scrolling. Anyone can choose any name, so only the address tells a stranger from a player.
 - **A disabled person's role** is shown under Band, since enabling them gives it back.
 - **Arrangers** can demote or disable each other, but not themselves.

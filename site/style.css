@@ -254,8 +254,10 @@ q { color: var(--foreground); font-style: italic }
 /* People */
 
 .waiting, .ended { --gap: .25rem; border-color: var(--gold) }
-.waiting li { flex-wrap: wrap }
-.waiting li > div { min-width: min(100%, 20rem) }
+:is(.waiting, .ended) li { flex-wrap: wrap }
+:is(.waiting, .ended) li > div { min-width: min(100%, 20rem) }
+:is(.waiting, .ended) li :is(div, small), td.whole { white-space: normal; overflow-wrap: anywhere }
+td.whole { min-width: 8rem }
 .invite { max-width: none }
 .invite .columns { --column-width: 14rem; --gap: 1rem }
 .account { align-items: start }

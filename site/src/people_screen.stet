@@ -109,8 +109,8 @@ view PeopleTable(people: List<Person>) {
   live rows =
     people.map(it => Listed { name: it.name, email: it.email, role: standing(it), id: it.id })
   live columns = [
-    data_table.column("name", "Name"),
-    data_table.column("email", "Email"),
+    data_table.column("name", "Name", cell_class: "whole"),
+    data_table.column("email", "Email", cell_class: "whole"),
     data_table.column("role", "Role", filter: true),
     data_table.actions_column("Change"),
   ]
