@@ -1,4 +1,4 @@
-// An invitation only lasts while whoever sent it is an arranger.
+// When an invitation ends, and what sending it again does.
 import tasks
 import test_tabs { css }
 import server/members
@@ -11,7 +11,10 @@ import server/scenarios {
 import ./account { joined, mailed_code, signed_in }
 import ./main { play, play_with_tool }
 import ./state { database }
-import ./people { as_seen, disable, give_role, invited, link_works, names_listed, send_invitation }
+import ./people {
+  as_seen, disable, give_role, invited, link_works, names_listed, person_called, send_invitation,
+}
+import ./roles { Role }
 import ./reset
 
 with scenarios, test_tabs
@@ -159,4 +162,45 @@ test "an invitation with no saved sender outlasts any arranger, until it's sent 
       expect link_works(link) == not is_sent_again and not link_works(dis_link)
     },
   )
+}
+
+// ## Sending one again
+
+fn is_refused_as(sender: TestClient, name: Str, role: Role) -> Bool {
+  sender.send(Server.people.invite(name, "{name}@example.com", role)) catch refusal {
+    expect refusal.kind is :invalid and refusal.message.contains("already invited")
+    return true
+  }
+
+  false
+}
+
+test "inviting someone again in another role is refused, and changes nothing" {
+  play(() => {
+    (di, ed) = (invited("di", :arranger).0, invited("ed", :arranger).0)
+    link = send_invitation(di, "fay", :player)
+    (tab, since) = (ed.open_tab("/band"), checkpoint())
+    tab.type("Their name", "Faye")
+    tab.type("Their email", "FAY@example.com")
+    tab.click("Invite")
+    expect tab.is_visible(
+      "They're already invited as a player, so nothing was sent. To change their role, use their menu."
+    )
+    expect consistently(20s, () => since.outgoing_calls("MAIL").is_empty())
+    expect person_called(di, "fay").name == "fay"
+    disable(di, "ed")
+    expect link_works(link) and signed_in("fay").send(Server.account.me()).role == :player
+  })
+}
+
+test "an invitation is sent again in the role that the person's menu has given it" {
+  play(() => {
+    di = invited("di", :arranger).0
+    first_link = send_invitation(di, "fay", :player)
+    give_role(di, "fay", :leader)
+    expect is_refused_as(di, "fay", :player)
+    second_link = send_invitation(di, "fay", :leader)
+    expect not link_works(first_link) and link_works(second_link)
+    expect signed_in("fay").send(Server.account.me()).role == :leader
+  })
 }
