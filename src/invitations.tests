@@ -12,10 +12,11 @@ import ./account { joined, mailed_code, signed_in }
 import ./main { play, play_with_tool }
 import ./state { database }
 import ./people {
-  as_seen, disable, give_role, invited, link_works, names_listed, person_called, send_invitation,
+  as_seen, disable, give_role, invited, is_refused_as, link_works, names_listed, person_called,
+  send_invitation,
 }
-import ./roles { Role }
 import ./reset
+import ./roles { Role }
 
 with scenarios, test_tabs
 
@@ -140,7 +141,8 @@ test "Band lists the invitations that a change ended, even if its reply is lost"
 fn invite_cy_with_no_sender() {
   with saved_state.Store = database.open(state.store_options) {
     database.change(rules.no_caller(), (_, tx) => {
-      _ = password_reset.invite(edit tx, "cy@example.com", members.allowed_by_app(), database)
+      cy = password_reset.invite(edit tx, "cy@example.com", members.allowed_by_app(), database)
+      members.set_role(edit tx, cy.id, Role.player.rank(), members.allowed_by_app(), database)
     })
   }
 }
@@ -165,15 +167,6 @@ test "an invitation with no saved sender outlasts any arranger, until it's sent 
 }
 
 // ## Sending one again
-
-fn is_refused_as(sender: TestClient, name: Str, role: Role) -> Bool {
-  sender.send(Server.people.invite(name, "{name}@example.com", role)) catch refusal {
-    expect refusal.kind is :invalid and refusal.message.contains("already invited")
-    return true
-  }
-
-  false
-}
 
 test "inviting someone again in another role is refused, and changes nothing" {
   play(() => {

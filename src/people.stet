@@ -67,6 +67,11 @@ Invitation is backend.Change {
   fn save(self, staff: Staff, edit db: State, edit tx: Tx) {
     claim db.has_same_music_as(old db)
 
+    // Inviting someone again never changes their role, and is refused if it names another.
+    claim if (old tx).members.by_name(@email) is some(known) {
+      members.set_role never called and (fails or not known.invited or known.role == @role.rank())
+    }
+
     member = password_reset.invite(edit tx, @email, members.as_staff(staff), database)
     members.set_role(edit tx, member.id, @role.rank(), members.as_staff(staff), database)
     db.names.put(member.id, @name)

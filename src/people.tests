@@ -28,6 +28,16 @@ pub fn send_invitation(sender: TestClient, name: Str, role: Role) -> Text {
   mailed_code(name, since)
 }
 
+// Whether inviting them is refused because their invitation is for another role.
+pub fn is_refused_as(sender: TestClient, name: Str, role: Role) -> Bool {
+  sender.send(Server.people.invite(name, "{name}@example.com", role)) catch refusal {
+    expect refusal.kind is :invalid and refusal.message.contains("already invited")
+    return true
+  }
+
+  false
+}
+
 // Chooses a password with it, and so accepts the invitation.
 pub fn link_works(code: Str) -> Bool {
   anonymous().send(Server.reset.set_password(code, "a-password")) catch refusal {

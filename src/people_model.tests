@@ -4,7 +4,7 @@ import random
 import server/scenarios { TestClient }
 import ./account { joined, signed_in }
 import ./main { play }
-import ./people { as_seen, disable, enable, give_role, link_works, send_invitation }
+import ./people { as_seen, disable, enable, give_role, is_refused_as, link_works, send_invitation }
 import ./rehearsal { Rehearsal, leader }
 import ./roles { Role }
 import ./standings { scores_of }
@@ -54,9 +54,16 @@ fn take_step(edit model: Model, edit rng: random.Rng) {
   (arranger, account) = (signed_in(by), copy model.accounts.get(name))
   match pick(edit rng, steps) {
     :invite => {
-      if account is some(it) and (it.sender is none or it.is_disabled) { return }
-      link = send_invitation(arranger, name, role)
-      model.accounts[name] = Account { role, sender: by, link }
+      if account is some(it) and it.sender is none { return }
+      offered = if rng.below(2) == 0 { account?.role else role } else { role }
+      if account is some(it) and it.role != offered {
+        expect is_refused_as(arranger, name, offered)
+        return
+      }
+
+      if account?.is_disabled == true { return }
+      link = send_invitation(arranger, name, offered)
+      model.accounts[name] = Account { role: offered, sender: by, link }
       model.links.push(link)
     }
     :join => if account is none {
