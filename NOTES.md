@@ -24,6 +24,7 @@ One server is one band.
 
 ### Who gets in
 - Nobody gets into the band by an invitation whose sender has since been demoted or disabled.
+- Inviting someone again never changes their role.
 - A decision about a person never takes effect if their role, or whether they're disabled, isn't what the arranger saw.
 - No change to an account changes a tune or a rating.
 
@@ -73,12 +74,13 @@ A sequence's length is the sum of its versions' lengths. It *fits* if its versio
 - **A remark** belongs to a rating. It stays when the stars change, and goes when the rating does.
 - **The first arranger** comes from the server's settings, and is called "The arranger" until they change their name.
 - **Limits.** A tune has up to 30 sections, and a section up to 6 versions. A tune's sections have different names, and so do a section's versions. A name has up to 60 characters, a description 2,000 and a remark 300.
+- **Inviting someone again** before they've accepted is refused if the chosen role isn't the one that their invitation now offers, even if its link is dead. Nothing changes and no mail is sent, and the arranger is told its role, and that the person's menu changes it. In the same role, it saves the name that was typed, ends the old link and mails a new one. Someone who is disabled has to be enabled first.
 - **An invitation belongs to the arranger who last sent it,** even if another has since changed the role that it offers. When its sender is disabled or given another role, it ends as if it were withdrawn, unless it's been accepted. Enabling the sender, or making them an arranger again, brings none back.
 - **Band lists the invitations that ended** for the arranger who made the change, with each one's name, address and role, until they clear the list or reload the page.
 - **Invitations from before senders were saved** belong to nobody, since nobody knows who sent them. They last until they're accepted or withdrawn or they expire, whoever is demoted or disabled. Sending one again gives it a sender.
 - **A call over an account's limit,** which README.md gives, is refused with 429 and saves nothing. Calls that need no account, such as asking to join or for a new password, aren't counted against one.
 - **Withdrawing an invitation** ends its link and frees its address. It's refused once the person has accepted.
-- **Decisions** are letting in, turning away, giving a role, disabling, enabling and withdrawing an invitation. One from a screen that's out of date changes nothing, and the arranger is told why and sees the person as they now are. A new name, an accepted invitation, a change that has been undone or a change to someone else refuses nothing. If a row changes while Band is open, the next press on a button that it already had is stopped once, since the arranger may not have noticed. Inviting someone again isn't checked, since its form shows nobody.
+- **Decisions** are letting in, turning away, giving a role, disabling, enabling and withdrawing an invitation. One from a screen that's out of date changes nothing, and the arranger is told why and sees the person as they now are. A new name, an accepted invitation, a change that has been undone or a change to someone else refuses nothing. If a row changes while Band is open, the next press on a button that it already had is stopped once, since the arranger may not have noticed.
 - **Band shows every address whole,** however long, from 320 pixels wide and with no sideways scrolling. Anyone can choose any name, so only the address tells a stranger from a player.
 - **A disabled person's role** is shown under Band, since enabling them gives it back.
 - **Arrangers** can demote or disable each other, but not themselves.

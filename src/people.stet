@@ -53,7 +53,9 @@ export query list(staff: Staff) -> List<Person> {
 
 // ## Invitations
 
-// Adds a member, and mails them a link. Until they've used it, inviting them again sends a new one.
+// Adds a member, and mails them a link. Until they've used it, inviting them again in the same role
+// sends a new one.
+//
 // Checking the mail settings needs a port, which a transaction can't use. So this returns `After`,
 // and Invitation's `save` is the transaction.
 export mutation invite(_: Staff, name: UserName, email: Text, role: Role) -> After<Invitation, ()> {
@@ -72,11 +74,29 @@ Invitation is backend.Change {
       members.set_role never called and (fails or not known.invited or known.role == @role.rank())
     }
 
+    earlier = tx.members.by_name(@email)
+    if earlier is some(it) and it.invited and it.role != @role.rank() {
+      fail calls.invalid(
+        "They're already invited {as_role(roles.with_rank(it.role))}, so nothing was sent. To change their role, use their menu.",
+        field: "role",
+      )
+    }
+
     member = password_reset.invite(edit tx, @email, members.as_staff(staff), database)
-    members.set_role(edit tx, member.id, @role.rank(), members.as_staff(staff), database)
+    if earlier is none {
+      members.set_role(edit tx, member.id, @role.rank(), members.as_staff(staff), database)
+    }
+
     db.names.put(member.id, @name)
     db.senders.put(member.id, tx.user_id)
   }
+}
+
+table as_role(role: Role) -> Str {
+  :waiting  => "to wait to be let in"
+  :player   => "as a player"
+  :leader   => "as a section leader"
+  :arranger => "as an arranger"
 }
 
 fn end_invitation(staff: Staff, edit db: State, edit tx: Tx, id: Str) {
