@@ -1,8 +1,10 @@
 // Leaving the forms in which the arranger describes a version.
+import random
 import test_tabs { BrowserTab, css }
-import server/scenarios
+import server/scenarios { wait }
+import ./arranging
 import ./main { play }
-import ./rehearsal { timed_example }
+import ./rehearsal { Rehearsal, timed_example }
 
 with scenarios, test_tabs
 
@@ -44,5 +46,115 @@ test "Escape asks once a new version's name, description or length has been type
     tab.type(field, "3")
     escape_and_answer(tab, false)
     expect tab.value(field) == "3"
+  })
+}
+
+// ## Any typing, in either form
+
+// Each field has its label, and the text that it opens with.
+data Form { opener: Text, button: Text, fields: List<(Text, Text)> }
+
+const forms: List<Form> = [
+  Form {
+    opener: "Rewrite Runs",
+    button: "Rewrite and clear ratings",
+    fields: [("What's played now", "Rewritten."), ("Length of the new take", "")],
+  },
+  Form {
+    opener: "Add a version of Verse",
+    button: "Add version",
+    fields: [("Name", ""), ("What's played", ""), ("Length", "")],
+  },
+]
+
+test "Escape asks exactly when a field has been changed, and Cancel never does" (seed: u32) {
+  set_time_limit(2m)
+  play(() => {
+    band = Rehearsal(["Verse: Runs"])
+    band.rewrite("Runs")
+    (before, tab) = (band.outline(), band.open(band.arranger, "/arrange"))
+    var rng = random.new(seed)
+    for _ in 0..8 {
+      form = forms[rng.below(forms.size)]
+      tab.click(form.opener)
+      var shown = copy form.fields
+      for _ in 0..rng.below(4) {
+        at = rng.below(shown.size)
+        texts: List<Text> = ["", " ", "3:50", "Rewritten.", copy form.fields[at].1]
+        shown[at].1 = texts[rng.below(texts.size)]
+        tab.type(shown[at].0, shown[at].1)
+        if shown != form.fields and rng.below(2) == 0 { escape_and_answer(tab, false) }
+      }
+
+      for (label, text) in shown { expect tab.value(label) == text }
+      if rng.below(3) == 0 {
+        tab.click("Cancel")
+      } else if shown == form.fields {
+        tab.press("escape")
+      } else {
+        escape_and_answer(tab, true)
+      }
+
+      expect tab.count(css("dialog")) == 0 and band.outline() == before
+    }
+  })
+}
+
+type Setback = misfit | refusal | no_signal
+
+test "a description whose save didn't work is still asked about, however often Escape is pressed" (
+  setback: Setback,
+) {
+  play(() => {
+    (band, form) = (Rehearsal(["Verse: Runs"]), forms[each(0, 1)])
+    tab = band.open(band.arranger, "/arrange")
+    tab.click(form.opener)
+    tab.type(css("dialog textarea"), "Tenors take the melody")
+    if tab.is_visible("Name") { tab.type("Name", "Scales") }
+    match setback {
+      :misfit => tab.type(css(".length-field input"), "soon")
+      :refusal => {
+        // Another arranger gets there first, with the rewrite and with the name.
+        band.rewrite("Runs")
+        _ = band.arranger.send(
+          Server.arranging.add_version(band.tune_id, band.section("Verse").id, "Scales", "")
+        )
+        wait(15s)
+      }
+      :no_signal => tab.set_network(:offline)
+    }
+
+    tab.click(form.button)
+    wait(1m)
+    for _ in 0..4 { tab.press("escape") }
+    escape_and_answer(tab, false)
+    expect tab.value(css("dialog textarea")) == "Tenors take the melody"
+  })
+}
+
+test "someone else's rewrite doesn't make an untouched form ask" {
+  play(() => {
+    band = Rehearsal(["Verse: Runs"])
+    tab = band.open(band.arranger, "/arrange")
+    tab.click("Rewrite Runs")
+    band.rewrite("Runs")
+    wait(15s)
+    tab.press("escape")
+    expect tab.count(css("dialog")) == 0
+  })
+}
+
+test "a tap beside either form loses nothing, and nor does a move of its section" {
+  play(() => {
+    band = Rehearsal(["Intro: Bells", "Verse: Runs"])
+    tab = band.open(band.arranger, "/arrange")
+    tab.click(forms[each(0, 1)].opener)
+    tab.type(css("dialog textarea"), "Tenors take the melody")
+    tab.finger_down(css("dialog"), -50.0, 0.0)
+    tab.finger_up()
+    band.move("Verse", "Intro")
+    wait(15s)
+    escape_and_answer(tab, false)
+    expect tab.value(css("dialog textarea")) == "Tenors take the melody"
   })
 }
