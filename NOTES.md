@@ -37,7 +37,9 @@ One server is one band.
 - A rating of a version as it was before a rewrite never counts for the new one, however late it arrives.
 - Rating a run-through never changes a rating that's already there, whoever gave it.
 - A run-through rates nothing that its form didn't list, and either all that the leader hadn't rated there or none of it.
-- A stray tap or Escape never loses a run-through that could be saved without asking.
+
+### Slips
+- A stray tap or Escape never loses a run-through that could be saved, or a version's typed description, without asking.
 
 ### The best way
 A sequence's length is the sum of its versions' lengths. It *fits* if its versions are all timed and it's no longer than the tune's limit. With no limit, every sequence fits.
@@ -66,6 +68,7 @@ A sequence's length is the sum of its versions' lengths. It *fits* if its versio
 - **The rehearsal screen** opens on the first section, and stays on the one that it shows until the leader picks another or it's removed.
 - **Renaming** a tune, a section or a version keeps its ratings.
 - **A rewrite** clears the ratings even if the description stays the same, since a band learns by ear. Each rewrite is a new "take", which is shown beside the version's name wherever it or its joins are rated.
+- **Escape under Rewrite or Add a version** asks first if any field has been changed, and saying no keeps all that was typed. Otherwise it closes the form at once, as Cancel always does. A tap beside the form does nothing.
 - **A tap just after a rewrite** is stopped once, if that row of stars was on the leader's screen, since they may be rating the old take. The app can't know which they heard, so a second tap counts. So does a first, if the rewrite came while one of their own changes was being saved, or once they've rated something else ten minutes or more after it.
 - **A run-through** is rated from a leader's button on Best way and on Rehearse, which isn't printed and is only there while there's a best way. Its form lists that way's versions and joins in playing order, with the leader's own stars. Saving gives the chosen stars, with no remark, to each that the leader has no rating of at that moment, even one that they withdrew while the form was open, and tells them how many that was. If they've rated them all, the form says so and offers no stars.
 - **A run-through's form keeps to its way** until it's saved or closed, even through a reload, and even if another way becomes the best or none is. Its names and the leader's stars stay up to date.

@@ -1,6 +1,7 @@
 // The arranger's forms.
 import calls
 import editing { Draft }
+import form_state
 import widgets/dialog { AlertDialog }
 import ../../src/arranging
 import ../../src/outlines { Name, Outline, Section, Version }
@@ -21,10 +22,25 @@ pub view NewSectionForm(tune_id: Text) {
   </form>
 }
 
+// Asks first, if anything in the form has been changed.
+fn may_discard(form_id: Str) -> Bool {
+  if not form_state.is_dirty(form_id) { return true }
+  await dialog.confirm(
+    "Throw away what you've typed?",
+    accept: "Throw it away",
+    decline: "Keep editing",
+    is_destructive: true,
+  )
+}
+
 pub view NewVersionDialog(tune_id: Text, section: Section, on.close) {
-  <AlertDialog aria-label="New version" on.close={on.close()}>
+  <AlertDialog
+    aria-label="New version"
+    on.close={if await may_discard("new-version") { await on.close() }}
+  >
     <h2>"A new version of {section.name}"</h2>
     <form
+      id="new-version"
       on.submit={
         _ = await Server.arranging.add_version(tune_id, section.id, form)
         on.close()
@@ -47,9 +63,10 @@ pub view NewVersionDialog(tune_id: Text, section: Section, on.close) {
 pub view RewriteDialog(version: Version, on.close) {
   live decision = calls.deciding_on(version)
 
-  <AlertDialog aria-label="Rewrite" on.close={on.close()}>
+  <AlertDialog aria-label="Rewrite" on.close={if await may_discard("rewrite") { await on.close() }}>
     <h2>"Rewrite {version.name}"</h2>
     <form
+      id="rewrite"
       on.submit={
         await Server.arranging.rewrite_version(@decision.seen, form)
         on.close()
