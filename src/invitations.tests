@@ -138,7 +138,7 @@ test "Band lists the invitations that a change ended, even if its reply is lost"
 }
 
 // Saves an invitation as releases did before they kept its sender.
-fn invite_cy_with_no_sender() {
+pub fn invite_cy_with_no_sender() {
   with saved_state.Store = database.open(state.store_options) {
     database.change(rules.no_caller(), (_, tx) => {
       cy = password_reset.invite(edit tx, "cy@example.com", members.allowed_by_app(), database)
