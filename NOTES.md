@@ -79,6 +79,7 @@ A sequence's length is the sum of its versions' lengths. It *fits* if its versio
 - **Limits.** A tune has up to 30 sections, and a section up to 6 versions. A tune's sections have different names, and so do a section's versions. A name has up to 60 characters, a description 2,000 and a remark 300.
 - **Inviting someone again** before they've accepted is refused if the chosen role isn't the one that their invitation now offers, even if its link is dead. Nothing changes and no mail is sent, and the arranger is told its role, and that the person's menu changes it. In the same role, it saves the name that was typed, ends the old link and mails a new one. Someone who is disabled has to be enabled first.
 - **An invitation belongs to the arranger who last sent it,** even if another has since changed the role that it offers. When its sender is disabled or given another role, it ends as if it were withdrawn, unless it's been accepted. Enabling the sender, or making them an arranger again, brings none back.
+- **An invitation is marked as needing to be sent again** once a week has passed since an arranger last sent it, or once the person has been disabled and enabled since then. Sending it again clears the mark. Someone who has accepted is never marked. Someone who is disabled is only shown as disabled, since they can't be invited again until they're enabled.
 - **Band lists the invitations that ended** for the arranger who made the change, with each one's name, address and role, until they clear the list or reload the page.
 - **Invitations from before senders were saved** belong to nobody, since nobody knows who sent them. They last until they're accepted or withdrawn or they expire, whoever is demoted or disabled. Sending one again gives it a sender.
 - **A call over an account's limit,** which README.md gives, is refused with 429 and saves nothing. Calls that need no account, such as asking to join or for a new password, aren't counted against one.

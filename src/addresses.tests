@@ -60,6 +60,11 @@ test "every list on Band shows any address whole, beside any name, at any width"
     ask_to_join(name, waiting)
     arranger.send(Server.people.invite(name, listed, :leader))
     tab = arranger.open_tab("/band")
+    for choice in ["Disable", "Enable"] {  // which gives the role its longest words
+      tab.click("Change {listed}")
+      tab.click(choice)
+    }
+
     end_an_invitation(tab, name, ended)
     for width in [320, 360, 480, 640, 768, 800, 1024, 1440] {
       expect_whole(tab, width, ".waiting small", waiting)

@@ -5,7 +5,7 @@
 // read what's private to them. People choose their own passwords, by a link that's mailed to them.
 import calls
 import calls { Seen }
-import server/backend { After, Staff, Tx }
+import server/backend { After, Now, Staff, Tx }
 import server/members
 import server/password_reset
 import ./account
@@ -34,11 +34,12 @@ pub data Person {
   role: Role,
   is_waiting: Bool,
   is_invited: Bool,
+  needs_inviting_again: Bool,
   is_disabled: Bool,
   may_change: Bool,
 }
 
-export query list(staff: Staff) -> List<Person> {
+export query list(staff: Staff, now: Now) -> List<Person> {
   database.members().list().items.map(member => Person {
     id: member.id,
     name: account.name_of(database.state(), member.id),
@@ -46,12 +47,24 @@ export query list(staff: Staff) -> List<Person> {
     role: roles.with_rank(member.role),
     is_waiting: roles.with_rank(member.role) is :waiting and not member.disabled,
     is_invited: member.invited,
+    needs_inviting_again: member.invited
+      and not member.disabled
+      and is_link_dead(database.state(), member.id, now),
     is_disabled: member.disabled,
     may_change: member.id != staff.id,
   })
 }
 
 // ## Invitations
+
+// It's false if the saved data doesn't tell.
+fn is_link_dead(db: State, id: Str, now: Moment) -> Bool {
+  link = db.links.get(id) else return false
+  match link {
+    :sent(time) => now - time >= account_mail.invitation_lifetime
+    :cut_off => true
+  }
+}
 
 // Adds a member, and mails them a link. Until they've used it, inviting them again in the same role
 // sends a new one.
@@ -89,6 +102,7 @@ Invitation is backend.Change {
 
     db.names.put(member.id, @name)
     db.senders.put(member.id, tx.user_id)
+    db.links.put(member.id, :sent(tx.now))
   }
 }
 
@@ -103,6 +117,7 @@ fn end_invitation(staff: Staff, edit db: State, edit tx: Tx, id: Str) {
   members.withdraw_invitation(edit tx, id, members.as_staff(staff), database)
   db.names.remove(id)
   db.senders.remove(id)
+  db.links.remove(id)
 }
 
 // Ends those that haven't been accepted, and returns them, so that honest ones can be sent again.
@@ -189,6 +204,11 @@ export mutation set_disabled(
     members.disable(edit tx, id, members.as_staff(staff), database)
     end_invitations_from(staff, edit db, edit tx, id)
   } else {
+    // This is saved now, so that it covers someone whom an older release disabled.
+    if tx.members.get(id) is some(member) and member.invited and member.disabled {
+      db.links.put(id, :cut_off)
+    }
+
     members.enable(edit tx, id, members.as_staff(staff), database)
     []
   }

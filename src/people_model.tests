@@ -16,6 +16,8 @@ data Account { role: Role, is_disabled: Bool = false, sender: Text? = none, link
 
 fn Account.is_arranger(self) -> Bool { @role is :arranger and not @is_disabled }
 
+fn Account.is_marked(self) -> Bool { @sender is not none and @link is none and not @is_disabled }
+
 // `links` has every link that was ever mailed.
 data Model { accounts: Map<Text, Account>, links: List<Text> = [] }
 
@@ -95,10 +97,14 @@ fn take_step(edit model: Model, edit rng: random.Rng) {
 // ## Comparing
 
 fn expect_same(arranger: TestClient, model: Model) {
-  listed = arranger.send(Server.people.list())
-    .map(it => "{it.email} {it.role.name} {it.is_disabled} {it.is_invited}")
+  listed = arranger.send(Server.people.list()).map(
+    it => "{it.email} {it.role.name} {it.is_disabled} {it.is_invited} {it.needs_inviting_again}"
+  )
   expected = model.accounts.map(
-    (name, it) => "{name}@example.com {it.role.name} {it.is_disabled} {it.sender is not none}"
+    (
+      name,
+      it,
+    ) => "{name}@example.com {it.role.name} {it.is_disabled} {it.sender is not none} {it.is_marked()}"
   )
   expect listed.sorted() == expected.sorted()
 }

@@ -9,7 +9,7 @@ pub State is saved_state.Stored {
 
   fn rules(before: State, after: State, edit tx: Tx) {
     // A new table won't compile until it's listed here, and so gets a thought.
-    State { names, senders: _, tunes, versions, ratings: _ } = after
+    State { names, senders: _, links: _, tunes, versions, ratings: _ } = after
     is_arranger = tx.role == Role.arranger.rank()
 
     only_own_name = names.all_changes(before.names, (id, _, _) => id == tx.user_id)

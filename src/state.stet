@@ -69,6 +69,9 @@ pub RatingIndexes is store.Indexes<RatingKey, Rating> {
   }
 }
 
+// What last happened to the link in an invitation. Disabling the person cuts it off.
+pub type Link = sent(Moment) | cut_off
+
 // A rival band would love to hear the arrangement, so its tables are private to this module. Other
 // files read them through access.stet.
 pub type State {
@@ -77,6 +80,8 @@ pub type State {
   // The id of the arranger who last invited someone, by that person's id. An invitation from before
   // these were saved has no row.
   pub senders: store.Table<Text, Text> = store.Table(),
+  // By the invited person's id. An invitation from before these were saved may have no row.
+  pub links: store.Table<Text, Link> = store.Table(),
   tunes: store.Table<Text, Tune> = store.Table(),                                        // by id
   versions: store.Table<Text, Version, store.InMemory, VersionIndexes> = store.Table(),  // by id
   ratings: store.Table<RatingKey, Rating, store.InMemory, RatingIndexes> = store.Table(),

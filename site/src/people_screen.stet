@@ -118,7 +118,9 @@ view PeopleTable(people: List<Person>) {
 
   <DataTable table={@table} label="The band">
     view cell(row, field) {
-      if field != "actions" {
+      if field == "role" and people.any(it => it.id == row.id and it.needs_inviting_again) {
+        <span class="warning">{row.role}</span>
+      } else if field != "actions" {
         {@table.cell_text(row, field)}
       } else if people.first_where(it => it.id == row.id and it.may_change) is some(person) {
         <PersonMenu person={person}/>
@@ -131,6 +133,10 @@ fn standing(person: Person) -> Text {
   // Enabling someone gives them their role back, so the arranger has to see which that is.
   if person.is_disabled {
     return if person.role is :waiting { "Disabled" } else { "{role_title(person.role)}, disabled" }
+  }
+
+  if person.needs_inviting_again {
+    return "{role_title(person.role)}, invitation needs sending again"
   }
 
   if person.is_invited { "{role_title(person.role)}, invited" } else { role_title(person.role) }
