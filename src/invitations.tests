@@ -197,3 +197,18 @@ test "an invitation is sent again in the role that the person's menu has given i
     expect signed_in("fay").send(Server.account.me()).role == :leader
   })
 }
+
+test "of two invitations for one address in different roles at the same moment, just one is sent" {
+  play(() => {
+    (ann, bo) = two_arrangers()
+    (anns_is_refused, bos_is_refused) = simulate(
+      only: [],
+      () => tasks.all(
+        () => is_refused_as(ann, "cy", :player),
+        () => is_refused_as(bo, "cy", :leader),
+      ),
+    )
+    expect anns_is_refused != bos_is_refused
+    expect person_called(ann, "cy").role == if anns_is_refused { Role.leader } else { Role.player }
+  })
+}
