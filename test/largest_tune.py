@@ -46,7 +46,7 @@ def find_in_log(log, pattern):
 def new_leader(arranger, log, name):
     leader, email = Person(), f"{name}@example.com"
     arranger.call("people/invite", name=name, email=email, role="leader")
-    code = find_in_log(log, rf"(?s){email}.*?/reset#(\w+)")
+    code = find_in_log(log, rf"(?s){email}.*?/reset#(\w+)\W")  # not half of a line
     leader.call("reset/set_password", code=code, password=PASSWORD)
     leader.call("account/sign_in", email=email, password=PASSWORD)
     return leader
