@@ -55,7 +55,7 @@ A sequence's length is the sum of its versions' lengths. It *fits* if its versio
 - **A score** is the average of the leaders' stars, to a tenth, with halves rounded up. Totals add the scores as they're shown, so a way whose exact averages add up to slightly more can lose.
 - **An unrated version** may be in the best way, if its joins are rated. It adds nothing to the total, and is marked. So the joins of a new or rewritten version may not be listed to try until it has a rating of its own.
 - **Ties.** The version that's listed first wins, working back from the last section, whatever the lengths. Versions are listed in the order in which they were added.
-- **Joins to try** count only the sequences that fit. An untried join is listed if a rating of five stars or less would make a new best way, with the least score that would do it. The easiest come first. If a version needs both an untried join in and an untried join out, its best such pair is listed, unless one of its untried joins is listed alone. If nothing else is listed, one way with some other mix of untried joins is: the one that would win with the lowest score for each.
+- **Joins to try** count only the sequences that fit. An untried join is listed if a rating of five stars or less would give some way a higher total than the best way's, with the least score that would do it. One that could only tie isn't listed. The easiest come first. If a version needs both an untried join in and an untried join out, its best such pair is listed, unless one of its untried joins is listed alone. If nothing else is listed, one way with some other mix of untried joins is: the one that would have a higher total with the lowest score for each.
 - **No way through yet.** The joins to try are then those of the sequence that fits and has the fewest untried ones, and among those the highest total.
 - **Lengths and limits** are typed and shown as minutes and two digits of seconds, from 0:01 to 15:00, and anything else is refused with the reason. A stopwatch's 04:05 is read as 4:05, and spaces around it are ignored. A blank clears one. A whole length is in minutes and seconds too, even past an hour.
 - **A length belongs to its take.** Adding or rewriting a version asks for one, in a field that starts blank, and a blank leaves the version untimed.

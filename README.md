@@ -11,6 +11,10 @@ It's written in Stet. Its tests and `stet run` need Node 22.15 or later.
 
 Open http://127.0.0.1:8081 and sign in with those, as the arranger. Others create an account and wait for you to let them in, or you invite them, both under Band. `stet run` prints the mail that it would send. With no settings the server starts too, but there's no arranger to let anyone in. Any arranger can demote or disable any other.
 
+Band marks an invitation that needs sending again, a week after it was last sent or once the person has been disabled and enabled. There are two limits, in which it still just says "invited":
+- An invitation from a release that didn't save when it was sent isn't marked for its age, or for a disabling and enabling under that release. Sending it again starts its week.
+- One whose mail never arrived isn't marked until its week is over.
+
 Each account may make 100 calls a second from all its devices together, with bursts of up to 500. Its sign-ins are counted apart, at the same rate, and so are the queries that keep its open screens up to date, which wait and aren't refused.
 
     stet prove --thorough
@@ -56,8 +60,9 @@ That a join between neighbours is accepted rests on no tune having a section twi
 ### Accounts
 | Rule | Where |
 |-|-|
-| Letting in, turning away, giving a role, disabling, enabling and withdrawing an invitation are refused unless the person's role, and whether they're disabled, are still what the arranger's page showed. That they're accepted otherwise is only tested. Inviting someone again has no such check, and replaces the role that they were offered | src/people.stet |
-| None of those changes a tune, a version or a rating, and nor does inviting someone or changing one's name. Joining and setting a password aren't covered by that proof | src/people.stet, src/account.stet |
+| Letting in, turning away, giving a role, disabling, enabling and withdrawing an invitation are refused unless the person's role, and whether they're disabled, are still what the arranger's page showed. That they're accepted otherwise is only tested. | src/people.stet |
+| Inviting an address that already has an account never sets a role, and if that's an open invitation, it's refused unless it names the role that the invitation now offers. That Stet's accounts find the address however it's capitalised, and keep the role as they send a new link, is only tested. So is that the same role is accepted | src/people.stet |
+| None of those changes a tune, a version or a rating, and nor does changing one's name. Joining and setting a password aren't covered by that proof | src/people.stet, src/account.stet |
 
 ### Who sees what
 | Rule | Where |
@@ -80,10 +85,13 @@ These are checked on every change, which saves nothing if it breaks one. They're
 - Reading and showing a time such as 4:05, and that saved lengths and limits outlast a restart.
 - Accounts: joining, invitations and withdrawing them, roles, and who sees an email address. Random comings and goings compare the server with a plain model, including which links work.
 - That the arranger is told whose invitations ended, and that one with no saved sender lasts.
+- Which invitations are marked as needing to be sent again. After random events, the mark is compared with whether the link really works.
+- That Band shows the longest addresses whole, from 320 to 1,440 pixels wide, in Chromium.
+- That Escape or a stray tap never loses a run-through that could be saved, or a version's typed description, without asking.
 - The limit on calls.
 - That a visitor gets nothing, and that each role is refused the routes that aren't for it.
 - That the page stops a tap just after a rewrite. NOTES.md says when it doesn't, and then the tap rates the new take.
-- Who has the button for a run-through, what its form lists, and that it keeps to the way that it was opened on.
+- Who has the button for a run-through, what its form lists, that it keeps to the way that it was opened on, and that it says when that's no longer the best.
 - Screens that are out of date, people acting at once, lost replies, crashes and restarts.
 - All of the page. Its tests read back the totals, lists and the map's lines, and compare them with answers that were worked out by hand. The page itself works out when each version starts, the time to spare, what's still to time, and the shortest way with a version.
 - The largest tune allowed, which test/largest_tune.py puts through the built server. With a limit of 15:00 its standings have to come within a fifth of a second, and the slowest that was found took about 55 ms. It also saves a run-through of all 30 sections.

@@ -1,4 +1,5 @@
 # Reviews
+The owner has since decided all ten questions below, and NOTES.md has the rules as they now stand. The test that could fail by chance has been mended.
 
 ## 2027-01-09, at ac0585b
 **No bug was found.** Five things below are for the owner to decide.
