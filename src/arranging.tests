@@ -2,7 +2,7 @@ import test_tabs { css }
 import server/scenarios { wait }
 import ./main { play }
 import ./people { invited }
-import ./rehearsal { Rehearsal, typed }
+import ./rehearsal { Rehearsal, timed_example, typed }
 import ./roles { Role }
 
 with scenarios
@@ -167,6 +167,27 @@ test "the arranger renames and removes a version, a section and a tune" with tes
     tab.click("Remove")
     tab.click("Remove")
     expect tab.address() == "/" and tab.is_visible("There are no tunes yet.")
+  })
+}
+
+test "Remove says what would go, and Cancel keeps it all" with test_tabs {
+  play(() => {
+    band = timed_example()
+    (before, tab) = (band.outline(), band.open(band.arranger, "/arrange"))
+    for (name, loss) in [
+      ("Runs", "Its ratings and those of its joins go with it."),
+      ("Verse", "Its versions and their ratings go with it."),
+      ("Savannah Grass", "All of its sections, versions and ratings go with it."),
+    ] {
+      tab.click("More for {name}")
+      tab.click("Remove")
+      expect tab.is_visible("Remove {name}?") and tab.is_visible(loss)
+      tab.click("Cancel")
+    }
+
+    expect band.outline() == before
+    tab.click("Best way")
+    expect tab.texts(css(".total strong")) == ["24.0"]
   })
 }
 

@@ -54,6 +54,19 @@ test "two favourites that only sound well together have their joins in and out l
   })
 }
 
+test "a pair of joins that would win with one star each says so" {
+  play(() => {
+    (band, ann) = (Rehearsal(["Intro: Bells", "Verse: Plain, Runs", "Jam: Iron"]), leader("ann"))
+    band.rate(ann, ["Bells: 3", "Plain: 1", "Runs: 5", "Iron: 3"])
+    band.rate(ann, ["Bells → Plain: 1", "Plain → Iron: 1"])
+    tab = band.open(band.arranger)
+    expect tab.texts(css(".step strong")) == ["Bells", "Plain", "Iron"]
+    expect tab.texts(css(".total strong")) == ["9.0"]
+    expect tab.texts(css(".join-name strong")) == ["Bells → Runs", "Runs → Iron"]
+    expect tab.texts(css(".needs")) == ["Together they win with any rating. Could reach 21.0."]
+  })
+}
+
 test "a rewrite that breaks every way through leaves no suggestion, but the joins to mend it" {
   play(() => {
     band = worked_example()
@@ -112,6 +125,8 @@ test "only the five easiest joins are listed, until all are asked for" {
     expect tab.texts(css(".needs"))[0] == "Wins with any rating. Could reach 10.0."
     tab.click("Show all 8")
     expect tab.count(css(".join-name")) == 8
+    tab.click("Show fewer")
+    expect tab.count(css(".join-name")) == 5 and tab.is_visible("Show all 8")
   })
 }
 

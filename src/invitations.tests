@@ -186,6 +186,32 @@ test "inviting someone again in another role is refused, and changes nothing" {
   })
 }
 
+test "someone who has accepted, or who is disabled, can't be invited again" {
+  play(() => {
+    (arranger, _) = (signed_in("arranger"), invited("gus", :player))
+    _ = send_invitation(arranger, "fay", :leader)
+    disable(arranger, "fay")
+    for name in ["gus", "fay"] {
+      tab = arranger.open_tab("/band")
+      tab.type("Their name", "New {name}")
+      tab.type("Their email", "{name}@example.com")
+      tab.type("Their role", "leader")
+      tab.click("Invite")
+      expect tab.is_visible("That name or email address already has an account.")
+      tab.close()
+    }
+
+    tab = arranger.open_tab("/band")
+    expect tab.texts(css("tbody tr > :first-child")) == ["fay", "gus", "The arranger"]
+    expect tab.texts(css("tbody tr > :nth-child(3)"))
+      == ["Section leader, disabled", "Player", "Arranger"]
+
+    // Each row has a menu, apart from the arranger's own.
+    expect tab.is_visible("Change fay@example.com") and tab.is_visible("Change gus@example.com")
+    expect not tab.is_visible("Change arranger@example.com")
+  })
+}
+
 test "an invitation is sent again in the role that the person's menu has given it" {
   play(() => {
     di = invited("di", :arranger).0

@@ -3,10 +3,10 @@ import calls { Seen }
 import random
 import test_tabs { css }
 import server/scenarios { wait }
-import ./account { signed_in }
+import ./account { sign_in_by_form, signed_in }
 import ./arranging
 import ./main { play }
-import ./people { give_role }
+import ./people { disable, enable, give_role }
 import ./rehearsal { Rehearsal, leader, worked_example }
 
 with scenarios, test_tabs
@@ -95,6 +95,25 @@ test "a leader who becomes a player loses the stars, but their ratings still cou
     wait(15s)
     expect tab.count(css(".star-picker")) == 0
     expect tab.texts(css(".tally-score"))[0] == "4.5 from 2 leaders"
+  })
+}
+
+test "a disabled leader's screen is hidden, and has his half-typed remark when he signs in again" {
+  play(() => {
+    band = Rehearsal(["Intro: Bells"])
+    tab = band.open(leader("bo"), "/rehearse")
+    tab.click("4 stars for Bells")
+    tab.click("Remark on Bells")
+    tab.type("Remark", "The basses drag")
+    disable(band.arranger, "bo")
+    wait(15s)
+    expect tab.is_visible("Your session has ended.")
+    expect not tab.is_visible("Savannah Grass") and not tab.is_visible("Bells")
+
+    enable(band.arranger, "bo")
+    sign_in_by_form(tab, "bo", "a-password")
+    expect not tab.is_visible("Your session has ended.") and tab.is_visible("Savannah Grass")
+    expect tab.value("Remark") == "The basses drag"
   })
 }
 

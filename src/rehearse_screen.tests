@@ -26,6 +26,39 @@ test "a leader rates a version and a join, changes their mind, and withdraws" {
   })
 }
 
+test "the words under the stars say what the leader's rating means" {
+  play(() => {
+    tab = Rehearsal(["Intro: Bells"]).open(leader("bo"), "/rehearse")
+    words = css(".star-picker small")
+    expect tab.texts(words) == ["Not rated by you"]
+    for at, meaning in ["Doesn't work", "Rough", "Will do", "Strong", "Sweet pan!"] {
+      tab.click("{(at + 1).with_noun("star", "stars")} for Bells")
+      expect tab.texts(words) == [meaning]
+    }
+
+    tab.click("Withdraw your rating of Bells")
+    expect tab.texts(words) == ["Not rated by you"]
+  })
+}
+
+test "a leader is told when a section has no version, or a tune no section" {
+  play(() => {
+    (band, bo) = (Rehearsal(["Intro: Bells", "Verse"]), leader("bo"))
+    tab = band.open(bo, "/rehearse")
+    expect tab.texts(css("[role=tab]")) == ["Intro 0/1", "Verse 0/0"]
+    expect tab.is_visible("Both sections need a version first.")
+    tab.click("Verse 0/0")
+    expect tab.is_visible("The arranger hasn't written one yet.")
+
+    tab.click("Best way")
+    expect tab.has_text(css(".joins-to-try"), "These will appear when every section has a version.")
+    expect tab.texts(css(".map-row > p")) == ["No version yet"]
+
+    bare = Rehearsal([]).open(bo, "/rehearse")
+    expect bare.is_visible("There's nothing to rehearse until the arranger adds a section.")
+  })
+}
+
 test "a leader sees the band's scores beside their own stars, and which joins to try" {
   play(() => {
     tab = worked_example().open(signed_in("bo"), "/rehearse")

@@ -1,10 +1,10 @@
-// Leaving the forms in which the arranger describes a version.
+// Leaving the arranger's forms without saving.
 import random
 import test_tabs { BrowserTab, css }
 import server/scenarios { wait }
 import ./arranging
 import ./main { play }
-import ./rehearsal { Rehearsal, timed_example }
+import ./rehearsal { Rehearsal, timed_example, typed }
 
 with scenarios, test_tabs
 
@@ -49,7 +49,29 @@ test "Escape asks once a new version's name, description or length has been type
   })
 }
 
-// ## Any typing, in either form
+test "Escape closes Time, the limit's form and Rename without asking, and saves nothing" {
+  play(() => {
+    band = timed_example()
+    (before, tab) = (band.outline(), band.open(band.arranger, "/arrange"))
+    others: List<(List<Text>, Text, Text)> = [
+      (["Time Runs"], "Length", "3:30"),
+      (["Set a limit"], "Time limit", "8:00"),
+      (["More for Runs", "Rename"], "Name", "Scales"),
+    ]
+
+    for (openers, field, text) in others {
+      for opener in openers { tab.click(opener) }
+      tab.type(field, text)
+      tab.press("escape")
+      expect tab.count(css("dialog")) == 0
+    }
+
+    expect band.outline() == before and band.version("Runs").length == typed("4:00")
+    expect tab.is_visible("No time limit")
+  })
+}
+
+// ## Any typing, under Rewrite or Add a version
 
 // Each field has its label, and the text that it opens with.
 data Form { opener: Text, button: Text, fields: List<(Text, Text)> }
