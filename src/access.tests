@@ -4,14 +4,14 @@ import server/request_search
 import server/scenarios { TestClient, anonymous }
 import server/two_worlds
 import ./account { joined, signed_in }
+import ./arranging
 import ./main { play }
 import ./people {
   Status, as_seen, disable, enable, give_role, invited, person_called, send_invitation,
 }
-import ./rehearsal { Rehearsal, typed }
-import ./roles { Role }
-import ./arranging
 import ./ratings
+import ./roles { Role }
+import ./helpers/rehearsal { Rehearsal, typed }
 
 // This finds each export by itself, and fails if a role can use one that isn't listed for it below.
 // The whole band works on the same tunes, so no route keeps its members apart.

@@ -2,8 +2,9 @@ import test_tabs { css }
 import server/scenarios { wait }
 import ./main { play }
 import ./people { invited }
-import ./rehearsal { Rehearsal, timed_example, typed }
 import ./roles { Role }
+import ./helpers/examples { timed_example }
+import ./helpers/rehearsal { Rehearsal, typed }
 
 with scenarios
 

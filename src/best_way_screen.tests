@@ -5,7 +5,8 @@ import ./account { signed_in }
 import ./main { play }
 import ./people { invited }
 import ./ratings { Heard, Subject }
-import ./rehearsal { Rehearsal, leader, worked_example }
+import ./helpers/examples { worked_example }
+import ./helpers/rehearsal { Rehearsal, leader }
 
 with scenarios, test_tabs
 

@@ -5,9 +5,9 @@ import server/scenarios { TestClient, anonymous, checkpoint, kill, run_command, 
 import ./account { mailed_code, signed_in }
 import ./invitations { invite_cy_with_no_sender }
 import ./main { play, play_with_tool }
+import ./people { disable, enable, give_role, invited, is_refused_as, link_works, send_invitation }
 import ./reset
 import ./roles { Role }
-import ./people { disable, enable, give_role, invited, is_refused_as, link_works, send_invitation }
 
 with scenarios, test_tabs
 

@@ -8,8 +8,8 @@ import ./main { play }
 import ./people {
   as_seen, disable, enable, give_role, invited, link_works, person_called, send_invitation,
 }
-import ./rehearsal { Rehearsal }
 import ./roles { Role }
+import ./helpers/rehearsal { Rehearsal }
 
 with scenarios, test_tabs
 

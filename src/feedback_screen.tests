@@ -3,7 +3,7 @@ import test_tabs { BrowserTab, css }
 import server/scenarios { wait }
 import ./main { play }
 import ./ratings
-import ./rehearsal { Rehearsal, leader }
+import ./helpers/rehearsal { Rehearsal, leader }
 
 with scenarios, test_tabs
 

@@ -4,12 +4,12 @@ import tasks
 import test_tabs
 import server/scenarios { TestClient, anonymous, wait }
 import ./account { joined, signed_in }
+import ./arranging
 import ./main { play }
 import ./people { invited }
-import ./rehearsal { Rehearsal, leader }
-import ./standings { scores_of }
+import ./standings
 import ./tunes
-import ./arranging
+import ./helpers/rehearsal { Rehearsal, leader, scores_of }
 
 with scenarios, test_tabs
 

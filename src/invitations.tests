@@ -10,13 +10,13 @@ import server/scenarios {
 }
 import ./account { joined, mailed_code, signed_in }
 import ./main { play, play_with_tool }
-import ./state { database }
 import ./people {
   as_seen, disable, give_role, invited, is_refused_as, link_works, names_listed, person_called,
   send_invitation,
 }
 import ./reset
 import ./roles { Role }
+import ./state { database }
 
 with scenarios, test_tabs
 

@@ -7,7 +7,8 @@ import ./account { sign_in_by_form, signed_in }
 import ./arranging
 import ./main { play }
 import ./people { disable, enable, give_role }
-import ./rehearsal { Rehearsal, leader, worked_example }
+import ./helpers/examples { worked_example }
+import ./helpers/rehearsal { Rehearsal, leader }
 
 with scenarios, test_tabs
 

@@ -5,9 +5,8 @@ import server/scenarios { TestClient }
 import ./account { joined, signed_in }
 import ./main { play }
 import ./people { as_seen, disable, enable, give_role, is_refused_as, link_works, send_invitation }
-import ./rehearsal { Rehearsal, leader }
 import ./roles { Role }
-import ./standings { scores_of }
+import ./helpers/rehearsal { Rehearsal, leader, scores_of }
 
 // ## The model
 

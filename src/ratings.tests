@@ -1,10 +1,10 @@
 import calls { Seen }
 import server/scenarios
+import ./arranging
 import ./main { play }
 import ./people { invited }
-import ./rehearsal { Rehearsal }
 import ./roles { Role }
-import ./arranging
+import ./helpers/rehearsal { Rehearsal }
 
 with scenarios
 

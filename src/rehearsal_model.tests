@@ -10,9 +10,9 @@ import ./fitting { Misfit }
 import ./main { play }
 import ./outlines { Name }
 import ./ratings
-import ./rehearsal { Rehearsal, leader, typed }
-import ./standings { scores_of }
+import ./standings
 import ./tunes
+import ./helpers/rehearsal { Rehearsal, leader, scores_of, typed }
 
 // ## The model
 // No name is used twice, so names stand in for ids.

@@ -3,8 +3,8 @@ import server/scenarios { becomes_true, wait }
 import ./account { signed_in }
 import ./main { play }
 import ./people { invited }
-import ./rehearsal { Rehearsal, leader, worked_example }
-import ./standings { scores_of }
+import ./helpers/examples { worked_example }
+import ./helpers/rehearsal { Rehearsal, leader, scores_of }
 
 with scenarios, test_tabs
 

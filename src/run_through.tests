@@ -8,27 +8,17 @@ import ./arranging
 import ./main { play }
 import ./people { invited }
 import ./ratings
-import ./rehearsal { Rehearsal, leader, timed_example }
 import ./roles { Role }
-import ./standings { scores_of }
+import ./helpers/examples { Upset, longest_tune, strongest_way, timed_example, upset_the_ending }
+import ./helpers/rehearsal { Rehearsal, leader, own_stars, scores_of }
 
 with scenarios
-
-pub const strongest: List<Text> = ["Rumble", "Rumble → Runs", "Runs", "Runs → Roll", "Roll"]
-
-// A leader's own stars, with the joins into each version just before it.
-pub fn own_stars(band: Rehearsal, person: TestClient) -> List<Int> {
-  versions =
-    person.send(Server.standings.of_tune(band.tune_id)).sections.flat_map(it => it.versions)
-  opinions = versions.flat_map(it => it.joins + [it.tally]).flat_map(tally => tally.opinions)
-  opinions.map(opinion => Int(opinion.stars))
-}
 
 test "nobody but a section leader rates a run-through, even an empty one" {
   play(() => {
     band = timed_example()
     (bo, _) = invited("bo", each(Role.waiting, Role.player, Role.arranger))
-    for listed in [band.run_through(strongest), band.run_through([])] {
+    for listed in [band.run_through(strongest_way), band.run_through([])] {
       expect bo.send(Server.ratings.rate_run_through(listed, 5)) fails e and e.kind is :forbidden
     }
   })
@@ -37,28 +27,17 @@ test "nobody but a section leader rates a run-through, even an empty one" {
 test "a run-through that's saved again rates nothing, and what's listed twice counts once" {
   play(() => {
     (band, bo) = (timed_example(), leader("bo"))
-    listed = band.run_through(strongest + strongest)
+    listed = band.run_through(strongest_way + strongest_way)
     expect bo.send(Server.ratings.rate_run_through(listed, 4)) == 5
     expect bo.send(Server.ratings.rate_run_through(listed, 1)) == 0
     expect own_stars(band, bo) == [4, 4, 4, 4, 4]
   })
 }
 
-// Each of these leaves the start of the strongest way alone, and spoils its end.
-pub type Upset = rewrite | removal | move
-
-pub fn upset_the_ending(band: Rehearsal, upset: Upset) {
-  match upset {
-    :rewrite => band.rewrite("Roll")
-    :removal => band.arranger.send(Server.arranging.remove_version(Seen.of(band.version("Roll"))))
-    :move => band.move("Ending", "Intro")
-  }
-}
-
 test "nothing is rated if the arranger has changed part of the way" {
   play(() => {
     (band, bo) = (timed_example(), leader("bo"))
-    saving = Server.ratings.rate_run_through(band.run_through(strongest), 4)
+    saving = Server.ratings.rate_run_through(band.run_through(strongest_way), 4)
     (upset, reason) = each(
       (Upset.rewrite, "Roll has been rewritten"),
       (Upset.removal, "has been removed"),
@@ -75,7 +54,7 @@ test "nothing is rated if the arranger has changed part of the way" {
 test "a new name, length or limit, or a change outside the way, refuses nothing" {
   play(() => {
     (band, bo) = (timed_example(), leader("bo"))
-    saving = Server.ratings.rate_run_through(band.run_through(strongest), 4)
+    saving = Server.ratings.rate_run_through(band.run_through(strongest_way), 4)
     runs = band.version("Runs").id
     _ = band.arranger.send(Server.arranging.rename_version(runs, Edit.of("Runs", "Scales")))
     _ = band.arranger.send(Server.arranging.add_section(band.tune_id, "Coda"))
@@ -89,7 +68,7 @@ test "a new name, length or limit, or a change outside the way, refuses nothing"
 test "whatever the order, a leader's own tap stands, and two of their devices don't both rate" {
   play(() => {
     (band, bo, cy) = (timed_example(), leader("bo"), leader("cy"))
-    (listed, runs) = (band.run_through(strongest), Seen.of(band.subject("Runs")))
+    (listed, runs) = (band.run_through(strongest_way), Seen.of(band.subject("Runs")))
     (people, given) = ([copy bo, signed_in("bo"), copy cy], [Stars(2), 3, 4])
     (counts, _) = simulate(
       only: [],
@@ -111,7 +90,7 @@ test "whatever the order, a leader's own tap stands, and two of their devices do
 test "a run-through that races a rewrite rates all of the old way or none, and never the new take" {
   play(() => {
     (band, bo) = (timed_example(), leader("bo"))
-    saving = Server.ratings.rate_run_through(band.run_through(strongest), 4)
+    saving = Server.ratings.rate_run_through(band.run_through(strongest_way), 4)
     rewriting = Server.arranging.rewrite_version(Seen.of(band.version("Roll")), "Faster.")
     (reply, _) = simulate(only: [], () => {
       tasks.all(() => bo.post_call(saving), () => band.arranger.send(rewriting))
@@ -119,20 +98,6 @@ test "a run-through that races a rewrite rates all of the old way or none, and n
 
     expect own_stars(band, bo) == if reply.status() == 200 { [4, 4, 4] } else { [] }
   })
-}
-
-// 30 sections of one version each, whose joins Ann has given 3 stars. It comes with the titles of
-// its only way.
-pub fn longest_tune() -> (Rehearsal, List<Text>) {
-  plan = List.filled_by(30, at => Text("s{at}: v{at}"))
-  (band, ann) = (Rehearsal(plan.map(line => line[..])), leader("ann"))
-  var titles: List<Text> = ["v0"]
-  for at in 1..30 {
-    band.rate(ann, ["v{at - 1} → v{at}: 3"])
-    titles.extend(["v{at - 1} → v{at}", "v{at}"])
-  }
-
-  (band, titles)
 }
 
 test "30 sections are saved whole or not at all, even if the server crashes or its disk fails" {

@@ -1,5 +1,4 @@
-// The form for rating a run-through. The answers were worked out by hand, from `timed_example`,
-// which time_limit.tests sets out.
+// The form for rating a run-through. The answers were worked out by hand, from `timed_example`.
 import calls { Edit, Seen }
 import test_tabs { BoundingBox, BrowserTab, css }
 import server/scenarios { becomes_true, kill, start, wait }
@@ -9,9 +8,9 @@ import ./main { play }
 import ./outlines { Name }
 import ./people { give_role, invited }
 import ./ratings
-import ./rehearsal { Rehearsal, leader, timed_example }
-import ./run_through { Upset, longest_tune, own_stars, strongest, upset_the_ending }
-import ./standings { scores_of }
+import ./helpers/examples { Upset, longest_tune, strongest_way, timed_example, upset_the_ending }
+import ./helpers/rehearsal { Rehearsal, leader, own_stars, scores_of }
+import ./helpers/screens { best }
 
 with scenarios, test_tabs
 
@@ -41,18 +40,14 @@ fn was_told(tab: BrowserTab, count: Int) -> Bool {
     and tab.count(css("dialog")) == 0
 }
 
-// As in "Bells, Runs, Roll: 21.0".
-fn best(tab: BrowserTab) -> Text {
-  "{tab.texts(css(".step strong")).join(", ")}: {tab.texts(css(".total strong")).join("")}"
-}
-
 // ## The ticket's cases
 
 test "a leader rates the best way's versions and joins at once, from either screen" {
   play(() => {
     band = timed_example()
     bo = open_form(band, "bo", each("", "/rehearse"))
-    expect listed(bo) == strongest and marks(bo) == "To rate, To rate, To rate, To rate, To rate"
+    expect listed(bo) == strongest_way
+      and marks(bo) == "To rate, To rate, To rate, To rate, To rate"
     expect bo.texts(css(".run-through li small")) == ["Intro", "Verse", "Ending"]
     expect bo.is_disabled("Save")
     pick(bo, 2)
@@ -71,7 +66,8 @@ test "a leader rates the best way's versions and joins at once, from either scre
     tab.click("Feedback")
     column = [1, 3, 4, 5].map(number => tab.texts(css("tbody tr > :nth-child({number})")))
     rows = List.filled_by(column[0].size, at => column.map(cells => copy cells[at]).join("|"))
-    expect rows.filter(row => row.contains("|bo|")) == strongest.map(title => "{title}|bo|★★★★|")
+    expect rows.filter(row => row.contains("|bo|"))
+      == strongest_way.map(title => "{title}|bo|★★★★|")
   })
 }
 
@@ -117,7 +113,7 @@ test "the form keeps to its way when another becomes the best, even through a re
     expect best(bo) == "Bells, Plain, Roll: 18.0"
     wait(15s)
     if each(false, true) { cy.reload() }
-    expect listed(cy) == strongest
+    expect listed(cy) == strongest_way
     save(cy, 5)
     expect was_told(cy, 5)
     expect own_stars(band, signed_in("cy")) == [5, 5, 5, 5, 5]
@@ -257,7 +253,7 @@ test "a save that another device has beaten says that nothing was saved" {
     (tab, other_device) = (open_form(band, "bo"), signed_in("bo"))
     tab.set_network(:late_request(2s))
     save(tab, 2)
-    _ = other_device.send(Server.ratings.rate_run_through(band.run_through(strongest), 5))
+    _ = other_device.send(Server.ratings.rate_run_through(band.run_through(strongest_way), 5))
     tab.set_network(:ok)
     wait(4s)
     expect tab.has_text(css(".toast"), "You had rated them all, so nothing was saved.")
@@ -349,7 +345,7 @@ test "a tap beside the form or Escape asks first, and no keeps the way that was 
     answer(bo, false)
     bo.press("escape")
     answer(bo, false)
-    expect bo.is_visible(not_the_best) and listed(bo) == strongest
+    expect bo.is_visible(not_the_best) and listed(bo) == strongest_way
     expect bo.attribute("5 stars for the run-through", "aria-pressed") == "true"
 
     bo.click("Save")
@@ -409,7 +405,7 @@ fn bring_about(band: Rehearsal, change: Meanwhile) {
       band.rate(signed_in("ann"), ["Roll → Crash: 3"])
     }
     :he_rates_all =>
-      band.rate(signed_in("bo"), strongest.map(title => "{title}: 1").map(it => it[..]))
+      band.rate(signed_in("bo"), strongest_way.map(title => "{title}: 1").map(it => it[..]))
     :rewrite => upset_the_ending(band, :rewrite)
     :move => upset_the_ending(band, :move)
   }
@@ -463,7 +459,7 @@ test "whatever has happened, no slip closes a form that could be saved, and any 
       make_slip(tab, slip)
       if change.can_save {
         answer(tab, false)
-        expect listed(tab) == strongest and tab.bounding_box(css(".run-through")) == place
+        expect listed(tab) == strongest_way and tab.bounding_box(css(".run-through")) == place
       } else {
         expect tab.count(css("dialog")) == 0
         tab.visit(address)

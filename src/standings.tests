@@ -6,35 +6,9 @@ import ./arranging
 import ./main { play }
 import ./people { invited }
 import ./ratings
-import ./rehearsal { Rehearsal, leader }
+import ./helpers/rehearsal { Rehearsal, leader, scores_of, standings_of }
 
 with scenarios
-
-// Each rated version and join, as in "Bells → Plain: 4.5 from 2".
-pub fn scores_of(band: Rehearsal) -> List<Text> {
-  sections = standings_of(band, band.arranger).sections
-  var lines = List<Text>()
-  for at, section in sections {
-    for rated in section.versions {
-      for from, join in rated.joins {
-        title = "{sections[at - 1].versions[from].version.name} → {rated.version.name}"
-        if described(title, join) is some(line) { lines.push(line) }
-      }
-
-      if described(rated.version.name, rated.tally) is some(line) { lines.push(line) }
-    }
-  }
-
-  lines
-}
-
-fn described(title: Str, ratings: Tally) -> Text? {
-  "{title}: {scores.shown(try ratings.score)} from {ratings.count}"
-}
-
-fn standings_of(band: Rehearsal, person: TestClient) -> Standings {
-  person.send(Server.standings.of_tune(band.tune_id))
-}
 
 test "each leader counts once, with their latest stars" {
   play(() => {

@@ -1,10 +1,4 @@
-// What the band sees of a time limit. The answers were worked out by hand, from `timed_example`:
-//
-//   Intro    Bells 4.0 in 1:00    Rumble 5.0 in 2:00
-//   Verse    Plain 3.0 in 3:00    Runs   5.0 in 4:00
-//   Ending   Stop  3.0 in 2:00    Roll   5.0 in 3:00
-//
-// The joins are Bells → Plain 4, Bells → Runs 3, Rumble → Runs 5, Plain → Roll 4 and Runs → Roll 4.
+// What the band sees of a time limit. The answers were worked out by hand, from `timed_example`.
 import calls { Seen }
 import test_tabs { BrowserTab, css }
 import server/scenarios { kill, start, wait }
@@ -12,8 +6,9 @@ import ./account { signed_in }
 import ./arranging
 import ./main { play }
 import ./people { invited }
-import ./rehearsal { Rehearsal, leader, timed_example, typed }
-import ./standings
+import ./helpers/examples { timed_example }
+import ./helpers/rehearsal { Rehearsal, leader, scores_of, typed }
+import ./helpers/screens { best, read }
 
 with scenarios, test_tabs
 
@@ -26,14 +21,6 @@ fn limited(limit: Str) -> Rehearsal {
   band
 }
 
-fn read(tab: BrowserTab, selector: Str) -> Text { tab.texts(css(selector)).join(", ") }
-
-// As in "Bells, Runs, Roll: 21.0", or "" if there's none.
-fn best(tab: BrowserTab) -> Text {
-  if tab.count(css(".step")) == 0 { return "" }
-  "{read(tab, ".step strong")}: {read(tab, ".total strong")}"
-}
-
 fn standing(tab: BrowserTab, version: Str) -> Text {
   tab.click("Open {version}")
   said = read(tab, ".standing")
@@ -42,7 +29,7 @@ fn standing(tab: BrowserTab, version: Str) -> Text {
 }
 
 const kept_out = "Time alone keeps this out. Rated joins make a complete way with it, but none that fits the limit."
-const strongest = "Intro Rumble 2:00, Verse Runs 4:00, Ending Roll 3:00"
+const overrun_steps = "Intro Rumble 2:00, Verse Runs 4:00, Ending Roll 3:00"
 
 test "a limit changes the best way and the joins to try, and clearing it brings them back" {
   play(() => {
@@ -63,7 +50,7 @@ test "a limit changes the best way and the joins to try, and clearing it brings 
     expect read(tab, ".overrun h2") == "Not the best way: 1:00 over the limit"
     expect read(tab, ".overrun-total")
       == "If it could be cut to fit, this would total 24.0, which is 3.0 more. It lasts 9:00."
-    expect read(tab, ".overrun li") == strongest
+    expect read(tab, ".overrun li") == overrun_steps
     expect read(tab, ".join-name strong") == "Runs → Stop, Rumble → Plain"
     expect tab.texts(css(".needs"))
       == ["Wins with 3.1. Could reach 23.0.", "Wins with 4.1. Could reach 22.0."]
@@ -100,7 +87,7 @@ test "with no way through, only a join that could fit is listed, and none if not
     expect read(tab, ".overrun h2") == "Not the best way: 2:30 over the limit"
     expect read(tab, ".overrun-total")
       == "If it could be cut to fit, this would total 24.0. It lasts 9:00."
-    expect read(tab, ".overrun li") == strongest
+    expect read(tab, ".overrun li") == overrun_steps
     expect standing(tab, "Runs") == "{kept_out} Even the shortest way with it is 0:30 over."
 
     band.rate(signed_in("ann"), ["Plain → Stop: 2"])
@@ -145,10 +132,10 @@ test "a new take is left out until it's timed, and correcting its length keeps i
     expect best(tab) == "Bells, Runs Take 2, Roll: 24.0"
     expect tab.count(css(".untimed-versions, .overrun")) == 0
 
-    rated = standings.scores_of(band)
+    rated = scores_of(band)
     band.time(["Runs: 4:01"])
     wait(15s)
-    expect band.version("Runs").revision == 2 and standings.scores_of(band) == rated
+    expect band.version("Runs").revision == 2 and scores_of(band) == rated
     expect best(tab) == "Bells, Plain, Roll: 20.0"
     expect read(tab, ".overrun li") == "Intro Bells 1:00, Verse Runs Take 2 4:01, Ending Roll 3:00"
     expect read(tab, ".overrun h2") == "Not the best way: 0:01 over the limit"

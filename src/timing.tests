@@ -7,8 +7,8 @@ import ./arranging
 import ./main { play }
 import ./outlines { Version }
 import ./people { invited }
-import ./rehearsal { Rehearsal, timed_example, typed }
-import ./standings { scores_of }
+import ./helpers/examples { timed_example }
+import ./helpers/rehearsal { Rehearsal, scores_of, typed }
 
 with scenarios
 

@@ -1,11 +1,12 @@
 import test_tabs { css, open_tab }
 import server/scenarios { anonymous, becomes_true }
 import ./account { join_by_form, signed_in }
+import ./arranging
 import ./main { play }
 import ./people { invited }
-import ./rehearsal { Rehearsal, worked_example }
 import ./roles { Role }
-import ./arranging
+import ./helpers/examples { worked_example }
+import ./helpers/rehearsal { Rehearsal }
 
 test "the arranger adds tunes, and the newest is listed first" with scenarios, test_tabs {
   play(() => {

@@ -4,7 +4,8 @@ import test_tabs { BrowserTab, css }
 import server/scenarios { wait }
 import ./arranging
 import ./main { play }
-import ./rehearsal { Rehearsal, timed_example, typed }
+import ./helpers/examples { timed_example }
+import ./helpers/rehearsal { Rehearsal, typed }
 
 with scenarios, test_tabs
 

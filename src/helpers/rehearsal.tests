@@ -2,13 +2,15 @@
 import calls { Edit, Seen }
 import test_tabs { BrowserTab }
 import server/scenarios { TestClient }
-import ../share/lengths { Length }
-import ../share/scores { Stars }
-import ./account { signed_in }
-import ./arranging
-import ./outlines { Name, Outline, Section, Version }
-import ./people { invited }
-import ./ratings { Heard, RunThrough, Subject }
+import ../../share/lengths { Length }
+import ../../share/scores
+import ../../share/scores { Stars }
+import ../account { signed_in }
+import ../arranging
+import ../outlines { Name, Outline, Section, Version }
+import ../people { invited }
+import ../ratings { Heard, RunThrough, Subject }
+import ../standings { Standings, Tally }
 
 pub data Rehearsal { arranger: TestClient, tune_id: Text }
 
@@ -101,29 +103,37 @@ pub fn Rehearsal.rate(self, leader: TestClient, ratings: [Str]) {
 
 pub fn leader(name: Str) -> TestClient { invited(name, :leader).0 }
 
-// A tune in which the favourites don't make the best way, worked out by hand:
-// - Bells 4.5 → 1.5 → Runs 5.0 → 4.0 → Iron 4.0 totals 19.0.
-// - Bells 4.5 → 5.0 → Plain 3.0 → 3.0 → Iron 4.0 totals 19.5, and is the best.
-// - Rumble 3.0 → Runs is untried. The rest of that way totals 16.0, so it needs 3.6.
-// - Rumble → Plain is untried too, but five stars would only make 18.0.
-// - Hush 4.0 has no rated join. The rest of its way totals 12.5, so its two need 3.6 each.
-pub fn worked_example() -> Rehearsal {
-  band = Rehearsal(["Intro: Bells, Rumble", "Verse: Runs, Plain, Hush", "Jam: Iron"])
-  (ann, bo) = (leader("ann"), leader("bo"))
-  band.rate(ann, ["Bells: 5", "Rumble: 3", "Runs: 5", "Plain: 3", "Hush: 4", "Iron: 4"])
-  band.rate(ann, ["Bells → Runs: 1", "Bells → Plain: 5", "Plain → Iron: 3"])
-  band.rate(bo, ["Bells: 4", "Bells → Runs: 2", "Runs → Iron: 4"])
-  band
+// ## Reading back
+
+pub fn standings_of(band: Rehearsal, person: TestClient) -> Standings {
+  person.send(Server.standings.of_tune(band.tune_id))
 }
 
-// A tune whose strongest way, Rumble, Runs and Roll, totals 24.0 and takes 9:00. It has no limit.
-pub fn timed_example() -> Rehearsal {
-  band = Rehearsal(["Intro: Bells, Rumble", "Verse: Plain, Runs", "Ending: Stop, Roll"])
-  ann = leader("ann")
-  band.time(["Bells: 1:00", "Plain: 3:00", "Stop: 2:00"])
-  band.time(["Rumble: 2:00", "Runs: 4:00", "Roll: 3:00"])
-  band.rate(ann, ["Bells: 4", "Rumble: 5", "Plain: 3", "Runs: 5", "Stop: 3", "Roll: 5"])
-  band.rate(ann, ["Bells → Plain: 4", "Bells → Runs: 3", "Rumble → Runs: 5"])
-  band.rate(ann, ["Plain → Roll: 4", "Runs → Roll: 4"])
-  band
+// Each rated version and join, as in "Bells → Plain: 4.5 from 2".
+pub fn scores_of(band: Rehearsal) -> List<Text> {
+  sections = standings_of(band, band.arranger).sections
+  var lines = List<Text>()
+  for at, section in sections {
+    for rated in section.versions {
+      for from, join in rated.joins {
+        title = "{sections[at - 1].versions[from].version.name} → {rated.version.name}"
+        if described(title, join) is some(line) { lines.push(line) }
+      }
+
+      if described(rated.version.name, rated.tally) is some(line) { lines.push(line) }
+    }
+  }
+
+  lines
+}
+
+fn described(title: Str, ratings: Tally) -> Text? {
+  "{title}: {scores.shown(try ratings.score)} from {ratings.count}"
+}
+
+// A leader's own stars, with the joins into each version just before it.
+pub fn own_stars(band: Rehearsal, person: TestClient) -> List<Int> {
+  versions = standings_of(band, person).sections.flat_map(it => it.versions)
+  opinions = versions.flat_map(it => it.joins + [it.tally]).flat_map(tally => tally.opinions)
+  opinions.map(opinion => Int(opinion.stars))
 }
