@@ -3,14 +3,12 @@ import server/access_test { Customer }
 import server/request_search
 import server/scenarios { TestClient, anonymous }
 import server/two_worlds
-import ./account { joined, signed_in }
 import ./arranging
 import ./main { play }
-import ./people {
-  Status, as_seen, disable, enable, give_role, invited, person_called, send_invitation,
-}
+import ./people { Status }
 import ./ratings
 import ./roles { Role }
+import ./helpers/band { as_seen, disable, enable, give_role, invited, joined, person_called, send_invitation, signed_in }
 import ./helpers/rehearsal { Rehearsal, typed }
 
 // This finds each export by itself, and fails if a role can use one that isn't listed for it below.
@@ -30,7 +28,7 @@ test "no request breaks a rule or gets a 500" (seed: request_search.Seed) with s
 test "only an arranger can tell what a member's email address is" with scenarios {
   set_time_limit(5m)
   two_worlds.run(play, worlds => {
-    (arranger, (bo, _)) = (signed_in("arranger"), invited("bo", :leader))
+    (arranger, bo) = (signed_in("arranger"), invited("bo", :leader))
     _ = worlds.secretly_either(
       owner: arranger,
       outsiders: [bo, anonymous()],
@@ -61,7 +59,7 @@ test "only an arranger can tell what a member's email address is" with scenarios
 test "nobody outside the band can tell how a tune is rated, or that there is one" with scenarios {
   set_time_limit(5m)
   two_worlds.run(play, worlds => {
-    (band, (ann, _), rival) =
+    (band, ann, rival) =
       (Rehearsal(["Intro: Bells"]), invited("ann", :leader), joined("rival"))
     rating = Server.ratings.rate(Seen.of(band.subject("Bells")), 5)
     _ = worlds.secretly(owner: band.arranger, outsiders: [rival, anonymous()], () => {
@@ -79,8 +77,8 @@ test "nobody outside the band can tell how a tune is rated, or that there is one
 test "no player or other leader can tell what a remark says" with scenarios {
   set_time_limit(5m)
   two_worlds.run(play, worlds => {
-    (band, (ann, _)) = (Rehearsal(["Intro: Bells"]), invited("ann", :leader))
-    (bells, (bo, _), (cy, _)) = (band.subject("Bells"), invited("bo", :leader), invited("cy"))
+    (band, ann) = (Rehearsal(["Intro: Bells"]), invited("ann", :leader))
+    (bells, bo, cy) = (band.subject("Bells"), invited("bo", :leader), invited("cy"))
     band.rate(ann, ["Bells: 2"])
     _ = worlds.secretly_either(
       owner: ann,
@@ -124,7 +122,7 @@ const not_for_leaders = not_for_players + " /_calls/ratings/*"
 fn set_up_users(name: Str) -> Customer {
   (arranger, waiting, signed_out) = (signed_in("arranger"), joined(name), joined("old-{name}"))
   expect signed_out.post("/_calls/sign_out", "").status() == 204
-  (leader, player) = (invited("leader-{name}", :leader).0, invited("player-{name}", :player).0)
+  (leader, player) = (invited("leader-{name}", :leader), invited("player-{name}", :player))
   band = Rehearsal(["Intro: Bells, Rumble", "Verse: Plain"], name: "{name}'s tune")
   band.rate(leader, ["Bells: 4", "Bells → Plain: 3"])
   listed = band.run_through(["Bells", "Bells → Plain", "Plain"])

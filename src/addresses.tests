@@ -1,9 +1,10 @@
 // Anyone can choose any name, so Band has to show each address whole.
 import test_tabs { BrowserTab, css }
 import server/scenarios { anonymous, checkpoint }
-import ./account { UserName, code_mailed_to, signed_in }
+import ./account { UserName }
 import ./main { play }
-import ./people { invited }
+import ./people
+import ./helpers/band { code_mailed_to, invited, signed_in }
 
 with scenarios, test_tabs
 
@@ -15,7 +16,7 @@ fn ask_to_join(name: UserName, email: Str) {
 
 // Bo invites them, and the arranger at `tab` then disables him.
 fn end_an_invitation(tab: BrowserTab, name: UserName, email: Str) {
-  invited("bo", :arranger).0.send(Server.people.invite(name, email, :leader))
+  invited("bo", :arranger).send(Server.people.invite(name, email, :leader))
   tab.reload()
   tab.click("Change bo@example.com")
   tab.click("Disable")

@@ -1,8 +1,8 @@
 import test_tabs { css }
 import server/scenarios { wait }
 import ./main { play }
-import ./people { invited }
 import ./roles { Role }
+import ./helpers/band { invited }
 import ./helpers/examples { timed_example }
 import ./helpers/rehearsal { Rehearsal, typed }
 
@@ -94,7 +94,7 @@ test "nothing is rewritten or removed from a screen that's out of date" {
 test "nobody but an arranger changes a tune" {
   play(() => {
     band = Rehearsal(["Intro: Bells", "Verse: Plain"])
-    (ann, _) = invited("ann", each(Role.waiting, Role.player, Role.leader))
+    ann = invited("ann", each(Role.waiting, Role.player, Role.leader))
     (tune, intro, bells) = (band.outline(), band.section("Intro"), band.version("Bells"))
     for reply in [
       ann.post_call(Server.arranging.rename_tune(tune.id, Edit.of(tune.name, "Mine"))),

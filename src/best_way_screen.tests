@@ -1,18 +1,17 @@
 import calls { Seen }
 import test_tabs { BrowserTab, css }
 import server/scenarios { becomes_true, wait }
-import ./account { signed_in }
 import ./main { play }
-import ./people { invited }
 import ./ratings { Heard, Subject }
+import ./helpers/band { invited, leader, signed_in }
 import ./helpers/examples { worked_example }
-import ./helpers/rehearsal { Rehearsal, leader }
+import ./helpers/rehearsal { Rehearsal }
 
 with scenarios, test_tabs
 
 test "a player sees the best way, with scores that add up to its total" {
   play(() => {
-    tab = worked_example().open(invited("cy").0)
+    tab = worked_example().open(invited("cy"))
     expect tab.texts(css(".step small")) == ["Intro", "Verse", "Jam"]
     expect tab.texts(css(".step strong")) == ["Bells", "Plain", "Iron"]
     expect tab.texts(css(".best-way .score")) == ["4.5", "5.0", "3.0", "3.0", "4.0"]
@@ -209,7 +208,7 @@ test "a version says how close it comes to the best way" {
 test "the arranger sees who gave what to a version and its joins, and a player doesn't" {
   play(() => {
     band = worked_example()
-    (arranger, player) = (band.open(band.arranger), band.open(invited("cy").0))
+    (arranger, player) = (band.open(band.arranger), band.open(invited("cy")))
     for tab in [arranger, player] {
       tab.click("Open Runs")
       expect tab.texts(css("dialog h3"))

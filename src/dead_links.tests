@@ -2,12 +2,11 @@
 import random
 import test_tabs { css, in_row }
 import server/scenarios { TestClient, anonymous, checkpoint, kill, run_command, start, wait }
-import ./account { mailed_code, signed_in }
 import ./invitations { invite_cy_with_no_sender }
 import ./main { play, play_with_tool }
-import ./people { disable, enable, give_role, invited, is_refused_as, link_works, send_invitation }
 import ./reset
 import ./roles { Role }
+import ./helpers/band { disable, enable, give_role, invited, is_refused_as, link_works, mailed_code, send_invitation, signed_in }
 
 with scenarios, test_tabs
 
@@ -25,7 +24,7 @@ fn shown(arranger: TestClient, name: Str) -> Text {
 
 test "an invitation is marked after a week, until it's sent again" {
   play(() => {
-    di = invited("di", :arranger).0
+    di = invited("di", :arranger)
     _ = send_invitation(di, "fay", :leader)
     expect link_works(send_invitation(di, "gus", :leader))
     wait(day * 6)
@@ -46,7 +45,7 @@ test "an invitation is marked after a week, until it's sent again" {
 
 test "an invitation is marked once they've been disabled and enabled, unless they've accepted" {
   play(() => {
-    di = invited("di", :arranger).0
+    di = invited("di", :arranger)
     link = send_invitation(di, "fay", :leader)
     disable(di, "fay")
     enable(di, "fay")

@@ -3,12 +3,11 @@ import calls { Edit }
 import tasks
 import test_tabs { BrowserTab, css }
 import server/scenarios { TestClient, wait }
-import ./account { joined, signed_in }
+import ./account
 import ./main { play }
-import ./people {
-  as_seen, disable, enable, give_role, invited, link_works, person_called, send_invitation,
-}
+import ./people
 import ./roles { Role }
+import ./helpers/band { as_seen, disable, enable, give_role, invited, joined, link_works, person_called, send_invitation, signed_in }
 import ./helpers/rehearsal { Rehearsal }
 
 with scenarios, test_tabs
@@ -31,7 +30,7 @@ fn reconnect(tab: BrowserTab) {
 test "a late \"Turn away\" doesn't disable someone who has just been let in" {
   play(() => {
     (band, wes) = (Rehearsal(["Intro: Bells"]), joined("wes"))
-    tab = old_screen(invited("bo", :arranger).0)
+    tab = old_screen(invited("bo", :arranger))
     give_role(band.arranger, "wes", :leader)
     tab.click("Turn wes@example.com away")
     reconnect(tab)
@@ -49,7 +48,7 @@ test "a late \"Turn away\" doesn't disable someone who has just been let in" {
 test "a late \"Let in\" gives no role to someone who has just been turned away" {
   play(() => {
     (ann, _) = (signed_in("arranger"), joined("wes"))
-    tab = old_screen(invited("bo", :arranger).0)
+    tab = old_screen(invited("bo", :arranger))
     disable(ann, "wes")
     tab.click("Let wes@example.com in as leader")
     reconnect(tab)
@@ -60,7 +59,7 @@ test "a late \"Let in\" gives no role to someone who has just been turned away" 
 
 test "a new name, or a change to someone else, refuses nothing" (is_following: Bool) {
   play(() => {
-    (wes, _, (bo, _)) = (joined("wes"), joined("zed"), invited("bo", :arranger))
+    (wes, _, bo) = (joined("wes"), joined("zed"), invited("bo", :arranger))
     tab = if is_following { bo.open_tab("/band") } else { old_screen(bo) }
     _ = wes.send(Server.account.rename(Edit.of("wes", "Wesley")))
     give_role(signed_in("arranger"), "zed", :player)
@@ -74,7 +73,7 @@ test "a new name, or a change to someone else, refuses nothing" (is_following: B
 
 test "a refused decision ends no invitation, and the arranger can then decide again" {
   play(() => {
-    (ann, (bo, _), (cy, _)) =
+    (ann, bo, cy) =
       (signed_in("arranger"), invited("bo", :arranger), invited("cy", :leader))
     (tab, button) = (old_screen(bo), each("Make player", "Disable"))
     give_role(ann, "cy", :arranger)
@@ -93,7 +92,7 @@ test "a refused decision ends no invitation, and the arranger can then decide ag
 
 test "a screen that has followed a change shows it, and stops the next press once" {
   play(() => {
-    (ann, (bo, _), _) = (signed_in("arranger"), invited("bo", :arranger), invited("cy"))
+    (ann, bo, _) = (signed_in("arranger"), invited("bo", :arranger), invited("cy"))
     disable(ann, "cy")
     tab = bo.open_tab("/band")
     give_role(ann, "cy", :arranger)
@@ -109,7 +108,7 @@ test "a screen that has followed a change shows it, and stops the next press onc
 
 test "a decision about someone whose invitation has ended is refused" {
   play(() => {
-    (ann, (bo, _)) = (signed_in("arranger"), invited("bo", :arranger))
+    (ann, bo) = (signed_in("arranger"), invited("bo", :arranger))
     _ = send_invitation(bo, "cy", :player)
     seen = as_seen(ann, "cy")
     disable(ann, "bo")
@@ -120,7 +119,7 @@ test "a decision about someone whose invitation has ended is refused" {
 
 test "of two decisions about one person at the same moment, just one takes effect" {
   play(() => {
-    (arrangers, _) = ([signed_in("arranger"), invited("bo", :arranger).0], joined("wes"))
+    (arrangers, _) = ([signed_in("arranger"), invited("bo", :arranger)], joined("wes"))
     seen = as_seen(arrangers[0], "wes")
     race = [Server.people.set_role(seen, :leader), Server.people.set_disabled(seen, true)]
     worked = simulate(
@@ -177,7 +176,7 @@ test "a decision takes effect exactly when the person is as its screen showed th
   set_time_limit(5m)
   play(() => {
     shown: Place = (each(Role.waiting, Role.player, Role.leader, Role.arranger), each(false, true))
-    (ann, bo) = (signed_in("arranger"), invited("bo", :arranger).0)
+    (ann, bo) = (signed_in("arranger"), invited("bo", :arranger))
     for now in Role.all.flat_map(role => [(role, false), (role, true)]) {
       for (button, outcome) in choices(shown) {
         put_wes(ann, shown)

@@ -3,7 +3,8 @@ import test_tabs { BrowserTab, css }
 import server/scenarios { wait }
 import ./main { play }
 import ./ratings
-import ./helpers/rehearsal { Rehearsal, leader }
+import ./helpers/band { leader }
+import ./helpers/rehearsal { Rehearsal }
 
 with scenarios, test_tabs
 

@@ -3,13 +3,13 @@ import calls { Edit, ExportCall }
 import tasks
 import test_tabs
 import server/scenarios { TestClient, anonymous, wait }
-import ./account { joined, signed_in }
+import ./account
 import ./arranging
 import ./main { play }
-import ./people { invited }
 import ./standings
 import ./tunes
-import ./helpers/rehearsal { Rehearsal, leader, scores_of }
+import ./helpers/band { invited, joined, leader, signed_in }
+import ./helpers/rehearsal { Rehearsal, scores_of }
 
 with scenarios, test_tabs
 
@@ -54,7 +54,7 @@ test "whatever an account sends, from however many devices, it gets 100 calls a 
   set_time_limit(3m)
   play(() => {
     kind = each(Flood.reading, Flood.saving, Flood.being_refused, Flood.signing_in)
-    (ann, _) = invited("ann")
+    ann = invited("ann")
     devices = List.filled_by(8, _ => signed_in("arranger"))
     wait(10s)
 

@@ -8,20 +8,18 @@ import server/saved_state
 import server/scenarios {
   TestClient, anonymous, checkpoint, consistently, kill, run_command, start, wait,
 }
-import ./account { joined, mailed_code, signed_in }
+import ./account
 import ./main { play, play_with_tool }
-import ./people {
-  as_seen, disable, give_role, invited, is_refused_as, link_works, names_listed, person_called,
-  send_invitation,
-}
+import ./people
 import ./reset
 import ./roles { Role }
 import ./state { database }
+import ./helpers/band { as_seen, disable, give_role, invited, is_refused_as, joined, link_works, mailed_code, names_listed, person_called, send_invitation, signed_in }
 
 with scenarios, test_tabs
 
 fn two_arrangers() -> (TestClient, TestClient) {
-  (invited("ann", :arranger).0, invited("bo", :arranger).0)
+  (invited("ann", :arranger), invited("bo", :arranger))
 }
 
 fn can_sign_in(name: Str) -> Bool {
@@ -170,7 +168,7 @@ test "an invitation with no saved sender outlasts any arranger, until it's sent 
 
 test "inviting someone again in another role is refused, and changes nothing" {
   play(() => {
-    (di, ed) = (invited("di", :arranger).0, invited("ed", :arranger).0)
+    (di, ed) = (invited("di", :arranger), invited("ed", :arranger))
     link = send_invitation(di, "fay", :player)
     (tab, since) = (ed.open_tab("/band"), checkpoint())
     tab.type("Their name", "Faye")
@@ -214,7 +212,7 @@ test "someone who has accepted, or who is disabled, can't be invited again" {
 
 test "an invitation is sent again in the role that the person's menu has given it" {
   play(() => {
-    di = invited("di", :arranger).0
+    di = invited("di", :arranger)
     first_link = send_invitation(di, "fay", :player)
     give_role(di, "fay", :leader)
     expect is_refused_as(di, "fay", :player)

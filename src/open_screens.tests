@@ -3,12 +3,11 @@ import calls { Seen }
 import random
 import test_tabs { css }
 import server/scenarios { wait }
-import ./account { sign_in_by_form, signed_in }
 import ./arranging
 import ./main { play }
-import ./people { disable, enable, give_role }
+import ./helpers/band { disable, enable, give_role, leader, sign_in_by_form, signed_in }
 import ./helpers/examples { worked_example }
-import ./helpers/rehearsal { Rehearsal, leader }
+import ./helpers/rehearsal { Rehearsal }
 
 with scenarios, test_tabs
 

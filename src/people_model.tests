@@ -2,11 +2,14 @@
 // NOTES.md, and compares them after every step. Don't have the model call the code that it checks.
 import random
 import server/scenarios { TestClient }
-import ./account { joined, signed_in }
 import ./main { play }
-import ./people { as_seen, disable, enable, give_role, is_refused_as, link_works, send_invitation }
+import ./people
 import ./roles { Role }
-import ./helpers/rehearsal { Rehearsal, leader, scores_of }
+import ./helpers/band {
+  as_seen, disable, enable, give_role, is_refused_as, joined, leader, link_works, send_invitation,
+  signed_in,
+}
+import ./helpers/rehearsal { Rehearsal, scores_of }
 
 // ## The model
 

@@ -2,8 +2,8 @@ import calls { Seen }
 import server/scenarios
 import ./arranging
 import ./main { play }
-import ./people { invited }
 import ./roles { Role }
+import ./helpers/band { invited }
 import ./helpers/rehearsal { Rehearsal }
 
 with scenarios
@@ -11,7 +11,7 @@ with scenarios
 test "nobody but a section leader rates" {
   play(() => {
     band = Rehearsal(["Intro: Bells"])
-    (ann, _) = invited("ann", each(Role.waiting, Role.player, Role.arranger))
+    ann = invited("ann", each(Role.waiting, Role.player, Role.arranger))
     bells = band.subject("Bells")
     expect ann.send(Server.ratings.rate(Seen.of(bells), 5)) fails e and e.kind is :forbidden
     expect ann.send(Server.ratings.remark(bells, Edit.of("", "Sweet."))) fails e
@@ -23,7 +23,7 @@ test "only a join from one section to the next can be rated" {
   play(() => {
     band = Rehearsal(["Intro: Bells, Rumble", "Verse: Plain", "Jam: Iron"])
     other = Rehearsal(["Intro: One", "Verse: Two"])
-    (ann, _) = invited("ann", :leader)
+    ann = invited("ann", :leader)
     band.rate(ann, ["Bells → Plain: 4", "Plain → Iron: 4"])
     for subject in [
       band.subject("Bells → Rumble"),
@@ -40,7 +40,7 @@ test "only a join from one section to the next can be rated" {
 test "a rating from before a rewrite or a removal is refused" {
   play(() => {
     band = Rehearsal(["Intro: Bells", "Verse: Plain", "Jam: Iron"])
-    (ann, _) = invited("ann", :leader)
+    ann = invited("ann", :leader)
     late =
       Server.ratings.rate(Seen.of(band.subject(each("Plain", "Bells → Plain", "Plain → Iron"))), 5)
     band.rewrite("Plain")
@@ -53,7 +53,7 @@ test "a rating from before a rewrite or a removal is refused" {
 
 test "a remark needs a rating" {
   play(() => {
-    (band, (ann, _)) = (Rehearsal(["Intro: Bells"]), invited("ann", :leader))
+    (band, ann) = (Rehearsal(["Intro: Bells"]), invited("ann", :leader))
     expect ann.send(Server.ratings.remark(band.subject("Bells"), Edit.of("", "Sweet."))) fails e
       and e.message == "Give it some stars first."
   })

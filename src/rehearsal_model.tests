@@ -12,7 +12,8 @@ import ./outlines { Name }
 import ./ratings
 import ./standings
 import ./tunes
-import ./helpers/rehearsal { Rehearsal, leader, scores_of, typed }
+import ./helpers/band { leader }
+import ./helpers/rehearsal { Rehearsal, scores_of, typed }
 
 // ## The model
 // No name is used twice, so names stand in for ids.

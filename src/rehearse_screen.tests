@@ -1,10 +1,9 @@
 import test_tabs { BrowserTab, css }
 import server/scenarios { becomes_true, wait }
-import ./account { signed_in }
 import ./main { play }
-import ./people { invited }
+import ./helpers/band { invited, leader, signed_in }
 import ./helpers/examples { worked_example }
-import ./helpers/rehearsal { Rehearsal, leader, scores_of }
+import ./helpers/rehearsal { Rehearsal, scores_of }
 
 with scenarios, test_tabs
 
@@ -188,7 +187,7 @@ test "stars go back if the panyard has no signal" {
 
 test "a player is offered no stars, even at the leaders' address" {
   play(() => {
-    tab = Rehearsal(["Intro: Bells"]).open(invited("cy").0, "/rehearse")
+    tab = Rehearsal(["Intro: Bells"]).open(invited("cy"), "/rehearse")
     expect tab.is_visible("Only section leaders can rate.") and not tab.is_visible("Rehearse")
     expect tab.count(css(".star-picker")) == 0
   })

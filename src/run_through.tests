@@ -3,21 +3,20 @@ import calls { Edit, Seen }
 import tasks
 import server/scenarios { TestClient }
 import ../share/scores { Stars }
-import ./account { signed_in }
 import ./arranging
 import ./main { play }
-import ./people { invited }
 import ./ratings
 import ./roles { Role }
+import ./helpers/band { invited, leader, signed_in }
 import ./helpers/examples { Upset, longest_tune, strongest_way, timed_example, upset_the_ending }
-import ./helpers/rehearsal { Rehearsal, leader, own_stars, scores_of }
+import ./helpers/rehearsal { Rehearsal, own_stars, scores_of }
 
 with scenarios
 
 test "nobody but a section leader rates a run-through, even an empty one" {
   play(() => {
     band = timed_example()
-    (bo, _) = invited("bo", each(Role.waiting, Role.player, Role.arranger))
+    bo = invited("bo", each(Role.waiting, Role.player, Role.arranger))
     for listed in [band.run_through(strongest_way), band.run_through([])] {
       expect bo.send(Server.ratings.rate_run_through(listed, 5)) fails e and e.kind is :forbidden
     }

@@ -2,14 +2,13 @@
 import calls { Edit, Seen }
 import test_tabs { BoundingBox, BrowserTab, css }
 import server/scenarios { becomes_true, kill, start, wait }
-import ./account { signed_in }
 import ./arranging
 import ./main { play }
 import ./outlines { Name }
-import ./people { give_role, invited }
 import ./ratings
+import ./helpers/band { give_role, invited, leader, signed_in }
 import ./helpers/examples { Upset, longest_tune, strongest_way, timed_example, upset_the_ending }
-import ./helpers/rehearsal { Rehearsal, leader, own_stars, scores_of }
+import ./helpers/rehearsal { Rehearsal, own_stars, scores_of }
 import ./helpers/screens { best }
 
 with scenarios, test_tabs
@@ -158,7 +157,7 @@ test "only a leader has the button, and only while there's a best way" {
   play(() => {
     (band, screen) = (timed_example(), each("", "/rehearse"))
     bo = band.open(leader("bo"), screen)
-    for other in [copy band.arranger, invited("di").0] {
+    for other in [copy band.arranger, invited("di")] {
       expect not band.open(other, screen).is_visible(opener)
     }
 

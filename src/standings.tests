@@ -1,12 +1,11 @@
 import calls { Edit, Seen }
 import tasks
 import server/scenarios { TestClient, anonymous, kill, start }
-import ./account { joined }
 import ./arranging
 import ./main { play }
-import ./people { invited }
 import ./ratings
-import ./helpers/rehearsal { Rehearsal, leader, scores_of, standings_of }
+import ./helpers/band { invited, joined, leader }
+import ./helpers/rehearsal { Rehearsal, scores_of, standings_of }
 
 with scenarios
 
@@ -112,7 +111,7 @@ test "a leader reads their own rating, the arranger everyone's, and a player onl
     for (person, readable) in [
       (ann, "ann"),
       (copy band.arranger, "ann bo"),
-      (invited("cy").0, ""),
+      (invited("cy"), ""),
     ] {
       bells = standings_of(band, person).sections[0].versions[0].tally
       expect bells.count == 2

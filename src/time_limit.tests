@@ -2,18 +2,17 @@
 import calls { Seen }
 import test_tabs { BrowserTab, css }
 import server/scenarios { kill, start, wait }
-import ./account { signed_in }
 import ./arranging
 import ./main { play }
-import ./people { invited }
+import ./helpers/band { invited, leader, signed_in }
 import ./helpers/examples { timed_example }
-import ./helpers/rehearsal { Rehearsal, leader, scores_of, typed }
+import ./helpers/rehearsal { Rehearsal, scores_of, typed }
 import ./helpers/screens { best, read }
 
 with scenarios, test_tabs
 
 // A player's screen, which stays open and follows each change.
-fn watch(band: Rehearsal) -> BrowserTab { band.open(invited("cy").0) }
+fn watch(band: Rehearsal) -> BrowserTab { band.open(invited("cy")) }
 
 fn limited(limit: Str) -> Rehearsal {
   band = timed_example()
@@ -197,7 +196,7 @@ test "a way that runs over isn't shown if it only ties with the best" {
 test "the list of tunes has the best way's whole length, and the limit" {
   play(() => {
     band = timed_example()
-    tab = invited("cy").0.open_tab("/")
+    tab = invited("cy").open_tab("/")
     for (limit, way, time) in [
       ("", "Rumble → Runs → Roll", "Lasts 9:00"),
       ("7:59", "Bells → Plain → Roll", "Lasts 7:00, Limit 7:59"),

@@ -6,7 +6,7 @@ import server/scenarios { kill, start, wait }
 import ./arranging
 import ./main { play }
 import ./outlines { Version }
-import ./people { invited }
+import ./helpers/band { invited }
 import ./helpers/examples { timed_example }
 import ./helpers/rehearsal { Rehearsal, scores_of, typed }
 
@@ -46,7 +46,7 @@ test "a length isn't saved for a take that has been rewritten, even to the same 
     band = timed_example()
     timing = Server.arranging.set_length(band.heard("Runs"), Edit.of(typed("4:00"), typed("3:30")))
     band.rewrite("Runs", "4:00")
-    expect invited("bo", :arranger).0.send(timing) fails e
+    expect invited("bo", :arranger).send(timing) fails e
       and e.message.starts_with("Runs has been rewritten")
     expect band.version("Runs").length == typed("4:00")
   })
@@ -83,7 +83,7 @@ test "a change from a screen that showed an older length or limit is refused" {
 test "of two arrangers who time a version while a third rewrites it, just one gets their way" {
   play(() => {
     band = timed_example()
-    people = [copy band.arranger, invited("bo", :arranger).0, invited("cy", :arranger).0]
+    people = [copy band.arranger, invited("bo", :arranger), invited("cy", :arranger)]
     (runs, heard, lengths) = (band.version("Runs"), band.heard("Runs"), ["3:30", "3:45", "4:00"])
     statuses = simulate(only: [], () => tasks.map_index(3, i => {
       length = typed(lengths[i])
@@ -196,7 +196,7 @@ test "a reading of the old take is refused, whether or not the screen has caught
     with test_tabs {
   play(() => {
     band = timed_example()
-    bo = band.open(invited("bo", :arranger).0, "/arrange")
+    bo = band.open(invited("bo", :arranger), "/arrange")
     bo.click("Time Runs")
     bo.type("Length", "3:30")
     band.rewrite("Runs", "4:00")
@@ -220,7 +220,7 @@ test "a reading of the old take is refused, whether or not the screen has caught
 test "a form doesn't save over a length or a limit that has changed under it" with test_tabs {
   play(() => {
     band = timed_example()
-    bo = band.open(invited("bo", :arranger).0, "/arrange")
+    bo = band.open(invited("bo", :arranger), "/arrange")
     (opener, field) = each(("Time Runs", "Length"), ("Set a limit", "Time limit"))
     bo.click(opener)
     bo.type(field, "3:30")

@@ -1,10 +1,9 @@
 import test_tabs { css, open_tab }
 import server/scenarios { anonymous, becomes_true }
-import ./account { join_by_form, signed_in }
 import ./arranging
 import ./main { play }
-import ./people { invited }
 import ./roles { Role }
+import ./helpers/band { invited, join_by_form, signed_in }
 import ./helpers/examples { worked_example }
 import ./helpers/rehearsal { Rehearsal }
 
@@ -41,7 +40,7 @@ test "a newcomer sees no tune until the arranger lets them in" with scenarios, t
 
 test "nobody but an arranger adds a tune" with scenarios {
   play(() => {
-    (ann, _) = invited("ann", each(Role.waiting, Role.player, Role.leader))
+    ann = invited("ann", each(Role.waiting, Role.player, Role.leader))
     expect ann.send(Server.arranging.add_tune("Mine")) fails e and e.kind is :forbidden
     expect anonymous().send(Server.arranging.add_tune("Mine")) fails e and e.kind is :signed_out
   })

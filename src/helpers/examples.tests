@@ -1,7 +1,8 @@
 // The tunes that several files' tests start from.
 import calls { Seen }
 import ../arranging
-import ./rehearsal { Rehearsal, leader }
+import ./band { leader }
+import ./rehearsal { Rehearsal }
 
 // A tune in which the favourites don't make the best way, worked out by hand:
 // - Bells 4.5 → 1.5 → Runs 5.0 → 4.0 → Iron 4.0 totals 19.0.

@@ -5,12 +5,11 @@ import server/scenarios { TestClient }
 import ../../share/lengths { Length }
 import ../../share/scores
 import ../../share/scores { Stars }
-import ../account { signed_in }
 import ../arranging
 import ../outlines { Name, Outline, Section, Version }
-import ../people { invited }
 import ../ratings { Heard, RunThrough, Subject }
 import ../standings { Standings, Tally }
+import ./band { signed_in }
 
 pub data Rehearsal { arranger: TestClient, tune_id: Text }
 
@@ -100,8 +99,6 @@ pub fn Rehearsal.rate(self, leader: TestClient, ratings: [Str]) {
     leader.send(Server.ratings.rate(Seen.of(@subject(title)), Stars(stars?.trim().to_int() else 0)))
   }
 }
-
-pub fn leader(name: Str) -> TestClient { invited(name, :leader).0 }
 
 // ## Reading back
 
