@@ -8,7 +8,9 @@ import ./main { play }
 import ./people { Status }
 import ./ratings
 import ./roles { Role }
-import ./helpers/band { as_seen, disable, enable, give_role, invited, joined, person_called, send_invitation, signed_in }
+import ./helpers/band {
+  as_seen, disable, enable, give_role, invited, joined, person_called, send_invitation, signed_in,
+}
 import ./helpers/rehearsal { Rehearsal, typed }
 
 // This finds each export by itself, and fails if a role can use one that isn't listed for it below.
@@ -59,8 +61,7 @@ test "only an arranger can tell what a member's email address is" with scenarios
 test "nobody outside the band can tell how a tune is rated, or that there is one" with scenarios {
   set_time_limit(5m)
   two_worlds.run(play, worlds => {
-    (band, ann, rival) =
-      (Rehearsal(["Intro: Bells"]), invited("ann", :leader), joined("rival"))
+    (band, ann, rival) = (Rehearsal(["Intro: Bells"]), invited("ann", :leader), joined("rival"))
     rating = Server.ratings.rate(Seen.of(band.subject("Bells")), 5)
     _ = worlds.secretly(owner: band.arranger, outsiders: [rival, anonymous()], () => {
       ann.send(rating)

@@ -1,11 +1,12 @@
 import calls { Seen }
 import test_tabs { BrowserTab, css }
-import server/scenarios { becomes_true, wait }
+import server/scenarios { becomes_true }
 import ./main { play }
 import ./ratings { Heard, Subject }
 import ./helpers/band { invited, leader, signed_in }
 import ./helpers/examples { worked_example }
 import ./helpers/rehearsal { Rehearsal }
+import ./helpers/screens { catch_up_time, let_screens_catch_up }
 
 with scenarios, test_tabs
 
@@ -31,7 +32,10 @@ test "the joins to try say what they need, and the best way follows when one get
       == ["Wins with 3.6. Could reach 21.0.", "Together they win with 3.6 each. Could reach 22.5."]
 
     band.rate(signed_in("bo"), ["Rumble → Runs: 4"])
-    expect becomes_true(15s, () => tab.texts(css(".step strong")) == ["Rumble", "Runs", "Iron"])
+    expect becomes_true(
+      catch_up_time,
+      () => tab.texts(css(".step strong")) == ["Rumble", "Runs", "Iron"],
+    )
     expect tab.texts(css(".total strong")) == ["20.0"]
     expect tab.texts(css(".needs")) == ["Together they win with 3.8 each. Could reach 22.5."]
   })
@@ -77,7 +81,7 @@ test "a rewrite that breaks every way through leaves no suggestion, but the join
     expect tab.texts(css(".join-name strong")) == ["Plain → Iron"]
 
     band.rate(signed_in("bo"), ["Plain → Iron: 2"])
-    expect becomes_true(15s, () => tab.texts(css(".total strong")) == ["14.5"])
+    expect becomes_true(catch_up_time, () => tab.texts(css(".total strong")) == ["14.5"])
     expect tab.texts(css(".step strong")) == ["Bells", "Plain", "Iron Take 2"]
     expect tab.texts(css(".step .score")) == ["4.5", "3.0", "Unrated"]
     expect tab.has_text(css(".unrated-versions"), "Still to hear: Iron in Jam.")
@@ -198,7 +202,7 @@ test "a version says how close it comes to the best way" {
 
     band.rate(signed_in("ann"), ["Bells → Runs: 2"])
     tab.click("Open Runs")
-    expect becomes_true(15s, () => tab.is_visible("This is in the best way."))
+    expect becomes_true(catch_up_time, () => tab.is_visible("This is in the best way."))
     tab.click("Close")
     tab.click("Open Plain")
     expect tab.is_visible("A way that uses this ties with the best, at 19.5.")
@@ -227,7 +231,7 @@ test "a leader rates a join to try, and it stays in view for the next leader" {
     (ann, bo) = (band.open(signed_in("ann")), band.open(signed_in("bo")))
     for tab in [ann, bo] { tab.click(css(".join-name strong", text: "Rumble → Runs")) }
     ann.click("5 stars for Rumble → Runs")
-    wait(15s)
+    let_screens_catch_up()
     bo.click("4 stars for Rumble → Runs")
     bo.click("Close")
     expect bo.texts(css(".total strong")) == ["20.5"]

@@ -3,10 +3,13 @@ import random
 import test_tabs { css, in_row }
 import server/scenarios { TestClient, anonymous, checkpoint, kill, run_command, start, wait }
 import ./invitations { invite_cy_with_no_sender }
-import ./main { play, play_with_tool }
+import ./main { play, play_with_tool, restart }
 import ./reset
 import ./roles { Role }
-import ./helpers/band { disable, enable, give_role, invited, is_refused_as, link_works, mailed_code, send_invitation, signed_in }
+import ./helpers/band {
+  disable, enable, give_role, invited, is_refused_as, link_works, mailed_code, send_invitation,
+  signed_in,
+}
 
 with scenarios, test_tabs
 
@@ -31,8 +34,7 @@ test "an invitation is marked after a week, until it's sent again" {
     expect shown(di, "fay") == open and shown(di, "gus") == "Section leader"
     wait(day * 2)
     expect shown(di, "fay") == marked and shown(di, "gus") == "Section leader"
-    kill()
-    start([])
+    restart()
     expect is_refused_as(di, "fay", :player)
     expect shown(di, "fay") == marked and shown(di, "gus") == "Section leader"
 
@@ -83,10 +85,7 @@ fn bring_about(arranger: TestClient, event: Event) {
     :enable => enable(arranger, "fay")
     :new_role => for role in [Role.player, Role.leader] { give_role(arranger, "fay", role) }
     :new_link => anonymous().send(Server.reset.send_link("fay@example.com"))
-    :restart => {
-      kill()
-      start([])
-    }
+    :restart => restart()
   }
 
   wait(11m)  // A link is mailed at most every ten minutes.

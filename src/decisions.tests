@@ -7,7 +7,10 @@ import ./account
 import ./main { play }
 import ./people
 import ./roles { Role }
-import ./helpers/band { as_seen, disable, enable, give_role, invited, joined, link_works, person_called, send_invitation, signed_in }
+import ./helpers/band {
+  as_seen, disable, enable, give_role, invited, joined, link_works, person_called, send_invitation,
+  signed_in,
+}
 import ./helpers/rehearsal { Rehearsal }
 
 with scenarios, test_tabs
@@ -73,8 +76,7 @@ test "a new name, or a change to someone else, refuses nothing" (is_following: B
 
 test "a refused decision ends no invitation, and the arranger can then decide again" {
   play(() => {
-    (ann, bo, cy) =
-      (signed_in("arranger"), invited("bo", :arranger), invited("cy", :leader))
+    (ann, bo, cy) = (signed_in("arranger"), invited("bo", :arranger), invited("cy", :leader))
     (tab, button) = (old_screen(bo), each("Make player", "Disable"))
     give_role(ann, "cy", :arranger)
     link = send_invitation(cy, "di", :player)

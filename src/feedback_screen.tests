@@ -1,10 +1,11 @@
 import calls { Edit, Seen }
 import test_tabs { BrowserTab, css }
-import server/scenarios { wait }
+import server/scenarios
 import ./main { play }
 import ./ratings
 import ./helpers/band { leader }
 import ./helpers/rehearsal { Rehearsal }
+import ./helpers/screens { let_screens_catch_up }
 
 with scenarios, test_tabs
 
@@ -42,11 +43,11 @@ test "two ratings of one version keep their own rows as they're sorted and chang
     expect column(tab, 3) == ["bo", "ann"] and column(tab, 4) == ["★", "★★★"]
 
     band.rate(bo, ["Bells: 5"])
-    wait(15s)
+    let_screens_catch_up()
     expect column(tab, 3) == ["ann", "bo"] and column(tab, 4) == ["★★★", "★★★★★"]
 
     ann.send(Server.ratings.rate(Seen.of(band.subject("Bells")), none))
-    wait(15s)
+    let_screens_catch_up()
     expect column(tab, 3) == ["bo"] and column(tab, 4) == ["★★★★★"]
   })
 }

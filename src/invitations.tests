@@ -14,7 +14,10 @@ import ./people
 import ./reset
 import ./roles { Role }
 import ./state { database }
-import ./helpers/band { as_seen, disable, give_role, invited, is_refused_as, joined, link_works, mailed_code, names_listed, person_called, send_invitation, signed_in }
+import ./helpers/band {
+  as_seen, disable, give_role, invited, is_refused_as, joined, link_works, mailed_code,
+  names_listed, person_called, send_invitation, signed_in,
+}
 
 with scenarios, test_tabs
 

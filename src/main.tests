@@ -1,6 +1,7 @@
 // Scenes run the real main on a simulated network, disk and clock.
 import server/scenarios
-import ./helpers/band { joined }
+import server/scenarios { kill, start }
+import ./helpers/band { joined }  // so that stet eval has it
 
 // Starts the server and runs a scene.
 pub fn play(scene: fn()) {
@@ -26,4 +27,10 @@ pub fn play_with_tool(tool: concurrent fn(), scene: fn()) {
     },
     scene,
   )
+}
+
+// Kills the server, and starts it on what it had saved.
+pub fn restart() {
+  kill()
+  start([])
 }

@@ -8,6 +8,7 @@ import ./main { play }
 import ./helpers/band { disable, enable, give_role, leader, sign_in_by_form, signed_in }
 import ./helpers/examples { worked_example }
 import ./helpers/rehearsal { Rehearsal }
+import ./helpers/screens { let_screens_catch_up }
 
 with scenarios, test_tabs
 
@@ -19,25 +20,25 @@ test "every open screen follows as sections move and parts are removed" {
     feedback = band.open(band.arranger, "/feedback")
 
     band.arranger.send(Server.arranging.remove_version(Seen.of(band.version("Runs"))))
-    wait(15s)
+    let_screens_catch_up()
     expect sheet.texts(css("dialog h3"))
       == ["On its own", "Bells → Hush", "Rumble → Hush", "Hush → Iron"]
 
     band.move("Jam", "Intro")
-    wait(15s)
+    let_screens_catch_up()
     expect last_section.texts(css("h2")) == ["Versions of Jam", "Joins into Intro"]
 
     for name in ["Verse", "Jam"] {
       band.arranger.send(Server.arranging.remove_section(band.tune_id, Seen.of(band.section(name))))
     }
 
-    wait(15s)
+    let_screens_catch_up()
     expect sheet.count(css("dialog")) == 0 and sheet.texts(css(".total strong")) == ["4.5"]
     expect last_section.texts(css("h3")) == ["Bells", "Rumble"]
     expect feedback.count(css("tbody tr")) == 3
 
     band.arranger.send(Server.arranging.remove_tune(Seen.of(band.outline())))
-    wait(15s)
+    let_screens_catch_up()
     for tab in [sheet, last_section, feedback] {
       expect tab.is_visible("That tune isn't here. It may have been removed.")
     }
@@ -50,7 +51,7 @@ test "a leader who is rating the first section stays on it when another is moved
     tab = band.open(leader("ann"))
     tab.click("Rehearse")
     band.move("Verse", "Intro")
-    wait(15s)
+    let_screens_catch_up()
     expect tab.texts(css("h2")) == ["Versions of Intro"]
 
     tab.back()
@@ -92,7 +93,7 @@ test "a leader who becomes a player loses the stars, but their ratings still cou
     band = worked_example()
     tab = band.open(signed_in("bo"), "/rehearse")
     give_role(band.arranger, "bo", :player)
-    wait(15s)
+    let_screens_catch_up()
     expect tab.count(css(".star-picker")) == 0
     expect tab.texts(css(".tally-score"))[0] == "4.5 from 2 leaders"
   })
@@ -106,7 +107,7 @@ test "a disabled leader's screen is hidden, and has his half-typed remark when h
     tab.click("Remark on Bells")
     tab.type("Remark", "The basses drag")
     disable(band.arranger, "bo")
-    wait(15s)
+    let_screens_catch_up()
     expect tab.is_visible("Your session has ended.")
     expect not tab.is_visible("Savannah Grass") and not tab.is_visible("Bells")
 
@@ -124,7 +125,7 @@ test "a rewrite that someone else has beaten is stopped, and keeps what was type
     tab.click("Rewrite Bells")
     tab.type("What's played now", "Slower.")
     band.rewrite("Bells")
-    wait(15s)
+    let_screens_catch_up()
     tab.click("Rewrite and clear ratings")
     expect tab.has_text(css("dialog"), "changed since") and band.version("Bells").revision == 2
     tab.click("Rewrite and clear ratings")

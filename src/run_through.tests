@@ -1,7 +1,7 @@
 // Rating a whole run-through at once. These start from `timed_example`, which Ann has rated.
 import calls { Edit, Seen }
 import tasks
-import server/scenarios { TestClient }
+import server/scenarios
 import ../share/scores { Stars }
 import ./arranging
 import ./main { play }
@@ -9,7 +9,7 @@ import ./ratings
 import ./roles { Role }
 import ./helpers/band { invited, leader, signed_in }
 import ./helpers/examples { Upset, longest_tune, strongest_way, timed_example, upset_the_ending }
-import ./helpers/rehearsal { Rehearsal, own_stars, scores_of }
+import ./helpers/rehearsal { own_stars, scores_of }
 
 with scenarios
 

@@ -1,15 +1,15 @@
 // The form for rating a run-through. The answers were worked out by hand, from `timed_example`.
 import calls { Edit, Seen }
 import test_tabs { BoundingBox, BrowserTab, css }
-import server/scenarios { becomes_true, kill, start, wait }
+import server/scenarios { becomes_true, wait }
 import ./arranging
-import ./main { play }
+import ./main { play, restart }
 import ./outlines { Name }
 import ./ratings
 import ./helpers/band { give_role, invited, leader, signed_in }
 import ./helpers/examples { Upset, longest_tune, strongest_way, timed_example, upset_the_ending }
 import ./helpers/rehearsal { Rehearsal, own_stars, scores_of }
-import ./helpers/screens { best }
+import ./helpers/screens { best, let_screens_catch_up }
 
 with scenarios, test_tabs
 
@@ -54,10 +54,7 @@ test "a leader rates the best way's versions and joins at once, from either scre
     save(bo, 4)
     expect was_told(bo, 5)
 
-    if each(false, true) {
-      kill()
-      start([])
-    }
+    if each(false, true) { restart() }
 
     tab = band.open(band.arranger)
     expect best(tab) == "Rumble, Runs, Roll: 22.0"
@@ -110,7 +107,7 @@ test "the form keeps to its way when another becomes the best, even through a re
     (bo, cy) = (open_form(band, "bo"), open_form(band, "cy", each("", "/rehearse")))
     save(bo, 1)
     expect best(bo) == "Bells, Plain, Roll: 18.0"
-    wait(15s)
+    let_screens_catch_up()
     if each(false, true) { cy.reload() }
     expect listed(cy) == strongest_way
     save(cy, 5)
@@ -118,7 +115,7 @@ test "the form keeps to its way when another becomes the best, even through a re
     expect own_stars(band, signed_in("cy")) == [5, 5, 5, 5, 5]
     expect scores_of(band).has("Bells: 4.0 from 1") and scores_of(band).has("Plain: 3.0 from 1")
 
-    wait(15s)
+    let_screens_catch_up()
     expect best(bo) == "Bells, Plain, Roll: 18.7"
     bo.click("Open Rumble")
     expect bo.has_text(css(".standing"), "which is 0.6 behind.")
@@ -137,7 +134,7 @@ test "the form lists the way that fits, and spares what's rated on another devic
     pick(tab, 3)
     if each(false, true) {
       band.rate(other_device, ["Roll: 5"])
-      wait(15s)
+      let_screens_catch_up()
       expect marks(tab) == "To rate, To rate, To rate, To rate, ★★★★★"
       tab.click("Save")
     } else {
@@ -163,7 +160,7 @@ test "only a leader has the button, and only while there's a best way" {
 
     expect bo.is_visible(opener)
     band.set_limit("6:30")
-    wait(15s)
+    let_screens_catch_up()
     expect not bo.is_visible(opener)
   })
 }
@@ -195,7 +192,7 @@ test "a form whose way the arranger has changed says so, and saves nothing" {
 
     upset_the_ending(band, upset)
     tab.set_network(:ok)
-    wait(15s)
+    let_screens_catch_up()
     expect tab.has_text(css("dialog"), "so none of it can be saved here.")
     expect not tab.is_visible("Save") and own_stars(band, signed_in("bo")).is_empty()
     last_mark = if upset is :move { "To rate" } else { "Changed" }
@@ -239,7 +236,7 @@ test "a rating that's withdrawn while the form is open gets the run-through's st
     tab = band.open(ann)
     tab.click(opener)
     ann.send(Server.ratings.rate(Seen.of(band.subject("Runs")), none))
-    wait(15s)
+    let_screens_catch_up()
     save(tab, 2)
     expect tab.has_text(css(".toast"), "You rated 1 version or join.")
     expect scores_of(band).has("Runs: 2.0 from 1")
@@ -280,7 +277,7 @@ test "with no signal the form keeps its stars, and can be saved later" {
     wait(1m)
     expect tab.has_text(css("dialog"), "The server can't be reached")
     tab.set_network(:ok)
-    wait(15s)
+    let_screens_catch_up()
     tab.click("Save")
     expect was_told(tab, 5)
   })
@@ -303,7 +300,7 @@ test "a leader who becomes a player loses the form" {
     band = timed_example()
     tab = open_form(band, "bo")
     give_role(band.arranger, "bo", :player)
-    wait(15s)
+    let_screens_catch_up()
     expect tab.count(css("dialog")) == 0 and not tab.is_visible(opener)
   })
 }
@@ -339,7 +336,7 @@ test "a tap beside the form or Escape asks first, and no keeps the way that was 
     pick(bo, 5)
     expect not bo.is_visible(not_the_best)
     band.rate(leader("cy"), ["Rumble: 1", "Rumble → Runs: 1", "Runs: 1", "Runs → Roll: 1"])
-    wait(15s)
+    let_screens_catch_up()
     tap_beside(bo)
     answer(bo, false)
     bo.press("escape")
@@ -359,7 +356,7 @@ test "the form says when there's no best way, and only Escape with something to 
     bo = open_form(band, "bo")
     for limit in ["6:30", ""] {
       band.set_limit(limit)
-      wait(15s)
+      let_screens_catch_up()
       expect bo.is_visible(not_the_best) == (limit != "")
     }
 
@@ -450,7 +447,7 @@ test "whatever has happened, no slip closes a form that could be saved, and any 
     tab = open_form(band, "bo")
     address = tab.address()
     bring_about(band, change)
-    wait(15s)
+    let_screens_catch_up()
     for slip in Slip.all {
       expect tab.is_visible("Save") == change.can_save
       expect tab.is_visible(not_the_best) == (change.can_save and not change.is_still_best)

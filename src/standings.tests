@@ -1,8 +1,8 @@
 import calls { Edit, Seen }
 import tasks
-import server/scenarios { TestClient, anonymous, kill, start }
+import server/scenarios { anonymous }
 import ./arranging
-import ./main { play }
+import ./main { play, restart }
 import ./ratings
 import ./helpers/band { invited, joined, leader }
 import ./helpers/rehearsal { Rehearsal, scores_of, standings_of }
@@ -68,8 +68,7 @@ test "renaming, and a restart, keep every rating" {
     before = scores_of(band)
     renaming = Server.arranging.rename_version(band.version("Runs").id, Edit.of("Runs", "Sixths"))
     _ = band.arranger.send(renaming)
-    kill()
-    start([])
+    restart()
     expect scores_of(band) == before.map(line => line.replace("Runs", "Sixths"))
   })
 }
@@ -108,11 +107,7 @@ test "a leader reads their own rating, the arranger everyone's, and a player onl
   play(() => {
     (band, ann, bo) = (Rehearsal(["Intro: Bells"]), leader("ann"), leader("bo"))
     for person in [copy ann, bo] { band.rate(person, ["Bells: 4"]) }
-    for (person, readable) in [
-      (ann, "ann"),
-      (copy band.arranger, "ann bo"),
-      (invited("cy"), ""),
-    ] {
+    for (person, readable) in [(ann, "ann"), (copy band.arranger, "ann bo"), (invited("cy"), "")] {
       bells = standings_of(band, person).sections[0].versions[0].tally
       expect bells.count == 2
       expect bells.opinions.map(opinion => opinion.leader).sorted().join(" ") == readable

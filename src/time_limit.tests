@@ -1,13 +1,13 @@
 // What the band sees of a time limit. The answers were worked out by hand, from `timed_example`.
 import calls { Seen }
 import test_tabs { BrowserTab, css }
-import server/scenarios { kill, start, wait }
+import server/scenarios { start }
 import ./arranging
-import ./main { play }
+import ./main { play, restart }
 import ./helpers/band { invited, leader, signed_in }
 import ./helpers/examples { timed_example }
-import ./helpers/rehearsal { Rehearsal, scores_of, typed }
-import ./helpers/screens { best, read }
+import ./helpers/rehearsal { Rehearsal, scores_of }
+import ./helpers/screens { best, let_screens_catch_up, read }
 
 with scenarios, test_tabs
 
@@ -39,7 +39,7 @@ test "a limit changes the best way and the joins to try, and clearing it brings 
     at_first = tab.screen()
 
     band.set_limit("8:00")
-    wait(15s)
+    let_screens_catch_up()
     expect best(tab) == "Bells, Runs, Roll: 21.0"
     expect read(tab, ".whole-length") == "Lasts 8:00, with no time to spare."
     expect read(tab, ".step-time")
@@ -61,7 +61,7 @@ test "a limit changes the best way and the joins to try, and clearing it brings 
       == "No complete way uses this yet. That takes rated joins from start to end."
 
     band.set_limit("")
-    wait(15s)
+    let_screens_catch_up()
     expect tab.screen() == at_first
   })
 }
@@ -90,7 +90,7 @@ test "with no way through, only a join that could fit is listed, and none if not
     expect standing(tab, "Runs") == "{kept_out} Even the shortest way with it is 0:30 over."
 
     band.rate(signed_in("ann"), ["Plain → Stop: 2"])
-    wait(15s)
+    let_screens_catch_up()
     expect best(tab) == "Bells, Plain, Stop: 16.0"
     expect read(tab, ".whole-length") == "Lasts 6:00, with 0:30 to spare."
     expect tab.is_visible(
@@ -98,7 +98,7 @@ test "with no way through, only a join that could fit is listed, and none if not
     )
 
     band.set_limit("5:59")
-    wait(15s)
+    let_screens_catch_up()
     expect best(tab) == "" and tab.count(css(".join-name")) == 0
     expect read(tab, ".verdict p") == "The shortest possible is 6:00, which is 0:01 over."
     expect tab.is_visible("There's no join to try until some way fits the limit.")
@@ -127,13 +127,13 @@ test "a new take is left out until it's timed, and correcting its length keeps i
     expect standing(tab, "Runs") == "{kept_out} It's still to time."
 
     band.time(["Runs: 4:00"])
-    wait(15s)
+    let_screens_catch_up()
     expect best(tab) == "Bells, Runs Take 2, Roll: 24.0"
     expect tab.count(css(".untimed-versions, .overrun")) == 0
 
     rated = scores_of(band)
     band.time(["Runs: 4:01"])
-    wait(15s)
+    let_screens_catch_up()
     expect band.version("Runs").revision == 2 and scores_of(band) == rated
     expect best(tab) == "Bells, Plain, Roll: 20.0"
     expect read(tab, ".overrun li") == "Intro Bells 1:00, Verse Runs Take 2 4:01, Ending Roll 3:00"
@@ -142,25 +142,18 @@ test "a new take is left out until it's timed, and correcting its length keeps i
   })
 }
 
-fn restart_if(is_restarted: Bool) {
-  if is_restarted {
-    kill()
-    start([])
-  }
-}
-
 test "a section with no timed version is named, and with no limit that only hides the whole length" {
   play(() => {
     (band, is_restarted) = (limited("8:00"), each(false, true))
     band.time(["Stop:", "Roll:"])
-    restart_if(is_restarted)
+    if is_restarted { restart() }
     tab = watch(band)
     expect best(tab) == "" and tab.count(css(".join-name, .overrun")) == 0
     expect read(tab, ".verdict p") == "Ending has no timed version."
     expect tab.has_text(css(".untimed-versions"), "Still to time: Stop, Roll in Ending.")
 
     band.set_limit("")
-    restart_if(is_restarted)
+    if is_restarted { restart() }
     tab.reload()
     expect best(tab) == "Rumble, Runs, Roll: 24.0"
       and read(tab, ".step-time") == "2:00, 4:00, Untimed"
@@ -177,7 +170,7 @@ test "an empty section is reported before any that's untimed" {
     band.arranger.send(
       Server.arranging.remove_section(band.tune_id, Seen.of(band.section("Verse")))
     )
-    wait(15s)
+    let_screens_catch_up()
     expect read(tab, ".verdict p") == "Intro, Jam have no timed version."
   })
 }
@@ -203,7 +196,7 @@ test "the list of tunes has the best way's whole length, and the limit" {
       ("6:30", "No way through yet", "Limit 6:30"),
     ] {
       band.set_limit(limit)
-      wait(15s)
+      let_screens_catch_up()
       expect read(tab, ".tune-way") == way and read(tab, ".tune-time > *") == time
     }
   })

@@ -2,13 +2,14 @@
 import calls { Edit, Seen }
 import tasks
 import test_tabs { BrowserTab, css }
-import server/scenarios { kill, start, wait }
+import server/scenarios { wait }
 import ./arranging
-import ./main { play }
+import ./main { play, restart }
 import ./outlines { Version }
 import ./helpers/band { invited }
 import ./helpers/examples { timed_example }
 import ./helpers/rehearsal { Rehearsal, scores_of, typed }
+import ./helpers/screens { catch_up_time, let_screens_catch_up }
 
 with scenarios
 
@@ -19,8 +20,7 @@ test "a length or a limit is set, changed and cleared, and keeps every rating an
     for length in ["0:01", "15:00", "", "4:01"] {
       band.time(["Runs: {length}"])
       band.set_limit(length)
-      kill()
-      start([])
+      restart()
       expect band.version("Runs") == Version { ..runs, length: typed(length) }
       expect band.outline().limit == typed(length) and scores_of(band) == scores
     }
@@ -200,7 +200,7 @@ test "a reading of the old take is refused, whether or not the screen has caught
     bo.click("Time Runs")
     bo.type("Length", "3:30")
     band.rewrite("Runs", "4:00")
-    wait(each(0s, 15s))
+    wait(each(0s, catch_up_time))
     for _ in 0..2 {
       bo.click("Save")
       expect bo.has_text(css("dialog"), "Runs has been rewritten, so this wasn't saved.")
@@ -208,7 +208,7 @@ test "a reading of the old take is refused, whether or not the screen has caught
     }
 
     bo.click("Cancel")
-    wait(15s)
+    let_screens_catch_up()
     bo.click("Time Runs")
     expect bo.value("Length") == "4:00"
     bo.type("Length", "3:50")
@@ -226,7 +226,7 @@ test "a form doesn't save over a length or a limit that has changed under it" wi
     bo.type(field, "3:30")
     band.time(["Runs: 4:10"])
     band.set_limit("4:10")
-    wait(each(0s, 15s))
+    wait(each(0s, catch_up_time))
     bo.click("Save")
     expect bo.has_text(css("dialog"), "4:10")
     expect band.version("Runs").length == typed("4:10") and band.outline().limit == typed("4:10")

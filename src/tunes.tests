@@ -6,6 +6,7 @@ import ./roles { Role }
 import ./helpers/band { invited, join_by_form, signed_in }
 import ./helpers/examples { worked_example }
 import ./helpers/rehearsal { Rehearsal }
+import ./helpers/screens { catch_up_time }
 
 test "the arranger adds tunes, and the newest is listed first" with scenarios, test_tabs {
   play(() => {
@@ -33,7 +34,7 @@ test "a newcomer sees no tune until the arranger lets them in" with scenarios, t
     office = arranger.open_tab("/")
     office.click("1 person is waiting to be let in.")
     office.click("Let ann@example.com in as player")
-    expect becomes_true(15s, () => tab.is_visible("Savannah Grass"))
+    expect becomes_true(catch_up_time, () => tab.is_visible("Savannah Grass"))
     expect not tab.is_visible("Add tune")
   })
 }

@@ -6,6 +6,7 @@ import ./arranging
 import ./main { play }
 import ./helpers/examples { timed_example }
 import ./helpers/rehearsal { Rehearsal, typed }
+import ./helpers/screens { let_screens_catch_up }
 
 with scenarios, test_tabs
 
@@ -142,7 +143,7 @@ test "a description whose save didn't work is still asked about, however often E
         _ = band.arranger.send(
           Server.arranging.add_version(band.tune_id, band.section("Verse").id, "Scales", "")
         )
-        wait(15s)
+        let_screens_catch_up()
       }
       :no_signal => tab.set_network(:offline)
     }
@@ -161,7 +162,7 @@ test "someone else's rewrite doesn't make an untouched form ask" {
     tab = band.open(band.arranger, "/arrange")
     tab.click("Rewrite Runs")
     band.rewrite("Runs")
-    wait(15s)
+    let_screens_catch_up()
     tab.press("escape")
     expect tab.count(css("dialog")) == 0
   })
@@ -176,7 +177,7 @@ test "a tap beside either form loses nothing, and nor does a move of its section
     tab.finger_down(css("dialog"), -50.0, 0.0)
     tab.finger_up()
     band.move("Verse", "Intro")
-    wait(15s)
+    let_screens_catch_up()
     escape_and_answer(tab, false)
     expect tab.value(css("dialog textarea")) == "Tenors take the melody"
   })

@@ -131,4 +131,3 @@ pub fn disable(arranger: TestClient, name: Str) {
 pub fn enable(arranger: TestClient, name: Str) {
   _ = arranger.send(Server.people.set_disabled(as_seen(arranger, name), false))
 }
-
