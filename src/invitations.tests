@@ -1,6 +1,7 @@
-// When an invitation ends, and what sending it again does.
+// An invitation's life. people_model.tests also mixes invitations with other comings and goings.
+import random
 import tasks
-import test_tabs { css }
+import test_tabs { css, in_row }
 import server/members
 import server/password_reset
 import server/rules
@@ -9,13 +10,13 @@ import server/scenarios {
   TestClient, anonymous, checkpoint, consistently, kill, run_command, start, wait,
 }
 import ./account
-import ./main { play, play_with_tool }
+import ./main { play, play_with_tool, restart }
 import ./people
 import ./reset
 import ./roles { Role }
 import ./state { database }
 import ./helpers/band {
-  as_seen, disable, give_role, invited, is_refused_as, joined, link_works, mailed_code,
+  as_seen, disable, enable, give_role, invited, is_refused_as, joined, link_works, mailed_code,
   names_listed, person_called, send_invitation, signed_in,
 }
 
@@ -28,6 +29,124 @@ fn two_arrangers() -> (TestClient, TestClient) {
 fn can_sign_in(name: Str) -> Bool {
   anonymous().post_call(Server.account.sign_in("{name}@example.com", "a-password")).status() < 300
 }
+
+// ## Sending one again
+
+test "inviting someone again in another role is refused, and changes nothing" {
+  play(() => {
+    (di, ed) = (invited("di", :arranger), invited("ed", :arranger))
+    link = send_invitation(di, "fay", :player)
+    (tab, since) = (ed.open_tab("/band"), checkpoint())
+    tab.type("Their name", "Faye")
+    tab.type("Their email", "FAY@example.com")
+    tab.click("Invite")
+    expect tab.is_visible(
+      "They're already invited as a player, so nothing was sent. To change their role, use their menu."
+    )
+    expect consistently(20s, () => since.outgoing_calls("MAIL").is_empty())
+    expect person_called(di, "fay").name == "fay"
+    disable(di, "ed")
+    expect link_works(link) and signed_in("fay").send(Server.account.me()).role == :player
+  })
+}
+
+test "someone who has accepted, or who is disabled, can't be invited again" {
+  play(() => {
+    (arranger, _) = (signed_in("arranger"), invited("gus", :player))
+    _ = send_invitation(arranger, "fay", :leader)
+    disable(arranger, "fay")
+    for name in ["gus", "fay"] {
+      tab = arranger.open_tab("/band")
+      tab.type("Their name", "New {name}")
+      tab.type("Their email", "{name}@example.com")
+      tab.type("Their role", "leader")
+      tab.click("Invite")
+      expect tab.is_visible("That name or email address already has an account.")
+      tab.close()
+    }
+
+    tab = arranger.open_tab("/band")
+    expect tab.texts(css("tbody tr > :first-child")) == ["fay", "gus", "The arranger"]
+    expect tab.texts(css("tbody tr > :nth-child(3)"))
+      == ["Section leader, disabled", "Player", "Arranger"]
+
+    // Each row has a menu, apart from the arranger's own.
+    expect tab.is_visible("Change fay@example.com") and tab.is_visible("Change gus@example.com")
+    expect not tab.is_visible("Change arranger@example.com")
+  })
+}
+
+test "an invitation is sent again in the role that the person's menu has given it" {
+  play(() => {
+    di = invited("di", :arranger)
+    first_link = send_invitation(di, "fay", :player)
+    give_role(di, "fay", :leader)
+    expect is_refused_as(di, "fay", :player)
+    second_link = send_invitation(di, "fay", :leader)
+    expect not link_works(first_link) and link_works(second_link)
+    expect signed_in("fay").send(Server.account.me()).role == :leader
+  })
+}
+
+test "of two invitations for one address in different roles at the same moment, just one is sent" {
+  play(() => {
+    (ann, bo) = two_arrangers()
+    (anns_is_refused, bos_is_refused) = simulate(
+      only: [],
+      () => tasks.all(
+        () => is_refused_as(ann, "cy", :player),
+        () => is_refused_as(bo, "cy", :leader),
+      ),
+    )
+    expect anns_is_refused != bos_is_refused
+    expect person_called(ann, "cy").role == if anns_is_refused { Role.leader } else { Role.player }
+  })
+}
+
+// ## Withdrawing one
+
+test "withdrawing an invitation ends its link and frees its address, and leaves the others" {
+  play(() => {
+    arranger = signed_in("arranger")
+    anns_code = send_invitation(arranger, "ann", :arranger)
+    bos_code = send_invitation(arranger, "bo", :player)
+    tab = arranger.open_tab("/band")
+    tab.click("Change ann@example.com")
+    tab.click("Withdraw invitation")
+    expect not tab.is_visible("ann@example.com") and names_listed() == ["The arranger", "bo"]
+    expect anonymous().send(Server.reset.set_password(anns_code, "a-password")) fails _
+    expect anonymous().send(Server.reset.set_password(bos_code, "a-password")) succeeds
+
+    // The role went with the invitation.
+    expect joined("ann").send(Server.account.me()).role == :waiting
+  })
+}
+
+test "someone who has accepted, or joined by themselves, isn't withdrawn" {
+  play(() => {
+    (ann, arranger) =
+      (if each(true, false) { invited("ann") } else { joined("ann") }, signed_in("arranger"))
+    expect arranger.send(Server.people.withdraw(as_seen(arranger, "ann"))) fails e
+      and e.code == "in_use"
+    expect ann.send(Server.account.me()).name == "ann"
+  })
+}
+
+test "if an invitation is accepted and withdrawn at the same moment, just one of those happens" {
+  play(() => {
+    people = [anonymous(), signed_in("arranger")]
+    code = send_invitation(people[1], "ann", :player)
+    race = [
+      Server.reset.set_password(code, "a-password"),
+      Server.people.withdraw(as_seen(people[1], "ann")),
+    ]
+    worked =
+      simulate(only: [], () => tasks.map_index(2, i => people[i].post_call(race[i]).status() < 300))
+    expect worked[0] != worked[1] and names_listed().has("ann") == worked[0]
+  })
+}
+
+// ## When its sender is no longer an arranger
 
 test "disabling an arranger ends their invitations, and nobody else's" {
   play(() => {
@@ -138,8 +257,124 @@ test "Band lists the invitations that a change ended, even if its reply is lost"
   })
 }
 
+// ## When its link is dead
+
+const day = 24h
+const open = "Section leader, invited"
+const marked = "Section leader, invitation needs sending again"
+
+// What Band says of their role.
+fn shown(arranger: TestClient, name: Str) -> Text {
+  tab = arranger.open_tab("/band")
+  role = tab.texts(in_row("{name}@example.com", css("td:nth-child(3)"))).join("")
+  tab.close()
+  role
+}
+
+test "an invitation is marked after a week, until it's sent again" {
+  play(() => {
+    di = invited("di", :arranger)
+    _ = send_invitation(di, "fay", :leader)
+    expect link_works(send_invitation(di, "gus", :leader))
+    wait(day * 6)
+    expect shown(di, "fay") == open and shown(di, "gus") == "Section leader"
+    wait(day * 2)
+    expect shown(di, "fay") == marked and shown(di, "gus") == "Section leader"
+    restart()
+    expect is_refused_as(di, "fay", :player)
+    expect shown(di, "fay") == marked and shown(di, "gus") == "Section leader"
+
+    link = send_invitation(di, "fay", :leader)
+    expect shown(di, "fay") == open
+    wait(day * 6)
+    expect shown(di, "fay") == open and link_works(link)
+  })
+}
+
+test "an invitation is marked once they've been disabled and enabled, unless they've accepted" {
+  play(() => {
+    di = invited("di", :arranger)
+    link = send_invitation(di, "fay", :leader)
+    disable(di, "fay")
+    enable(di, "fay")
+    expect shown(di, "fay") == marked and not link_works(link)
+
+    new_link = send_invitation(di, "fay", :leader)
+    expect shown(di, "fay") == open and link_works(new_link)
+    disable(di, "fay")
+    enable(di, "fay")
+    expect shown(di, "fay") == "Section leader"
+  })
+}
+
+type Event =
+  | days_pass
+  | send_again
+  | refused_again
+  | shut_out
+  | enable
+  | new_role
+  | new_link
+  | restart
+
+fn bring_about(arranger: TestClient, event: Event) {
+  match event {
+    :days_pass => wait(day * 4)
+    :send_again => _ = send_invitation(arranger, "fay", :leader)
+    :refused_again => expect is_refused_as(arranger, "fay", :player)
+    :shut_out => {
+      disable(arranger, "fay")
+      enable(arranger, "fay")
+    }
+    :enable => enable(arranger, "fay")
+    :new_role => for role in [Role.player, Role.leader] { give_role(arranger, "fay", role) }
+    :new_link => anonymous().send(Server.reset.send_link("fay@example.com"))
+    :restart => restart()
+  }
+
+  wait(11m)  // A link is mailed at most every ten minutes.
+}
+
+// This has no rule of its own for when a link dies, but tries the link.
+test "Band marks an invitation exactly when its newest link doesn't work" (seed: u32) {
+  set_time_limit(2m)
+  play(() => {
+    (arranger, since) = (signed_in("arranger"), checkpoint())
+    _ = send_invitation(arranger, "fay", :leader)
+    var rng = random.new(seed)
+    events = [Event.days_pass, Event.days_pass][..] + Event.all
+    for _ in 0..6 { bring_about(arranger, events[rng.below(events.size)]) }
+    role = shown(arranger, "fay")
+    expect role == if link_works(mailed_code("fay", since)) { open } else { marked }
+    expect role == marked or shown(arranger, "fay") == "Section leader"
+  })
+}
+
+test "the mark comes as the link dies, on a screen that's already open" (is_over: Bool) {
+  play(() => {
+    arranger = signed_in("arranger")
+    link = send_invitation(arranger, "fay", :leader)
+    wait(day * 7 - 2m)
+    tab = arranger.open_tab("/band")
+    wait(if is_over { 3m } else { 1m })
+    expect tab.is_visible(if is_over { marked } else { open }) and link_works(link) == not is_over
+  })
+}
+
+test "someone who is disabled is only shown as that, since they can't be invited again yet" {
+  play(() => {
+    arranger = signed_in("arranger")
+    _ = send_invitation(arranger, "fay", :leader)
+    disable(arranger, "fay")
+    wait(day * 8)
+    expect shown(arranger, "fay") == "Section leader, disabled"
+  })
+}
+
+// ## One from an older release
+
 // Saves an invitation as releases did before they kept its sender.
-pub fn invite_cy_with_no_sender() {
+fn invite_cy_with_no_sender() {
   with saved_state.Store = database.open(state.store_options) {
     database.change(rules.no_caller(), (_, tx) => {
       cy = password_reset.invite(edit tx, "cy@example.com", members.allowed_by_app(), database)
@@ -148,94 +383,47 @@ pub fn invite_cy_with_no_sender() {
   }
 }
 
+// A scene that can call `add_old_invitation`.
+fn play_with_old_release(scene: fn()) {
+  play_with_tool(() => invite_cy_with_no_sender() catch e { panic("{e}") }, scene)
+}
+
+fn add_old_invitation() {
+  kill()
+  _ = run_command("", program: "tool")
+  start([])
+}
+
 test "an invitation with no saved sender outlasts any arranger, until it's sent again" (
   is_sent_again: Bool,
 ) {
-  play_with_tool(
-    () => invite_cy_with_no_sender() catch e { panic("{e}") },
-    () => {
-      ((ann, bo), since) = (two_arrangers(), checkpoint())
-      dis_link = send_invitation(bo, "di", :player)
-      kill()
-      _ = run_command("", program: "tool")
-      start([])
-      old_link = mailed_code("cy", since)
-      link = if is_sent_again { send_invitation(bo, "cy", :player) } else { old_link }
-      for name in ["bo", "arranger"] { disable(ann, name) }
-      expect link_works(link) == not is_sent_again and not link_works(dis_link)
-    },
-  )
-}
-
-// ## Sending one again
-
-test "inviting someone again in another role is refused, and changes nothing" {
-  play(() => {
-    (di, ed) = (invited("di", :arranger), invited("ed", :arranger))
-    link = send_invitation(di, "fay", :player)
-    (tab, since) = (ed.open_tab("/band"), checkpoint())
-    tab.type("Their name", "Faye")
-    tab.type("Their email", "FAY@example.com")
-    tab.click("Invite")
-    expect tab.is_visible(
-      "They're already invited as a player, so nothing was sent. To change their role, use their menu."
-    )
-    expect consistently(20s, () => since.outgoing_calls("MAIL").is_empty())
-    expect person_called(di, "fay").name == "fay"
-    disable(di, "ed")
-    expect link_works(link) and signed_in("fay").send(Server.account.me()).role == :player
+  play_with_old_release(() => {
+    ((ann, bo), since) = (two_arrangers(), checkpoint())
+    dis_link = send_invitation(bo, "di", :player)
+    add_old_invitation()
+    old_link = mailed_code("cy", since)
+    link = if is_sent_again { send_invitation(bo, "cy", :player) } else { old_link }
+    for name in ["bo", "arranger"] { disable(ann, name) }
+    expect link_works(link) == not is_sent_again and not link_works(dis_link)
   })
 }
 
-test "someone who has accepted, or who is disabled, can't be invited again" {
-  play(() => {
-    (arranger, _) = (signed_in("arranger"), invited("gus", :player))
-    _ = send_invitation(arranger, "fay", :leader)
-    disable(arranger, "fay")
-    for name in ["gus", "fay"] {
-      tab = arranger.open_tab("/band")
-      tab.type("Their name", "New {name}")
-      tab.type("Their email", "{name}@example.com")
-      tab.type("Their role", "leader")
-      tab.click("Invite")
-      expect tab.is_visible("That name or email address already has an account.")
-      tab.close()
+test "an invitation from before times were saved is only marked once more is known" (
+  is_sent_again: Bool,
+) {
+  play_with_old_release(() => {
+    arranger = signed_in("arranger")
+    add_old_invitation()
+    wait(day * 8)
+    expect shown(arranger, "cy") == "Player, invited"
+    if is_sent_again {
+      _ = send_invitation(arranger, "cy", :player)
+      wait(day * 8)
+    } else {
+      disable(arranger, "cy")
+      enable(arranger, "cy")
     }
 
-    tab = arranger.open_tab("/band")
-    expect tab.texts(css("tbody tr > :first-child")) == ["fay", "gus", "The arranger"]
-    expect tab.texts(css("tbody tr > :nth-child(3)"))
-      == ["Section leader, disabled", "Player", "Arranger"]
-
-    // Each row has a menu, apart from the arranger's own.
-    expect tab.is_visible("Change fay@example.com") and tab.is_visible("Change gus@example.com")
-    expect not tab.is_visible("Change arranger@example.com")
-  })
-}
-
-test "an invitation is sent again in the role that the person's menu has given it" {
-  play(() => {
-    di = invited("di", :arranger)
-    first_link = send_invitation(di, "fay", :player)
-    give_role(di, "fay", :leader)
-    expect is_refused_as(di, "fay", :player)
-    second_link = send_invitation(di, "fay", :leader)
-    expect not link_works(first_link) and link_works(second_link)
-    expect signed_in("fay").send(Server.account.me()).role == :leader
-  })
-}
-
-test "of two invitations for one address in different roles at the same moment, just one is sent" {
-  play(() => {
-    (ann, bo) = two_arrangers()
-    (anns_is_refused, bos_is_refused) = simulate(
-      only: [],
-      () => tasks.all(
-        () => is_refused_as(ann, "cy", :player),
-        () => is_refused_as(bo, "cy", :leader),
-      ),
-    )
-    expect anns_is_refused != bos_is_refused
-    expect person_called(ann, "cy").role == if anns_is_refused { Role.leader } else { Role.player }
+    expect shown(arranger, "cy") == "Player, invitation needs sending again"
   })
 }

@@ -1,13 +1,10 @@
-import tasks
 import test_tabs { css }
 import server/scenarios { anonymous, checkpoint }
 import ./main { play }
 import ./people
 import ./reset
 import ./roles { Role }
-import ./helpers/band {
-  as_seen, invited, joined, mailed_code, names_listed, send_invitation, signed_in,
-}
+import ./helpers/band { as_seen, invited, joined, mailed_code, send_invitation, signed_in }
 
 test "an arranger invites another, demotes them, and disables them" with scenarios, test_tabs {
   play(() => {
@@ -75,50 +72,5 @@ test "newcomers wait until they're let in or turned away" with scenarios, test_t
     expect tab.texts(css("tbody tr > :nth-child(3)")) == ["Section leader", "Disabled", "Arranger"]
     expect ann.send(Server.account.me()).may_rate
     expect mal.send(Server.account.me()) fails e and e.kind is :signed_out
-  })
-}
-
-// ## Withdrawing an invitation
-
-test "withdrawing an invitation ends its link and frees its address, and leaves the others"
-    with scenarios, test_tabs {
-  play(() => {
-    arranger = signed_in("arranger")
-    anns_code = send_invitation(arranger, "ann", :arranger)
-    bos_code = send_invitation(arranger, "bo", :player)
-    tab = arranger.open_tab("/band")
-    tab.click("Change ann@example.com")
-    tab.click("Withdraw invitation")
-    expect not tab.is_visible("ann@example.com") and names_listed() == ["The arranger", "bo"]
-    expect anonymous().send(Server.reset.set_password(anns_code, "a-password")) fails _
-    expect anonymous().send(Server.reset.set_password(bos_code, "a-password")) succeeds
-
-    // The role went with the invitation.
-    expect joined("ann").send(Server.account.me()).role == :waiting
-  })
-}
-
-test "someone who has accepted, or joined by themselves, isn't withdrawn" with scenarios {
-  play(() => {
-    (ann, arranger) =
-      (if each(true, false) { invited("ann") } else { joined("ann") }, signed_in("arranger"))
-    expect arranger.send(Server.people.withdraw(as_seen(arranger, "ann"))) fails e
-      and e.code == "in_use"
-    expect ann.send(Server.account.me()).name == "ann"
-  })
-}
-
-test "if an invitation is accepted and withdrawn at the same moment, just one of those happens"
-    with scenarios {
-  play(() => {
-    people = [anonymous(), signed_in("arranger")]
-    code = send_invitation(people[1], "ann", :player)
-    race = [
-      Server.reset.set_password(code, "a-password"),
-      Server.people.withdraw(as_seen(people[1], "ann")),
-    ]
-    worked =
-      simulate(only: [], () => tasks.map_index(2, i => people[i].post_call(race[i]).status() < 300))
-    expect worked[0] != worked[1] and names_listed().has("ann") == worked[0]
   })
 }

@@ -39,7 +39,7 @@ fn was_told(tab: BrowserTab, count: Int) -> Bool {
     and tab.count(css("dialog")) == 0
 }
 
-// ## The ticket's cases
+// ## Opening and saving it
 
 test "a leader rates the best way's versions and joins at once, from either screen" {
   play(() => {

@@ -1,4 +1,4 @@
-// Setting lengths and limits.
+// How the arranger sets a version's length and a tune's limit.
 import calls { Edit, Seen }
 import tasks
 import test_tabs { BrowserTab, css }

@@ -1,7 +1,7 @@
 // What the band sees of a time limit. The answers were worked out by hand, from `timed_example`.
 import calls { Seen }
 import test_tabs { BrowserTab, css }
-import server/scenarios { start }
+import server/scenarios
 import ./arranging
 import ./main { play, restart }
 import ./helpers/band { invited, leader, signed_in }
