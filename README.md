@@ -61,7 +61,7 @@ That a join between neighbours is accepted rests on no tune having a section twi
 | Rule | Where |
 |-|-|
 | Letting in, turning away, giving a role, disabling, enabling and withdrawing an invitation are refused unless the person's role, and whether they're disabled, are still what the arranger's page showed. That they're accepted otherwise is only tested. | src/people.stet |
-| Inviting an address that already has an account never sets a role, and if that's an open invitation, it's refused unless it names the role that the invitation now offers. That Stet's accounts find the address however it's capitalised, and keep the role as they send a new link, is only tested. So is that the same role is accepted | src/people.stet |
+| Inviting an address that already has an account never sets a role, and if that's an open invitation, it's refused unless it names the role that the invitation now offers. That Stet's accounts find the address however it's capitalised, and keep the role as they send a new link, is only tested. So is that the same role is accepted | src/invitations.stet |
 | None of those changes a tune, a version or a rating, and nor does changing one's name. Joining and setting a password aren't covered by that proof | src/people.stet, src/account.stet |
 
 ### Who sees what

@@ -2,8 +2,6 @@
 import random
 import tasks
 import test_tabs { css, in_row }
-import server/members
-import server/password_reset
 import server/rules
 import server/saved_state
 import server/scenarios {
@@ -13,8 +11,6 @@ import ./account
 import ./main { play, play_with_tool, restart }
 import ./people
 import ./reset
-import ./roles { Role }
-import ./state { database }
 import ./helpers/band {
   as_seen, disable, enable, give_role, invited, is_refused_as, joined, link_works, mailed_code,
   names_listed, person_called, send_invitation, signed_in,

@@ -69,7 +69,8 @@ pub RatingIndexes is store.Indexes<RatingKey, Rating> {
   }
 }
 
-// What last happened to the link in an invitation. Disabling the person cuts it off.
+// What's last known of the link in an invitation. Disabling the person ends the link, and `cut_off`
+// is saved when they're enabled again.
 pub type Link = sent(Moment) | cut_off
 
 // A rival band would love to hear the arrangement, so its tables are private to this module. Other
@@ -77,10 +78,9 @@ pub type Link = sent(Moment) | cut_off
 pub type State {
   // By user id. Show these to others, and not email addresses.
   pub names: store.Table<Text, UserName> = store.Table(),
-  // The id of the arranger who last invited someone, by that person's id. An invitation from before
-  // these were saved has no row.
-  pub senders: store.Table<Text, Text> = store.Table(),
-  // By the invited person's id. An invitation from before these were saved may have no row.
+  // The next two are about an invitation, by the invited person's id. They're apart because they
+  // came in different releases, so an old invitation may have a row in either, or in neither.
+  pub senders: store.Table<Text, Text> = store.Table(),  // the id of the arranger who last sent it
   pub links: store.Table<Text, Link> = store.Table(),
   tunes: store.Table<Text, Tune> = store.Table(),                                        // by id
   versions: store.Table<Text, Version, store.InMemory, VersionIndexes> = store.Table(),  // by id

@@ -6,7 +6,8 @@ import icons { Icon }
 import extra/data_table { DataTable }
 import widgets/menus { Menu, MenuItem }
 import widgets/toasts
-import ../../src/people { Invitation, Person, Status }
+import ../../src/invitations { EndedInvitation }
+import ../../src/people { Person, Status }
 import ../../src/roles { Role }
 import ./layout { Field, Shell }
 import ./parts { role_title }
@@ -17,7 +18,7 @@ Listed is fields.Fields
 
 // The invitations that this arranger's changes have ended. They're listed nowhere else, so they
 // stay while the arranger looks at another screen.
-var ended: List<Invitation> = []
+var ended: List<EndedInvitation> = []
 
 fn status_of(person: Person) -> Status {
   Status { id: person.id, role: person.role, is_disabled: person.is_disabled }
@@ -30,7 +31,7 @@ fn set_disabled(seen: Seen<Status>, is_disabled: Bool) {
 }
 
 // In a large band the list is out of sight, so a toast points to it.
-fn report(invitations: List<Invitation>) {
+fn report(invitations: List<EndedInvitation>) {
   if invitations.is_empty() { return }
   count = invitations.size.with_noun("invitation", "invitations")
   toasts.show("That ended {count}. See the list at the top of Band.", kind: :warning, duration: 10s)
