@@ -35,7 +35,14 @@ fn send_code(mailer: Mailer, address: smtp.Address, code: Str) {
   with mail.Transport = mailer.relay { jobs.require_sent(mail.try_send("", message)) }
 }
 
-pub const invitation_lifetime = 168h
+// How long a link works, and how its mail says so.
+pub table Lifetime | duration: Duration | words: Str {
+  hour             | 1h                 | "an hour"
+  week             | 168h               | "a week"
+}
+
+pub const invitation_lifetime = Lifetime.week
+const reset_lifetime = Lifetime.hour
 
 // Sends the links to choose a password until the server stops.
 pub fn send_links<D: members.Database>(database: D) {
@@ -48,10 +55,15 @@ pub fn send_links<D: members.Database>(database: D) {
     password_reset.mail_codes(
       mailer.sender.as_str(),
       database,
-      code => link_text(site_url, code, "an hour"),
+      code => link_text(site_url, code, reset_lifetime.words),
       subject: "Reset your password",
-      invitation_lifetime: invitation_lifetime,
-      invitation_text: code => link_text(site_url, code, "a week of being invited"),
+      lifetime: reset_lifetime.duration,
+      invitation_lifetime: invitation_lifetime.duration,
+      invitation_text: code => link_text(
+        site_url,
+        code,
+        "{invitation_lifetime.words} of being invited",
+      ),
       invitation_subject: "You're invited",
     )
   }

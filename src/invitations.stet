@@ -61,7 +61,7 @@ pub fn needs_sending_again(db: State, member: members.Member, now: Moment) -> Bo
   if not member.invited or member.disabled { return false }
   link = db.links.get(member.id) else return false
   match link {
-    :sent(time) => now - time >= account_mail.invitation_lifetime
+    :sent(time) => now - time >= account_mail.invitation_lifetime.duration
     :cut_off => true
   }
 }
