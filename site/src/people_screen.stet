@@ -12,10 +12,6 @@ import ../../src/roles { Role }
 import ./layout { Field, Shell }
 import ./parts { role_title }
 
-data Listed { name: Text, email: Text, role: Text, id: Text }
-
-Listed is fields.Fields
-
 // The invitations that this arranger's changes have ended. They're listed nowhere else, so they
 // stay while the arranger looks at another screen.
 var ended: List<EndedInvitation> = []
@@ -106,25 +102,27 @@ view WaitingRow(person: Person) {
   </li>
 }
 
+// `role` is in words, which the table shows, sorts and filters by.
+data Listed { person: Person, role: Text }
+
+Listed is fields.Fields
+
 view PeopleTable(people: List<Person>) {
-  live rows =
-    people.map(it => Listed { name: it.name, email: it.email, role: standing(it), id: it.id })
+  live rows = people.map(person => Listed { person, role: standing(person) })
   live columns = [
-    data_table.column("name", "Name", cell_class: "whole"),
-    data_table.column("email", "Email", cell_class: "whole"),
+    data_table.column("person.name", "Name", cell_class: "whole"),
+    data_table.column("person.email", "Email", cell_class: "whole"),
     data_table.column("role", "Role", filter: true),
     data_table.actions_column("Change"),
   ]
-  live table = data_table.table(@rows, row => row.id, @columns, default_sort: "name")
+  live table = data_table.table(@rows, row => row.person.id, @columns, default_sort: "person.name")
 
   <DataTable table={@table} label="The band">
     view cell(row, field) {
-      if field == "role" and people.any(it => it.id == row.id and it.needs_inviting_again) {
-        <span class="warning">{row.role}</span>
-      } else if field != "actions" {
-        {@table.cell_text(row, field)}
-      } else if people.first_where(it => it.id == row.id and it.may_change) is some(person) {
-        <PersonMenu person={person}/>
+      match field {
+        "actions" => if row.person.may_change { <PersonMenu person={row.person}/> }
+        "role" if row.person.needs_inviting_again => <span class="warning">{row.role}</span>
+        else => "{@table.cell_text(row, field)}"
       }
     }
   </DataTable>
