@@ -4,8 +4,8 @@ import calls { Edit, Seen }
 import server/backend { Tx, User }
 import ../share/lengths { Length }
 import ./outlines
-import ./outlines { Name, Notes, Outline, Section, Version }
-import ./state { Heard, Member, State }
+import ./outlines { Name, Notes, Outline, Section, Take, Version }
+import ./state { Member, State }
 
 fn arranger(user: User) -> Member { state.member_who_may(user, :arrange) }
 
@@ -117,7 +117,7 @@ export mutation set_length(
   user: User,
   edit db: State,
   edit tx: Tx,
-  timed: Heard,
+  timed: Take,
   change: Edit<Length?>,
 ) -> Length? {
   claim if succeeds {

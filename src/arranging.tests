@@ -100,7 +100,7 @@ test "nobody but an arranger changes a tune" {
       ann.post_call(Server.arranging.rename_tune(tune.id, Edit.of(tune.name, "Mine"))),
       ann.post_call(Server.arranging.set_limit(tune.id, Edit.of(tune.limit, typed("8:00")))),
       ann.post_call(
-        Server.arranging.set_length(band.heard("Bells"), Edit.of(bells.length, typed("1:00")))
+        Server.arranging.set_length(band.take_of("Bells"), Edit.of(bells.length, typed("1:00")))
       ),
       ann.post_call(Server.arranging.remove_tune(Seen.of(tune))),
       ann.post_call(Server.arranging.add_section(tune.id, "Mine")),

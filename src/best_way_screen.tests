@@ -2,7 +2,7 @@ import calls { Seen }
 import test_tabs { BrowserTab, css }
 import server/scenarios { becomes_true }
 import ./main { play }
-import ./ratings { Heard, Subject }
+import ./ratings { Subject }
 import ./helpers/band { invited, leader, signed_in }
 import ./helpers/examples { worked_example }
 import ./helpers/rehearsal { Rehearsal }
@@ -110,7 +110,7 @@ test "whichever versions are unrated, the list says just which, though they shar
       if not unrated.is_empty() { to_hear.push("{unrated} in {section.name}") }
       for version in section.versions {
         if unrated.contains(version.name) { continue }
-        heard = Heard { id: version.id, revision: version.revision }
+        heard = version.current_take()
         ann.send(Server.ratings.rate(Seen.of(Subject { first: heard, last: heard }), 3))
       }
     }

@@ -1,11 +1,8 @@
 // A section leader's changes to their own ratings.
 part of state
 
-// A version as the leader's screen showed it. The screen may be from before a rewrite.
-pub data Heard { id: Text, revision: Int }
-
 // What's rated: a join from `first` into `last`, or one version if they're the same.
-pub data Subject { first: Heard, last: Heard }
+pub data Subject { first: Take, last: Take }
 
 // Gives the caller's rating, or replaces it, or withdraws it if `stars` is none.
 pub fn State.rate(edit self, tx: Tx, subject: Subject, stars: Stars?) {
@@ -98,9 +95,9 @@ fn State.own_key(self, tx: Tx, subject: Subject) -> RatingKey {
   (first.id, last.id, tx.user_id)
 }
 
-fn State.check_is_current(self, heard: Heard) {
-  version = @find_version(heard.id)
-  if version.revision != heard.revision {
+fn State.check_is_current(self, rated: Take) {
+  version = @find_version(rated.id)
+  if version.revision != rated.revision {
     fail calls.invalid(
       "{version.name} has been rewritten. Rate it when you've played the new take."
     )

@@ -5,10 +5,13 @@ import ./state { Member, State }
 
 pub type Name = state.Name
 pub type Notes = state.Notes
+pub type Take = state.Take
 
 pub data Version { key id: Text, name: Name, notes: Notes, revision: Int, length: Length? }
 pub data Section { key id: Text, name: Name, versions: List<Version> }
 pub data Outline { key id: Text, name: Name, limit: Length?, sections: List<Section> }
+
+pub fn Version.current_take(self) -> Take { Take { id: @id, revision: @revision } }
 
 // `versions` are all those that are saved for a section, and no others, in order.
 pub spec fn are_saved_versions(db: State, section_id: Str, versions: [Version]) -> Bool {

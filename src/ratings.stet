@@ -6,7 +6,6 @@ import ../share/scores { Stars }
 import ./roles { Role }
 import ./state { State }
 
-pub type Heard = state.Heard
 pub type Subject = state.Subject
 pub type Remark = state.Remark
 

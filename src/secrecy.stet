@@ -6,9 +6,9 @@ import server/backend { Tx, User }
 import ../share/lengths { Length }
 import ../share/scores { Stars }
 import ./arranging
-import ./outlines { Name, Notes, Outline, Section, Version }
+import ./outlines { Name, Notes, Outline, Section, Take, Version }
 import ./ratings
-import ./ratings { Heard, Remark, RunThrough, Subject }
+import ./ratings { Remark, RunThrough, Subject }
 import ./standings
 import ./state { State }
 
@@ -29,7 +29,7 @@ pub type Call =
   | remove_section(tune_id: Text, seen: Seen<Section>)
   | add_version(tune_id: Text, section_id: Text, name: Name, notes: Notes, length: Length?)
   | rename_version(id: Text, change: Edit<Name>)
-  | set_length(timed: Heard, change: Edit<Length?>)
+  | set_length(timed: Take, change: Edit<Length?>)
   | rewrite_version(seen: Seen<Version>, notes: Notes, length: Length?)
   | remove_version(seen: Seen<Version>)
   | rate(subject: Seen<Subject>, stars: Stars?)

@@ -44,7 +44,8 @@ test "a new take has the length that it's given, and never the old take's" {
 test "a length isn't saved for a take that has been rewritten, even to the same length" {
   play(() => {
     band = timed_example()
-    timing = Server.arranging.set_length(band.heard("Runs"), Edit.of(typed("4:00"), typed("3:30")))
+    timing =
+      Server.arranging.set_length(band.take_of("Runs"), Edit.of(typed("4:00"), typed("3:30")))
     band.rewrite("Runs", "4:00")
     expect invited("bo", :arranger).send(timing) fails e
       and e.message.starts_with("Runs has been rewritten")
@@ -64,7 +65,7 @@ test "a change from a screen that showed an older length or limit is refused" {
 
     band.time(["Runs: 4:10"])
     timing = Server.arranging.set_length(
-      band.heard("Runs"),
+      band.take_of("Runs"),
       Edit.of(runs.length, typed(each("3:30", "4:00", ""))),
     )
     expect band.arranger.send(timing) fails e and e.code == "changed_elsewhere"
@@ -84,13 +85,13 @@ test "of two arrangers who time a version while a third rewrites it, just one ge
   play(() => {
     band = timed_example()
     people = [copy band.arranger, invited("bo", :arranger), invited("cy", :arranger)]
-    (runs, heard, lengths) = (band.version("Runs"), band.heard("Runs"), ["3:30", "3:45", "4:00"])
+    (runs, timed, lengths) = (band.version("Runs"), band.take_of("Runs"), ["3:30", "3:45", "4:00"])
     statuses = simulate(only: [], () => tasks.map_index(3, i => {
       length = typed(lengths[i])
       reply = if i == 2 {
         people[i].post_call(Server.arranging.rewrite_version(Seen.of(runs), "Faster.", length))
       } else {
-        people[i].post_call(Server.arranging.set_length(heard, Edit.of(runs.length, length)))
+        people[i].post_call(Server.arranging.set_length(timed, Edit.of(runs.length, length)))
       }
 
       reply.status()

@@ -14,7 +14,7 @@ import ./outlines
 import ./outlines { Name, Outline, Section, Version }
 import ./prospects
 import ./prospects { Join, Lead, Prospects }
-import ./state { Heard, Member, Reader, Remark, State, Subject }
+import ./state { Member, Reader, Remark, State, Subject }
 import ./ways
 import ./ways { Chart, Choice, Limit, Way }
 
@@ -154,7 +154,7 @@ pub fn rated_sections(db: State, member: Member, outline: Outline) -> List<Rated
 fn tally(db: State, member: Member, first: Version, last: Version) -> Tally {
   claim is_tally_of(db, member.reader(), first, last, result)
 
-  subject = Subject { first: heard(first), last: heard(last) }
+  subject = Subject { first: first.current_take(), last: last.current_take() }
   all_stars = db.stars_for(member, subject)
   opinions = db.readable_ratings(member, subject).map(((leader_id, rating)) => Opinion {
     leader_id,
@@ -166,5 +166,3 @@ fn tally(db: State, member: Member, first: Version, last: Version) -> Tally {
 
   Tally { subject, score: scores.average(all_stars), count: all_stars.size, opinions }
 }
-
-fn heard(version: Version) -> Heard { Heard { id: version.id, revision: version.revision } }

@@ -45,6 +45,10 @@ pub data Version {
   length: Length? = none,
 }
 
+// Names one take of a version. A screen sends the take that it showed, to rate or to time it, so
+// that the call can be refused if the version has been rewritten since.
+pub data Take { id: Text, revision: Int }
+
 pub data VersionIndexes { section: store.Index<Text> }
 
 pub VersionIndexes is store.Indexes<Text, Version> {

@@ -7,8 +7,8 @@ import widgets/dialog { AlertDialog }
 import ../../share/lengths { Length }
 import ../../src/arranging
 import ../../src/outlines { Name, Outline, Section, Version }
-import ../../src/ratings { Heard }
 import ./layout { Field }
+import ./lookups { current_take }
 import ./parts { TakeBadge }
 
 pub view NewSectionForm(tune_id: Text) {
@@ -72,7 +72,7 @@ pub view RewriteDialog(version: Version, on.close) {
 
 pub view LengthDialog(version: Version, on.close) {
   // This doesn't follow a rewrite, so that a reading of the old take is never saved for the new.
-  var timed = Heard { id: version.id, revision: version.revision }
+  var timed = current_take(version)
 
   <TimeDialog
     label="Time a version"

@@ -1,5 +1,5 @@
 // The server names versions and joins by their positions. These find them in a tune's standings.
-import ../../src/outlines { Version }
+import ../../src/outlines { Take, Version }
 import ../../src/prospects { Join }
 import ../../src/standings { RatedVersion, Standings, Tally }
 
@@ -55,6 +55,11 @@ pub fn place_of(tune: Standings, version_id: Str) -> (Size, Size)? {
   }
 
   none
+}
+
+// The server's method of this name doesn't reach the page.
+pub fn current_take(version: Version) -> Take {
+  Take { id: version.id, revision: version.revision }
 }
 
 pub fn is_picked(tune: Standings, section: Size, version: Size) -> Bool {

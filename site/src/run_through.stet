@@ -3,7 +3,8 @@ import icons { Icon }
 import widgets/dialog
 import widgets/toasts
 import ../../share/scores { Stars }
-import ../../src/ratings { Heard, RunThrough, Subject }
+import ../../src/outlines { Take }
+import ../../src/ratings { RunThrough, Subject }
 import ../../src/standings { Standings, Tally }
 import ../../src/ways { Way }
 import ./lookups { place_of }
@@ -35,7 +36,7 @@ fn listing(played: [Text]) -> RunThrough? {
   var listed = List<Subject>()
   for written in played {
     (id, some(revision)) = written.cut('.') else return none
-    heard = Heard { id, revision: try revision.to_int() }
+    heard = Take { id, revision: try revision.to_int() }
     if listed.last()?.last is some(before) { listed.push(Subject { first: before, last: heard }) }
     listed.push(Subject { first: heard, last: heard })
   }
@@ -148,7 +149,7 @@ view Row(tune: Standings, subject: Subject) {
   </li>
 }
 
-view TakeName(tune: Standings, heard: Heard) {
+view TakeName(tune: Standings, heard: Take) {
   if place_of(tune, heard.id) is some((at, position)) {
     {tune.sections[at].versions[position].version.name} <TakeBadge revision={heard.revision}/>
   } else {

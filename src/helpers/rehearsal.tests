@@ -6,8 +6,8 @@ import ../../share/lengths { Length }
 import ../../share/scores
 import ../../share/scores { Stars }
 import ../arranging
-import ../outlines { Name, Outline, Section, Version }
-import ../ratings { Heard, RunThrough, Subject }
+import ../outlines { Name, Outline, Section, Take, Version }
+import ../ratings { RunThrough, Subject }
 import ../standings { Standings, Tally }
 import ./band { signed_in }
 
@@ -59,7 +59,7 @@ pub fn Rehearsal.time(self, lengths: [Str]) {
   for line in lengths {
     (name, length) = line.cut(':')
     change = Edit.of(@version(name).length, typed(length else ""))
-    _ = @arranger.send(Server.arranging.set_length(@heard(name), change))
+    _ = @arranger.send(Server.arranging.set_length(@take_of(name), change))
   }
 }
 
@@ -80,17 +80,14 @@ pub fn Rehearsal.open(self, person: TestClient, screen: Str = "") -> BrowserTab 
 // A version, as in "Bells", or a join, as in "Bells → Plain".
 pub fn Rehearsal.subject(self, title: Str) -> Subject {
   (first, last) = title.cut_text(" → ")
-  Subject { first: @heard(first), last: @heard(last else first) }
+  Subject { first: @take_of(first), last: @take_of(last else first) }
 }
 
 pub fn Rehearsal.run_through(self, titles: [Text]) -> RunThrough {
   RunThrough(titles.map(title => @subject(title)))
 }
 
-pub fn Rehearsal.heard(self, name: Str) -> Heard {
-  version = @version(name)
-  Heard { id: version.id, revision: version.revision }
-}
+pub fn Rehearsal.take_of(self, name: Str) -> Take { @version(name).current_take() }
 
 // Each rating is written as in "Bells → Plain: 4".
 pub fn Rehearsal.rate(self, leader: TestClient, ratings: [Str]) {
