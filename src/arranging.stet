@@ -122,13 +122,13 @@ export mutation set_length(
 ) -> Length? {
   claim if succeeds {
     (old db).saved_version(timed.id) is some(was)
-      and was.revision == timed.revision
+      and was.take_number == timed.number
       and result == change.over(was.length)
       and db.has_only_timed(old db, timed.id, result)
   }
 
   version = db.version(arranger(user), timed.id)
-  if version.revision != timed.revision {
+  if version.take_number != timed.number {
     fail calls.invalid(
       "{version.name} has been rewritten, so this wasn't saved. Press Cancel, and time the new take."
     )

@@ -87,7 +87,7 @@ test "nothing is rewritten or removed from a screen that's out of date" {
       expect band.arranger.send(call) fails e and e.code == "changed_elsewhere"
     }
 
-    expect band.version("Bells") == Version { ..bells, notes: "Rewritten.", revision: 2 }
+    expect band.version("Bells") == Version { ..bells, notes: "Rewritten.", take_number: 2 }
   })
 }
 
@@ -213,6 +213,6 @@ test "a version is rewritten once, whatever the network does" with test_tabs {
     tab.set_network(each(:lost_request(1), :lost_reply(1), :repeat(5s)))
     tab.click("Rewrite and clear ratings")
     wait(45s)
-    expect band.version("Bells").revision == 2 and not tab.is_visible("Cancel")
+    expect band.version("Bells").take_number == 2 and not tab.is_visible("Cancel")
   })
 }

@@ -134,7 +134,7 @@ test "a new take is left out until it's timed, and correcting its length keeps i
     rated = scores_of(band)
     band.time(["Runs: 4:01"])
     let_screens_catch_up()
-    expect band.version("Runs").revision == 2 and scores_of(band) == rated
+    expect band.version("Runs").take_number == 2 and scores_of(band) == rated
     expect best(tab) == "Bells, Plain, Roll: 20.0"
     expect read(tab, ".overrun li") == "Intro Bells 1:00, Verse Runs Take 2 4:01, Ending Roll 3:00"
     expect read(tab, ".overrun h2") == "Not the best way: 0:01 over the limit"

@@ -18,8 +18,8 @@ pub fn State.rate(edit self, tx: Tx, subject: Subject, stars: Stars?) {
   // Stars for the old music never count for the new, and a leader is never refused without cause.
   claim succeeds
     == (tx.role == Role.leader.rank()
-      and @versions.row(subject.first.id)?.revision == subject.first.revision
-      and @versions.row(subject.last.id)?.revision == subject.last.revision
+      and @versions.row(subject.first.id)?.take_number == subject.first.number
+      and @versions.row(subject.last.id)?.take_number == subject.last.number
       and (subject.first.id == subject.last.id or @leads_into(subject.first.id, subject.last.id)))
 
   own = @own_key(tx, subject)
@@ -97,7 +97,7 @@ fn State.own_key(self, tx: Tx, subject: Subject) -> RatingKey {
 
 fn State.check_is_current(self, rated: Take) {
   version = @find_version(rated.id)
-  if version.revision != rated.revision {
+  if version.take_number != rated.number {
     fail calls.invalid(
       "{version.name} has been rewritten. Rate it when you've played the new take."
     )

@@ -127,7 +127,7 @@ test "a rewrite that someone else has beaten is stopped, and keeps what was type
     band.rewrite("Bells")
     let_screens_catch_up()
     tab.click("Rewrite and clear ratings")
-    expect tab.has_text(css("dialog"), "changed since") and band.version("Bells").revision == 2
+    expect tab.has_text(css("dialog"), "changed since") and band.version("Bells").take_number == 2
     tab.click("Rewrite and clear ratings")
     expect band.version("Bells").notes == "Slower."
   })

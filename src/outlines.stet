@@ -1,5 +1,6 @@
 // A tune's sections and versions, without any ratings. A screen may be out of date, so whatever is
 // rewritten or removed is passed back in this form, and refused if it has changed since.
+import json { Json }
 import ../share/lengths { Length }
 import ./state { Member, State }
 
@@ -7,11 +8,13 @@ pub type Name = state.Name
 pub type Notes = state.Notes
 pub type Take = state.Take
 
-pub data Version { key id: Text, name: Name, notes: Notes, revision: Int, length: Length? }
+pub data Version { key id: Text, name: Name, notes: Notes, take_number: Int, length: Length? }
 pub data Section { key id: Text, name: Name, versions: List<Version> }
 pub data Outline { key id: Text, name: Name, limit: Length?, sections: List<Section> }
 
-pub fn Version.current_take(self) -> Take { Take { id: @id, revision: @revision } }
+pub Version is Json { take_number as "revision" }
+
+pub fn Version.current_take(self) -> Take { Take { id: @id, number: @take_number } }
 
 // `versions` are all those that are saved for a section, and no others, in order.
 pub spec fn are_saved_versions(db: State, section_id: Str, versions: [Version]) -> Bool {
@@ -20,8 +23,8 @@ pub spec fn are_saved_versions(db: State, section_id: Str, versions: [Version]) 
 }
 
 pub spec fn is_saved_version(row: (Text, state.Version), shown: Version) -> Bool {
-  (shown.id, shown.name, shown.notes, shown.revision, shown.length)
-    == (row.0, row.1.name, row.1.notes, row.1.revision, row.1.length)
+  (shown.id, shown.name, shown.notes, shown.take_number, shown.length)
+    == (row.0, row.1.name, row.1.notes, row.1.take_number, row.1.length)
 }
 
 pub spec fn is_saved(db: State, outline: Outline) -> Bool {
@@ -65,7 +68,7 @@ fn version(id: Str, saved: state.Version) -> Version {
     id,
     name: saved.name,
     notes: saved.notes,
-    revision: saved.revision,
+    take_number: saved.take_number,
     length: saved.length,
   }
 }

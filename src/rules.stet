@@ -33,8 +33,8 @@ pub State is saved_state.Stored {
     proved require kept_music
 
     are_rewrites = edits_are_rewrites(before, after)
-    kept_revisions = tx.keeps_rule("what a version plays only changes by a rewrite", are_rewrites)
-    proved require kept_revisions
+    kept_takes = tx.keeps_rule("what a version plays only changes by a rewrite", are_rewrites)
+    proved require kept_takes
 
     are_own = ratings_are_own(before, after, tx)
     kept_own_ratings = tx.keeps_rule("only a leader rates, in their own name", are_own)
@@ -99,7 +99,8 @@ fn edits_are_rewrites(before: State, after: State) -> Bool {
   after.versions.all_changes(before.versions, (_, old_row, new_row) => {
     (some(was), some(now)) = (old_row, new_row) else return true
     now.section_id == was.section_id
-      and (now.revision > was.revision or (now.revision, now.notes) == (was.revision, was.notes))
+      and (now.take_number > was.take_number
+        or (now.take_number, now.notes) == (was.take_number, was.notes))
   })
 }
 
@@ -163,7 +164,7 @@ fn ratings_have_versions(before: State, after: State) -> Bool {
 
 // A version that's been removed counts too.
 fn is_rewritten(before: State, after: State, id: Str) -> Bool {
-  before.versions.get(id) is some(was) and after.versions.get(id)?.revision != was.revision
+  before.versions.get(id) is some(was) and after.versions.get(id)?.take_number != was.take_number
 }
 
 // Whether the second version is in the section just after the first one's, in the same tune.

@@ -59,7 +59,7 @@ pub spec fn State.is_rewrite_of(
 ) -> Bool {
   before.versions.row(id) is some(was)
     and @versions.row(id) is some(now)
-    and now.revision == was.revision + 1
+    and now.take_number == was.take_number + 1
     and now.notes == notes
     and now.length == length
     and (now.tune_id, now.section_id, now.name) == (was.tune_id, was.section_id, was.name)
@@ -153,8 +153,8 @@ pub spec fn State.are_neighbours(self, first_id: Str, second_id: Str) -> Bool {
 // The current take of one version, or of two that are neighbours.
 pub spec fn State.can_be_rated(self, subject: Subject) -> Bool {
   Subject { first, last } = subject
-  @versions.row(first.id)?.revision == first.revision
-    and @versions.row(last.id)?.revision == last.revision
+  @versions.row(first.id)?.take_number == first.number
+    and @versions.row(last.id)?.take_number == last.number
     and (first.id == last.id or @are_neighbours(first.id, last.id))
 }
 

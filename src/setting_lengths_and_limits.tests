@@ -100,7 +100,7 @@ test "of two arrangers who time a version while a third rewrites it, just one ge
     expect statuses.count(status => status < 300) == 1
     winner = statuses.find_where(status => status < 300) else return
     expect band.version("Runs").length == typed(lengths[winner])
-    expect band.version("Runs").revision == if winner == 2 { 2 } else { 1 }
+    expect band.version("Runs").take_number == if winner == 2 { 2 } else { 1 }
   })
 }
 

@@ -57,8 +57,18 @@ test "a rewrite that keeps the description is still a new take, with no ratings"
     band.rate(leader("ann"), ["Bells: 3", "Plain: 5", "Bells → Plain: 5"])
     plain = band.version("Plain")
     band.arranger.send(Server.arranging.rewrite_version(Seen.of(plain), plain.notes))
-    expect band.version("Plain") == Version { ..plain, revision: 2 }
+    expect band.version("Plain") == Version { ..plain, take_number: 2 }
     expect scores_of(band) == ["Bells: 3.0 from 1"]
+  })
+}
+
+test "a take's number is still sent as its revision, which open pages and scripts go by" {
+  play(() => {
+    band = Rehearsal(["Intro: Bells"])
+    band.rewrite("Bells")
+    reply = band.arranger.post_call(Server.standings.of_tune(band.tune_id))
+    expect reply.int_at("sections.0.versions.0.version.revision") == 2
+    expect reply.int_at("sections.0.versions.0.tally.subject.first.revision") == 2
   })
 }
 
@@ -142,7 +152,7 @@ test "no rating of the old take survives a race with its rewrite" {
     ]
 
     _ = simulate(only: [], () => tasks.map_index(3, i => people[i].post_call(race[i])))
-    expect band.version("Plain").revision == 2 and scores_of(band).is_empty()
+    expect band.version("Plain").take_number == 2 and scores_of(band).is_empty()
   })
 }
 
@@ -151,6 +161,6 @@ test "a rewrite and its clearing are saved together, even if the server crashes 
     band = fully_rated()
     rewriting = Server.arranging.rewrite_version(Seen.of(band.version("Plain")), "Faster.")
     _ = simulate(() => band.arranger.post_call(rewriting))
-    expect (band.version("Plain").revision, scores_of(band).size) is (1, 8) | (2, 5)
+    expect (band.version("Plain").take_number, scores_of(band).size) is (1, 8) | (2, 5)
   })
 }

@@ -55,8 +55,8 @@ spec fn is_tally_of(
   last: Version,
   tally: Tally,
 ) -> Bool {
-  (tally.subject.first.id, tally.subject.first.revision) == (first.id, first.revision)
-    and (tally.subject.last.id, tally.subject.last.revision) == (last.id, last.revision)
+  (tally.subject.first.id, tally.subject.first.number) == (first.id, first.take_number)
+    and (tally.subject.last.id, tally.subject.last.number) == (last.id, last.take_number)
     and tally.score == db.saved_score(first.id, last.id)
     and tally.count == db.saved_ratings(first.id, last.id).size
     and are_opinions(reader, db.saved_ratings(first.id, last.id), tally.opinions)

@@ -8,6 +8,7 @@ part saved_rows
 part writing
 
 import calls
+import json { Json }
 import unicode
 import server/backend { User }
 import server/members
@@ -34,20 +35,25 @@ pub data Section { id: Text, name: Name }
 // The sections are in playing order. `limit` is how long the competition lets it run.
 pub data Tune { name: Name, sections: List<Section> = [], limit: Length? = none }
 
-// One way to play a section. `notes` describes what's played, and `revision` goes up with each
-// rewrite. `length` is none until this take has been timed.
+// One way to play a section. `notes` describes what's played, and each rewrite of that is a new
+// take. `length` is none until this take has been timed.
 pub data Version {
   tune_id: Text,
   section_id: Text,
   name: Name,
   notes: Notes,
-  revision: Int = 1,
+  take_number: Int = 1,
   length: Length? = none,
 }
 
+// Saved rows and the routes' JSON call a take's number its "revision".
+pub Version is store.Row { take_number as "revision" }
+
 // Names one take of a version. A screen sends the take that it showed, to rate or to time it, so
 // that the call can be refused if the version has been rewritten since.
-pub data Take { id: Text, revision: Int }
+pub data Take { id: Text, number: Int }
+
+pub Take is Json { number as "revision" }
 
 pub data VersionIndexes { section: store.Index<Text> }
 

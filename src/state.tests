@@ -74,8 +74,8 @@ fn arranger_may(make_edit: fn(edit State)) -> Bool { is_allowed("len", :arranger
 test "what a version plays only changes by a rewrite" {
   faster = Version { ..version_of("c"), notes: "Faster." }
   expect arranger_may(db => db.versions.put("c", Version { ..version_of("c"), name: "Simple" }))
-  expect arranger_may(db => db.versions.put("c", Version { ..faster, revision: 2 }))
-  expect not arranger_may(db => db.versions.put("c", Version { ..faster, revision: each(0, 1) }))
+  expect arranger_may(db => db.versions.put("c", Version { ..faster, take_number: 2 }))
+  expect not arranger_may(db => db.versions.put("c", Version { ..faster, take_number: each(0, 1) }))
   expect not arranger_may(db => db.versions.put("c", version_of("a")))
 }
 
@@ -113,7 +113,7 @@ test "every rating is of versions that exist" {
 test "a rewrite clears a version's ratings and joins" (clears_own: Bool, clears_join: Bool) {
   (id, is_removed) = (each("a", "b"), each(false, true))
   is_saved = arranger_may(db => {
-    db.versions.put(id, Version { ..version_of(id), revision: 2 })
+    db.versions.put(id, Version { ..version_of(id), take_number: 2 })
     if is_removed { db.versions.remove(id) }
     if clears_own { db.ratings.remove(("a", "a", "ann")) }
     if clears_join { db.ratings.remove(("a", "b", "ann")) }

@@ -124,7 +124,7 @@ pub fn State.rewrite_version(edit self, tx: Tx, id: Str, notes: Notes, length: L
   permit(tx.role, :arrange)
   version = @find_version(id)
   @clear_ratings(id)
-  @versions.put(id, Version { ..version, notes, length, revision: version.revision + 1 })
+  @versions.put(id, Version { ..version, notes, length, take_number: version.take_number + 1 })
 }
 
 pub fn State.remove_version(edit self, tx: Tx, id: Str) {

@@ -79,12 +79,12 @@ pub view LengthDialog(version: Version, on.close) {
     field="Length"
     if_blank="for no length"
     saved={version.length}
-    form_key="{@timed.id} {@timed.revision}"
+    form_key="{@timed.id} {@timed.number}"
     on.save={_ = await Server.arranging.set_length(@timed, value)}
     on.close={on.close()}
   >
     view heading() {
-      "Time {version.name}" <TakeBadge revision={@timed.revision}/>
+      "Time {version.name}" <TakeBadge number={@timed.number}/>
     }
     "Timing a version keeps its ratings."
   </TimeDialog>

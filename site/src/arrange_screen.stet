@@ -169,7 +169,7 @@ view VersionRow(version: Version) {
 
   <li tabindex="-1">
     <div>
-      <h3>{version.name} <TakeBadge revision={version.revision}/></h3>
+      <h3>{version.name} <TakeBadge number={version.take_number}/></h3>
       <VersionLength length={version.length}/>
     </div>
     <button class="small" aria-label="Time {version.name}" on.click={@is_timing = true}>

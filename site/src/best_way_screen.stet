@@ -81,7 +81,7 @@ view BestWay(tune: Standings, way: Way) {
       <li>
         <div class="step">
           <small>{section.name}</small>
-          <strong>{picked.version.name} <TakeBadge revision={picked.version.revision}/></strong>
+          <strong>{picked.version.name} <TakeBadge number={picked.version.take_number}/></strong>
           <Score tenths={picked.tally.score}/>
           <p class="step-time">
             <VersionLength length={picked.version.length}/>
@@ -147,7 +147,7 @@ view OverTheLimit(tune: Standings, overrun: Overrun) {
         version = section.versions[overrun.way.picks[at]].version
         <li>
           <small>"{section.name} "</small>
-          {version.name} <TakeBadge revision={version.revision}/> " "
+          {version.name} <TakeBadge number={version.take_number}/> " "
           <VersionLength length={version.length}/>
         </li>
       }

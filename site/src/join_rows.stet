@@ -13,8 +13,8 @@ pub view JoinRows(tune: Standings, joins: List<Join>, may_rate: Bool) {
       (from, to) = join_ends(tune, join)
       <TallyRow title={title} tally={join_tally(tune, join)} may_rate={may_rate}>
         <h3>
-          {from.name} <TakeBadge revision={from.revision}/>
-          " → {to.name}" <TakeBadge revision={to.revision}/>
+          {from.name} <TakeBadge number={from.take_number}/>
+          " → {to.name}" <TakeBadge number={to.take_number}/>
         </h3>
         match join_kind(tune, join) {
           :best => <span class="badge best">"Best way"</span>

@@ -59,7 +59,7 @@ pub fn place_of(tune: Standings, version_id: Str) -> (Size, Size)? {
 
 // The server's method of this name doesn't reach the page.
 pub fn current_take(version: Version) -> Take {
-  Take { id: version.id, revision: version.revision }
+  Take { id: version.id, number: version.take_number }
 }
 
 pub fn is_picked(tune: Standings, section: Size, version: Size) -> Bool {

@@ -5,10 +5,10 @@ import ../../share/scores
 import ../../src/roles { Role }
 
 // Tells a rewritten version from the one that the band heard before.
-pub view TakeBadge(revision: Int) {
-  if revision > 1 {
+pub view TakeBadge(number: Int) {
+  if number > 1 {
     " "
-    <span class="badge">"Take {revision}"</span>
+    <span class="badge">"Take {number}"</span>
   }
 }
 

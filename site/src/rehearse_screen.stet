@@ -79,7 +79,7 @@ view Versions(tune: Standings, section: Size, may_rate: Bool) {
     <ul class="tallies">
       for at, rated in @versions key rated.version.id {
         <TallyRow title={rated.version.name} tally={rated.tally} may_rate={may_rate}>
-          <h3>{rated.version.name} <TakeBadge revision={rated.version.revision}/></h3>
+          <h3>{rated.version.name} <TakeBadge number={rated.version.take_number}/></h3>
           if is_picked(tune, section, at) { <span class="badge best">"Best way"</span> }
           if not rated.version.notes.is_blank() { <p class="notes">{rated.version.notes}</p> }
         </TallyRow>

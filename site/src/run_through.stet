@@ -27,7 +27,7 @@ pub view RateRunThrough(tune: Standings, edit played: List<Text>) {
 fn takes_in(tune: Standings, way: Way) -> List<Text> {
   List.filled_by(way.picks.size, at => {
     version = tune.sections[at].versions[way.picks[at]].version
-    "{version.id}.{version.revision}"
+    "{version.id}.{version.take_number}"
   })
 }
 
@@ -35,8 +35,8 @@ fn takes_in(tune: Standings, way: Way) -> List<Text> {
 fn listing(played: [Text]) -> RunThrough? {
   var listed = List<Subject>()
   for written in played {
-    (id, some(revision)) = written.cut('.') else return none
-    heard = Take { id, revision: try revision.to_int() }
+    (id, some(number)) = written.cut('.') else return none
+    heard = Take { id, number: try number.to_int() }
     if listed.last()?.last is some(before) { listed.push(Subject { first: before, last: heard }) }
     listed.push(Subject { first: heard, last: heard })
   }
@@ -151,7 +151,7 @@ view Row(tune: Standings, subject: Subject) {
 
 view TakeName(tune: Standings, heard: Take) {
   if place_of(tune, heard.id) is some((at, position)) {
-    {tune.sections[at].versions[position].version.name} <TakeBadge revision={heard.revision}/>
+    {tune.sections[at].versions[position].version.name} <TakeBadge number={heard.number}/>
   } else {
     "A removed version"
   }

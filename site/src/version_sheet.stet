@@ -24,7 +24,7 @@ pub view VersionSheet(tune: Standings, version_id: Str, may_rate: Bool, on.close
   >
     <div class="sheet-heading">
       <hgroup>
-        <h2>{rated.version.name} <TakeBadge revision={rated.version.revision}/></h2>
+        <h2>{rated.version.name} <TakeBadge number={rated.version.take_number}/></h2>
         <p>
           "A version of {tune.sections[at].name} · " <VersionLength length={rated.version.length}/>
         </p>
