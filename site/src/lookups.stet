@@ -1,7 +1,7 @@
 // The server names versions and joins by their positions. These find them in a tune's standings.
 import ../../src/outlines { Take, Version }
 import ../../src/prospects { Join }
-import ../../src/standings { RatedVersion, Standings, Tally }
+import ../../src/standings { Opinion, RatedVersion, Standings, Tally }
 
 pub fn join_ends(tune: Standings, join: Join) -> (Version, Version) {
   from = tune.sections[join.section - 1].versions[join.from].version
@@ -22,6 +22,9 @@ pub fn join_place(tune: Standings, join: Join) -> Text {
 pub fn join_tally(tune: Standings, join: Join) -> read Tally {
   tune.sections[join.section].versions[join.to].joins[join.from]
 }
+
+// The signed-in leader's own rating, if they've given one.
+pub fn own_rating(tally: Tally) -> read Opinion? { tally.opinions.first_where(it => it.is_mine) }
 
 // Every join that leads into a section. The first section has none, and nor has one past the end.
 pub fn joins_into(tune: Standings, section: Size) -> List<Join> {

@@ -5,7 +5,7 @@ import ../../src/account
 import ../../src/standings { Standings }
 import ./join_rows { JoinRows }
 import ./layout { Shell }
-import ./lookups { is_picked, join_tally, joins_into }
+import ./lookups { is_picked, join_tally, joins_into, own_rating }
 import ./parts { TakeBadge }
 import ./run_through { RateRunThrough }
 import ./tally_row { TallyRow }
@@ -67,7 +67,7 @@ view RehearseScreen(
 fn progress(tune: Standings, section: Size) -> Text {
   all = tune.sections[section].versions.map(rated => rated.tally)
     + joins_into(tune, section + 1).map(join => copy join_tally(tune, join))
-  "{all.count(tally => tally.opinions.any(opinion => opinion.is_mine))}/{all.size}"
+  "{all.count(tally => own_rating(tally) is not none)}/{all.size}"
 }
 
 view Versions(tune: Standings, section: Size, may_rate: Bool) {

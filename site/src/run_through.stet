@@ -2,46 +2,60 @@
 import icons { Icon }
 import widgets/dialog
 import widgets/toasts
+import ../../share/limits
 import ../../share/scores { Stars }
 import ../../src/outlines { Take }
 import ../../src/ratings { RunThrough, Subject }
 import ../../src/standings { Standings, Tally }
-import ../../src/ways { Way }
-import ./lookups { place_of }
+import ./lookups { current_take, own_rating, place_of }
 import ./parts { GivenStars, TakeBadge }
 import ./tally_row { StarButtons }
 
-// `played` is the way that the form is open on, with each version written as "id.take". The screens
-// keep it in their address, since a phone may reload the page while the band plays.
+// The take that's played in each section, in order.
+type PlayedWay = List<Take> where 1 <= it.size <= limits.max_sections
+
+// `played` is the way that the form is open on. The screens keep it in their address, since a phone
+// may reload the page while the band plays.
 pub view RateRunThrough(tune: Standings, edit played: List<Text>) {
-  if tune.best is some(way) {
-    <button class="open-run-through" on.click={@played = takes_in(tune, way)}>
+  if best_way(tune) is some(way) {
+    <button class="open-run-through" on.click={@played = to_address(way)}>
       <Icon name={icons.list_checks}/>"Rate a run-through"
     </button>
   }
-  if listing(@played) is some(listed) {
-    <RunThroughSheet tune={tune} listed={listed} on.close={@played = []}/>
+  if from_address(@played) is some(way) {
+    <RunThroughSheet tune={tune} way={way} on.close={@played = []}/>
   }
 }
 
-fn takes_in(tune: Standings, way: Way) -> List<Text> {
-  List.filled_by(way.picks.size, at => {
-    version = tune.sections[at].versions[way.picks[at]].version
-    "{version.id}.{version.take_number}"
-  })
+fn best_way(tune: Standings) -> PlayedWay? {
+  picks = (try tune.best).picks
+  PlayedWay(
+    List.filled_by(picks.size, at => current_take(tune.sections[at].versions[picks[at]].version))
+  )
 }
 
-// Those versions and the joins between them, in playing order. It's none if they aren't a way.
-fn listing(played: [Text]) -> RunThrough? {
-  var listed = List<Subject>()
+fn to_address(way: PlayedWay) -> List<Text> { way.map(it => "{it.id}.{it.number}") }
+
+// It's none if the address has no way, or a mangled one.
+fn from_address(played: [Text]) -> PlayedWay? {
+  var takes = List<Take>()
   for written in played {
     (id, some(number)) = written.cut('.') else return none
-    heard = Take { id, number: try number.to_int() }
-    if listed.last()?.last is some(before) { listed.push(Subject { first: before, last: heard }) }
-    listed.push(Subject { first: heard, last: heard })
+    takes.push(Take { id, number: try number.to_int() })
   }
 
-  if listed.is_empty() { none } else { RunThrough.of(listed) }
+  PlayedWay.of(takes)
+}
+
+// The way's versions and the joins between them, in playing order.
+fn listing(way: PlayedWay) -> RunThrough {
+  var listed = List<Subject>()
+  for at, last in way {
+    if at > 0 { listed.push(Subject { first: way[at - 1], last }) }
+    listed.push(Subject { first: last, last })
+  }
+
+  RunThrough(listed)
 }
 
 // It's none once either take has gone, or if a join's sections are no longer neighbours.
@@ -51,15 +65,34 @@ fn tally_of(tune: Standings, subject: Subject) -> Tally? {
   copy (rated.joins + [rated.tally]).first_where(tally => tally.subject == subject)
 }
 
-fn own_stars(tally: Tally) -> Stars? { tally.opinions.first_where(it => it.is_mine)?.stars }
+// ## The form
 
-view RunThroughSheet(tune: Standings, listed: RunThrough, on.close) {
+type Stage = to_rate(count: Int) | all_rated | changed
+
+fn stage_of(tune: Standings, listed: RunThrough) -> Stage {
+  var count = 0
+  for subject in listed {
+    tally = tally_of(tune, subject) else return :changed
+    if own_rating(tally) is none { count += 1 }
+  }
+
+  if count == 0 { :all_rated } else { :to_rate(count) }
+}
+
+fn Stage.summary(self) -> Text {
+  match self {
+    :to_rate(count) => "Your stars go to the {count} that you haven't rated."
+    :all_rated => "You've rated them all, so there's nothing to save."
+    :changed =>
+      "The arranger has changed this way since you opened it, so none of it can be saved here."
+  }
+}
+
+view RunThroughSheet(tune: Standings, way: PlayedWay, on.close) {
   var chosen: Stars? = none
-  live tallies = listed.filter_map(subject => tally_of(tune, subject))
-  live has_changed = @tallies.size < listed.size
-  live unrated = @tallies.count(tally => own_stars(tally) is none)
-  live can_save = @unrated > 0 and not @has_changed
-  live is_best = tune.best is some(way) and listing(takes_in(tune, way)) == listed
+  live listed = listing(way)
+  live stage = stage_of(tune, @listed)
+  live can_save = @stage is :to_rate(_)
 
   <dialog.Sheet
     side={:right}
@@ -69,28 +102,20 @@ view RunThroughSheet(tune: Standings, listed: RunThrough, on.close) {
   >
     <form
       on.submit={
-        report(await Server.ratings.rate_run_through(listed, @chosen else return))
+        report(await Server.ratings.rate_run_through(@listed, @chosen else return))
         await on.close()
       }
     >
       <h2>"How was the run-through?"</h2>
-      if @can_save and not @is_best {
+      if @can_save and best_way(tune) != way {
         <p class="alert warning" role="status">
           "This is no longer the best way. You can still rate it."
         </p>
       }
       <ol aria-label="What was played" tabindex="0">
-        for i, subject in listed key i { <Row tune={tune} subject={subject}/> }
+        for i, subject in @listed key i { <Row tune={tune} subject={subject}/> }
       </ol>
-      <p role="status">
-        if @has_changed {
-          "The arranger has changed this way since you opened it, so none of it can be saved here."
-        } else if @unrated == 0 {
-          "You've rated them all, so there's nothing to save."
-        } else {
-          "Your stars go to the {@unrated} that you haven't rated."
-        }
-      </p>
+      <p role="status">{@stage.summary()}</p>
       if @can_save {
         <StarButtons title="the run-through" given={@chosen} on.pick={@chosen = value}/>
       }
@@ -141,7 +166,7 @@ view Row(tune: Standings, subject: Subject) {
     }
     <span class="own-stars">
       if tally_of(tune, subject) is some(tally) {
-        if own_stars(tally) is some(stars) { <GivenStars stars={stars}/> } else { "To rate" }
+        if own_rating(tally) is some(own) { <GivenStars stars={own.stars}/> } else { "To rate" }
       } else {
         <span class="badge warning">"Changed"</span>
       }

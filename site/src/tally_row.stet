@@ -6,11 +6,12 @@ import icons { Icon }
 import ../../share/scores { Stars }
 import ../../src/ratings { Remark, Subject }
 import ../../src/standings { Opinion, Tally }
+import ./lookups { own_rating }
 import ./parts { Score }
 
 // `title` names it for a screen reader, and `children` is what shows.
 pub view TallyRow(title: Str, tally: Tally, may_rate: Bool, children: view()) {
-  live mine = tally.opinions.first_where(opinion => opinion.is_mine)
+  live mine = own_rating(tally)
 
   <li class="tally" aria-label={title}>
     <div class="tally-title">
