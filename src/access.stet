@@ -49,7 +49,6 @@ pub spec fn Member.reader(self) -> Reader {
 }
 
 pub fn member(user: User) -> Member {
-  claim succeeds == (roles.with_rank(user.role) != :waiting)
   claim succeeds == is_in_band(user)
   claim if succeeds { identical(result.reader(), reader_of(user)) }
 

@@ -71,8 +71,8 @@ pub type Misfit = untimed(sections: List<Size>) | too_long(shortest: Int, over: 
 pub spec fn is_misfit(chart: Chart, limit: Length?, found: Misfit?) -> Bool {
   most = limit else return found is none
   if any choices in chart { choices.size == 0 } { return found is none }
-  reason = found else return any picks: [Size] { is_fitting(chart, most, picks) }
-  (every picks: [Size] { not is_fitting(chart, most, picks) }) and match reason {
+  reason = found else return any picks: [Size] { lasts_at_most(chart, most, picks) }
+  (every picks: [Size] { not lasts_at_most(chart, most, picks) }) and match reason {
     :untimed(sections) => sections.size > 0 and every at: Size {
       sections.has(at) == (at < chart.size and is_untimed(chart[at]))
     }
@@ -84,7 +84,8 @@ spec fn is_untimed(choices: [Choice]) -> Bool {
   every choice in choices { choice.length is none }
 }
 
-spec fn is_fitting(chart: Chart, most: Length, picks: [Size]) -> Bool {
+// There's a pick for every section, and together they're timed and no longer than `most`.
+spec fn lasts_at_most(chart: Chart, most: Length, picks: [Size]) -> Bool {
   picks.size == chart.size and ways.fits(chart, :at_most(most), picks)
 }
 
@@ -115,7 +116,7 @@ pub fn misfit(chart: Chart, limit: Length?) -> Misfit? {
   }
 
   if not untimed.is_empty() {
-    prove every other: [Size] { not is_fitting(chart, most, other) } by {
+    prove every other: [Size] { not lasts_at_most(chart, most, other) } by {
       untimed_has_no_length(chart, untimed[0], other)
     }
 

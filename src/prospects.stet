@@ -282,14 +282,21 @@ fn untried_joins(chart: Chart) -> List<Join> {
 // This outweighs any tune's total, so a sequence with fewer untried joins always comes out ahead.
 const untried_penalty = 1_000_000
 
+// A section adds at most five stars for its version and five for its join, so it would take this
+// many for a total to reach the penalty. A tune has far fewer.
+const sections_per_penalty = untried_penalty / (2 * scores.highest)
+
 // Returns the fewest untried joins that would complete the tune, and of those the ones on the
 // highest total. It's empty if the tune is complete already, or if no sequence fits.
 pub fn gaps(chart: Chart, limit: Limit) -> List<Join> {
-  claim if has_star_scores(chart) and chart.size < 10_000 { are_gaps(chart, limit, result) }
+  claim if has_star_scores(chart) and chart.size < sections_per_penalty {
+    are_gaps(chart, limit, result)
+  }
+
   claim could_all_fit(chart, limit, result)
 
   best = best_bridged(chart, limit, -untried_penalty)
-  proof if has_star_scores(chart) and 0 < chart.size < 10_000 {
+  proof if has_star_scores(chart) and 0 < chart.size < sections_per_penalty {
     penalized_best_is_nearest(chart, limit, best)
   }
 

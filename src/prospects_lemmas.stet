@@ -301,10 +301,6 @@ proof fn joined_at_version(
 
 // ## Across untried joins
 
-spec fn are_untried(chart: Chart, joins: [Join]) -> Bool {
-  (joins.size == 1 or is_pair(joins)) and every join in joins { is_untried(chart, join) }
-}
-
 // The score of the version between a pair.
 spec fn score_between(chart: Chart, joins: [Join]) -> Int {
   if joins.size == 2 { version_score(chart, joins[0].section, joins[0].to) } else { 0 }
@@ -445,49 +441,12 @@ proof fn best_across(
   }
 }
 
-// ## Listing the leads
-
-spec fn are_all_untried(chart: Chart, joins: [Join]) -> Bool {
-  every join: Join { joins.has(join) == is_untried(chart, join) }
-}
-
-spec fn is_listed_pair(chart: Chart, limit: Limit, best: Int, singles: [Lead], lead: Lead) -> Bool {
-  is_lead(chart, limit, best, lead)
-    and lead.joins.size == 2
-    and not has_lead_alone(singles, lead.joins[0].section, lead.joins[0].to)
-}
-
 // ## Supposing a score for the untried joins
 
 spec fn is_bridged(chart: Chart, score: Int, bridged: Chart) -> Bool {
   bridged.size == chart.size and every section in 0..chart.size {
     is_bridged_section(chart, section, score, bridged[section])
   }
-}
-
-spec fn is_bridged_section(chart: Chart, section: Int, score: Int, choices: [Choice]) -> Bool {
-  0 <= section < chart.size
-    and choices.size == chart[section].size
-    and every to, choice in choices {
-      choice.score == chart[section][to].score
-        and choice.length == chart[section][to].length
-        and choice.joins.size == (if section == 0 { 0 } else { chart[section - 1].size })
-        and every from, join in choice.joins {
-          join is some(given) and given == (join_score(chart, section, from, to) else score)
-        }
-    }
-}
-
-// `found` has the highest total of any sequence that fits, if each untried join gets `score`.
-spec fn is_best_bridged(chart: Chart, limit: Limit, score: Int, found: Way?) -> Bool {
-  (if found is some(way) {
-    is_fitting(chart, limit, way.picks) and way.total == total_with(chart, way.picks, score)
-  })
-    and every other: [Size] {
-      if other.size > 0 and is_fitting(chart, limit, other) {
-        found is some(way) and way.total >= total_with(chart, other, score)
-      }
-    }
 }
 
 proof fn bridged_total(chart: Chart, score: Int, bridged: Chart, picks: [Size]) {
@@ -510,7 +469,7 @@ proof fn bridged_best(chart: Chart, limit: Limit, score: Int, bridged: Chart, fo
 
   // Every sequence can be played on the bridged chart, and has the supposed total there.
   prove every other: [Size] {
-    if other.size > 0 and is_fitting(chart, limit, other) {
+    if other.size > 0 and is_fitting_sequence(chart, limit, other) {
       found is some(way) and way.total >= total_with(chart, other, score)
     }
   } by {
@@ -531,11 +490,11 @@ proof fn total_is_bounded(chart: Chart, picks: [Size]) {
 
 proof fn penalized_best_is_nearest(chart: Chart, limit: Limit, found: Way?) {
   require is_best_bridged(chart, limit, -untried_penalty, found)
-  require has_star_scores(chart), 0 < chart.size < 10_000
+  require has_star_scores(chart), 0 < chart.size < sections_per_penalty
   claim if found is some(way) {
-    is_fitting(chart, limit, way.picks) and is_nearest(chart, limit, way.picks)
+    is_fitting_sequence(chart, limit, way.picks) and is_nearest(chart, limit, way.picks)
   } else {
-    every picks: [Size] { not is_fitting(chart, limit, picks) }
+    every picks: [Size] { not is_fitting_sequence(chart, limit, picks) }
   }
 
   // No difference between two totals makes up for one penalty.

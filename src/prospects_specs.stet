@@ -239,7 +239,7 @@ spec fn is_sequence(chart: Chart, picks: [Size]) -> Bool {
   picks.size == chart.size and every at in 0..picks.size { picks[at] < chart[at].size }
 }
 
-spec fn is_fitting(chart: Chart, limit: Limit, picks: [Size]) -> Bool {
+spec fn is_fitting_sequence(chart: Chart, limit: Limit, picks: [Size]) -> Bool {
   is_sequence(chart, picks) and ways.fits(chart, limit, picks)
 }
 
@@ -248,6 +248,10 @@ spec fn is_untried(chart: Chart, join: Join) -> Bool {
     and join.from < chart[join.section - 1].size
     and join.to < chart[join.section].size
     and join_score(chart, join.section, join.from, join.to) is none
+}
+
+spec fn are_all_untried(chart: Chart, joins: [Join]) -> Bool {
+  every join: Join { joins.has(join) == is_untried(chart, join) }
 }
 
 spec fn takes(picks: [Size], join: Join) -> Bool {
@@ -292,6 +296,11 @@ spec fn is_pair(joins: [Join]) -> Bool {
   joins.size == 2 and joins[1].section == joins[0].section + 1 and joins[1].from == joins[0].to
 }
 
+// One untried join, or a pair.
+spec fn are_untried(chart: Chart, joins: [Join]) -> Bool {
+  (joins.size == 1 or is_pair(joins)) and every join in joins { is_untried(chart, join) }
+}
+
 // With `needs` for each of its joins, a sequence beats `best`, and with any less none does, unless
 // that's less than one star. With five stars, the highest total is `could_reach`.
 spec fn is_lead(chart: Chart, limit: Limit, best: Int, lead: Lead) -> Bool {
@@ -329,6 +338,12 @@ spec fn has_lead_alone(leads: [Lead], section: Int, version: Int) -> Bool {
       and ((lead.joins[0].section == section and lead.joins[0].to == version)
         or (lead.joins[0].section == section + 1 and lead.joins[0].from == version))
   }
+}
+
+spec fn is_listed_pair(chart: Chart, limit: Limit, best: Int, singles: [Lead], lead: Lead) -> Bool {
+  is_lead(chart, limit, best, lead)
+    and lead.joins.size == 2
+    and not has_lead_alone(singles, lead.joins[0].section, lead.joins[0].to)
 }
 
 // No join that could win alone is left out.
@@ -385,7 +400,7 @@ spec fn total_with(chart: Chart, picks: [Size], score: Int) -> Int {
 // it has and wherever they come.
 spec fn nothing_wins_with(chart: Chart, limit: Limit, best: Int, score: Int) -> Bool {
   every picks: [Size] {
-    if picks.size > 0 and is_fitting(chart, limit, picks) {
+    if picks.size > 0 and is_fitting_sequence(chart, limit, picks) {
       total_with(chart, picks, score) <= best
     }
   }
@@ -399,7 +414,7 @@ pub spec fn hides_no_winner(chart: Chart, limit: Limit, best: Int, leads: [Lead]
 // The other harm: a rehearsal goes on a join that could never fit.
 pub spec fn could_all_fit(chart: Chart, limit: Limit, joins: [Join]) -> Bool {
   joins.size == 0 or any picks: [Size] {
-    is_fitting(chart, limit, picks) and every join in joins { takes(picks, join) }
+    is_fitting_sequence(chart, limit, picks) and every join in joins { takes(picks, join) }
   }
 }
 
@@ -444,6 +459,35 @@ spec fn are_short_leads(chart: Chart, limit: Limit, best: Int, leads: [Lead]) ->
     and every i in 1..leads.size { leads[i - 1].needs <= leads[i].needs }
 }
 
+// ## Supposing a score for the untried joins
+
+// These are the section's choices, with `score` in place of each untried join.
+spec fn is_bridged_section(chart: Chart, section: Int, score: Int, choices: [Choice]) -> Bool {
+  0 <= section < chart.size
+    and choices.size == chart[section].size
+    and every to, choice in choices {
+      choice.score == chart[section][to].score
+        and choice.length == chart[section][to].length
+        and choice.joins.size == (if section == 0 { 0 } else { chart[section - 1].size })
+        and every from, join in choice.joins {
+          join is some(given) and given == (join_score(chart, section, from, to) else score)
+        }
+    }
+}
+
+// `found` has the highest total of any sequence that fits, if each untried join gets `score`.
+spec fn is_best_bridged(chart: Chart, limit: Limit, score: Int, found: Way?) -> Bool {
+  (if found is some(way) {
+    is_fitting_sequence(chart, limit, way.picks)
+      and way.total == total_with(chart, way.picks, score)
+  })
+    and every other: [Size] {
+      if other.size > 0 and is_fitting_sequence(chart, limit, other) {
+        found is some(way) and way.total >= total_with(chart, other, score)
+      }
+    }
+}
+
 // ## When there's no way through
 
 spec fn untried_count(chart: Chart, picks: [Size]) -> Int {
@@ -467,7 +511,7 @@ spec fn is_as_near(chart: Chart, picks: [Size], other: [Size]) -> Bool {
 // being complete. Otherwise there are none.
 pub spec fn are_gaps(chart: Chart, limit: Limit, gaps: [Join]) -> Bool {
   (gaps.size == 0
-      and (chart.size == 0 or every picks: [Size] { not is_fitting(chart, limit, picks) }))
+      and (chart.size == 0 or every picks: [Size] { not is_fitting_sequence(chart, limit, picks) }))
     or any picks: [Size] {
       tries_just(chart, limit, picks, gaps) and is_nearest(chart, limit, picks)
     }
@@ -475,7 +519,7 @@ pub spec fn are_gaps(chart: Chart, limit: Limit, gaps: [Join]) -> Bool {
 
 spec fn is_nearest(chart: Chart, limit: Limit, picks: [Size]) -> Bool {
   every other: [Size] {
-    if is_fitting(chart, limit, other) { is_as_near(chart, picks, other) }
+    if is_fitting_sequence(chart, limit, other) { is_as_near(chart, picks, other) }
   }
 }
 

@@ -84,14 +84,20 @@ fn make(user: User, edit db: State, edit tx: Tx, call: Call) {
 // The claims on `standings.of_tune` say whose ratings it shows. A leader's changes also read the
 // ratings.
 
-type Answer = saved(Remark?) | counted(Int) | refused(CallError) | failed(error.Error)
+// What one leader writes.
+pub data Written { subject: Subject, change: Edit<Remark> }
 
-// Whatever one leader's remark says, another gets the same answers when they rate or remark.
+// What another leader then sends.
+type LeadersCall =
+  | rate(subject: Subject, stars: Stars?)
+  | remark(subject: Subject, change: Edit<Remark>)
+  | rate_run_through(listed: RunThrough, stars: Stars)
+
+// Whatever the remark says, the other leader gets the same answer when they rate or remark.
 pub fn remark_changes_no_answer(
   db: State,
   edit writer: Tx,
-  written_on: Subject,
-  written: Edit<Remark>,
+  written: Written,
   edit tx: Tx,
   subject: Subject,
   stars: Stars?,
@@ -99,72 +105,64 @@ pub fn remark_changes_no_answer(
 ) -> ProofOnly<Bool> fails nothing {
   claim if (old writer).user_id != (old tx).user_id { result }
 
-  var without = copy db, with_remark = copy db
-
-  // allow(lost-edit): these copies are only compared.
-  _ = ratings.remark(edit with_remark, edit writer, written_on, written) catch _ {
-    return proof_only(true)
+  remarked = with_remark(copy db, edit writer, written) else return proof_only(true)
+  call: LeadersCall = if change is some(remark) {
+    :remark(subject, remark)
+  } else {
+    :rate(subject, stars)
   }
 
-  // allow(lost-edit): as above.
-  before = answer(edit without, edit tx, subject, stars, change)
-  after = answer(edit with_remark, edit tx, subject, stars, change)
-  proof_only(identical(before, after))
-}
-
-// Saves the remark if there is one, and otherwise the stars.
-fn answer(
-  edit db: State,
-  edit tx: Tx,
-  subject: Subject,
-  stars: Stars?,
-  change: Edit<Remark>?,
-) -> Answer {
-  {
-    if change is some(remark) {
-      return :saved(ratings.remark(edit db, edit tx, subject, remark))
-    }
-
-    ratings.rate(edit db, edit tx, Seen.of(subject), stars)
-    :saved(none)
-  } catch failure {
-    match failure {
-      CallError(refusal) => :refused(refusal)
-      error.Error(other) => :failed(other)
-    }
-  }
+  answers_agree(db, remarked, edit tx, call)
 }
 
 // The same goes for a run-through. It has its own proof, since one for all three takes too long.
 pub fn remark_changes_no_count(
   db: State,
   edit writer: Tx,
-  written_on: Subject,
-  written: Edit<Remark>,
+  written: Written,
   edit tx: Tx,
   listed: RunThrough,
   stars: Stars,
 ) -> ProofOnly<Bool> fails nothing {
   claim if (old writer).user_id != (old tx).user_id { result }
 
-  var without = copy db, with_remark = copy db
+  remarked = with_remark(copy db, edit writer, written) else return proof_only(true)
 
-  // allow(lost-edit): these copies are only compared.
-  _ = ratings.remark(edit with_remark, edit writer, written_on, written) catch _ {
-    return proof_only(true)
-  }
-
+  // A run-through goes by what can be rated and what has been, and a remark changes neither.
+  prove remarked.has_same_stars_as(db)
+  prove every subject in listed { remarked.can_be_rated(subject) == db.can_be_rated(subject) }
   spec keys = state.keys_of(listed, tx.user_id)
-  prove with_remark.count_unrated(keys) == without.count_unrated(keys)
-
-  // allow(lost-edit): as above.
-  before = count(edit without, edit tx, listed, stars)
-  after = count(edit with_remark, edit tx, listed, stars)
-  proof_only(identical(before, after))
+  prove remarked.count_unrated(keys) == db.count_unrated(keys)
+  answers_agree(db, remarked, edit tx, :rate_run_through(listed, stars))
 }
 
-fn count(edit db: State, edit tx: Tx, listed: RunThrough, stars: Stars) -> Answer {
-  Answer.counted(ratings.rate_run_through(edit db, edit tx, listed, stars)) catch failure {
+// The rows as they'd be after that remark, or none if it's refused.
+fn with_remark(take db: State, edit writer: Tx, written: Written) -> State? {
+  _ = ratings.remark(edit db, edit writer, written.subject, written.change) catch _ { return none }
+  db
+}
+
+fn answers_agree(db: State, other: State, edit tx: Tx, call: LeadersCall) -> ProofOnly<Bool> {
+  first = answer(copy db, edit tx, call)
+  second = answer(copy other, edit tx, call)
+  proof_only(identical(first, second))
+}
+
+type Answer = rated | remarked(Remark) | counted(Int) | refused(CallError) | failed(error.Error)
+
+// allow(lost-edit): only the answer matters, and not what the call saves.
+fn answer(take db: State, edit tx: Tx, call: LeadersCall) -> Answer {
+  {
+    match call {
+      :rate(subject, stars) => {
+        ratings.rate(edit db, edit tx, Seen.of(subject), stars)
+        Answer.rated
+      }
+      :remark(subject, change) => :remarked(ratings.remark(edit db, edit tx, subject, change))
+      :rate_run_through(listed, stars) =>
+        :counted(ratings.rate_run_through(edit db, edit tx, listed, stars))
+    }
+  } catch failure {
     match failure {
       CallError(refusal) => :refused(refusal)
       error.Error(other) => :failed(other)

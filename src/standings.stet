@@ -73,7 +73,7 @@ export query of_tune(user: User, db: State, id: Text) -> Standings {
   // The best way, and all else that's worked out, comes from those same scores and lengths.
   claim if succeeds {
     any chart: Chart {
-      is_saved_chart(db, id, chart) and follows_from(chart, saved_limit(db, id), result)
+      is_saved_chart(db, id, chart) and follows_from(chart, search_limit(db, id), result)
     }
   }
 

@@ -4,7 +4,8 @@ part of standings
 
 // ## The chart
 
-pub spec fn saved_limit(db: State, tune_id: Str) -> Limit {
+// The tune's saved limit, in the form that the search takes.
+pub spec fn search_limit(db: State, tune_id: Str) -> Limit {
   if db.saved_limit(tune_id) is some(length) { :at_most(length) } else { :unlimited }
 }
 

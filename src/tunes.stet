@@ -30,7 +30,7 @@ spec fn is_as_saved(db: State, tune: ListedTune) -> Bool {
       and tune.section_count == chart.size
       and tune.limit == db.saved_limit(tune.id)
       and any best: Way? {
-        ways.is_best(chart, standings.saved_limit(db, tune.id), best)
+        ways.is_best(chart, standings.search_limit(db, tune.id), best)
           and shows_way(db, tune, chart, best)
       }
   }
@@ -71,7 +71,7 @@ fn listed(db: State, member: Member, id: Str) -> ListedTune {
   joins = chart.flat_map(choices => choices.flat_map(choice => choice.joins))
   best = ways.best_way(chart, Limit.of_tune(outline.limit))
   picks = best?.picks else []
-  prove ways.is_best(chart, standings.saved_limit(db, id), best)
+  prove ways.is_best(chart, standings.search_limit(db, id), best)
   tune = ListedTune {
     id,
     name: outline.name,

@@ -140,18 +140,6 @@ pub spec fn time_of(chart: Chart, limit: Limit, start: Int, picks: [Size]) -> In
 
 // Returns none only if no complete sequence that fits can be played.
 pub fn best_way(chart: Chart, limit: Limit) -> Way? {
-  claim if result is some(way) {
-    is_complete(chart, way.picks)
-      and fits(chart, limit, way.picks)
-      and way.total == total_of(chart, way.picks)
-  }
-
-  claim every other: [Size] {
-    if is_complete(chart, other) and fits(chart, limit, other) {
-      result is some(way) and way.total >= total_of(chart, other)
-    }
-  }
-
   claim is_best(chart, limit, result)
 
   if chart.is_empty() { return none }
