@@ -52,14 +52,13 @@ A sequence's length is the sum of its versions' lengths. It *fits* if its versio
 - **How close a version comes** counts only ways that fit. Time alone keeps it out if it's in some complete way of rated joins, and none of those fits. Its sheet also says if it's untimed, if it's too long to fit beside the shortest versions of the other sections, or if it's in the stronger way that runs over.
 
 ### Time
-- **Lengths and limits** are typed and shown as minutes and two digits of seconds, from 0:01 to 15:00, and anything else is refused with the reason. A stopwatch's 04:05 is read as 4:05, spaces around it are ignored, and a blank clears it. A whole length is in minutes and seconds too, even past an hour.
-- **A length belongs to its take.** Adding or rewriting a version asks for one, in a field that starts blank.
+- **Lengths and limits** are typed and shown as minutes and two digits of seconds. Anything else, or a time outside the range that README.md gives, is refused with the reason. A stopwatch's 04:05 is read as 4:05, spaces around it are ignored, and a blank clears it. A whole length is in minutes and seconds too, even past an hour.
+- **A length belongs to its take.** Adding or rewriting a version asks for one, in a field that starts blank, and a blank leaves it untimed.
 - **The best way shows** each version's length, and if all are timed, when each starts, the whole length and any time to spare. The list of tunes shows that whole length and the limit. With a limit, untimed versions are listed as still to time, each with its section.
 - **The strongest way that runs over** is shown to the whole band, with its total and how far over it is, unless there's a best way with as high a total. It's the strongest sequence of timed versions and rated joins, and it's set apart from the best way, on screen and in print.
 - **If no sequence fits,** even with untried joins, the band is told which sections have no timed version, or else the shortest possible length and how far over it is. While a section is empty, they're only told that.
 
 ### Arranging and rehearsing
-- **Limits.** A tune has up to 30 sections, and a section up to 6 versions. A tune's sections have different names, and so do a section's versions. A name has up to 60 characters, a description 2,000 and a remark 300.
 - **Moving or inserting a section** hides the ratings of joins whose sections are no longer neighbours. They don't count, and come back if the sections do.
 - **A rewritten version's take** is shown beside its name wherever it or its joins are rated.
 - **A remark** belongs to a rating. It stays when the stars change, and goes when the rating does.
@@ -68,16 +67,16 @@ A sequence's length is the sum of its versions' lengths. It *fits* if its versio
   - Its form lists that way's versions and joins in playing order, with up-to-date names and the leader's own stars. It keeps to that way until it's saved or closed, even through a reload. While it could be saved, it says if the way is no longer the best.
   - Saving gives the chosen stars, with no remark, to each that the leader has no rating of at that moment, and tells them how many that was. If they've rated them all, the form says so and offers no stars.
   - If a listed version is rewritten or removed, or a listed join's sections are no longer neighbours, the form marks what has changed, says why, and can't be saved. No other change refuses it.
-- **Escape** asks first under Rewrite or Add a version if any field has been changed, and in a run-through's form while that could be saved, even with no stars picked. Saying no leaves the form as it was. Escape closes every other form without asking, and Cancel never asks. A tap beside a run-through's form, or a swipe, does as Escape does, and a tap beside an arranger's form does nothing.
+- **Escape** asks first under Rewrite or Add a version if any field has been changed, and in a run-through's form while that could be saved, even with no stars picked. Saying no leaves the form as it was. Escape closes the arranger's other forms, and a version's sheet, without asking, and Cancel never asks. A tap beside a run-through's form, or a swipe, does as Escape does, and a tap beside an arranger's form does nothing.
 
 ### Old screens
-- **A change from a screen that's out of date** is refused, and the person is told why.
+- **A screen may be out of date,** and someone whose change is refused or stopped for that is told why.
   - A length is refused if the version's length or take isn't the one that was shown, and a limit if the limit isn't. A form for a length stays with the take that it was opened on, so after a rewrite it has to be opened again. Rewriting or removing something is refused if anything in it has changed, even a length or a limit.
   - After a refused decision, the arranger sees the person as they now are. A new name, an accepted invitation, a change that has been undone or a change to someone else refuses no decision.
   - A screen that has followed a change stops the next press once, since the person may not have noticed. On Band, that's a button that the changed row already had. For a leader, it's a row of stars that was on their screen when it was rewritten. Their first tap does count if the rewrite came while one of their own changes was being saved, or once they've rated something else ten minutes or more after it.
 
 ### The band
-- **The first arranger** comes from the server's settings, and is called "The arranger" until they change their name. Arrangers can demote or disable each other, but not themselves.
+- **The first arranger** is called "The arranger" until they change their name. Arrangers can demote or disable each other, but not themselves.
 - **An invitation** belongs to the arranger who last sent it, even if another has since changed the role that it offers.
   - Sending it again saves the name that was typed, ends the old link and mails a new one. That's refused in any other role than the one that it now offers, even if its link is dead, and the arranger is told its role and that the person's menu changes it. Someone who is disabled has to be enabled first.
   - Band marks it as needing to be sent again once a week has passed since it was last sent, or once the person has been disabled and enabled since then. While they're disabled, they're only shown as disabled. Someone who has accepted is never marked.
@@ -85,4 +84,3 @@ A sequence's length is the sum of its versions' lengths. It *fits* if its versio
   - It ends in the same way when its sender is disabled or given another role, and undoing that brings none back. The arranger who made the change is listed those that ended, with each one's name, address and role, until they clear the list or reload the page.
   - One from before senders were saved belongs to nobody, and so outlasts any arranger, until it's sent again.
 - **Band shows** a disabled person's role, since enabling them gives it back. It shows every address whole, from 320 pixels wide and with no sideways scrolling, since anyone can choose any name.
-- **A call over an account's limit,** which README.md gives, is refused with 429 and saves nothing. Calls that need no account, such as asking to join or for a new password, aren't counted against one.
