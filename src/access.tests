@@ -91,7 +91,7 @@ test "no player or other leader can tell what a remark says" with scenarios {
     band.rate(bo, ["Bells: 4"])
 
     // The test can't make up these calls by itself.
-    (minute, untimed) = (typed("1:00"), typed(""))
+    (minute, untimed, intro) = (typed("1:00"), typed(""), band.section("Intro").id)
     for outsider in [copy bo, copy cy] {
       expect outsider.send(
         Server.arranging.set_limit(band.tune_id, Edit.of(untimed, minute))
@@ -102,6 +102,13 @@ test "no player or other leader can tell what a remark says" with scenarios {
       expect outsider.send(
         Server.arranging.rewrite_version(Seen.of(band.version("Bells")), "", minute)
       ) fails _
+      for renaming in [
+        Server.arranging.rename_tune(band.tune_id, Edit.of("Savannah Grass", "Mine")),
+        Server.arranging.rename_section(band.tune_id, intro, Edit.of("Intro", "Start")),
+        Server.arranging.rename_version(bells.first.id, Edit.of("Bells", "Chimes")),
+      ] {
+        expect outsider.send(renaming) fails _
+      }
     }
   })
 }

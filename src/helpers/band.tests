@@ -63,7 +63,12 @@ pub fn sign_in_by_form(tab: BrowserTab, name: Str, password: Str) {
 
 // Someone whom the first arranger has invited, and who has accepted and signed in.
 pub fn invited(name: Str, role: Role = :player) -> TestClient {
-  expect link_works(send_invitation(signed_in("arranger"), name, role))
+  arranger = signed_in("arranger")
+  code = send_invitation(arranger, name, role)
+
+  // Without this call to the list, the search in access.tests never gets a password saved.
+  expect person_called(arranger, name).is_invited
+  expect link_works(code)
   signed_in(name)
 }
 
